@@ -1,0 +1,12 @@
+// A buyer, and the conditions that its market sets.
+
+// No period is longer than the calendar, which runs from the year 0 to 9999.
+pub type Days = Int where 0 <= it <= 3_652_424
+
+pub type Rule =
+  | ban
+  | waiting_period(Days)  // from a treatment to the cut
+
+pub data Condition { ingredient: Text, rule: Rule }
+
+pub data Buyer { name: Text, conditions: List<Condition> }

@@ -1,0 +1,45 @@
+// What the records say about one harvest. It's all that a buyer's conditions are judged by.
+import time
+
+pub type Day = time.DayNumber
+
+// Grams of an active ingredient per hectare.
+pub type Grams = Decimal(6) where it >= 0
+
+pub type Source =
+  | treatment(day: Day, grams: Grams)  // a treatment of the block that the fruit grew on
+  | drift(day: Day)                    // a treatment of a block nearby
+  | additive                           // a product that was added to a wash tank
+
+// A record that links an ingredient to a harvest.
+pub data Exposure {
+  record: Str,
+  source: Source,
+
+  // The other harvest that brought the ingredient into the wash water, if one did.
+  carrier: Str? = none,
+
+  // When the fruit that first bore the ingredient was cut. If there's a carrier, it's the carrier's
+  // day, since that's when a treatment of its block stopped wearing off in the field.
+  cut: Day,
+}
+
+// What's known of one ingredient. It includes the treatments that came after the cut, which would
+// have reached the fruit if it had been left longer.
+pub data Evidence { exposures: List<Exposure> = [] }
+
+pub data Fruit { harvest: Str, by_ingredient: Map<Text, Evidence> }
+
+// The day of a treatment in the field, here or nearby.
+pub fn Exposure.field_day(self) -> Day? {
+  match @source {
+    :treatment(day, _) | :drift(day) => day
+    :additive => none
+  }
+}
+
+// Records have no time of day, so a treatment on the day of the cut is taken to have come first.
+pub fn Exposure.has_reached_fruit(self) -> Bool {
+  day = @field_day() else return true
+  day <= @cut
+}

@@ -1,0 +1,24 @@
+// Short ways to write evidence and buyers, for tests that are about one ingredient.
+import ./buyers { Buyer, Condition, Rule }
+import ./evidence { Day, Evidence, Exposure, Fruit, Grams }
+
+pub fn treated(record: Str, day: Day, cut: Day, grams: Grams = 100) -> Exposure {
+  Exposure { record, source: :treatment(day, grams), cut }
+}
+
+pub fn drifted(record: Str, day: Day, cut: Day) -> Exposure {
+  Exposure { record, source: :drift(day), cut }
+}
+
+pub fn added(record: Str, cut: Day) -> Exposure { Exposure { record, source: :additive, cut } }
+
+pub fn fruit_with(take exposures: List<Exposure>, harvest: Str = "H1") -> Fruit {
+  var by_ingredient = Map<Text, Evidence>()
+  by_ingredient["mancozeb"] = Evidence { exposures }
+  Fruit { harvest, by_ingredient }
+}
+
+pub fn buyer_with(rules: [Rule]) -> Buyer {
+  conditions = rules.map(rule => Condition { ingredient: "mancozeb", rule })
+  Buyer { name: "Hamburg", conditions }
+}

@@ -1,0 +1,16 @@
+import ./samples { buyer_with, fruit_with, treated }
+
+test "a mixed lot is refused for one harvest, and the verdict says which" {
+  clean = fruit_with([treated("T1", 0, cut: 10)], "H1")
+  fresh = fruit_with([treated("T2", 9, cut: 10)], "H2")
+  buyer = buyer_with([:waiting_period(7)])
+  expect judge([clean], buyer).is_permitted()
+  expect judge([clean, fresh], buyer).blockers.map(blocker => blocker.harvest) == ["H2"]
+}
+
+test "every broken condition is listed" {
+  lot = [fruit_with([treated("T1", 9, cut: 10)])]
+  buyer = buyer_with([:ban, :waiting_period(1), :waiting_period(7)])
+  reasons = judge(lot, buyer).blockers.map(blocker => blocker.breach.reason)
+  expect reasons == [:banned, :cut_too_soon(7)]
+}
