@@ -1,17 +1,19 @@
 // What it means for a buyer to accept fruit. These definitions are only for claims, and call none
 // of the code that they judge, so that one slip can't change both.
 import ./buyers { Buyer, Condition }
-import ./evidence { Evidence, Exposure, Fruit }
+import ./evidence { Day, Evidence, Exposure, Fruit }
 
 pub spec fn accepts(buyer: Buyer, fruit: Fruit) -> Bool {
-  every condition in buyer.conditions { meets(fruit, condition) }
+  every condition in buyer.conditions { meets(fruit, condition, buyer.season_starts) }
 }
 
-pub spec fn meets(fruit: Fruit, condition: Condition) -> Bool {
+pub spec fn meets(fruit: Fruit, condition: Condition, season_starts: [Day]) -> Bool {
   known = fruit.by_ingredient.get(condition.ingredient) else Evidence {}
   match condition.rule {
     :ban => is_untouched(known)
     :waiting_period(days) => has_waited(known, days)
+    :season_uses(limit) => season_uses(known, season_starts, fruit.cut) <= limit
+    :season_grams(limit) => season_micrograms(known, season_starts, fruit.cut) <= limit.units
   }
 }
 
@@ -35,4 +37,24 @@ pub spec fn has_worn_off(exposure: Exposure, days: Int) -> Bool {
     :treatment(day, _) | :drift(day) => day + days <= exposure.cut
     :additive => days == 0
   }
+}
+
+pub spec fn season_uses(known: Evidence, season_starts: [Day], cut: Int) -> Int {
+  known.exposures.count(exposure => counts_in_season(exposure, season_starts, cut))
+}
+
+pub spec fn season_micrograms(known: Evidence, season_starts: [Day], cut: Int) -> Int {
+  known.exposures.sum(exposure => micrograms_in_season(exposure, season_starts, cut))
+}
+
+pub spec fn micrograms_in_season(exposure: Exposure, season_starts: [Day], cut: Int) -> Int {
+  :treatment(_, grams) = exposure.source else return 0
+  if counts_in_season(exposure, season_starts, cut) { grams.units } else { 0 }
+}
+
+pub spec fn counts_in_season(exposure: Exposure, season_starts: [Day], cut: Int) -> Bool {
+  :treatment(day, _) = exposure.source else return false
+  exposure.carrier is none
+    and day <= cut
+    and every start in season_starts { (start <= day) == (start <= cut) }
 }

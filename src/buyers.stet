@@ -1,4 +1,5 @@
 // A buyer, and the conditions that its market sets.
+import ./evidence { Day, Grams }
 
 // No period is longer than the calendar, which runs from the year 0 to 9999.
 pub type Days = Int where 0 <= it <= 3_652_424
@@ -6,7 +7,15 @@ pub type Days = Int where 0 <= it <= 3_652_424
 pub type Rule =
   | ban
   | waiting_period(Days)  // from a treatment to the cut
+  | season_uses(limit: Size)
+  | season_grams(limit: Grams)
 
 pub data Condition { ingredient: Text, rule: Rule }
 
-pub data Buyer { name: Text, conditions: List<Condition> }
+pub data Buyer {
+  name: Text,
+  conditions: List<Condition>,
+
+  // The first day of each season, in any order. The last season never ends.
+  season_starts: List<Day> = [],
+}

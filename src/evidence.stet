@@ -28,7 +28,7 @@ pub data Exposure {
 // have reached the fruit if it had been left longer.
 pub data Evidence { exposures: List<Exposure> = [] }
 
-pub data Fruit { harvest: Str, by_ingredient: Map<Text, Evidence> }
+pub data Fruit { harvest: Str, cut: Day, by_ingredient: Map<Text, Evidence> }
 
 // The day of a treatment in the field, here or nearby.
 pub fn Exposure.field_day(self) -> Day? {
@@ -42,4 +42,9 @@ pub fn Exposure.field_day(self) -> Day? {
 pub fn Exposure.has_reached_fruit(self) -> Bool {
   day = @field_day() else return true
   day <= @cut
+}
+
+// How much a treatment put on its own block. Nobody knows the amount for the other sources.
+pub fn Exposure.grams(self) -> Grams {
+  if @source is :treatment(_, grams) { grams } else { 0 }
 }

@@ -12,13 +12,14 @@ pub fn drifted(record: Str, day: Day, cut: Day) -> Exposure {
 
 pub fn added(record: Str, cut: Day) -> Exposure { Exposure { record, source: :additive, cut } }
 
+// Fruit that was cut on day 10.
 pub fn fruit_with(take exposures: List<Exposure>, harvest: Str = "H1") -> Fruit {
   var by_ingredient = Map<Text, Evidence>()
   by_ingredient["mancozeb"] = Evidence { exposures }
-  Fruit { harvest, by_ingredient }
+  Fruit { harvest, cut: 10, by_ingredient }
 }
 
-pub fn buyer_with(rules: [Rule]) -> Buyer {
+pub fn buyer_with(rules: [Rule], season_starts: [Day] = []) -> Buyer {
   conditions = rules.map(rule => Condition { ingredient: "mancozeb", rule })
-  Buyer { name: "Hamburg", conditions }
+  Buyer { name: "Hamburg", conditions, season_starts }
 }

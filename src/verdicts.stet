@@ -16,7 +16,9 @@ pub fn judge(lot: [Fruit], buyer: Buyer) -> Verdict {
   var found = List<Blocker>()
   for fruit in lot {
     for condition in buyer.conditions {
-      if blockers.find(fruit, condition) is some(blocker) { found.push(blocker) }
+      if blockers.find(fruit, condition, buyer.season_starts) is some(blocker) {
+        found.push(blocker)
+      }
     }
   }
 
