@@ -1,7 +1,7 @@
 // What it means for a buyer to accept fruit. These definitions are only for claims, and call none
 // of the code that they judge, so that one slip can't change both.
-import ./buyers { Buyer, Condition }
-import ./evidence { Day, Evidence, Exposure, Fruit }
+import ./buyers { Buyer, Condition, Testing }
+import ./evidence { Day, Evidence, Exposure, Fruit, LabResult, Residue }
 
 pub spec fn accepts(buyer: Buyer, fruit: Fruit) -> Bool {
   every condition in buyer.conditions { meets(fruit, condition, buyer.season_starts) }
@@ -14,6 +14,7 @@ pub spec fn meets(fruit: Fruit, condition: Condition, season_starts: [Day]) -> B
     :waiting_period(days) => has_waited(known, days)
     :season_uses(limit) => season_uses(known, season_starts, fruit.cut) <= limit
     :season_grams(limit) => season_micrograms(known, season_starts, fruit.cut) <= limit.units
+    :residue(limit, testing) => is_within_residue_limit(known, limit, testing)
   }
 }
 
@@ -28,7 +29,7 @@ pub spec fn has_waited(known: Evidence, days: Int) -> Bool {
 pub spec fn came_after_cut(exposure: Exposure) -> Bool {
   match exposure.source {
     :treatment(day, _) | :drift(day) => day > exposure.cut
-    :additive => false
+    :additive | :detection => false
   }
 }
 
@@ -36,6 +37,7 @@ pub spec fn has_worn_off(exposure: Exposure, days: Int) -> Bool {
   match exposure.source {
     :treatment(day, _) | :drift(day) => day + days <= exposure.cut
     :additive => days == 0
+    :detection => true
   }
 }
 
@@ -57,4 +59,24 @@ pub spec fn counts_in_season(exposure: Exposure, season_starts: [Day], cut: Int)
   exposure.carrier is none
     and day <= cut
     and every start in season_starts { (start <= day) == (start <= cut) }
+}
+
+pub spec fn is_within_residue_limit(known: Evidence, limit: Residue, testing: Testing) -> Bool {
+  is_excused = testing == :if_exposed and is_untouched(known)
+  is_proved = any tested in known.results { can_check(tested, known, limit) }
+  has_no_excess(known, limit) and (is_excused or is_proved)
+}
+
+pub spec fn has_no_excess(known: Evidence, limit: Residue) -> Bool {
+  every tested in known.results { tested.found <= limit }
+}
+
+pub spec fn can_check(tested: LabResult, known: Evidence, limit: Residue) -> Bool {
+  water_added_none = every exposure in known.exposures {
+    came_after_cut(exposure) or (exposure.carrier is none and exposure.source is not :additive)
+  }
+
+  tested.reporting_limit <= limit
+    and not tested.is_pooled
+    and (tested.stage == :after_wash or water_added_none)
 }

@@ -1,18 +1,20 @@
 // Checks one harvest against one condition, and names the records that break it.
 import ./acceptance
-import ./buyers { Condition, Days }
-import ./evidence { Evidence, Day, Exposure, Fruit, Grams }
+import ./buyers { Condition, Days, Testing }
+import ./evidence { Evidence, Day, Exposure, Fruit, Grams, LabResult, Residue }
 
 pub type Reason =
   | banned
   | cut_too_soon(waiting_period: Days)
   | too_many_uses(limit: Size)
   | too_many_grams(total: Grams, limit: Grams)
+  | too_much_residue(limit: Residue)
+  | residue_unproved(limit: Residue)
 
 // A broken condition, with the records that break it.
 pub data Blocker { harvest: Str, ingredient: Str, breach: Breach }
 
-pub data Breach { reason: Reason, exposures: List<Exposure> }
+pub data Breach { reason: Reason, exposures: List<Exposure> = [], results: List<LabResult> = [] }
 
 const no_evidence = Evidence {}
 
@@ -25,6 +27,7 @@ pub fn find(fruit: Fruit, condition: Condition, season_starts: [Day]) -> Blocker
     :waiting_period(days) => check_waiting_period(known, days)
     :season_uses(limit) => check_uses(known, season_starts, fruit.cut, limit)
     :season_grams(limit) => check_grams(known, season_starts, fruit.cut, limit)
+    :residue(limit, testing) => check_residue(known, limit, testing)
   }
 
   Blocker { harvest: fruit.harvest, ingredient: condition.ingredient, breach }
@@ -50,6 +53,7 @@ fn is_too_recent(exposure: Exposure, days: Days) -> Bool {
   match exposure.source {
     :treatment(day, _) | :drift(day) => 0 <= exposure.cut - day < days
     :additive => days > 0
+    :detection => false  // It doesn't say when the ingredient was applied.
   }
 }
 
@@ -74,4 +78,33 @@ fn check_grams(known: Evidence, season_starts: [Day], cut: Day, limit: Grams) ->
 fn is_use_in_season(exposure: Exposure, season_starts: [Day], cut: Day) -> Bool {
   :treatment(day, _) = exposure.source else return false
   exposure.carrier is none and day <= cut and not season_starts.any(start => day < start <= cut)
+}
+
+fn check_residue(known: Evidence, limit: Residue, testing: Testing) -> Breach? {
+  claim (result is none) == acceptance.is_within_residue_limit(known, limit, testing)
+
+  too_high = known.results.filter(tested => tested.found > limit)
+  if not too_high.is_empty() {
+    return Breach { reason: :too_much_residue(limit), results: too_high }
+  }
+
+  has_reached = known.exposures.any(exposure => exposure.has_reached_fruit())
+  if testing is :if_exposed and not has_reached { return none }
+
+  is_in_water =
+    known.exposures.any(exposure => exposure.has_reached_fruit() and exposure.is_from_water())
+  if known.results.any(tested => shortcoming(tested, limit, is_in_water) is none) { return none }
+
+  exposures = known.exposures.filter(exposure => exposure.has_reached_fruit())
+  Breach { reason: :residue_unproved(limit), exposures, results: known.results }
+}
+
+pub type Shortcoming = too_coarse | pooled | taken_before_wash
+
+// Says why a result that's within the limit still doesn't show that the harvest is.
+pub fn shortcoming(tested: LabResult, limit: Residue, is_in_water: Bool) -> Shortcoming? {
+  if tested.reporting_limit > limit { return :too_coarse }
+  if tested.is_pooled { return :pooled }  // Clean fruit could have diluted the rest.
+  if is_in_water and tested.stage is :before_wash { return :taken_before_wash }
+  none
 }

@@ -1,10 +1,11 @@
 import ./buyers { Rule }
-import ./samples { added, drifted, fruit_with, treated }
+import ./samples { added, drifted, fruit_with, tested, treated }
 
 // The records that block the fruit, joined by spaces, or none if it passes.
 fn blocking(fruit: Fruit, rule: Rule, season_starts: [Day] = []) -> Text? {
   blocker = try find(fruit, Condition { ingredient: "mancozeb", rule }, season_starts)
-  blocker.breach.exposures.map(exposure => exposure.record).join(" ")
+  exposures = blocker.breach.exposures.map(exposure => exposure.record)
+  (exposures + blocker.breach.results.map(result => result.record)).join(" ")
 }
 
 test "a ban covers every route, however long ago" {
@@ -69,4 +70,49 @@ test "drift and wash water aren't uses on the block" {
   fruit = fruit_with([drifted("T1", 1, cut: 10), carried, added("A1", 10)])
   expect blocking(fruit, :season_uses(0)) is none
   expect blocking(fruit, :season_grams(0)) is none
+}
+
+test "a test proves a limit only if it can measure that little" (testing: Testing) {
+  fruit = fruit_with([treated("T1", 1, cut: 10)], results: [tested("R1", 0, reporting_limit: 0.05)])
+  expect blocking(fruit, :residue(0.05, testing)) is none
+  expect blocking(fruit, :residue(0.049999, testing)) == "T1 R1"
+}
+
+test "a figure below a coarse test's own reporting limit proves nothing" {
+  fruit = fruit_with([], results: [tested("R1", 0.005, reporting_limit: 0.05)])
+  expect blocking(fruit, :residue(0.01, :always)) == "R1"
+}
+
+test "a clean retest doesn't outweigh a result over the limit" (testing: Testing) {
+  fruit = fruit_with([], results: [tested("R1", 0.06, reporting_limit: 0.05), tested("R2", 0)])
+  expect blocking(fruit, :residue(0.06, testing)) is none
+  expect blocking(fruit, :residue(0.02, testing)) == "R1"
+}
+
+test "untouched fruit needs a test only if the buyer always asks for one" {
+  fruit = fruit_with([treated("T1", 11, cut: 10)])
+  expect blocking(fruit, :residue(0.01, :if_exposed)) is none
+  expect blocking(fruit, :residue(0.01, :always)) == ""
+}
+
+test "a pooled sample can block a harvest, but can't clear it" {
+  fruit = fruit_with([], results: [LabResult { ..tested("R1", 0.02), is_pooled: true }])
+  expect blocking(fruit, :residue(0.01, :if_exposed)) == "R1"
+  expect blocking(fruit, :residue(0.05, :always)) == "R1"
+}
+
+test "a sample from before the wash says nothing of what the water added" {
+  results: List<LabResult> = [LabResult { ..tested("R1", 0), stage: :before_wash }]
+  sprayed = treated("T1", 1, cut: 10)
+  carried = Exposure { ..sprayed, carrier: "H2" }
+  rule = Rule.residue(0.01, :always)
+  expect blocking(fruit_with([sprayed], results: results), rule) is none
+  expect blocking(fruit_with([carried], results: results), rule) == "T1 R1"
+  expect blocking(fruit_with([added("A1", 10)], results: results), rule) == "A1 R1"
+}
+
+test "a detection breaks a ban, but not a waiting period" {
+  fruit = fruit_with([Exposure { record: "R1", source: :detection, cut: 10 }])
+  expect blocking(fruit, :ban) == "R1"
+  expect blocking(fruit, :waiting_period(30)) is none
 }

@@ -1,14 +1,18 @@
 // A buyer, and the conditions that its market sets.
-import ./evidence { Day, Grams }
+import ./evidence { Day, Grams, Residue }
 
 // No period is longer than the calendar, which runs from the year 0 to 9999.
 pub type Days = Int where 0 <= it <= 3_652_424
+
+// When a harvest needs a test to show that it's within a residue limit.
+pub type Testing = always | if_exposed
 
 pub type Rule =
   | ban
   | waiting_period(Days)  // from a treatment to the cut
   | season_uses(limit: Size)
   | season_grams(limit: Grams)
+  | residue(limit: Residue, testing: Testing)
 
 pub data Condition { ingredient: Text, rule: Rule }
 

@@ -6,10 +6,14 @@ pub type Day = time.DayNumber
 // Grams of an active ingredient per hectare.
 pub type Grams = Decimal(6) where it >= 0
 
+// Milligrams of an ingredient per kilogram of fruit.
+pub type Residue = Decimal(6) where it >= 0
+
 pub type Source =
   | treatment(day: Day, grams: Grams)  // a treatment of the block that the fruit grew on
   | drift(day: Day)                    // a treatment of a block nearby
   | additive                           // a product that was added to a wash tank
+  | detection                          // a laboratory result that found some
 
 // A record that links an ingredient to a harvest.
 pub data Exposure {
@@ -24,9 +28,22 @@ pub data Exposure {
   cut: Day,
 }
 
+pub type Stage = before_wash | after_wash
+
+// One ingredient's result in a laboratory's report.
+pub data LabResult {
+  record: Str,
+  stage: Stage,
+  is_pooled: Bool,  // The sample mixed fruit from several harvests.
+
+  // The least that the test can measure. Finding nothing only shows that there's less than this.
+  reporting_limit: Residue,
+  found: Residue,
+}
+
 // What's known of one ingredient. It includes the treatments that came after the cut, which would
 // have reached the fruit if it had been left longer.
-pub data Evidence { exposures: List<Exposure> = [] }
+pub data Evidence { exposures: List<Exposure> = [], results: List<LabResult> = [] }
 
 pub data Fruit { harvest: Str, cut: Day, by_ingredient: Map<Text, Evidence> }
 
@@ -34,7 +51,7 @@ pub data Fruit { harvest: Str, cut: Day, by_ingredient: Map<Text, Evidence> }
 pub fn Exposure.field_day(self) -> Day? {
   match @source {
     :treatment(day, _) | :drift(day) => day
-    :additive => none
+    :additive | :detection => none
   }
 }
 
@@ -48,3 +65,5 @@ pub fn Exposure.has_reached_fruit(self) -> Bool {
 pub fn Exposure.grams(self) -> Grams {
   if @source is :treatment(_, grams) { grams } else { 0 }
 }
+
+pub fn Exposure.is_from_water(self) -> Bool { @source is :additive or @carrier is not none }
