@@ -1,7 +1,7 @@
 // What it means for a buyer to accept fruit. These definitions are only for claims, and call none
 // of the code that they judge, so that one slip can't change both.
 import ./buyers { Buyer, Condition, Testing }
-import ./evidence { Day, Evidence, Exposure, Fruit, LabResult, Residue }
+import ./evidence { Day, Evidence, Exposure, Fruit, LabResult, Residue, first_day }
 
 pub spec fn accepts(buyer: Buyer, fruit: Fruit) -> Bool {
   every condition in buyer.conditions { meets(fruit, condition, buyer.season_starts) }
@@ -10,32 +10,55 @@ pub spec fn accepts(buyer: Buyer, fruit: Fruit) -> Bool {
 pub spec fn meets(fruit: Fruit, condition: Condition, season_starts: [Day]) -> Bool {
   known = fruit.by_ingredient.get(condition.ingredient) else Evidence {}
   match condition.rule {
-    :ban => is_untouched(known)
-    :waiting_period(days) => has_waited(known, days)
+    :ban => is_untouched(known, first_day)
+    :waiting_period(days) => has_waited(known, days, first_day)
     :season_uses(limit) => season_uses(known, season_starts, fruit.cut) <= limit
     :season_grams(limit) => season_micrograms(known, season_starts, fruit.cut) <= limit.units
     :residue(limit, testing) => is_within_residue_limit(known, limit, testing)
   }
 }
 
-pub spec fn is_untouched(known: Evidence) -> Bool {
-  every exposure in known.exposures { came_after_cut(exposure) }
+// Whether the lot would pass if no fruit had been cut before this day. Fruit that's cut later
+// needs tests of its own, so this assumes that any which the buyer asks for will be supplied.
+pub spec fn would_accept(buyer: Buyer, lot: [Fruit], day: Int) -> Bool {
+  every fruit in lot {
+    every condition in buyer.conditions { would_meet(fruit, condition, buyer.season_starts, day) }
+  }
 }
 
-pub spec fn has_waited(known: Evidence, days: Int) -> Bool {
-  every exposure in known.exposures { came_after_cut(exposure) or has_worn_off(exposure, days) }
+pub spec fn would_meet(fruit: Fruit, condition: Condition, season_starts: [Day], day: Int) -> Bool {
+  known = fruit.by_ingredient.get(condition.ingredient) else Evidence {}
+  cut = max(fruit.cut, day)
+  match condition.rule {
+    :ban => is_untouched(known, day)
+    :waiting_period(days) => has_waited(known, days, day)
+    :season_uses(limit) => season_uses(known, season_starts, cut) <= limit
+    :season_grams(limit) => season_micrograms(known, season_starts, cut) <= limit.units
+    :residue(limit, _) => has_no_excess(known, limit)
+  }
 }
 
-pub spec fn came_after_cut(exposure: Exposure) -> Bool {
+pub spec fn is_untouched(known: Evidence, not_before: Int) -> Bool {
+  every exposure in known.exposures { came_after(exposure, max(exposure.cut, not_before)) }
+}
+
+pub spec fn has_waited(known: Evidence, days: Int, not_before: Int) -> Bool {
+  every exposure in known.exposures {
+    cut = max(exposure.cut, not_before)
+    came_after(exposure, cut) or has_worn_off(exposure, days, cut)
+  }
+}
+
+pub spec fn came_after(exposure: Exposure, cut: Int) -> Bool {
   match exposure.source {
-    :treatment(day, _) | :drift(day) => day > exposure.cut
+    :treatment(day, _) | :drift(day) => day > cut
     :additive | :detection => false
   }
 }
 
-pub spec fn has_worn_off(exposure: Exposure, days: Int) -> Bool {
+pub spec fn has_worn_off(exposure: Exposure, days: Int, cut: Int) -> Bool {
   match exposure.source {
-    :treatment(day, _) | :drift(day) => day + days <= exposure.cut
+    :treatment(day, _) | :drift(day) => day + days <= cut
     :additive => days == 0
     :detection => true
   }
@@ -62,7 +85,7 @@ pub spec fn counts_in_season(exposure: Exposure, season_starts: [Day], cut: Int)
 }
 
 pub spec fn is_within_residue_limit(known: Evidence, limit: Residue, testing: Testing) -> Bool {
-  is_excused = testing == :if_exposed and is_untouched(known)
+  is_excused = testing == :if_exposed and is_untouched(known, first_day)
   is_proved = any tested in known.results { can_check(tested, known, limit) }
   has_no_excess(known, limit) and (is_excused or is_proved)
 }
@@ -73,7 +96,8 @@ pub spec fn has_no_excess(known: Evidence, limit: Residue) -> Bool {
 
 pub spec fn can_check(tested: LabResult, known: Evidence, limit: Residue) -> Bool {
   water_added_none = every exposure in known.exposures {
-    came_after_cut(exposure) or (exposure.carrier is none and exposure.source is not :additive)
+    came_after(exposure, exposure.cut)
+      or (exposure.carrier is none and exposure.source is not :additive)
   }
 
   tested.reporting_limit <= limit

@@ -1,7 +1,7 @@
 // Checks one harvest against one condition, and names the records that break it.
 import ./acceptance
 import ./buyers { Condition, Days, Testing }
-import ./evidence { Evidence, Day, Exposure, Fruit, Grams, LabResult, Residue }
+import ./evidence { Evidence, Day, Exposure, Fruit, Grams, LabResult, Residue, first_day }
 
 pub type Reason =
   | banned
@@ -34,7 +34,7 @@ pub fn find(fruit: Fruit, condition: Condition, season_starts: [Day]) -> Blocker
 }
 
 fn check_ban(known: Evidence) -> Breach? {
-  claim (result is none) == acceptance.is_untouched(known)
+  claim (result is none) == acceptance.is_untouched(known, first_day)
 
   exposures = known.exposures.filter(exposure => exposure.has_reached_fruit())
   if exposures.is_empty() { return none }
@@ -42,14 +42,14 @@ fn check_ban(known: Evidence) -> Breach? {
 }
 
 fn check_waiting_period(known: Evidence, days: Days) -> Breach? {
-  claim (result is none) == acceptance.has_waited(known, days)
+  claim (result is none) == acceptance.has_waited(known, days, first_day)
 
   exposures = known.exposures.filter(exposure => is_too_recent(exposure, days))
   if exposures.is_empty() { return none }
   Breach { reason: :cut_too_soon(days), exposures }
 }
 
-fn is_too_recent(exposure: Exposure, days: Days) -> Bool {
+pub fn is_too_recent(exposure: Exposure, days: Days) -> Bool {
   match exposure.source {
     :treatment(day, _) | :drift(day) => 0 <= exposure.cut - day < days
     :additive => days > 0
@@ -57,7 +57,7 @@ fn is_too_recent(exposure: Exposure, days: Days) -> Bool {
   }
 }
 
-fn check_uses(known: Evidence, season_starts: [Day], cut: Day, limit: Size) -> Breach? {
+pub fn check_uses(known: Evidence, season_starts: [Day], cut: Day, limit: Size) -> Breach? {
   claim (result is none) == (acceptance.season_uses(known, season_starts, cut) <= limit)
 
   exposures = known.exposures.filter(exposure => is_use_in_season(exposure, season_starts, cut))
@@ -65,7 +65,7 @@ fn check_uses(known: Evidence, season_starts: [Day], cut: Day, limit: Size) -> B
   Breach { reason: :too_many_uses(limit), exposures }
 }
 
-fn check_grams(known: Evidence, season_starts: [Day], cut: Day, limit: Grams) -> Breach? {
+pub fn check_grams(known: Evidence, season_starts: [Day], cut: Day, limit: Grams) -> Breach? {
   claim (result is none) == (acceptance.season_micrograms(known, season_starts, cut) <= limit.units)
 
   exposures = known.exposures.filter(exposure => is_use_in_season(exposure, season_starts, cut))

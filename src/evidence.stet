@@ -3,6 +3,9 @@ import time
 
 pub type Day = time.DayNumber
 
+pub const first_day = -719_528  // 0000-01-01
+pub const last_day = 2_932_896  // 9999-12-31
+
 // Grams of an active ingredient per hectare.
 pub type Grams = Decimal(6) where it >= 0
 
@@ -67,3 +70,6 @@ pub fn Exposure.grams(self) -> Grams {
 }
 
 pub fn Exposure.is_from_water(self) -> Bool { @source is :additive or @carrier is not none }
+
+// The exposure as it would be if no fruit had been cut before this day.
+pub fn Exposure.postponed(self, day: Day) -> Exposure { Exposure { ..self, cut: max(@cut, day) } }

@@ -2,9 +2,17 @@
 import ./acceptance
 import ./blockers { Blocker }
 import ./buyers { Buyer }
-import ./evidence { Fruit }
+import ./evidence { Day, Fruit, first_day, last_day }
+import ./waiting
 
-pub data Verdict { buyer: Str, blockers: List<Blocker> }
+pub data Verdict {
+  buyer: Str,
+  blockers: List<Blocker>,
+
+  // The earliest day to put the cutting off to, if waiting would help. Fruit that's cut then still
+  // needs any laboratory tests that the buyer asks for.
+  wait_until: Day?,
+}
 
 pub fn Verdict.is_permitted(self) -> Bool { @blockers.is_empty() }
 
@@ -12,6 +20,16 @@ pub fn Verdict.is_permitted(self) -> Bool { @blockers.is_empty() }
 pub fn judge(lot: [Fruit], buyer: Buyer) -> Verdict {
   claim result.buyer == buyer.name
   claim result.is_permitted() == every fruit in lot { acceptance.accepts(buyer, fruit) }
+  claim if result.wait_until is some(day) {
+    not result.is_permitted()
+      and acceptance.would_accept(buyer, lot, day)
+      and every earlier in first_day..day { not acceptance.would_accept(buyer, lot, earlier) }
+  }
+
+  // A day is only withheld if none would do, or if nothing but a test is needed.
+  claim if result.wait_until is none and not acceptance.would_accept(buyer, lot, first_day) {
+    every day in first_day..=last_day { not acceptance.would_accept(buyer, lot, day) }
+  }
 
   var found = List<Blocker>()
   for fruit in lot {
@@ -22,5 +40,7 @@ pub fn judge(lot: [Fruit], buyer: Buyer) -> Verdict {
     }
   }
 
-  Verdict { buyer: buyer.name, blockers: found }
+  earliest = if found.is_empty() { none } else { waiting.earliest_day(lot, buyer) }
+  wait_until = if earliest == first_day { none } else { earliest }
+  Verdict { buyer: buyer.name, blockers: found, wait_until }
 }

@@ -14,3 +14,10 @@ test "every broken condition is listed" {
   reasons = judge(lot, buyer).blockers.map(blocker => blocker.breach.reason)
   expect reasons == [:banned, :cut_too_soon(7)]
 }
+
+test "a day is given only if there's something to wait for" {
+  lot = [fruit_with([treated("T1", 9, cut: 10)])]
+  expect judge(lot, buyer_with([:waiting_period(1)])).wait_until is none
+  expect judge(lot, buyer_with([:residue(1, :always)])).wait_until is none
+  expect judge(lot, buyer_with([:residue(1, :always), :waiting_period(7)])).wait_until == 16
+}

@@ -1,0 +1,97 @@
+// Finds the earliest day that putting off the cutting would help.
+//
+// Waiting until a day means that each harvest that was cut earlier is cut on that day instead, and
+// then washed with the same fruit as before. It meets every treatment on record up to that day.
+import ./acceptance
+import ./blockers
+import ./buyers { Buyer, Condition, Days }
+import ./evidence { Day, Evidence, Exposure, Fruit, first_day, last_day }
+
+// Returns none if no day would do, and `first_day` if there's nothing to wait for.
+pub fn earliest_day(lot: [Fruit], buyer: Buyer) -> Day? {
+  claim if result is some(day) { acceptance.would_accept(buyer, lot, day) }
+  claim every earlier in first_day..(result else last_day + 1) {
+    not acceptance.would_accept(buyer, lot, earlier)
+  }
+
+  // Waiting out one treatment can run into the next, so go on until no condition moves the day.
+  var day: Day = first_day
+  loop {
+    next = try next_chance(lot, buyer, day)
+    if next == day { return day }
+    day = next
+  }
+}
+
+// Each of these functions returns `day` if the fruit would pass on it. Otherwise it skips ahead
+// over days on which the fruit is sure to fail, and returns none if that's all of them.
+fn next_chance(lot: [Fruit], buyer: Buyer, day: Day) -> Day? {
+  claim (result == day) == acceptance.would_accept(buyer, lot, day)
+  claim if result is some(next) { next >= day }
+  claim every skipped in day..(result else last_day + 1) {
+    not acceptance.would_accept(buyer, lot, skipped)
+  }
+
+  var next = day
+  for fruit in lot {
+    for condition in buyer.conditions {
+      next = try next_chance_to_meet(fruit, condition, buyer.season_starts, next)
+    }
+  }
+
+  next
+}
+
+fn next_chance_to_meet(fruit: Fruit, condition: Condition, season_starts: [Day], day: Day) -> Day? {
+  claim (result == day) == acceptance.would_meet(fruit, condition, season_starts, day)
+  claim if result is some(next) { next >= day }
+  claim every skipped in day..(result else last_day + 1) {
+    not acceptance.would_meet(fruit, condition, season_starts, skipped)
+  }
+
+  known = fruit.by_ingredient.get(condition.ingredient) else return day
+  cut = max(fruit.cut, day)
+  match condition.rule {
+    :ban => if known.exposures.any(exposure => exposure.postponed(day).has_reached_fruit()) {
+      none
+    } else {
+      day
+    }
+    :waiting_period(days) => end_of_waiting_period(known, days, day)
+    :season_uses(limit) => if blockers.check_uses(known, season_starts, cut, limit) is none {
+      day
+    } else {
+      next_season(season_starts, cut)
+    }
+    :season_grams(limit) => if blockers.check_grams(known, season_starts, cut, limit) is none {
+      day
+    } else {
+      next_season(season_starts, cut)
+    }
+
+    // Nothing says how fast a residue fades, so no day is promised after a result over the limit.
+    :residue(limit, _) => if known.results.any(tested => tested.found > limit) { none } else { day }
+  }
+}
+
+fn end_of_waiting_period(known: Evidence, days: Days, day: Day) -> Day? {
+  claim (result == day) == acceptance.has_waited(known, days, day)
+  claim if result is some(next) { next >= day }
+  claim every skipped in day..(result else last_day + 1) {
+    not acceptance.has_waited(known, days, skipped)
+  }
+
+  var next = day
+  for exposure in known.exposures {
+    if blockers.is_too_recent(exposure.postponed(next), days) {
+      treated = try exposure.field_day()  // An additive is just as fresh on any other day.
+      next = try Day.of(treated + days)
+    }
+  }
+
+  next
+}
+
+fn next_season(season_starts: [Day], cut: Day) -> Day? {
+  season_starts.filter(start => start > cut).min()
+}
