@@ -7,7 +7,7 @@ pub type Reason =
   | banned
   | cut_too_soon(waiting_period: Days)
   | too_many_uses(limit: Size)
-  | too_many_grams(total: Grams, limit: Grams)
+  | too_many_grams(total_micrograms: i128, limit: Grams)
   | too_much_residue(limit: Residue)
   | residue_unproved(limit: Residue)
 
@@ -69,8 +69,8 @@ pub fn check_grams(known: Evidence, season_starts: [Day], cut: Day, limit: Grams
   claim (result is none) == (acceptance.season_micrograms(known, season_starts, cut) <= limit.units)
 
   exposures = known.exposures.filter(exposure => is_use_in_season(exposure, season_starts, cut))
-  total = exposures.sum(exposure => exposure.grams())
-  if total <= limit { return none }
+  total = exposures.sum(exposure => i128(exposure.grams().units))
+  if total <= limit.units { return none }
   Breach { reason: :too_many_grams(total, limit), exposures }
 }
 

@@ -116,3 +116,10 @@ test "a detection breaks a ban, but not a waiting period" {
   expect blocking(fruit, :ban) == "R1"
   expect blocking(fruit, :waiting_period(30)) is none
 }
+
+test "the largest amounts add up without overflow" {
+  most = Grams.units(Int.max_value())
+  fruit =
+    fruit_with([treated("T1", 1, cut: 10, grams: most), treated("T2", 2, cut: 10, grams: most)])
+  expect blocking(fruit, :season_grams(most)) == "T1 T2"
+}
