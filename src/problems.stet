@@ -1,0 +1,32 @@
+// The ways that records can contradict each other. None is skipped or guessed at, since a record
+// that's lost to a typing mistake could clear fruit that it should block.
+
+pub table Kind | noun: Str {
+  ingredient   | "ingredient"
+  product      | "product"
+  buyer        | "buyer"
+}
+
+pub type Problem =
+  | unknown(kind: Kind, name: Text, named_by: Text)
+  | repeated(kind: Kind, name: Text)
+  | repeated_ingredient(product: Text, ingredient: Text)
+
+pub Problem is Shown {
+  fn text(self) -> Text {
+    match self {
+      :unknown(kind, name, named_by) =>
+        "{named_by} names the {kind.noun} \"{name}\", which isn't listed"
+      :repeated(kind, name) => "the {kind.noun} \"{name}\" is listed twice"
+      :repeated_ingredient(product, ingredient) =>
+        "{product} lists the ingredient \"{ingredient}\" twice"
+    }
+  }
+}
+
+pub fn check_unique(kind: Kind, names: [Text]) {
+  var seen = Set<Text>()
+  for name in names {
+    if not seen.add(name) { fail Problem.repeated(kind, name) }
+  }
+}
