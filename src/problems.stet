@@ -4,6 +4,7 @@
 pub table Kind | noun: Str {
   ingredient   | "ingredient"
   product      | "product"
+  block        | "block"
   buyer        | "buyer"
 }
 
@@ -11,6 +12,7 @@ pub type Problem =
   | unknown(kind: Kind, name: Text, named_by: Text)
   | repeated(kind: Kind, name: Text)
   | repeated_ingredient(product: Text, ingredient: Text)
+  | dose_too_large(treatment: Text)
 
 pub Problem is Shown {
   fn text(self) -> Text {
@@ -20,6 +22,7 @@ pub Problem is Shown {
       :repeated(kind, name) => "the {kind.noun} \"{name}\" is listed twice"
       :repeated_ingredient(product, ingredient) =>
         "{product} lists the ingredient \"{ingredient}\" twice"
+      :dose_too_large(treatment) => "the dose of {treatment} is too large to work with"
     }
   }
 }
