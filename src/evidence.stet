@@ -35,7 +35,7 @@ pub type Stage = before_wash | after_wash
 
 // One ingredient's result in a laboratory's report.
 pub data LabResult {
-  record: Str,
+  record: Text,
   stage: Stage,
   is_pooled: Bool,  // The sample mixed fruit from several harvests.
 

@@ -5,6 +5,9 @@ pub table Kind | noun: Str {
   ingredient   | "ingredient"
   product      | "product"
   block        | "block"
+  harvest      | "harvest"
+  tank         | "tank"
+  record       | "record"
   buyer        | "buyer"
 }
 
@@ -13,6 +16,8 @@ pub type Problem =
   | repeated(kind: Kind, name: Text)
   | repeated_ingredient(product: Text, ingredient: Text)
   | dose_too_large(treatment: Text)
+  | out_of_order(entry: Text)
+  | washed_before_cut(entry: Text, harvest: Text)
 
 pub Problem is Shown {
   fn text(self) -> Text {
@@ -23,6 +28,8 @@ pub Problem is Shown {
       :repeated_ingredient(product, ingredient) =>
         "{product} lists the ingredient \"{ingredient}\" twice"
       :dose_too_large(treatment) => "the dose of {treatment} is too large to work with"
+      :out_of_order(entry) => "{entry} is dated before the entry above it in the tank log"
+      :washed_before_cut(entry, harvest) => "{entry} washes {harvest} before it was cut"
     }
   }
 }
