@@ -3,8 +3,10 @@
 import ./buyers { Buyer, Condition, Testing }
 import ./evidence { Day, Evidence, Exposure, Fruit, LabResult, Residue, first_day }
 
-pub spec fn accepts(buyer: Buyer, fruit: Fruit) -> Bool {
-  every condition in buyer.conditions { meets(fruit, condition, buyer.season_starts) }
+pub spec fn accepts(buyer: Buyer, lot: [Fruit]) -> Bool {
+  every fruit in lot {
+    every condition in buyer.conditions { meets(fruit, condition, buyer.season_starts) }
+  }
 }
 
 pub spec fn meets(fruit: Fruit, condition: Condition, season_starts: [Day]) -> Bool {

@@ -12,7 +12,7 @@ pub type Reason =
   | residue_unproved(limit: Residue)
 
 // A broken condition, with the records that break it.
-pub data Blocker { harvest: Str, ingredient: Str, breach: Breach }
+pub data Blocker { harvest: Text, ingredient: Text, breach: Breach }
 
 pub data Breach { reason: Reason, exposures: List<Exposure> = [], results: List<LabResult> = [] }
 

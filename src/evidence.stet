@@ -20,11 +20,11 @@ pub type Source =
 
 // A record that links an ingredient to a harvest.
 pub data Exposure {
-  record: Str,
+  record: Text,
   source: Source,
 
   // The other harvest that brought the ingredient into the wash water, if one did.
-  carrier: Str? = none,
+  carrier: Text? = none,
 
   // When the fruit that first bore the ingredient was cut. If there's a carrier, it's the carrier's
   // day, since that's when a treatment of its block stopped wearing off in the field.
@@ -48,7 +48,7 @@ pub data LabResult {
 // have reached the fruit if it had been left longer.
 pub data Evidence { exposures: List<Exposure> = [], results: List<LabResult> = [] }
 
-pub data Fruit { harvest: Str, cut: Day, by_ingredient: Map<Text, Evidence> }
+pub data Fruit { harvest: Text, cut: Day, by_ingredient: Map<Text, Evidence> }
 
 // The day of a treatment in the field, here or nearby.
 pub fn Exposure.field_day(self) -> Day? {

@@ -8,6 +8,7 @@ pub table Kind | noun: Str {
   harvest      | "harvest"
   tank         | "tank"
   record       | "record"
+  lot          | "lot"
   buyer        | "buyer"
 }
 

@@ -111,8 +111,6 @@ pub fn Tracer.fruit(self, harvest: Str) -> Fruit {
 
 // Adds all that a crop bore when it came in from the field.
 fn Tracer.add_exposures(self, edit by_ingredient: Map<Text, Evidence>, crop: Crop, carrier: Str?) {
-  from self, crop, carrier
-
   for ingredient, sprays in @histories[crop.block] {
     edit found = by_ingredient.get_or_insert(ingredient, Evidence {})
     for spray in sprays {

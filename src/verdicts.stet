@@ -6,7 +6,7 @@ import ./evidence { Day, Fruit, first_day, last_day }
 import ./waiting
 
 pub data Verdict {
-  buyer: Str,
+  buyer: Text,
   blockers: List<Blocker>,
 
   // The earliest day to put the cutting off to, if waiting would help. Fruit that's cut then still
@@ -19,7 +19,7 @@ pub fn Verdict.is_permitted(self) -> Bool { @blockers.is_empty() }
 // A harvest by itself is judged as a lot of one.
 pub fn judge(lot: [Fruit], buyer: Buyer) -> Verdict {
   claim result.buyer == buyer.name
-  claim result.is_permitted() == every fruit in lot { acceptance.accepts(buyer, fruit) }
+  claim result.is_permitted() == acceptance.accepts(buyer, lot)
   claim if result.wait_until is some(day) {
     not result.is_permitted()
       and acceptance.would_accept(buyer, lot, day)

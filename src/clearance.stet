@@ -1,0 +1,74 @@
+// The library's entry point. It decides which buyers may receive a plantation's lots and harvests.
+import ./acceptance
+import ./buyers { Buyer }
+import ./catalog { Catalog }
+import ./evidence { Fruit }
+import ./problems { Problem }
+import ./records { Records }
+import ./terms
+import ./tracing { Tracer }
+import ./verdicts { Verdict }
+
+// Records that have been checked against each other.
+pub type Plantation { tracer: Tracer, lots: Map<Text, List<Text>>, buyers: List<Buyer> }
+
+// Each buyer is in one of the two lists, in the order of the records.
+pub data Clearance { permitted: List<Text>, refused: List<Verdict> }
+
+// Fails with a Problem if the records contradict each other, or name something that isn't listed.
+pub fn Plantation.new(supplied: Records) -> Plantation {
+  known = Catalog(supplied.ingredients, supplied.products)
+  buyers = terms.buyers_from(supplied.buyers, known)
+  tracer = Tracer(supplied, known)
+
+  problems.check_unique(:lot, supplied.lots.map(lot => lot.id))
+  var lots = Map<Text, List<Text>>()
+  for lot in supplied.lots {
+    var harvests = List<Text>()
+    for harvest in lot.harvests {
+      if not tracer.has(harvest) { fail Problem.unknown(:harvest, harvest, lot.id) }
+      harvests.push_unique(harvest)
+    }
+
+    lots[lot.id] = harvests
+  }
+
+  Plantation { tracer, lots, buyers }
+}
+
+pub fn Plantation.lot_ids(self) -> List<Text> { @lots.keys() }
+
+pub fn Plantation.harvest_ids(self) -> List<Text> { @tracer.harvest_ids() }
+
+// This and the next two return none for an id that isn't in the records.
+pub fn Plantation.clear_lot(self, id: Str) -> Clearance? {
+  harvests = try @lots.get(id)
+  decide(harvests.map(harvest => @tracer.fruit(harvest)), @buyers)
+}
+
+pub fn Plantation.clear_harvest(self, id: Str) -> Clearance? { decide([try @fruit(id)], @buyers) }
+
+// What a harvest was exposed to, and what the laboratory found in it.
+pub fn Plantation.fruit(self, harvest: Str) -> Fruit? {
+  if @tracer.has(harvest) { @tracer.fruit(harvest) } else { none }
+}
+
+fn decide(lot: [Fruit], buyers: [Buyer]) -> Clearance {
+  claim every name in result.permitted {
+    any buyer in buyers { buyer.name == name and acceptance.accepts(buyer, lot) }
+  }
+
+  claim every buyer in buyers {
+    if acceptance.accepts(buyer, lot) { result.permitted.has(buyer.name) }
+  }
+
+  claim result.permitted.size + result.refused.size == buyers.size
+
+  var permitted = List<Text>(), refused = List<Verdict>()
+  for buyer in buyers {
+    verdict = verdicts.judge(lot, buyer)
+    if verdict.is_permitted() { permitted.push(verdict.buyer) } else { refused.push(verdict) }
+  }
+
+  Clearance { permitted, refused }
+}
