@@ -2,7 +2,7 @@
 import ./acceptance
 import ./buyers { Buyer }
 import ./catalog { Catalog }
-import ./evidence { Fruit }
+import ./evidence { Exposure, Fruit }
 import ./problems { Problem }
 import ./records { Records }
 import ./terms
@@ -46,11 +46,25 @@ pub fn Plantation.clear_lot(self, id: Str) -> Clearance? {
   decide(harvests.map(harvest => @tracer.fruit(harvest)), @buyers)
 }
 
-pub fn Plantation.clear_harvest(self, id: Str) -> Clearance? { decide([try @fruit(id)], @buyers) }
+pub fn Plantation.clear_harvest(self, id: Str) -> Clearance? {
+  if not @tracer.has(id) { return none }
+  decide([@tracer.fruit(id)], @buyers)
+}
 
-// What a harvest was exposed to, and what the laboratory found in it.
-pub fn Plantation.fruit(self, harvest: Str) -> Fruit? {
-  if @tracer.has(harvest) { @tracer.fruit(harvest) } else { none }
+// All that reached a harvest, by ingredient in sorted order. A record appears once for each way
+// that it did.
+pub fn Plantation.exposures(self, harvest: Str) -> Map<Text, List<Exposure>>? {
+  if not @tracer.has(harvest) { return none }
+  fruit = @tracer.fruit(harvest)
+
+  var by_ingredient = Map<Text, List<Exposure>>()
+  for ingredient in fruit.by_ingredient.keys().sorted() {
+    known = fruit.by_ingredient[ingredient]
+    reached = known.exposures.filter(exposure => exposure.has_reached_fruit())
+    if not reached.is_empty() { by_ingredient[ingredient] = reached }
+  }
+
+  by_ingredient
 }
 
 fn decide(lot: [Fruit], buyers: [Buyer]) -> Clearance {

@@ -31,9 +31,15 @@ test "an id that isn't in the records has no answer" {
   plantation = load(example)
   expect plantation.clear_lot("H1") is none
   expect plantation.clear_harvest("L1") is none
+  expect plantation.exposures("L1") is none
 }
 
 test "a lot that's repeated, or has an unknown harvest, is refused" {
   expect load(example_with(`"L2"`, `"L1"`)) fails Problem.repeated(:lot, "L1")
   expect load(example_with(`["H1", "H2"]`, `["X"]`)) fails Problem.unknown(:harvest, "X", "L2")
+}
+
+test "a harvest wasn't exposed to a treatment that came after it" {
+  plantation = load(example_with("2027-02-10", "2027-03-03"))
+  expect (try plantation.exposures("H4")).keys() == ["imazalil", "mancozeb"]
 }
