@@ -1,0 +1,62 @@
+#!/bin/sh
+# Runs a year of a large plantation through each command: 200 blocks of 4 ha, 10,400 treatments,
+# 10,400 harvests, 30 harvests to each filling of the tank, 5,200 mixed lots and 10 buyers.
+set -eu
+
+python3 - > year.json <<'PYTHON'
+import datetime, json
+
+def date(day):
+    return str(datetime.date(2027, 1, 1) + datetime.timedelta(day))
+
+def outline(block):
+    east, north = 620000 + block % 20 * 210, 9640000 + block // 20 * 210
+    return [[east, north], [east + 200, north], [east + 200, north + 200], [east, north + 200]]
+
+ingredients = [f"I{n}" for n in range(500)]
+treatments, harvests, log = [], [], []
+for week in range(52):
+    for block in range(200):
+        name, day = f"{week}-{block}", date(week * 7 + 5)
+        treatments.append({"id": "T" + name, "date": date(week * 7), "product": f"P{week % 10}",
+                           "blocks": [f"B{block}"], "units_per_hectare": 1.5, "drift_meters": 30})
+        harvests.append({"id": "H" + name, "block": f"B{block}", "date": day})
+        if block % 30 == 0:
+            log.append({"id": "F" + name, "date": day, "tank": "Main", "event": "refill"})
+        log.append({"id": "W" + name, "date": day, "tank": "Main", "event": {"wash": ["H" + name]}})
+
+# Fruit is cut 5 days after each spraying, so only the last buyer's waiting period is too long. It's
+# for I0, which is sprayed in 6 of the weeks.
+buyers = [{"name": f"Buyer {n}", "banned": ingredients[10:],
+           "waiting_days": {name: 5 for name in ingredients[:10]},
+           "season_starts": [date(0), date(182)],
+           "uses_per_season": {name: 3 for name in ingredients[:10]}} for n in range(10)]
+buyers[-1]["waiting_days"]["I0"] = 6
+
+print(json.dumps({
+    "ingredients": ingredients,
+    "products": [{"name": f"P{n}", "grams_per_unit": {f"I{n}": 500}} for n in range(10)],
+    "blocks": [{"id": f"B{block}", "outline": outline(block)} for block in range(200)],
+    "treatments": treatments, "harvests": harvests, "tanks": ["Main"], "tank_log": log,
+    "lab_tests": [], "buyers": buyers,
+    "lots": [{"id": f"L{n}", "harvests": [harvest["id"] for harvest in harvests[2 * n:2 * n + 2]]}
+             for n in range(5200)],
+}))
+PYTHON
+
+expect_count() {
+  count=$(grep -c -- "$2" out || true)
+  [ "$count" = "$1" ] || { echo "expected $1 lines with '$2', but got $count"; exit 1; }
+}
+
+"$PROGRAM" lots year.json > out
+expect_count 51400 'permitted: '
+expect_count 600 'refused: Buyer 9 (put off cutting until'
+expect_count 100 'until 2027-01-07'
+
+"$PROGRAM" harvests year.json > out
+expect_count 102800 'permitted: '
+
+# The last harvest followed 19 others in its water, and drift takes in the row of blocks below.
+"$PROGRAM" exposures year.json H51-199 > out
+expect_count $((52 * 40)) '^    T'
