@@ -18,3 +18,22 @@ SPEC.md is a short brief. These are the readings that the program follows until 
 5. A test that's too coarse for a limit never clears fruit, and no other test outweighs one that's over the limit.
 6. Fruit that meets a buyer's conditions is never refused, and each refusal names the records behind it.
 7. The date that I'm told to wait for works, and no earlier one does.
+
+## Other rules
+- A buyer accepts any ingredient that it sets no condition on.
+- A treatment on the day of a cut came before it. A waiting period of 7 days from March 1 allows cutting on March 8.
+- A figure that equals its limit passes, and a test whose reporting limit equals the buyer's limit is fine enough.
+- Drift reaches the whole of any block that has a part within the distance, or exactly at it. With `drift_meters` 0 it reaches none, even one that touches. Blocks are taken not to overlap.
+- Each treatment is one use of every ingredient in its product, on each block that it names. Two products sprayed together are two uses.
+- A harvest's season runs from the buyer's latest start on or before the cut, or else from the beginning of the records. The last season never ends, so a date for a seasonal limit needs a later start on record.
+- Water holds all that entered it since the last refill, undiluted. Fruit picks that up and takes it to the next tank, and isn't affected by what enters after it left.
+- A harvest that's washed in parts counts as wholly in each wash. One that the tank log doesn't mention shared no water.
+- For a treatment that came in the water, the waiting period runs to the cutting of the fruit that brought it. If that fruit met the period, so does the rest.
+- Any amount that a laboratory finds is an exposure, even with no treatment to explain it. It breaks a ban, and passes to fruit that's washed with or after that harvest.
+- A sample from several harvests counts against each of them, and proves nothing for any.
+- A sample from before the wash proves nothing about an ingredient that the water may have brought. `after_wash` means after the harvest's last wash.
+- No date is given after a residue over the limit, since nothing says how fast it fades.
+- Treatments, tank log entries and laboratory tests share one set of ids. Names other than ingredients have to match exactly.
+- Numbers are never rounded. One with too many decimal places is refused: more than 3 for a product's strength or rate, or 6 for a limit or a result.
+- A harvest or a block that's named twice in one record counts once.
+- The command shows a record once for each broken condition or ingredient, by its first route. The library returns every route.
