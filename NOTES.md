@@ -28,7 +28,7 @@ SPEC.md is a short brief. These are the readings that the program follows until 
 - A harvest's season runs from the buyer's latest start on or before the cut, or else from the beginning of the records. The last season never ends, so a date for a seasonal limit needs a later start on record.
 - Water holds all that entered it since the last refill, undiluted. Fruit picks that up and takes it to the next tank, and isn't affected by what enters after it left.
 - A harvest that's washed in parts counts as wholly in each wash. One that the tank log doesn't mention shared no water.
-- For a treatment that came in the water, the waiting period runs to the cutting of the fruit that brought it. If that fruit met the period, so does the rest.
+- For a treatment that came in the water, the waiting period runs to the cutting of the fruit that brought it.
 - Any amount that a laboratory finds is an exposure, even with no treatment to explain it. It breaks a ban, and passes to fruit that's washed with or after that harvest.
 - A sample from several harvests counts against each of them, and proves nothing for any.
 - A sample from before the wash proves nothing about an ingredient that the water may have brought. `after_wash` means after the harvest's last wash.

@@ -66,6 +66,6 @@ These are proved, given the exposures and laboratory results that were found for
 - Fruit that needs a test is never cleared by tests that are too coarse for the limit, and no retest outweighs a result over the limit.
 - If a date is given, the lot would pass on it, apart from missing tests, and on no earlier date. If a refusal has no date, then none would do, or only a test is missing.
 
-Finding the exposures is only tested. That covers distances between blocks, drift, wash water, and gathering an ingredient's uses from different products. Reading the records and buyers' terms, which records a refusal cites, and the report's text are also only tested. The whole library is compared with a slow model on generated plantations, and a year of 200 blocks, 10,400 harvests and 10 buyers takes about 3 seconds.
+Finding the exposures is only tested. That covers distances between blocks, drift, wash water, and gathering an ingredient's uses from different products. Reading the records and buyers' terms, looking up a lot's harvests, which records a refusal cites, and the report's text are also only tested. The whole library is compared with a slow model on generated plantations, and a year of 200 blocks, 10,400 harvests and 10 buyers takes about 3 seconds.
 
 Nothing can tell whether the records are complete. A treatment or a wash that nobody wrote down blocks nothing.

@@ -76,6 +76,10 @@ fn decide(lot: [Fruit], buyers: [Buyer]) -> Clearance {
     if acceptance.accepts(buyer, lot) { result.permitted.has(buyer.name) }
   }
 
+  claim every verdict in result.refused {
+    any buyer in buyers { verdict == verdicts.judge(lot, buyer) }
+  }
+
   claim result.permitted.size + result.refused.size == buyers.size
 
   var permitted = List<Text>(), refused = List<Verdict>()

@@ -8,6 +8,10 @@ spec fn has_exposure(fruit: Fruit, ingredient: Text, exposure: Exposure) -> Bool
   fruit.by_ingredient.get(ingredient) is some(known) and known.exposures.has(exposure)
 }
 
+spec fn was_exposed(exposure: Exposure) -> Bool {
+  if exposure.source is :treatment(day, _) | :drift(day) { day <= exposure.cut } else { true }
+}
+
 // No laboratory result, new season or other condition lets a banned ingredient through.
 pub proof fn banned_fruit_never_ships(
   lot: [Fruit],
@@ -18,7 +22,7 @@ pub proof fn banned_fruit_never_ships(
 ) {
   require lot.has(fruit), has_exposure(fruit, ingredient, exposure)
   require buyer.conditions.has(Condition { ingredient, rule: :ban })
-  require if exposure.source is :treatment(day, _) | :drift(day) { day <= exposure.cut }
+  require was_exposed(exposure)
 
   claim not judge(lot, buyer).is_permitted()
 
@@ -73,7 +77,7 @@ pub proof fn coarse_tests_prove_nothing(
   require buyer.conditions.has(Condition { ingredient, rule: :residue(limit, testing) })
   require fruit.by_ingredient.get(ingredient) is some(known)
     and (every tested in known.results { tested.reporting_limit > limit })
-    and (testing == :always or any exposure in known.exposures { exposure.has_reached_fruit() })
+    and (testing == :always or any exposure in known.exposures { was_exposed(exposure) })
 
   claim not judge(lot, buyer).is_permitted()
 }
