@@ -17,7 +17,7 @@ SPEC.md is a short brief. These are the readings that the program follows until 
 4. A mixed lot goes only to buyers who would take each harvest in it.
 5. A test that's too coarse for a limit never clears fruit, and no other test outweighs one that's over the limit.
 6. Fruit that meets a buyer's conditions is never refused, and each refusal names the records behind it.
-7. The date that I'm told to wait for works, and no earlier one does.
+7. The date that I'm told to wait for works, and no earlier one does. If the fruit would need a test then, I'm told that too.
 
 ## Other rules
 - A buyer accepts any ingredient that it sets no condition on.
@@ -32,6 +32,7 @@ SPEC.md is a short brief. These are the readings that the program follows until 
 - Any amount that a laboratory finds is an exposure, even with no treatment to explain it. It breaks a ban, and passes to fruit that's washed with or after that harvest.
 - A sample from several harvests counts against each of them, and proves nothing for any.
 - A sample from before the wash proves nothing about an ingredient that the water may have brought. `after_wash` means after the harvest's last wash.
+- A test on record doesn't count toward a date if waiting puts off that harvest's cut, or lets the water bring it more of the ingredient. The report then asks for a new one.
 - No date is given after a residue over the limit, since nothing says how fast it fades.
 - Treatments, tank log entries and laboratory tests share one set of ids. Names other than ingredients have to match exactly.
 - Numbers are never rounded. One with too many decimal places is refused: more than 3 for a product's strength or rate, or 6 for a limit or a result.

@@ -21,7 +21,7 @@ Lot L2
 
 `harvests` in place of `lots` gives the same for single harvests, and `exposures` lists what reached each one. With no ids, they report everything. The exit code is 0 for a report, even one with refusals, 2 for a mistake in the arguments or the records, and 3 if output was lost.
 
-**The date is for cutting.** Holding fruit that's already cut doesn't clear it. The date is the first on which the lot would pass if none of its fruit, or of the fruit that shared its water, had been cut earlier. It allows for every treatment on record, including later ones. Fruit that's cut then still needs any tests that the buyer asks for.
+**The date is for cutting.** Holding fruit that's already cut doesn't clear it. The date is the first on which the lot would pass if none of its fruit, or of the fruit that shared its water, had been cut earlier. It allows for every treatment on record, including later ones. If the buyer would then need a laboratory test too, the report adds "and test that fruit".
 
 ## The records
 Start from [examples/plantation.json](examples/plantation.json). Every list has to be there, even if it's empty, and every name that a record uses has to be listed. So a misspelled ban is an error, and never a pass.

@@ -40,6 +40,26 @@ pub spec fn would_meet(fruit: Fruit, condition: Condition, season_starts: [Day],
   }
 }
 
+// Whether any of those tests would have to be supplied.
+pub spec fn would_need_test(buyer: Buyer, lot: [Fruit], day: Int) -> Bool {
+  any fruit in lot {
+    any condition in buyer.conditions { would_lack_test(fruit, condition, day) }
+  }
+}
+
+// A test on record only counts if waiting changes neither the cut nor what reached the fruit.
+pub spec fn would_lack_test(fruit: Fruit, condition: Condition, day: Int) -> Bool {
+  :residue(limit, testing) = condition.rule else return false
+  known = fruit.by_ingredient.get(condition.ingredient) else Evidence {}
+  is_excused = testing == :if_exposed and is_untouched(known, day)
+  is_proved = any tested in known.results { can_check(tested, known, limit) }
+  is_same_fruit = day <= fruit.cut and every exposure in known.exposures {
+    came_after(exposure, exposure.cut) == came_after(exposure, max(exposure.cut, day))
+  }
+
+  not is_excused and not (is_proved and is_same_fruit)
+}
+
 pub spec fn is_untouched(known: Evidence, not_before: Int) -> Bool {
   every exposure in known.exposures { came_after(exposure, max(exposure.cut, not_before)) }
 }

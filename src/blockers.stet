@@ -91,12 +91,19 @@ fn check_residue(known: Evidence, limit: Residue, testing: Testing) -> Breach? {
   has_reached = known.exposures.any(exposure => exposure.has_reached_fruit())
   if testing is :if_exposed and not has_reached { return none }
 
-  is_in_water =
-    known.exposures.any(exposure => exposure.has_reached_fruit() and exposure.is_from_water())
-  if known.results.any(tested => shortcoming(tested, limit, is_in_water) is none) { return none }
+  if has_fit_test(known, limit) { return none }
 
   exposures = known.exposures.filter(exposure => exposure.has_reached_fruit())
   Breach { reason: :residue_unproved(limit), exposures, results: known.results }
+}
+
+// Whether some test could have shown that the harvest was over the limit.
+pub fn has_fit_test(known: Evidence, limit: Residue) -> Bool {
+  claim result == any tested in known.results { acceptance.can_check(tested, known, limit) }
+
+  is_in_water =
+    known.exposures.any(exposure => exposure.has_reached_fruit() and exposure.is_from_water())
+  known.results.any(tested => shortcoming(tested, limit, is_in_water) is none)
 }
 
 pub type Shortcoming = too_coarse | pooled | taken_before_wash

@@ -1,7 +1,8 @@
 // What must never happen to a buyer or a grower. These claims are worded without the definitions
 // in acceptance.stet, so that they don't share a mistake in those.
+import ./acceptance
 import ./buyers { Buyer, Condition, Days, Testing }
-import ./evidence { Day, Exposure, Fruit, Residue }
+import ./evidence { Day, Evidence, Exposure, Fruit, Residue }
 import ./verdicts { judge }
 
 spec fn has_exposure(fruit: Fruit, ingredient: Text, exposure: Exposure) -> Bool {
@@ -46,6 +47,46 @@ pub proof fn freshly_treated_fruit_never_ships(
 
   claim not judge(lot, buyer).is_permitted()
   claim if judge(lot, buyer).wait_until is some(until) { until >= treated + days }
+}
+
+// The same harvest, as it would be if no fruit had been cut before this day. If that puts its own
+// cut off, then it's other fruit, and has no tests.
+spec fn is_put_off(fruit: Fruit, later: Fruit, day: Day) -> Bool {
+  later.cut == max(fruit.cut, day) and every ingredient: Text {
+    before = fruit.by_ingredient.get(ingredient) else Evidence {}
+    after = later.by_ingredient.get(ingredient) else Evidence {}
+    after.exposures == before.exposures.map(exposure => exposure.postponed(day))
+      and after.results == if fruit.cut < day { [] } else { before.results }
+  }
+}
+
+// A grower who waits as told, and isn't told to test, is never refused again.
+pub proof fn waiting_is_never_in_vain(lot: [Fruit], buyer: Buyer, day: Day, later: [Fruit]) {
+  require judge(lot, buyer).wait_until == day, not judge(lot, buyer).needs_test_then
+  require later.size == lot.size, every i in 0..lot.size { is_put_off(lot[i], later[i], day) }
+
+  claim judge(later, buyer).is_permitted()
+
+  prove acceptance.would_accept(buyer, lot, day)
+  prove not acceptance.would_need_test(buyer, lot, day)
+  prove every i in 0..lot.size {
+    every condition in buyer.conditions { acceptance.meets(later[i], condition, buyer.season_starts) }
+  } by { meets_when_put_off(lot[i], later[i], condition, buyer.season_starts, day) }
+  prove acceptance.accepts(buyer, later)
+}
+
+proof fn meets_when_put_off(fruit: Fruit, later: Fruit, condition: Condition, starts: [Day], day: Day) {
+  require is_put_off(fruit, later, day)
+  require acceptance.would_meet(fruit, condition, starts, day)
+  require not acceptance.would_lack_test(fruit, condition, day)
+
+  claim acceptance.meets(later, condition, starts)
+
+  spec before = fruit.by_ingredient.get(condition.ingredient) else Evidence {}
+  spec after = later.by_ingredient.get(condition.ingredient) else Evidence {}
+  prove after.exposures == before.exposures.map(exposure => exposure.postponed(day))
+  prove acceptance.season_uses(after, starts, later.cut) == acceptance.season_uses(before, starts, later.cut)
+  prove acceptance.season_micrograms(after, starts, later.cut) == acceptance.season_micrograms(before, starts, later.cut)
 }
 
 // Good fruit never carries bad fruit through, and two good harvests never make a bad lot.

@@ -33,6 +33,20 @@ test "harvests reports the ones that are asked for" with scenarios {
   })
 }
 
+test "a date that runs into a later treatment comes with the test that it calls for"
+    with scenarios {
+  dipped = example_with(
+    `"treatments": [`,
+    `"treatments": [{"id": "T4", "date": "2027-03-03", "product": "Crown Dip",`
+      + `"blocks": ["Guayacán"], "units_per_hectare": 1, "drift_meters": 0},`,
+  )
+
+  with_records(dipped, () => {
+    stdout = example_lots.replace("2027-03-04)", "2027-03-04, and test that fruit)")
+    expect run_command("lots in") == CommandResult { stdout }
+  })
+}
+
 test "exposures lists what reached a harvest" with scenarios {
   with_records(example, () => {
     stdout = """

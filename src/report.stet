@@ -29,8 +29,8 @@ pub fn of_exposures(title: Str, by_ingredient: Map<Text, List<Exposure>>) -> Tex
 
 fn outlook(verdict: Verdict) -> Text {
   day = verdict.wait_until else return "no date to wait for"
-  needs_test = verdict.blockers.any(blocker => blocker.breach.reason is :residue_unproved(_))
-  "put off cutting until {date(day)}{if needs_test { ", and test that fruit" } else { "" }}"
+  also = if verdict.needs_test_then { ", and test that fruit" } else { "" }
+  "put off cutting until {date(day)}{also}"
 }
 
 fn add_blocker(edit text: Text, blocker: Blocker) {

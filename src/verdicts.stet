@@ -9,9 +9,11 @@ pub data Verdict {
   buyer: Text,
   blockers: List<Blocker>,
 
-  // The earliest day to put the cutting off to, if waiting would help. Fruit that's cut then still
-  // needs any laboratory tests that the buyer asks for.
+  // The earliest day to put the cutting off to, if waiting would help.
   wait_until: Day?,
+
+  // Whether the lot would need a laboratory test as well, after waiting until that day.
+  needs_test_then: Bool,
 }
 
 pub fn Verdict.is_permitted(self) -> Bool { @blockers.is_empty() }
@@ -25,6 +27,9 @@ pub fn judge(lot: [Fruit], buyer: Buyer) -> Verdict {
       and acceptance.would_accept(buyer, lot, day)
       and every earlier in first_day..day { not acceptance.would_accept(buyer, lot, earlier) }
   }
+
+  claim result.needs_test_then
+    == (result.wait_until is some(day) and acceptance.would_need_test(buyer, lot, day))
 
   // A day is only withheld if none would do, or if nothing but a test is needed.
   claim if result.wait_until is none and not acceptance.would_accept(buyer, lot, first_day) {
@@ -42,5 +47,6 @@ pub fn judge(lot: [Fruit], buyer: Buyer) -> Verdict {
 
   earliest = if found.is_empty() { none } else { waiting.earliest_day(lot, buyer) }
   wait_until = if earliest == first_day { none } else { earliest }
-  Verdict { buyer: buyer.name, blockers: found, wait_until }
+  needs_test_then = wait_until is some(day) and waiting.needs_test(lot, buyer, day)
+  Verdict { buyer: buyer.name, blockers: found, wait_until, needs_test_then }
 }

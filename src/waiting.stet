@@ -95,3 +95,26 @@ fn end_of_waiting_period(known: Evidence, days: Days, day: Day) -> Day? {
 fn next_season(season_starts: [Day], cut: Day) -> Day? {
   season_starts.filter(start => start > cut).min()
 }
+
+// Whether the buyer would still ask for a test after waiting until this day. That can differ from
+// what it asks for now, since the fruit may meet a later treatment.
+pub fn needs_test(lot: [Fruit], buyer: Buyer, day: Day) -> Bool {
+  claim result == acceptance.would_need_test(buyer, lot, day)
+
+  lot.any(fruit => buyer.conditions.any(condition => lacks_test(fruit, condition, day)))
+}
+
+fn lacks_test(fruit: Fruit, condition: Condition, day: Day) -> Bool {
+  claim result == acceptance.would_lack_test(fruit, condition, day)
+
+  :residue(limit, testing) = condition.rule else return false
+  known = fruit.by_ingredient.get(condition.ingredient) else return testing is :always
+  is_exposed = known.exposures.any(exposure => exposure.postponed(day).has_reached_fruit())
+  if testing is :if_exposed and not is_exposed { return false }
+
+  // A sample says nothing of fruit that's cut later, or that picks up more from a carrier that is.
+  picks_up_more = known.exposures.any(
+    exposure => exposure.postponed(day).has_reached_fruit() and not exposure.has_reached_fruit()
+  )
+  fruit.cut < day or picks_up_more or not blockers.has_fit_test(known, limit)
+}

@@ -43,3 +43,25 @@ test "a wait that would outlast the calendar has no day" {
   expect earliest_day(lot, buyer_with([:waiting_period(last_day - 9)])) == last_day
   expect earliest_day(lot, buyer_with([:waiting_period(last_day - 8)])) is none
 }
+
+test "waiting can run into a treatment that calls for a test" {
+  lot = [fruit_with([treated("T1", 12, cut: 10)])]
+  buyer = buyer_with([:residue(1, :if_exposed)])
+  expect not needs_test(lot, buyer, 11)
+  expect needs_test(lot, buyer, 12)
+}
+
+test "a test on record doesn't cover fruit that's cut later" {
+  lot = [fruit_with([treated("T1", 9, cut: 10)], results: [tested("R1", 0)])]
+  buyer = buyer_with([:residue(1, each(:always, :if_exposed))])
+  expect not needs_test(lot, buyer, 10)
+  expect needs_test(lot, buyer, 11)
+}
+
+test "a test on record doesn't cover what a carrier would bring if it were cut later" {
+  carried = Exposure { ..treated("T1", 8, cut: 5), carrier: "H2" }
+  lot = [fruit_with([carried], results: [tested("R1", 0)])]
+  buyer = buyer_with([:residue(1, :always)])
+  expect not needs_test(lot, buyer, 7)
+  expect needs_test(lot, buyer, 8)
+}
