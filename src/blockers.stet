@@ -2,6 +2,7 @@
 import ./acceptance
 import ./buyers { Condition, Days, Testing }
 import ./evidence { Evidence, Day, Exposure, Fruit, Grams, LabResult, Residue, first_day }
+import ./grounds
 
 pub type Reason =
   | banned
@@ -20,6 +21,7 @@ const no_evidence = Evidence {}
 
 pub fn find(fruit: Fruit, condition: Condition, season_starts: [Day]) -> Blocker? {
   claim (result is none) == acceptance.meets(fruit, condition, season_starts)
+  claim if result is some(blocker) { grounds.explains(blocker, fruit, condition, season_starts) }
 
   known = fruit.by_ingredient.get(condition.ingredient) else no_evidence
   breach = try match condition.rule {
@@ -35,6 +37,7 @@ pub fn find(fruit: Fruit, condition: Condition, season_starts: [Day]) -> Blocker
 
 fn check_ban(known: Evidence) -> Breach? {
   claim (result is none) == acceptance.is_untouched(known, first_day)
+  claim if result is some(breach) { grounds.cites_ban(breach, known) }
 
   exposures = known.exposures.filter(exposure => exposure.has_reached_fruit())
   if exposures.is_empty() { return none }
@@ -43,6 +46,7 @@ fn check_ban(known: Evidence) -> Breach? {
 
 fn check_waiting_period(known: Evidence, days: Days) -> Breach? {
   claim (result is none) == acceptance.has_waited(known, days, first_day)
+  claim if result is some(breach) { grounds.cites_waiting_period(breach, known, days) }
 
   exposures = known.exposures.filter(exposure => is_too_recent(exposure, days))
   if exposures.is_empty() { return none }
@@ -59,6 +63,7 @@ pub fn is_too_recent(exposure: Exposure, days: Days) -> Bool {
 
 pub fn check_uses(known: Evidence, season_starts: [Day], cut: Day, limit: Size) -> Breach? {
   claim (result is none) == (acceptance.season_uses(known, season_starts, cut) <= limit)
+  claim if result is some(breach) { grounds.cites_uses(breach, known, season_starts, cut, limit) }
 
   exposures = known.exposures.filter(exposure => is_use_in_season(exposure, season_starts, cut))
   if exposures.size <= limit { return none }
@@ -67,6 +72,9 @@ pub fn check_uses(known: Evidence, season_starts: [Day], cut: Day, limit: Size) 
 
 pub fn check_grams(known: Evidence, season_starts: [Day], cut: Day, limit: Grams) -> Breach? {
   claim (result is none) == (acceptance.season_micrograms(known, season_starts, cut) <= limit.units)
+  claim if result is some(breach) {
+    grounds.cites_grams(breach, known, season_starts, cut, limit)
+  }
 
   exposures = known.exposures.filter(exposure => is_use_in_season(exposure, season_starts, cut))
   total = exposures.sum(exposure => i128(exposure.grams().units))
@@ -82,6 +90,7 @@ fn is_use_in_season(exposure: Exposure, season_starts: [Day], cut: Day) -> Bool 
 
 fn check_residue(known: Evidence, limit: Residue, testing: Testing) -> Breach? {
   claim (result is none) == acceptance.is_within_residue_limit(known, limit, testing)
+  claim if result is some(breach) { grounds.cites_residue(breach, known, limit) }
 
   too_high = known.results.filter(tested => tested.found > limit)
   if not too_high.is_empty() {

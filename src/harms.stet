@@ -1,8 +1,10 @@
 // What must never happen to a buyer or a grower. These claims are worded without the definitions
 // in acceptance.stet, so that they don't share a mistake in those.
 import ./acceptance
+import ./blockers { Blocker }
 import ./buyers { Buyer, Condition, Days, Testing }
 import ./evidence { Day, Evidence, Exposure, Fruit, Residue }
+import ./grounds
 import ./verdicts { judge }
 
 spec fn has_exposure(fruit: Fruit, ingredient: Text, exposure: Exposure) -> Bool {
@@ -49,6 +51,46 @@ pub proof fn freshly_treated_fruit_never_ships(
   claim if judge(lot, buyer).wait_until is some(until) { until >= treated + days }
 }
 
+// Nobody is refused without a record to look at, unless what's wrong is that there's no test. Nor
+// is a harvest blamed that isn't in the lot, or a record that has nothing to do with it.
+pub proof fn refusals_can_be_checked(lot: [Fruit], buyer: Buyer, blocker: Blocker) {
+  require judge(lot, buyer).blockers.has(blocker)
+
+  spec breach = blocker.breach
+  claim has_grounds(blocker)
+  claim any fruit in lot {
+    known = fruit.by_ingredient.get(blocker.ingredient) else Evidence {}
+    fruit.harvest == blocker.harvest
+      and (every exposure in breach.exposures { known.exposures.has(exposure) })
+      and every tested in breach.results { known.results.has(tested) }
+  }
+
+  prove grounds.explains_all(judge(lot, buyer).blockers, lot, buyer)
+  prove every fruit in lot {
+    every condition in buyer.conditions {
+      if grounds.explains(blocker, fruit, condition, buyer.season_starts) { has_grounds(blocker) }
+    }
+  } by {
+    explanation_has_grounds(blocker, fruit, condition, buyer.season_starts)
+  }
+}
+
+spec fn has_grounds(blocker: Blocker) -> Bool {
+  breach = blocker.breach
+  breach.exposures.size + breach.results.size > 0 or breach.reason is :residue_unproved(_)
+}
+
+proof fn explanation_has_grounds(
+  blocker: Blocker,
+  fruit: Fruit,
+  condition: Condition,
+  season_starts: [Day],
+) {
+  require grounds.explains(blocker, fruit, condition, season_starts)
+
+  claim has_grounds(blocker)
+}
+
 // The same harvest, as it would be if no fruit had been cut before this day. If that puts its own
 // cut off, then it's other fruit, and has no tests.
 spec fn is_put_off(fruit: Fruit, later: Fruit, day: Day) -> Bool {
@@ -70,12 +112,23 @@ pub proof fn waiting_is_never_in_vain(lot: [Fruit], buyer: Buyer, day: Day, late
   prove acceptance.would_accept(buyer, lot, day)
   prove not acceptance.would_need_test(buyer, lot, day)
   prove every i in 0..lot.size {
-    every condition in buyer.conditions { acceptance.meets(later[i], condition, buyer.season_starts) }
-  } by { meets_when_put_off(lot[i], later[i], condition, buyer.season_starts, day) }
+    every condition in buyer.conditions {
+      acceptance.meets(later[i], condition, buyer.season_starts)
+    }
+  } by {
+    meets_when_put_off(lot[i], later[i], condition, buyer.season_starts, day)
+  }
+
   prove acceptance.accepts(buyer, later)
 }
 
-proof fn meets_when_put_off(fruit: Fruit, later: Fruit, condition: Condition, starts: [Day], day: Day) {
+proof fn meets_when_put_off(
+  fruit: Fruit,
+  later: Fruit,
+  condition: Condition,
+  starts: [Day],
+  day: Day,
+) {
   require is_put_off(fruit, later, day)
   require acceptance.would_meet(fruit, condition, starts, day)
   require not acceptance.would_lack_test(fruit, condition, day)
@@ -85,8 +138,10 @@ proof fn meets_when_put_off(fruit: Fruit, later: Fruit, condition: Condition, st
   spec before = fruit.by_ingredient.get(condition.ingredient) else Evidence {}
   spec after = later.by_ingredient.get(condition.ingredient) else Evidence {}
   prove after.exposures == before.exposures.map(exposure => exposure.postponed(day))
-  prove acceptance.season_uses(after, starts, later.cut) == acceptance.season_uses(before, starts, later.cut)
-  prove acceptance.season_micrograms(after, starts, later.cut) == acceptance.season_micrograms(before, starts, later.cut)
+  prove acceptance.season_uses(after, starts, later.cut)
+    == acceptance.season_uses(before, starts, later.cut)
+  prove acceptance.season_micrograms(after, starts, later.cut)
+    == acceptance.season_micrograms(before, starts, later.cut)
 }
 
 // Good fruit never carries bad fruit through, and two good harvests never make a bad lot.

@@ -3,6 +3,7 @@ import ./acceptance
 import ./blockers { Blocker }
 import ./buyers { Buyer }
 import ./evidence { Day, Fruit, first_day, last_day }
+import ./grounds
 import ./waiting
 
 pub data Verdict {
@@ -22,6 +23,7 @@ pub fn Verdict.is_permitted(self) -> Bool { @blockers.is_empty() }
 pub fn judge(lot: [Fruit], buyer: Buyer) -> Verdict {
   claim result.buyer == buyer.name
   claim result.is_permitted() == acceptance.accepts(buyer, lot)
+  claim grounds.explains_all(result.blockers, lot, buyer)
   claim if result.wait_until is some(day) {
     not result.is_permitted()
       and acceptance.would_accept(buyer, lot, day)

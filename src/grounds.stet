@@ -1,0 +1,108 @@
+// What a refusal has to say: which harvest, why, and by which records. Like those in
+// acceptance.stet, these definitions are only for claims.
+import ./acceptance {
+  came_after, counts_in_season, has_no_excess, has_worn_off, meets, season_micrograms,
+}
+import ./blockers { Blocker, Breach }
+import ./buyers { Buyer, Condition, Days }
+import ./evidence { Day, Evidence, Exposure, Fruit, Grams, Residue }
+
+// Each broken condition has a blocker, and there are no others.
+pub spec fn explains_all(found: [Blocker], lot: [Fruit], buyer: Buyer) -> Bool {
+  opaque
+
+  none_is_missing = every fruit in lot {
+    every condition in buyer.conditions {
+      meets(fruit, condition, buyer.season_starts)
+        or any blocker in found { explains(blocker, fruit, condition, buyer.season_starts) }
+    }
+  }
+
+  none_is_missing and every blocker in found {
+    any fruit in lot {
+      any condition in buyer.conditions { explains(blocker, fruit, condition, buyer.season_starts) }
+    }
+  }
+}
+
+pub spec fn explains(
+  blocker: Blocker,
+  fruit: Fruit,
+  condition: Condition,
+  season_starts: [Day],
+) -> Bool {
+  known = fruit.by_ingredient.get(condition.ingredient) else Evidence {}
+  breach = blocker.breach
+  is_cited = match condition.rule {
+    :ban => cites_ban(breach, known)
+    :waiting_period(days) => cites_waiting_period(breach, known, days)
+    :season_uses(limit) => cites_uses(breach, known, season_starts, fruit.cut, limit)
+    :season_grams(limit) => cites_grams(breach, known, season_starts, fruit.cut, limit)
+    :residue(limit, _) => cites_residue(breach, known, limit)
+  }
+
+  not meets(fruit, condition, season_starts)
+    and blocker.harvest == fruit.harvest
+    and blocker.ingredient == condition.ingredient
+    and is_cited
+}
+
+pub spec fn cites_ban(breach: Breach, known: Evidence) -> Bool {
+  breach.reason == :banned and breach.exposures == reached(known) and breach.results.is_empty()
+}
+
+pub spec fn cites_waiting_period(breach: Breach, known: Evidence, days: Days) -> Bool {
+  fresh = known.exposures.filter(
+    exposure => not came_after(exposure, exposure.cut)
+      and not has_worn_off(exposure, days, exposure.cut)
+  )
+  breach.reason == :cut_too_soon(days) and breach.exposures == fresh and breach.results.is_empty()
+}
+
+pub spec fn cites_uses(
+  breach: Breach,
+  known: Evidence,
+  season_starts: [Day],
+  cut: Day,
+  limit: Size,
+) -> Bool {
+  breach.reason == :too_many_uses(limit)
+    and breach.exposures == in_season(known, season_starts, cut)
+    and breach.results.is_empty()
+}
+
+pub spec fn cites_grams(
+  breach: Breach,
+  known: Evidence,
+  season_starts: [Day],
+  cut: Day,
+  limit: Grams,
+) -> Bool {
+  breach.reason is :too_many_grams(total, stated)
+    and total == season_micrograms(known, season_starts, cut)
+    and stated == limit
+    and breach.exposures == in_season(known, season_starts, cut)
+    and breach.results.is_empty()
+}
+
+// If no test is over the limit, the refusal gives what called for one, and the tests that fell
+// short.
+pub spec fn cites_residue(breach: Breach, known: Evidence, limit: Residue) -> Bool {
+  if has_no_excess(known, limit) {
+    breach.reason == :residue_unproved(limit)
+      and breach.exposures == reached(known)
+      and breach.results == known.results
+  } else {
+    breach.reason == :too_much_residue(limit)
+      and breach.exposures.is_empty()
+      and breach.results == known.results.filter(tested => tested.found > limit)
+  }
+}
+
+pub spec fn reached(known: Evidence) -> [Exposure] {
+  known.exposures.filter(exposure => not came_after(exposure, exposure.cut))
+}
+
+spec fn in_season(known: Evidence, season_starts: [Day], cut: Day) -> [Exposure] {
+  known.exposures.filter(exposure => counts_in_season(exposure, season_starts, cut))
+}
