@@ -36,6 +36,8 @@ pub Problem is Shown {
 }
 
 pub fn check_unique(kind: Kind, names: [Text]) {
+  claim succeeds == names.all_distinct(name => name)
+
   var seen = Set<Text>()
   for name in names {
     if not seen.add(name) { fail Problem.repeated(kind, name) }
