@@ -1,9 +1,12 @@
 // Works out which treatments reached each block, directly or by drift.
-import ./catalog { Catalog }
+part proofs/fields
+
+import ./catalog { Catalog, Contents }
 import ./evidence { Grams, Source }
 import ./outlines { Distance, Outline }
 import ./problems { Problem }
 import ./records { Amount, Block, Treatment }
+import ./spraying { are_near, is_history, is_source, names, reaches, sprays_in }
 
 pub data Spray { record: Text, source: Source }
 
@@ -13,57 +16,185 @@ pub type History = Map<Text, List<Spray>>
 
 // Returns the history of every block, by the block's id.
 pub fn histories(blocks: [Block], treatments: [Treatment], known: Catalog) -> Map<Text, History> {
+  claim if succeeds {
+    every id, history in result { is_history(history, id, blocks, treatments, known) }
+  }
+
   var map = BlockMap(blocks), by_block = Map<Text, History>()
-  for block in blocks { by_block[block.id] = Map() }
+  for block in blocks {
+    invariant every _, history in by_block { history.is_empty() }
 
-  for treatment in treatments {
+    by_block[block.id] = Map()
+  }
+
+  for at, treatment in treatments {
+    invariant map.blocks == blocks
+    invariant every id, history in by_block {
+      is_history(history, id, blocks, treatments[..at], known)
+    }
+
     contents = known.contents(treatment.product, named_by: treatment.id)
-    treated = Set.of(treatment.blocks)
-    day = treatment.date.day_number()
-    for block in map.reached_by(treatment) {
-      for ingredient, grams_per_unit in contents {
-        source = if treated.has(block) {
-          Source.treatment(day, dose(treatment, grams_per_unit))
-        } else {
-          Source.drift(day)
-        }
-
-        by_block[block].get_or_insert(ingredient, []).push(Spray { record: treatment.id, source })
-      }
+    spec before = by_block
+    file_treatment(edit by_block, treatment, contents, map.reached_by(treatment))
+    prove every id, history in by_block {
+      is_history(history, id, blocks, treatments[..at + 1], known)
+    } by {
+      history_grows(before[id], history, id, blocks, treatments[..at], treatment, contents, known)
+      prove treatments[..at + 1] == treatments[..at] + [treatment]
     }
   }
 
   by_block
 }
 
+fn file_treatment(
+  edit by_block: Map<Text, History>,
+  treatment: Treatment,
+  contents: Contents,
+  reached: Set<Text>,
+) {
+  claim if succeeds {
+    every id, history in by_block {
+      (old by_block).get(id) is some(before)
+        and if reached.has(id) {
+          has_added(before, history, treatment, contents, names(treatment, id))
+        } else {
+          identical(history, before)
+        }
+    }
+  }
+
+  treated = Set.of(treatment.blocks)
+  for block in reached {
+    invariant every id, history in by_block {
+      (old by_block).get(id) is some(before)
+        and if reached.has(id) and not _rest.has(id) {
+          has_added(before, history, treatment, contents, names(treatment, id))
+        } else {
+          identical(history, before)
+        }
+    }
+
+    add_sprays(edit by_block[block], treatment, contents, is_treated: treated.has(block))
+  }
+}
+
+fn add_sprays(edit history: History, treatment: Treatment, contents: Contents, is_treated: Bool) {
+  claim if succeeds {
+    has_added(old history, history, treatment, contents, is_treated)
+  }
+
+  day = treatment.date.day_number()
+  for ingredient, grams_per_unit in contents {
+    invariant every other: Text {
+      has_added_one(
+        sprays_in(old history, other),
+        sprays_in(history, other),
+        treatment,
+        if _rest.has(other) { none } else { contents.get(other) },
+        is_treated,
+      )
+    }
+
+    source = if is_treated {
+      Source.treatment(day, dose(treatment, grams_per_unit))
+    } else {
+      Source.drift(day)
+    }
+
+    prove is_source(source, treatment, is_treated, grams_per_unit)
+    history.get_or_insert(ingredient, []).push(Spray { record: treatment.id, source })
+  }
+}
+
 // Each factor has three decimal places and the answer has six, so nothing is rounded.
 fn dose(treatment: Treatment, grams_per_unit: Amount) -> Grams {
+  claim if succeeds {
+    result.units == spraying.micrograms(treatment, grams_per_unit)
+  }
+
   micrograms = treatment.units_per_hectare.units.checked_mul(grams_per_unit.units)
     else fail Problem.dose_too_large(treatment.id)
   Grams.units(micrograms)
 }
 
 // A block is treated many times with the same few reaches, so its neighbors are remembered.
-type BlockMap { outlines: Map<Text, Outline>, neighbors: Map<(Text, Distance), List<Text>> = Map() }
+type BlockMap {
+  outlines: Map<Text, Outline>,
+  neighbors: Map<(Text, Distance), List<Text>> = Map(),
+  blocks: ProofOnly<List<Block>>,
+}
+  claim are_outlines(@outlines, @blocks)
+  claim every key, ids in @neighbors { are_neighbors(ids, key.0, key.1, @blocks) }
 
 fn BlockMap.new(blocks: [Block]) -> BlockMap {
+  claim if succeeds { result.blocks == blocks }
+
   problems.check_unique(:block, blocks.map(block => block.id))
-  BlockMap { outlines: Map.of(blocks, block => (block.id, Outline(block.outline))) }
+  outlines: Map<Text, Outline> = Map.of(blocks, block => (block.id, Outline(block.outline)))
+  BlockMap { outlines, blocks: proof_only(blocks) }
 }
 
 // The blocks that were treated, and those within reach of any of them.
 fn BlockMap.reached_by(edit self, treatment: Treatment) -> Set<Text> {
+  claim @blocks == old @blocks
+  claim if succeeds {
+    every id: Text { result.has(id) == reaches(treatment, id, @blocks) }
+  }
+
   var reached = Set<Text>()
   reach = treatment.drift_meters
-  for block in treatment.blocks {
-    outline = @outlines.get(block) else fail Problem.unknown(:block, block, treatment.id)
-    _ = reached.add(block)
-    if reach == 0 { continue }
+  for at, block in treatment.blocks {
+    invariant @blocks == old @blocks
+    invariant every id: Text {
+      reached.has(id) == any treated in treatment.blocks[..at] {
+        treated == id or (reach > 0 and are_near(treated, id, reach, @blocks))
+      }
+    }
 
-    reached.extend(@neighbors.get_or_insert_by((block, reach), () => {
-      @outlines.filter_map((id, other) => if outline.is_within(other, reach) { id } else { none })
-    }))
+    if not @outlines.has(block) { fail Problem.unknown(:block, block, treatment.id) }
+    _ = reached.add(block)
+    if reach > 0 { reached.extend(@neighbors_of(block, reach)) }
   }
 
   reached
+}
+
+fn BlockMap.neighbors_of(edit self, block: Str, reach: Distance) -> List<Text> {
+  claim @blocks == old @blocks
+  claim are_neighbors(result, block, reach, @blocks)
+
+  @neighbors.get_or_insert_by(
+    (block, reach),
+    () => find_neighbors(@outlines, block, reach, @blocks),
+  )
+}
+
+fn find_neighbors(
+  outlines: Map<Text, Outline>,
+  block: Str,
+  reach: Distance,
+  blocks: ProofOnly<List<Block>>,
+) -> List<Text> {
+  proved require are_outlines(outlines, blocks)
+  claim are_neighbors(result, block, reach, blocks)
+
+  outline = outlines[block]
+  var ids = List<Text>()
+  for id, other in outlines {
+    invariant every done: Text {
+      ids.has(done)
+        == (not _rest.has(done)
+          and outlines.get(done) is some(its)
+          and spraying.is_near(outline, its, reach))
+    }
+
+    if outline.is_within(other, reach) { ids.push(id) }
+  }
+
+  prove every id: Text { ids.has(id) == are_near(block, id, reach, blocks) } by {
+    unfold are_near(block, id, reach, blocks)
+  }
+
+  ids
 }

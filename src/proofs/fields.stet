@@ -1,0 +1,71 @@
+// The terms and the lemma that the proofs in fields.stet use along the way.
+part of fields
+
+spec fn are_outlines(outlines: Map<Text, Outline>, blocks: [Block]) -> Bool {
+  (every block in blocks { outlines.get(block.id) == Outline(block.outline) })
+    and every id, _ in outlines {
+      any block in blocks { block.id == id }
+    }
+}
+
+spec fn are_neighbors(ids: [Text], block: Text, reach: Distance, blocks: [Block]) -> Bool {
+  every id: Text { ids.has(id) == are_near(block, id, reach, blocks) }
+}
+
+spec fn has_added(
+  before: History,
+  after: History,
+  treatment: Treatment,
+  contents: Contents,
+  is_treated: Bool,
+) -> Bool {
+  opaque
+
+  every ingredient: Text {
+    has_added_one(
+      sprays_in(before, ingredient),
+      sprays_in(after, ingredient),
+      treatment,
+      contents.get(ingredient),
+      is_treated,
+    )
+  }
+}
+
+spec fn has_added_one(
+  before: [Spray],
+  after: [Spray],
+  treatment: Treatment,
+  strength: Amount?,
+  is_treated: Bool,
+) -> Bool {
+  grams_per_unit = strength else return after == before
+  after.last() is some(spray)
+    and after == before + [spray]
+    and spray.record == treatment.id
+    and is_source(spray.source, treatment, is_treated, grams_per_unit)
+}
+
+proof fn history_grows(
+  before: History,
+  after: History,
+  block: Text,
+  blocks: [Block],
+  done: [Treatment],
+  treatment: Treatment,
+  contents: Contents,
+  known: Catalog,
+) {
+  require is_history(before, block, blocks, done, known)
+  require every ingredient: Text {
+    contents.get(ingredient) == known.strength(treatment.product, ingredient)
+  }
+
+  require if reaches(treatment, block, blocks) {
+    has_added(before, after, treatment, contents, names(treatment, block))
+  } else {
+    identical(after, before)
+  }
+
+  claim is_history(after, block, blocks, done + [treatment], known)
+}
