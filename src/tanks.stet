@@ -2,12 +2,21 @@
 //
 // Water holds all that has entered it since the tank was refilled. Fruit picks all of that up, and
 // takes it along to the next tank.
+part proofs/tanks
+
 import ./records { TankEntry }
+import ./washing { feeds, flows_to, is_addition, is_carrier, washes }
 
 // An entry of the log, with the positions of the earlier entries that feed straight into it.
 type Step { entry: TankEntry, fed_by: List<Size> }
 
-pub type TankLog { steps: List<Step>, last_wash: Map<Text, Size> }
+pub type TankLog {
+  steps: List<Step>,
+  last_wash: Map<Text, Size>,
+  pub readonly entries: ProofOnly<List<TankEntry>>,
+}
+  claim @steps.size == @entries.size and are_steps(@steps, @entries)
+  claim are_last_washes(@last_wash, @entries, @entries.size)
 
 pub data Addition { record: Str, product: Str }
 
@@ -15,36 +24,120 @@ pub data Addition { record: Str, product: Str }
 pub data Water { carriers: List<Str> = [], additions: List<Addition> = [] }
 
 pub fn TankLog.new(entries: [TankEntry]) -> TankLog {
+  claim result.entries == entries
+
   var steps = List<Step>(), last_wash = Map<Text, Size>(), last_in_tank = Map<Text, Size>()
   for position, entry in entries {
-    var fed_by = List<Size>()
-    if entry.event is not :refill and last_in_tank.get(entry.tank) is some(earlier) {
-      fed_by.push(earlier)
-    }
+    invariant steps.size == position and are_steps(steps, entries)
+    invariant are_last_washes(last_wash, entries, position)
+    invariant are_last_in_tanks(last_in_tank, entries, position)
 
-    if entry.event is :wash(harvests) {
-      fed_by.extend(harvests.filter_map(harvest => last_wash.get(harvest)))
-      for harvest in harvests { last_wash[harvest] = position }
-    }
-
+    steps.push(Step { entry, fed_by: links_to(entries, position, last_wash, last_in_tank) })
     last_in_tank[entry.tank] = position
-    steps.push(Step { entry, fed_by })
+    if entry.event is :wash(harvests) {
+      spec before = last_wash
+      for at, harvest in harvests {
+        invariant every other: Text {
+          last_wash.get(other)
+            == if any done in harvests[..at] { done == other } {
+              position
+            } else {
+              before.get(other)
+            }
+        }
+
+        last_wash[harvest] = position
+      }
+    }
   }
 
-  TankLog { steps, last_wash }
+  TankLog { steps, last_wash, entries: proof_only(entries) }
+}
+
+fn links_to(
+  entries: [TankEntry],
+  position: Size,
+  last_wash: Map<Text, Size>,
+  last_in_tank: Map<Text, Size>,
+) -> List<Size> {
+  proved require position < entries.size
+  proved require are_last_washes(last_wash, entries, position)
+  proved require are_last_in_tanks(last_in_tank, entries, position)
+  claim are_links(result, entries, position)
+
+  entry = entries[position]
+  var fed_by = List<Size>()
+  if entry.event is not :refill and last_in_tank.get(entry.tank) is some(earlier) {
+    prove feeds(entries, earlier, position)
+    fed_by.push(earlier)
+  }
+
+  if entry.event is :wash(harvests) {
+    fed_by.extend(harvests.filter_map(harvest => last_wash.get(harvest)))
+  }
+
+  prove every link in fed_by { link < position and feeds(entries, link, position) }
+  prove every earlier in 0..position {
+    if washing.is_same_water(entries, earlier, position) {
+      last_in_tank.get(entry.tank) is some(link)
+        and fed_by.has(link)
+        and (link == earlier or feeds(entries, earlier, link))
+    }
+  }
+
+  prove every earlier in 0..position {
+    every harvest: Text {
+      if washes(entries[earlier], harvest) and washes(entry, harvest) {
+        last_wash.get(harvest) is some(link)
+          and fed_by.has(link)
+          and (link == earlier or feeds(entries, earlier, link))
+      }
+    }
+  }
+
+  fed_by
 }
 
 pub fn TankLog.water_of(self, harvest: Str) -> Water {
   from self
+  claim every other: Text {
+    result.carriers.has(other) == is_carrier(@entries, other, harvest)
+  }
 
-  last = @last_wash.get(harvest) else return Water {}
+  claim every addition: Addition {
+    result.additions.has(addition)
+      == is_addition(@entries, addition.record, addition.product, harvest)
+  }
+
   var water = Water {}, seen_harvests = Set<Text>()
-  for position in @upstream(last) {
+  found = @upstream(harvest)
+  for at, position in found {
+    invariant every other: Text { seen_harvests.has(other) == water.carriers.has(other) }
+    invariant every other: Text {
+      water.carriers.has(other)
+        == (other != harvest and any done in found[..at] { washes(@entries[done], other) })
+    }
+
+    invariant every addition: Addition {
+      water.additions.has(addition) == any done in found[..at] {
+        washing.adds(@entries[done], addition.record, addition.product)
+      }
+    }
+
     entry = @steps[position].entry
+    spec before = water
     match entry.event {
       :refill => {}
       :add(product) => water.additions.push(Addition { record: entry.id, product })
-      :wash(harvests) => for other in harvests {
+      :wash(harvests) => for index, other in harvests {
+        invariant water.additions == before.additions
+        invariant every name: Text { seen_harvests.has(name) == water.carriers.has(name) }
+        invariant every name: Text {
+          water.carriers.has(name)
+            == (before.carriers.has(name)
+              or (name != harvest and any done in harvests[..index] { done == name }))
+        }
+
         if other != harvest and seen_harvests.add(other) { water.carriers.push(other) }
       }
     }
@@ -53,15 +146,63 @@ pub fn TankLog.water_of(self, harvest: Str) -> Water {
   water
 }
 
-// This entry and all that feed into it, by any number of steps.
-fn TankLog.upstream(self, start: Size) -> List<Size> {
+// The harvest's last wash and all that feed into it, by any number of steps.
+fn TankLog.upstream(self, harvest: Str) -> List<Size> {
+  claim every position in result {
+    position < @entries.size and flows_to(@entries, position, harvest)
+  }
+
+  claim every position in 0..@entries.size {
+    if flows_to(@entries, position, harvest) { result.has(position) }
+  }
+
+  start = @last_wash.get(harvest) else {
+    prove every position in 0..@entries.size { not flows_to(@entries, position, harvest) } by {
+      nothing_flows_to_unwashed(@entries, harvest, position)
+    }
+
+    return []
+  }
+
   var found: List<Size> = [start], seen = Set.of([start]), next = 0
   while next < found.size {
-    for earlier in @steps[found[next]].fed_by {
+    invariant 0 <= next <= found.size and found.has(start)
+    invariant every position: Size { seen.has(position) == found.has(position) }
+    invariant every position in found {
+      position < @entries.size and flows_to(@entries, position, harvest)
+    }
+
+    invariant every done in 0..next {
+      every link in @steps[found[done]].fed_by { found.has(link) }
+    }
+
+    links = @steps[found[next]].fed_by
+    prove are_links(links, @entries, found[next])
+    prove every link in links { link < @entries.size and flows_to(@entries, link, harvest) } by {
+      prove link < found[next] and feeds(@entries, link, found[next])
+      unfold flows_to(@entries, link, harvest)
+    }
+
+    spec before = found
+    for at, earlier in links {
+      invariant before.is_prefix_of(found)
+      invariant every position: Size { seen.has(position) == found.has(position) }
+      invariant every position: Size {
+        found.has(position) == (before.has(position) or links[..at].has(position))
+      }
+
       if seen.add(earlier) { found.push(earlier) }
     }
 
     next += 1
+  }
+
+  prove is_closed(found, @steps)
+  prove is_last_wash(@entries, harvest, start)
+  prove every position in 0..@entries.size {
+    if flows_to(@entries, position, harvest) { found.has(position) }
+  } by {
+    source_is_found(found, @steps, @entries, harvest, start, position)
   }
 
   found

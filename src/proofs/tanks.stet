@@ -1,0 +1,115 @@
+// Why following each step's few links finds all that flows to a harvest.
+part of tanks
+
+// A step has a link for each way that it's fed, to the latest entry that feeds it that way.
+spec fn are_links(fed_by: [Size], log: [TankEntry], position: Int) -> Bool {
+  opaque
+
+  (every link in fed_by { link < position and feeds(log, link, position) })
+    and every earlier in 0..position {
+      if feeds(log, earlier, position) {
+        any link in fed_by { link == earlier or feeds(log, earlier, link) }
+      }
+    }
+}
+
+spec fn are_steps(steps: [Step], log: [TankEntry]) -> Bool {
+  every position, step in steps {
+    log.get(position) == step.entry and are_links(step.fed_by, log, position)
+  }
+}
+
+spec fn are_last_washes(last_wash: Map<Text, Size>, log: [TankEntry], end: Int) -> Bool {
+  end <= log.size
+    and (every harvest, last in last_wash { last < end and washes(log[last], harvest) })
+    and every harvest: Text {
+      every position in 0..end {
+        if washes(log[position], harvest) {
+          last_wash.get(harvest) is some(last) and position <= last
+        }
+      }
+    }
+}
+
+spec fn are_last_in_tanks(last_in_tank: Map<Text, Size>, log: [TankEntry], end: Int) -> Bool {
+  end <= log.size
+    and (every tank, last in last_in_tank { last < end and log[last].tank == tank })
+    and every position in 0..end {
+      last_in_tank.get(log[position].tank) is some(last) and position <= last
+    }
+}
+
+spec fn is_closed(found: [Size], steps: [Step]) -> Bool {
+  every position in found {
+    position < steps.size and every link in steps[position].fed_by { found.has(link) }
+  }
+}
+
+proof fn feeder_is_found(
+  found: [Size],
+  steps: [Step],
+  log: [TankEntry],
+  earlier: Size,
+  later: Size,
+) {
+  require steps.size == log.size, are_steps(steps, log), is_closed(found, steps)
+  require found.has(later), feeds(log, earlier, later)
+  decreases later
+
+  claim found.has(earlier)
+
+  prove are_links(steps[later].fed_by, log, later)
+  prove earlier < later
+  prove any link in steps[later].fed_by { link == earlier or feeds(log, earlier, link) }
+  prove every link in steps[later].fed_by {
+    if feeds(log, earlier, link) { found.has(earlier) }
+  } by {
+    feeder_is_found(found, steps, log, earlier, link)
+  }
+}
+
+proof fn source_is_found(
+  found: [Size],
+  steps: [Step],
+  log: [TankEntry],
+  harvest: Text,
+  last: Size,
+  position: Size,
+) {
+  require steps.size == log.size, are_steps(steps, log), is_closed(found, steps)
+  require found.has(last), is_last_wash(log, harvest, last), flows_to(log, position, harvest)
+  decreases log.size - position
+
+  claim found.has(position)
+
+  prove position < log.size
+
+  if washes(log[position], harvest) {
+    if position != last { feeder_is_found(found, steps, log, position, last) }
+  } else {
+    prove every later in position + 1..log.size {
+      if feeds(log, position, later) and flows_to(log, later, harvest) { found.has(position) }
+    } by {
+      source_is_found(found, steps, log, harvest, last, later)
+      feeder_is_found(found, steps, log, position, later)
+    }
+  }
+}
+
+spec fn is_last_wash(log: [TankEntry], harvest: Text, last: Size) -> Bool {
+  last < log.size
+    and washes(log[last], harvest)
+    and every later in last + 1..log.size { not washes(log[later], harvest) }
+}
+
+proof fn nothing_flows_to_unwashed(log: [TankEntry], harvest: Text, position: Int) {
+  require every entry in log { not washes(entry, harvest) }
+  require 0 <= position <= log.size
+  decreases log.size - position
+
+  claim not flows_to(log, position, harvest)
+
+  prove every later in position + 1..log.size { not flows_to(log, later, harvest) } by {
+    nothing_flows_to_unwashed(log, harvest, later)
+  }
+}
