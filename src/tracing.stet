@@ -1,23 +1,40 @@
 // Gathers the evidence on a harvest: from its block, from the wash water and from the laboratory.
+part proofs/tracing
+
+import ./acceptance
 import ./catalog { Catalog }
 import ./evidence { Day, Evidence, Exposure, Fruit, LabResult }
-import ./fields { History }
+import ./fields { History, Spray }
+import ./gathering { cut_of, has_totals, is_fruit_of, is_result, reports, was_borne }
 import ./problems { Problem }
-import ./records { LabTest, Records }
-import ./tanks { TankLog }
+import ./records { Harvest, LabTest, Records }
+import ./spraying { is_history, sprays_in }
+import ./tanks { Addition, TankLog }
+import ./washing
 
 // Every name in here has been checked, so looking one up can't fail.
 pub type Tracer {
-  known: Catalog,
+  pub readonly supplied: ProofOnly<Records>,
+  pub readonly known: Catalog,
   histories: Map<Text, History>,
   crops: Map<Text, Crop>,
   tank_log: TankLog,
 }
+  claim every id, history in @histories {
+    is_history(history, id, @supplied.blocks, @supplied.treatments, @known)
+  }
+  claim are_crops(@crops, @supplied.harvests, @histories)
+  claim every id, crop in @crops { has_results(crop, id, @supplied.lab_tests, @known) }
+  claim @tank_log.entries == @supplied.tank_log
 
 // A harvest, apart from its washing. Each result is paired with its ingredient.
 type Crop { block: Text, cut: Day, results: List<(Text, LabResult)> = [] }
 
 pub fn Tracer.new(supplied: Records, take known: Catalog) -> Tracer {
+  claim if succeeds {
+    identical(result.supplied, supplied) and identical(result.known, known)
+  }
+
   // A verdict cites these three kinds of record by id alone.
   ids = supplied.treatments.map(treatment => treatment.id)
     + supplied.tank_log.map(entry => entry.id)
@@ -26,34 +43,104 @@ pub fn Tracer.new(supplied: Records, take known: Catalog) -> Tracer {
   problems.check_unique(:harvest, supplied.harvests.map(harvest => harvest.id))
 
   histories = fields.histories(supplied.blocks, supplied.treatments, known)
+  var crops = crops_of(supplied.harvests, histories)
+  for at, lab_test in supplied.lab_tests {
+    invariant are_crops(crops, supplied.harvests, histories)
+    invariant every id, crop in crops { has_results(crop, id, supplied.lab_tests[..at], known) }
+
+    spec before = crops
+    file_results(edit crops, lab_test, known)
+    prove every id, crop in crops {
+      has_results(crop, id, supplied.lab_tests[..at + 1], known)
+    } by {
+      prove has_results(before[id], id, supplied.lab_tests[..at], known)
+      prove supplied.lab_tests[..at + 1] == supplied.lab_tests[..at] + [lab_test]
+    }
+  }
+
+  check_tank_log(supplied, crops, known)
+  tank_log = TankLog(supplied.tank_log)
+  Tracer { supplied: proof_only(supplied), known, histories, crops, tank_log }
+}
+
+fn crops_of(harvests: [Harvest], histories: Map<Text, History>) -> Map<Text, Crop> {
+  proved require harvests.all_distinct(harvest => harvest.id)
+  claim if succeeds {
+    are_crops(result, harvests, histories) and every _, crop in result { crop.results.is_empty() }
+  }
+
   var crops = Map<Text, Crop>()
-  for harvest in supplied.harvests {
+  for at, harvest in harvests {
+    invariant are_crops(crops, harvests[..at], histories)
+      and every _, crop in crops { crop.results.is_empty() }
+
     if not histories.has(harvest.block) { fail Problem.unknown(:block, harvest.block, harvest.id) }
     crops[harvest.id] = Crop { block: harvest.block, cut: harvest.date.day_number() }
   }
 
-  for lab_test in supplied.lab_tests { file_results(edit crops, lab_test, known) }
-
-  check_tank_log(supplied, crops, known)
-  Tracer { known, histories, crops, tank_log: TankLog(supplied.tank_log) }
+  crops
 }
 
 fn file_results(edit crops: Map<Text, Crop>, lab_test: LabTest, known: Catalog) {
-  sampled = Set.of(lab_test.harvests)
-  for harvest in sampled {
-    edit crop = crops.get(harvest) else fail Problem.unknown(:harvest, harvest, lab_test.id)
-    for name, reading in lab_test.results {
-      tested = LabResult {
-        record: lab_test.id,
-        stage: lab_test.stage,
-        is_pooled: sampled.size > 1,
-        reporting_limit: reading.reporting_limit,
-        found: reading.found,
-      }
+  claim every id: Text { crops.has(id) == (old crops).has(id) }
+  claim if succeeds {
+    every id, crop in crops { has_filed((old crops)[id], crop, id, lab_test, known) }
+  }
 
-      crop.results.push((known.ingredient(name, named_by: lab_test.id), tested))
+  sampled = Set.of(lab_test.harvests)
+  is_pooled = sampled.size > 1
+  prove is_pooled == any other in lab_test.harvests { other != lab_test.harvests[0] }
+  for harvest in sampled {
+    invariant every id: Text { crops.has(id) == (old crops).has(id) }
+    invariant every id, crop in crops {
+      if _rest.has(id) {
+        crop == (old crops)[id]
+      } else {
+        has_filed((old crops)[id], crop, id, lab_test, known)
+      }
+    }
+
+    edit crop = crops.get(harvest) else fail Problem.unknown(:harvest, harvest, lab_test.id)
+    crop.results.append(results_of(lab_test, is_pooled, known))
+  }
+}
+
+fn results_of(lab_test: LabTest, is_pooled: Bool, known: Catalog) -> List<(Text, LabResult)> {
+  proved require is_pooled == any other in lab_test.harvests { other != lab_test.harvests[0] }
+  claim if succeeds {
+    every ingredient: Text {
+      every tested: LabResult {
+        result.has((ingredient, tested)) == any name, reading in lab_test.results {
+          known.spelling(name) == ingredient and tested == gathering.result_of(lab_test, reading)
+        }
+      }
     }
   }
+
+  var results = List<(Text, LabResult)>()
+  for name, reading in lab_test.results {
+    invariant every ingredient: Text {
+      every tested: LabResult {
+        results.has((ingredient, tested)) == any done, its in lab_test.results {
+          not _rest.has(done)
+            and known.spelling(done) == ingredient
+            and tested == gathering.result_of(lab_test, its)
+        }
+      }
+    }
+
+    tested = LabResult {
+      record: lab_test.id,
+      stage: lab_test.stage,
+      is_pooled,
+      reporting_limit: reading.reporting_limit,
+      found: reading.found,
+    }
+
+    results.push((known.ingredient(name, named_by: lab_test.id), tested))
+  }
+
+  results
 }
 
 fn check_tank_log(supplied: Records, crops: Map<Text, Crop>, known: Catalog) {
@@ -77,43 +164,120 @@ fn check_tank_log(supplied: Records, crops: Map<Text, Crop>, known: Catalog) {
   }
 }
 
-pub fn Tracer.has(self, harvest: Str) -> Bool { @crops.has(harvest) }
+pub fn Tracer.has(self, harvest: Str) -> Bool {
+  claim result == any listed in @supplied.harvests { listed.id == harvest }
+
+  @crops.has(harvest)
+}
 
 pub fn Tracer.harvest_ids(self) -> List<Text> { @crops.keys() }
 
 // For each ingredient, the harvest's own exposures come before those from the water.
 pub fn Tracer.fruit(self, harvest: Str) -> Fruit {
   require @has(harvest)
-
-  crop = @crops[harvest]
-  var by_ingredient = Map<Text, Evidence>()
-  for (ingredient, tested) in crop.results {
-    by_ingredient.get_or_insert(ingredient, Evidence {}).results.push(tested)
+  claim every listed in @supplied.harvests {
+    if listed.id == harvest { is_fruit_of(result, listed, @supplied, @known) }
   }
 
+  crop = @crops[harvest]
+  var by_ingredient = results_by_ingredient(crop)
   @add_exposures(edit by_ingredient, crop, carrier: none)
 
   water = @tank_log.water_of(harvest)
-  for carrier in water.carriers { @add_exposures(edit by_ingredient, @crops[carrier], carrier) }
-  for addition in water.additions {
-    contents = @known.contents(addition.product, named_by: addition.record) catch _ {
-      panic("the tank log's products were checked")
+  spec own = by_ingredient
+  for at, carrier in water.carriers {
+    invariant every ingredient: Text {
+      has_gained(
+        evidence_in(own, ingredient),
+        evidence_in(by_ingredient, ingredient),
+        @carried(water.carriers[..at], ingredient),
+      )
     }
 
-    for ingredient, _ in contents {
-      exposure = Exposure { record: addition.record, source: :additive, cut: crop.cut }
-      by_ingredient.get_or_insert(ingredient, Evidence {}).exposures.push(exposure)
+    @add_exposures(edit by_ingredient, @crops[carrier], carrier)
+  }
+
+  spec washed = by_ingredient
+  for at, addition in water.additions {
+    invariant every ingredient: Text {
+      has_gained(
+        evidence_in(washed, ingredient),
+        evidence_in(by_ingredient, ingredient),
+        @added(water.additions[..at], ingredient, crop.cut),
+      )
     }
+
+    @add_additive(edit by_ingredient, addition, crop.cut)
+  }
+
+  prove every listed in @supplied.harvests {
+    every ingredient: Text {
+      if listed.id == harvest {
+        gathering.is_evidence(
+          evidence_in(by_ingredient, ingredient),
+          ingredient,
+          listed,
+          @supplied,
+          @known,
+        )
+      }
+    }
+  } by {
+    gathers_all(
+      self,
+      listed,
+      water.carriers,
+      water.additions,
+      ingredient,
+      evidence_in(by_ingredient, ingredient),
+    )
   }
 
   Fruit { harvest, cut: crop.cut, by_ingredient }
 }
 
+fn results_by_ingredient(crop: Crop) -> Map<Text, Evidence> {
+  claim every ingredient: Text {
+    has_only_results(evidence_in(result, ingredient), crop.results, ingredient)
+  }
+
+  var by_ingredient = Map<Text, Evidence>()
+  for at, (ingredient, tested) in crop.results {
+    invariant every other: Text {
+      has_only_results(evidence_in(by_ingredient, other), crop.results[..at], other)
+    }
+
+    by_ingredient.get_or_insert(ingredient, Evidence {}).results.push(tested)
+  }
+
+  by_ingredient
+}
+
 // Adds all that a crop bore when it came in from the field.
 fn Tracer.add_exposures(self, edit by_ingredient: Map<Text, Evidence>, crop: Crop, carrier: Str?) {
-  for ingredient, sprays in @histories[crop.block] {
+  claim every ingredient: Text {
+    has_gained(
+      evidence_in(old by_ingredient, ingredient),
+      evidence_in(by_ingredient, ingredient),
+      @borne(crop, ingredient, carrier),
+    )
+  }
+
+  history = @histories[crop.block]
+  for ingredient, sprays in history {
+    invariant every other: Text {
+      has_gained(
+        evidence_in(old by_ingredient, other),
+        evidence_in(by_ingredient, other),
+        if _rest.has(other) { [] } else { sprayed(sprays_in(history, other), crop.cut, carrier) },
+      )
+    }
+
     edit found = by_ingredient.get_or_insert(ingredient, Evidence {})
-    for spray in sprays {
+    spec before = found
+    for at, spray in sprays {
+      invariant has_gained(before, found, sprayed(sprays[..at], crop.cut, carrier))
+
       found.exposures.push(Exposure {
         record: spray.record,
         source: spray.source,
@@ -124,9 +288,50 @@ fn Tracer.add_exposures(self, edit by_ingredient: Map<Text, Evidence>, crop: Cro
   }
 
   // What a laboratory found was there, even if no treatment on record explains it.
-  for (ingredient, tested) in crop.results {
+  spec with_sprays = by_ingredient
+  for at, (ingredient, tested) in crop.results {
+    invariant every other: Text {
+      has_gained(
+        evidence_in(with_sprays, other),
+        evidence_in(by_ingredient, other),
+        detected(crop.results[..at], other, crop.cut, carrier),
+      )
+    }
+
     if tested.found == 0 { continue }
     exposure = Exposure { record: tested.record, source: :detection, carrier, cut: crop.cut }
+    by_ingredient.get_or_insert(ingredient, Evidence {}).exposures.push(exposure)
+  }
+}
+
+fn Tracer.add_additive(
+  self,
+  edit by_ingredient: Map<Text, Evidence>,
+  addition: Addition,
+  cut: Day,
+) {
+  claim every ingredient: Text {
+    has_gained(
+      evidence_in(old by_ingredient, ingredient),
+      evidence_in(by_ingredient, ingredient),
+      @added([addition], ingredient, cut),
+    )
+  }
+
+  contents = @known.contents(addition.product, named_by: addition.record) catch _ {
+    panic("the tank log's products were checked")
+  }
+
+  exposure = Exposure { record: addition.record, source: :additive, cut }
+  for ingredient, _ in contents {
+    invariant every other: Text {
+      has_gained(
+        evidence_in(old by_ingredient, other),
+        evidence_in(by_ingredient, other),
+        if contents.has(other) and not _rest.has(other) { [exposure] } else { [] },
+      )
+    }
+
     by_ingredient.get_or_insert(ingredient, Evidence {}).exposures.push(exposure)
   }
 }

@@ -1,0 +1,215 @@
+// What the evidence on a harvest has to be, going by the records alone. These definitions are only
+// for claims, and call none of the code that gathers it.
+import ./acceptance { season_micrograms, season_uses }
+import ./catalog { Catalog }
+import ./evidence { Day, Evidence, Exposure, Fruit, LabResult }
+import ./records { Harvest, LabTest, Reading, Records, Treatment }
+import ./spraying { day_of, is_source, micrograms, names, reaches }
+import ./washing { is_addition, is_carrier }
+
+pub spec fn is_fruit_of(fruit: Fruit, harvest: Harvest, supplied: Records, known: Catalog) -> Bool {
+  opaque
+
+  fruit.harvest == harvest.id and fruit.cut == cut_of(harvest) and every ingredient: Text {
+    is_evidence(
+      fruit.by_ingredient.get(ingredient) else Evidence {},
+      ingredient,
+      harvest,
+      supplied,
+      known,
+    )
+  }
+}
+
+// Nothing is left out, nothing is made up, and no use is counted twice.
+pub spec fn is_evidence(
+  found: Evidence,
+  ingredient: Text,
+  harvest: Harvest,
+  supplied: Records,
+  known: Catalog,
+) -> Bool {
+  has_exposures = every exposure: Exposure {
+    found.exposures.has(exposure) == is_exposure(exposure, ingredient, harvest, supplied, known)
+  }
+
+  has_results = every tested: LabResult {
+    found.results.has(tested)
+      == is_result(tested, ingredient, harvest.id, supplied.lab_tests, known)
+  }
+
+  has_exposures
+    and has_results
+    and has_totals(found, ingredient, harvest.block, supplied.treatments, known)
+}
+
+pub spec fn is_exposure(
+  exposure: Exposure,
+  ingredient: Text,
+  harvest: Harvest,
+  supplied: Records,
+  known: Catalog,
+) -> Bool {
+  opaque
+
+  carrier = exposure.carrier
+    else return was_borne(exposure, ingredient, harvest, supplied, known)
+      or was_added(exposure, ingredient, harvest, supplied, known)
+
+  is_carrier(supplied.tank_log, carrier, harvest.id) and any other in supplied.harvests {
+    other.id == carrier and was_borne(exposure, ingredient, other, supplied, known)
+  }
+}
+
+// Whether the harvest bore it in the field, as a treatment or a laboratory says.
+pub spec fn was_borne(
+  exposure: Exposure,
+  ingredient: Text,
+  harvest: Harvest,
+  supplied: Records,
+  known: Catalog,
+) -> Bool {
+  opaque
+
+  exposure.cut == cut_of(harvest)
+    and (was_sprayed(exposure, ingredient, harvest.block, supplied, known)
+      or was_detected(exposure, ingredient, harvest.id, supplied, known))
+}
+
+pub spec fn was_sprayed(
+  exposure: Exposure,
+  ingredient: Text,
+  block: Text,
+  supplied: Records,
+  known: Catalog,
+) -> Bool {
+  any treatment in supplied.treatments {
+    known.strength(treatment.product, ingredient) is some(strength)
+      and reaches(treatment, block, supplied.blocks)
+      and exposure.record == treatment.id
+      and is_source(exposure.source, treatment, names(treatment, block), strength)
+  }
+}
+
+pub spec fn was_detected(
+  exposure: Exposure,
+  ingredient: Text,
+  harvest: Text,
+  supplied: Records,
+  known: Catalog,
+) -> Bool {
+  exposure.source is :detection and any tested: LabResult {
+    is_result(tested, ingredient, harvest, supplied.lab_tests, known)
+      and tested.found > 0
+      and exposure.record == tested.record
+  }
+}
+
+pub spec fn was_added(
+  exposure: Exposure,
+  ingredient: Text,
+  harvest: Harvest,
+  supplied: Records,
+  known: Catalog,
+) -> Bool {
+  exposure.source is :additive and exposure.cut == cut_of(harvest) and any product: Text {
+    is_addition(supplied.tank_log, exposure.record, product, harvest.id)
+      and known.strength(product, ingredient) is not none
+  }
+}
+
+pub spec fn is_result(
+  tested: LabResult,
+  ingredient: Text,
+  harvest: Text,
+  lab_tests: [LabTest],
+  known: Catalog,
+) -> Bool {
+  opaque
+
+  any lab_test in lab_tests { reports(lab_test, tested, ingredient, harvest, known) }
+}
+
+pub spec fn reports(
+  lab_test: LabTest,
+  tested: LabResult,
+  ingredient: Text,
+  harvest: Text,
+  known: Catalog,
+) -> Bool {
+  opaque
+
+  (any sampled in lab_test.harvests { sampled == harvest })
+    and any name, reading in lab_test.results {
+      known.spelling(name) == ingredient and tested == result_of(lab_test, reading)
+    }
+}
+
+pub spec fn result_of(lab_test: LabTest, reading: Reading) -> LabResult {
+  LabResult {
+    record: lab_test.id,
+    stage: lab_test.stage,
+    is_pooled: any sampled in lab_test.harvests { sampled != lab_test.harvests[0] },
+    reporting_limit: reading.reporting_limit,
+    found: reading.found,
+  }
+}
+
+// A season's totals are those of the block's treatments, in whatever products.
+pub spec fn has_totals(
+  found: Evidence,
+  ingredient: Text,
+  block: Text,
+  treatments: [Treatment],
+  known: Catalog,
+) -> Bool {
+  opaque
+
+  every season_starts: List<Day> {
+    every cut: Day {
+      season_uses(found, season_starts, cut) == treatments.count(
+        treatment => is_use(treatment, ingredient, block, season_starts, cut, known)
+      )
+        and season_micrograms(found, season_starts, cut) == treatments.sum(
+          treatment => micrograms_used(treatment, ingredient, block, season_starts, cut, known)
+        )
+    }
+  }
+}
+
+pub spec fn is_use(
+  treatment: Treatment,
+  ingredient: Text,
+  block: Text,
+  season_starts: [Day],
+  cut: Day,
+  known: Catalog,
+) -> Bool {
+  day = day_of(treatment)
+  known.strength(treatment.product, ingredient) is not none
+    and names(treatment, block)
+    and day <= cut
+    and every start in season_starts { (start <= day) == (start <= cut) }
+}
+
+pub spec fn micrograms_used(
+  treatment: Treatment,
+  ingredient: Text,
+  block: Text,
+  season_starts: [Day],
+  cut: Day,
+  known: Catalog,
+) -> Int {
+  strength = known.strength(treatment.product, ingredient) else return 0
+  if is_use(treatment, ingredient, block, season_starts, cut, known) {
+    micrograms(treatment, strength)
+  } else {
+    0
+  }
+}
+
+pub spec fn cut_of(harvest: Harvest) -> Day {
+  opaque
+
+  harvest.date.day_number()
+}
