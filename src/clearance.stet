@@ -1,31 +1,58 @@
 // The library's entry point. It decides which buyers may receive a plantation's lots and harvests.
+part proofs/clearance
+
 import ./acceptance
 import ./buyers { Buyer }
 import ./catalog { Catalog }
 import ./evidence { Exposure, Fruit }
+import ./gathering { is_fruit_of }
 import ./problems { Problem }
-import ./records { Records }
+import ./records { Harvest, Lot, Name, Records }
 import ./terms
 import ./tracing { Tracer }
 import ./verdicts { Verdict }
 
 // Records that have been checked against each other.
-pub type Plantation { tracer: Tracer, lots: Map<Text, List<Text>>, buyers: List<Buyer> }
+pub type Plantation {
+  pub readonly tracer: Tracer,
+  lots: Map<Text, List<Text>>,
+  pub readonly buyers: List<Buyer>,
+}
+  claim @tracer.known.has_ingredients(@tracer.supplied.ingredients)
+  claim @tracer.known.has_products(@tracer.supplied.products)
+  claim terms.are_buyers_for(@buyers, @tracer.supplied.buyers, @tracer.known)
+  claim are_lots(@lots, @tracer.supplied.lots)
+  claim every _, ids in @lots { are_listed(ids, @tracer.supplied.harvests) }
 
 // Each buyer is in one of the two lists, in the order of the records.
 pub data Clearance { permitted: List<Text>, refused: List<Verdict> }
 
 // Fails with a Problem if the records contradict each other, or name something that isn't listed.
 pub fn Plantation.new(supplied: Records) -> Plantation {
+  claim if succeeds { identical(result.tracer.supplied, supplied) }
+
   known = Catalog(supplied.ingredients, supplied.products)
   buyers = terms.buyers_from(supplied.buyers, known)
   tracer = Tracer(supplied, known)
+  lots = lots_by_id(supplied.lots, tracer)
+  Plantation { tracer, lots, buyers }
+}
 
-  problems.check_unique(:lot, supplied.lots.map(lot => lot.id))
+fn lots_by_id(listed: [Lot], tracer: Tracer) -> Map<Text, List<Text>> {
+  claim if succeeds { are_lots(result, listed) }
+  claim if succeeds {
+    every _, ids in result { are_listed(ids, tracer.supplied.harvests) }
+  }
+
+  problems.check_unique(:lot, listed.map(lot => lot.id))
   var lots = Map<Text, List<Text>>()
-  for lot in supplied.lots {
+  for at, lot in listed {
+    invariant are_lots(lots, listed[..at])
+
     var harvests = List<Text>()
-    for harvest in lot.harvests {
+    for index, harvest in lot.harvests {
+      invariant has_same_ids(harvests, lot.harvests[..index])
+
       if not tracer.has(harvest) { fail Problem.unknown(:harvest, harvest, lot.id) }
       harvests.push_unique(harvest)
     }
@@ -33,7 +60,7 @@ pub fn Plantation.new(supplied: Records) -> Plantation {
     lots[lot.id] = harvests
   }
 
-  Plantation { tracer, lots, buyers }
+  lots
 }
 
 pub fn Plantation.lot_ids(self) -> List<Text> { @lots.keys() }
@@ -42,11 +69,48 @@ pub fn Plantation.harvest_ids(self) -> List<Text> { @tracer.harvest_ids() }
 
 // This and the next two return none for an id that isn't in the records.
 pub fn Plantation.clear_lot(self, id: Str) -> Clearance? {
+  claim (result is none) == every lot in @tracer.supplied.lots { lot.id != id }
+  claim every lot in @tracer.supplied.lots {
+    if lot.id == id {
+      any fruits: List<Fruit> {
+        @are_fruits_of(fruits, lot.harvests) and result == decide(fruits, @buyers)
+      }
+    }
+  }
+
   harvests = try @lots.get(id)
-  decide(harvests.map(harvest => @tracer.fruit(harvest)), @buyers)
+  fruits = harvests.map(harvest => @tracer.fruit(harvest))
+  prove are_listed(harvests, @tracer.supplied.harvests)
+  prove every index, name in harvests {
+    any harvest in @tracer.supplied.harvests {
+      harvest.id == name and is_fruit_of(fruits[index], harvest, @tracer.supplied, @tracer.known)
+    }
+  }
+
+  prove every lot in @tracer.supplied.lots {
+    if lot.id == id {
+      every name in lot.harvests { harvests.has(name) }
+    }
+  }
+
+  prove every lot in @tracer.supplied.lots {
+    if lot.id == id { @are_fruits_of(fruits, lot.harvests) }
+  }
+
+  decide(fruits, @buyers)
 }
 
 pub fn Plantation.clear_harvest(self, id: Str) -> Clearance? {
+  claim (result is none) == every harvest in @tracer.supplied.harvests { harvest.id != id }
+  claim every harvest in @tracer.supplied.harvests {
+    if harvest.id == id {
+      any fruit: Fruit {
+        is_fruit_of(fruit, harvest, @tracer.supplied, @tracer.known)
+          and result == decide([fruit], @buyers)
+      }
+    }
+  }
+
   if not @tracer.has(id) { return none }
   decide([@tracer.fruit(id)], @buyers)
 }
@@ -67,6 +131,23 @@ pub fn Plantation.exposures(self, harvest: Str) -> Map<Text, List<Exposure>>? {
   by_ingredient
 }
 
+// The evidence on each harvest that's named, and on no other.
+pub spec fn Plantation.are_fruits_of(self, fruits: [Fruit], ids: [Name]) -> Bool {
+  supplied = @tracer.supplied
+  none_is_left_out = every id in ids {
+    any harvest in supplied.harvests {
+      harvest.id == id
+        and any fruit in fruits { is_fruit_of(fruit, harvest, supplied, @tracer.known) }
+    }
+  }
+
+  none_is_left_out and every fruit in fruits {
+    any harvest in supplied.harvests {
+      ids.has(harvest.id) and is_fruit_of(fruit, harvest, supplied, @tracer.known)
+    }
+  }
+}
+
 fn decide(lot: [Fruit], buyers: [Buyer]) -> Clearance {
   claim every name in result.permitted {
     any buyer in buyers { buyer.name == name and acceptance.accepts(buyer, lot) }
@@ -77,7 +158,11 @@ fn decide(lot: [Fruit], buyers: [Buyer]) -> Clearance {
   }
 
   claim every verdict in result.refused {
-    any buyer in buyers { verdict == verdicts.judge(lot, buyer) }
+    not verdict.is_permitted() and any buyer in buyers { verdict == verdicts.judge(lot, buyer) }
+  }
+
+  claim every buyer in buyers {
+    acceptance.accepts(buyer, lot) or any verdict in result.refused { verdict.buyer == buyer.name }
   }
 
   claim result.permitted.size + result.refused.size == buyers.size

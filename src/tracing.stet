@@ -23,6 +23,7 @@ pub type Tracer {
   claim every id, history in @histories {
     is_history(history, id, @supplied.blocks, @supplied.treatments, @known)
   }
+  claim @supplied.harvests.all_distinct(harvest => harvest.id)
   claim are_crops(@crops, @supplied.harvests, @histories)
   claim every id, crop in @crops { has_results(crop, id, @supplied.lab_tests, @known) }
   claim @tank_log.entries == @supplied.tank_log
