@@ -72,8 +72,12 @@ pub fn Plantation.clear_lot(self, id: Str) -> Clearance? {
   claim (result is none) == every lot in @tracer.supplied.lots { lot.id != id }
   claim every lot in @tracer.supplied.lots {
     if lot.id == id {
-      any fruits: List<Fruit> {
-        @are_fruits_of(fruits, lot.harvests) and result == decide(fruits, @buyers)
+      result is some(cleared) and any fruits: List<Fruit> {
+        @are_fruits_of(fruits, lot.harvests)
+          and cleared == decide(fruits, @buyers)
+          and every buyer in @buyers {
+            cleared.permitted.has(buyer.name) == acceptance.accepts(buyer, fruits)
+          }
       }
     }
   }

@@ -3,11 +3,11 @@ part proofs/tracing
 
 import ./acceptance
 import ./catalog { Catalog }
-import ./evidence { Day, Evidence, Exposure, Fruit, LabResult }
+import ./evidence { Day, Evidence, Exposure, Fruit, LabResult, Source }
 import ./fields { History, Spray }
 import ./gathering { cut_of, has_totals, is_fruit_of, is_result, reports, was_borne }
 import ./problems { Problem }
-import ./records { Harvest, LabTest, Records }
+import ./records { Harvest, LabTest, Records, Treatment }
 import ./spraying { is_history, sprays_in }
 import ./tanks { Addition, TankLog }
 import ./washing

@@ -321,3 +321,21 @@ proof fn totals_are_exact(
     treatment => gathering.micrograms_used(treatment, ingredient, block, starts, cut, known)
   )
 }
+
+// A treatment that reaches a harvest has a dose that can be written down, or it was refused.
+pub proof fn Tracer.has_source(self, treatment: Treatment, harvest: Harvest, ingredient: Text) {
+  require @supplied.treatments.has(treatment), @supplied.harvests.has(harvest)
+  require spraying.brings(treatment, ingredient, harvest.block, @supplied.blocks, @known)
+
+  claim @known.strength(treatment.product, ingredient) is some(strength) and any source: Source {
+    spraying.is_source(source, treatment, spraying.names(treatment, harvest.block), strength)
+  }
+
+  spec reaching = @supplied.treatments.filter(
+    other => spraying.brings(other, ingredient, harvest.block, @supplied.blocks, @known)
+  )
+  prove @histories.has(harvest.block)
+  spec sprays = sprays_in(@histories[harvest.block], ingredient)
+  prove spraying.are_sprays(sprays, reaching, harvest.block, ingredient, @known)
+  if reaching.find(treatment) is some(index) { prove sprays[index].record == treatment.id }
+}

@@ -1,0 +1,224 @@
+// The lemmas that lead from the records to the code's own claims.
+part of record_harms
+
+spec fn listed_as(plantation: Plantation, name: Text) -> Text {
+  plantation.tracer.known.spelling(name) else ""
+}
+
+spec fn starts_of(offer: Offer) -> [Day] {
+  offer.buyer.season_starts.map(date => date.day_number())
+}
+
+proof fn term_is_known(plantation: Plantation, offer: Offer, name: Text, rule: Rule) {
+  require is_on_record(offer, plantation.tracer.supplied), terms.is_written(offer.buyer, name, rule)
+
+  claim plantation.tracer.known.spelling(name) is not none
+  claim any buyer in plantation.buyers {
+    buyer.name == offer.buyer.name
+      and buyer.season_starts == starts_of(offer)
+      and buyer.conditions.has(Condition { ingredient: listed_as(plantation, name), rule })
+  }
+}
+
+proof fn label_is_known(plantation: Plantation, product: Name, name: Text) {
+  spec known = plantation.tracer.known
+
+  require known.spelling(name) is not none
+
+  claim if on_label(product, name, plantation.tracer.supplied) is some(strength) {
+    known.strength(product, listed_as(plantation, name)) == strength
+  }
+
+  prove every label: Text {
+    if key_of(label) == key_of(name) { known.spelling(label) == known.spelling(name) }
+  } by {
+    catalog.spelling_goes_by_key(known, label, name)
+  }
+}
+
+proof fn water_flows(harvest: Harvest, position: Size, log: [TankEntry]) {
+  require was_in_water_of(harvest, position, log)
+
+  claim washing.flows_to(log, position, harvest.id)
+
+  prove every later in position..log.size {
+    if washing.washes(log[later], harvest.id)
+        and (later == position or washing.is_same_water(log, position, later)) {
+      washing.flows_to(log, position, harvest.id)
+    }
+  } by {
+    prove washing.flows_to(log, later, harvest.id)
+    prove later == position or washing.feeds(log, position, later)
+  }
+}
+
+proof fn spray_is_exposure(
+  plantation: Plantation,
+  offer: Offer,
+  name: Text,
+  ingredient: Text,
+  treatment: Treatment,
+  sprayed: Harvest,
+) {
+  spec supplied = plantation.tracer.supplied
+  spec known = plantation.tracer.known
+
+  require is_on_record(offer, supplied), known.spelling(name) == ingredient
+  require on_label(treatment.product, name, supplied) is not none
+  require fell_on(treatment, sprayed, supplied),
+    is_or_followed(offer.harvest, sprayed, supplied.tank_log)
+
+  claim any exposure: Exposure {
+    gathering.is_exposure(exposure, ingredient, offer.harvest, supplied, known)
+      and exposure.cut == sprayed.date.day_number()
+      and exposure.source is :treatment(day, _) | :drift(day)
+      and day == treatment.date.day_number()
+  }
+
+  label_is_known(plantation, treatment.product, name)
+  prove spraying.reaches(treatment, sprayed.block, supplied.blocks)
+  plantation.tracer.has_source(treatment, sprayed, ingredient)
+  prove every position in 0..supplied.tank_log.size {
+    if was_in_water_of(offer.harvest, position, supplied.tank_log) {
+      washing.flows_to(supplied.tank_log, position, offer.harvest.id)
+    }
+  } by {
+    water_flows(offer.harvest, position, supplied.tank_log)
+  }
+
+  prove offer.harvest == sprayed
+    or washing.is_carrier(supplied.tank_log, sprayed.id, offer.harvest.id)
+  prove every source: Source {
+    if known.strength(treatment.product, ingredient) is some(strength)
+        and spraying.is_source(
+          source,
+          treatment,
+          spraying.names(treatment, sprayed.block),
+          strength,
+        ) {
+      gathering.is_exposure(
+        exposure_of(treatment, source, sprayed, offer.harvest),
+        ingredient,
+        offer.harvest,
+        supplied,
+        known,
+      )
+    }
+  } by {
+    prove gathering.was_borne(
+      exposure_of(treatment, source, sprayed, offer.harvest),
+      ingredient,
+      sprayed,
+      supplied,
+      known,
+    )
+  }
+
+  prove spraying.day_of(treatment) == treatment.date.day_number()
+  prove gathering.cut_of(sprayed) == sprayed.date.day_number()
+}
+
+spec fn exposure_of(
+  treatment: Treatment,
+  source: Source,
+  sprayed: Harvest,
+  harvest: Harvest,
+) -> Exposure {
+  carrier: Text? = if sprayed == harvest { none } else { sprayed.id }
+  Exposure { record: treatment.id, source, carrier, cut: gathering.cut_of(sprayed) }
+}
+
+proof fn totals_are_no_less(plantation: Plantation, offer: Offer, name: Text) {
+  spec supplied = plantation.tracer.supplied
+  spec known = plantation.tracer.known
+  spec ingredient = listed_as(plantation, name)
+  spec block = offer.harvest.block
+  spec cut = gathering.cut_of(offer.harvest)
+
+  require known.spelling(name) is not none
+
+  claim supplied.treatments.count(treatment => is_counted(treatment, offer, name, supplied))
+    <= supplied.treatments.count(
+      treatment => gathering.is_use(treatment, ingredient, block, starts_of(offer), cut, known)
+    )
+  claim supplied.treatments.sum(treatment => micrograms_counted(treatment, offer, name, supplied))
+    <= supplied.treatments.sum(
+      treatment => gathering.micrograms_used(
+        treatment,
+        ingredient,
+        block,
+        starts_of(offer),
+        cut,
+        known,
+      )
+    )
+
+  prove every treatment in supplied.treatments {
+    (not is_counted(treatment, offer, name, supplied)
+        or gathering.is_use(treatment, ingredient, block, starts_of(offer), cut, known))
+      and micrograms_counted(treatment, offer, name, supplied)
+        <= gathering.micrograms_used(treatment, ingredient, block, starts_of(offer), cut, known)
+  } by {
+    label_is_known(plantation, treatment.product, name)
+    prove spraying.day_of(treatment) == treatment.date.day_number()
+    prove cut == offer.harvest.date.day_number()
+    prove if known.strength(treatment.product, ingredient) is some(strength) {
+      spraying.micrograms(treatment, strength) == treatment.units_per_hectare.units * strength.units
+    }
+  }
+}
+
+proof fn fruit_has_totals(plantation: Plantation, offer: Offer, name: Text, fruit: Fruit) {
+  spec supplied = plantation.tracer.supplied
+  spec known = plantation.tracer.known
+  spec ingredient = listed_as(plantation, name)
+  spec found = fruit.by_ingredient.get(ingredient) else Evidence {}
+
+  require known.spelling(name) is not none,
+    gathering.is_fruit_of(fruit, offer.harvest, supplied, known)
+
+  claim supplied.treatments.count(treatment => is_counted(treatment, offer, name, supplied))
+    <= acceptance.season_uses(found, starts_of(offer), fruit.cut)
+  claim supplied.treatments.sum(treatment => micrograms_counted(treatment, offer, name, supplied))
+    <= acceptance.season_micrograms(found, starts_of(offer), fruit.cut)
+
+  totals_are_no_less(plantation, offer, name)
+  prove fruit.cut == gathering.cut_of(offer.harvest)
+  prove gathering.has_totals(found, ingredient, offer.harvest.block, supplied.treatments, known)
+  spec starts = starts_of(offer)
+  prove starts.size == offer.buyer.season_starts.size
+  prove acceptance.season_micrograms(found, starts, fruit.cut) == supplied.treatments.sum(
+    treatment => gathering.micrograms_used(
+      treatment, ingredient, offer.harvest.block, starts, fruit.cut, known,
+    )
+  )
+}
+
+// If the harvest's evidence has to break a term, the buyer isn't permitted.
+proof fn breach_refuses(plantation: Plantation, offer: Offer, name: Text, rule: Rule) {
+  spec supplied = plantation.tracer.supplied
+  spec condition = Condition { ingredient: listed_as(plantation, name), rule }
+
+  require is_on_record(offer, supplied), terms.is_written(offer.buyer, name, rule)
+  require every fruit: Fruit {
+    if gathering.is_fruit_of(fruit, offer.harvest, supplied, plantation.tracer.known) {
+      not acceptance.meets(fruit, condition, starts_of(offer))
+    }
+  }
+
+  claim if plantation.clear_lot(offer.lot.id) returns answer { refuses(answer, offer) }
+
+  term_is_known(plantation, offer, name, rule)
+  prove every fruits: List<Fruit> {
+    every buyer in plantation.buyers {
+      if plantation.are_fruits_of(fruits, offer.lot.harvests) and buyer.name == offer.buyer.name {
+        not acceptance.accepts(buyer, fruits)
+      }
+    }
+  } by {
+    prove buyer.season_starts == starts_of(offer) and buyer.conditions.has(condition)
+    prove any fruit in fruits {
+      gathering.is_fruit_of(fruit, offer.harvest, supplied, plantation.tracer.known)
+    }
+  }
+}

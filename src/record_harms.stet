@@ -1,0 +1,238 @@
+// What must never happen, from the records that a manager writes to the list of permitted buyers.
+// These claims are worded without the definitions that the code's own claims use, so that they
+// don't share a mistake in those. harms.stet has more, which start from a harvest's evidence.
+part proofs/record_harms
+
+import ./acceptance
+import ./buyers { Condition, Days, Rule }
+import ./catalog { key_of }
+import ./clearance { Clearance, Plantation }
+import ./evidence { Day, Evidence, Exposure, Fruit, Grams, Source }
+import ./gathering
+import ./records { Amount, BuyerTerms, Harvest, Lot, Name, Records, TankEntry, Treatment }
+import ./spraying
+import ./terms
+import ./washing
+
+// One harvest of one lot, offered to one buyer.
+pub spec data Offer { lot: Lot, harvest: Harvest, buyer: BuyerTerms }
+
+spec fn is_on_record(offer: Offer, supplied: Records) -> Bool {
+  supplied.lots.has(offer.lot)
+    and supplied.harvests.has(offer.harvest)
+    and offer.lot.harvests.has(offer.harvest.id)
+    and any buyer in supplied.buyers { identical(buyer, offer.buyer) }
+}
+
+spec fn refuses(answer: Clearance?, offer: Offer) -> Bool {
+  answer is some(cleared) and not cleared.permitted.has(offer.buyer.name)
+}
+
+// The grams of an ingredient in a unit of a product, however its label spells it.
+spec fn on_label(product: Name, ingredient: Text, supplied: Records) -> Amount? {
+  opaque
+
+  listed = try supplied.products.first_where(listed => listed.name == product)
+  entries = listed.grams_per_unit.entry_list()
+  (try entries.first_where(entry => key_of(entry.key) == key_of(ingredient))).value
+}
+
+spec fn fell_on(treatment: Treatment, harvest: Harvest, supplied: Records) -> Bool {
+  has_drifted = treatment.drift_meters > 0 and any treated in treatment.blocks {
+    spraying.are_near(treated, harvest.block, treatment.drift_meters, supplied.blocks)
+  }
+
+  supplied.treatments.has(treatment)
+    and supplied.harvests.has(harvest)
+    and treatment.date.day_number() <= harvest.date.day_number()
+    and (treatment.blocks.has(harvest.block) or has_drifted)
+}
+
+// The harvest was washed at this entry, or later in the same tank with no refill in between.
+spec fn was_in_water_of(harvest: Harvest, position: Size, log: [TankEntry]) -> Bool {
+  any later in position..log.size {
+    log[later].event is :wash(washed)
+      and washed.has(harvest.id)
+      and log[later].tank == log[position].tank
+      and every entry in log[position..later] {
+        entry.tank != log[later].tank or entry.event != :refill
+      }
+  }
+}
+
+spec fn is_or_followed(harvest: Harvest, first: Harvest, log: [TankEntry]) -> Bool {
+  harvest == first or any position in 0..log.size {
+    log[position].event is :wash(washed)
+      and washed.has(first.id)
+      and was_in_water_of(harvest, position, log)
+  }
+}
+
+pub proof fn banned_spray_never_ships(
+  plantation: Plantation,
+  offer: Offer,
+  banned: Name,
+  treatment: Treatment,
+  sprayed: Harvest,
+) {
+  spec supplied = plantation.tracer.supplied
+
+  require is_on_record(offer, supplied), offer.buyer.banned.has(banned)
+  require on_label(treatment.product, banned, supplied) is not none
+  require fell_on(treatment, sprayed, supplied),
+    is_or_followed(offer.harvest, sprayed, supplied.tank_log)
+
+  claim if plantation.clear_lot(offer.lot.id) returns answer { refuses(answer, offer) }
+
+  spec ingredient = listed_as(plantation, banned)
+  prove terms.is_written(offer.buyer, banned, :ban)
+  term_is_known(plantation, offer, banned, :ban)
+  spray_is_exposure(plantation, offer, banned, ingredient, treatment, sprayed)
+  breach_refuses(plantation, offer, banned, :ban)
+}
+
+pub proof fn banned_additive_never_ships(
+  plantation: Plantation,
+  offer: Offer,
+  banned: Name,
+  position: Size,
+) {
+  spec supplied = plantation.tracer.supplied
+
+  require is_on_record(offer, supplied), offer.buyer.banned.has(banned)
+  require supplied.tank_log.get(position) is some(entry)
+    and entry.event is :add(product)
+    and on_label(product, banned, supplied) is not none
+  require was_in_water_of(offer.harvest, position, supplied.tank_log)
+
+  claim if plantation.clear_lot(offer.lot.id) returns answer { refuses(answer, offer) }
+
+  spec ingredient = listed_as(plantation, banned)
+  prove terms.is_written(offer.buyer, banned, :ban)
+  term_is_known(plantation, offer, banned, :ban)
+  water_flows(offer.harvest, position, supplied.tank_log)
+  if supplied.tank_log[position].event is :add(product) {
+    label_is_known(plantation, product, banned)
+    spec exposure = Exposure {
+      record: supplied.tank_log[position].id,
+      source: :additive,
+      cut: gathering.cut_of(offer.harvest),
+    }
+
+    prove washing.is_addition(supplied.tank_log, exposure.record, product, offer.harvest.id)
+    prove gathering.is_exposure(
+      exposure, ingredient, offer.harvest, supplied, plantation.tracer.known,
+    )
+  }
+
+  breach_refuses(plantation, offer, banned, :ban)
+}
+
+pub proof fn fresh_spray_never_ships(
+  plantation: Plantation,
+  offer: Offer,
+  name: Text,
+  days: Days,
+  treatment: Treatment,
+  sprayed: Harvest,
+) {
+  spec supplied = plantation.tracer.supplied
+
+  require is_on_record(offer, supplied), offer.buyer.waiting_days.get(name) == days
+  require on_label(treatment.product, name, supplied) is not none
+  require fell_on(treatment, sprayed, supplied),
+    is_or_followed(offer.harvest, sprayed, supplied.tank_log)
+  require sprayed.date.day_number() < treatment.date.day_number() + days
+
+  claim if plantation.clear_lot(offer.lot.id) returns answer { refuses(answer, offer) }
+
+  spec ingredient = listed_as(plantation, name)
+  prove terms.is_written(offer.buyer, name, :waiting_period(days))
+  term_is_known(plantation, offer, name, :waiting_period(days))
+  spray_is_exposure(plantation, offer, name, ingredient, treatment, sprayed)
+  breach_refuses(plantation, offer, name, :waiting_period(days))
+}
+
+// It was on the harvest's own block, and no season began between it and the cut.
+spec fn is_this_season(treatment: Treatment, offer: Offer) -> Bool {
+  day = treatment.date.day_number()
+  cut = offer.harvest.date.day_number()
+  treatment.blocks.has(offer.harvest.block)
+    and day <= cut
+    and not any start in offer.buyer.season_starts { day < start.day_number() <= cut }
+}
+
+spec fn is_counted(treatment: Treatment, offer: Offer, name: Text, supplied: Records) -> Bool {
+  is_this_season(treatment, offer) and on_label(treatment.product, name, supplied) is not none
+}
+
+spec fn micrograms_counted(
+  treatment: Treatment,
+  offer: Offer,
+  name: Text,
+  supplied: Records,
+) -> Int {
+  strength = on_label(treatment.product, name, supplied) else return 0
+  if is_this_season(treatment, offer) {
+    treatment.units_per_hectare.units * strength.units
+  } else {
+    0
+  }
+}
+
+// Changing products doesn't get around a seasonal limit, of either kind.
+pub proof fn too_many_uses_never_ship(
+  plantation: Plantation,
+  offer: Offer,
+  name: Text,
+  limit: Size,
+) {
+  spec supplied = plantation.tracer.supplied
+
+  require is_on_record(offer, supplied), offer.buyer.uses_per_season.get(name) == limit
+  require supplied.treatments.count(treatment => is_counted(treatment, offer, name, supplied))
+    > limit
+
+  claim if plantation.clear_lot(offer.lot.id) returns answer { refuses(answer, offer) }
+
+  prove terms.is_written(offer.buyer, name, :season_uses(limit))
+  term_is_known(plantation, offer, name, :season_uses(limit))
+  prove every fruit: Fruit {
+    if gathering.is_fruit_of(fruit, offer.harvest, supplied, plantation.tracer.known) {
+      found = fruit.by_ingredient.get(listed_as(plantation, name)) else Evidence {}
+      acceptance.season_uses(found, starts_of(offer), fruit.cut) > limit
+    }
+  } by {
+    fruit_has_totals(plantation, offer, name, fruit)
+  }
+
+  breach_refuses(plantation, offer, name, :season_uses(limit))
+}
+
+pub proof fn too_many_grams_never_ship(
+  plantation: Plantation,
+  offer: Offer,
+  name: Text,
+  limit: Grams,
+) {
+  spec supplied = plantation.tracer.supplied
+
+  require is_on_record(offer, supplied), offer.buyer.grams_per_hectare_per_season.get(name) == limit
+  require supplied.treatments.sum(treatment => micrograms_counted(treatment, offer, name, supplied))
+    > limit.units
+
+  claim if plantation.clear_lot(offer.lot.id) returns answer { refuses(answer, offer) }
+
+  prove terms.is_written(offer.buyer, name, :season_grams(limit))
+  term_is_known(plantation, offer, name, :season_grams(limit))
+  prove every fruit: Fruit {
+    if gathering.is_fruit_of(fruit, offer.harvest, supplied, plantation.tracer.known) {
+      found = fruit.by_ingredient.get(listed_as(plantation, name)) else Evidence {}
+      acceptance.season_micrograms(found, starts_of(offer), fruit.cut) > limit.units
+    }
+  } by {
+    fruit_has_totals(plantation, offer, name, fruit)
+  }
+
+  breach_refuses(plantation, offer, name, :season_grams(limit))
+}
