@@ -78,6 +78,7 @@ pub fn Catalog.ingredient(self, name: Str, named_by: Str) -> Text {
 
 pub fn Catalog.contents(self, product: Str, named_by: Str) -> read Contents {
   from self
+  claim succeeds == @lists(product)
   claim if succeeds {
     every ingredient: Text { result.get(ingredient) == @strength(product, ingredient) }
   }
@@ -95,6 +96,8 @@ spec fn look_up(spellings: Map<Text, Text>, name: Str) -> Text? {
 
   spellings.get(try key_of(name))
 }
+
+pub spec fn Catalog.lists(self, product: Str) -> Bool { @products.has(product) }
 
 // The grams of a listed ingredient in one unit of a product, if it has any.
 pub spec fn Catalog.strength(self, product: Str, ingredient: Str) -> Amount? {

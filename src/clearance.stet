@@ -4,8 +4,9 @@ part proofs/clearance
 import ./acceptance
 import ./buyers { Buyer }
 import ./catalog { Catalog }
-import ./evidence { Exposure, Fruit }
-import ./gathering { is_fruit_of }
+import ./evidence { Evidence, Exposure, Fruit }
+import ./gathering { is_exposure, is_fruit_of }
+import ./grounds
 import ./problems { Problem }
 import ./records { Harvest, Lot, Name, Records }
 import ./terms
@@ -69,6 +70,7 @@ pub fn Plantation.harvest_ids(self) -> List<Text> { @tracer.harvest_ids() }
 
 // This and the next two return none for an id that isn't in the records.
 pub fn Plantation.clear_lot(self, id: Str) -> Clearance? {
+  claim never panics
   claim (result is none) == every lot in @tracer.supplied.lots { lot.id != id }
   claim every lot in @tracer.supplied.lots {
     if lot.id == id {
@@ -105,6 +107,7 @@ pub fn Plantation.clear_lot(self, id: Str) -> Clearance? {
 }
 
 pub fn Plantation.clear_harvest(self, id: Str) -> Clearance? {
+  claim never panics
   claim (result is none) == every harvest in @tracer.supplied.harvests { harvest.id != id }
   claim every harvest in @tracer.supplied.harvests {
     if harvest.id == id {
@@ -122,17 +125,53 @@ pub fn Plantation.clear_harvest(self, id: Str) -> Clearance? {
 // All that reached a harvest, by ingredient in sorted order. A record appears once for each way
 // that it did.
 pub fn Plantation.exposures(self, harvest: Str) -> Map<Text, List<Exposure>>? {
+  claim (result is none) == every listed in @tracer.supplied.harvests { listed.id != harvest }
+  claim every listed in @tracer.supplied.harvests {
+    if listed.id == harvest {
+      result is some(by_ingredient) and @are_exposures_of(by_ingredient, listed)
+    }
+  }
+
   if not @tracer.has(harvest) { return none }
   fruit = @tracer.fruit(harvest)
 
   var by_ingredient = Map<Text, List<Exposure>>()
-  for ingredient in fruit.by_ingredient.keys().sorted() {
+  ingredients = fruit.by_ingredient.keys().sorted()
+  for at, ingredient in ingredients {
+    invariant every other: Text {
+      (by_ingredient.get(other) else [])
+        == if ingredients[..at].has(other) {
+          grounds.reached(fruit.by_ingredient.get(other) else Evidence {})
+        } else {
+          []
+        }
+    }
+
     known = fruit.by_ingredient[ingredient]
     reached = known.exposures.filter(exposure => exposure.has_reached_fruit())
     if not reached.is_empty() { by_ingredient[ingredient] = reached }
   }
 
+  prove every other: Text {
+    (by_ingredient.get(other) else [])
+      == grounds.reached(fruit.by_ingredient.get(other) else Evidence {})
+  }
+
   by_ingredient
+}
+
+spec fn Plantation.are_exposures_of(
+  self,
+  by_ingredient: Map<Text, List<Exposure>>,
+  harvest: Harvest,
+) -> Bool {
+  every ingredient: Text {
+    every exposure: Exposure {
+      (by_ingredient.get(ingredient) else []).has(exposure)
+        == (is_exposure(exposure, ingredient, harvest, @tracer.supplied, @tracer.known)
+          and not acceptance.came_after(exposure, exposure.cut))
+    }
+  }
 }
 
 // The evidence on each harvest that's named, and on no other.

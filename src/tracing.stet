@@ -7,7 +7,7 @@ import ./evidence { Day, Evidence, Exposure, Fruit, LabResult, Source }
 import ./fields { History, Spray }
 import ./gathering { cut_of, has_totals, is_fruit_of, is_result, reports, was_borne }
 import ./problems { Problem }
-import ./records { Harvest, LabTest, Records, Treatment }
+import ./records { Harvest, LabTest, Records, TankEntry, Treatment }
 import ./spraying { is_history, sprays_in }
 import ./tanks { Addition, TankLog }
 import ./washing
@@ -27,6 +27,7 @@ pub type Tracer {
   claim are_crops(@crops, @supplied.harvests, @histories)
   claim every id, crop in @crops { has_results(crop, id, @supplied.lab_tests, @known) }
   claim @tank_log.entries == @supplied.tank_log
+  claim every entry in @supplied.tank_log { has_listed_names(entry, @crops, @known) }
 
 // A harvest, apart from its washing. Each result is paired with its ingredient.
 type Crop { block: Text, cut: Day, results: List<(Text, LabResult)> = [] }
@@ -145,6 +146,10 @@ fn results_of(lab_test: LabTest, is_pooled: Bool, known: Catalog) -> List<(Text,
 }
 
 fn check_tank_log(supplied: Records, crops: Map<Text, Crop>, known: Catalog) {
+  claim if succeeds {
+    every entry in supplied.tank_log { has_listed_names(entry, crops, known) }
+  }
+
   problems.check_unique(:tank, supplied.tanks)
   for index, entry in supplied.tank_log {
     if not supplied.tanks.has(entry.tank) { fail Problem.unknown(:tank, entry.tank, entry.id) }

@@ -17,6 +17,14 @@ spec fn are_crops(
     }
 }
 
+spec fn has_listed_names(entry: TankEntry, crops: Map<Text, Crop>, known: Catalog) -> Bool {
+  match entry.event {
+    :refill => true
+    :add(product) => known.lists(product)
+    :wash(harvests) => every harvest in harvests { crops.has(harvest) }
+  }
+}
+
 spec fn has_results(crop: Crop, harvest: Text, lab_tests: [LabTest], known: Catalog) -> Bool {
   every ingredient: Text {
     every tested: LabResult {
