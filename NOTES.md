@@ -33,7 +33,7 @@ SPEC.md is a short brief. These are the readings that the program follows until 
 - A sample from several harvests counts against each of them, and proves nothing for any.
 - A sample from before the wash proves nothing about an ingredient that the water may have brought. `after_wash` means after the harvest's last wash.
 - A test on record doesn't count toward a date if waiting puts off that harvest's cut, or lets the water bring it more of the ingredient. The report then asks for a new one.
-- No date is given after a residue over the limit, since nothing says how fast it fades.
+- No date is given after a residue over the limit, since nothing says how fast it fades. Nor is one if the fruit would need a test for a limit of 0, since every test is too coarse for that.
 - Treatments, tank log entries and laboratory tests share one set of ids. Names other than ingredients have to match exactly.
 - Numbers are never rounded. One with too many decimal places is refused: more than 3 for a product's strength or rate, or 6 for a limit or a result.
 - A harvest or a block that's named twice in one record counts once.

@@ -36,8 +36,14 @@ pub spec fn would_meet(fruit: Fruit, condition: Condition, season_starts: [Day],
     :waiting_period(days) => has_waited(known, days, day)
     :season_uses(limit) => season_uses(known, season_starts, cut) <= limit
     :season_grams(limit) => season_micrograms(known, season_starts, cut) <= limit.units
-    :residue(limit, _) => has_no_excess(known, limit)
+    :residue(limit, testing) =>
+      has_no_excess(known, limit) and could_be_cleared(known, limit, testing, day)
   }
+}
+
+// Every test is too coarse for a limit of 0, so only fruit that needs none can meet it.
+pub spec fn could_be_cleared(known: Evidence, limit: Residue, testing: Testing, day: Int) -> Bool {
+  limit > 0 or (testing == :if_exposed and is_untouched(known, day))
 }
 
 // Whether any of those tests would have to be supplied.

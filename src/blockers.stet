@@ -1,7 +1,9 @@
 // Checks one harvest against one condition, and names the records that break it.
 import ./acceptance
 import ./buyers { Condition, Days, Testing }
-import ./evidence { Evidence, Day, Exposure, Fruit, Grams, LabResult, Residue, first_day }
+import ./evidence {
+  Evidence, Day, Exposure, Fruit, Grams, LabResult, Residue, first_day, no_evidence,
+}
 import ./grounds
 
 pub type Reason =
@@ -16,8 +18,6 @@ pub type Reason =
 pub data Blocker { harvest: Text, ingredient: Text, breach: Breach }
 
 pub data Breach { reason: Reason, exposures: List<Exposure> = [], results: List<LabResult> = [] }
-
-const no_evidence = Evidence {}
 
 pub fn find(fruit: Fruit, condition: Condition, season_starts: [Day]) -> Blocker? {
   claim (result is none) == acceptance.meets(fruit, condition, season_starts)

@@ -42,11 +42,13 @@ pub data LabResult {
   // The least that the test can measure. Finding nothing only shows that there's less than this.
   reporting_limit: Residue,
   found: Residue,
-}
+} where reporting_limit > 0
 
 // What's known of one ingredient. It includes the treatments that came after the cut, which would
 // have reached the fruit if it had been left longer.
 pub data Evidence { exposures: List<Exposure> = [], results: List<LabResult> = [] }
+
+pub const no_evidence = Evidence {}
 
 pub data Fruit { harvest: Text, cut: Day, by_ingredient: Map<Text, Evidence> }
 

@@ -3,7 +3,7 @@
 import ./acceptance
 import ./blockers { Blocker }
 import ./buyers { Buyer, Condition, Days, Testing }
-import ./evidence { Day, Evidence, Exposure, Fruit, Residue }
+import ./evidence { Day, Evidence, Exposure, Fruit, LabResult, Residue }
 import ./grounds
 import ./verdicts { judge }
 
@@ -92,31 +92,58 @@ proof fn explanation_has_grounds(
 }
 
 // The same harvest, as it would be if no fruit had been cut before this day. If that puts its own
-// cut off, then it's other fruit, and has no tests.
-spec fn is_put_off(fruit: Fruit, later: Fruit, day: Day) -> Bool {
-  later.cut == max(fruit.cut, day) and every ingredient: Text {
-    before = fruit.by_ingredient.get(ingredient) else Evidence {}
-    after = later.by_ingredient.get(ingredient) else Evidence {}
-    after.exposures == before.exposures.map(exposure => exposure.postponed(day))
-      and after.results == if fruit.cut < day { [] } else { before.results }
+// cut off, then it's other fruit, and has no tests unless a new one is made.
+spec fn is_put_off(
+  fruit: Fruit,
+  later: Fruit,
+  ingredient: Text,
+  day: Day,
+  is_tested: Bool,
+) -> Bool {
+  before = fruit.by_ingredient.get(ingredient) else Evidence {}
+  after = later.by_ingredient.get(ingredient) else Evidence {}
+  kept = if fruit.cut < day { [] } else { before.results }
+  later.cut == max(fruit.cut, day)
+    and after.exposures == before.exposures.map(exposure => exposure.postponed(day))
+    and after.results == if is_tested { kept + [finest_clean_test()] } else { kept }
+}
+
+spec fn finest_clean_test() -> LabResult {
+  LabResult {
+    record: "new",
+    stage: :after_wash,
+    is_pooled: false,
+    reporting_limit: 0.000001,
+    found: 0,
   }
 }
 
-// A grower who waits as told, and isn't told to test, is never refused again.
-pub proof fn waiting_is_never_in_vain(lot: [Fruit], buyer: Buyer, day: Day, later: [Fruit]) {
-  require judge(lot, buyer).wait_until == day, not judge(lot, buyer).needs_test_then
-  require later.size == lot.size, every i in 0..lot.size { is_put_off(lot[i], later[i], day) }
+// A grower who waits as told, and gets a clean test if told to, is never refused again.
+pub proof fn waiting_is_never_in_vain(
+  lot: [Fruit],
+  buyer: Buyer,
+  day: Day,
+  is_tested: Bool,
+  later: [Fruit],
+) {
+  require judge(lot, buyer).wait_until == day, judge(lot, buyer).needs_test_then == is_tested
+  require later.size == lot.size,
+    every i in 0..lot.size {
+      every condition in buyer.conditions {
+        is_put_off(lot[i], later[i], condition.ingredient, day, is_tested)
+      }
+    }
 
   claim judge(later, buyer).is_permitted()
 
   prove acceptance.would_accept(buyer, lot, day)
-  prove not acceptance.would_need_test(buyer, lot, day)
+  prove is_tested == acceptance.would_need_test(buyer, lot, day)
   prove every i in 0..lot.size {
     every condition in buyer.conditions {
       acceptance.meets(later[i], condition, buyer.season_starts)
     }
   } by {
-    meets_when_put_off(lot[i], later[i], condition, buyer.season_starts, day)
+    meets_when_put_off(lot[i], later[i], condition, buyer.season_starts, day, is_tested)
   }
 
   prove acceptance.accepts(buyer, later)
@@ -128,16 +155,18 @@ proof fn meets_when_put_off(
   condition: Condition,
   starts: [Day],
   day: Day,
+  is_tested: Bool,
 ) {
-  require is_put_off(fruit, later, day)
+  require is_put_off(fruit, later, condition.ingredient, day, is_tested)
   require acceptance.would_meet(fruit, condition, starts, day)
-  require not acceptance.would_lack_test(fruit, condition, day)
+  require is_tested or not acceptance.would_lack_test(fruit, condition, day)
 
   claim acceptance.meets(later, condition, starts)
 
   spec before = fruit.by_ingredient.get(condition.ingredient) else Evidence {}
   spec after = later.by_ingredient.get(condition.ingredient) else Evidence {}
   prove after.exposures == before.exposures.map(exposure => exposure.postponed(day))
+  prove if is_tested { after.results.has(finest_clean_test()) }
   prove acceptance.season_uses(after, starts, later.cut)
     == acceptance.season_uses(before, starts, later.cut)
   prove acceptance.season_micrograms(after, starts, later.cut)

@@ -196,7 +196,10 @@ fn World.lot_faults(self, terms: [(Ingredient, Term)], not_before: Int) -> Set<T
 
 fn World.wait_until(self, terms: [(Ingredient, Term)]) -> Int? {
   for day in 0..=horizon {
-    if @lot_faults(terms, day).all(line => line.contains("unproved")) {
+    // No test is fine enough for a limit of 0.
+    hopeless = terms.filter(((_, term)) => term == :residue(0))
+    if @lot_faults(terms, day).all(line => line.contains("unproved"))
+        and @lot_faults(hopeless, day).is_empty() {
       return if day == 0 { none } else { day }
     }
   }

@@ -4,8 +4,8 @@
 // then washed with the same fruit as before. It meets every treatment on record up to that day.
 import ./acceptance
 import ./blockers
-import ./buyers { Buyer, Condition, Days }
-import ./evidence { Day, Evidence, Exposure, Fruit, first_day, last_day }
+import ./buyers { Buyer, Condition, Days, Testing }
+import ./evidence { Day, Evidence, Exposure, Fruit, Residue, first_day, last_day, no_evidence }
 
 // Returns none if no day would do, and `first_day` if there's nothing to wait for.
 pub fn earliest_day(lot: [Fruit], buyer: Buyer) -> Day? {
@@ -49,14 +49,10 @@ fn next_chance_to_meet(fruit: Fruit, condition: Condition, season_starts: [Day],
     not acceptance.would_meet(fruit, condition, season_starts, skipped)
   }
 
-  known = fruit.by_ingredient.get(condition.ingredient) else return day
+  known = fruit.by_ingredient.get(condition.ingredient) else no_evidence
   cut = max(fruit.cut, day)
   match condition.rule {
-    :ban => if known.exposures.any(exposure => exposure.postponed(day).has_reached_fruit()) {
-      none
-    } else {
-      day
-    }
+    :ban => if is_exposed(known, day) { none } else { day }
     :waiting_period(days) => end_of_waiting_period(known, days, day)
     :season_uses(limit) => if blockers.check_uses(known, season_starts, cut, limit) is none {
       day
@@ -68,10 +64,24 @@ fn next_chance_to_meet(fruit: Fruit, condition: Condition, season_starts: [Day],
     } else {
       next_season(season_starts, cut)
     }
-
-    // Nothing says how fast a residue fades, so no day is promised after a result over the limit.
-    :residue(limit, _) => if known.results.any(tested => tested.found > limit) { none } else { day }
+    :residue(limit, testing) => if can_meet_limit(known, limit, testing, day) { day } else { none }
   }
+}
+
+fn can_meet_limit(known: Evidence, limit: Residue, testing: Testing, day: Day) -> Bool {
+  // Nothing says how fast a residue fades, so no day is promised after a result over the limit.
+  if known.results.any(tested => tested.found > limit) { return false }
+
+  // Nor is one if the fruit would need a test, and none could be fine enough.
+  limit > 0 or not calls_for_test(known, testing, day)
+}
+
+fn calls_for_test(known: Evidence, testing: Testing, day: Day) -> Bool {
+  testing is :always or is_exposed(known, day)
+}
+
+fn is_exposed(known: Evidence, day: Day) -> Bool {
+  known.exposures.any(exposure => exposure.postponed(day).has_reached_fruit())
 }
 
 fn end_of_waiting_period(known: Evidence, days: Days, day: Day) -> Day? {
@@ -108,9 +118,8 @@ fn lacks_test(fruit: Fruit, condition: Condition, day: Day) -> Bool {
   claim result == acceptance.would_lack_test(fruit, condition, day)
 
   :residue(limit, testing) = condition.rule else return false
-  known = fruit.by_ingredient.get(condition.ingredient) else return testing is :always
-  is_exposed = known.exposures.any(exposure => exposure.postponed(day).has_reached_fruit())
-  if testing is :if_exposed and not is_exposed { return false }
+  known = fruit.by_ingredient.get(condition.ingredient) else no_evidence
+  if not calls_for_test(known, testing, day) { return false }
 
   // A sample says nothing of fruit that's cut later, or that picks up more from a carrier that is.
   picks_up_more = known.exposures.any(

@@ -38,6 +38,16 @@ test "waiting doesn't help with a ban, an additive or a high residue" {
   expect earliest_day([tainted], buyer_with([:waiting_period(7), :residue(1, :always)])) is none
 }
 
+test "waiting doesn't help if the fruit would need a test for a limit of 0" {
+  lot = [fruit_with([treated("T1", 12, cut: 10)])]
+  expect earliest_day(lot, buyer_with([:residue(0, :if_exposed)])) == first_day
+  expect earliest_day(lot, buyer_with([:residue(0, :always)])) is none
+
+  sprayed = [fruit_with([treated("T1", 9, cut: 10)])]
+  expect earliest_day(sprayed, buyer_with([:waiting_period(7), :residue(0, :if_exposed)])) is none
+  expect earliest_day(sprayed, buyer_with([:waiting_period(7), :residue(0.000001, :always)])) == 16
+}
+
 test "a wait that would outlast the calendar has no day" {
   lot = [fruit_with([treated("T1", 9, cut: 10)])]
   expect earliest_day(lot, buyer_with([:waiting_period(last_day - 9)])) == last_day
