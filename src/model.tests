@@ -1,72 +1,63 @@
 // Compares the whole library with a slow model that's written from SPEC.md and NOTES.md. The model
 // reads a small generated world directly, plays the tank log forward and tries every day in turn.
-import time { Date }
 import ./blockers { Reason }
-import ./buyers { Testing }
-import ./clearance { Plantation }
-import ./evidence { Grams, Residue, Stage }
-import ./outlines { Coordinate, Distance }
-import ./records
+import ./clearance { Clearance, Plantation }
+import ./verdicts { Verdict }
+import ./worlds { Block, Buyer, Ingredient, Pick, Tank, Term, Treatment, World, horizon }
 
-type Day = Int where 0 <= it <= 9
-type Few = Int where 0 <= it <= 3
-type Pick = Int where 0 <= it <= 2  // one of the three harvests
-type Ingredient = zinc | copper
-type Tank = north | south
+fn cells(block: Block) -> List<(Int, Int)> {
+  rows: List<Str> = match block.shape {
+    :square => ["#"]
+    :ell => ["###", "#", "#"]
+    :horseshoe => ["#####", "#   #", "#   #"]
+    :wide => ["#####", "#####", "#####", "#####", "#####"]
+  }
 
-// Squares of 100 m in a row.
-table Block | west: Int {
-  a         | 0
-  b         | 100
-  c         | 220
+  var filled = List<(Int, Int)>()
+  for up, row in rows {
+    for across, mark in row.bytes {
+      if mark == '#' { filled.push((block.east + across, block.north + up)) }
+    }
+  }
+
+  filled
 }
 
-table Reach | meters: Int {
-  nowhere   | 0
-  short     | 19
-  long      | 20
+// The square of the distance in meters between the nearest cells of two blocks.
+fn gap_squared(one: Block, other: Block) -> Int {
+  var least = Int.max_value()
+  other_cells = cells(other)
+  for a in cells(one) {
+    for b in other_cells {
+      across = 10 * max(0, (a.0 - b.0).abs() - 1)
+      up = 10 * max(0, (a.1 - b.1).abs() - 1)
+      least = min(least, across * across + up * up)
+    }
+  }
+
+  least
 }
 
-table Product | zinc: Int | copper: Int {
-  plain       | 1         | 0
-  mix         | 2         | 1
-  blue        | 0         | 3
+// `water` is what `wash` gives.
+type Model { world: World, gaps: List<List<Int>>, water: Map<Text, Set<Text>> }
+
+fn Model.new(world: World) -> Model {
+  gaps = world.blocks.map(one => world.blocks.map(other => gap_squared(one, other)))
+  Model { world, gaps, water: wash(world) }
 }
 
-type Treatment { day: Day, product: Product, blocks: [Block; 2], rate: Few, reach: Reach }
-type Action = refill | add(Product) | wash(Pick, Pick)
-type LabTest { harvests: [Pick; 2], stage: Stage, ingredient: Ingredient, found: Few, limit: Pick }
-type Term = ban | wait(Few) | uses(Few) | grams(Day) | residue(Few)
-
-type World {
-  harvests: [(Block, Day); 3],
-  treatments: List<Treatment>,
-  log: List<(Tank, Action)>,
-  lab_tests: List<LabTest>,
-  lot: [Pick; 2],
-  season_starts: List<Day>,
-  testing: Testing,
-}
-
-// Every treatment has worn off by then, and every season has started.
-const horizon = 13
-
-fn Product.grams(self, ingredient: Ingredient) -> Int {
-  if ingredient is :zinc { @zinc } else { @copper }
-}
-
-fn Treatment.reaches(self, block: Block) -> Bool {
-  @blocks.has(block)
-    or (@reach.meters > 0
-      and @blocks.any(treated => (treated.west - block.west).abs() - 100 <= @reach.meters))
+fn Model.reaches(self, treatment: Treatment, block: Pick) -> Bool {
+  reach = treatment.reach.meters
+  treatment.blocks.has(block)
+    or (reach > 0 and treatment.blocks.any(treated => @gaps[treated][block] <= reach * reach))
 }
 
 // For each harvest, which harvests and which additions its water held. They're H0, W0 and so on.
-fn World.wash(self) -> Map<Text, Set<Text>> {
+fn wash(world: World) -> Map<Text, Set<Text>> {
   var holds = Map<Text, Set<Text>>()
   for tank in Tank.all { holds[tank.name] = Set() }
-  for pick in 0..3 { holds["H{pick}"] = Set() }
-  for index, (tank, action) in @log {
+  for pick in 0..4 { holds["H{pick}"] = Set() }
+  for index, (tank, action) in world.log {
     match action {
       :refill => holds[tank.name] = Set()
       :add(_) => _ = holds[tank.name].add("W{index}")
@@ -84,21 +75,20 @@ fn World.wash(self) -> Map<Text, Set<Text>> {
 // `age` is the days from the record to the cut, or none if that isn't known.
 type Contact { record: Text, age: Int?, is_from_water: Bool }
 
-fn World.contacts(self, pick: Pick, ingredient: Ingredient, not_before: Int) -> List<Contact> {
-  holds = @wash()
-  water = holds["H{pick}"]
+fn Model.contacts(self, pick: Pick, ingredient: Ingredient, not_before: Int) -> List<Contact> {
+  water = @water["H{pick}"]
   var contacts = List<Contact>()
-  for other, (block, cut) in @harvests {
+  for other, (block, cut) in @world.harvests {
     is_from_water = other != pick
     if is_from_water and not water.has("H{other}") { continue }
-    for index, treatment in @treatments {
+    for index, treatment in @world.treatments {
       age = max(cut, not_before) - treatment.day
-      if age >= 0 and treatment.reaches(block) and treatment.product.grams(ingredient) > 0 {
+      if age >= 0 and @reaches(treatment, block) and treatment.product.grams(ingredient) > 0 {
         contacts.push(Contact { record: "T{index}", age, is_from_water })
       }
     }
 
-    for index, lab in @lab_tests {
+    for index, lab in @world.lab_tests {
       if lab.ingredient == ingredient
           and lab.found > 0
           and lab.harvests.any(sampled => sampled == other) {
@@ -107,7 +97,7 @@ fn World.contacts(self, pick: Pick, ingredient: Ingredient, not_before: Int) -> 
     }
   }
 
-  for index, (_, action) in @log {
+  for index, (_, action) in @world.log {
     if action is :add(product) and product.grams(ingredient) > 0 and water.has("W{index}") {
       contacts.push(Contact { record: "W{index}", age: 0, is_from_water: true })
     }
@@ -117,20 +107,21 @@ fn World.contacts(self, pick: Pick, ingredient: Ingredient, not_before: Int) -> 
 }
 
 // The word for how a harvest breaks a term, and then the records. It's empty if the term is met.
-fn World.faults(
+fn Model.faults(
   self,
   pick: Pick,
+  buyer: Buyer,
   ingredient: Ingredient,
   term: Term,
   not_before: Int,
 ) -> List<Text> {
   contacts = @contacts(pick, ingredient, not_before)
-  (block, cut_day) = @harvests[pick]
+  (block, cut_day) = @world.harvests[pick]
   cut = max(cut_day, not_before)
-  season_start = @season_starts.filter(start => start <= cut).max() else 0
+  season_start = buyer.season_starts.filter(start => start <= cut).max() else 0
 
   var used = List<Text>(), grams = 0
-  for index, treatment in @treatments {
+  for index, treatment in @world.treatments {
     strength = treatment.product.grams(ingredient)
     if strength > 0 and treatment.blocks.has(block) and season_start <= treatment.day <= cut {
       used.push("T{index}")
@@ -148,19 +139,20 @@ fn World.faults(
     )
     :uses(limit) => if used.size > limit { labeled("uses", used) } else { [] }
     :grams(limit) => if grams > limit { labeled("grams", used) } else { [] }
-    :residue(limit) => @residue_faults(pick, ingredient, limit, contacts)
+    :residue(limit) => @residue_faults(pick, buyer, ingredient, limit, contacts)
   }
 }
 
-fn World.residue_faults(
+fn Model.residue_faults(
   self,
   pick: Pick,
+  buyer: Buyer,
   ingredient: Ingredient,
   limit: Int,
   contacts: [Contact],
 ) -> List<Text> {
   var all = List<Text>(), high = List<Text>(), is_proved = false
-  for index, lab in @lab_tests {
+  for index, lab in @world.lab_tests {
     if lab.ingredient != ingredient or not lab.harvests.has(pick) { continue }
     all.push("R{index}")
     if lab.found > limit { high.push("R{index}") }
@@ -171,7 +163,7 @@ fn World.residue_faults(
   }
 
   if not high.is_empty() { return labeled("high", high) }
-  if is_proved or (@testing is :if_exposed and contacts.is_empty()) { return [] }
+  if is_proved or (buyer.testing is :if_exposed and contacts.is_empty()) { return [] }
   [Text("unproved")] + contacts.map(contact => contact.record) + all
 }
 
@@ -180,11 +172,11 @@ fn labeled(word: Str, ids: [Text]) -> List<Text> {
 }
 
 // Each line is a harvest, an ingredient, and a word or a record from `faults`.
-fn World.lot_faults(self, terms: [(Ingredient, Term)], not_before: Int) -> Set<Text> {
+fn Model.lot_faults(self, lot: [Pick], buyer: Buyer, not_before: Int) -> Set<Text> {
   var lines = Set<Text>()
-  for pick in @lot {
-    for (ingredient, term) in terms {
-      faults = @faults(pick, ingredient, term, not_before)
+  for pick in lot {
+    for (ingredient, term) in buyer.terms {
+      faults = @faults(pick, buyer, ingredient, term, not_before)
       for fault in faults {
         _ = lines.add("H{pick} {ingredient.name} {faults[0]} {fault}")
       }
@@ -194,12 +186,12 @@ fn World.lot_faults(self, terms: [(Ingredient, Term)], not_before: Int) -> Set<T
   lines
 }
 
-fn World.wait_until(self, terms: [(Ingredient, Term)]) -> Int? {
+fn Model.wait_until(self, lot: [Pick], buyer: Buyer) -> Int? {
+  // No test is fine enough for a limit of 0.
+  hopeless = Buyer { ..buyer, terms: buyer.terms.filter(((_, term)) => term == :residue(0)) }
   for day in 0..=horizon {
-    // No test is fine enough for a limit of 0.
-    hopeless = terms.filter(((_, term)) => term == :residue(0))
-    if @lot_faults(terms, day).all(line => line.contains("unproved"))
-        and @lot_faults(hopeless, day).is_empty() {
+    if @lot_faults(lot, buyer, day).all(line => line.contains("unproved"))
+        and @lot_faults(lot, hopeless, day).is_empty() {
       return if day == 0 { none } else { day }
     }
   }
@@ -207,96 +199,22 @@ fn World.wait_until(self, terms: [(Ingredient, Term)]) -> Int? {
   none
 }
 
-// The rest writes the world down as records, and reads the library's answer.
-
-fn date(day: Int) -> Date { Date.from_day_number(day) }
-
-fn harvest_ids(picks: [Pick]) -> List<records.Name> { picks.map(pick => "H{pick}") }
-
-fn World.records(self, terms: [(Ingredient, Term)]) -> records.Records {
-  var supplied = records.Records {
-    ingredients: ["zinc", "copper"],
-    products: Product.all.map(product => product.record()),
-    blocks: Block.all.map(block => block.record()),
-    treatments: [],
-    harvests: [],
-    tanks: ["north", "south"],
-    tank_log: [],
-    lab_tests: [],
-    lots: [records.Lot { id: "L", harvests: harvest_ids(@lot) }],
-    buyers: [@buyer(terms)],
-  }
-
-  for index, treatment in @treatments { supplied.treatments.push(treatment.record("T{index}")) }
-  for index, lab in @lab_tests { supplied.lab_tests.push(lab.record("R{index}")) }
-  for index, (block, day) in @harvests {
-    supplied.harvests.push(records.Harvest { id: "H{index}", block: block.name, date: date(day) })
-  }
-
-  for index, (tank, action) in @log {
-    event: records.TankEvent = match action {
-      :refill => :refill
-      :add(product) => :add(product.name)
-      :wash(a, b) => :wash(harvest_ids([a, b]))
-    }
-
-    supplied.tank_log.push(records.TankEntry {
-      id: "W{index}",
-      date: date(9),
-      tank: tank.name,
-      event,
-    })
-  }
-
-  supplied
+// A harvest that waiting changes has to do without the tests on record.
+fn Model.needs_test(self, lot: [Pick], buyer: Buyer, day: Int) -> Bool {
+  lot.any(pick => buyer.terms.any(((ingredient, term)) => {
+    contacts = @contacts(pick, ingredient, day)
+    is_changed =
+      @world.harvests[pick].1 < day or contacts.size > @contacts(pick, ingredient, 0).size
+    term is :residue(_)
+      and if is_changed {
+        buyer.testing is :always or not contacts.is_empty()
+      } else {
+        not @faults(pick, buyer, ingredient, term, 0).is_empty()
+      }
+  }))
 }
 
-fn Product.record(self) -> records.Product {
-  contained = Ingredient.all.filter(ingredient => @grams(ingredient) > 0)
-  grams_per_unit =
-    Map.of(contained, ingredient => (Text(ingredient.name), records.Amount(@grams(ingredient))))
-  records.Product { name: @name, grams_per_unit }
-}
-
-fn Block.record(self) -> records.Block {
-  west = Coordinate(@west)
-  records.Block { id: @name, outline: [(west, 0), (west + 100, 0), (west + 100, 100), (west, 100)] }
-}
-
-fn Treatment.record(self, id: records.Name) -> records.Treatment {
-  records.Treatment {
-    id,
-    date: date(@day),
-    product: @product.name,
-    blocks: [@blocks[0].name, @blocks[1].name],
-    units_per_hectare: records.Amount(@rate),
-    drift_meters: Distance(@reach.meters),
-  }
-}
-
-fn LabTest.record(self, id: records.Name) -> records.LabTest {
-  reading = records.Reading { found: Residue(@found), reporting_limit: Residue(@limit + 1) }
-  results = Map.of_pairs([(Text(@ingredient.name), reading)])
-  records.LabTest { id, harvests: harvest_ids(@harvests), stage: @stage, results }
-}
-
-// A buyer's Map holds one entry for a name, so each term spells its ingredient with more spaces.
-fn World.buyer(self, terms: [(Ingredient, Term)]) -> records.BuyerTerms {
-  season_starts = @season_starts.map(day => date(day))
-  var buyer = records.BuyerTerms { name: "B", season_starts, testing: @testing }
-  for index, (ingredient, term) in terms {
-    name = ingredient.name + " ".repeat(index)
-    match term {
-      :ban => buyer.banned.push(name)
-      :wait(days) => buyer.waiting_days[name] = days
-      :uses(limit) => buyer.uses_per_season[name] = limit
-      :grams(limit) => buyer.grams_per_hectare_per_season[name] = Grams(limit)
-      :residue(limit) => buyer.residue_limits[name] = Residue(limit)
-    }
-  }
-
-  buyer
-}
+// The rest compares the library's answers with the model's.
 
 table word(reason: Reason) -> Str {
   :banned               => "banned"
@@ -307,31 +225,47 @@ table word(reason: Reason) -> Str {
   :residue_unproved(_)  => "unproved"
 }
 
-fn expect_agreement(world: World, terms: [(Ingredient, Term)]) {
-  cleared = Plantation(world.records(terms)).clear_lot("L") else panic("the lot is listed")
-  verdict = cleared.refused.first()
+fn cited(verdict: Verdict) -> Set<Text> {
   var lines = Set<Text>()
-  for blocker in verdict?.blockers else [] {
+  for blocker in verdict.blockers {
     breach = blocker.breach
-    cited = breach.exposures.map(exposure => exposure.record)
+    records = breach.exposures.map(exposure => exposure.record)
       + breach.results.map(tested => tested.record)
-    for fault in ["{word(breach.reason)}"] + cited {
+    for fault in ["{word(breach.reason)}"] + records {
       _ = lines.add("{blocker.harvest} {blocker.ingredient} {word(breach.reason)} {fault}")
     }
   }
 
-  expected = world.lot_faults(terms, 0)
-  expect lines.keys().sorted() == expected.keys().sorted()
-  expect cleared.permitted.has("B") == expected.is_empty()
-  expect verdict?.wait_until.map(day => Int(day)) == world.wait_until(terms)
+  lines
 }
 
-// One or two terms leave many lots permitted, or with a day to wait for. A long list seldom does.
-test "a lot's verdict, records and day agree with the model" (
-  world: World,
-  first: (Ingredient, Term),
-  second: (Ingredient, Term),
-) {
-  expect_agreement(world, [first])
-  expect_agreement(world, [first, second])
+fn expect_agreement(cleared: Clearance, model: Model, lot: [Pick]) {
+  var permitted = List<Text>(), refused = List<Text>()
+  for index, buyer in model.world.buyers {
+    name = "B{index}"
+    expected = model.lot_faults(lot, buyer, 0)
+    if expected.is_empty() { permitted.push(name) } else { refused.push(name) }
+
+    verdict = cleared.refused.first_where(verdict => verdict.buyer == name) else continue
+    wait_until = model.wait_until(lot, buyer)
+    expect cited(verdict).keys().sorted() == expected.keys().sorted()
+    expect verdict.wait_until.map(day => Int(day)) == wait_until
+    expect verdict.needs_test_then
+      == (wait_until is some(day) and model.needs_test(lot, buyer, day))
+  }
+
+  expect cleared.permitted == permitted
+  expect cleared.refused.map(verdict => verdict.buyer) == refused
+}
+
+test "each lot's and harvest's verdicts, records and days agree with the model" (world: World) {
+  plantation = Plantation(world.records())
+  model = Model(world)
+  for index, lot in world.lots {
+    expect_agreement(try plantation.clear_lot("L{index}"), model, lot)
+  }
+
+  for pick in 0..4 {
+    expect_agreement(try plantation.clear_harvest("H{pick}"), model, [pick])
+  }
 }

@@ -1,0 +1,179 @@
+// Small plantations for tests to generate, and how each is written down as records.
+import time { Date }
+import ./buyers { Testing }
+import ./evidence { Grams, Residue, Stage }
+import ./outlines { Coordinate, Distance }
+import ./records
+
+pub type Day = Int where 0 <= it <= 9
+pub type Few = Int where 0 <= it <= 3
+pub type Pick = Int where 0 <= it <= 3  // one of the four blocks, or of the four harvests
+pub type Picks = List<Pick> where 1 <= it.size <= 4
+pub type Ingredient = zinc | copper
+pub type Tank = north | south
+
+// Blocks are laid out in cells of 10 m.
+pub type Offset = Int where 0 <= it <= 7
+pub type Shape = square | ell | horseshoe | wide
+pub data Block { shape: Shape, east: Offset, north: Offset }
+
+pub table Reach | meters: Int {
+  nowhere       | 0
+  short         | 9
+  one_cell      | 10
+  two_cells     | 20
+  askew         | 23
+  long          | 50
+}
+
+pub table Product | zinc: Int | copper: Int {
+  plain           | 1         | 0
+  mix             | 2         | 1
+  blue            | 0         | 3
+}
+
+pub data Treatment { day: Day, product: Product, blocks: [Pick; 2], rate: Few, reach: Reach }
+pub type Action = refill | add(Product) | wash(Pick, Pick)
+
+// The reporting limit is one more than `limit`.
+pub data LabTest {
+  harvests: [Pick; 2],
+  stage: Stage,
+  ingredient: Ingredient,
+  found: Few,
+  limit: Few,
+}
+
+pub type Term = ban | wait(Few) | uses(Few) | grams(Day) | residue(Few)
+
+// One or two terms leave many lots permitted, or with a day to wait for. A long list seldom does.
+pub type Terms = List<(Ingredient, Term)> where it.size <= 4
+pub data Buyer { terms: Terms, season_starts: List<Day>, testing: Testing }
+
+pub data World {
+  blocks: [Block; 4],
+  is_turned: Bool,  // The map is turned by the angle of a 3-4-5 triangle, which slants every edge.
+  harvests: [(Pick, Day); 4],
+  treatments: List<Treatment>,
+  log: List<(Tank, Action)>,
+  lab_tests: List<LabTest>,
+  lots: [Picks; 3],
+  buyers: [Buyer; 4],
+}
+
+pub fn Product.grams(self, ingredient: Ingredient) -> Int {
+  if ingredient is :zinc { @zinc } else { @copper }
+}
+
+pub fn date(day: Int) -> Date { Date.from_day_number(day) }
+
+// An id is a letter and a position in a list. F0 is the first block, and B0 is the first buyer.
+pub fn ids(letter: Str, picks: [Pick]) -> List<records.Name> { picks.map(pick => "{letter}{pick}") }
+
+pub fn World.records(self) -> records.Records {
+  var supplied = records.Records {
+    ingredients: ["zinc", "copper"],
+    products: Product.all.map(product => product.record()),
+    blocks: [],
+    treatments: [],
+    harvests: [],
+    tanks: ["north", "south"],
+    tank_log: [],
+    lab_tests: [],
+    lots: [],
+    buyers: [],
+  }
+
+  for index, block in @blocks { supplied.blocks.push(block.record("F{index}", @is_turned)) }
+  for index, treatment in @treatments { supplied.treatments.push(treatment.record("T{index}")) }
+  for index, lab in @lab_tests { supplied.lab_tests.push(lab.record("R{index}")) }
+  for index, buyer in @buyers { supplied.buyers.push(buyer.record("B{index}")) }
+  for index, picks in @lots {
+    supplied.lots.push(records.Lot { id: "L{index}", harvests: ids("H", picks) })
+  }
+
+  for index, (block, day) in @harvests {
+    supplied.harvests.push(records.Harvest { id: "H{index}", block: "F{block}", date: date(day) })
+  }
+
+  for index, (tank, action) in @log {
+    event: records.TankEvent = match action {
+      :refill => :refill
+      :add(product) => :add(product.name)
+      :wash(a, b) => :wash(ids("H", [a, b]))
+    }
+
+    supplied.tank_log.push(records.TankEntry {
+      id: "W{index}",
+      date: date(horizon),
+      tank: tank.name,
+      event,
+    })
+  }
+
+  supplied
+}
+
+// Every treatment has worn off by then, and every season has started.
+pub const horizon = 13
+
+fn Product.record(self) -> records.Product {
+  contained = Ingredient.all.filter(ingredient => @grams(ingredient) > 0)
+  grams_per_unit =
+    Map.of(contained, ingredient => (Text(ingredient.name), records.Amount(@grams(ingredient))))
+  records.Product { name: @name, grams_per_unit }
+}
+
+fn Shape.corners(self) -> List<(Int, Int)> {
+  match self {
+    :square => [(0, 0), (1, 0), (1, 1), (0, 1)]
+    :ell => [(0, 0), (0, 3), (1, 3), (1, 1), (3, 1), (3, 0)]
+    :horseshoe => [(0, 0), (5, 0), (5, 3), (4, 3), (4, 1), (1, 1), (1, 3), (0, 3), (0, 0)]
+    :wide => [(0, 0), (5, 0), (5, 5), (0, 5)]
+  }
+}
+
+fn Block.record(self, id: records.Name, is_turned: Bool) -> records.Block {
+  outline = @shape.corners().map(((across, up)) => {
+    (x, y) = (@east + across, @north + up)
+    (east, north) = if is_turned { (8 * x - 6 * y, 6 * x + 8 * y) } else { (10 * x, 10 * y) }
+    (Coordinate(east), Coordinate(north))
+  })
+
+  records.Block { id, outline }
+}
+
+fn Treatment.record(self, id: records.Name) -> records.Treatment {
+  records.Treatment {
+    id,
+    date: date(@day),
+    product: @product.name,
+    blocks: ids("F", @blocks),
+    units_per_hectare: records.Amount(@rate),
+    drift_meters: Distance(@reach.meters),
+  }
+}
+
+fn LabTest.record(self, id: records.Name) -> records.LabTest {
+  reading = records.Reading { found: Residue(@found), reporting_limit: Residue(@limit + 1) }
+  results = Map.of_pairs([(Text(@ingredient.name), reading)])
+  records.LabTest { id, harvests: ids("H", @harvests), stage: @stage, results }
+}
+
+// A buyer's Map holds one entry for a name, so each term spells its ingredient with more spaces.
+fn Buyer.record(self, name: records.Name) -> records.BuyerTerms {
+  season_starts = @season_starts.map(day => date(day))
+  var buyer = records.BuyerTerms { name, season_starts, testing: @testing }
+  for index, (ingredient, term) in @terms {
+    spelling = ingredient.name + " ".repeat(index)
+    match term {
+      :ban => buyer.banned.push(spelling)
+      :wait(days) => buyer.waiting_days[spelling] = days
+      :uses(limit) => buyer.uses_per_season[spelling] = limit
+      :grams(limit) => buyer.grams_per_hectare_per_season[spelling] = Grams(limit)
+      :residue(limit) => buyer.residue_limits[spelling] = Residue(limit)
+    }
+  }
+
+  buyer
+}
