@@ -3,7 +3,7 @@
 import ./blockers { Reason }
 import ./clearance { Clearance, Plantation }
 import ./verdicts { Verdict }
-import ./worlds { Block, Buyer, Ingredient, Pick, Tank, Term, Treatment, World, horizon }
+import ./worlds { Block, Buyer, Ingredient, Pick, Tank, Term, Treatment, World, date, horizon }
 
 fn cells(block: Block) -> List<(Int, Int)> {
   rows: List<Str> = match block.shape {
@@ -39,9 +39,9 @@ fn gap_squared(one: Block, other: Block) -> Int {
 }
 
 // `water` is what `wash` gives.
-type Model { world: World, gaps: List<List<Int>>, water: Map<Text, Set<Text>> }
+pub data Model { world: World, gaps: List<List<Int>>, water: Map<Text, Set<Text>> }
 
-fn Model.new(world: World) -> Model {
+pub fn Model.new(world: World) -> Model {
   gaps = world.blocks.map(one => world.blocks.map(other => gap_squared(one, other)))
   Model { world, gaps, water: wash(world) }
 }
@@ -72,19 +72,28 @@ fn wash(world: World) -> Map<Text, Set<Text>> {
   holds
 }
 
-// `age` is the days from the record to the cut, or none if that isn't known.
-type Contact { record: Text, age: Int?, is_from_water: Bool }
+pub data Contact {
+  record: Text,
+  age: Int?,  // the days from the record to the cut, if that's known
+  is_from_water: Bool,
+  route: Text,  // in the report's words
+  grams: Int = 0,
+}
 
-fn Model.contacts(self, pick: Pick, ingredient: Ingredient, not_before: Int) -> List<Contact> {
+pub fn Model.contacts(self, pick: Pick, ingredient: Ingredient, not_before: Int) -> List<Contact> {
   water = @water["H{pick}"]
   var contacts = List<Contact>()
   for other, (block, cut) in @world.harvests {
     is_from_water = other != pick
     if is_from_water and not water.has("H{other}") { continue }
+    carried = if is_from_water { ", in wash water from H{other}" } else { Text("") }
     for index, treatment in @world.treatments {
       age = max(cut, not_before) - treatment.day
       if age >= 0 and @reaches(treatment, block) and treatment.product.grams(ingredient) > 0 {
-        contacts.push(Contact { record: "T{index}", age, is_from_water })
+        grams = treatment.product.grams(ingredient) * treatment.rate
+        amount = if treatment.blocks.has(block) { "{grams} g/ha" } else { Text("drift") }
+        route = "{amount} on {date(treatment.day)}{carried}"
+        contacts.push(Contact { record: "T{index}", age, is_from_water, route, grams })
       }
     }
 
@@ -92,14 +101,16 @@ fn Model.contacts(self, pick: Pick, ingredient: Ingredient, not_before: Int) -> 
       if lab.ingredient == ingredient
           and lab.found > 0
           and lab.harvests.any(sampled => sampled == other) {
-        contacts.push(Contact { record: "R{index}", age: none, is_from_water })
+        route = "found by a laboratory{carried}"
+        contacts.push(Contact { record: "R{index}", age: none, is_from_water, route })
       }
     }
   }
 
   for index, (_, action) in @world.log {
     if action is :add(product) and product.grams(ingredient) > 0 and water.has("W{index}") {
-      contacts.push(Contact { record: "W{index}", age: 0, is_from_water: true })
+      route = "added to the wash water"
+      contacts.push(Contact { record: "W{index}", age: 0, is_from_water: true, route })
     }
   }
 
@@ -107,7 +118,7 @@ fn Model.contacts(self, pick: Pick, ingredient: Ingredient, not_before: Int) -> 
 }
 
 // The word for how a harvest breaks a term, and then the records. It's empty if the term is met.
-fn Model.faults(
+pub fn Model.faults(
   self,
   pick: Pick,
   buyer: Buyer,
@@ -186,7 +197,7 @@ fn Model.lot_faults(self, lot: [Pick], buyer: Buyer, not_before: Int) -> Set<Tex
   lines
 }
 
-fn Model.wait_until(self, lot: [Pick], buyer: Buyer) -> Int? {
+pub fn Model.wait_until(self, lot: [Pick], buyer: Buyer) -> Int? {
   // No test is fine enough for a limit of 0.
   hopeless = Buyer { ..buyer, terms: buyer.terms.filter(((_, term)) => term == :residue(0)) }
   for day in 0..=horizon {
@@ -200,7 +211,7 @@ fn Model.wait_until(self, lot: [Pick], buyer: Buyer) -> Int? {
 }
 
 // A harvest that waiting changes has to do without the tests on record.
-fn Model.needs_test(self, lot: [Pick], buyer: Buyer, day: Int) -> Bool {
+pub fn Model.needs_test(self, lot: [Pick], buyer: Buyer, day: Int) -> Bool {
   lot.any(pick => buyer.terms.any(((ingredient, term)) => {
     contacts = @contacts(pick, ingredient, day)
     is_changed =

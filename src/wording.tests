@@ -1,0 +1,207 @@
+// Compares the report's text with the slow model, and then does what the text says.
+import ./clearance { Plantation }
+import ./model { Contact, Model }
+import ./records
+import ./report
+import ./worlds { Buyer, Ingredient, LabTest, Pick, Term, World, date, horizon }
+
+// A line, and the lines about records that follow it in any order. Each of those is one of a few
+// wordings, since a record that came on several carriers is shown with just one of them.
+type Paragraph { heading: Text, records: List<List<Text>> = [] }
+
+fn expect_text(text: Str, expected: [Paragraph], record_indent: Str) {
+  var found = List<(Text, List<Text>)>()
+  for line in text.lines() {
+    if line.strip_prefix(record_indent) is some(record) {
+      found[found.size - 1].1.push(record)
+    } else {
+      found.push((line, []))
+    }
+  }
+
+  expect found.map(((heading, _)) => heading) == expected.map(paragraph => paragraph.heading)
+  for index, (_, lines) in found {
+    expect lines.size == expected[index].records.size
+    for wordings in expected[index].records { expect lines.any(line => wordings.has(line)) }
+  }
+}
+
+// A record that reached the fruit directly is shown that way.
+fn routes(contacts: [Contact]) -> List<List<Text>> {
+  Set.of(contacts.map(contact => contact.record)).keys().map(record => {
+    all = contacts.filter(contact => contact.record == record)
+    direct = all.filter(contact => not contact.is_from_water)
+    (if direct.is_empty() { all } else { direct }).map(contact => "{record}: {contact.route}")
+  })
+}
+
+fn clearance_paragraphs(model: Model, lot: [Pick]) -> List<Paragraph> {
+  var permitted = List<Paragraph>(), refused = List<Paragraph>()
+  for index, buyer in model.world.buyers {
+    var complaints = List<Paragraph>()
+    for pick in Set.of(lot) {
+      for (ingredient, term) in Set.of(buyer.terms.sorted_by(((_, term)) => rank(term))) {
+        if complaint(model, pick, buyer, ingredient, term) is some(found) { complaints.push(found) }
+      }
+    }
+
+    if complaints.is_empty() {
+      permitted.push(Paragraph { heading: "  permitted: B{index}" })
+    } else {
+      refused.push(Paragraph { heading: "  refused: B{index} ({outlook(model, lot, buyer)})" })
+      refused.append(complaints)
+    }
+  }
+
+  [Paragraph { heading: "Title" }] + permitted + refused
+}
+
+table rank(term: Term) -> Int {
+  :ban        => 0
+  :wait(_)    => 1
+  :uses(_)    => 2
+  :grams(_)   => 3
+  :residue(_) => 4
+}
+
+fn outlook(model: Model, lot: [Pick], buyer: Buyer) -> Text {
+  day = model.wait_until(lot, buyer) else return "no date to wait for"
+  if model.needs_test(lot, buyer, day) {
+    return "put off cutting until {date(day)}, and test that fruit"
+  }
+
+  "put off cutting until {date(day)}"
+}
+
+fn complaint(
+  model: Model,
+  pick: Pick,
+  buyer: Buyer,
+  ingredient: Ingredient,
+  term: Term,
+) -> Paragraph? {
+  faults = model.faults(pick, buyer, ingredient, term, 0)
+  word = try faults.first()
+  contacts = model.contacts(pick, ingredient, 0)
+  uses = contacts.filter(contact => not contact.is_from_water and faults.has(contact.record))
+  (reason, records): (Text, List<List<Text>>) = match term {
+    :ban => (Text("banned"), routes(contacts))
+    :wait(days) => (
+      "inside the waiting period of {days} day{if days == 1 { "" } else { "s" }}",
+      routes(contacts.filter(contact => contact.age is some(age) and age < days)),
+    )
+    :uses(limit) => (
+      "{uses.size} use{if uses.size == 1 { "" } else { "s" }} this season, over the limit of {limit}",
+      routes(uses),
+    )
+    :grams(limit) => (
+      "{uses.sum(contact => contact.grams)} g/ha this season, over the limit of {limit}",
+      routes(uses),
+    )
+    :residue(limit) if word == "high" => (
+      "residue over the limit of {limit} mg/kg",
+      faults[1..].map(record => ["{record}: found {lab_test(model, record).found} mg/kg"]),
+    )
+    :residue(limit) => (
+      "no test proves the limit of {limit} mg/kg",
+      routes(contacts) + shortcomings(model, pick, ingredient, limit),
+    )
+  }
+
+  Paragraph { heading: "    H{pick}, {ingredient.name}: {reason}", records }
+}
+
+fn lab_test(model: Model, record: Str) -> LabTest {
+  model.world.lab_tests[record[1..].to_int() else panic("an id is a letter and a number")]
+}
+
+fn shortcomings(model: Model, pick: Pick, ingredient: Ingredient, limit: Int) -> List<List<Text>> {
+  var lines = List<List<Text>>()
+  for index, lab in model.world.lab_tests {
+    if lab.ingredient != ingredient or not lab.harvests.has(pick) { continue }
+    why: Text = if lab.limit + 1 > limit {
+      "too coarse, as it can't measure below {lab.limit + 1} mg/kg"
+    } else if lab.harvests[0] != lab.harvests[1] {
+      "the sample mixed several harvests"
+    } else {
+      "the sample was taken before the wash"
+    }
+
+    lines.push(["R{index}: {why}"])
+  }
+
+  lines
+}
+
+test "each lot's report says what the model does" (world: World) {
+  plantation = Plantation(world.records())
+  model = Model(world)
+  for index, lot in world.lots {
+    text = report.of_clearance("Title", try plantation.clear_lot("L{index}"))
+    expect_text(text, clearance_paragraphs(model, lot), record_indent: "      ")
+  }
+}
+
+test "each harvest's list of exposures says what the model does" (world: World) {
+  plantation = Plantation(world.records())
+  model = Model(world)
+  for pick in 0..4 {
+    var expected: List<Paragraph> = [Paragraph { heading: "Title" }]
+    for ingredient in Ingredient.all.sorted_by(ingredient => ingredient.name) {
+      records = routes(model.contacts(pick, ingredient, 0))
+      if not records.is_empty() {
+        expected.push(Paragraph { heading: "  {ingredient.name}", records })
+      }
+    }
+
+    if expected.size == 1 { expected.push(Paragraph { heading: "  nothing on record" }) }
+    text = report.of_exposures("Title", try plantation.exposures("H{pick}"))
+    expect_text(text, expected, record_indent: "    ")
+  }
+}
+
+// The rest doesn't use the model. It changes the records as a manager would, and asks again.
+
+fn lot_report(supplied: records.Records, lot: Int) -> Text {
+  cleared = Plantation(supplied).clear_lot("L{lot}") else panic("the lot is listed")
+  report.of_clearance("Title", cleared)
+}
+
+// The tests on record are kept, so that what they found still counts.
+fn put_off(world: World, day: Int, is_tested: Bool) -> records.Records {
+  var supplied = world.records()
+  for edit harvest in supplied.harvests { harvest.date = max(harvest.date, date(day)) }
+  if not is_tested { return supplied }
+
+  clean = records.Reading { found: 0, reporting_limit: 0.000001 }
+  results = Map.of(Ingredient.all, ingredient => (Text(ingredient.name), clean))
+  for pick in 0..4 {
+    supplied.lab_tests.push(records.LabTest {
+      id: "N{pick}",
+      harvests: ["H{pick}"],
+      stage: :after_wash,
+      results,
+    })
+  }
+
+  supplied
+}
+
+test "doing as the report says clears the lot, and cutting any earlier doesn't" (world: World) {
+  for lot in 0..world.lots.size {
+    text = lot_report(world.records(), lot)
+    for buyer in 0..world.buyers.size {
+      permit = "permitted: B{buyer}"
+      for day in 0..=horizon {
+        advice = "refused: B{buyer} (put off cutting until {date(day)}"
+        if not text.contains(advice) { continue }
+
+        is_tested = text.contains("{advice}, and test that fruit)")
+        expect lot_report(put_off(world, day, is_tested), lot).contains(permit)
+        for earlier in 0..day {
+          expect not lot_report(put_off(world, earlier, is_tested: true), lot).contains(permit)
+        }
+      }
+    }
+  }
+}
