@@ -3,7 +3,7 @@ import ./clearance { Plantation }
 import ./model { Contact, Model }
 import ./records
 import ./report
-import ./worlds { Buyer, Ingredient, LabTest, Pick, Term, World, date, horizon }
+import ./worlds { Buyer, Few, Ingredient, LabTest, Pick, Term, World, date, horizon }
 
 // A line, and the lines about records that follow it in any order. Each of those is one of a few
 // wordings, since a record that came on several carriers is shown with just one of them.
@@ -133,11 +133,20 @@ fn shortcomings(model: Model, pick: Pick, ingredient: Ingredient, limit: Int) ->
   lines
 }
 
-test "each lot's report says what the model does" (world: World) {
+test "each lot's report says what the model does" (
+  world: World,
+  terms: [(Few, Ingredient, Few); 4],
+) {
+  expect_reports(world)
+  expect_reports(world.with_dates(terms))
+}
+
+fn expect_reports(world: World) {
   plantation = Plantation(world.records())
   model = Model(world)
   for index, lot in world.lots {
-    text = report.of_clearance("Title", try plantation.clear_lot("L{index}"))
+    text =
+      report.of_clearance("Title", plantation.clear_lot("L{index}") else panic("the lot is listed"))
     expect_text(text, clearance_paragraphs(model, lot), record_indent: "      ")
   }
 }
@@ -187,7 +196,15 @@ fn put_off(world: World, day: Int, is_tested: Bool) -> records.Records {
   supplied
 }
 
-test "doing as the report says clears the lot, and cutting any earlier doesn't" (world: World) {
+test "doing as the report says clears the lot, and cutting any earlier doesn't" (
+  world: World,
+  terms: [(Few, Ingredient, Few); 4],
+) {
+  expect_sound_advice(world)
+  expect_sound_advice(world.with_dates(terms))
+}
+
+fn expect_sound_advice(world: World) {
   for lot in 0..world.lots.size {
     text = lot_report(world.records(), lot)
     for buyer in 0..world.buyers.size {

@@ -61,6 +61,19 @@ pub data World {
   buyers: [Buyer; 4],
 }
 
+// Random terms seldom give a date and call for a test at once. So here each buyer has a waiting
+// period and a residue limit, and there are no additives or findings to rule a date out.
+pub fn World.with_dates(self, terms: [(Few, Ingredient, Few); 4]) -> World {
+  var world = copy self
+  world.log.retain(((_, action)) => action is not :add(_))
+  for edit lab in world.lab_tests { lab.found = 0 }
+  for index, (days, ingredient, limit) in terms {
+    world.buyers[index].terms = [(:zinc, :wait(max(days, 1))), (ingredient, :residue(limit))]
+  }
+
+  world
+}
+
 pub fn Product.grams(self, ingredient: Ingredient) -> Int {
   if ingredient is :zinc { @zinc } else { @copper }
 }
