@@ -140,9 +140,3 @@ spec fn Catalog.is_label(self, contents: Contents, product: Product) -> Bool {
 
 // To a proof, this is none if `name_key` doesn't return.
 pub fn key_of(name: Str) -> Text? { unicode.name_key(name) }
-
-pub proof fn spelling_goes_by_key(known: Catalog, one: Text, other: Text) {
-  require key_of(one) == key_of(other)
-
-  claim known.spelling(one) == known.spelling(other)
-}

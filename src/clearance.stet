@@ -86,12 +86,6 @@ pub fn Plantation.clear_lot(self, id: Str) -> Clearance? {
 
   harvests = try @lots.get(id)
   fruits = harvests.map(harvest => @tracer.fruit(harvest))
-  prove are_listed(harvests, @tracer.supplied.harvests)
-  prove every index, name in harvests {
-    any harvest in @tracer.supplied.harvests {
-      harvest.id == name and is_fruit_of(fruits[index], harvest, @tracer.supplied, @tracer.known)
-    }
-  }
 
   prove every lot in @tracer.supplied.lots {
     if lot.id == id {

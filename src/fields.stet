@@ -29,6 +29,8 @@ pub fn histories(blocks: [Block], treatments: [Treatment], known: Catalog) -> Ma
 
   for at, treatment in treatments {
     invariant map.blocks == blocks
+
+    // Each history is right for the treatments so far.
     invariant every id, history in by_block {
       is_history(history, id, blocks, treatments[..at], known)
     }
@@ -40,7 +42,6 @@ pub fn histories(blocks: [Block], treatments: [Treatment], known: Catalog) -> Ma
       is_history(history, id, blocks, treatments[..at + 1], known)
     } by {
       history_grows(before[id], history, id, blocks, treatments[..at], treatment, contents, known)
-      prove treatments[..at + 1] == treatments[..at] + [treatment]
     }
   }
 
@@ -145,7 +146,6 @@ fn BlockMap.reached_by(edit self, treatment: Treatment) -> Set<Text> {
   var reached = Set<Text>()
   reach = treatment.drift_meters
   for at, block in treatment.blocks {
-    invariant @blocks == old @blocks
     invariant every id: Text {
       reached.has(id) == any treated in treatment.blocks[..at] {
         treated == id or (reach > 0 and are_near(treated, id, reach, @blocks))
@@ -190,10 +190,6 @@ fn find_neighbors(
     }
 
     if outline.is_within(other, reach) { ids.push(id) }
-  }
-
-  prove every id: Text { ids.has(id) == are_near(block, id, reach, blocks) } by {
-    unfold are_near(block, id, reach, blocks)
   }
 
   ids

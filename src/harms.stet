@@ -65,7 +65,6 @@ pub proof fn refusals_can_be_checked(lot: [Fruit], buyer: Buyer, blocker: Blocke
       and every tested in breach.results { known.results.has(tested) }
   }
 
-  prove grounds.explains_all(judge(lot, buyer).blockers, lot, buyer)
   prove every fruit in lot {
     every condition in buyer.conditions {
       if grounds.explains(blocker, fruit, condition, buyer.season_starts) { has_grounds(blocker) }
@@ -136,8 +135,6 @@ pub proof fn waiting_is_never_in_vain(
 
   claim judge(later, buyer).is_permitted()
 
-  prove acceptance.would_accept(buyer, lot, day)
-  prove is_tested == acceptance.would_need_test(buyer, lot, day)
   prove every i in 0..lot.size {
     every condition in buyer.conditions {
       acceptance.meets(later[i], condition, buyer.season_starts)
@@ -145,8 +142,6 @@ pub proof fn waiting_is_never_in_vain(
   } by {
     meets_when_put_off(lot[i], later[i], condition, buyer.season_starts, day, is_tested)
   }
-
-  prove acceptance.accepts(buyer, later)
 }
 
 proof fn meets_when_put_off(
@@ -162,15 +157,6 @@ proof fn meets_when_put_off(
   require is_tested or not acceptance.would_lack_test(fruit, condition, day)
 
   claim acceptance.meets(later, condition, starts)
-
-  spec before = fruit.by_ingredient.get(condition.ingredient) else Evidence {}
-  spec after = later.by_ingredient.get(condition.ingredient) else Evidence {}
-  prove after.exposures == before.exposures.map(exposure => exposure.postponed(day))
-  prove if is_tested { after.results.has(finest_clean_test()) }
-  prove acceptance.season_uses(after, starts, later.cut)
-    == acceptance.season_uses(before, starts, later.cut)
-  prove acceptance.season_micrograms(after, starts, later.cut)
-    == acceptance.season_micrograms(before, starts, later.cut)
 }
 
 // Good fruit never carries bad fruit through, and two good harvests never make a bad lot.

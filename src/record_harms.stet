@@ -85,7 +85,6 @@ pub proof fn banned_spray_never_ships(
   claim if plantation.clear_lot(offer.lot.id) returns answer { refuses(answer, offer) }
 
   spec ingredient = listed_as(plantation, banned)
-  prove terms.is_written(offer.buyer, banned, :ban)
   term_is_known(plantation, offer, banned, :ban)
   spray_is_exposure(plantation, offer, banned, ingredient, treatment, sprayed)
   breach_refuses(plantation, offer, banned, :ban)
@@ -109,7 +108,6 @@ pub proof fn banned_additive_never_ships(
 
   spec ingredient = listed_as(plantation, banned)
   prove terms.is_written(offer.buyer, banned, :ban)
-  term_is_known(plantation, offer, banned, :ban)
   water_flows(offer.harvest, position, supplied.tank_log)
   if supplied.tank_log[position].event is :add(product) {
     label_is_known(plantation, product, banned)
@@ -119,7 +117,6 @@ pub proof fn banned_additive_never_ships(
       cut: gathering.cut_of(offer.harvest),
     }
 
-    prove washing.is_addition(supplied.tank_log, exposure.record, product, offer.harvest.id)
     prove gathering.is_exposure(
       exposure, ingredient, offer.harvest, supplied, plantation.tracer.known,
     )
@@ -147,7 +144,6 @@ pub proof fn fresh_spray_never_ships(
   claim if plantation.clear_lot(offer.lot.id) returns answer { refuses(answer, offer) }
 
   spec ingredient = listed_as(plantation, name)
-  prove terms.is_written(offer.buyer, name, :waiting_period(days))
   term_is_known(plantation, offer, name, :waiting_period(days))
   spray_is_exposure(plantation, offer, name, ingredient, treatment, sprayed)
   breach_refuses(plantation, offer, name, :waiting_period(days))
@@ -196,7 +192,6 @@ pub proof fn too_many_uses_never_ship(
   claim if plantation.clear_lot(offer.lot.id) returns answer { refuses(answer, offer) }
 
   prove terms.is_written(offer.buyer, name, :season_uses(limit))
-  term_is_known(plantation, offer, name, :season_uses(limit))
   prove every fruit: Fruit {
     if gathering.is_fruit_of(fruit, offer.harvest, supplied, plantation.tracer.known) {
       found = fruit.by_ingredient.get(listed_as(plantation, name)) else Evidence {}
@@ -224,7 +219,6 @@ pub proof fn too_many_grams_never_ship(
   claim if plantation.clear_lot(offer.lot.id) returns answer { refuses(answer, offer) }
 
   prove terms.is_written(offer.buyer, name, :season_grams(limit))
-  term_is_known(plantation, offer, name, :season_grams(limit))
   prove every fruit: Fruit {
     if gathering.is_fruit_of(fruit, offer.harvest, supplied, plantation.tracer.known) {
       found = fruit.by_ingredient.get(listed_as(plantation, name)) else Evidence {}

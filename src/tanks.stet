@@ -29,8 +29,6 @@ pub fn TankLog.new(entries: [TankEntry]) -> TankLog {
   var steps = List<Step>(), last_wash = Map<Text, Size>(), last_in_tank = Map<Text, Size>()
   for position, entry in entries {
     invariant steps.size == position and are_steps(steps, entries)
-    invariant are_last_washes(last_wash, entries, position)
-    invariant are_last_in_tanks(last_in_tank, entries, position)
 
     steps.push(Step { entry, fed_by: links_to(entries, position, last_wash, last_in_tank) })
     last_in_tank[entry.tank] = position
@@ -77,13 +75,6 @@ fn links_to(
   }
 
   prove every link in fed_by { link < position and feeds(entries, link, position) }
-  prove every earlier in 0..position {
-    if washing.is_same_water(entries, earlier, position) {
-      last_in_tank.get(entry.tank) is some(link)
-        and fed_by.has(link)
-        and (link == earlier or feeds(entries, earlier, link))
-    }
-  }
 
   prove every earlier in 0..position {
     every harvest: Text {
@@ -130,7 +121,6 @@ pub fn TankLog.water_of(self, harvest: Str) -> Water {
       :refill => {}
       :add(product) => water.additions.push(Addition { record: entry.id, product })
       :wash(harvests) => for index, other in harvests {
-        invariant water.additions == before.additions
         invariant every name: Text { seen_harvests.has(name) == water.carriers.has(name) }
         invariant every name: Text {
           water.carriers.has(name)
@@ -166,7 +156,6 @@ fn TankLog.upstream(self, harvest: Str) -> List<Size> {
 
   var found: List<Size> = [start], seen = Set.of([start]), next = 0
   while next < found.size {
-    invariant 0 <= next <= found.size and found.has(start)
     invariant every position: Size { seen.has(position) == found.has(position) }
     invariant every position in found {
       position < @entries.size and flows_to(@entries, position, harvest)
@@ -185,8 +174,6 @@ fn TankLog.upstream(self, harvest: Str) -> List<Size> {
 
     spec before = found
     for at, earlier in links {
-      invariant before.is_prefix_of(found)
-      invariant every position: Size { seen.has(position) == found.has(position) }
       invariant every position: Size {
         found.has(position) == (before.has(position) or links[..at].has(position))
       }
@@ -197,8 +184,8 @@ fn TankLog.upstream(self, harvest: Str) -> List<Size> {
     next += 1
   }
 
+  // No link leads out of what was found, so nothing upstream was missed.
   prove is_closed(found, @steps)
-  prove is_last_wash(@entries, harvest, start)
   prove every position in 0..@entries.size {
     if flows_to(@entries, position, harvest) { found.has(position) }
   } by {

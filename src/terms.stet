@@ -16,33 +16,11 @@ fn buyer_from(terms: BuyerTerms, known: Catalog) -> Buyer {
 
   rules = written_rules(terms)
   var conditions = List<Condition>()
-  for at, (name, rule) in rules {
-    invariant every (done, its_rule) in rules[..at] {
-      known.spelling(done) is some(ingredient)
-        and conditions.has(Condition { ingredient, rule: its_rule })
-    }
-
-    invariant every condition in conditions {
-      any written: Text {
-        is_written(terms, written, condition.rule)
-          and known.spelling(written) == condition.ingredient
-      }
-    }
-
+  for (name, rule) in rules {
     conditions.push_unique(Condition {
       ingredient: known.ingredient(name, named_by: terms.name),
       rule,
     })
-  }
-
-  prove every name: Text {
-    every rule: Rule {
-      if is_written(terms, name, rule) {
-        known.spelling(name) is some(ingredient) and conditions.has(Condition { ingredient, rule })
-      }
-    }
-  } by {
-    prove rules.has((name, rule))
   }
 
   season_starts = terms.season_starts.map(date => date.day_number())
@@ -63,17 +41,6 @@ fn written_rules(terms: BuyerTerms) -> List<(Text, Rule)> {
   uses = terms.uses_per_season.map((name, limit) => (name, Rule.season_uses(limit)))
   grams = terms.grams_per_hectare_per_season.map((name, limit) => (name, Rule.season_grams(limit)))
   residues = terms.residue_limits.map((name, limit) => (name, Rule.residue(limit, terms.testing)))
-  prove every name in terms.banned { bans.has((name, Rule.ban)) }
-  prove every name, days in terms.waiting_days { waits.has((name, Rule.waiting_period(days))) }
-  prove every name, limit in terms.uses_per_season { uses.has((name, Rule.season_uses(limit))) }
-  prove every name, limit in terms.grams_per_hectare_per_season {
-    grams.has((name, Rule.season_grams(limit)))
-  }
-
-  prove every name, limit in terms.residue_limits {
-    residues.has((name, Rule.residue(limit, terms.testing)))
-  }
-
   bans + waits + uses + grams + residues
 }
 

@@ -48,7 +48,6 @@ pub fn Tracer.new(supplied: Records, take known: Catalog) -> Tracer {
   var crops = crops_of(supplied.harvests, histories)
   for at, lab_test in supplied.lab_tests {
     invariant are_crops(crops, supplied.harvests, histories)
-    invariant every id, crop in crops { has_results(crop, id, supplied.lab_tests[..at], known) }
 
     spec before = crops
     file_results(edit crops, lab_test, known)
@@ -56,7 +55,6 @@ pub fn Tracer.new(supplied: Records, take known: Catalog) -> Tracer {
       has_results(crop, id, supplied.lab_tests[..at + 1], known)
     } by {
       prove has_results(before[id], id, supplied.lab_tests[..at], known)
-      prove supplied.lab_tests[..at + 1] == supplied.lab_tests[..at] + [lab_test]
     }
   }
 
@@ -121,16 +119,6 @@ fn results_of(lab_test: LabTest, is_pooled: Bool, known: Catalog) -> List<(Text,
 
   var results = List<(Text, LabResult)>()
   for name, reading in lab_test.results {
-    invariant every ingredient: Text {
-      every tested: LabResult {
-        results.has((ingredient, tested)) == any done, its in lab_test.results {
-          not _rest.has(done)
-            and known.spelling(done) == ingredient
-            and tested == gathering.result_of(lab_test, its)
-        }
-      }
-    }
-
     tested = LabResult {
       record: lab_test.id,
       stage: lab_test.stage,

@@ -31,8 +31,6 @@ proof fn label_is_known(plantation: Plantation, product: Name, name: Text) {
 
   prove every label: Text {
     if key_of(label) == key_of(name) { known.spelling(label) == known.spelling(name) }
-  } by {
-    catalog.spelling_goes_by_key(known, label, name)
   }
 }
 
@@ -40,16 +38,6 @@ proof fn water_flows(harvest: Harvest, position: Size, log: [TankEntry]) {
   require was_in_water_of(harvest, position, log)
 
   claim washing.flows_to(log, position, harvest.id)
-
-  prove every later in position..log.size {
-    if washing.washes(log[later], harvest.id)
-        and (later == position or washing.is_same_water(log, position, later)) {
-      washing.flows_to(log, position, harvest.id)
-    }
-  } by {
-    prove washing.flows_to(log, later, harvest.id)
-    prove later == position or washing.feeds(log, position, later)
-  }
 }
 
 proof fn spray_is_exposure(
@@ -76,7 +64,6 @@ proof fn spray_is_exposure(
   }
 
   label_is_known(plantation, treatment.product, name)
-  prove spraying.reaches(treatment, sprayed.block, supplied.blocks)
   plantation.tracer.has_source(treatment, sprayed, ingredient)
   prove every position in 0..supplied.tank_log.size {
     if was_in_water_of(offer.harvest, position, supplied.tank_log) {
@@ -86,8 +73,6 @@ proof fn spray_is_exposure(
     water_flows(offer.harvest, position, supplied.tank_log)
   }
 
-  prove offer.harvest == sprayed
-    or washing.is_carrier(supplied.tank_log, sprayed.id, offer.harvest.id)
   prove every source: Source {
     if known.strength(treatment.product, ingredient) is some(strength)
         and spraying.is_source(
@@ -104,18 +89,7 @@ proof fn spray_is_exposure(
         known,
       )
     }
-  } by {
-    prove gathering.was_borne(
-      exposure_of(treatment, source, sprayed, offer.harvest),
-      ingredient,
-      sprayed,
-      supplied,
-      known,
-    )
   }
-
-  prove spraying.day_of(treatment) == treatment.date.day_number()
-  prove gathering.cut_of(sprayed) == sprayed.date.day_number()
 }
 
 spec fn exposure_of(
@@ -160,11 +134,6 @@ proof fn totals_are_no_less(plantation: Plantation, offer: Offer, name: Text) {
         <= gathering.micrograms_used(treatment, ingredient, block, starts_of(offer), cut, known)
   } by {
     label_is_known(plantation, treatment.product, name)
-    prove spraying.day_of(treatment) == treatment.date.day_number()
-    prove cut == offer.harvest.date.day_number()
-    prove if known.strength(treatment.product, ingredient) is some(strength) {
-      spraying.micrograms(treatment, strength) == treatment.units_per_hectare.units * strength.units
-    }
   }
 }
 
@@ -216,7 +185,6 @@ proof fn breach_refuses(plantation: Plantation, offer: Offer, name: Text, rule: 
       }
     }
   } by {
-    prove buyer.season_starts == starts_of(offer) and buyer.conditions.has(condition)
     prove any fruit in fruits {
       gathering.is_fruit_of(fruit, offer.harvest, supplied, plantation.tracer.known)
     }

@@ -58,9 +58,6 @@ proof fn feeder_is_found(
 
   claim found.has(earlier)
 
-  prove are_links(steps[later].fed_by, log, later)
-  prove earlier < later
-  prove any link in steps[later].fed_by { link == earlier or feeds(log, earlier, link) }
   prove every link in steps[later].fed_by {
     if feeds(log, earlier, link) { found.has(earlier) }
   } by {
@@ -82,8 +79,6 @@ proof fn source_is_found(
 
   claim found.has(position)
 
-  prove position < log.size
-
   if washes(log[position], harvest) {
     if position != last { feeder_is_found(found, steps, log, position, last) }
   } else {
@@ -91,7 +86,6 @@ proof fn source_is_found(
       if feeds(log, position, later) and flows_to(log, later, harvest) { found.has(position) }
     } by {
       source_is_found(found, steps, log, harvest, last, later)
-      feeder_is_found(found, steps, log, position, later)
     }
   }
 }

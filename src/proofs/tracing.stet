@@ -133,7 +133,6 @@ proof fn gathers_all(
   claim gathering.is_evidence(found, ingredient, harvest, supplied, tracer.known)
 
   spec its = tracer.crops[harvest.id]
-  spec own = tracer.borne(its, ingredient, none)
   spec carried = tracer.carried(carriers, ingredient)
   spec added = tracer.added(additions, ingredient, its.cut)
   borne_is_exact(tracer, harvest, ingredient, none)
@@ -152,16 +151,10 @@ proof fn gathers_all(
   prove every exposure: Exposure {
     found.exposures.has(exposure)
       == gathering.is_exposure(exposure, ingredient, harvest, supplied, tracer.known)
-  } by {
-    unfold gathering.is_exposure(exposure, ingredient, harvest, supplied, tracer.known)
   }
 
   spec sprays = sprays_in(tracer.histories[its.block], ingredient)
   spec rest = detected(its.results, ingredient, its.cut, none) + carried + added
-  prove own == sprayed(sprays, its.cut, none) + detected(its.results, ingredient, its.cut, none)
-  prove every exposure in rest {
-    exposure.carrier is not none or exposure.source is not :treatment(_, _)
-  }
 
   prove every starts: List<Day> {
     every cut: Day {
@@ -194,8 +187,6 @@ proof fn borne_is_exact(tracer: Tracer, harvest: Harvest, ingredient: Text, carr
 
   spec its = tracer.crops[harvest.id]
   spec sprays = sprays_in(tracer.histories[its.block], ingredient)
-  prove tracer.borne(its, ingredient, carrier)
-    == sprayed(sprays, its.cut, carrier) + detected(its.results, ingredient, its.cut, carrier)
   prove every exposure: Exposure {
     tracer.borne(its, ingredient, carrier).has(exposure)
       == (exposure.carrier == carrier
@@ -205,7 +196,6 @@ proof fn borne_is_exact(tracer: Tracer, harvest: Harvest, ingredient: Text, carr
       exposure, sprays, its.cut, carrier, ingredient, its.block, tracer.supplied, tracer.known,
     )
     detected_is_exact(exposure, its, carrier, ingredient, harvest.id, tracer.supplied, tracer.known)
-    unfold was_borne(exposure, ingredient, harvest, tracer.supplied, tracer.known)
   }
 }
 
@@ -229,20 +219,6 @@ proof fn sprayed_is_exact(
     == (exposure.carrier == carrier
       and exposure.cut == cut
       and gathering.was_sprayed(exposure, ingredient, block, supplied, known))
-
-  prove every index in 0..sprays.size {
-    (sprayed(sprays, cut, carrier)[index] == exposure)
-      == (exposure.carrier == carrier
-        and exposure.cut == cut
-        and exposure.record == reaching[index].id
-        and known.strength(reaching[index].product, ingredient) is some(strength)
-        and spraying.is_source(
-          exposure.source,
-          reaching[index],
-          spraying.names(reaching[index], block),
-          strength,
-        ))
-  }
 }
 
 proof fn detected_is_exact(
@@ -342,8 +318,6 @@ pub proof fn Tracer.has_source(self, treatment: Treatment, harvest: Harvest, ing
   spec reaching = @supplied.treatments.filter(
     other => spraying.brings(other, ingredient, harvest.block, @supplied.blocks, @known)
   )
-  prove @histories.has(harvest.block)
   spec sprays = sprays_in(@histories[harvest.block], ingredient)
   prove spraying.are_sprays(sprays, reaching, harvest.block, ingredient, @known)
-  if reaching.find(treatment) is some(index) { prove sprays[index].record == treatment.id }
 }
