@@ -121,7 +121,9 @@ spec fn are_spellings(spellings: Map<Text, Text>, ingredients: [Name]) -> Bool {
 
 // Each product has the ingredients on its label, at their strengths, and no others.
 pub spec fn Catalog.has_products(self, products: [Product]) -> Bool {
-  every product in products { @has_product(product) }
+  (every product in products { @has_product(product) }) and every name, _ in @products {
+    any product in products { product.name == name }
+  }
 }
 
 pub spec fn Catalog.has_product(self, product: Product) -> Bool {

@@ -31,6 +31,7 @@ pub data Clearance { permitted: List<Text>, refused: List<Verdict> }
 // Fails with a Problem if the records contradict each other, or name something that isn't listed.
 pub fn Plantation.new(supplied: Records) -> Plantation {
   claim if succeeds { identical(result.tracer.supplied, supplied) }
+  claim if succeeds { gathering.has_listed_names(supplied, result.tracer.known) }
 
   known = Catalog(supplied.ingredients, supplied.products)
   buyers = terms.buyers_from(supplied.buyers, known)

@@ -6,7 +6,9 @@ import ./evidence { Grams, Source }
 import ./outlines { Distance, Outline }
 import ./problems { Problem }
 import ./records { Amount, Block, Treatment }
-import ./spraying { are_near, is_history, is_source, names, reaches, sprays_in }
+import ./spraying {
+  are_near, has_listed_names, is_block, is_history, is_source, names, reaches, sprays_in,
+}
 
 pub data Spray { record: Text, source: Source }
 
@@ -18,6 +20,14 @@ pub type History = Map<Text, List<Spray>>
 pub fn histories(blocks: [Block], treatments: [Treatment], known: Catalog) -> Map<Text, History> {
   claim if succeeds {
     every id, history in result { is_history(history, id, blocks, treatments, known) }
+  }
+
+  claim if succeeds {
+    every id, _ in result { is_block(id, blocks) }
+  }
+
+  claim if succeeds {
+    every treatment in treatments { has_listed_names(treatment, blocks, known) }
   }
 
   var map = BlockMap(blocks), by_block = Map<Text, History>()
@@ -141,6 +151,10 @@ fn BlockMap.reached_by(edit self, treatment: Treatment) -> Set<Text> {
   claim @blocks == old @blocks
   claim if succeeds {
     every id: Text { result.has(id) == reaches(treatment, id, @blocks) }
+  }
+
+  claim if succeeds {
+    every id in treatment.blocks { is_block(id, @blocks) }
   }
 
   var reached = Set<Text>()

@@ -213,3 +213,21 @@ pub spec fn cut_of(harvest: Harvest) -> Day {
 
   harvest.date.day_number()
 }
+
+// A record with a misspelled name would reach nothing, so it has to be refused. The tank log, the
+// lots, the labels and the buyers' terms have claims of their own that say the same.
+pub spec fn has_listed_names(supplied: Records, known: Catalog) -> Bool {
+  (every treatment in supplied.treatments {
+    spraying.has_listed_names(treatment, supplied.blocks, known)
+  })
+    and (every harvest in supplied.harvests { spraying.is_block(harvest.block, supplied.blocks) })
+    and every lab_test in supplied.lab_tests {
+      has_listed_ingredients(lab_test, known) and every id in lab_test.harvests {
+        any harvest in supplied.harvests { harvest.id == id }
+      }
+    }
+}
+
+pub spec fn has_listed_ingredients(lab_test: LabTest, known: Catalog) -> Bool {
+  every name, _ in lab_test.results { known.spelling(name) is not none }
+}

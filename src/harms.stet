@@ -103,7 +103,8 @@ spec fn is_put_off(
   after = later.by_ingredient.get(ingredient) else Evidence {}
   kept = if fruit.cut < day { [] } else { before.results }
   later.cut == max(fruit.cut, day)
-    and after.exposures == before.exposures.map(exposure => exposure.postponed(day))
+    and after.exposures
+      == before.exposures.map(exposure => Exposure { ..exposure, cut: max(exposure.cut, day) })
     and after.results == if is_tested { kept + [finest_clean_test()] } else { kept }
 }
 

@@ -109,3 +109,11 @@ pub spec fn is_near(one: Outline, other: Outline, reach: Distance) -> Bool {
 
   one.is_within(other, reach)
 }
+
+pub spec fn has_listed_names(treatment: Treatment, blocks: [Block], known: Catalog) -> Bool {
+  known.lists(treatment.product) and every id in treatment.blocks { is_block(id, blocks) }
+}
+
+pub spec fn is_block(id: Text, blocks: [Block]) -> Bool {
+  any block in blocks { block.id == id }
+}

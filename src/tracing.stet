@@ -37,6 +37,8 @@ pub fn Tracer.new(supplied: Records, take known: Catalog) -> Tracer {
     identical(result.supplied, supplied) and identical(result.known, known)
   }
 
+  claim if succeeds { gathering.has_listed_names(supplied, known) }
+
   // A verdict cites these three kinds of record by id alone.
   ids = supplied.treatments.map(treatment => treatment.id)
     + supplied.tank_log.map(entry => entry.id)
@@ -48,6 +50,12 @@ pub fn Tracer.new(supplied: Records, take known: Catalog) -> Tracer {
   var crops = crops_of(supplied.harvests, histories)
   for at, lab_test in supplied.lab_tests {
     invariant are_crops(crops, supplied.harvests, histories)
+
+    // Each crop has just the results of the tests so far, and those name nothing that isn't listed.
+    invariant every id, crop in crops { has_results(crop, id, supplied.lab_tests[..at], known) }
+    invariant every done in supplied.lab_tests[..at] {
+      gathering.has_listed_ingredients(done, known) and every id in done.harvests { crops.has(id) }
+    }
 
     spec before = crops
     file_results(edit crops, lab_test, known)
@@ -87,10 +95,18 @@ fn file_results(edit crops: Map<Text, Crop>, lab_test: LabTest, known: Catalog) 
     every id, crop in crops { has_filed((old crops)[id], crop, id, lab_test, known) }
   }
 
+  claim if succeeds {
+    every id in lab_test.harvests { crops.has(id) }
+  }
+
+  claim if succeeds { gathering.has_listed_ingredients(lab_test, known) }
+
   sampled = Set.of(lab_test.harvests)
   is_pooled = sampled.size > 1
   prove is_pooled == any other in lab_test.harvests { other != lab_test.harvests[0] }
+  prove sampled.has(lab_test.harvests[0])
   for harvest in sampled {
+    invariant _rest.has(lab_test.harvests[0]) or gathering.has_listed_ingredients(lab_test, known)
     invariant every id: Text { crops.has(id) == (old crops).has(id) }
     invariant every id, crop in crops {
       if _rest.has(id) {
@@ -116,6 +132,8 @@ fn results_of(lab_test: LabTest, is_pooled: Bool, known: Catalog) -> List<(Text,
       }
     }
   }
+
+  claim if succeeds { gathering.has_listed_ingredients(lab_test, known) }
 
   var results = List<(Text, LabResult)>()
   for name, reading in lab_test.results {
