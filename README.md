@@ -60,12 +60,27 @@ fn main() {
 ```
 
 ## What's proved, and what's tested
-These are proved, given the exposures and laboratory results that were found for each harvest. The conditions are defined in src/acceptance.stet, and src/harms.stet says what must never happen.
-- A buyer is permitted exactly when every harvest in the lot meets all of that buyer's bans, waiting periods, seasonal limits and residue limits.
-- A mixed lot is permitted exactly when each of its harvests would be by itself.
-- Fruit that needs a test is never cleared by tests that are too coarse for the limit, and no retest outweighs a result over the limit.
-- If a date is given, the lot would pass on it, apart from missing tests, and on no earlier date. If a refusal has no date, then none would do, or only a test is missing.
+These are proved for any records that `Plantation` accepts. The proofs run from the parsed records to the answers of `clear_lot`, `clear_harvest` and `exposures`. They take one thing as given, which is whether two outlines are within a distance of each other.
 
-Finding the exposures is only tested. That covers distances between blocks, drift, wash water, and gathering an ingredient's uses from different products. Reading the records and buyers' terms, looking up a lot's harvests, which records a refusal cites, and the report's text are also only tested. The whole library is compared with a slow model on generated plantations, and a year of 200 blocks, 10,400 harvests and 10 buyers takes about 3 seconds.
+| What's proved | Defined in src/ |
+|-|-|
+| Each of a buyer's written terms becomes a condition, and nothing else does. Each product has just the ingredients on its label. | terms.stet, catalog.stet |
+| A harvest's exposures are exactly those that the records give it: by treatment, by drift, by a laboratory's finding, and in wash water through any number of tanks. Its laboratory results are exactly those on record. | gathering.stet, spraying.stet, washing.stet |
+| A season's uses and grams are those of the block's treatments, across all products, with none dropped or counted twice. | gathering.stet |
+| A lot is judged by every harvest that its record names, and by no other. A buyer is permitted exactly when each of those meets all of its bans, waiting periods, seasonal limits and residue limits. | clearance.stet, acceptance.stet |
+| A refusal lists each broken condition and no others, with the right harvest, reason, figures and records. | grounds.stet |
+| If a date is given, the lot would pass on it, given any tests that it needs then, and on no earlier date. The verdict says exactly when it would need one. If a refusal has no date, then none would do, or only a test is missing. | verdicts.stet, acceptance.stet |
+| No block, harvest, product or ingredient that a record names is missing from its list. Clearing a lot or a harvest never crashes, unless memory runs out. | clearance.stet, tracing.stet |
+
+Two more files say what must never happen, in words of their own, in case those definitions are wrong.
+- src/record_harms.stet starts from the records. No buyer gets a lot with fruit that a banned spray or additive reached, that was cut inside a waiting period, or whose block went over a seasonal limit. Its wording of wash water only covers one tank.
+- src/harms.stet starts from a harvest's exposures and results. A mixed lot is permitted exactly when each of its harvests would be. Coarse tests never clear fruit that needs a test, and no retest outweighs a result over the limit. A refusal cites some record, unless what's wrong is a missing test. A grower who waits as told, and gets a clean, fine test if told to, isn't refused again.
+
+These are only tested:
+- The distance between two outlines, and so which blocks are near enough for drift.
+- Reading the JSON, accepting good records, and refusing other mistakes in them, such as a repeated id, an unlisted tank or a tank log that's out of order.
+- The report's text, the order of its lines, and the command, including its lists of ids.
+
+The tests compare the whole library and the report's text with a slow model, on generated plantations of four blocks, four harvests, three lots and four buyers. They also change the records as the report advises, and expect the lot to pass. A script runs a year of 200 blocks, 10,400 harvests and 10 buyers, which takes a few seconds for each command.
 
 Nothing can tell whether the records are complete. A treatment or a wash that nobody wrote down blocks nothing.
