@@ -94,10 +94,6 @@ pub fn Plantation.clear_lot(self, id: Str) -> Clearance? {
     }
   }
 
-  prove every lot in @tracer.supplied.lots {
-    if lot.id == id { @are_fruits_of(fruits, lot.harvests) }
-  }
-
   decide(fruits, @buyers)
 }
 

@@ -31,15 +31,9 @@ pub fn histories(blocks: [Block], treatments: [Treatment], known: Catalog) -> Ma
   }
 
   var map = BlockMap(blocks), by_block = Map<Text, History>()
-  for block in blocks {
-    invariant every _, history in by_block { history.is_empty() }
-
-    by_block[block.id] = Map()
-  }
+  for block in blocks { by_block[block.id] = Map() }
 
   for at, treatment in treatments {
-    invariant map.blocks == blocks
-
     // Each history is right for the treatments so far.
     invariant every id, history in by_block {
       is_history(history, id, blocks, treatments[..at], known)

@@ -169,7 +169,6 @@ fn TankLog.upstream(self, harvest: Str) -> List<Size> {
     prove are_links(links, @entries, found[next])
     prove every link in links { link < @entries.size and flows_to(@entries, link, harvest) } by {
       prove link < found[next] and feeds(@entries, link, found[next])
-      unfold flows_to(@entries, link, harvest)
     }
 
     spec before = found

@@ -184,9 +184,5 @@ proof fn breach_refuses(plantation: Plantation, offer: Offer, name: Text, rule: 
         not acceptance.accepts(buyer, fruits)
       }
     }
-  } by {
-    prove any fruit in fruits {
-      gathering.is_fruit_of(fruit, offer.harvest, supplied, plantation.tracer.known)
-    }
   }
 }
