@@ -46,14 +46,48 @@ fn Rectangle.turned(self, is_clockwise: Bool) -> Outline {
   outline(if is_clockwise { turned.reversed() } else { turned })
 }
 
+fn Rectangle.is_near(self, other: Rectangle, reach: Step) -> Bool {
+  across = max(0, max(@west - other.west - other.width, other.west - @west - @width))
+  up = max(0, max(@south - other.south - other.height, other.south - @south - @height))
+  across * across + up * up <= reach * reach
+}
+
 test "slanted rectangles agree with a formula for upright ones" (
   a: Rectangle,
   b: Rectangle,
   reach: Step,
   is_clockwise: Bool,
 ) {
-  across = max(0, max(a.west - b.west - b.width, b.west - a.west - a.width))
-  up = max(0, max(a.south - b.south - b.height, b.south - a.south - a.height))
-  is_near = across * across + up * up <= reach * reach
-  expect a.turned(is_clockwise).is_within(b.turned(false), Distance(5 * reach)) == is_near
+  expect a.turned(is_clockwise).is_within(b.turned(false), Distance(5 * reach))
+    == a.is_near(b, reach)
+}
+
+// The slanted rectangle at ten times the size, with a corner every 5 cm. It starts at any of them.
+fn Rectangle.surveyed(self, start: Size) -> Outline {
+  var walk = List<(Int, Int)>(), x = 1000 * @west, y = 1000 * @south
+  for (steps, east, north) in [(@width, 1, 0), (@height, 0, 1), (@width, -1, 0), (@height, 0, -1)] {
+    walk.push((x, y))
+    for _ in 0..1000 * steps {
+      x += east
+      y += north
+      walk.push((x, y))
+    }
+  }
+
+  corners = walk.map(((a, b)) => (Coordinate.units(4 * a - 3 * b), Coordinate.units(3 * a + 4 * b)))
+  first = start % corners.size
+  Outline(corners[first..] + corners[..first])
+}
+
+// This runs out of time if each edge is compared with every other.
+test "thousands of corners change neither the answer nor, by much, the work" (
+  a: Rectangle,
+  b: Rectangle,
+  start: Size,
+) {
+  one = a.surveyed(start)
+  other = b.surveyed(start)
+  for reach in 0..=12 {
+    expect one.is_within(other, Distance(50 * reach)) == a.is_near(b, reach)
+  }
 }
