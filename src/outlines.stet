@@ -12,57 +12,96 @@ pub type Point = (Coordinate, Coordinate)
 // The corners of a block, in order around it. The first may be repeated at the end.
 pub type Corners = List<Point> where it.size >= 3, "needs at least 3 corners"
 
-pub type Outline { corners: Corners, south_west: Point, north_east: Point }
+// A survey can have thousands of corners, so the edges are kept in stretches. Most of those are too
+// far from each other for their edges to be compared.
+pub type Outline { corner: Point, bounds: Bounds, stretches: List<Stretch> }
 
-pub fn Outline.new(take corners: Corners) -> Outline {
-  var south_west = corners[0], north_east = corners[0]
-  for (east, north) in corners {
-    south_west = (min(south_west.0, east), min(south_west.1, north))
-    north_east = (max(north_east.0, east), max(north_east.1, north))
+type Stretch { bounds: Bounds, edges: List<Edge> }
+
+pub fn Outline.new(corners: Corners) -> Outline {
+  edges = List.filled_by(corners.size, index => Edge {
+    start: corners[index],
+    end: corners[(index + 1) % corners.size],
+  })
+
+  var stretches = List<Stretch>()
+  for run in edges.chunks(edges.size.isqrt() + 1) {
+    stretches.push(Stretch { bounds: Bounds.around(run), edges: copy run })
   }
 
-  Outline { corners, south_west, north_east }
+  Outline { corner: corners[0], bounds: Bounds.around(edges), stretches }
 }
 
 // Whether any part of one is at most this far from any part of the other.
 pub fn Outline.is_within(self, other: Outline, reach: Distance) -> Bool {
-  if @is_far_beyond(other, reach) or other.is_far_beyond(self, reach) { return false }
+  if not @bounds.is_within(other.bounds, reach) { return false }
 
-  for i in 0..@corners.size {
-    for j in 0..other.corners.size {
-      if @edge(i).is_within(other.edge(j), reach) { return true }
-    }
+  for stretch in @stretches {
+    if other.stretches.any(its => stretch.is_within(its, reach)) { return true }
   }
 
   // No edges come close, so either the two are far apart, or one is wholly inside the other.
-  @encloses(other.corners[0]) or other.encloses(@corners[0])
-}
-
-// Whether all of this one is out of reach to the east or to the north. That settles most pairs.
-fn Outline.is_far_beyond(self, other: Outline, reach: Distance) -> Bool {
-  @south_west.0 - other.north_east.0 > reach or @south_west.1 - other.north_east.1 > reach
-}
-
-fn Outline.edge(self, index: Size) -> Edge {
-  require index < @corners.size
-
-  Edge { start: @corners[index], end: @corners[(index + 1) % @corners.size] }
+  @encloses(other.corner) or other.encloses(@corner)
 }
 
 // A point is inside if a line going east from it crosses the outline an odd number of times.
 fn Outline.encloses(self, point: Point) -> Bool {
   var is_inside = false
-  for index in 0..@corners.size {
-    edge = @edge(index)
-    rises_past = edge.start.1 <= point.1 < edge.end.1 and edge.side(point) > 0
-    falls_past = edge.end.1 <= point.1 < edge.start.1 and edge.side(point) < 0
-    if rises_past or falls_past { is_inside = not is_inside }
+  for stretch in @stretches {
+    for edge in stretch.edges {
+      rises_past = edge.start.1 <= point.1 < edge.end.1 and edge.side(point) > 0
+      falls_past = edge.end.1 <= point.1 < edge.start.1 and edge.side(point) < 0
+      if rises_past or falls_past { is_inside = not is_inside }
+    }
   }
 
   is_inside
 }
 
+fn Stretch.is_within(self, other: Stretch, reach: Distance) -> Bool {
+  @bounds.is_within(other.bounds, reach)
+    and @edges.any(
+      edge => edge.bounds().is_within(other.bounds, reach)
+        and other.edges.any(its => edge.is_within(its, reach))
+    )
+}
+
+// An upright rectangle around some edges. What's out of its reach is out of theirs.
+type Bounds { west: Coordinate, south: Coordinate, east: Coordinate, north: Coordinate }
+
+fn Bounds.around(edges: [Edge]) -> Bounds {
+  require not edges.is_empty()
+
+  var all = edges[0].bounds()
+  for edge in edges {
+    its = edge.bounds()
+    all = Bounds {
+      west: min(all.west, its.west),
+      south: min(all.south, its.south),
+      east: max(all.east, its.east),
+      north: max(all.north, its.north),
+    }
+  }
+
+  all
+}
+
+fn Bounds.is_within(self, other: Bounds, reach: Distance) -> Bool {
+  across = max(0, max(gap(@east, other.west), gap(other.east, @west)))
+  up = max(0, max(gap(@north, other.south), gap(other.north, @south)))
+  across * across + up * up <= i128(reach.units) * reach.units
+}
+
 type Edge { start: Point, end: Point }
+
+fn Edge.bounds(self) -> Bounds {
+  Bounds {
+    west: min(@start.0, @end.0),
+    south: min(@start.1, @end.1),
+    east: max(@start.0, @end.0),
+    north: max(@start.1, @end.1),
+  }
+}
 
 // Unless two edges cross, they're closest at an end of one of them.
 fn Edge.is_within(self, other: Edge, reach: Distance) -> Bool {
