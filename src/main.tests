@@ -89,6 +89,24 @@ test "a mistake in the records prints no verdict" with scenarios {
   })
 }
 
+test "a block whose corners are out of order prints no verdict" with scenarios {
+  // The neighbor's field is 20 m from the middle of Laurel's east side, which the mistake removes.
+  crossed = example_with(
+    `[620800, 9640200], [620600, 9640200]`,
+    `[620600, 9640200], [620800, 9640200]`,
+  )
+    .replace(
+      `[620820, 9640000], [621000, 9640000], [620820, 9640200]`,
+      `[620820, 9640100], [621000, 9640000], [621000, 9640200]`,
+    )
+
+  with_records(crossed, () => {
+    expect run_command("harvests in H3") == refusal(
+      "the outline of Laurel runs into itself between [620800, 9640000] and [620600, 9640200]"
+    )
+  })
+}
+
 test "a reader that goes away ends the command with 141" with scenarios {
   with_records(example, () => {
     process = start_command("lots in")
