@@ -56,3 +56,40 @@ test "an unknown block, a repeated one and a huge dose are refused" {
   huge = Treatment { ..treatment(["A"], 0), units_per_hectare: 1_000_000_000_000 }
   expect sources([huge], "A") fails :dose_too_large("T1")
 }
+
+// The corners of a square and the middles of its sides, in order around it.
+const rim: [(Int, Int); 8] = [(0, 0), (1, 0), (2, 0), (2, 1), (2, 2), (1, 2), (0, 2), (0, 1)]
+
+type Post = Int where 0 <= it <= 7
+type Walk = List<Post> where 3 <= it.size <= 8
+
+// Whether it goes once around the rim, in either direction, and doesn't keep to one side.
+fn goes_around(walk: [Post]) -> Bool {
+  var forward = 0, backward = 0
+  for index, post in walk {
+    next = walk[(index + 1) % walk.size]
+    forward += (next - post).floor_mod(8)
+    backward += (post - next).floor_mod(8)
+  }
+
+  is_flat = [0, 2, 4, 6].any(corner => walk.all(post => (post - corner).floor_mod(8) <= 2))
+  (forward == 8 or backward == 8) and Set.of(walk).size >= 3 and not is_flat
+}
+
+fn is_accepted(walk: Walk) -> Bool {
+  outline = walk.map(post => (Coordinate(rim[post].0), Coordinate(rim[post].1)))
+  _ = histories([Block { id: "A", outline }], [], known()) catch _ { return false }
+  true
+}
+
+test "an outline is accepted exactly when its corners go around some ground" (
+  walk: Walk,
+  one: Size,
+  other: Size,
+) {
+  var swapped = walk.sorted()
+  swapped.swap(one % walk.size, other % walk.size)
+  for tried in [walk, walk.sorted(), walk.sorted().reversed(), swapped] {
+    expect is_accepted(tried) == goes_around(tried)
+  }
+}
