@@ -30,7 +30,7 @@ Start from [examples/plantation.json](examples/plantation.json). Every list has 
 |-|-|
 | `ingredients` | A name. List all that a product, a laboratory or a buyer mentions. Case is ignored. |
 | `products` | `name`, and `grams_per_unit` of each ingredient. A unit is a liter or a kilogram. |
-| `blocks` | `id`, and an `outline` of `[east, north]` corners in meters, such as UTM, to at most 2 decimal places. List neighbors' fields too. |
+| `blocks` | `id`, and an `outline` of `[east, north]` corners in meters, such as UTM, to at most 2 decimal places. Give them in order around the block. An outline that crosses or touches itself is refused, so leave out any holes. List neighbors' fields too. |
 | `treatments` | `id`, `date`, `product`, `blocks`, `units_per_hectare`, and `drift_meters`, which is how far it may have traveled. |
 | `harvests` | `id`, `block` and `date`. |
 | `tanks` | A name. |
@@ -78,7 +78,7 @@ Two more files say what must never happen, in words of their own, in case those 
 
 These are only tested:
 - The distance between two outlines, and so which blocks are near enough for drift.
-- Reading the JSON, accepting good records, and refusing other mistakes in them, such as a repeated id, an unlisted tank or a tank log that's out of order.
+- Reading the JSON, accepting good records, and refusing other mistakes in them, such as a repeated id, an outline that crosses itself, an unlisted tank or a tank log that's out of order.
 - The report's text, the order of its lines, and the command, including its lists of ids.
 
 The tests compare the whole library and the report's text with a slow model, on generated plantations of four blocks, four harvests, three lots and four buyers. They also change the records as the report advises, and expect the lot to pass. A script runs a year of 200 blocks, 10,400 harvests and 10 buyers, which takes a few seconds for each command.

@@ -137,6 +137,10 @@ fn BlockMap.new(blocks: [Block]) -> BlockMap {
 
   problems.check_unique(:block, blocks.map(block => block.id))
   outlines: Map<Text, Outline> = Map.of(blocks, block => (block.id, Outline(block.outline)))
+  for id, outline in outlines {
+    if outline.tangle() is some((start, end)) { fail Problem.tangled_outline(id, start, end) }
+  }
+
   BlockMap { outlines, blocks: proof_only(blocks) }
 }
 

@@ -14,22 +14,52 @@ pub type Corners = List<Point> where it.size >= 3, "needs at least 3 corners"
 
 // A survey can have thousands of corners, so the edges are kept in stretches. Most of those are too
 // far from each other for their edges to be compared.
-pub type Outline { corner: Point, bounds: Bounds, stretches: List<Stretch> }
+pub type Outline { corner: Point, bounds: Bounds, edge_count: Size, stretches: List<Stretch> }
 
 type Stretch { bounds: Bounds, edges: List<Edge> }
 
 pub fn Outline.new(corners: Corners) -> Outline {
-  edges = List.filled_by(corners.size, index => Edge {
-    start: corners[index],
-    end: corners[(index + 1) % corners.size],
-  })
+  var edges = List<Edge>()
+  for at, start in corners {
+    end = corners[(at + 1) % corners.size]
+    if start != end { edges.push(Edge { index: edges.size, start, end }) }
+  }
+
+  if edges.is_empty() {
+    edges.push(Edge { index: 0, start: corners[0], end: corners[0] })
+  }
 
   var stretches = List<Stretch>()
   for run in edges.chunks(edges.size.isqrt() + 1) {
     stretches.push(Stretch { bounds: Bounds.around(run), edges: copy run })
   }
 
-  Outline { corner: corners[0], bounds: Bounds.around(edges), stretches }
+  Outline { corner: corners[0], bounds: Bounds.around(edges), edge_count: edges.size, stretches }
+}
+
+// The ends of an edge that crosses, touches or doubles back on another, if there is one. Such an
+// outline isn't the border of a block, and measuring from it could miss drift.
+pub fn Outline.tangle(self) -> (Point, Point)? {
+  if @edge_count == 1 { return (@corner, @corner) }
+
+  for at, stretch in @stretches {
+    for later in @stretches[at..] {
+      if not stretch.bounds.is_within(later.bounds, 0) { continue }
+      for edge in stretch.edges {
+        if later.edges.any(other => edge.index < other.index and @are_tangled(edge, other)) {
+          return (edge.start, edge.end)
+        }
+      }
+    }
+  }
+
+  none
+}
+
+fn Outline.are_tangled(self, earlier: Edge, later: Edge) -> Bool {
+  if later.index == earlier.index + 1 { return later.doubles_back_on(earlier) }
+  if earlier.index == 0 and later.index == @edge_count - 1 { return earlier.doubles_back_on(later) }
+  earlier.is_within(later, 0)
 }
 
 // Whether any part of one is at most this far from any part of the other.
@@ -92,7 +122,8 @@ fn Bounds.is_within(self, other: Bounds, reach: Distance) -> Bool {
   across * across + up * up <= i128(reach.units) * reach.units
 }
 
-type Edge { start: Point, end: Point }
+// The index counts around the outline.
+type Edge { index: Size, start: Point, end: Point }
 
 fn Edge.bounds(self) -> Bounds {
   Bounds {
@@ -110,6 +141,11 @@ fn Edge.is_within(self, other: Edge, reach: Distance) -> Bool {
     or @is_near(other.end, reach)
     or other.is_near(@start, reach)
     or other.is_near(@end, reach)
+}
+
+// Whether it shares more than its start with the edge that leads to it.
+fn Edge.doubles_back_on(self, previous: Edge) -> Bool {
+  previous.is_near(@end, 0) or @is_near(previous.start, 0)
 }
 
 // Whether the other's ends are on opposite sides of this edge's line.

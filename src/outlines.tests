@@ -91,3 +91,16 @@ test "thousands of corners change neither the answer nor, by much, the work" (
     expect one.is_within(other, Distance(50 * reach)) == a.is_near(b, reach)
   }
 }
+
+test "a long outline is tangled wherever one of its corners is out of place" (
+  moved: Size,
+  distance: Size,
+) {
+  // These are on a curve, so there's only one way around them.
+  var corners = List.filled_by(200, x => (x, x * x))
+  expect outline(corners).tangle() is none
+
+  from = moved % 200
+  corners.swap(from, (from + 1 + distance % 199) % 200)
+  expect outline(corners).tangle() is not none
+}

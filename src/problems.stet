@@ -1,5 +1,6 @@
 // The ways that records can contradict each other. None is skipped or guessed at, since a record
 // that's lost to a typing mistake could clear fruit that it should block.
+import ./outlines { Point }
 
 pub table Kind | noun: Str {
   ingredient   | "ingredient"
@@ -16,6 +17,7 @@ pub type Problem =
   | unknown(kind: Kind, name: Text, named_by: Text)
   | repeated(kind: Kind, name: Text)
   | repeated_ingredient(product: Text, ingredient: Text)
+  | tangled_outline(block: Text, start: Point, end: Point)
   | dose_too_large(treatment: Text)
   | out_of_order(entry: Text)
   | washed_before_cut(entry: Text, harvest: Text)
@@ -28,11 +30,17 @@ pub Problem is Shown {
       :repeated(kind, name) => "the {kind.noun} \"{name}\" is listed twice"
       :repeated_ingredient(product, ingredient) =>
         "{product} lists the ingredient \"{ingredient}\" twice"
+      :tangled_outline(block, start, end) =>
+        "the outline of {block} runs into itself between {corner(start)} and {corner(end)}"
       :dose_too_large(treatment) => "the dose of {treatment} is too large to work with"
       :out_of_order(entry) => "{entry} is dated before the entry above it in the tank log"
       :washed_before_cut(entry, harvest) => "{entry} washes {harvest} before it was cut"
     }
   }
+}
+
+fn corner(point: Point) -> Text {
+  "[{point.0.text().without_trailing_zeros()}, {point.1.text().without_trailing_zeros()}]"
 }
 
 pub fn check_unique(kind: Kind, names: [Text]) {
