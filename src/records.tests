@@ -38,3 +38,7 @@ test "a number is never rounded, so degrees aren't taken for meters" {
     .ends_with("at most 2 digits after the point")
   expect complaint("0.01", "0.0000001").ends_with("at most 6 digits after the point")
 }
+
+test "a block north of the equator is read in Ecuador's usual zone, 17 south" {
+  expect complaint("[620000, 9640000]", "[670000, 10036000]") == "accepted"
+}
