@@ -43,3 +43,11 @@ test "a harvest wasn't exposed to a treatment that came after it" {
   plantation = load(example_with("2027-02-10", "2027-03-03"))
   expect (try plantation.exposures("H4")).keys() == ["imazalil", "mancozeb"]
 }
+
+// In kilometers, a little beyond Ecuador's ends in UTM zone 17 south.
+type Northing = Int where 9_400 <= it <= 10_200
+
+test "the example is judged the same anywhere in the country" (northing: Northing) {
+  moved = load(example_with(" 9640", " {northing}"))
+  expect moved.clear_harvest("H3") == load(example).clear_harvest("H3")
+}
