@@ -30,7 +30,7 @@ Start from [examples/plantation.json](examples/plantation.json). Every list has 
 |-|-|
 | `ingredients` | A name. List all that a product, a laboratory or a buyer mentions. Case is ignored. |
 | `products` | `name`, and `grams_per_unit` of each ingredient. A unit is a liter or a kilogram. |
-| `blocks` | `id`, and an `outline` of `[east, north]` corners in meters, such as UTM, to at most 2 decimal places. Give them in order around the block. An outline that crosses or touches itself is refused, so leave out any holes. List neighbors' fields too. |
+| `blocks` | `id`, and an `outline` of `[east, north]` corners in meters on one grid, such as UTM zone 17 south, to at most 2 decimal places. Give them in order around the block. An outline that crosses or touches itself is refused, so leave out any holes. List neighbors' fields too. |
 | `treatments` | `id`, `date`, `product`, `blocks`, `units_per_hectare`, and `drift_meters`, which is how far it may have traveled. |
 | `harvests` | `id`, `block` and `date`. |
 | `tanks` | A name. |

@@ -2,8 +2,9 @@
 // centimeters, so a block that's just at the edge of a spray's reach isn't left to rounding.
 must only panic explicitly
 
-// Meters on a flat grid. The range holds every UTM coordinate, and keeps the products in an i128.
-pub type Coordinate = Decimal(2) where -10_000_000 <= it <= 10_000_000
+// Meters on a flat grid. The range holds a southern UTM zone that's carried on past the equator, as
+// in Ecuador, and keeps the products in an i128.
+pub type Coordinate = Decimal(2) where -12_000_000 <= it <= 12_000_000
 pub type Distance = Coordinate where it >= 0
 
 // East, then north.

@@ -28,7 +28,7 @@ test "a block in the bay of another isn't inside it" {
 }
 
 test "the largest outlines are measured to the centimeter" {
-  far = 10_000_000
+  far = 12_000_000
   triangle = outline([(-far, -far), (far, -far), (far, far)])
   expect triangle.is_within(square(-20, 10, 10), 14.15)
   expect not triangle.is_within(square(-20, 10, 10), 14.14)
