@@ -47,6 +47,46 @@ test "a date that runs into a later treatment comes with the test that it calls 
   })
 }
 
+test "a date says which harvest to test, even if it isn't the one that's put off" with scenarios {
+  // Only H1's cut is put off. It then meets T2, and brings that to H2 in the water.
+  source = `
+    {
+      "ingredients": ["zinc", "copper"],
+      "products": [
+        {"name": "Z", "grams_per_unit": {"zinc": 1}}, {"name": "C", "grams_per_unit": {"copper": 1}}
+      ],
+      "blocks": [
+        {"id": "A", "outline": [[0, 0], [9, 0], [0, 9]]},
+        {"id": "B", "outline": [[50, 0], [59, 0], [50, 9]]}
+      ],
+      "treatments": [
+        {"id": "T1", "date": "2027-02-25", "product": "Z", "blocks": ["A"],
+         "units_per_hectare": 1, "drift_meters": 0},
+        {"id": "T2", "date": "2027-03-03", "product": "C", "blocks": ["A"],
+         "units_per_hectare": 1, "drift_meters": 0}
+      ],
+      "harvests": [
+        {"id": "H1", "block": "A", "date": "2027-03-01"},
+        {"id": "H2", "block": "B", "date": "2027-03-04"}
+      ],
+      "tanks": ["M"],
+      "tank_log": [{"id": "W", "date": "2027-03-04", "tank": "M", "event": {"wash": ["H1", "H2"]}}],
+      "lab_tests": [],
+      "lots": [],
+      "buyers": [
+        {"name": "Hamburg", "waiting_days": {"zinc": 7}, "residue_limits": {"copper": 0.01},
+         "testing": "if_exposed"}
+      ]
+    }
+    `
+
+  with_records(source, () => {
+    stdout = run_command("harvests in H2").stdout
+    expect stdout.contains("put off cutting until 2027-03-04")
+    expect stdout.contains("    then test H2 for copper, after its wash, to 0.01 mg/kg or finer\n")
+  })
+}
+
 test "exposures lists what reached a harvest" with scenarios {
   with_records(example, () => {
     stdout = """
