@@ -1,5 +1,6 @@
 // Compares the report's text with the slow model, and then does what the text says.
 import ./clearance { Plantation }
+import ./evidence { Residue }
 import ./model { Contact, Model }
 import ./records
 import ./report
@@ -177,23 +178,45 @@ fn lot_report(supplied: records.Records, lot: Int) -> Text {
 }
 
 // The tests on record are kept, so that what they found still counts.
-fn put_off(world: World, day: Int, is_tested: Bool) -> records.Records {
+fn put_off(world: World, day: Int, orders: [Order]) -> records.Records {
   var supplied = world.records()
   for edit harvest in supplied.harvests { harvest.date = max(harvest.date, date(day)) }
-  if not is_tested { return supplied }
-
-  clean = records.Reading { found: 0, reporting_limit: 0.000001 }
-  results = Map.of(Ingredient.all, ingredient => (Text(ingredient.name), clean))
-  for pick in 0..4 {
+  for index, order in orders {
+    clean = records.Reading { found: 0, reporting_limit: order.reporting_limit }
     supplied.lab_tests.push(records.LabTest {
-      id: "N{pick}",
-      harvests: ["H{pick}"],
+      id: "N{index}",
+      harvests: [order.harvest],
       stage: :after_wash,
-      results,
+      results: Map.of_pairs([(order.ingredient, clean)]),
     })
   }
 
   supplied
+}
+
+// A test that the manager asks a laboratory for.
+type Order { harvest: Text, ingredient: Text, reporting_limit: Residue }
+
+// Just the tests that the report lists under this advice, each as coarse as it allows.
+fn orders_under(advice: Str, text: Str) -> List<Order> {
+  var orders = List<Order>()
+  for line in (text.cut_text(advice).1 else panic("the advice was found")).lines()[1..] {
+    if not line.starts_with("    ") { break }
+    ["then", "test", harvest, "for", ingredient, .., limit, "mg/kg", "or", "finer"] =
+      line.words().list() else continue
+    reporting_limit = Residue(limit.to_int() else panic("a world's limits are whole"))
+    orders.push(Order { harvest, ingredient: ingredient.trim_suffix(","), reporting_limit })
+  }
+
+  orders
+}
+
+fn every_order() -> List<Order> {
+  worlds.ids("H", [0, 1, 2, 3]).flat_map(harvest => Ingredient.all.map(ingredient => Order {
+    harvest,
+    ingredient: ingredient.name,
+    reporting_limit: 0.000001,
+  }))
 }
 
 test "doing as the report says clears the lot, and cutting any earlier doesn't" (
@@ -213,10 +236,9 @@ fn expect_sound_advice(world: World) {
         advice = "refused: B{buyer} (put off cutting until {date(day)}"
         if not text.contains(advice) { continue }
 
-        is_tested = text.contains("{advice}, and test that fruit)")
-        expect lot_report(put_off(world, day, is_tested), lot).contains(permit)
+        expect lot_report(put_off(world, day, orders_under(advice, text)), lot).contains(permit)
         for earlier in 0..day {
-          expect not lot_report(put_off(world, earlier, is_tested: true), lot).contains(permit)
+          expect not lot_report(put_off(world, earlier, every_order()), lot).contains(permit)
         }
       }
     }
