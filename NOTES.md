@@ -17,7 +17,7 @@ SPEC.md is a short brief. These are the readings that the program follows until 
 4. A mixed lot goes only to buyers who would take each harvest in it.
 5. A test that's too coarse for a limit never clears fruit, and no other test outweighs one that's over the limit.
 6. Fruit that meets a buyer's conditions is never refused, and each refusal names the records behind it.
-7. The date that I'm told to wait for works, and no earlier one does. If the fruit would need a test then, I'm told that too.
+7. The date that I'm told to wait for works, and no earlier one does. If any fruit would need a test then, I'm told which, and for what.
 
 ## Other rules
 - A buyer accepts any ingredient that it sets no condition on.

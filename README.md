@@ -21,7 +21,7 @@ Lot L2
 
 `harvests` in place of `lots` gives the same for single harvests, and `exposures` lists what reached each one. With no ids, they report everything. The exit code is 0 for a report, even one with refusals, 2 for a mistake in the arguments or the records, and 3 if output was lost.
 
-**The date is for cutting.** Holding fruit that's already cut doesn't clear it. The date is the first on which the lot would pass if none of its fruit, or of the fruit that shared its water, had been cut earlier. It allows for every treatment on record, including later ones. If the buyer would then need a laboratory test too, the report adds "and test that fruit".
+**The date is for cutting.** Holding fruit that's already cut doesn't clear it. The date is the first on which the lot would pass if none of its fruit, or of the fruit that shared its water, had been cut earlier. It allows for every treatment on record, including later ones. If the buyer would then need laboratory tests too, the report lists each one's harvest, ingredient and limit.
 
 ## The records
 Start from [examples/plantation.json](examples/plantation.json). Every list has to be there, even if it's empty, and every name that a record uses has to be listed. So a misspelled ban is an error, and never a pass.
@@ -69,12 +69,12 @@ These are proved for any records that `Plantation` accepts. The proofs run from 
 | A season's uses and grams are those of the block's treatments, across all products, with none dropped or counted twice. | gathering.stet |
 | A lot is judged by every harvest that its record names, and by no other. A buyer is permitted exactly when each of those meets all of its bans, waiting periods, seasonal limits and residue limits. | clearance.stet, acceptance.stet |
 | A refusal lists each broken condition and no others, with the right harvest, reason, figures and records. | grounds.stet |
-| If a date is given, the lot would pass on it, given any tests that it needs then, and on no earlier date. The verdict says exactly when it would need one. If a refusal has no date, then none would do, or only a test is missing. | verdicts.stet, acceptance.stet |
+| If a date is given, the lot would pass on it, given any tests that it needs then, and on no earlier date. The verdict lists exactly those tests. If a refusal has no date, then none would do, or only a test is missing. | verdicts.stet, acceptance.stet |
 | No block, harvest, product or ingredient that a record names is missing from its list. Clearing a lot or a harvest never crashes, unless memory runs out. | clearance.stet, tracing.stet |
 
 Two more files say what must never happen, in words of their own, in case those definitions are wrong.
 - src/record_harms.stet starts from the records. No buyer gets a lot with fruit that a banned spray or additive reached, that was cut inside a waiting period, or whose block went over a seasonal limit. Its wording of wash water only covers one tank.
-- src/harms.stet starts from a harvest's exposures and results. A mixed lot is permitted exactly when each of its harvests would be. Coarse tests never clear fruit that needs a test, and no retest outweighs a result over the limit. A refusal cites some record, unless what's wrong is a missing test. A grower who waits as told, and gets a clean, fine test if told to, isn't refused again.
+- src/harms.stet starts from a harvest's exposures and results. A mixed lot is permitted exactly when each of its harvests would be. Coarse tests never clear fruit that needs a test, and no retest outweighs a result over the limit. A refusal cites some record, unless what's wrong is a missing test. A grower who waits as told, and gets clean results in the tests that were listed, isn't refused again.
 
 These are only tested:
 - The distance between two outlines, and so which blocks are near enough for drift.

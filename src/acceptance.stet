@@ -2,6 +2,7 @@
 // of the code that they judge, so that one slip can't change both.
 import ./buyers { Buyer, Condition, Testing }
 import ./evidence { Day, Evidence, Exposure, Fruit, LabResult, Residue, first_day }
+import ./waiting { NeededTest }
 
 pub spec fn accepts(buyer: Buyer, lot: [Fruit]) -> Bool {
   every fruit in lot {
@@ -46,11 +47,30 @@ pub spec fn could_be_cleared(known: Evidence, limit: Residue, testing: Testing, 
   limit > 0 or (testing == :if_exposed and is_untouched(known, day))
 }
 
-// Whether any of those tests would have to be supplied.
-pub spec fn would_need_test(buyer: Buyer, lot: [Fruit], day: Int) -> Bool {
-  any fruit in lot {
-    any condition in buyer.conditions { would_lack_test(fruit, condition, day) }
+// Each test that would have to be supplied is listed, and no other.
+pub spec fn are_needed_tests(tests: [NeededTest], buyer: Buyer, lot: [Fruit], day: Int) -> Bool {
+  none_is_missing = every fruit in lot {
+    every condition in buyer.conditions {
+      if would_lack_test(fruit, condition, day) {
+        any needed in tests { is_test_for(needed, fruit, condition) }
+      }
+    }
   }
+
+  none_is_missing and every needed in tests {
+    any fruit in lot {
+      any condition in buyer.conditions {
+        would_lack_test(fruit, condition, day) and is_test_for(needed, fruit, condition)
+      }
+    }
+  }
+}
+
+pub spec fn is_test_for(needed: NeededTest, fruit: Fruit, condition: Condition) -> Bool {
+  needed.harvest == fruit.harvest
+    and needed.ingredient == condition.ingredient
+    and condition.rule is :residue(limit, _)
+    and needed.limit == limit
 }
 
 // A test on record only counts if waiting changes neither the cut nor what reached the fruit.

@@ -6,6 +6,7 @@ import ./buyers { Buyer, Condition, Days, Testing }
 import ./evidence { Day, Evidence, Exposure, Fruit, LabResult, Residue }
 import ./grounds
 import ./verdicts { judge }
+import ./waiting { NeededTest }
 
 spec fn has_exposure(fruit: Fruit, ingredient: Text, exposure: Exposure) -> Bool {
   fruit.by_ingredient.get(ingredient) is some(known) and known.exposures.has(exposure)
@@ -91,13 +92,14 @@ proof fn explanation_has_grounds(
 }
 
 // The same harvest, as it would be if no fruit had been cut before this day. If that puts its own
-// cut off, then it's other fruit, and has no tests unless a new one is made.
+// cut off, then it's other fruit, and has only new tests. Those are clean, and may be just the ones
+// that were asked for.
 spec fn is_put_off(
   fruit: Fruit,
   later: Fruit,
   ingredient: Text,
   day: Day,
-  is_tested: Bool,
+  asked_for: [NeededTest],
 ) -> Bool {
   before = fruit.by_ingredient.get(ingredient) else Evidence {}
   after = later.by_ingredient.get(ingredient) else Evidence {}
@@ -105,32 +107,35 @@ spec fn is_put_off(
   later.cut == max(fruit.cut, day)
     and after.exposures
       == before.exposures.map(exposure => Exposure { ..exposure, cut: max(exposure.cut, day) })
-    and after.results == if is_tested { kept + [finest_clean_test()] } else { kept }
+    and (every tested in kept { after.results.has(tested) })
+    and (every tested in after.results { kept.has(tested) or tested.found == 0 })
+    and every needed in asked_for {
+      if needed.harvest == fruit.harvest and needed.ingredient == ingredient {
+        any tested in after.results { is_as_asked(tested, needed) }
+      }
+    }
 }
 
-spec fn finest_clean_test() -> LabResult {
-  LabResult {
-    record: "new",
-    stage: :after_wash,
-    is_pooled: false,
-    reporting_limit: 0.000001,
-    found: 0,
-  }
+// No laboratory can go below a millionth, even if it's asked to.
+spec fn is_as_asked(tested: LabResult, needed: NeededTest) -> Bool {
+  tested.stage == :after_wash
+    and not tested.is_pooled
+    and tested.reporting_limit <= max(needed.limit, 0.000001)
 }
 
-// A grower who waits as told, and gets a clean test if told to, is never refused again.
+// A grower who waits as told, and gets the tests that were asked for, is never refused again.
 pub proof fn waiting_is_never_in_vain(
   lot: [Fruit],
   buyer: Buyer,
   day: Day,
-  is_tested: Bool,
+  asked_for: [NeededTest],
   later: [Fruit],
 ) {
-  require judge(lot, buyer).wait_until == day, judge(lot, buyer).needs_test_then == is_tested
+  require judge(lot, buyer).wait_until == day, judge(lot, buyer).tests_then == asked_for
   require later.size == lot.size,
     every i in 0..lot.size {
       every condition in buyer.conditions {
-        is_put_off(lot[i], later[i], condition.ingredient, day, is_tested)
+        is_put_off(lot[i], later[i], condition.ingredient, day, asked_for)
       }
     }
 
@@ -141,7 +146,7 @@ pub proof fn waiting_is_never_in_vain(
       acceptance.meets(later[i], condition, buyer.season_starts)
     }
   } by {
-    meets_when_put_off(lot[i], later[i], condition, buyer.season_starts, day, is_tested)
+    meets_when_put_off(lot[i], later[i], condition, buyer.season_starts, day, asked_for)
   }
 }
 
@@ -151,11 +156,12 @@ proof fn meets_when_put_off(
   condition: Condition,
   starts: [Day],
   day: Day,
-  is_tested: Bool,
+  asked_for: [NeededTest],
 ) {
-  require is_put_off(fruit, later, condition.ingredient, day, is_tested)
+  require is_put_off(fruit, later, condition.ingredient, day, asked_for)
   require acceptance.would_meet(fruit, condition, starts, day)
-  require is_tested or not acceptance.would_lack_test(fruit, condition, day)
+  require not acceptance.would_lack_test(fruit, condition, day)
+    or any needed in asked_for { acceptance.is_test_for(needed, fruit, condition) }
 
   claim acceptance.meets(later, condition, starts)
 }

@@ -42,7 +42,10 @@ test "a date that runs into a later treatment comes with the test that it calls 
   )
 
   with_records(dipped, () => {
-    stdout = example_lots.replace("2027-03-04)", "2027-03-04, and test that fruit)")
+    blocker =
+      "\n    H2, mancozeb: inside the waiting period of 7 days\n      T2: 860 g/ha on 2027-02-25\n"
+    needed = "    then test H2 for imazalil, after its wash, to 0.01 mg/kg or finer\n"
+    stdout = example_lots.replace("){blocker}", ", and test as below){blocker}{needed}")
     expect run_command("lots in") == CommandResult { stdout }
   })
 }

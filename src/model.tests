@@ -2,7 +2,9 @@
 // reads a small generated world directly, plays the tank log forward and tries every day in turn.
 import ./blockers { Reason }
 import ./clearance { Clearance, Plantation }
+import ./evidence { Residue }
 import ./verdicts { Verdict }
+import ./waiting { NeededTest }
 import ./worlds { Block, Buyer, Ingredient, Pick, Tank, Term, Treatment, World, date, horizon }
 
 fn cells(block: Block) -> List<(Int, Int)> {
@@ -211,18 +213,26 @@ pub fn Model.wait_until(self, lot: [Pick], buyer: Buyer) -> Int? {
 }
 
 // A harvest that waiting changes has to do without the tests on record.
-pub fn Model.needs_test(self, lot: [Pick], buyer: Buyer, day: Int) -> Bool {
-  lot.any(pick => buyer.terms.any(((ingredient, term)) => {
-    contacts = @contacts(pick, ingredient, day)
-    is_changed =
-      @world.harvests[pick].1 < day or contacts.size > @contacts(pick, ingredient, 0).size
-    term is :residue(_)
-      and if is_changed {
+pub fn Model.tests_then(self, lot: [Pick], buyer: Buyer) -> List<(Pick, Ingredient, Int)> {
+  day = @wait_until(lot, buyer) else return []
+  var tests = List<(Pick, Ingredient, Int)>()
+  for pick in lot {
+    for (ingredient, term) in buyer.terms {
+      :residue(limit) = term else continue
+      contacts = @contacts(pick, ingredient, day)
+      is_changed =
+        @world.harvests[pick].1 < day or contacts.size > @contacts(pick, ingredient, 0).size
+      is_needed = if is_changed {
         buyer.testing is :always or not contacts.is_empty()
       } else {
         not @faults(pick, buyer, ingredient, term, 0).is_empty()
       }
-  }))
+
+      if is_needed { tests.push_unique((pick, ingredient, limit)) }
+    }
+  }
+
+  tests
 }
 
 // The rest compares the library's answers with the model's.
@@ -261,8 +271,12 @@ fn expect_agreement(cleared: Clearance, model: Model, lot: [Pick]) {
     wait_until = model.wait_until(lot, buyer)
     expect cited(verdict).keys().sorted() == expected.keys().sorted()
     expect verdict.wait_until.map(day => Int(day)) == wait_until
-    expect verdict.needs_test_then
-      == (wait_until is some(day) and model.needs_test(lot, buyer, day))
+    expect verdict.tests_then
+      == model.tests_then(lot, buyer).map(((pick, ingredient, limit)) => NeededTest {
+        harvest: "H{pick}",
+        ingredient: ingredient.name,
+        limit: Residue(limit),
+      })
   }
 
   expect cleared.permitted == permitted

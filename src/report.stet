@@ -4,6 +4,7 @@ import ./blockers { Blocker, Breach }
 import ./clearance { Clearance }
 import ./evidence { Day, Exposure, LabResult }
 import ./verdicts { Verdict }
+import ./waiting { NeededTest }
 
 pub fn of_clearance(title: Str, cleared: Clearance) -> Text {
   var text = "{title}\n"
@@ -11,6 +12,7 @@ pub fn of_clearance(title: Str, cleared: Clearance) -> Text {
   for verdict in cleared.refused {
     text.add("  refused: {verdict.buyer} ({outlook(verdict)})\n")
     for blocker in verdict.blockers { add_blocker(edit text, blocker) }
+    for needed in verdict.tests_then { text.add("    then {instruction(needed)}\n") }
   }
 
   text
@@ -29,8 +31,13 @@ pub fn of_exposures(title: Str, by_ingredient: Map<Text, List<Exposure>>) -> Tex
 
 fn outlook(verdict: Verdict) -> Text {
   day = verdict.wait_until else return "no date to wait for"
-  also = if verdict.needs_test_then { ", and test that fruit" } else { "" }
+  also = if verdict.tests_then.is_empty() { "" } else { ", and test as below" }
   "put off cutting until {date(day)}{also}"
+}
+
+fn instruction(needed: NeededTest) -> Text {
+  limit = plain(needed.limit)
+  "test {needed.harvest} for {needed.ingredient}, after its wash, to {limit} mg/kg or finer"
 }
 
 fn add_blocker(edit text: Text, blocker: Blocker) {

@@ -17,7 +17,7 @@ test "a refusal gives each broken condition with its records" {
   expect of_clearance("Lot L1", cleared) == """
     Lot L1
       permitted: Lima
-      refused: Hamburg (put off cutting until 1970-02-01, and test that fruit)
+      refused: Hamburg (put off cutting until 1970-02-01, and test as below)
         H1, mancozeb: inside the waiting period of 2 days
           T1: 1.05 g/ha on 1970-01-10
         H1, mancozeb: 1 use this season, over the limit of 0
@@ -30,6 +30,7 @@ test "a refusal gives each broken condition with its records" {
           R1: too coarse, as it can't measure below 0.05 mg/kg
           R2: the sample mixed several harvests
           R3: the sample was taken before the wash
+        then test H1 for mancozeb, after its wash, to 0.01 mg/kg or finer
 
     """
 }

@@ -4,7 +4,7 @@ import ./blockers { Blocker }
 import ./buyers { Buyer }
 import ./evidence { Day, Fruit, first_day, last_day }
 import ./grounds
-import ./waiting
+import ./waiting { NeededTest }
 
 pub data Verdict {
   buyer: Text,
@@ -13,8 +13,8 @@ pub data Verdict {
   // The earliest day to put the cutting off to, if waiting would help.
   wait_until: Day?,
 
-  // Whether the lot would need a laboratory test as well, after waiting until that day.
-  needs_test_then: Bool,
+  // The laboratory tests that the lot would need as well, after waiting until that day.
+  tests_then: List<NeededTest>,
 }
 
 pub fn Verdict.is_permitted(self) -> Bool { @blockers.is_empty() }
@@ -30,8 +30,11 @@ pub fn judge(lot: [Fruit], buyer: Buyer) -> Verdict {
       and every earlier in first_day..day { not acceptance.would_accept(buyer, lot, earlier) }
   }
 
-  claim result.needs_test_then
-    == (result.wait_until is some(day) and acceptance.would_need_test(buyer, lot, day))
+  claim if result.wait_until is some(day) {
+    acceptance.are_needed_tests(result.tests_then, buyer, lot, day)
+  } else {
+    result.tests_then.is_empty()
+  }
 
   // A day is only withheld if none would do, or if nothing but a test is needed.
   claim if result.wait_until is none and not acceptance.would_accept(buyer, lot, first_day) {
@@ -49,6 +52,6 @@ pub fn judge(lot: [Fruit], buyer: Buyer) -> Verdict {
 
   earliest = if found.is_empty() { none } else { waiting.earliest_day(lot, buyer) }
   wait_until = if earliest == first_day { none } else { earliest }
-  needs_test_then = wait_until is some(day) and waiting.needs_test(lot, buyer, day)
-  Verdict { buyer: buyer.name, blockers: found, wait_until, needs_test_then }
+  tests_then = if wait_until is some(day) { waiting.needed_tests(lot, buyer, day) } else { [] }
+  Verdict { buyer: buyer.name, blockers: found, wait_until, tests_then }
 }

@@ -106,12 +106,24 @@ fn next_season(season_starts: [Day], cut: Day) -> Day? {
   season_starts.filter(start => start > cut).min()
 }
 
-// Whether the buyer would still ask for a test after waiting until this day. That can differ from
-// what it asks for now, since the fruit may meet a later treatment.
-pub fn needs_test(lot: [Fruit], buyer: Buyer, day: Day) -> Bool {
-  claim result == acceptance.would_need_test(buyer, lot, day)
+// A sample of this harvest alone, after its wash, has to show that it's within the limit.
+pub data NeededTest { harvest: Text, ingredient: Text, limit: Residue }
 
-  lot.any(fruit => buyer.conditions.any(condition => lacks_test(fruit, condition, day)))
+// The tests that the buyer would still ask for after waiting until this day. They can differ from
+// those that it asks for now, since the fruit may meet a later treatment.
+pub fn needed_tests(lot: [Fruit], buyer: Buyer, day: Day) -> List<NeededTest> {
+  claim acceptance.are_needed_tests(result, buyer, lot, day)
+
+  var tests = List<NeededTest>()
+  for fruit in lot {
+    for condition in buyer.conditions {
+      if condition.rule is :residue(limit, _) and lacks_test(fruit, condition, day) {
+        tests.push(NeededTest { harvest: fruit.harvest, ingredient: condition.ingredient, limit })
+      }
+    }
+  }
+
+  tests
 }
 
 fn lacks_test(fruit: Fruit, condition: Condition, day: Day) -> Bool {

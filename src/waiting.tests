@@ -54,24 +54,26 @@ test "a wait that would outlast the calendar has no day" {
   expect earliest_day(lot, buyer_with([:waiting_period(last_day - 8)])) is none
 }
 
+const test_of_h1 = NeededTest { harvest: "H1", ingredient: "mancozeb", limit: 1 }
+
 test "waiting can run into a treatment that calls for a test" {
   lot = [fruit_with([treated("T1", 12, cut: 10)])]
   buyer = buyer_with([:residue(1, :if_exposed)])
-  expect not needs_test(lot, buyer, 11)
-  expect needs_test(lot, buyer, 12)
+  expect needed_tests(lot, buyer, 11).is_empty()
+  expect needed_tests(lot, buyer, 12) == [test_of_h1]
 }
 
 test "a test on record doesn't cover fruit that's cut later" {
   lot = [fruit_with([treated("T1", 9, cut: 10)], results: [tested("R1", 0)])]
   buyer = buyer_with([:residue(1, each(:always, :if_exposed))])
-  expect not needs_test(lot, buyer, 10)
-  expect needs_test(lot, buyer, 11)
+  expect needed_tests(lot, buyer, 10).is_empty()
+  expect needed_tests(lot, buyer, 11) == [test_of_h1]
 }
 
 test "a test on record doesn't cover what a carrier would bring if it were cut later" {
   carried = Exposure { ..treated("T1", 8, cut: 5), carrier: "H2" }
   lot = [fruit_with([carried], results: [tested("R1", 0)])]
   buyer = buyer_with([:residue(1, :always)])
-  expect not needs_test(lot, buyer, 7)
-  expect needs_test(lot, buyer, 8)
+  expect needed_tests(lot, buyer, 7).is_empty()
+  expect needed_tests(lot, buyer, 8) == [test_of_h1]
 }

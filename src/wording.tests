@@ -51,6 +51,11 @@ fn clearance_paragraphs(model: Model, lot: [Pick]) -> List<Paragraph> {
     } else {
       refused.push(Paragraph { heading: "  refused: B{index} ({outlook(model, lot, buyer)})" })
       refused.append(complaints)
+      for (pick, ingredient, limit) in model.tests_then(lot, buyer) {
+        fineness = "to {limit} mg/kg or finer"
+        heading = "    then test H{pick} for {ingredient.name}, after its wash, {fineness}"
+        refused.push(Paragraph { heading })
+      }
     }
   }
 
@@ -67,8 +72,8 @@ table rank(term: Term) -> Int {
 
 fn outlook(model: Model, lot: [Pick], buyer: Buyer) -> Text {
   day = model.wait_until(lot, buyer) else return "no date to wait for"
-  if model.needs_test(lot, buyer, day) {
-    return "put off cutting until {date(day)}, and test that fruit"
+  if not model.tests_then(lot, buyer).is_empty() {
+    return "put off cutting until {date(day)}, and test as below"
   }
 
   "put off cutting until {date(day)}"
