@@ -1,0 +1,40 @@
+// Uses the library as another project would, so it sees only what the package offers.
+import time { Date }
+import clearance { Block, BuyerTerms, Harvest, Plantation, Problem, Product, Records, Treatment }
+
+const example: Str = embed "../examples/plantation.json"
+
+test "a caller can parse records and read a lot's verdicts" {
+  cleared = try Plantation(clearance.parse(example)).clear_lot("L2")
+  expect cleared.permitted == ["Valparaíso"]
+
+  verdict = cleared.refused[0]
+  expect verdict.blockers[0].breach.reason == :cut_too_soon(7)
+  expect verdict.blockers[0].breach.exposures[0].record == "T2"
+  expect "{Date.from_day_number(try verdict.wait_until)}" == "2027-03-04"
+  expect verdict.tests_then.is_empty()
+}
+
+test "a caller can build records, and tell what's wrong with them" {
+  date = Date.from_day_number(0)
+  var supplied = Records {
+    ingredients: ["zinc"],
+    products: [Product { name: "Plain", grams_per_unit: Map.of_pairs([("zinc", 1)]) }],
+    blocks: [Block { id: "A", outline: [(0, 0), (9, 0), (0, 9)] }],
+    treatments: [
+      Treatment { id: "T1", date, product: "Plain", blocks: ["A"], units_per_hectare: 1, drift_meters: 0 },
+    ],
+    harvests: [Harvest { id: "H1", block: "A", date }],
+    tanks: [],
+    tank_log: [],
+    lab_tests: [],
+    lots: [],
+    buyers: [BuyerTerms { name: "Hamburg", banned: ["zinc"] }, BuyerTerms { name: "Lima" }],
+  }
+
+  expect (try Plantation(supplied).clear_harvest("H1")).permitted == ["Lima"]
+  expect (try Plantation(supplied).exposures("H1")).keys() == ["zinc"]
+
+  supplied.harvests[0].block = "B"
+  expect Plantation(supplied) fails Problem.unknown(:block, "B", "H1")
+}
