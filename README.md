@@ -42,15 +42,14 @@ Start from [examples/plantation.json](examples/plantation.json). Every list has 
 [NOTES.md](NOTES.md) has the finer rules, and the questions that the brief leaves open.
 
 ## The library
-[src/clearance.stet](src/clearance.stet) is the entry point. It does no input or output. Records can be parsed from JSON, or built from the types in [src/records.stet](src/records.stet).
+Add it to another Stet project with `stet add DIR farm/clearance`, where DIR is this folder. [clearance.stet](clearance.stet) lists what it offers. It does no input or output. Records can be parsed from JSON, or built from the types in [src/records.stet](src/records.stet).
 
 ```stet
 import io
-import ./clearance { Plantation }
-import ./records
+import farm/clearance { Plantation }
 
 fn main() {
-  plantation = Plantation(records.parse(io.read("examples/plantation.json")))
+  plantation = Plantation(clearance.parse(io.read("plantation.json")))
   cleared = plantation.clear_lot("L2") else return
   for buyer in cleared.permitted { Console.print("{buyer} may have it") }
   for verdict in cleared.refused {

@@ -1,4 +1,4 @@
-// The library's entry point. It decides which buyers may receive a plantation's lots and harvests.
+// Decides which buyers may receive a plantation's lots and harvests.
 part proofs/clearance
 
 import ./acceptance
@@ -15,9 +15,9 @@ import ./verdicts { Verdict }
 
 // Records that have been checked against each other.
 pub type Plantation {
-  pub readonly tracer: Tracer,
+  internal readonly tracer: Tracer,
   lots: Map<Text, List<Text>>,
-  pub readonly buyers: List<Buyer>,
+  internal readonly buyers: List<Buyer>,
 }
   claim @tracer.known.has_ingredients(@tracer.supplied.ingredients)
   claim @tracer.known.has_products(@tracer.supplied.products)
@@ -29,7 +29,7 @@ pub type Plantation {
 pub data Clearance { permitted: List<Text>, refused: List<Verdict> }
 
 // Fails with a Problem if the records contradict each other, or name something that isn't listed.
-pub fn Plantation.new(supplied: Records) -> Plantation {
+pub fn Plantation.new(supplied: Records) -> Plantation fails Problem {
   claim if succeeds { identical(result.tracer.supplied, supplied) }
   claim if succeeds { gathering.has_listed_names(supplied, result.tracer.known) }
 
@@ -166,7 +166,7 @@ spec fn Plantation.are_exposures_of(
 }
 
 // The evidence on each harvest that's named, and on no other.
-pub spec fn Plantation.are_fruits_of(self, fruits: [Fruit], ids: [Name]) -> Bool {
+internal spec fn Plantation.are_fruits_of(self, fruits: [Fruit], ids: [Name]) -> Bool {
   supplied = @tracer.supplied
   none_is_left_out = every id in ids {
     any harvest in supplied.harvests {

@@ -1,6 +1,6 @@
 // Uses the library as another project would, so it sees only what the package offers.
-import time { Date }
 import clearance { Block, BuyerTerms, Harvest, Plantation, Problem, Product, Records, Treatment }
+import time { Date }
 
 const example: Str = embed "../examples/plantation.json"
 
@@ -22,7 +22,14 @@ test "a caller can build records, and tell what's wrong with them" {
     products: [Product { name: "Plain", grams_per_unit: Map.of_pairs([("zinc", 1)]) }],
     blocks: [Block { id: "A", outline: [(0, 0), (9, 0), (0, 9)] }],
     treatments: [
-      Treatment { id: "T1", date, product: "Plain", blocks: ["A"], units_per_hectare: 1, drift_meters: 0 },
+      Treatment {
+        id: "T1",
+        date,
+        product: "Plain",
+        blocks: ["A"],
+        units_per_hectare: 1,
+        drift_meters: 0,
+      },
     ],
     harvests: [Harvest { id: "H1", block: "A", date }],
     tanks: [],
