@@ -9,6 +9,11 @@ SPEC.md is a short brief. These are the readings that the program follows until 
 4. **Does a new season clear a block that went over a seasonal limit?** Yes, from its first day, even for bunches that were hanging at the time. Bans and waiting periods carry on.
 5. **Where do laboratory limits come from?** The brief doesn't list them among the inputs, so each buyer may give residue limits. Each harvest then needs a test for each limit, unless the buyer asks for tests only after an exposure.
 6. **Can a product added to a wash tank meet a waiting period?** No, unless the period is 0 days, since it reaches fruit that's already cut.
+7. **May blocks overlap?** They're taken not to, and nothing checks it. If one lies over another, as a "whole farm" block would, its treatments reach the other only as drift. So they never count toward a seasonal limit there, and with `drift_meters` 0 even a banned one is missed. Overlaps could be refused instead, but surveys of neighboring blocks often overlap by a sliver, so that needs a tolerance.
+8. **Does wash water ever stop carrying something?** Only at a refill, and a harvest that's washed on both sides of one carries it all across. If that happens at every refill, or refills aren't logged, then one banned spray blocks all later fruit, and large records become too slow to use (README.md has the figures). The alternatives are a limit on how long or how far a residue is carried, or refusing such a log.
+9. **How far does a laboratory's finding reach?** To the sampled harvest, and to fruit that's washed with or after it. It doesn't reach other harvests of the same block, even on the same day, or fruit that was washed before it. And a finding after the wash counts in all of that harvest's tanks, even if an additive in the last one explains it.
+10. **May just some of a lot's harvests be put off?** The date puts off all of them. So there's no date if a harvest that passes today would meet a banned spray by then, though putting off only the others would work.
+11. **Does an amount of 0 mean none?** Only in a laboratory's result. An ingredient that's on a label at 0 grams, or a treatment at 0 units, still counts as a use and breaks a ban, since the 0 may stand for a trace or an unknown amount.
 
 ## Rules that must always hold
 1. No buyer gets fruit that an ingredient they ban has reached, whether on its own block, by drift or in a wash tank.
@@ -23,7 +28,7 @@ SPEC.md is a short brief. These are the readings that the program follows until 
 - A buyer accepts any ingredient that it sets no condition on.
 - A treatment on the day of a cut came before it. A waiting period of 7 days from March 1 allows cutting on March 8.
 - A figure that equals its limit passes, and a test whose reporting limit equals the buyer's limit is fine enough.
-- Drift reaches the whole of any block that has a part within the distance, or exactly at it. With `drift_meters` 0 it reaches none, even one that touches. Blocks are taken not to overlap.
+- Drift reaches the whole of any block that has a part within the distance, or exactly at it. With `drift_meters` 0 it reaches none, even one that touches.
 - Each treatment is one use of every ingredient in its product, on each block that it names. Two products sprayed together are two uses.
 - A harvest's season runs from the buyer's latest start on or before the cut, or else from the beginning of the records. The last season never ends, so a date for a seasonal limit needs a later start on record.
 - Water holds all that entered it since the last refill, undiluted. Fruit picks that up and takes it to the next tank, and isn't affected by what enters after it left.

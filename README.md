@@ -21,16 +21,16 @@ Lot L2
 
 `harvests` in place of `lots` gives the same for single harvests, and `exposures` lists what reached each one. With no ids, they report everything. The exit code is 0 for a report, even one with refusals, 2 for a mistake in the arguments or the records, and 3 if output was lost.
 
-**The date is for cutting.** Holding fruit that's already cut doesn't clear it. The date is the first on which the lot would pass if none of its fruit, or of the fruit that shared its water, had been cut earlier. It allows for every treatment on record, including later ones. If the buyer would then need laboratory tests too, the report lists each one's harvest, ingredient and limit.
+**The date is for cutting.** Holding fruit that's already cut doesn't clear it. The date is the first on which the lot would pass if none of its fruit, or of the fruit that shared its water, had been cut earlier. It allows for every treatment on record, including later ones, and assumes that the fruit is washed with the same fruit and additives as before. If the buyer would then need laboratory tests too, the report lists each one's harvest, ingredient and limit.
 
 ## The records
 Start from [examples/plantation.json](examples/plantation.json). Every list has to be there, even if it's empty, and every name that a record uses has to be listed. So a misspelled ban is an error, and never a pass.
 
 | List | Each item |
 |-|-|
-| `ingredients` | A name. List all that a product, a laboratory or a buyer mentions. Case is ignored. |
+| `ingredients` | A name. List all that a product, a laboratory or a buyer mentions, each by one name. Case is ignored, but if both "chlorpyrifos" and "clorpirifós" are listed, a ban on one doesn't cover the other. |
 | `products` | `name`, and `grams_per_unit` of each ingredient. A unit is a liter or a kilogram. |
-| `blocks` | `id`, and an `outline` of `[east, north]` corners in meters on one grid, such as UTM zone 17 south, to at most 2 decimal places. Give them in order around the block. An outline that crosses or touches itself is refused, so leave out any holes. List neighbors' fields too. |
+| `blocks` | `id`, and an `outline` of `[east, north]` corners in meters on one grid, such as UTM zone 17 south, to at most 2 decimal places. Give them in order around the block. An outline that crosses or touches itself is refused, so leave out any holes. Blocks mustn't overlap, which isn't checked. List neighbors' fields too. |
 | `treatments` | `id`, `date`, `product`, `blocks`, `units_per_hectare`, and `drift_meters`, which is how far it may have traveled. |
 | `harvests` | `id`, `block` and `date`. |
 | `tanks` | A name. |
@@ -80,6 +80,8 @@ These are only tested:
 - Reading the JSON, accepting good records, and refusing other mistakes in them, such as a repeated id, an outline that crosses itself, an unlisted tank or a tank log that's out of order.
 - The report's text, the order of its lines, and the command, including its lists of ids.
 
-The tests compare the whole library and the report's text with a slow model, on generated plantations of four blocks, four harvests, three lots and four buyers. They also change the records as the report advises, and expect the lot to pass. A script runs a year of 200 blocks, 10,400 harvests and 10 buyers, which takes a few seconds for each command.
+The tests compare the whole library and the report's text with a slow model, on generated plantations of four blocks, four harvests, three lots and four buyers. They also change the records as the report advises, and expect the lot to pass. A script runs a year of 200 blocks, 10,400 harvests and 10 buyers, which takes a few seconds for each command. Another loads 200 blocks of 800 corners each.
+
+**Long runs of shared water are slow.** The work for a harvest grows with the number of harvests that its water goes back to, times the treatments on their blocks. That year has 30 harvests to each filling of the tank. With 200, a report on every lot takes about a minute. If the water goes back the whole year, each late harvest of a lot takes 500 MB and over a second, and a report on every lot is impractical.
 
 Nothing can tell whether the records are complete. A treatment or a wash that nobody wrote down blocks nothing.
