@@ -150,6 +150,57 @@ test "a block whose corners are out of order prints no verdict" with scenarios {
   })
 }
 
+// Lists these ids and outlines ahead of the example's own blocks.
+fn example_with_blocks(blocks: [(Str, Str)]) -> Text {
+  added = blocks.map(((id, outline)) => `{"id": "` + id + `", "outline": ` + outline + `},`)
+  example_with(`{"id": "Ceibo"`, added.join("") + `{"id": "Ceibo"`)
+}
+
+test "blocks that overlap print no report, even if nothing was cut or sprayed on them"
+    with scenarios {
+  farm = "[[619900, 9639900], [620250, 9639900], [620250, 9640900], [619900, 9640900]]"
+  wide = "[[0, 100], [500, 100], [500, 140], [0, 140]]"
+  tall = "[[60, 600], [90, 600], [90, -400], [60, -400]]"
+  north = "[[500, 0], [700, 0], [700, 200], [500, 200]]"
+  norte = "[[500, 200], [700, 200], [700, 0], [500, 0]]"
+  (source, names) = each(
+    (example_with_blocks([("Farm", farm)]), `"Farm" and "Ceibo"`),
+    (example_with_blocks([("Wide", wide), ("Tall", tall)]), `"Wide" and "Tall"`),
+    (example_with_blocks([("North", north), ("Norte", norte)]), `"North" and "Norte"`),
+  )
+
+  with_records(source, () => {
+    for command in ["lots", "harvests", "exposures"] {
+      expect run_command("{command} in")
+        == refusal("the blocks {names} overlap by more than 5% of the smaller one's area")
+    }
+  })
+}
+
+test "blocks that share a sliver or a border count as touching" with scenarios {
+  east = "[[620192, 9640000], [620292, 9639900], [620292, 9640300], [620192, 9640200]]"
+  ell = "[[619900, 9639900], [620150, 9639900], [620150, 9640000], [620000, 9640000],"
+    + "[620000, 9640200], [619900, 9640200]]"
+  source = example_with_blocks([("East", east), ("Ell", ell)]).replace(
+    `"treatments": [`,
+    `"treatments": [{"id": "T4", "date": "2027-02-01", "product": "Clor 48",`
+      + `"blocks": ["East", "Ell"], "units_per_hectare": 1, "drift_meters": 0},`
+      + `{"id": "T5", "date": "2027-02-02", "product": "Manco 80",`
+      + `"blocks": ["East"], "units_per_hectare": 1, "drift_meters": 1},`,
+  )
+
+  with_records(source, () => {
+    stdout = """
+      Harvest H1
+        mancozeb
+          T5: drift on 2027-02-02
+          T1: 1200 g/ha on 2027-02-01
+
+      """
+    expect run_command("exposures in H1") == CommandResult { stdout }
+  })
+}
+
 test "a reader that goes away ends the command with 141" with scenarios {
   with_records(example, () => {
     process = start_command("lots in")
