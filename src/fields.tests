@@ -93,3 +93,40 @@ test "an outline is accepted exactly when its corners go around some ground" (
     expect is_accepted(tried) == goes_around(tried)
   }
 }
+
+type Length = Int where 1 <= it <= 60
+type Slant = Int where -9 <= it <= 9
+
+// Stretching, shearing or mirroring a map changes its blocks' shapes, but not the shares of them
+// that overlap.
+type Skew { east: (Slant, Slant), north: (Slant, Slant) } where east.0 * north.1 != east.1 * north.0
+
+fn Skew.rectangle(self, id: Name, corner: (Int, Int), size: (Length, Length)) -> Block {
+  steps = [(0, 0), (size.0, 0), (size.0, size.1), (0, size.1)]
+  outline = steps.map(((across, up)) => {
+    (x, y) = (corner.0 + across, corner.1 + up)
+    (
+      Coordinate.units(62_000_000 + @east.0 * x + @east.1 * y),
+      Coordinate.units(964_000_000 + @north.0 * x + @north.1 * y),
+    )
+  })
+
+  Block { id, outline }
+}
+
+test "a block that slides across another is refused while they share over 5% of the smaller" (
+  skew: Skew,
+  still: (Length, Length),
+  moving: (Length, Length),
+  top: Length,
+) {
+  south = top - moving.1
+  height = max(0, min(still.1, top) - max(0, south))
+  smaller = min(still.0 * still.1, moving.0 * moving.1)
+  for west in -61..=61 {
+    shared_area = height * max(0, min(still.0, west + moving.0) - max(0, west))
+    blocks = [skew.rectangle("A", (0, 0), still), skew.rectangle("B", (west, south), moving)]
+    if 1000 * shared_area < 49 * smaller { expect histories(blocks, [], known()) succeeds }
+    if 1000 * shared_area > 51 * smaller { expect histories(blocks, [], known()) fails _ }
+  }
+}

@@ -40,6 +40,25 @@ fn gap_squared(one: Block, other: Block) -> Int {
   least
 }
 
+fn overlap(one: Block, other: Block) -> Bool {
+  (mine, its) = (cells(one), cells(other))
+  100 * mine.count(cell => its.has(cell)) > 5 * min(mine.size, its.size)
+}
+
+// Starts the blocks close together, and moves each east until it overlaps none before it. Two wide
+// ones may still share a cell.
+pub fn laid_out(drawn: World) -> World {
+  var world = copy drawn
+  for index in 0..4 {
+    world.blocks[index].east %= 8
+    while world.blocks[..index].any(earlier => overlap(earlier, world.blocks[index])) {
+      world.blocks[index].east += 1
+    }
+  }
+
+  world
+}
+
 // `water` is what `wash` gives.
 pub data Model { world: World, gaps: List<List<Int>>, water: Map<Text, Set<Text>> }
 
@@ -283,7 +302,26 @@ fn expect_agreement(cleared: Clearance, model: Model, lot: [Pick]) {
   expect cleared.refused.map(verdict => verdict.buyer) == refused
 }
 
-test "each lot's and harvest's verdicts, records and days agree with the model" (world: World) {
+test "a map is refused exactly when two blocks overlap, and the refusal names such a pair" (
+  world: World,
+) {
+  var pairs = List<(Text, Text)>()
+  for index, block in world.blocks {
+    for later in index + 1..4 {
+      if overlap(block, world.blocks[later]) { pairs.push(("F{index}", "F{later}")) }
+    }
+  }
+
+  _ = Plantation(world.records()) catch problem {
+    expect pairs.any(((one, other)) => "{problem}".contains("\"{one}\" and \"{other}\" overlap"))
+    return
+  }
+
+  expect pairs.is_empty()
+}
+
+test "each lot's and harvest's verdicts, records and days agree with the model" (drawn: World) {
+  world = laid_out(drawn)
   plantation = Plantation(world.records())
   model = Model(world)
   for index, lot in world.lots {

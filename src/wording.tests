@@ -1,7 +1,7 @@
 // Compares the report's text with the slow model, and then does what the text says.
 import ./clearance { Plantation }
 import ./evidence { Residue }
-import ./model { Contact, Model }
+import ./model { Contact, Model, laid_out }
 import ./records
 import ./report
 import ./worlds { Buyer, Few, Ingredient, LabTest, Pick, Term, World, date, horizon }
@@ -140,9 +140,10 @@ fn shortcomings(model: Model, pick: Pick, ingredient: Ingredient, limit: Int) ->
 }
 
 test "each lot's report says what the model does" (
-  world: World,
+  drawn: World,
   terms: [(Few, Ingredient, Few); 4],
 ) {
+  world = laid_out(drawn)
   expect_reports(world)
   expect_reports(world.with_dates(terms))
 }
@@ -157,7 +158,8 @@ fn expect_reports(world: World) {
   }
 }
 
-test "each harvest's list of exposures says what the model does" (world: World) {
+test "each harvest's list of exposures says what the model does" (drawn: World) {
+  world = laid_out(drawn)
   plantation = Plantation(world.records())
   model = Model(world)
   for pick in 0..4 {
@@ -225,9 +227,10 @@ fn every_order() -> List<Order> {
 }
 
 test "doing as the report says clears the lot, and cutting any earlier doesn't" (
-  world: World,
+  drawn: World,
   terms: [(Few, Ingredient, Few); 4],
 ) {
+  world = laid_out(drawn)
   expect_sound_advice(world)
   expect_sound_advice(world.with_dates(terms))
 }

@@ -12,10 +12,11 @@ pub type Picks = List<Pick> where 1 <= it.size <= 4
 pub type Ingredient = zinc | copper
 pub type Tank = north | south
 
-// Blocks are laid out in cells of 10 m.
-pub type Offset = Int where 0 <= it <= 7
+// Blocks are laid out in cells of 10 m. There's room to the east for all four in a row.
+pub type Easting = Int where 0 <= it <= 22
+pub type Northing = Int where 0 <= it <= 7
 pub type Shape = square | ell | horseshoe | wide
-pub data Block { shape: Shape, east: Offset, north: Offset }
+pub data Block { shape: Shape, east: Easting, north: Northing }
 
 pub table Reach | meters: Int {
   nowhere       | 0
