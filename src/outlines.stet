@@ -1,5 +1,6 @@
-// Says whether two blocks are within a distance of each other. The arithmetic is exact, in whole
-// centimeters, so a block that's just at the edge of a spray's reach isn't left to rounding.
+// Says whether two blocks are within a distance of each other, and whether they overlap. Distances
+// are exact, in whole centimeters, so a block that's just at the edge of a spray's reach isn't left
+// to rounding.
 must only panic explicitly
 
 // Meters on a flat grid. The range holds a southern UTM zone that's carried on past the equator, as
@@ -15,7 +16,13 @@ pub type Corners = List<Point> where it.size >= 3, "needs at least 3 corners"
 
 // A survey can have thousands of corners, so the edges are kept in stretches. Most of those are too
 // far from each other for their edges to be compared.
-pub type Outline { corner: Point, bounds: Bounds, edge_count: Size, stretches: List<Stretch> }
+pub type Outline {
+  corner: Point,
+  bounds: Bounds,
+  twice_area: i128,  // in square centimeters
+  edge_count: Size,
+  stretches: List<Stretch>,
+}
 
 type Stretch { bounds: Bounds, edges: List<Edge> }
 
@@ -35,7 +42,13 @@ pub fn Outline.new(corners: Corners) -> Outline {
     stretches.push(Stretch { bounds: Bounds.around(run), edges: copy run })
   }
 
-  Outline { corner: corners[0], bounds: Bounds.around(edges), edge_count: edges.size, stretches }
+  Outline {
+    corner: corners[0],
+    bounds: Bounds.around(edges),
+    twice_area: edges.sum(edge => edge.side(corners[0])).abs(),
+    edge_count: edges.size,
+    stretches,
+  }
 }
 
 // The ends of an edge that crosses, touches or doubles back on another, if there is one. Such an
@@ -89,6 +102,36 @@ fn Outline.encloses(self, point: Point) -> Bool {
   is_inside
 }
 
+// Neighbors' surveys overlap by slivers, so blocks that share no more of the smaller one than this
+// only touch.
+pub const sliver_percent = 5
+
+// Neither outline may be tangled.
+pub fn Outline.overlaps(self, other: Outline) -> Bool {
+  sliver = F64(min(@twice_area, other.twice_area)) / 2.0 * F64(sliver_percent) / 100.0
+  @bounds.shared_area(other.bounds) > sliver and @shared_area(other) > sliver
+}
+
+// In square centimeters. A line going north enters and leaves each outline by turns, at edges that
+// run in opposite directions. So if the ground between each edge and each of the other's above it
+// is added or subtracted by their directions, all cancels but what's inside both. Nothing depends
+// on where or whether edges meet, so a shared border or corner needs no special care.
+fn Outline.shared_area(self, other: Outline) -> F64 {
+  var total = 0.0
+  for stretch in @stretches {
+    for above in other.stretches {
+      if not stretch.bounds.may_be_below(above.bounds) { continue }
+      for edge in stretch.edges {
+        if edge.bounds().may_be_below(above.bounds) {
+          for its in above.edges { total += edge.area_up_to(its) }
+        }
+      }
+    }
+  }
+
+  total.abs()
+}
+
 fn Stretch.is_within(self, other: Stretch, reach: Distance) -> Bool {
   @bounds.is_within(other.bounds, reach)
     and @edges.any(
@@ -121,6 +164,16 @@ fn Bounds.is_within(self, other: Bounds, reach: Distance) -> Bool {
   across = max(0, max(gap(@east, other.west), gap(other.east, @west)))
   up = max(0, max(gap(@north, other.south), gap(other.north, @south)))
   across * across + up * up <= i128(reach.units) * reach.units
+}
+
+fn Bounds.shared_area(self, other: Bounds) -> F64 {
+  width = max(0.0, span(max(@west, other.west), min(@east, other.east)))
+  height = max(0.0, span(max(@south, other.south), min(@north, other.north)))
+  width * height
+}
+
+fn Bounds.may_be_below(self, other: Bounds) -> Bool {
+  @west < other.east and other.west < @east and @south < other.north
 }
 
 // The index counts around the outline.
@@ -167,6 +220,32 @@ fn Edge.is_near(self, point: Point, reach: Distance) -> Bool {
   side * side <= reach_squared * length_squared
 }
 
+// The area that's north of this edge and south of the other. It's negative if one runs east and the
+// other runs west.
+fn Edge.area_up_to(self, other: Edge) -> F64 {
+  west = max(min(@start.0, @end.0), min(other.start.0, other.end.0))
+  east = min(max(@start.0, @end.0), max(other.start.0, other.end.0))
+  if west >= east { return 0.0 }
+
+  (first, last) = (@rise_to(other, west), @rise_to(other, east))
+  (low, high) = (min(first, last), max(first, last))
+  if high <= 0.0 { return 0.0 }
+
+  // If the edges cross, only the triangle on one side of the crossing counts.
+  mean_height = if low >= 0.0 { (low + high) / 2.0 } else { high / 2.0 * high / (high - low) }
+  area = mean_height * span(west, east)
+  if (@start.0 < @end.0) == (other.start.0 < other.end.0) { area } else { -area }
+}
+
+// How far north of this edge the other is, at an easting that both pass.
+fn Edge.rise_to(self, other: Edge, easting: Coordinate) -> F64 {
+  span(@start.1, other.start.1) + other.climb(easting) - @climb(easting)
+}
+
+fn Edge.climb(self, easting: Coordinate) -> F64 {
+  span(@start.1, @end.1) * span(@start.0, easting) / span(@start.0, @end.0)
+}
+
 // The point's distance to the left of the edge's line, times the edge's length.
 fn Edge.side(self, point: Point) -> i128 {
   gap(@start.0, @end.0) * gap(@start.1, point.1) - gap(@start.1, @end.1) * gap(@start.0, point.0)
@@ -178,3 +257,7 @@ fn dot(origin: Point, a: Point, b: Point) -> i128 {
 }
 
 fn gap(start: Coordinate, end: Coordinate) -> i128 { i128(end.units) - start.units }
+
+// The gap as a float, for areas. Subtracting first keeps the grid's large numbers out of the
+// rounding.
+fn span(start: Coordinate, end: Coordinate) -> F64 { F64(end.units - start.units) }

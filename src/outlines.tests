@@ -104,3 +104,92 @@ test "a long outline is tangled wherever one of its corners is out of place" (
   corners.swap(from, (from + 1 + distance % 199) % 200)
   expect outline(corners).tangle() is not none
 }
+
+test "blocks overlap if they share over 5% of the smaller one" {
+  expect not square(0, 0, 1000).overlaps(square(951, 0, 1000))
+  expect square(0, 0, 1000).overlaps(square(949, 0, 1000))
+  expect not square(0, 0, 100_000).overlaps(square(-951, 0, 1000))
+  expect square(0, 0, 100_000).overlaps(square(-949, 0, 1000))
+}
+
+test "the smallest and the thinnest blocks are measured against the largest" {
+  far = 12_000_000
+  half = outline([(-far, -far), (far, -far), (far, far)])
+  for block in [
+    Outline([(9_000_000, 9_000_000), (9_000_000.01, 9_000_000), (9_000_000.01, 9_000_000.01)]),
+    Outline([(0, 0), (0.01, 0), (9_000_000, 9_000_000)]),
+  ] {
+    expect half.overlaps(block) and block.overlaps(half) and block.overlaps(block)
+  }
+
+  for block in [
+    Outline([(9_000_000, 9_000_000), (9_000_000, 9_000_000.01), (9_000_000.01, 9_000_000.01)]),
+    Outline([(0, 0), (0, 0.01), (9_000_000, 9_000_000)]),
+  ] {
+    expect not half.overlaps(block) and not block.overlaps(half)
+  }
+}
+
+test "thousands of corners don't change the area that's shared" (
+  a: Rectangle,
+  b: Rectangle,
+  start: Size,
+) {
+  across = max(0, min(a.west + a.width, b.west + b.width) - max(a.west, b.west))
+  up = max(0, min(a.south + a.height, b.south + b.height) - max(a.south, b.south))
+  expected = F64(across * up * 5000 * 5000)
+  expect (a.surveyed(start).shared_area(b.surveyed(start)) - expected).abs() < 0.01
+}
+
+type Spot = (F64, F64)
+
+fn leftward(start: Spot, end: Spot, spot: Spot) -> F64 {
+  (end.0 - start.0) * (spot.1 - start.1) - (end.1 - start.1) * (spot.0 - start.0)
+}
+
+// Cuts away all that's outside each side of the triangle in turn, and measures what's left.
+fn area_inside(triangle: [Spot], corners: [Spot]) -> F64 {
+  inward = leftward(triangle[0], triangle[1], triangle[2])
+  var left = copy corners
+  for side, start in triangle {
+    end = triangle[(side + 1) % 3]
+    var kept = List<Spot>()
+    for at, here in left {
+      next = left[(at + 1) % left.size]
+      (depth, next_depth) =
+        (leftward(start, end, here) * inward, leftward(start, end, next) * inward)
+      if depth > 0.0 { kept.push(here) }
+      if (depth > 0.0) != (next_depth > 0.0) {
+        share = depth / (depth - next_depth)
+        kept.push((here.0 + share * (next.0 - here.0), here.1 + share * (next.1 - here.1)))
+      }
+    }
+
+    left = kept
+  }
+
+  var twice = 0.0
+  for at, here in left {
+    twice += leftward((0.0, 0.0), here, left[(at + 1) % left.size])
+  }
+
+  twice.abs() / 2.0
+}
+
+fn in_centimeters(meters: [(Int, Int)]) -> List<Spot> {
+  meters.map(((east, north)) => (F64(100 * east), F64(100 * north)))
+}
+
+// The corners of a star are on these rays from its center, so it's never tangled.
+const rays: [(Int, Int); 7] = [(1, 0), (2, 1), (0, 1), (-1, 1), (-2, -1), (0, -1), (1, -2)]
+
+test "a star and a triangle share what's left when one is cut out by the other" (
+  lengths: [Step; 7],
+  triangle: [(Step, Step); 3],
+) {
+  star = List.filled_by(7, at => (rays[at].0 * (lengths[at] + 1), rays[at].1 * (lengths[at] + 1)))
+  corners = triangle.map(((east, north)) => (2 * east - 12, 2 * north - 12))
+  expected = area_inside(in_centimeters(corners), in_centimeters(star))
+  expect (outline(star).shared_area(outline(corners)) - expected).abs() < 0.01
+  expect (outline(corners).shared_area(outline(star)) - expected).abs() < 0.01
+}
