@@ -9,11 +9,10 @@ SPEC.md is a short brief. These are the readings that the program follows until 
 4. **Does a new season clear a block that went over a seasonal limit?** Yes, from its first day, even for bunches that were hanging at the time. Bans and waiting periods carry on.
 5. **Where do laboratory limits come from?** The brief doesn't list them among the inputs, so each buyer may give residue limits. Each harvest then needs a test for each limit, unless the buyer asks for tests only after an exposure.
 6. **Can a product added to a wash tank meet a waiting period?** No, unless the period is 0 days, since it reaches fruit that's already cut.
-7. **May blocks overlap?** They're taken not to, and nothing checks it. If one lies over another, as a "whole farm" block would, its treatments reach the other only as drift. So they never count toward a seasonal limit there, and with `drift_meters` 0 even a banned one is missed. Overlaps could be refused instead, but surveys of neighboring blocks often overlap by a sliver, so that needs a tolerance.
-8. **Does wash water ever stop carrying something?** Only at a refill, and a harvest that's washed on both sides of one carries it all across. If that happens at every refill, or refills aren't logged, then one banned spray blocks all later fruit, and large records become too slow to use (README.md has the figures). The alternatives are a limit on how long or how far a residue is carried, or refusing such a log.
-9. **How far does a laboratory's finding reach?** To the sampled harvest, and to fruit that's washed with or after it. It doesn't reach other harvests of the same block, even on the same day, or fruit that was washed before it. And a finding after the wash counts in all of that harvest's tanks, even if an additive in the last one explains it.
-10. **May just some of a lot's harvests be put off?** The date puts off all of them. So there's no date if a harvest that passes today would meet a banned spray by then, though putting off only the others would work.
-11. **Does an amount of 0 mean none?** Only in a laboratory's result. An ingredient that's on a label at 0 grams, or a treatment at 0 units, still counts as a use and breaks a ban, since the 0 may stand for a trace or an unknown amount.
+7. **Does wash water ever stop carrying something?** Only at a refill, and a harvest that's washed on both sides of one carries it all across. If that happens at every refill, or refills aren't logged, then one banned spray blocks all later fruit, and large records become too slow to use (README.md has the figures). The alternatives are a limit on how long or how far a residue is carried, or refusing such a log.
+8. **How far does a laboratory's finding reach?** To the sampled harvest, and to fruit that's washed with or after it. It doesn't reach other harvests of the same block, even on the same day, or fruit that was washed before it. And a finding after the wash counts in all of that harvest's tanks, even if an additive in the last one explains it.
+9. **May just some of a lot's harvests be put off?** The date puts off all of them. So there's no date if a harvest that passes today would meet a banned spray by then, though putting off only the others would work.
+10. **Does an amount of 0 mean none?** Only in a laboratory's result. An ingredient that's on a label at 0 grams, or a treatment at 0 units, still counts as a use and breaks a ban, since the 0 may stand for a trace or an unknown amount.
 
 ## Rules that must always hold
 1. No buyer gets fruit that an ingredient they ban has reached, whether on its own block, by drift or in a wash tank.
@@ -23,6 +22,7 @@ SPEC.md is a short brief. These are the readings that the program follows until 
 5. A test that's too coarse for a limit never clears fruit, and no other test outweighs one that's over the limit.
 6. Fruit that meets a buyer's conditions is never refused, and each refusal names the records behind it.
 7. The date that I'm told to wait for works, and no earlier one does. If any fruit would need a test then, I'm told which, and for what.
+8. No report is ever given from a map where one block covers a real part of another.
 
 ## Other rules
 - A buyer accepts any ingredient that it sets no condition on.

@@ -30,7 +30,7 @@ Start from [examples/plantation.json](examples/plantation.json). Every list has 
 |-|-|
 | `ingredients` | A name. List all that a product, a laboratory or a buyer mentions, each by one name. Case is ignored, but if both "chlorpyrifos" and "clorpirifós" are listed, a ban on one doesn't cover the other. |
 | `products` | `name`, and `grams_per_unit` of each ingredient. A unit is a liter or a kilogram. |
-| `blocks` | `id`, and an `outline` of `[east, north]` corners in meters on one grid, such as UTM zone 17 south, to at most 2 decimal places. Give them in order around the block. An outline that crosses or touches itself is refused, so leave out any holes. Blocks mustn't overlap, which isn't checked. List neighbors' fields too. |
+| `blocks` | `id`, and an `outline` of `[east, north]` corners in meters on one grid, such as UTM zone 17 south, to at most 2 decimal places. Give them in order around the block. An outline that crosses or touches itself is refused, so leave out any holes. So are blocks that overlap (see below). List neighbors' fields too. |
 | `treatments` | `id`, `date`, `product`, `blocks`, `units_per_hectare`, and `drift_meters`, which is how far it may have traveled. |
 | `harvests` | `id`, `block` and `date`. |
 | `tanks` | A name. |
@@ -38,6 +38,10 @@ Start from [examples/plantation.json](examples/plantation.json). Every list has 
 | `lab_tests` | `id`, the `harvests` sampled, a `stage` (`before_wash` or `after_wash`), and `results`. Each ingredient's has `reporting_limit` and `found`, in mg/kg, with 0 for none found. |
 | `lots` | `id` and `harvests`. |
 | `buyers` | `name`, and any of `banned`, `waiting_days`, `season_starts`, `uses_per_season`, `grams_per_hectare_per_season`, `residue_limits` in mg/kg, and `testing` (`always`, the default, or `if_exposed`). |
+
+**Blocks may not overlap.** The records are refused if any two blocks share more than 5% of the smaller one's area, even if nothing was cut or sprayed on them. Neighboring surveys overlap by slivers, so blocks that share less count as touching, and a spray on one reaches the other only as drift.
+- For a spray on the whole farm, name every block in the treatment's `blocks`. Don't list a block for the farm.
+- For a field that lies inside another, cut the outer one into two or more blocks that go around it, and name all of those in each of the outer one's treatments. Name the inner field too, if it was sprayed with them.
 
 [NOTES.md](NOTES.md) has the finer rules, and the questions that the brief leaves open.
 

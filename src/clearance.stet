@@ -9,6 +9,7 @@ import ./gathering { is_exposure, is_fruit_of }
 import ./grounds
 import ./problems { Problem }
 import ./records { Harvest, Lot, Name, Records }
+import ./spraying
 import ./terms
 import ./tracing { Tracer }
 import ./verdicts { Verdict }
@@ -32,6 +33,7 @@ pub data Clearance { permitted: List<Text>, refused: List<Verdict> }
 pub fn Plantation.new(supplied: Records) -> Plantation fails Problem {
   claim if succeeds { identical(result.tracer.supplied, supplied) }
   claim if succeeds { gathering.has_listed_names(supplied, result.tracer.known) }
+  claim if succeeds { spraying.are_apart(supplied.blocks) }
 
   known = Catalog(supplied.ingredients, supplied.products)
   buyers = terms.buyers_from(supplied.buyers, known)

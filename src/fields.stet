@@ -7,7 +7,7 @@ import ./outlines { Distance, Outline }
 import ./problems { Problem }
 import ./records { Amount, Block, Treatment }
 import ./spraying {
-  are_near, has_listed_names, is_block, is_history, is_source, names, reaches, sprays_in,
+  are_apart, are_near, has_listed_names, is_block, is_history, is_source, names, reaches, sprays_in,
 }
 
 pub data Spray { record: Text, source: Source }
@@ -29,6 +29,8 @@ pub fn histories(blocks: [Block], treatments: [Treatment], known: Catalog) -> Ma
   claim if succeeds {
     every treatment in treatments { has_listed_names(treatment, blocks, known) }
   }
+
+  claim if succeeds { are_apart(blocks) }
 
   var map = BlockMap(blocks), by_block = Map<Text, History>()
   for block in blocks { by_block[block.id] = Map() }
@@ -133,7 +135,7 @@ type BlockMap {
   claim every key, ids in @neighbors { are_neighbors(ids, key.0, key.1, @blocks) }
 
 fn BlockMap.new(blocks: [Block]) -> BlockMap {
-  claim if succeeds { result.blocks == blocks }
+  claim if succeeds { result.blocks == blocks and are_apart(blocks) }
 
   problems.check_unique(:block, blocks.map(block => block.id))
   outlines: Map<Text, Outline> = Map.of(blocks, block => (block.id, Outline(block.outline)))
@@ -141,7 +143,21 @@ fn BlockMap.new(blocks: [Block]) -> BlockMap {
     if outline.tangle() is some((start, end)) { fail Problem.tangled_outline(id, start, end) }
   }
 
+  check_apart(blocks, blocks.map(block => outlines[block.id]))
   BlockMap { outlines, blocks: proof_only(blocks) }
+}
+
+// A treatment reaches other blocks only as drift, so it would miss one that's on the same ground.
+fn check_apart(blocks: [Block], outlines: [Outline]) {
+  proved require outlines.size == blocks.size
+  proved require every at, block in blocks { outlines[at] == Outline(block.outline) }
+  claim succeeds == are_apart(blocks)
+
+  for later, outline in outlines {
+    if outlines[..later].find_where(earlier => earlier.overlaps(outline)) is some(at) {
+      fail Problem.overlapping_blocks(blocks[at].id, blocks[later].id)
+    }
+  }
 }
 
 // The blocks that were treated, and those within reach of any of them.

@@ -178,7 +178,7 @@ test "blocks that overlap print no report, even if nothing was cut or sprayed on
 }
 
 test "blocks that share a sliver or a border count as touching" with scenarios {
-  east = "[[620192, 9640000], [620292, 9639900], [620292, 9640300], [620192, 9640200]]"
+  east = "[[620192, 9640000], [620292, 9639800], [620292, 9640400], [620192, 9640200]]"
   ell = "[[619900, 9639900], [620150, 9639900], [620150, 9640000], [620000, 9640000],"
     + "[620000, 9640200], [619900, 9640200]]"
   source = example_with_blocks([("East", east), ("Ell", ell)]).replace(

@@ -1,6 +1,6 @@
 // The ways that records can contradict each other. None is skipped or guessed at, since a record
 // that's lost to a typing mistake could clear fruit that it should block.
-import ./outlines { Point }
+import ./outlines { Point, sliver_percent }
 
 pub table Kind | noun: Str {
   ingredient   | "ingredient"
@@ -18,6 +18,7 @@ pub type Problem =
   | repeated(kind: Kind, name: Text)
   | repeated_ingredient(product: Text, ingredient: Text)
   | tangled_outline(block: Text, start: Point, end: Point)
+  | overlapping_blocks(one: Text, other: Text)
   | dose_too_large(treatment: Text)
   | out_of_order(entry: Text)
   | washed_before_cut(entry: Text, harvest: Text)
@@ -32,6 +33,9 @@ pub Problem is Shown {
         "{product} lists the ingredient \"{ingredient}\" twice"
       :tangled_outline(block, start, end) =>
         "the outline of {block} runs into itself between {corner(start)} and {corner(end)}"
+      :overlapping_blocks(one, other) =>
+        "the blocks \"{one}\" and \"{other}\" overlap by more than {sliver_percent}% "
+          + "of the smaller one's area"
       :dose_too_large(treatment) => "the dose of {treatment} is too large to work with"
       :out_of_order(entry) => "{entry} is dated before the entry above it in the tank log"
       :washed_before_cut(entry, harvest) => "{entry} washes {harvest} before it was cut"

@@ -1,5 +1,6 @@
 // Which treatments reach a block, going by the records alone. These definitions are only for
-// claims. All that they share with the code is `Outline.is_within`, which measures the distance.
+// claims. All that they share with the code is the measuring, by `Outline.is_within` and
+// `Outline.overlaps`.
 import ./catalog { Catalog }
 import ./evidence { Source }
 import ./fields { History, Spray }
@@ -108,6 +109,20 @@ pub spec fn is_near(one: Outline, other: Outline, reach: Distance) -> Bool {
   opaque
 
   one.is_within(other, reach)
+}
+
+pub spec fn are_apart(blocks: [Block]) -> Bool {
+  every later, block in blocks {
+    every earlier in blocks[..later] {
+      not do_overlap(Outline(earlier.outline), Outline(block.outline))
+    }
+  }
+}
+
+pub spec fn do_overlap(one: Outline, other: Outline) -> Bool {
+  opaque
+
+  one.overlaps(other)
 }
 
 pub spec fn has_listed_names(treatment: Treatment, blocks: [Block], known: Catalog) -> Bool {

@@ -44,4 +44,7 @@ test "a caller can build records, and tell what's wrong with them" {
 
   supplied.harvests[0].block = "B"
   expect Plantation(supplied) fails Problem.unknown(:block, "B", "H1")
+
+  supplied.blocks.push(Block { id: "B", outline: [(1, 1), (2, 1), (1, 2)] })
+  expect Plantation(supplied) fails Problem.overlapping_blocks("A", "B")
 }
