@@ -201,6 +201,175 @@ test "blocks that share a sliver or a border count as touching" with scenarios {
   })
 }
 
+// Two blocks that are far apart, with these harvests and then these other lists.
+fn two_blocks(harvests: [(Str, Str, Str)], lists: Str) -> Text {
+  listed = harvests.map(
+    ((id, block, date)) => "\{\"id\": \"{id}\", \"block\": \"{block}\", \"date\": \"{date}\"}"
+  )
+
+  others = `
+    "ingredients": ["mancozeb", "chlorpyrifos", "imazalil"],
+    "products": [
+      {"name": "Manco", "grams_per_unit": {"mancozeb": 800}},
+      {"name": "Crown Dip", "grams_per_unit": {"imazalil": 500}}
+    ],
+    "blocks": [
+      {"id": "A", "outline": [[0, 0], [200, 0], [200, 200], [0, 200]]},
+      {"id": "B", "outline": [[500, 0], [700, 0], [700, 200], [500, 200]]}
+    ],
+    "tanks": ["Dip", "Plain"]
+    `
+
+  "\{\"harvests\": [{listed.join(", ")}], {lists}, {others}}"
+}
+
+const march_1 = "2027-03-01"
+
+test "a finding counts against the rest of that day's cut, and no other" with scenarios {
+  harvests = [
+    ("H1", "A", march_1),
+    ("H2", "A", march_1),
+    ("H3", "A", "2027-03-02"),
+    ("H4", "B", march_1),
+  ]
+
+  lists = `
+    "treatments": [], "tank_log": [],
+    "lab_tests": [{"id": "R1", "harvests": ["H1"], "stage": "before_wash",
+      "results": {"chlorpyrifos": {"found": 0.3, "reporting_limit": 0.01}}}],
+    "lots": [
+      {"id": "L1", "harvests": ["H1"]}, {"id": "L2", "harvests": ["H2"]},
+      {"id": "L3", "harvests": ["H3"]}, {"id": "L4", "harvests": ["H4"]}
+    ],
+    "buyers": [{"name": "Hamburg", "banned": ["chlorpyrifos"]}]
+    `
+
+  with_records(two_blocks(harvests, lists), () => {
+    stdout = """
+      Lot L1
+        refused: Hamburg (no date to wait for)
+          H1, chlorpyrifos: banned
+            R1: found by a laboratory
+      Lot L2
+        refused: Hamburg (no date to wait for)
+          H2, chlorpyrifos: banned
+            R1: found by a laboratory in H1
+      Lot L3
+        permitted: Hamburg
+      Lot L4
+        permitted: Hamburg
+
+      """
+    expect run_command("lots in") == CommandResult { stdout }
+  })
+}
+
+test "the rest of the cut passes a finding on, unless an additive may explain it" with scenarios {
+  harvests = [("H1", "A", march_1), ("H2", "A", march_1), ("H3", "B", march_1)]
+
+  lists = `
+    "treatments": [], "lots": [], "buyers": [],
+    "tank_log": [
+      {"id": "W1", "date": "2027-03-01", "tank": "Dip", "event": {"add": "Crown Dip"}},
+      {"id": "W2", "date": "2027-03-01", "tank": "Dip", "event": {"wash": ["H1"]}},
+      {"id": "W3", "date": "2027-03-01", "tank": "Plain", "event": {"wash": ["H2"]}},
+      {"id": "W4", "date": "2027-03-01", "tank": "Plain", "event": {"wash": ["H3"]}}
+    ],
+    "lab_tests": [{"id": "R1", "harvests": ["H1"], "stage": "after_wash", "results": {
+      "imazalil": {"found": 0.5, "reporting_limit": 0.01},
+      "chlorpyrifos": {"found": 0.02, "reporting_limit": 0.01},
+      "mancozeb": {"found": 0, "reporting_limit": 0.01}
+    }}]
+    `
+
+  with_records(two_blocks(harvests, lists), () => {
+    stdout = """
+      Harvest H2
+        chlorpyrifos
+          R1: found by a laboratory in H1
+      Harvest H3
+        chlorpyrifos
+          R1: found by a laboratory in H1, in wash water from H2
+
+      """
+    expect run_command("exposures in H2 H3") == CommandResult { stdout }
+  })
+}
+
+test "a result can put the rest of the cut over a limit, but can't clear it" with scenarios {
+  harvests = [("H1", "A", march_1), ("H2", "A", march_1), ("H3", "A", march_1)]
+
+  lists = `
+    "treatments": [], "tank_log": [], "lots": [],
+    "lab_tests": [
+      {"id": "R1", "harvests": ["H1"], "stage": "after_wash",
+       "results": {"mancozeb": {"found": 0.3, "reporting_limit": 0.01}}},
+      {"id": "R2", "harvests": ["H3"], "stage": "after_wash",
+       "results": {"mancozeb": {"found": 0, "reporting_limit": 0.01}}}
+    ],
+    "buyers": [
+      {"name": "Oslo", "residue_limits": {"mancozeb": 0.1}},
+      {"name": "Genoa", "residue_limits": {"mancozeb": 2}, "testing": "if_exposed"}
+    ]
+    `
+
+  with_records(two_blocks(harvests, lists), () => {
+    stdout = """
+      Harvest H1
+        permitted: Genoa
+        refused: Oslo (no date to wait for)
+          H1, mancozeb: residue over the limit of 0.1 mg/kg
+            R1: found 0.3 mg/kg
+      Harvest H2
+        refused: Oslo (no date to wait for)
+          H2, mancozeb: residue over the limit of 0.1 mg/kg
+            R1: found 0.3 mg/kg in H1
+        refused: Genoa (no date to wait for)
+          H2, mancozeb: no test proves the limit of 2 mg/kg
+            R1: found by a laboratory in H1
+      Harvest H3
+        permitted: Genoa
+        refused: Oslo (no date to wait for)
+          H3, mancozeb: residue over the limit of 0.1 mg/kg
+            R1: found 0.3 mg/kg in H1
+
+      """
+    expect run_command("harvests in") == CommandResult { stdout }
+  })
+}
+
+test "a pooled sample names the first harvest of each cut that it lists" with scenarios {
+  harvests = [
+    ("H1", "A", march_1),
+    ("H2", "A", march_1),
+    ("H3", "A", march_1),
+    ("H4", "B", march_1),
+    ("H5", "B", march_1),
+  ]
+
+  lists = `
+    "treatments": [], "tank_log": [], "lots": [], "buyers": [],
+    "lab_tests": [{"id": "R1", "harvests": ["H4", "H2", "H1"], "stage": "before_wash",
+      "results": {"chlorpyrifos": {"found": 0.05, "reporting_limit": 0.01}}}]
+    `
+
+  with_records(two_blocks(harvests, lists), () => {
+    stdout = """
+      Harvest H1
+        chlorpyrifos
+          R1: found by a laboratory
+      Harvest H3
+        chlorpyrifos
+          R1: found by a laboratory in H2
+      Harvest H5
+        chlorpyrifos
+          R1: found by a laboratory in H4
+
+      """
+    expect run_command("exposures in H1 H3 H5") == CommandResult { stdout }
+  })
+}
+
 test "a reader that goes away ends the command with 141" with scenarios {
   with_records(example, () => {
     process = start_command("lots in")
