@@ -5,7 +5,9 @@ import ./clearance { Clearance, Plantation }
 import ./evidence { Residue }
 import ./verdicts { Verdict }
 import ./waiting { NeededTest }
-import ./worlds { Block, Buyer, Ingredient, Pick, Tank, Term, Treatment, World, date, horizon }
+import ./worlds {
+  Block, Buyer, Ingredient, LabTest, Pick, Tank, Term, Treatment, World, date, horizon,
+}
 
 fn cells(block: Block) -> List<(Int, Int)> {
   rows: List<Str> = match block.shape {
@@ -93,6 +95,37 @@ fn wash(world: World) -> Map<Text, Set<Text>> {
   holds
 }
 
+// The harvest whose result in this test counts against this one.
+fn Model.sampled_for(self, lab: LabTest, pick: Pick) -> Pick? {
+  if lab.harvests.has(pick) { return pick }
+  lab.harvests.first_where(
+    sampled => @world.harvests[sampled] == @world.harvests[pick] and @is_shared(lab, sampled)
+  )
+}
+
+// Whether the test found some in this harvest that no additive may explain.
+fn Model.is_shared(self, lab: LabTest, sampled: Pick) -> Bool {
+  lab.found > 0 and (lab.stage is :before_wash or @additions(sampled, lab.ingredient).is_empty())
+}
+
+fn Model.additions(self, pick: Pick, ingredient: Ingredient) -> List<Text> {
+  var records = List<Text>()
+  for index, (_, action) in @world.log {
+    if action is :add(product)
+        and product.grams(ingredient) > 0
+        and @water["H{pick}"].has("W{index}") {
+      records.push("W{index}")
+    }
+  }
+
+  records
+}
+
+// What the report adds to a finding that counts against this harvest.
+pub fn Model.found_in(self, lab: LabTest, pick: Pick) -> Text {
+  if @sampled_for(lab, pick) is some(sampled) and sampled != pick { " in H{sampled}" } else { "" }
+}
+
 pub data Contact {
   record: Text,
   age: Int?,  // the days from the record to the cut, if that's known
@@ -119,20 +152,15 @@ pub fn Model.contacts(self, pick: Pick, ingredient: Ingredient, not_before: Int)
     }
 
     for index, lab in @world.lab_tests {
-      if lab.ingredient == ingredient
-          and lab.found > 0
-          and lab.harvests.any(sampled => sampled == other) {
-        route = "found by a laboratory{carried}"
+      if lab.ingredient == ingredient and lab.found > 0 and @sampled_for(lab, other) is not none {
+        route = "found by a laboratory{@found_in(lab, other)}{carried}"
         contacts.push(Contact { record: "R{index}", age: none, is_from_water, route })
       }
     }
   }
 
-  for index, (_, action) in @world.log {
-    if action is :add(product) and product.grams(ingredient) > 0 and water.has("W{index}") {
-      route = "added to the wash water"
-      contacts.push(Contact { record: "W{index}", age: 0, is_from_water: true, route })
-    }
+  for record in @additions(pick, ingredient) {
+    contacts.push(Contact { record, age: 0, is_from_water: true, route: "added to the wash water" })
   }
 
   contacts
@@ -185,9 +213,10 @@ fn Model.residue_faults(
 ) -> List<Text> {
   var all = List<Text>(), high = List<Text>(), is_proved = false
   for index, lab in @world.lab_tests {
-    if lab.ingredient != ingredient or not lab.harvests.has(pick) { continue }
-    all.push("R{index}")
+    if lab.ingredient != ingredient or @sampled_for(lab, pick) is none { continue }
     if lab.found > limit { high.push("R{index}") }
+    if not lab.harvests.has(pick) { continue }
+    all.push("R{index}")
     covers_wash = lab.stage is :after_wash or not contacts.any(contact => contact.is_from_water)
     if lab.limit + 1 <= limit and lab.harvests[0] == lab.harvests[1] and covers_wash {
       is_proved = true
@@ -321,14 +350,15 @@ test "a map is refused exactly when two blocks overlap, and the refusal names su
 }
 
 test "each lot's and harvest's verdicts, records and days agree with the model" (drawn: World) {
-  world = laid_out(drawn)
-  plantation = Plantation(world.records())
-  model = Model(world)
-  for index, lot in world.lots {
-    expect_agreement(try plantation.clear_lot("L{index}"), model, lot)
-  }
+  for world in [laid_out(drawn), laid_out(drawn).with_split_cuts()] {
+    plantation = Plantation(world.records())
+    model = Model(world)
+    for index, lot in world.lots {
+      expect_agreement(try plantation.clear_lot("L{index}"), model, lot)
+    }
 
-  for pick in 0..4 {
-    expect_agreement(try plantation.clear_harvest("H{pick}"), model, [pick])
+    for pick in 0..4 {
+      expect_agreement(try plantation.clear_harvest("H{pick}"), model, [pick])
+    }
   }
 }

@@ -7,9 +7,9 @@ import ./acceptance
 import ./buyers { Condition, Days, Rule }
 import ./catalog { key_of }
 import ./clearance { Clearance, Plantation }
-import ./evidence { Day, Evidence, Exposure, Fruit, Grams, Source }
+import ./evidence { Day, Evidence, Exposure, Fruit, Grams, Residue, Source }
 import ./gathering
-import ./records { Amount, BuyerTerms, Harvest, Lot, Name, Records, TankEntry, Treatment }
+import ./records { Amount, BuyerTerms, Harvest, LabTest, Lot, Name, Records, TankEntry, Treatment }
 import ./spraying
 import ./terms
 import ./washing
@@ -147,6 +147,61 @@ pub proof fn fresh_spray_never_ships(
   term_is_known(plantation, offer, name, :waiting_period(days))
   spray_is_exposure(plantation, offer, name, ingredient, treatment, sprayed)
   breach_refuses(plantation, offer, name, :waiting_period(days))
+}
+
+// One result in a laboratory's report, and one of the harvests that were sampled for it.
+pub spec data Finding { lab_test: LabTest, sampled: Harvest, name: Text, amount: Residue }
+
+// It's in fruit from the same block and day, and no tank additive on record could be behind it.
+spec fn is_in_cut_of(finding: Finding, harvest: Harvest, supplied: Records) -> Bool {
+  lab_test = finding.lab_test
+  has_no_additive = every entry in supplied.tank_log {
+    if entry.event is :add(product) { on_label(product, finding.name, supplied) is none }
+  }
+
+  (any listed in supplied.lab_tests { identical(listed, lab_test) })
+    and lab_test.results.get(finding.name) is some(reading)
+    and reading.found == finding.amount
+    and lab_test.harvests.has(finding.sampled.id)
+    and supplied.harvests.has(finding.sampled)
+    and supplied.harvests.has(harvest)
+    and finding.sampled.block == harvest.block
+    and finding.sampled.date == harvest.date
+    and (lab_test.stage == :before_wash or has_no_additive)
+}
+
+// Recording one day's cut as several harvests hides nothing, from a ban or from a limit.
+pub proof fn banned_finding_never_ships(
+  plantation: Plantation,
+  offer: Offer,
+  banned: Name,
+  finding: Finding,
+  tainted: Harvest,
+) {
+  spec supplied = plantation.tracer.supplied
+
+  require is_on_record(offer, supplied), offer.buyer.banned.has(banned)
+  require key_of(finding.name) == key_of(banned), finding.amount > 0
+  require is_in_cut_of(finding, tainted, supplied),
+    is_or_followed(offer.harvest, tainted, supplied.tank_log)
+
+  claim if plantation.clear_lot(offer.lot.id) returns answer { refuses(answer, offer) }
+}
+
+pub proof fn high_finding_never_ships(
+  plantation: Plantation,
+  offer: Offer,
+  name: Text,
+  limit: Residue,
+  finding: Finding,
+) {
+  spec supplied = plantation.tracer.supplied
+
+  require is_on_record(offer, supplied), offer.buyer.residue_limits.get(name) == limit
+  require key_of(finding.name) == key_of(name), finding.amount > limit
+  require is_in_cut_of(finding, offer.harvest, supplied)
+
+  claim if plantation.clear_lot(offer.lot.id) returns answer { refuses(answer, offer) }
 }
 
 // It was on the harvest's own block, and no season began between it and the cut.

@@ -106,7 +106,10 @@ fn complaint(
     )
     :residue(limit) if word == "high" => (
       "residue over the limit of {limit} mg/kg",
-      faults[1..].map(record => ["{record}: found {lab_test(model, record).found} mg/kg"]),
+      faults[1..].map(record => {
+        lab = lab_test(model, record)
+        ["{record}: found {lab.found} mg/kg{model.found_in(lab, pick)}"]
+      }),
     )
     :residue(limit) => (
       "no test proves the limit of {limit} mg/kg",
@@ -146,6 +149,7 @@ test "each lot's report says what the model does" (
   world = laid_out(drawn)
   expect_reports(world)
   expect_reports(world.with_dates(terms))
+  expect_reports(world.with_split_cuts())
 }
 
 fn expect_reports(world: World) {
@@ -159,7 +163,11 @@ fn expect_reports(world: World) {
 }
 
 test "each harvest's list of exposures says what the model does" (drawn: World) {
-  world = laid_out(drawn)
+  expect_exposures(laid_out(drawn))
+  expect_exposures(laid_out(drawn).with_split_cuts())
+}
+
+fn expect_exposures(world: World) {
   plantation = Plantation(world.records())
   model = Model(world)
   for pick in 0..4 {
@@ -172,7 +180,8 @@ test "each harvest's list of exposures says what the model does" (drawn: World) 
     }
 
     if expected.size == 1 { expected.push(Paragraph { heading: "  nothing on record" }) }
-    text = report.of_exposures("Title", try plantation.exposures("H{pick}"))
+    exposures = plantation.exposures("H{pick}") else panic("the harvest is listed")
+    text = report.of_exposures("Title", exposures)
     expect_text(text, expected, record_indent: "    ")
   }
 }

@@ -75,6 +75,13 @@ pub fn World.with_dates(self, terms: [(Few, Ingredient, Few); 4]) -> World {
   world
 }
 
+// Random harvests are seldom of one block and day. So here there are just two of each.
+pub fn World.with_split_cuts(self) -> World {
+  var world = copy self
+  for index, (block, day) in @harvests { world.harvests[index] = (block / 2, 4 + day / 5) }
+  world
+}
+
 pub fn Product.grams(self, ingredient: Ingredient) -> Int {
   if ingredient is :zinc { @zinc } else { @copper }
 }
