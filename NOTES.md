@@ -10,9 +10,8 @@ SPEC.md is a short brief. These are the readings that the program follows until 
 5. **Where do laboratory limits come from?** The brief doesn't list them among the inputs, so each buyer may give residue limits. Each harvest then needs a test for each limit, unless the buyer asks for tests only after an exposure.
 6. **Can a product added to a wash tank meet a waiting period?** No, unless the period is 0 days, since it reaches fruit that's already cut.
 7. **Does wash water ever stop carrying something?** Only at a refill, and a harvest that's washed on both sides of one carries it all across. If that happens at every refill, or refills aren't logged, then one banned spray blocks all later fruit, and large records become too slow to use (README.md has the figures). The alternatives are a limit on how long or how far a residue is carried, or refusing such a log.
-8. **How far does a laboratory's finding reach?** To the sampled harvest, and to fruit that's washed with or after it. It doesn't reach other harvests of the same block, even on the same day, or fruit that was washed before it. And a finding after the wash counts in all of that harvest's tanks, even if an additive in the last one explains it.
-9. **May just some of a lot's harvests be put off?** The date puts off all of them. So there's no date if a harvest that passes today would meet a banned spray by then, though putting off only the others would work.
-10. **Does an amount of 0 mean none?** Only in a laboratory's result. An ingredient that's on a label at 0 grams, or a treatment at 0 units, still counts as a use and breaks a ban, since the 0 may stand for a trace or an unknown amount.
+8. **May just some of a lot's harvests be put off?** The date puts off all of them. So there's no date if a harvest that passes today would meet a banned spray by then, though putting off only the others would work.
+9. **Does an amount of 0 mean none?** Only in a laboratory's result. An ingredient that's on a label at 0 grams, or a treatment at 0 units, still counts as a use and breaks a ban, since the 0 may stand for a trace or an unknown amount.
 
 ## Rules that must always hold
 1. No buyer gets fruit that an ingredient they ban has reached, whether on its own block, by drift or in a wash tank.
@@ -23,6 +22,7 @@ SPEC.md is a short brief. These are the readings that the program follows until 
 6. Fruit that meets a buyer's conditions is never refused, and each refusal names the records behind it.
 7. The date that I'm told to wait for works, and no earlier one does. If any fruit would need a test then, I'm told which, and for what.
 8. No report is ever given from a map where one block covers a real part of another.
+9. Recording one day's cut of a block as several harvests never hides a finding, unless a tank additive may explain it.
 
 ## Other rules
 - A buyer accepts any ingredient that it sets no condition on.
@@ -35,8 +35,10 @@ SPEC.md is a short brief. These are the readings that the program follows until 
 - A harvest that's washed in parts counts as wholly in each wash. One that the tank log doesn't mention shared no water.
 - For a treatment that came in the water, the waiting period runs to the cutting of the fruit that brought it.
 - Any amount that a laboratory finds is an exposure, even with no treatment to explain it. It breaks a ban, and passes to fruit that's washed with or after that harvest.
-- A sample from several harvests counts against each of them, and proves nothing for any.
-- A sample from before the wash proves nothing about an ingredient that the water may have brought. `after_wash` means after the harvest's last wash.
+- A finding also counts against every other harvest with the same block and recorded date, as an exposure and against a residue limit, whatever their own tests say. The exception is a sample from after the wash, if an additive with that ingredient had reached the sampled harvest. A result never proves a limit for another harvest.
+- A sample from several harvests counts against each of them, and proves nothing for any. Each of them takes a finding to the rest of its own cut, unless an additive may explain it in that harvest. The report names the first such harvest that the test lists.
+- A finding after the wash counts in all of that harvest's tanks, even if an additive in the last one explains it. It doesn't otherwise reach fruit that was washed earlier.
+- A sample from before the wash proves nothing about an ingredient that the water may have brought, even if that's the sample's own finding, carried by another harvest of the same cut. `after_wash` means after the harvest's last wash.
 - A test on record doesn't count toward a date if waiting puts off that harvest's cut, or lets the water bring it more of the ingredient. The report then asks for a new one.
 - No date is given after a residue over the limit, since nothing says how fast it fades. Nor is one if the fruit would need a test for a limit of 0, since every test is too coarse for that.
 - Treatments, tank log entries and laboratory tests share one set of ids. Names other than ingredients have to match exactly.

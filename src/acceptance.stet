@@ -100,7 +100,7 @@ pub spec fn has_waited(known: Evidence, days: Int, not_before: Int) -> Bool {
 pub spec fn came_after(exposure: Exposure, cut: Int) -> Bool {
   match exposure.source {
     :treatment(day, _) | :drift(day) => day > cut
-    :additive | :detection => false
+    :additive | :detection(_) => false
   }
 }
 
@@ -108,7 +108,7 @@ pub spec fn has_worn_off(exposure: Exposure, days: Int, cut: Int) -> Bool {
   match exposure.source {
     :treatment(day, _) | :drift(day) => day + days <= cut
     :additive => days == 0
-    :detection => true
+    :detection(_) => true
   }
 }
 
@@ -149,6 +149,7 @@ pub spec fn can_check(tested: LabResult, known: Evidence, limit: Residue) -> Boo
   }
 
   tested.reporting_limit <= limit
+    and tested.found_in is none
     and not tested.is_pooled
     and (tested.stage == :after_wash or water_added_none)
 }

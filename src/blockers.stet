@@ -57,7 +57,7 @@ pub fn is_too_recent(exposure: Exposure, days: Days) -> Bool {
   match exposure.source {
     :treatment(day, _) | :drift(day) => 0 <= exposure.cut - day < days
     :additive => days > 0
-    :detection => false  // It doesn't say when the ingredient was applied.
+    :detection(_) => false  // It doesn't say when the ingredient was applied.
   }
 }
 
@@ -103,7 +103,8 @@ fn check_residue(known: Evidence, limit: Residue, testing: Testing) -> Breach? {
   if has_fit_test(known, limit) { return none }
 
   exposures = known.exposures.filter(exposure => exposure.has_reached_fruit())
-  Breach { reason: :residue_unproved(limit), exposures, results: known.results }
+  results = known.results.filter(tested => tested.is_own())
+  Breach { reason: :residue_unproved(limit), exposures, results }
 }
 
 // Whether some test could have shown that the harvest was over the limit.
@@ -112,7 +113,7 @@ pub fn has_fit_test(known: Evidence, limit: Residue) -> Bool {
 
   is_in_water =
     known.exposures.any(exposure => exposure.has_reached_fruit() and exposure.is_from_water())
-  known.results.any(tested => shortcoming(tested, limit, is_in_water) is none)
+  known.results.any(tested => tested.is_own() and shortcoming(tested, limit, is_in_water) is none)
 }
 
 pub type Shortcoming = too_coarse | pooled | taken_before_wash

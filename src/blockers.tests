@@ -112,7 +112,7 @@ test "a sample from before the wash says nothing of what the water added" {
 }
 
 test "a detection breaks a ban, but not a waiting period" {
-  fruit = fruit_with([Exposure { record: "R1", source: :detection, cut: 10 }])
+  fruit = fruit_with([Exposure { record: "R1", source: :detection(none), cut: 10 }])
   expect blocking(fruit, :ban) == "R1"
   expect blocking(fruit, :waiting_period(30)) is none
 }

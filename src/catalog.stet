@@ -86,6 +86,12 @@ pub fn Catalog.contents(self, product: Str, named_by: Str) -> read Contents {
   @products.get(product) else fail Problem.unknown(:product, product, named_by)
 }
 
+pub fn Catalog.contains(self, product: Str, ingredient: Str) -> Bool {
+  claim result == (@strength(product, ingredient) is not none)
+
+  @products.get(product) is some(contents) and contents.has(ingredient)
+}
+
 // The rest is only for claims.
 
 // The listed ingredient that a name stands for.

@@ -16,7 +16,7 @@ pub type Source =
   | treatment(day: Day, grams: Grams)  // a treatment of the block that the fruit grew on
   | drift(day: Day)                    // a treatment of a block nearby
   | additive                           // a product that was added to a wash tank
-  | detection                          // a laboratory result that found some
+  | detection(found_in: Text?)         // a laboratory result that found some, as in LabResult
 
 // A record that links an ingredient to a harvest.
 pub data Exposure {
@@ -42,6 +42,9 @@ pub data LabResult {
   // The least that the test can measure. Finding nothing only shows that there's less than this.
   reporting_limit: Residue,
   found: Residue,
+
+  // The harvest that was sampled, if this one wasn't but was cut on the same block and day.
+  found_in: Text? = none,
 } where reporting_limit > 0
 
 // What's known of one ingredient. It includes the treatments that came after the cut, which would
@@ -52,11 +55,13 @@ pub const no_evidence = Evidence {}
 
 pub data Fruit { harvest: Text, cut: Day, by_ingredient: Map<Text, Evidence> }
 
+pub fn LabResult.is_own(self) -> Bool { @found_in is none }
+
 // The day of a treatment in the field, here or nearby.
 pub fn Exposure.field_day(self) -> Day? {
   match @source {
     :treatment(day, _) | :drift(day) => day
-    :additive | :detection => none
+    :additive | :detection(_) => none
   }
 }
 

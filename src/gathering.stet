@@ -2,7 +2,8 @@
 // for claims, and call none of the code that gathers it.
 import ./acceptance { season_micrograms, season_uses }
 import ./catalog { Catalog }
-import ./evidence { Day, Evidence, Exposure, Fruit, LabResult }
+import ./evidence { Day, Evidence, Exposure, Fruit, LabResult, Stage }
+import ./findings { Cutting, Finding }
 import ./records { Harvest, LabTest, Reading, Records, Treatment }
 import ./spraying { day_of, is_source, micrograms, names, reaches }
 import ./washing { is_addition, is_carrier }
@@ -35,7 +36,7 @@ pub spec fn is_evidence(
 
   has_results = every tested: LabResult {
     found.results.has(tested)
-      == is_result(tested, ingredient, harvest.id, supplied.lab_tests, known)
+      == is_result(tested, ingredient, harvest.id, supplied.lab_tests, supplied, known)
   }
 
   has_exposures
@@ -98,9 +99,10 @@ pub spec fn was_detected(
   supplied: Records,
   known: Catalog,
 ) -> Bool {
-  exposure.source is :detection and any tested: LabResult {
-    is_result(tested, ingredient, harvest, supplied.lab_tests, known)
+  any tested: LabResult {
+    is_result(tested, ingredient, harvest, supplied.lab_tests, supplied, known)
       and tested.found > 0
+      and exposure.source == :detection(tested.found_in)
       and exposure.record == tested.record
   }
 }
@@ -123,11 +125,15 @@ pub spec fn is_result(
   ingredient: Text,
   harvest: Text,
   lab_tests: [LabTest],
+  supplied: Records,
   known: Catalog,
 ) -> Bool {
   opaque
 
-  any lab_test in lab_tests { reports(lab_test, tested, ingredient, harvest, known) }
+  any lab_test in lab_tests {
+    reports(lab_test, tested, ingredient, harvest, known)
+      or implicates(lab_test, tested, ingredient, harvest, supplied, known)
+  }
 }
 
 pub spec fn reports(
@@ -143,6 +149,75 @@ pub spec fn reports(
     and any name, reading in lab_test.results {
       known.spelling(name) == ingredient and tested == result_of(lab_test, reading)
     }
+}
+
+// The harvest wasn't in the sample, but other fruit from its block and day was.
+pub spec fn implicates(
+  lab_test: LabTest,
+  tested: LabResult,
+  ingredient: Text,
+  harvest: Text,
+  supplied: Records,
+  known: Catalog,
+) -> Bool {
+  opaque
+
+  (every sampled in lab_test.harvests { sampled != harvest }) and any cutting: Cutting {
+    is_part_of(harvest, cutting, supplied.harvests)
+      and finds(lab_test, Finding { cutting, ingredient, tested }, supplied, known)
+  }
+}
+
+// A finding names the first harvest in the sample that stands for its cutting.
+pub spec fn finds(lab_test: LabTest, finding: Finding, supplied: Records, known: Catalog) -> Bool {
+  opaque
+
+  first = lab_test.harvests.first_where(
+    id => stands_for(id, finding.cutting, lab_test.stage, finding.ingredient, supplied, known)
+  )
+
+  first is some(sampled) and finding.tested.found > 0 and any name, reading in lab_test.results {
+    known.spelling(name) == finding.ingredient
+      and finding.tested == LabResult { ..result_of(lab_test, reading), found_in: sampled }
+  }
+}
+
+pub spec fn stands_for(
+  sampled: Text,
+  cutting: Cutting,
+  stage: Stage,
+  ingredient: Text,
+  supplied: Records,
+  known: Catalog,
+) -> Bool {
+  opaque
+
+  had_additive = any product: Text {
+    washing.has_reached(supplied.tank_log, product, sampled)
+      and known.strength(product, ingredient) is not none
+  }
+
+  is_part_of(sampled, cutting, supplied.harvests) and (stage == :before_wash or not had_additive)
+}
+
+pub spec fn is_part_of(id: Text, cutting: Cutting, harvests: [Harvest]) -> Bool {
+  any harvest in harvests {
+    harvest.id == id and harvest.block == cutting.block and cut_of(harvest) == cutting.day
+  }
+}
+
+pub spec fn are_results_of(
+  results: [(Text, LabResult)],
+  lab_test: LabTest,
+  known: Catalog,
+) -> Bool {
+  every ingredient: Text {
+    every tested: LabResult {
+      results.has((ingredient, tested)) == any name, reading in lab_test.results {
+        known.spelling(name) == ingredient and tested == result_of(lab_test, reading)
+      }
+    }
+  }
 }
 
 pub spec fn result_of(lab_test: LabTest, reading: Reading) -> LabResult {

@@ -85,13 +85,13 @@ pub spec fn cites_grams(
     and breach.results.is_empty()
 }
 
-// If no test is over the limit, the refusal gives what called for one, and the tests that fell
-// short.
+// If no test is over the limit, the refusal gives what called for one, and the harvest's own
+// tests, which fell short.
 pub spec fn cites_residue(breach: Breach, known: Evidence, limit: Residue) -> Bool {
   if has_no_excess(known, limit) {
     breach.reason == :residue_unproved(limit)
       and breach.exposures == reached(known)
-      and breach.results == known.results
+      and breach.results == known.results.filter(tested => tested.found_in is none)
   } else {
     breach.reason == :too_much_residue(limit)
       and breach.exposures.is_empty()

@@ -119,6 +119,7 @@ spec fn is_put_off(
 // No laboratory can go below a millionth, even if it's asked to.
 spec fn is_as_asked(tested: LabResult, needed: NeededTest) -> Bool {
   tested.stage == :after_wash
+    and tested.found_in is none
     and not tested.is_pooled
     and tested.reporting_limit <= max(needed.limit, 0.000001)
 }

@@ -370,6 +370,25 @@ test "a pooled sample names the first harvest of each cut that it lists" with sc
   })
 }
 
+test "an additive explains a pooled finding only in the harvests that it reached" with scenarios {
+  harvests = [("H1", "A", march_1), ("H2", "A", march_1), ("H3", "A", march_1)]
+  lists = `
+    "treatments": [], "lots": [], "buyers": [],
+    "tank_log": [
+      {"id": "W1", "date": "2027-03-01", "tank": "Dip", "event": {"wash": ["H2"]}},
+      {"id": "W2", "date": "2027-03-01", "tank": "Dip", "event": {"add": "Crown Dip"}},
+      {"id": "W3", "date": "2027-03-01", "tank": "Dip", "event": {"wash": ["H1"]}}
+    ],
+    "lab_tests": [{"id": "R1", "harvests": ["H1", "H2"], "stage": "after_wash",
+      "results": {"imazalil": {"found": 0.5, "reporting_limit": 0.01}}}]
+    `
+
+  with_records(two_blocks(harvests, lists), () => {
+    expect run_command("exposures in H3").stdout
+      == "Harvest H3\n  imazalil\n    R1: found by a laboratory in H2\n"
+  })
+}
+
 test "a reader that goes away ends the command with 141" with scenarios {
   with_records(example, () => {
     process = start_command("lots in")

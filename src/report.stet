@@ -75,7 +75,7 @@ fn route(exposure: Exposure) -> Text {
     :treatment(day, grams) => "{plain(grams)} g/ha on {date(day)}"
     :drift(day) => "drift on {date(day)}"
     :additive => "added to the wash water"
-    :detection => "found by a laboratory"
+    :detection(found_in) => "found by a laboratory{in_sample(found_in)}"
   }
 
   carrier = exposure.carrier else return source
@@ -83,7 +83,8 @@ fn route(exposure: Exposure) -> Text {
 }
 
 fn result_text(tested: LabResult, breach: Breach) -> Text {
-  :residue_unproved(limit) = breach.reason else return "found {plain(tested.found)} mg/kg"
+  :residue_unproved(limit) =
+    breach.reason else return "found {plain(tested.found)} mg/kg{in_sample(tested.found_in)}"
   is_in_water = breach.exposures.any(exposure => exposure.is_from_water())
   shortcoming = blockers.shortcoming(tested, limit, is_in_water)
     else panic("a result with no shortcoming would have proved the limit")
@@ -94,6 +95,8 @@ fn result_text(tested: LabResult, breach: Breach) -> Text {
     :taken_before_wash => "the sample was taken before the wash"
   }
 }
+
+fn in_sample(found_in: Text?) -> Text { found_in.map(harvest => " in {harvest}") else "" }
 
 fn date(day: Day) -> Date { Date.from_day_number(day) }
 

@@ -36,7 +36,7 @@ test "a refusal gives each broken condition with its records" {
 }
 
 test "a refusal that waiting can't lift says so" {
-  detected = Exposure { record: "R1", source: :detection, cut: 10 }
+  detected = Exposure { record: "R1", source: :detection(none), cut: 10 }
   fruit = fruit_with([detected, added("W1", 10)], results: [tested("R1", 0.2)])
   refused: List<Verdict> = [verdicts.judge([fruit], buyer_with([:ban, :residue(0.1, :always)]))]
   expect of_clearance("Harvest H1", Clearance { permitted: [], refused }) == """

@@ -55,7 +55,7 @@ pub spec fn is_source(
     :treatment(day, grams) =>
       is_treated and day == day_of(treatment) and grams.units == micrograms(treatment, strength)
     :drift(day) => not is_treated and day == day_of(treatment)
-    :additive | :detection => false
+    :additive | :detection(_) => false
   }
 }
 

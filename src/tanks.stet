@@ -136,6 +136,24 @@ pub fn TankLog.water_of(self, harvest: Str) -> Water {
   water
 }
 
+// The products that reached each harvest that was washed. This takes one pass through the log,
+// where `water_of` would take one for each harvest if the water were never changed.
+pub fn TankLog.additives(self) -> Map<Text, Set<Text>> {
+  claim washing.are_additives(result, @entries)
+
+  var held = List<Set<Text>>()
+  for step in @steps {
+    var products = Set<Text>()
+    for link in step.fed_by { products.add_all(held[link]) }
+    if step.entry.event is :add(product) { _ = products.add(product) }
+    held.push(products)
+  }
+
+  var by_harvest = Map<Text, Set<Text>>()
+  for harvest, last in @last_wash { by_harvest[harvest] = held[last] }
+  by_harvest
+}
+
 // The harvest's last wash and all that feed into it, by any number of steps.
 fn TankLog.upstream(self, harvest: Str) -> List<Size> {
   claim every position in result {

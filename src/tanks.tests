@@ -78,5 +78,8 @@ test "tracing back agrees with playing the log forward" (actions: List<(Tank, Ac
   for picked in Picked.all {
     others = holds[picked.name].keys().filter(name => name != picked.name)
     expect reached(log, picked.name) == others.sorted()
+
+    products = log.additives().get(picked.name) else Set()
+    expect products.has("Dip") == others.any(name => name.starts_with("W"))
   }
 }

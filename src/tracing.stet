@@ -5,6 +5,7 @@ import ./acceptance
 import ./catalog { Catalog }
 import ./evidence { Day, Evidence, Exposure, Fruit, LabResult, Source }
 import ./fields { History, Spray }
+import ./findings { Cuttings, Finding }
 import ./gathering { cut_of, has_totals, is_fruit_of, is_result, reports, was_borne }
 import ./problems { Problem }
 import ./records { Harvest, LabTest, Records, TankEntry, Treatment }
@@ -25,7 +26,9 @@ pub type Tracer {
   }
   claim @supplied.harvests.all_distinct(harvest => harvest.id)
   claim are_crops(@crops, @supplied.harvests, @histories)
-  claim every id, crop in @crops { has_results(crop, id, @supplied.lab_tests, @known) }
+  claim every id, crop in @crops {
+    has_results(crop, id, @supplied.lab_tests, @supplied, @known)
+  }
   claim @tank_log.entries == @supplied.tank_log
   claim every entry in @supplied.tank_log { has_listed_names(entry, @crops, @known) }
 
@@ -48,27 +51,33 @@ pub fn Tracer.new(supplied: Records, take known: Catalog) -> Tracer {
   problems.check_unique(:harvest, supplied.harvests.map(harvest => harvest.id))
 
   histories = fields.histories(supplied.blocks, supplied.treatments, known)
+  tank_log = TankLog(supplied.tank_log)
+  cuttings = Cuttings(supplied, tank_log)
   var crops = crops_of(supplied.harvests, histories)
   for at, lab_test in supplied.lab_tests {
     invariant are_crops(crops, supplied.harvests, histories)
 
     // Each crop has just the results of the tests so far, and those name nothing that isn't listed.
-    invariant every id, crop in crops { has_results(crop, id, supplied.lab_tests[..at], known) }
+    invariant every id, crop in crops {
+      has_results(crop, id, supplied.lab_tests[..at], supplied, known)
+    }
+
     invariant every done in supplied.lab_tests[..at] {
       gathering.has_listed_ingredients(done, known) and every id in done.harvests { crops.has(id) }
     }
 
     spec before = crops
-    file_results(edit crops, lab_test, known)
+    results = results_of(lab_test, known)
+    file_results(edit crops, lab_test, results)
+    file_findings(edit crops, lab_test, cuttings.findings(lab_test, results, known), cuttings)
     prove every id, crop in crops {
-      has_results(crop, id, supplied.lab_tests[..at + 1], known)
+      has_results(crop, id, supplied.lab_tests[..at + 1], supplied, known)
     } by {
-      prove has_results(before[id], id, supplied.lab_tests[..at], known)
+      prove has_results(before[id], id, supplied.lab_tests[..at], supplied, known)
     }
   }
 
   check_tank_log(supplied, crops, known)
-  tank_log = TankLog(supplied.tank_log)
   Tracer { supplied: proof_only(supplied), known, histories, crops, tank_log }
 }
 
@@ -90,52 +99,56 @@ fn crops_of(harvests: [Harvest], histories: Map<Text, History>) -> Map<Text, Cro
   crops
 }
 
-fn file_results(edit crops: Map<Text, Crop>, lab_test: LabTest, known: Catalog) {
+fn file_results(edit crops: Map<Text, Crop>, lab_test: LabTest, results: [(Text, LabResult)]) {
   claim every id: Text { crops.has(id) == (old crops).has(id) }
   claim if succeeds {
-    every id, crop in crops { has_filed((old crops)[id], crop, id, lab_test, known) }
+    every id, crop in crops {
+      has_filed((old crops)[id], crop, if is_sampled(id, lab_test) { results } else { [] })
+    }
   }
 
   claim if succeeds {
     every id in lab_test.harvests { crops.has(id) }
   }
 
-  claim if succeeds { gathering.has_listed_ingredients(lab_test, known) }
-
   sampled = Set.of(lab_test.harvests)
-  is_pooled = sampled.size > 1
-  prove is_pooled == any other in lab_test.harvests { other != lab_test.harvests[0] }
-  prove sampled.has(lab_test.harvests[0])
   for harvest in sampled {
-    invariant _rest.has(lab_test.harvests[0]) or gathering.has_listed_ingredients(lab_test, known)
     invariant every id: Text { crops.has(id) == (old crops).has(id) }
     invariant every id, crop in crops {
-      if _rest.has(id) {
-        crop == (old crops)[id]
-      } else {
-        has_filed((old crops)[id], crop, id, lab_test, known)
-      }
+      has_filed(
+        (old crops)[id],
+        crop,
+        if sampled.has(id) and not _rest.has(id) { results } else { [] },
+      )
     }
 
     edit crop = crops.get(harvest) else fail Problem.unknown(:harvest, harvest, lab_test.id)
-    crop.results.append(results_of(lab_test, is_pooled, known))
+    crop.results.extend(results)
   }
 }
 
-fn results_of(lab_test: LabTest, is_pooled: Bool, known: Catalog) -> List<(Text, LabResult)> {
-  proved require is_pooled == any other in lab_test.harvests { other != lab_test.harvests[0] }
-  claim if succeeds {
-    every ingredient: Text {
-      every tested: LabResult {
-        result.has((ingredient, tested)) == any name, reading in lab_test.results {
-          known.spelling(name) == ingredient and tested == gathering.result_of(lab_test, reading)
-        }
+// Gives each finding to the harvests of its cutting that weren't in the sample.
+fn file_findings(
+  edit crops: Map<Text, Crop>,
+  lab_test: LabTest,
+  found: [Finding],
+  cuttings: Cuttings,
+) {
+  sampled = Set.of(lab_test.harvests)
+  for finding in found {
+    for harvest in cuttings.harvests_of(finding.cutting) {
+      if not sampled.has(harvest) {
+        crops[harvest].results.push((finding.ingredient, finding.tested))
       }
     }
   }
+}
 
+fn results_of(lab_test: LabTest, known: Catalog) -> List<(Text, LabResult)> {
+  claim if succeeds { gathering.are_results_of(result, lab_test, known) }
   claim if succeeds { gathering.has_listed_ingredients(lab_test, known) }
 
+  is_pooled = lab_test.harvests.any(other => other != lab_test.harvests[0])
   var results = List<(Text, LabResult)>()
   for name, reading in lab_test.results {
     tested = LabResult {
@@ -312,7 +325,8 @@ fn Tracer.add_exposures(self, edit by_ingredient: Map<Text, Evidence>, crop: Cro
     }
 
     if tested.found == 0 { continue }
-    exposure = Exposure { record: tested.record, source: :detection, carrier, cut: crop.cut }
+    source = Source.detection(tested.found_in)
+    exposure = Exposure { record: tested.record, source, carrier, cut: crop.cut }
     by_ingredient.get_or_insert(ingredient, Evidence {}).exposures.push(exposure)
   }
 }

@@ -49,6 +49,21 @@ pub spec fn is_addition(log: [TankEntry], record: Str, product: Str, harvest: St
   }
 }
 
+pub spec fn has_reached(log: [TankEntry], product: Text, harvest: Text) -> Bool {
+  any position, entry in log {
+    entry.event is :add(added) and added == product and flows_to(log, position, harvest)
+  }
+}
+
+pub spec fn are_additives(by_harvest: Map<Text, Set<Text>>, log: [TankEntry]) -> Bool {
+  every harvest: Text {
+    every product: Text {
+      (by_harvest.get(harvest) is some(products) and products.has(product))
+        == has_reached(log, product, harvest)
+    }
+  }
+}
+
 pub spec fn adds(entry: TankEntry, record: Str, product: Str) -> Bool {
   entry.id == record and entry.event is :add(added) and added == product
 }

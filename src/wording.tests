@@ -197,6 +197,10 @@ fn lot_report(supplied: records.Records, lot: Int) -> Text {
 fn put_off(world: World, day: Int, orders: [Order]) -> records.Records {
   var supplied = world.records()
   for edit harvest in supplied.harvests { harvest.date = max(harvest.date, date(day)) }
+  for pick in 0..4 {
+    if joins_another_cut(world, pick, day) { leave_findings_behind(edit supplied, world, pick) }
+  }
+
   for index, order in orders {
     clean = records.Reading { found: 0, reporting_limit: order.reporting_limit }
     supplied.lab_tests.push(records.LabTest {
@@ -208,6 +212,26 @@ fn put_off(world: World, day: Int, orders: [Order]) -> records.Records {
   }
 
   supplied
+}
+
+fn joins_another_cut(world: World, pick: Pick, day: Int) -> Bool {
+  (block, cut) = world.harvests[pick]
+  cut < day
+    and world.harvests.any(
+      ((its_block, its_cut)) => its_block == block and its_cut != cut and its_cut <= day
+    )
+}
+
+// A finding is of the fruit that was cut on the recorded day, and says nothing of another day's.
+fn leave_findings_behind(edit supplied: records.Records, world: World, pick: Pick) {
+  (block, cut) = world.harvests[pick]
+  supplied.harvests.push(records.Harvest { id: "Old{pick}", block: "F{block}", date: date(cut) })
+  for index, lab in world.lab_tests {
+    if lab.found == 0 { continue }
+    for at, sampled in lab.harvests {
+      if sampled == pick { supplied.lab_tests[index].harvests[at] = "Old{pick}" }
+    }
+  }
 }
 
 // A test that the manager asks a laboratory for.

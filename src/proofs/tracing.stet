@@ -25,29 +25,29 @@ spec fn has_listed_names(entry: TankEntry, crops: Map<Text, Crop>, known: Catalo
   }
 }
 
-spec fn has_results(crop: Crop, harvest: Text, lab_tests: [LabTest], known: Catalog) -> Bool {
+spec fn has_results(
+  crop: Crop,
+  harvest: Text,
+  lab_tests: [LabTest],
+  supplied: Records,
+  known: Catalog,
+) -> Bool {
   every ingredient: Text {
     every tested: LabResult {
       crop.results.has((ingredient, tested))
-        == is_result(tested, ingredient, harvest, lab_tests, known)
+        == is_result(tested, ingredient, harvest, lab_tests, supplied, known)
     }
   }
 }
 
-spec fn has_filed(
-  before: Crop,
-  after: Crop,
-  harvest: Text,
-  lab_test: LabTest,
-  known: Catalog,
-) -> Bool {
-  after.block == before.block and after.cut == before.cut and every ingredient: Text {
-    every tested: LabResult {
-      after.results.has((ingredient, tested))
-        == (before.results.has((ingredient, tested))
-          or reports(lab_test, tested, ingredient, harvest, known))
-    }
-  }
+spec fn is_sampled(harvest: Text, lab_test: LabTest) -> Bool {
+  any sampled in lab_test.harvests { sampled == harvest }
+}
+
+spec fn has_filed(before: Crop, after: Crop, results: [(Text, LabResult)]) -> Bool {
+  after.block == before.block
+    and after.cut == before.cut
+    and after.results == before.results + results
 }
 
 spec fn evidence_in(by_ingredient: Map<Text, Evidence>, ingredient: Text) -> Evidence {
@@ -74,9 +74,12 @@ spec fn detected(
   cut: Day,
   carrier: Text?,
 ) -> [Exposure] {
-  results
-    .filter(pair => pair.0 == ingredient and pair.1.found > 0)
-    .map(pair => Exposure { record: pair.1.record, source: :detection, carrier, cut })
+  results.filter(pair => pair.0 == ingredient and pair.1.found > 0).map(pair => Exposure {
+    record: pair.1.record,
+    source: :detection(pair.1.found_in),
+    carrier,
+    cut,
+  })
 }
 
 spec fn Tracer.borne(self, crop: Crop, ingredient: Text, carrier: Text?) -> [Exposure] {
@@ -230,7 +233,7 @@ proof fn detected_is_exact(
   supplied: Records,
   known: Catalog,
 ) {
-  require has_results(crop, harvest, supplied.lab_tests, known)
+  require has_results(crop, harvest, supplied.lab_tests, supplied, known)
 
   claim detected(crop.results, ingredient, crop.cut, carrier).has(exposure)
     == (exposure.carrier == carrier
@@ -238,7 +241,7 @@ proof fn detected_is_exact(
       and gathering.was_detected(exposure, ingredient, harvest, supplied, known))
 
   prove every pair in crop.results {
-    is_result(pair.1, pair.0, harvest, supplied.lab_tests, known)
+    is_result(pair.1, pair.0, harvest, supplied.lab_tests, supplied, known)
   }
 }
 
