@@ -389,6 +389,31 @@ test "an additive explains a pooled finding only in the harvests that it reached
   })
 }
 
+test "a date skips a day on which the block's fruit has a finding that would block it"
+    with scenarios {
+  (term, found_on, date) = each(
+    (`"banned": ["chlorpyrifos"]`, "2027-03-04", "2027-03-05"),
+    (`"banned": ["chlorpyrifos"]`, "2027-03-03", "2027-03-04"),
+    (`"banned": ["chlorpyrifos"]`, "2027-03-05", "2027-03-04"),
+    (`"residue_limits": {"chlorpyrifos": 0.29}`, "2027-03-04", "2027-03-05"),
+    (`"residue_limits": {"chlorpyrifos": 0.3}`, "2027-03-04", "2027-03-04, and test as below"),
+  )
+
+  lists = `
+    "tank_log": [], "lots": [],
+    "treatments": [{"id": "T1", "date": "2027-02-25", "product": "Manco", "blocks": ["A"],
+      "units_per_hectare": 1, "drift_meters": 0}],
+    "lab_tests": [{"id": "R1", "harvests": ["H2"], "stage": "before_wash",
+      "results": {"chlorpyrifos": {"found": 0.3, "reporting_limit": 0.01}}}],
+    "buyers": [{"name": "Hamburg", "waiting_days": {"mancozeb": 7}, "testing": "if_exposed", TERM}]
+    `
+
+  source = two_blocks([("H1", "A", march_1), ("H2", "A", found_on)], lists.replace("TERM", term))
+  with_records(source, () => {
+    expect run_command("harvests in H1").stdout.contains("(put off cutting until {date})")
+  })
+}
+
 test "a reader that goes away ends the command with 141" with scenarios {
   with_records(example, () => {
     process = start_command("lots in")
