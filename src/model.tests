@@ -103,6 +103,15 @@ fn Model.sampled_for(self, lab: LabTest, pick: Pick) -> Pick? {
   )
 }
 
+// Whether a harvest that's put off until this day joins a cut that the test counts against.
+fn Model.joins_finding(self, lab: LabTest, pick: Pick, day: Int) -> Bool {
+  (block, cut) = @world.harvests[pick]
+  cut < day and lab.harvests.any(sampled => {
+    (its_block, its_cut) = @world.harvests[sampled]
+    its_block == block and its_cut == day and @is_shared(lab, sampled)
+  })
+}
+
 // Whether the test found some in this harvest that no additive may explain.
 fn Model.is_shared(self, lab: LabTest, sampled: Pick) -> Bool {
   lab.found > 0 and (lab.stage is :before_wash or @additions(sampled, lab.ingredient).is_empty())
@@ -156,6 +165,10 @@ pub fn Model.contacts(self, pick: Pick, ingredient: Ingredient, not_before: Int)
         route = "found by a laboratory{@found_in(lab, other)}{carried}"
         contacts.push(Contact { record: "R{index}", age: none, is_from_water, route })
       }
+
+      if lab.ingredient == ingredient and @joins_finding(lab, other, not_before) {
+        contacts.push(Contact { record: "R{index}", age: none, is_from_water, route: "not shown" })
+      }
     }
   }
 
@@ -199,7 +212,7 @@ pub fn Model.faults(
     )
     :uses(limit) => if used.size > limit { labeled("uses", used) } else { [] }
     :grams(limit) => if grams > limit { labeled("grams", used) } else { [] }
-    :residue(limit) => @residue_faults(pick, buyer, ingredient, limit, contacts)
+    :residue(limit) => @residue_faults(pick, buyer, ingredient, limit, contacts, not_before)
   }
 }
 
@@ -210,11 +223,13 @@ fn Model.residue_faults(
   ingredient: Ingredient,
   limit: Int,
   contacts: [Contact],
+  not_before: Int,
 ) -> List<Text> {
   var all = List<Text>(), high = List<Text>(), is_proved = false
   for index, lab in @world.lab_tests {
-    if lab.ingredient != ingredient or @sampled_for(lab, pick) is none { continue }
-    if lab.found > limit { high.push("R{index}") }
+    if lab.ingredient != ingredient { continue }
+    counts = @sampled_for(lab, pick) is not none or @joins_finding(lab, pick, not_before)
+    if counts and lab.found > limit { high.push("R{index}") }
     if not lab.harvests.has(pick) { continue }
     all.push("R{index}")
     covers_wash = lab.stage is :after_wash or not contacts.any(contact => contact.is_from_water)
@@ -350,7 +365,8 @@ test "a map is refused exactly when two blocks overlap, and the refusal names su
 }
 
 test "each lot's and harvest's verdicts, records and days agree with the model" (drawn: World) {
-  for world in [laid_out(drawn), laid_out(drawn).with_split_cuts()] {
+  plain = laid_out(drawn)
+  for world in [plain, plain.with_split_cuts(), plain.with_later_findings()] {
     plantation = Plantation(world.records())
     model = Model(world)
     for index, lot in world.lots {

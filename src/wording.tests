@@ -150,6 +150,7 @@ test "each lot's report says what the model does" (
   expect_reports(world)
   expect_reports(world.with_dates(terms))
   expect_reports(world.with_split_cuts())
+  expect_reports(world.with_later_findings())
 }
 
 fn expect_reports(world: World) {
@@ -266,6 +267,7 @@ test "doing as the report says clears the lot, and cutting any earlier doesn't" 
   world = laid_out(drawn)
   expect_sound_advice(world)
   expect_sound_advice(world.with_dates(terms))
+  expect_sound_advice(world.with_later_findings())
 }
 
 fn expect_sound_advice(world: World) {

@@ -82,6 +82,22 @@ pub fn World.with_split_cuts(self) -> World {
   world
 }
 
+// A date seldom falls on a day with a finding. So here the fruit is cut on the four days after a
+// spraying of zinc, and each buyer has a waiting period for that and a term on the copper that's
+// found.
+pub fn World.with_later_findings(self) -> World {
+  var world = copy self
+  for index, (block, _) in @harvests { world.harvests[index] = (block / 3, index) }
+  world.treatments = [Treatment { day: 0, product: :plain, blocks: [0, 1], rate: 1, reach: :nowhere }]
+  world.log.retain(((_, action)) => action is not :add(:plain | :mix))
+  for edit lab in world.lab_tests { lab.ingredient = :copper }
+  for index, term in [Term.ban, :residue(0), :residue(1), :residue(2)] {
+    world.buyers[index].terms = [(:zinc, :wait(max(@harvests[index].1 % 4, 1))), (:copper, term)]
+  }
+
+  world
+}
+
 pub fn Product.grams(self, ingredient: Ingredient) -> Int {
   if ingredient is :zinc { @zinc } else { @copper }
 }
