@@ -40,6 +40,7 @@ SPEC.md is a short brief. These are the readings that the program follows until 
 - A finding after the wash counts in all of that harvest's tanks, even if an additive in the last one explains it. It doesn't otherwise reach fruit that was washed earlier.
 - A sample from before the wash proves nothing about an ingredient that the water may have brought, even if that's the sample's own finding, carried by another harvest of the same cut. `after_wash` means after the harvest's last wash.
 - A test on record doesn't count toward a date if waiting puts off that harvest's cut, or lets the water bring it more of the ingredient. The report then asks for a new one.
+- Fruit that's put off keeps the findings of its recorded date, and joins its block's cut of the new one. So the date passes over a day whose finding would block the lot, on its own blocks or through a carrier. Findings on the days in between don't count.
 - No date is given after a residue over the limit, since nothing says how fast it fades. Nor is one if the fruit would need a test for a limit of 0, since every test is too coarse for that.
 - Treatments, tank log entries and laboratory tests share one set of ids. Names other than ingredients have to match exactly.
 - Numbers are never rounded. One with too many decimal places is refused: more than 3 for a product's strength or rate, or 6 for a limit or a result.

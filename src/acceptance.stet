@@ -33,18 +33,34 @@ pub spec fn would_meet(fruit: Fruit, condition: Condition, season_starts: [Day],
   known = fruit.by_ingredient.get(condition.ingredient) else Evidence {}
   cut = max(fruit.cut, day)
   match condition.rule {
-    :ban => is_untouched(known, day)
+    :ban => would_be_untouched(known, day)
     :waiting_period(days) => has_waited(known, days, day)
     :season_uses(limit) => season_uses(known, season_starts, cut) <= limit
     :season_grams(limit) => season_micrograms(known, season_starts, cut) <= limit.units
-    :residue(limit, testing) =>
-      has_no_excess(known, limit) and could_be_cleared(known, limit, testing, day)
+    :residue(limit, testing) => has_no_excess(known, limit)
+      and would_join_no_excess(known, limit, day)
+      and could_be_cleared(known, limit, testing, day)
+  }
+}
+
+pub spec fn would_be_untouched(known: Evidence, day: Int) -> Bool {
+  is_untouched(known, day) and would_join_no_finding(known, day)
+}
+
+pub spec fn would_join_no_finding(known: Evidence, day: Int) -> Bool {
+  every later in known.later_findings { later.day != day }
+}
+
+// The water passes on an exposure, but not an amount.
+pub spec fn would_join_no_excess(known: Evidence, limit: Residue, day: Int) -> Bool {
+  every later in known.later_findings {
+    if later.day == day and not later.is_from_water { later.found <= limit }
   }
 }
 
 // Every test is too coarse for a limit of 0, so only fruit that needs none can meet it.
 pub spec fn could_be_cleared(known: Evidence, limit: Residue, testing: Testing, day: Int) -> Bool {
-  limit > 0 or (testing == :if_exposed and is_untouched(known, day))
+  limit > 0 or (testing == :if_exposed and would_be_untouched(known, day))
 }
 
 // Each test that would have to be supplied is listed, and no other.
@@ -77,11 +93,13 @@ pub spec fn is_test_for(needed: NeededTest, fruit: Fruit, condition: Condition) 
 pub spec fn would_lack_test(fruit: Fruit, condition: Condition, day: Int) -> Bool {
   :residue(limit, testing) = condition.rule else return false
   known = fruit.by_ingredient.get(condition.ingredient) else Evidence {}
-  is_excused = testing == :if_exposed and is_untouched(known, day)
+  is_excused = testing == :if_exposed and would_be_untouched(known, day)
   is_proved = any tested in known.results { can_check(tested, known, limit) }
-  is_same_fruit = day <= fruit.cut and every exposure in known.exposures {
-    came_after(exposure, exposure.cut) == came_after(exposure, max(exposure.cut, day))
-  }
+  is_same_fruit = day <= fruit.cut
+    and would_join_no_finding(known, day)
+    and every exposure in known.exposures {
+      came_after(exposure, exposure.cut) == came_after(exposure, max(exposure.cut, day))
+    }
 
   not is_excused and not (is_proved and is_same_fruit)
 }

@@ -47,9 +47,17 @@ pub data LabResult {
   found_in: Text? = none,
 } where reporting_limit > 0
 
-// What's known of one ingredient. It includes the treatments that came after the cut, which would
-// have reached the fruit if it had been left longer.
-pub data Evidence { exposures: List<Exposure> = [], results: List<LabResult> = [] }
+// A finding in a later cut of the harvest's block, or of a carrier's. It counts only if the fruit
+// is put off until that very day, which makes it part of that cut.
+pub data LaterFinding { day: Day, found: Residue, is_from_water: Bool } where day > first_day
+
+// What's known of one ingredient. It includes the treatments and findings that came after the cut,
+// which could have reached the fruit if it had been left longer.
+pub data Evidence {
+  exposures: List<Exposure> = [],
+  results: List<LabResult> = [],
+  later_findings: List<LaterFinding> = [],
+}
 
 pub const no_evidence = Evidence {}
 

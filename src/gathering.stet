@@ -2,7 +2,7 @@
 // for claims, and call none of the code that gathers it.
 import ./acceptance { season_micrograms, season_uses }
 import ./catalog { Catalog }
-import ./evidence { Day, Evidence, Exposure, Fruit, LabResult, Stage }
+import ./evidence { Day, Evidence, Exposure, Fruit, LabResult, LaterFinding, Stage }
 import ./findings { Cutting, Finding }
 import ./records { Harvest, LabTest, Reading, Records, Treatment }
 import ./spraying { day_of, is_source, micrograms, names, reaches }
@@ -39,8 +39,13 @@ pub spec fn is_evidence(
       == is_result(tested, ingredient, harvest.id, supplied.lab_tests, supplied, known)
   }
 
+  has_later_findings = every later: LaterFinding {
+    found.later_findings.has(later) == is_later_finding(later, ingredient, harvest, supplied, known)
+  }
+
   has_exposures
     and has_results
+    and has_later_findings
     and has_totals(found, ingredient, harvest.block, supplied.treatments, known)
 }
 
@@ -180,6 +185,49 @@ pub spec fn finds(lab_test: LabTest, finding: Finding, supplied: Records, known:
     known.spelling(name) == finding.ingredient
       and finding.tested == LabResult { ..result_of(lab_test, reading), found_in: sampled }
   }
+}
+
+pub spec fn is_later_finding(
+  later: LaterFinding,
+  ingredient: Text,
+  harvest: Harvest,
+  supplied: Records,
+  known: Catalog,
+) -> Bool {
+  opaque
+
+  if not later.is_from_water {
+    return was_found_after(later, ingredient, harvest, supplied, known)
+  }
+
+  any other in supplied.harvests {
+    is_carrier(supplied.tank_log, other.id, harvest.id)
+      and was_found_after(later, ingredient, other, supplied, known)
+  }
+}
+
+pub spec fn was_found_after(
+  later: LaterFinding,
+  ingredient: Text,
+  harvest: Harvest,
+  supplied: Records,
+  known: Catalog,
+) -> Bool {
+  later.day > cut_of(harvest) and any finding: Finding {
+    is_finding(finding, supplied.lab_tests, supplied, known)
+      and finding.cutting == Cutting { block: harvest.block, day: later.day }
+      and finding.ingredient == ingredient
+      and finding.tested.found == later.found
+  }
+}
+
+pub spec fn is_finding(
+  finding: Finding,
+  lab_tests: [LabTest],
+  supplied: Records,
+  known: Catalog,
+) -> Bool {
+  any lab_test in lab_tests { finds(lab_test, finding, supplied, known) }
 }
 
 pub spec fn stands_for(

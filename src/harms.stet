@@ -93,7 +93,7 @@ proof fn explanation_has_grounds(
 
 // The same harvest, as it would be if no fruit had been cut before this day. If that puts its own
 // cut off, then it's other fruit, and has only new tests. Those are clean, and may be just the ones
-// that were asked for.
+// that were asked for. It also has whatever was found in the cuts that it or its carriers joined.
 spec fn is_put_off(
   fruit: Fruit,
   later: Fruit,
@@ -104,11 +104,19 @@ spec fn is_put_off(
   before = fruit.by_ingredient.get(ingredient) else Evidence {}
   after = later.by_ingredient.get(ingredient) else Evidence {}
   kept = if fruit.cut < day { [] } else { before.results }
+  moved = before.exposures.map(exposure => Exposure { ..exposure, cut: max(exposure.cut, day) })
+  gained = after.exposures[min(moved.size, after.exposures.size)..]
   later.cut == max(fruit.cut, day)
-    and after.exposures
-      == before.exposures.map(exposure => Exposure { ..exposure, cut: max(exposure.cut, day) })
+    and after.exposures == moved + gained
+    and (every exposure in gained {
+      exposure.source is :detection(_) and any joined in before.later_findings { joined.day == day }
+    })
     and (every tested in kept { after.results.has(tested) })
-    and (every tested in after.results { kept.has(tested) or tested.found == 0 })
+    and (every tested in after.results {
+      kept.has(tested) or tested.found == 0 or any joined in before.later_findings {
+        joined.day == day and joined.found == tested.found and not joined.is_from_water
+      }
+    })
     and every needed in asked_for {
       if needed.harvest == fruit.harvest and needed.ingredient == ingredient {
         any tested in after.results { is_as_asked(tested, needed) }

@@ -3,7 +3,7 @@ part proofs/tracing
 
 import ./acceptance
 import ./catalog { Catalog }
-import ./evidence { Day, Evidence, Exposure, Fruit, LabResult, Source }
+import ./evidence { Day, Evidence, Exposure, Fruit, LabResult, LaterFinding, Source }
 import ./fields { History, Spray }
 import ./findings { Cuttings, Finding }
 import ./gathering { cut_of, has_totals, is_fruit_of, is_result, reports, was_borne }
@@ -19,6 +19,7 @@ pub type Tracer {
   pub readonly known: Catalog,
   histories: Map<Text, History>,
   crops: Map<Text, Crop>,
+  findings: Map<Text, List<Finding>>,  // by block
   tank_log: TankLog,
 }
   claim every id, history in @histories {
@@ -53,7 +54,7 @@ pub fn Tracer.new(supplied: Records, take known: Catalog) -> Tracer {
   histories = fields.histories(supplied.blocks, supplied.treatments, known)
   tank_log = TankLog(supplied.tank_log)
   cuttings = Cuttings(supplied, tank_log)
-  var crops = crops_of(supplied.harvests, histories)
+  var crops = crops_of(supplied.harvests, histories), by_block = Map<Text, List<Finding>>()
   for at, lab_test in supplied.lab_tests {
     invariant are_crops(crops, supplied.harvests, histories)
 
@@ -69,7 +70,12 @@ pub fn Tracer.new(supplied: Records, take known: Catalog) -> Tracer {
     spec before = crops
     results = results_of(lab_test, known)
     file_results(edit crops, lab_test, results)
-    file_findings(edit crops, lab_test, cuttings.findings(lab_test, results, known), cuttings)
+    found = cuttings.findings(lab_test, results, known)
+    file_findings(edit crops, lab_test, found, cuttings)
+    for finding in found {
+      by_block.get_or_insert(finding.cutting.block, []).push(finding)
+    }
+
     prove every id, crop in crops {
       has_results(crop, id, supplied.lab_tests[..at + 1], supplied, known)
     } by {
@@ -78,7 +84,7 @@ pub fn Tracer.new(supplied: Records, take known: Catalog) -> Tracer {
   }
 
   check_tank_log(supplied, crops, known)
-  Tracer { supplied: proof_only(supplied), known, histories, crops, tank_log }
+  Tracer { supplied: proof_only(supplied), known, histories, crops, findings: by_block, tank_log }
 }
 
 fn crops_of(harvests: [Harvest], histories: Map<Text, History>) -> Map<Text, Crop> {
@@ -236,6 +242,11 @@ pub fn Tracer.fruit(self, harvest: Str) -> Fruit {
     @add_additive(edit by_ingredient, addition, crop.cut)
   }
 
+  @add_later_findings(edit by_ingredient, crop, is_from_water: false)
+  for carrier in water.carriers {
+    @add_later_findings(edit by_ingredient, @crops[carrier], is_from_water: true)
+  }
+
   prove every listed in @supplied.harvests {
     every ingredient: Text {
       if listed.id == harvest {
@@ -328,6 +339,20 @@ fn Tracer.add_exposures(self, edit by_ingredient: Map<Text, Evidence>, crop: Cro
     source = Source.detection(tested.found_in)
     exposure = Exposure { record: tested.record, source, carrier, cut: crop.cut }
     by_ingredient.get_or_insert(ingredient, Evidence {}).exposures.push(exposure)
+  }
+}
+
+fn Tracer.add_later_findings(
+  self,
+  edit by_ingredient: Map<Text, Evidence>,
+  crop: Crop,
+  is_from_water: Bool,
+) {
+  on_block = @findings.get(crop.block) else return
+  for finding in on_block {
+    if finding.cutting.day <= crop.cut { continue }
+    later = LaterFinding { day: finding.cutting.day, found: finding.tested.found, is_from_water }
+    by_ingredient.get_or_insert(finding.ingredient, Evidence {}).later_findings.push(later)
   }
 }
 

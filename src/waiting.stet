@@ -2,6 +2,7 @@
 //
 // Waiting until a day means that each harvest that was cut earlier is cut on that day instead, and
 // then washed with the same fruit as before. It meets every treatment on record up to that day.
+// It keeps the findings that it has, and gains any in its block's cut of that day.
 import ./acceptance
 import ./blockers
 import ./buyers { Buyer, Condition, Days, Testing }
@@ -52,7 +53,7 @@ fn next_chance_to_meet(fruit: Fruit, condition: Condition, season_starts: [Day],
   known = fruit.by_ingredient.get(condition.ingredient) else no_evidence
   cut = max(fruit.cut, day)
   match condition.rule {
-    :ban => if is_exposed(known, day) { none } else { day }
+    :ban => next_chance_to_be_untouched(known, day)
     :waiting_period(days) => end_of_waiting_period(known, days, day)
     :season_uses(limit) => if blockers.check_uses(known, season_starts, cut, limit) is none {
       day
@@ -64,20 +65,36 @@ fn next_chance_to_meet(fruit: Fruit, condition: Condition, season_starts: [Day],
     } else {
       next_season(season_starts, cut)
     }
-    :residue(limit, testing) => if can_meet_limit(known, limit, testing, day) { day } else { none }
+    :residue(limit, testing) => next_chance_to_meet_limit(known, limit, testing, day)
   }
 }
 
-fn can_meet_limit(known: Evidence, limit: Residue, testing: Testing, day: Day) -> Bool {
+fn next_chance_to_be_untouched(known: Evidence, day: Day) -> Day? {
+  if is_exposed(known, day) { return none }
+  if joins_finding(known, day) { Day.of(day + 1) } else { day }
+}
+
+fn next_chance_to_meet_limit(known: Evidence, limit: Residue, testing: Testing, day: Day) -> Day? {
   // Nothing says how fast a residue fades, so no day is promised after a result over the limit.
-  if known.results.any(tested => tested.found > limit) { return false }
+  if known.results.any(tested => tested.found > limit) { return none }
 
   // Nor is one if the fruit would need a test, and none could be fine enough.
-  limit > 0 or not calls_for_test(known, testing, day)
+  if limit == 0 {
+    return if testing is :always { none } else { next_chance_to_be_untouched(known, day) }
+  }
+
+  joins_excess = known.later_findings.any(
+    later => later.day == day and later.found > limit and not later.is_from_water
+  )
+  if joins_excess { Day.of(day + 1) } else { day }
 }
 
 fn calls_for_test(known: Evidence, testing: Testing, day: Day) -> Bool {
-  testing is :always or is_exposed(known, day)
+  testing is :always or is_exposed(known, day) or joins_finding(known, day)
+}
+
+fn joins_finding(known: Evidence, day: Day) -> Bool {
+  known.later_findings.any(later => later.day == day)
 }
 
 fn is_exposed(known: Evidence, day: Day) -> Bool {
@@ -134,8 +151,9 @@ fn lacks_test(fruit: Fruit, condition: Condition, day: Day) -> Bool {
   if not calls_for_test(known, testing, day) { return false }
 
   // A sample says nothing of fruit that's cut later, or that picks up more from a carrier that is.
-  picks_up_more = known.exposures.any(
-    exposure => exposure.postponed(day).has_reached_fruit() and not exposure.has_reached_fruit()
-  )
+  picks_up_more = joins_finding(known, day)
+    or known.exposures.any(
+      exposure => exposure.postponed(day).has_reached_fruit() and not exposure.has_reached_fruit()
+    )
   fruit.cut < day or picks_up_more or not blockers.has_fit_test(known, limit)
 }

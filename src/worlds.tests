@@ -88,7 +88,9 @@ pub fn World.with_split_cuts(self) -> World {
 pub fn World.with_later_findings(self) -> World {
   var world = copy self
   for index, (block, _) in @harvests { world.harvests[index] = (block / 3, index) }
-  world.treatments = [Treatment { day: 0, product: :plain, blocks: [0, 1], rate: 1, reach: :nowhere }]
+  world.treatments = [
+    Treatment { day: 0, product: :plain, blocks: [0, 1], rate: 1, reach: :nowhere },
+  ]
   world.log.retain(((_, action)) => action is not :add(:plain | :mix))
   for edit lab in world.lab_tests { lab.ingredient = :copper }
   for index, term in [Term.ban, :residue(0), :residue(1), :residue(2)] {
