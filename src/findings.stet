@@ -1,8 +1,10 @@
 // Works out which of a laboratory's results count against the rest of a day's cut.
+part proofs/findings
+
 import ./catalog { Catalog }
 import ./evidence { Day, LabResult }
 import ./gathering
-import ./records { LabTest, Records }
+import ./records { Harvest, LabTest, Records }
 import ./tanks { TankLog }
 import ./washing
 
@@ -71,11 +73,31 @@ pub fn Cuttings.findings(
   }
 
   var found = List<Finding>()
-  for (ingredient, tested) in results {
+  for at, (ingredient, tested) in results {
+    invariant every finding: Finding {
+      found.has(finding)
+        == any done in results[..at] { is_from(finding, done, lab_test, @supplied, known) }
+    }
+
     if tested.found == 0 { continue }
-    for cutting, sampled in @first_sampled(lab_test, ingredient, known) {
+    first = @first_sampled(lab_test, ingredient, known)
+    spec before = found
+    for cutting, sampled in first {
+      invariant every finding: Finding {
+        found.has(finding)
+          == (before.has(finding)
+            or (not _rest.has(finding.cutting)
+              and is_from(finding, (ingredient, tested), lab_test, @supplied, known)))
+      }
+
       found.push(Finding { cutting, ingredient, tested: LabResult { ..tested, found_in: sampled } })
     }
+  }
+
+  prove every finding: Finding {
+    found.has(finding) == gathering.finds(lab_test, finding, @supplied, known)
+  } by {
+    finding_is_exact(finding, results, lab_test, @supplied, known)
   }
 
   found
@@ -88,8 +110,18 @@ fn Cuttings.first_sampled(
   ingredient: Text,
   known: Catalog,
 ) -> Map<Cutting, Text> {
+  claim every cutting: Cutting {
+    result.get(cutting) == gathering.first_sampled(lab_test, cutting, ingredient, @supplied, known)
+  }
+
   var first = Map<Cutting, Text>()
-  for sampled in lab_test.harvests {
+  for at, sampled in lab_test.harvests {
+    invariant every cutting: Cutting {
+      first.get(cutting) == lab_test.harvests[..at].first_where(
+        id => gathering.stands_for(id, cutting, lab_test.stage, ingredient, @supplied, known)
+      )
+    }
+
     if lab_test.stage is :after_wash and @had_additive(sampled, ingredient, known) { continue }
     _ = first.get_or_insert(@of_harvest[sampled], sampled)
   }
@@ -98,14 +130,8 @@ fn Cuttings.first_sampled(
 }
 
 fn Cuttings.had_additive(self, harvest: Str, ingredient: Str, known: Catalog) -> Bool {
+  claim result == gathering.had_additive(harvest, ingredient, @supplied, known)
+
   @additives.get(harvest) is some(products)
     and products.any(product => known.contains(product, ingredient))
-}
-
-spec fn are_grouped(groups: Map<Cutting, List<Text>>, harvests: [records.Harvest]) -> Bool {
-  every id: Text {
-    every cutting: Cutting {
-      (groups.get(cutting) else []).has(id) == gathering.is_part_of(id, cutting, harvests)
-    }
-  }
 }

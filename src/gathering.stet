@@ -177,10 +177,7 @@ pub spec fn implicates(
 pub spec fn finds(lab_test: LabTest, finding: Finding, supplied: Records, known: Catalog) -> Bool {
   opaque
 
-  first = lab_test.harvests.first_where(
-    id => stands_for(id, finding.cutting, lab_test.stage, finding.ingredient, supplied, known)
-  )
-
+  first = first_sampled(lab_test, finding.cutting, finding.ingredient, supplied, known)
   first is some(sampled) and finding.tested.found > 0 and any name, reading in lab_test.results {
     known.spelling(name) == finding.ingredient
       and finding.tested == LabResult { ..result_of(lab_test, reading), found_in: sampled }
@@ -213,6 +210,8 @@ pub spec fn was_found_after(
   supplied: Records,
   known: Catalog,
 ) -> Bool {
+  opaque
+
   later.day > cut_of(harvest) and any finding: Finding {
     is_finding(finding, supplied.lab_tests, supplied, known)
       and finding.cutting == Cutting { block: harvest.block, day: later.day }
@@ -230,6 +229,20 @@ pub spec fn is_finding(
   any lab_test in lab_tests { finds(lab_test, finding, supplied, known) }
 }
 
+pub spec fn first_sampled(
+  lab_test: LabTest,
+  cutting: Cutting,
+  ingredient: Text,
+  supplied: Records,
+  known: Catalog,
+) -> Text? {
+  opaque
+
+  lab_test.harvests.first_where(
+    id => stands_for(id, cutting, lab_test.stage, ingredient, supplied, known)
+  )
+}
+
 pub spec fn stands_for(
   sampled: Text,
   cutting: Cutting,
@@ -240,12 +253,22 @@ pub spec fn stands_for(
 ) -> Bool {
   opaque
 
-  had_additive = any product: Text {
-    washing.has_reached(supplied.tank_log, product, sampled)
+  is_part_of(sampled, cutting, supplied.harvests)
+    and (stage == :before_wash or not had_additive(sampled, ingredient, supplied, known))
+}
+
+pub spec fn had_additive(
+  harvest: Text,
+  ingredient: Text,
+  supplied: Records,
+  known: Catalog,
+) -> Bool {
+  opaque
+
+  any product: Text {
+    washing.has_reached(supplied.tank_log, product, harvest)
       and known.strength(product, ingredient) is not none
   }
-
-  is_part_of(sampled, cutting, supplied.harvests) and (stage == :before_wash or not had_additive)
 }
 
 pub spec fn is_part_of(id: Text, cutting: Cutting, harvests: [Harvest]) -> Bool {

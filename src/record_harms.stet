@@ -7,7 +7,8 @@ import ./acceptance
 import ./buyers { Condition, Days, Rule }
 import ./catalog { key_of }
 import ./clearance { Clearance, Plantation }
-import ./evidence { Day, Evidence, Exposure, Fruit, Grams, Residue, Source }
+import ./evidence { Day, Evidence, Exposure, Fruit, Grams, LabResult, Residue, Source }
+import ./findings { Cutting, Finding }
 import ./gathering
 import ./records { Amount, BuyerTerms, Harvest, LabTest, Lot, Name, Records, TankEntry, Treatment }
 import ./spraying
@@ -150,10 +151,10 @@ pub proof fn fresh_spray_never_ships(
 }
 
 // One result in a laboratory's report, and one of the harvests that were sampled for it.
-pub spec data Finding { lab_test: LabTest, sampled: Harvest, name: Text, amount: Residue }
+pub spec data Detection { lab_test: LabTest, sampled: Harvest, name: Text, amount: Residue }
 
 // It's in fruit from the same block and day, and no tank additive on record could be behind it.
-spec fn is_in_cut_of(finding: Finding, harvest: Harvest, supplied: Records) -> Bool {
+spec fn is_in_cut_of(finding: Detection, harvest: Harvest, supplied: Records) -> Bool {
   lab_test = finding.lab_test
   has_no_additive = every entry in supplied.tank_log {
     if entry.event is :add(product) { on_label(product, finding.name, supplied) is none }
@@ -175,7 +176,7 @@ pub proof fn banned_finding_never_ships(
   plantation: Plantation,
   offer: Offer,
   banned: Name,
-  finding: Finding,
+  finding: Detection,
   tainted: Harvest,
 ) {
   spec supplied = plantation.tracer.supplied
@@ -186,6 +187,10 @@ pub proof fn banned_finding_never_ships(
     is_or_followed(offer.harvest, tainted, supplied.tank_log)
 
   claim if plantation.clear_lot(offer.lot.id) returns answer { refuses(answer, offer) }
+
+  term_is_known(plantation, offer, banned, :ban)
+  finding_is_exposure(plantation, offer, banned, finding, tainted)
+  breach_refuses(plantation, offer, banned, :ban)
 }
 
 pub proof fn high_finding_never_ships(
@@ -193,7 +198,7 @@ pub proof fn high_finding_never_ships(
   offer: Offer,
   name: Text,
   limit: Residue,
-  finding: Finding,
+  finding: Detection,
 ) {
   spec supplied = plantation.tracer.supplied
 
@@ -202,6 +207,11 @@ pub proof fn high_finding_never_ships(
   require is_in_cut_of(finding, offer.harvest, supplied)
 
   claim if plantation.clear_lot(offer.lot.id) returns answer { refuses(answer, offer) }
+
+  spec rule = Rule.residue(limit, offer.buyer.testing)
+  term_is_known(plantation, offer, name, rule)
+  finding_is_result(plantation, name, finding, offer.harvest)
+  breach_refuses(plantation, offer, name, rule)
 }
 
 // It was on the harvest's own block, and no season began between it and the cut.

@@ -142,15 +142,46 @@ pub fn TankLog.additives(self) -> Map<Text, Set<Text>> {
   claim washing.are_additives(result, @entries)
 
   var held = List<Set<Text>>()
-  for step in @steps {
+  for position, step in @steps {
+    invariant held.size == position and are_held(held, @steps)
+
+    prove are_links(step.fed_by, @entries, position)
     var products = Set<Text>()
-    for link in step.fed_by { products.add_all(held[link]) }
+    for at, link in step.fed_by {
+      invariant every product: Text {
+        products.has(product) == any done in step.fed_by[..at] { holds(held, done, product) }
+      }
+
+      products.add_all(held[link])
+    }
+
     if step.entry.event is :add(product) { _ = products.add(product) }
     held.push(products)
   }
 
   var by_harvest = Map<Text, Set<Text>>()
-  for harvest, last in @last_wash { by_harvest[harvest] = held[last] }
+  for harvest, last in @last_wash {
+    invariant every other: Text {
+      every product: Text {
+        (by_harvest.get(other) is some(products) and products.has(product))
+          == (not _rest.has(other)
+            and @last_wash.get(other) is some(at)
+            and holds(held, at, product))
+      }
+    }
+
+    by_harvest[harvest] = held[last]
+  }
+
+  prove every harvest: Text {
+    every product: Text {
+      (@last_wash.get(harvest) is some(last) and holds(held, last, product))
+        == washing.has_reached(@entries, product, harvest)
+    }
+  } by {
+    last_wash_holds_all(self, held, harvest, product)
+  }
+
   by_harvest
 }
 

@@ -30,6 +30,7 @@ pub type Tracer {
   claim every id, crop in @crops {
     has_results(crop, id, @supplied.lab_tests, @supplied, @known)
   }
+  claim has_findings(@findings, @supplied.lab_tests, @supplied, @known)
   claim @tank_log.entries == @supplied.tank_log
   claim every entry in @supplied.tank_log { has_listed_names(entry, @crops, @known) }
 
@@ -67,19 +68,31 @@ pub fn Tracer.new(supplied: Records, take known: Catalog) -> Tracer {
       gathering.has_listed_ingredients(done, known) and every id in done.harvests { crops.has(id) }
     }
 
+    invariant has_findings(by_block, supplied.lab_tests[..at], supplied, known)
+
     spec before = crops
     results = results_of(lab_test, known)
     file_results(edit crops, lab_test, results)
     found = cuttings.findings(lab_test, results, known)
+    spec with_own = crops
     file_findings(edit crops, lab_test, found, cuttings)
-    for finding in found {
-      by_block.get_or_insert(finding.cutting.block, []).push(finding)
-    }
+    add_by_block(edit by_block, found)
 
     prove every id, crop in crops {
       has_results(crop, id, supplied.lab_tests[..at + 1], supplied, known)
     } by {
-      prove has_results(before[id], id, supplied.lab_tests[..at], supplied, known)
+      results_grow(
+        before[id],
+        with_own[id],
+        crop,
+        id,
+        supplied.lab_tests[..at],
+        lab_test,
+        results,
+        found,
+        supplied,
+        known,
+      )
     }
   }
 
@@ -140,13 +153,57 @@ fn file_findings(
   found: [Finding],
   cuttings: Cuttings,
 ) {
+  spec harvests = cuttings.supplied.harvests
+
+  claim every id: Text { crops.has(id) == (old crops).has(id) }
+  claim every id, crop in crops {
+    has_shared((old crops)[id], crop, id, lab_test, found, harvests)
+  }
+
   sampled = Set.of(lab_test.harvests)
-  for finding in found {
-    for harvest in cuttings.harvests_of(finding.cutting) {
+  for at, finding in found {
+    invariant every id: Text { crops.has(id) == (old crops).has(id) }
+    invariant every id, crop in crops {
+      has_shared((old crops)[id], crop, id, lab_test, found[..at], harvests)
+    }
+
+    ids = cuttings.harvests_of(finding.cutting)
+    spec before = crops
+    for index, harvest in ids {
+      invariant every id: Text { crops.has(id) == before.has(id) }
+      invariant every id, crop in crops {
+        crop.block == before[id].block
+          and crop.cut == before[id].cut
+          and every pair: (Text, LabResult) {
+            crop.results.has(pair)
+              == (before[id].results.has(pair)
+                or (pair == (finding.ingredient, finding.tested)
+                  and ids[..index].has(id)
+                  and not sampled.has(id)))
+          }
+      }
+
       if not sampled.has(harvest) {
         crops[harvest].results.push((finding.ingredient, finding.tested))
       }
     }
+  }
+}
+
+fn add_by_block(edit by_block: Map<Text, List<Finding>>, found: [Finding]) {
+  claim every block: Text {
+    findings_on(by_block, block)
+      == findings_on(old by_block, block) + found.filter(finding => finding.cutting.block == block)
+  }
+
+  for at, finding in found {
+    invariant every block: Text {
+      findings_on(by_block, block)
+        == findings_on(old by_block, block)
+          + found[..at].filter(done => done.cutting.block == block)
+    }
+
+    by_block.get_or_insert(finding.cutting.block, []).push(finding)
   }
 }
 
@@ -242,8 +299,17 @@ pub fn Tracer.fruit(self, harvest: Str) -> Fruit {
     @add_additive(edit by_ingredient, addition, crop.cut)
   }
 
+  spec gathered = by_ingredient
   @add_later_findings(edit by_ingredient, crop, is_from_water: false)
-  for carrier in water.carriers {
+  for at, carrier in water.carriers {
+    invariant every ingredient: Text {
+      has_foreseen(
+        evidence_in(gathered, ingredient),
+        evidence_in(by_ingredient, ingredient),
+        @ahead_of(crop, ingredient, false) + @ahead_of_carriers(water.carriers[..at], ingredient),
+      )
+    }
+
     @add_later_findings(edit by_ingredient, @crops[carrier], is_from_water: true)
   }
 
@@ -348,8 +414,24 @@ fn Tracer.add_later_findings(
   crop: Crop,
   is_from_water: Bool,
 ) {
+  claim every ingredient: Text {
+    has_foreseen(
+      evidence_in(old by_ingredient, ingredient),
+      evidence_in(by_ingredient, ingredient),
+      @ahead_of(crop, ingredient, is_from_water),
+    )
+  }
+
   on_block = @findings.get(crop.block) else return
-  for finding in on_block {
+  for at, finding in on_block {
+    invariant every ingredient: Text {
+      has_foreseen(
+        evidence_in(old by_ingredient, ingredient),
+        evidence_in(by_ingredient, ingredient),
+        found_after(on_block[..at], crop.cut, ingredient, is_from_water),
+      )
+    }
+
     if finding.cutting.day <= crop.cut { continue }
     later = LaterFinding { day: finding.cutting.day, found: finding.tested.found, is_from_water }
     by_ingredient.get_or_insert(finding.ingredient, Evidence {}).later_findings.push(later)

@@ -102,6 +102,113 @@ spec fn exposure_of(
   Exposure { record: treatment.id, source, carrier, cut: gathering.cut_of(sprayed) }
 }
 
+proof fn strength_is_on_label(plantation: Plantation, product: Name, name: Text) {
+  spec known = plantation.tracer.known
+
+  require known.spelling(name) is some(ingredient)
+    and known.strength(product, ingredient) is not none
+
+  claim on_label(product, name, plantation.tracer.supplied) is not none
+
+  prove every label: Text {
+    if known.spelling(label) == known.spelling(name) { key_of(label) == key_of(name) }
+  }
+}
+
+proof fn finding_is_result(
+  plantation: Plantation,
+  name: Text,
+  finding: Detection,
+  harvest: Harvest,
+) {
+  spec supplied = plantation.tracer.supplied
+  spec known = plantation.tracer.known
+  spec ingredient = listed_as(plantation, name)
+
+  require known.spelling(name) is not none, key_of(finding.name) == key_of(name)
+  require finding.amount > 0, is_in_cut_of(finding, harvest, supplied)
+
+  claim any tested: LabResult {
+    gathering.is_result(tested, ingredient, harvest.id, supplied.lab_tests, supplied, known)
+      and tested.found == finding.amount
+  }
+
+  spec lab_test = finding.lab_test
+  spec own = gathering.result_of(lab_test, lab_test.results[finding.name])
+  spec cutting = Cutting { block: harvest.block, day: gathering.cut_of(harvest) }
+  prove known.spelling(finding.name) == ingredient
+  if any sampled in lab_test.harvests { sampled == harvest.id } {
+    prove gathering.reports(lab_test, own, ingredient, harvest.id, known)
+    prove gathering.is_result(own, ingredient, harvest.id, supplied.lab_tests, supplied, known)
+  } else {
+    prove every entry in supplied.tank_log {
+      if lab_test.stage != :before_wash and entry.event is :add(product) {
+        known.strength(product, ingredient) is none
+      }
+    } by {
+      if entry.event is :add(product) and known.strength(product, ingredient) is not none {
+        strength_is_on_label(plantation, product, finding.name)
+      }
+    }
+
+    prove gathering.stands_for(
+      finding.sampled.id, cutting, lab_test.stage, ingredient, supplied, known,
+    )
+    spec found_in = gathering.first_sampled(lab_test, cutting, ingredient, supplied, known)
+    prove found_in is not none
+    spec tested = LabResult { ..own, found_in }
+    prove gathering.finds(lab_test, Finding { cutting, ingredient, tested }, supplied, known)
+    prove gathering.implicates(lab_test, tested, ingredient, harvest.id, supplied, known)
+    prove gathering.is_result(tested, ingredient, harvest.id, supplied.lab_tests, supplied, known)
+  }
+}
+
+proof fn finding_is_exposure(
+  plantation: Plantation,
+  offer: Offer,
+  name: Text,
+  finding: Detection,
+  tainted: Harvest,
+) {
+  spec supplied = plantation.tracer.supplied
+  spec known = plantation.tracer.known
+  spec ingredient = listed_as(plantation, name)
+
+  require is_on_record(offer, supplied), known.spelling(name) is not none
+  require key_of(finding.name) == key_of(name), finding.amount > 0
+  require is_in_cut_of(finding, tainted, supplied),
+    is_or_followed(offer.harvest, tainted, supplied.tank_log)
+
+  claim any exposure: Exposure {
+    gathering.is_exposure(exposure, ingredient, offer.harvest, supplied, known)
+      and exposure.source is :detection(_)
+  }
+
+  finding_is_result(plantation, name, finding, tainted)
+  prove every position in 0..supplied.tank_log.size {
+    if was_in_water_of(offer.harvest, position, supplied.tank_log) {
+      washing.flows_to(supplied.tank_log, position, offer.harvest.id)
+    }
+  } by {
+    water_flows(offer.harvest, position, supplied.tank_log)
+  }
+
+  spec carrier: Text? = if tainted == offer.harvest { none } else { tainted.id }
+  prove every tested: LabResult {
+    if gathering.is_result(tested, ingredient, tainted.id, supplied.lab_tests, supplied, known)
+        and tested.found > 0 {
+      exposure = Exposure {
+        record: tested.record,
+        source: :detection(tested.found_in),
+        carrier,
+        cut: gathering.cut_of(tainted),
+      }
+
+      gathering.is_exposure(exposure, ingredient, offer.harvest, supplied, known)
+    }
+  }
+}
+
 proof fn totals_are_no_less(plantation: Plantation, offer: Offer, name: Text) {
   spec supplied = plantation.tracer.supplied
   spec known = plantation.tracer.known

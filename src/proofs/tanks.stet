@@ -107,3 +107,72 @@ proof fn nothing_flows_to_unwashed(log: [TankEntry], harvest: Text, position: In
     nothing_flows_to_unwashed(log, harvest, later)
   }
 }
+
+spec fn holds(held: [Set<Text>], position: Int, product: Text) -> Bool {
+  held.get(position) is some(products) and products.has(product)
+}
+
+// Each step's water holds what it adds, and what's held by the steps that feed it.
+spec fn are_held(held: [Set<Text>], steps: [Step]) -> Bool {
+  held.size <= steps.size and every position in 0..held.size {
+    every product: Text {
+      holds(held, position, product)
+        == ((steps[position].entry.event is :add(added) and added == product)
+          or any link in steps[position].fed_by { link < position and holds(held, link, product) })
+    }
+  }
+}
+
+proof fn held_has_reached(
+  log: TankLog,
+  held: [Set<Text>],
+  harvest: Text,
+  product: Text,
+  position: Size,
+) {
+  require held.size == log.steps.size, are_held(held, log.steps)
+  require holds(held, position, product), flows_to(log.entries, position, harvest)
+  decreases position
+
+  claim washing.has_reached(log.entries, product, harvest)
+
+  prove are_links(log.steps[position].fed_by, log.entries, position)
+  prove every link in log.steps[position].fed_by {
+    if holds(held, link, product) { washing.has_reached(log.entries, product, harvest) }
+  } by {
+    prove link < position and feeds(log.entries, link, position)
+    held_has_reached(log, held, harvest, product, link)
+  }
+}
+
+proof fn last_wash_holds_all(log: TankLog, held: [Set<Text>], harvest: Text, product: Text) {
+  require held.size == log.steps.size, are_held(held, log.steps)
+
+  claim (log.last_wash.get(harvest) is some(last) and holds(held, last, product))
+    == washing.has_reached(log.entries, product, harvest)
+
+  if log.last_wash.get(harvest) is some(last) {
+    if holds(held, last, product) {
+      held_has_reached(log, held, harvest, product, last)
+    } else {
+      // No link leads from a step without the product to one with it.
+      spec clean =
+        range_list(0, held.size).filter(at => not holds(held, at, product)).map(at => Size(at))
+      prove every at: Size {
+        clean.has(at) == (at < held.size and not holds(held, at, product))
+      }
+
+      prove every at in clean { are_links(log.steps[at].fed_by, log.entries, at) }
+      prove is_closed(clean, log.steps)
+      prove every position in 0..held.size {
+        if flows_to(log.entries, position, harvest) { clean.has(position) }
+      } by {
+        source_is_found(clean, log.steps, log.entries, harvest, last, position)
+      }
+    }
+  } else {
+    prove every position in 0..held.size { not flows_to(log.entries, position, harvest) } by {
+      nothing_flows_to_unwashed(log.entries, harvest, position)
+    }
+  }
+}

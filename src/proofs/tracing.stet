@@ -50,18 +50,132 @@ spec fn has_filed(before: Crop, after: Crop, results: [(Text, LabResult)]) -> Bo
     and after.results == before.results + results
 }
 
+spec fn has_shared(
+  before: Crop,
+  after: Crop,
+  harvest: Text,
+  lab_test: LabTest,
+  found: [Finding],
+  harvests: [Harvest],
+) -> Bool {
+  after.block == before.block and after.cut == before.cut and every pair: (Text, LabResult) {
+    after.results.has(pair)
+      == (before.results.has(pair)
+        or (not is_sampled(harvest, lab_test) and any finding in found {
+          pair == (finding.ingredient, finding.tested)
+            and gathering.is_part_of(harvest, finding.cutting, harvests)
+        }))
+  }
+}
+
+proof fn results_grow(
+  before: Crop,
+  with_own: Crop,
+  after: Crop,
+  harvest: Text,
+  done: [LabTest],
+  lab_test: LabTest,
+  results: [(Text, LabResult)],
+  found: [Finding],
+  supplied: Records,
+  known: Catalog,
+) {
+  require has_results(before, harvest, done, supplied, known)
+  require gathering.are_results_of(results, lab_test, known)
+  require every finding: Finding {
+    found.has(finding) == gathering.finds(lab_test, finding, supplied, known)
+  }
+
+  require has_filed(before, with_own, if is_sampled(harvest, lab_test) { results } else { [] })
+  require has_shared(with_own, after, harvest, lab_test, found, supplied.harvests)
+
+  claim has_results(after, harvest, done + [lab_test], supplied, known)
+
+  prove every ingredient: Text {
+    every tested: LabResult {
+      with_own.results.has((ingredient, tested))
+        == (before.results.has((ingredient, tested))
+          or reports(lab_test, tested, ingredient, harvest, known))
+    }
+  }
+
+  prove every ingredient: Text {
+    every tested: LabResult {
+      after.results.has((ingredient, tested))
+        == (with_own.results.has((ingredient, tested))
+          or gathering.implicates(lab_test, tested, ingredient, harvest, supplied, known))
+    }
+  }
+}
+
+spec fn findings_on(by_block: Map<Text, List<Finding>>, block: Text) -> [Finding] {
+  if by_block.get(block) is some(found) { found } else { [] }
+}
+
+spec fn has_findings(
+  by_block: Map<Text, List<Finding>>,
+  lab_tests: [LabTest],
+  supplied: Records,
+  known: Catalog,
+) -> Bool {
+  opaque
+
+  every block: Text {
+    every finding: Finding {
+      findings_on(by_block, block).has(finding)
+        == (finding.cutting.block == block
+          and gathering.is_finding(finding, lab_tests, supplied, known))
+    }
+  }
+}
+
 spec fn evidence_in(by_ingredient: Map<Text, Evidence>, ingredient: Text) -> Evidence {
   by_ingredient.get(ingredient) else Evidence {}
 }
 
 spec fn has_only_results(found: Evidence, results: [(Text, LabResult)], ingredient: Text) -> Bool {
-  found.exposures.is_empty() and every tested: LabResult {
+  found.exposures.is_empty() and found.later_findings.is_empty() and every tested: LabResult {
     found.results.has(tested) == results.has((ingredient, tested))
   }
 }
 
 spec fn has_gained(before: Evidence, after: Evidence, gained: [Exposure]) -> Bool {
-  after.results == before.results and after.exposures == before.exposures + gained
+  after.results == before.results
+    and after.later_findings == before.later_findings
+    and after.exposures == before.exposures + gained
+}
+
+spec fn has_foreseen(before: Evidence, after: Evidence, gained: [LaterFinding]) -> Bool {
+  after.results == before.results
+    and after.exposures == before.exposures
+    and after.later_findings == before.later_findings + gained
+}
+
+spec fn found_after(
+  found: [Finding],
+  cut: Day,
+  ingredient: Text,
+  is_from_water: Bool,
+) -> [LaterFinding] {
+  found.flat_map(finding => if finding.ingredient == ingredient and finding.cutting.day > cut {
+    [LaterFinding { day: finding.cutting.day, found: finding.tested.found, is_from_water }]
+  } else {
+    []
+  })
+}
+
+spec fn Tracer.ahead_of(self, crop: Crop, ingredient: Text, is_from_water: Bool) -> [LaterFinding] {
+  opaque
+
+  found_after(findings_on(@findings, crop.block), crop.cut, ingredient, is_from_water)
+}
+
+spec fn Tracer.ahead_of_carriers(self, carriers: [Str], ingredient: Text) -> [LaterFinding] {
+  carriers.flat_map(carrier => @ahead_of_carrier(carrier, ingredient))
+}
+
+spec fn Tracer.ahead_of_carrier(self, carrier: Text, ingredient: Text) -> [LaterFinding] {
+  if @crops.get(carrier) is some(crop) { @ahead_of(crop, ingredient, true) } else { [] }
 }
 
 spec fn sprayed(sprays: [Spray], cut: Day, carrier: Text?) -> [Exposure] {
@@ -129,6 +243,8 @@ proof fn gathers_all(
       == tracer.borne(crop, ingredient, none)
         + tracer.carried(carriers, ingredient)
         + tracer.added(additions, ingredient, crop.cut)
+    and found.later_findings
+      == tracer.ahead_of(crop, ingredient, false) + tracer.ahead_of_carriers(carriers, ingredient)
     and every tested: LabResult {
       found.results.has(tested) == crop.results.has((ingredient, tested))
     }
@@ -155,6 +271,8 @@ proof fn gathers_all(
     found.exposures.has(exposure)
       == gathering.is_exposure(exposure, ingredient, harvest, supplied, tracer.known)
   }
+
+  later_findings_are_exact(tracer, harvest, carriers, ingredient, found.later_findings)
 
   spec sprays = sprays_in(tracer.histories[its.block], ingredient)
   spec rest = detected(its.results, ingredient, its.cut, none) + carried + added
@@ -264,6 +382,74 @@ proof fn carried_is_exact(tracer: Tracer, carriers: [Str], ingredient: Text) {
     }
   } by {
     borne_is_exact(tracer, other, ingredient, other.id)
+  }
+}
+
+proof fn later_findings_are_exact(
+  tracer: Tracer,
+  harvest: Harvest,
+  carriers: [Str],
+  ingredient: Text,
+  found: [LaterFinding],
+) {
+  require any listed in tracer.supplied.harvests { listed == harvest }
+  require every other: Text {
+    carriers.has(other) == washing.is_carrier(tracer.supplied.tank_log, other, harvest.id)
+  }
+
+  require tracer.crops.get(harvest.id) is some(crop)
+    and found
+      == tracer.ahead_of(crop, ingredient, false) + tracer.ahead_of_carriers(carriers, ingredient)
+
+  claim every later: LaterFinding {
+    found.has(later)
+      == gathering.is_later_finding(later, ingredient, harvest, tracer.supplied, tracer.known)
+  }
+
+  ahead_is_exact(tracer, harvest, ingredient, false)
+  prove every other in tracer.supplied.harvests {
+    every later: LaterFinding {
+      tracer.ahead_of_carrier(other.id, ingredient).has(later)
+        == (later.is_from_water
+          and gathering.was_found_after(later, ingredient, other, tracer.supplied, tracer.known))
+    }
+  } by {
+    ahead_is_exact(tracer, other, ingredient, true)
+  }
+
+  prove every later: LaterFinding {
+    tracer.ahead_of_carriers(carriers, ingredient).has(later)
+      == (later.is_from_water and any other in tracer.supplied.harvests {
+        carriers.has(other.id)
+          and gathering.was_found_after(later, ingredient, other, tracer.supplied, tracer.known)
+      })
+  }
+}
+
+proof fn ahead_is_exact(tracer: Tracer, harvest: Harvest, ingredient: Text, is_from_water: Bool) {
+  require any listed in tracer.supplied.harvests { listed == harvest }
+
+  claim tracer.crops.get(harvest.id) is some(crop) and every later: LaterFinding {
+    tracer.ahead_of(crop, ingredient, is_from_water).has(later)
+      == (later.is_from_water == is_from_water
+        and gathering.was_found_after(later, ingredient, harvest, tracer.supplied, tracer.known))
+  }
+
+  spec on_block = findings_on(tracer.findings, harvest.block)
+  prove every later: LaterFinding {
+    found_after(on_block, cut_of(harvest), ingredient, is_from_water).has(later)
+      == (later.is_from_water == is_from_water
+        and later.day > cut_of(harvest)
+        and any finding in on_block {
+          finding.ingredient == ingredient
+            and finding.cutting.day == later.day
+            and finding.tested.found == later.found
+        })
+  }
+
+  prove every finding in on_block {
+    finding.cutting.block == harvest.block
+      and gathering.is_finding(finding, tracer.supplied.lab_tests, tracer.supplied, tracer.known)
   }
 }
 

@@ -1,0 +1,42 @@
+// The terms that the proofs in findings.stet use along the way.
+part of findings
+
+spec fn are_grouped(groups: Map<Cutting, List<Text>>, harvests: [Harvest]) -> Bool {
+  every id: Text {
+    every cutting: Cutting {
+      (groups.get(cutting) else []).has(id) == gathering.is_part_of(id, cutting, harvests)
+    }
+  }
+}
+
+spec fn is_from(
+  finding: Finding,
+  own: (Text, LabResult),
+  lab_test: LabTest,
+  supplied: Records,
+  known: Catalog,
+) -> Bool {
+  gathering.first_sampled(lab_test, finding.cutting, own.0, supplied, known) is some(sampled)
+    and own.1.found > 0
+    and finding.ingredient == own.0
+    and finding.tested == LabResult { ..own.1, found_in: sampled }
+}
+
+proof fn finding_is_exact(
+  finding: Finding,
+  results: [(Text, LabResult)],
+  lab_test: LabTest,
+  supplied: Records,
+  known: Catalog,
+) {
+  require gathering.are_results_of(results, lab_test, known)
+
+  claim gathering.finds(lab_test, finding, supplied, known)
+    == any own in results { is_from(finding, own, lab_test, supplied, known) }
+
+  spec tested = LabResult { ..finding.tested, found_in: none }
+  prove every own in results { results.has((own.0, own.1)) and own.1.found_in is none }
+  prove results.has((finding.ingredient, tested)) == any name, reading in lab_test.results {
+    known.spelling(name) == finding.ingredient and tested == gathering.result_of(lab_test, reading)
+  }
+}
