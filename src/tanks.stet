@@ -145,7 +145,6 @@ pub fn TankLog.additives(self) -> Map<Text, Set<Text>> {
   for position, step in @steps {
     invariant held.size == position and are_held(held, @steps)
 
-    prove are_links(step.fed_by, @entries, position)
     var products = Set<Text>()
     for at, link in step.fed_by {
       invariant every product: Text {

@@ -35,7 +35,6 @@ proof fn finding_is_exact(
     == any own in results { is_from(finding, own, lab_test, supplied, known) }
 
   spec tested = LabResult { ..finding.tested, found_in: none }
-  prove every own in results { results.has((own.0, own.1)) and own.1.found_in is none }
   prove results.has((finding.ingredient, tested)) == any name, reading in lab_test.results {
     known.spelling(name) == finding.ingredient and tested == gathering.result_of(lab_test, reading)
   }

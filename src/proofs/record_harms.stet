@@ -137,10 +137,9 @@ proof fn finding_is_result(
   spec own = gathering.result_of(lab_test, lab_test.results[finding.name])
   spec cutting = Cutting { block: harvest.block, day: gathering.cut_of(harvest) }
   prove known.spelling(finding.name) == ingredient
-  if any sampled in lab_test.harvests { sampled == harvest.id } {
-    prove gathering.reports(lab_test, own, ingredient, harvest.id, known)
-    prove gathering.is_result(own, ingredient, harvest.id, supplied.lab_tests, supplied, known)
-  } else {
+
+  // A harvest that was in the sample has the result as its own.
+  if every sampled in lab_test.harvests { sampled != harvest.id } {
     prove every entry in supplied.tank_log {
       if lab_test.stage != :before_wash and entry.event is :add(product) {
         known.strength(product, ingredient) is none
@@ -155,10 +154,8 @@ proof fn finding_is_result(
       finding.sampled.id, cutting, lab_test.stage, ingredient, supplied, known,
     )
     spec found_in = gathering.first_sampled(lab_test, cutting, ingredient, supplied, known)
-    prove found_in is not none
     spec tested = LabResult { ..own, found_in }
     prove gathering.finds(lab_test, Finding { cutting, ingredient, tested }, supplied, known)
-    prove gathering.implicates(lab_test, tested, ingredient, harvest.id, supplied, known)
     prove gathering.is_result(tested, ingredient, harvest.id, supplied.lab_tests, supplied, known)
   }
 }

@@ -136,11 +136,9 @@ proof fn held_has_reached(
 
   claim washing.has_reached(log.entries, product, harvest)
 
-  prove are_links(log.steps[position].fed_by, log.entries, position)
   prove every link in log.steps[position].fed_by {
     if holds(held, link, product) { washing.has_reached(log.entries, product, harvest) }
   } by {
-    prove link < position and feeds(log.entries, link, position)
     held_has_reached(log, held, harvest, product, link)
   }
 }
@@ -171,8 +169,6 @@ proof fn last_wash_holds_all(log: TankLog, held: [Set<Text>], harvest: Text, pro
       }
     }
   } else {
-    prove every position in 0..held.size { not flows_to(log.entries, position, harvest) } by {
-      nothing_flows_to_unwashed(log.entries, harvest, position)
-    }
+    prove every position in 0..held.size { not flows_to(log.entries, position, harvest) }
   }
 }

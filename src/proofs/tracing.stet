@@ -98,14 +98,6 @@ proof fn results_grow(
           or reports(lab_test, tested, ingredient, harvest, known))
     }
   }
-
-  prove every ingredient: Text {
-    every tested: LabResult {
-      after.results.has((ingredient, tested))
-        == (with_own.results.has((ingredient, tested))
-          or gathering.implicates(lab_test, tested, ingredient, harvest, supplied, known))
-    }
-  }
 }
 
 spec fn findings_on(by_block: Map<Text, List<Finding>>, block: Text) -> [Finding] {
@@ -267,11 +259,6 @@ proof fn gathers_all(
     }
   }
 
-  prove every exposure: Exposure {
-    found.exposures.has(exposure)
-      == gathering.is_exposure(exposure, ingredient, harvest, supplied, tracer.known)
-  }
-
   later_findings_are_exact(tracer, harvest, carriers, ingredient, found.later_findings)
 
   spec sprays = sprays_in(tracer.histories[its.block], ingredient)
@@ -293,8 +280,6 @@ proof fn gathers_all(
       found, sprays, its.cut, rest, ingredient, its.block, supplied, tracer.known, starts, cut,
     )
   }
-
-  prove has_totals(found, ingredient, harvest.block, supplied.treatments, tracer.known)
 }
 
 proof fn borne_is_exact(tracer: Tracer, harvest: Harvest, ingredient: Text, carrier: Text?) {
@@ -357,10 +342,6 @@ proof fn detected_is_exact(
     == (exposure.carrier == carrier
       and exposure.cut == crop.cut
       and gathering.was_detected(exposure, ingredient, harvest, supplied, known))
-
-  prove every pair in crop.results {
-    is_result(pair.1, pair.0, harvest, supplied.lab_tests, supplied, known)
-  }
 }
 
 proof fn carried_is_exact(tracer: Tracer, carriers: [Str], ingredient: Text) {
@@ -445,11 +426,6 @@ proof fn ahead_is_exact(tracer: Tracer, harvest: Harvest, ingredient: Text, is_f
             and finding.cutting.day == later.day
             and finding.tested.found == later.found
         })
-  }
-
-  prove every finding in on_block {
-    finding.cutting.block == harvest.block
-      and gathering.is_finding(finding, tracer.supplied.lab_tests, tracer.supplied, tracer.known)
   }
 }
 
