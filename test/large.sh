@@ -60,3 +60,23 @@ expect_count 102800 'permitted: '
 # The last harvest followed 19 others in its water, and drift takes in the row of blocks below.
 "$PROGRAM" exposures year.json H51-199 > out
 expect_count $((52 * 40)) '^    T'
+
+# Now a banned ingredient is found in each harvest of the first 190 blocks. Each lot is another
+# harvest from the same cut, which wasn't sampled or washed.
+python3 - > tested.json <<'PYTHON'
+import json
+
+year = json.load(open("year.json"))
+sampled = [harvest for harvest in year["harvests"] if int(harvest["block"][1:]) < 190]
+year["lab_tests"] = [{"id": "R" + harvest["id"], "harvests": [harvest["id"]], "stage": "after_wash",
+                      "results": {"I10": {"found": 0.1, "reporting_limit": 0.01}}}
+                     for harvest in sampled]
+twins = [dict(harvest, id="Twin" + harvest["id"]) for harvest in year["harvests"]]
+year["harvests"] += twins
+year["lots"] = [{"id": "L" + twin["id"], "harvests": [twin["id"]]} for twin in twins]
+print(json.dumps(year))
+PYTHON
+
+"$PROGRAM" lots tested.json > out
+expect_count $((52 * 190 * 10)) 'found by a laboratory in H'
+expect_count $((52 * 10 * 10 - 6 * 10)) 'permitted: '
