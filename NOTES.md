@@ -1,17 +1,8 @@
 # Notes
 
 ## Open questions
-SPEC.md is a short brief. These are the readings that the program follows until the owner says otherwise.
-
-1. **Does a waiting period end at cutting or at shipping?** At cutting. Holding packed fruit never clears it, so "the earliest date that waiting would help" is a date to put the cutting off to.
-2. **How far back does a ban look?** Through all of the records, whatever the season. A buyer who forgives a use after some time should be given a waiting period of that length.
-3. **Do drift and wash water count toward a seasonal limit?** No, since they aren't uses on the block. They count in full for bans, waiting periods and the need for a laboratory test.
-4. **Does a new season clear a block that went over a seasonal limit?** Yes, from its first day, even for bunches that were hanging at the time. Bans and waiting periods carry on.
-5. **Where do laboratory limits come from?** The brief doesn't list them among the inputs, so each buyer may give residue limits. Each harvest then needs a test for each limit, unless the buyer asks for tests only after an exposure.
-6. **Can a product added to a wash tank meet a waiting period?** No, unless the period is 0 days, since it reaches fruit that's already cut.
-7. **Does wash water ever stop carrying something?** Only at a refill, and a harvest that's washed on both sides of one carries it all across. If that happens at every refill, or refills aren't logged, then one banned spray blocks all later fruit, and large records become too slow to use (README.md has the figures). The alternatives are a limit on how long or how far a residue is carried, or refusing such a log.
-8. **May just some of a lot's harvests be put off?** The date puts off all of them. So there's no date if a harvest that passes today would meet a banned spray by then, though putting off only the others would work.
-9. **Does an amount of 0 mean none?** Only in a laboratory's result. An ingredient that's on a label at 0 grams, or a treatment at 0 units, still counts as a use and breaks a ban, since the 0 may stand for a trace or an unknown amount.
+1. **Should a date allow for a finding on that very day?** It does. Fruit that's put off until March 4 would be recorded as part of its block's cut of March 4, and be refused for a banned finding in that cut, so the date given is March 5. The alternative is to go by the first recorded date alone, and give a date that may not work.
+2. **Should a harvest's own finding, coming back in the water, spoil its sample from before the wash?** It does. If H1 is washed with or after H2 from the same cut, H2 brings it H1's finding, so H1 needs a sample from after the wash to prove a limit. The same has always gone for a treatment of their block.
 
 ## Rules that must always hold
 1. No buyer gets fruit that an ingredient they ban has reached, whether on its own block, by drift or in a wash tank.
@@ -26,19 +17,27 @@ SPEC.md is a short brief. These are the readings that the program follows until 
 
 ## Other rules
 - A buyer accepts any ingredient that it sets no condition on.
+- A ban looks back through all of the records, whatever the season. A buyer who forgives a use after some time should be given a waiting period of that length.
+- A waiting period ends at cutting, not at shipping. A product that's added to a wash tank never meets one, unless the period is 0 days.
 - A treatment on the day of a cut came before it. A waiting period of 7 days from March 1 allows cutting on March 8.
 - A figure that equals its limit passes, and a test whose reporting limit equals the buyer's limit is fine enough.
 - Drift reaches the whole of any block that has a part within the distance, or exactly at it. With `drift_meters` 0 it reaches none, even one that touches.
 - Each treatment is one use of every ingredient in its product, on each block that it names. Two products sprayed together are two uses.
+- An ingredient that's on a label at 0 grams, or a treatment at 0 units, still counts as a use and breaks a ban. Only in a laboratory's result does 0 mean none.
+- Drift and wash water don't count toward a seasonal limit. They count in full for bans, waiting periods and the need for a laboratory test.
+- A new season clears a block that went over a seasonal limit from its first day, even for bunches that were hanging. Bans and waiting periods carry on.
 - A harvest's season runs from the buyer's latest start on or before the cut, or else from the beginning of the records. The last season never ends, so a date for a seasonal limit needs a later start on record.
 - Water holds all that entered it since the last refill, undiluted. Fruit picks that up and takes it to the next tank, and isn't affected by what enters after it left.
+- Water stops carrying something only at a refill, and a harvest that's washed on both sides of one carries it all across.
 - A harvest that's washed in parts counts as wholly in each wash. One that the tank log doesn't mention shared no water.
 - For a treatment that came in the water, the waiting period runs to the cutting of the fruit that brought it.
+- Each harvest needs a test for each of a buyer's residue limits, unless the buyer asks for tests only after an exposure.
 - Any amount that a laboratory finds is an exposure, even with no treatment to explain it. It breaks a ban, and passes to fruit that's washed with or after that harvest.
 - A finding also counts against every other harvest with the same block and recorded date, as an exposure and against a residue limit, whatever their own tests say. The exception is a sample from after the wash, if an additive with that ingredient had reached the sampled harvest. A result never proves a limit for another harvest.
 - A sample from several harvests counts against each of them, and proves nothing for any. Each of them takes a finding to the rest of its own cut, unless an additive may explain it in that harvest. The report names the first such harvest that the test lists.
-- A finding after the wash counts in all of that harvest's tanks, even if an additive in the last one explains it. It doesn't otherwise reach fruit that was washed earlier.
+- A finding after the wash counts in all of that harvest's tanks, even if an additive in the last one explains it. The water doesn't take it to fruit that was washed earlier.
 - A sample from before the wash proves nothing about an ingredient that the water may have brought, even if that's the sample's own finding, carried by another harvest of the same cut. `after_wash` means after the harvest's last wash.
+- The date puts off all of a lot's harvests. So there's none if a harvest that passes today would meet a banned spray by then, though putting off only the others would work.
 - A test on record doesn't count toward a date if waiting puts off that harvest's cut, or lets the water bring it more of the ingredient. The report then asks for a new one.
 - Fruit that's put off keeps the findings of its recorded date, and joins its block's cut of the new one. So the date passes over a day whose finding would block the lot, on its own blocks or through a carrier. Findings on the days in between don't count.
 - No date is given after a residue over the limit, since nothing says how fast it fades. Nor is one if the fruit would need a test for a limit of 0, since every test is too coarse for that.

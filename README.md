@@ -21,7 +21,7 @@ Lot L2
 
 `harvests` in place of `lots` gives the same for single harvests, and `exposures` lists what reached each one. With no ids, they report everything. The exit code is 0 for a report, even one with refusals, 2 for a mistake in the arguments or the records, and 3 if output was lost.
 
-**The date is for cutting.** Holding fruit that's already cut doesn't clear it. The date is the first on which the lot would pass if none of its fruit, or of the fruit that shared its water, had been cut earlier. It allows for every treatment on record, including later ones, and assumes that the fruit is washed with the same fruit and additives as before. If the buyer would then need laboratory tests too, the report lists each one's harvest, ingredient and limit.
+**The date is for cutting.** Holding fruit that's already cut doesn't clear it. The date is the first on which the lot would pass if none of its fruit, or of the fruit that shared its water, had been cut earlier. It allows for every treatment on record, including later ones, and for any finding in a block's cut of that day. It assumes that the fruit is washed with the same fruit and additives as before. If the buyer would then need laboratory tests too, the report lists each one's harvest, ingredient and limit.
 
 ## The records
 Start from [examples/plantation.json](examples/plantation.json). Every list has to be there, even if it's empty, and every name that a record uses has to be listed. So a misspelled ban is an error, and never a pass.
@@ -43,7 +43,9 @@ Start from [examples/plantation.json](examples/plantation.json). Every list has 
 - For a spray on the whole farm, name every block in the treatment's `blocks`. Don't list a block for the farm.
 - For a field that lies inside another, cut the outer one into two or more blocks that go around it, and name all of those in each of the outer one's treatments. Name the inner field too, if it was sprayed with them.
 
-[NOTES.md](NOTES.md) has the finer rules, and the questions that the brief leaves open.
+**A finding counts against the whole day's cut.** What a laboratory finds in one harvest also counts against every other with the same block and date, and is shown as `R1: found by a laboratory in H1` or `R1: found 0.3 mg/kg in H1`. The exception is a sample from after the wash, if a tank additive with that ingredient had reached the sampled harvest. A result never proves a limit for another harvest.
+
+[NOTES.md](NOTES.md) has the finer rules, and the open questions.
 
 ## The library
 Add it to another Stet project with `stet add DIR farm/clearance`, where DIR is this folder. [clearance.stet](clearance.stet) lists what it offers. It does no input or output. Records can be parsed from JSON, or built from the types in [src/records.stet](src/records.stet).
@@ -63,12 +65,13 @@ fn main() {
 ```
 
 ## What's proved, and what's tested
-These are proved for any records that `Plantation` accepts. The proofs run from the parsed records to the answers of `clear_lot`, `clear_harvest` and `exposures`. They take one thing as given, which is whether two outlines are within a distance of each other.
+These are proved for any records that `Plantation` accepts. The proofs run from the parsed records to the answers of `clear_lot`, `clear_harvest` and `exposures`. They take two things as given: whether two outlines are within a distance of each other, and whether they overlap.
 
 | What's proved | Defined in src/ |
 |-|-|
 | Each of a buyer's written terms becomes a condition, and nothing else does. Each product has just the ingredients on its label. | terms.stet, catalog.stet |
-| A harvest's exposures are exactly those that the records give it: by treatment, by drift, by a laboratory's finding, and in wash water through any number of tanks. Its laboratory results are exactly those on record. | gathering.stet, spraying.stet, washing.stet |
+| Records with two blocks that overlap are never accepted. | clearance.stet, spraying.stet |
+| A harvest's exposures are exactly those that the records give it: by treatment, by drift, by a laboratory's finding in it or in the rest of its day's cut, and in wash water through any number of tanks. Its laboratory results are exactly its own and those findings. | gathering.stet, spraying.stet, washing.stet |
 | A season's uses and grams are those of the block's treatments, across all products, with none dropped or counted twice. | gathering.stet |
 | A lot is judged by every harvest that its record names, and by no other. A buyer is permitted exactly when each of those meets all of its bans, waiting periods, seasonal limits and residue limits. | clearance.stet, acceptance.stet |
 | A refusal lists each broken condition and no others, with the right harvest, reason, figures and records. | grounds.stet |
@@ -76,16 +79,17 @@ These are proved for any records that `Plantation` accepts. The proofs run from 
 | No block, harvest, product or ingredient that a record names is missing from its list. Clearing a lot or a harvest never crashes, unless memory runs out. | clearance.stet, tracing.stet |
 
 Two more files say what must never happen, in words of their own, in case those definitions are wrong.
-- src/record_harms.stet starts from the records. No buyer gets a lot with fruit that a banned spray or additive reached, that was cut inside a waiting period, or whose block went over a seasonal limit. Its wording of wash water only covers one tank.
+- src/record_harms.stet starts from the records. No buyer gets a lot with fruit that a banned spray or additive reached, that was cut inside a waiting period, or whose block went over a seasonal limit. Nor does one get fruit from a day's cut in which a laboratory found what it bans, or more than its limit. Its wording of wash water only covers one tank, and it leaves out a sample from after the wash if any additive on record has that ingredient.
 - src/harms.stet starts from a harvest's exposures and results. A mixed lot is permitted exactly when each of its harvests would be. Coarse tests never clear fruit that needs a test, and no retest outweighs a result over the limit. A refusal cites some record, unless what's wrong is a missing test. A grower who waits as told, and gets clean results in the tests that were listed, isn't refused again.
 
 These are only tested:
 - The distance between two outlines, and so which blocks are near enough for drift.
+- The area that two outlines share, and so which blocks overlap. It's worked out in floating point.
 - Reading the JSON, accepting good records, and refusing other mistakes in them, such as a repeated id, an outline that crosses itself, an unlisted tank or a tank log that's out of order.
 - The report's text, the order of its lines, and the command, including its lists of ids.
 
-The tests compare the whole library and the report's text with a slow model, on generated plantations of four blocks, four harvests, three lots and four buyers. They also change the records as the report advises, and expect the lot to pass. A script runs a year of 200 blocks, 10,400 harvests and 10 buyers, which takes a few seconds for each command. Another loads 200 blocks of 800 corners each.
+The tests compare the whole library and the report's text with a slow model, on generated plantations of four blocks, four harvests, three lots and four buyers. They also change the records as the report advises, and expect the lot to pass. A script runs a year of 200 blocks, 10,400 harvests and 10 buyers, which takes a few seconds for each command. Others load 200 blocks of 800 corners each, which takes under a second, or a few seconds if they're long, slanting strips.
 
-**Long runs of shared water are slow.** The work for a harvest grows with the number of harvests that its water goes back to, times the treatments on their blocks. That year has 30 harvests to each filling of the tank. With 200, a report on every lot takes about a minute. If the water goes back the whole year, each late harvest of a lot takes 500 MB and over a second, and a report on every lot is impractical.
+**Long runs of shared water are slow.** The work for a harvest grows with the number of harvests that its water goes back to, times the treatments and findings on their blocks. That year has 30 harvests to each filling of the tank. With 200, a report on every lot takes about a minute. If the water goes back the whole year, each late harvest of a lot takes about 550 MB and over a second, and a report on every lot is impractical.
 
 Nothing can tell whether the records are complete. A treatment or a wash that nobody wrote down blocks nothing.
