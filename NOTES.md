@@ -1,8 +1,7 @@
 # Notes
 
 ## Open questions
-1. **Should a date allow for a finding on that very day?** It does. Fruit that's put off until March 4 would be recorded as part of its block's cut of March 4, and be refused for a banned finding in that cut, so the date given is March 5. The alternative is to go by the first recorded date alone, and give a date that may not work.
-2. **Should a harvest's own finding, coming back in the water, spoil its sample from before the wash?** It does. If H1 is washed with or after H2 from the same cut, H2 brings it H1's finding, so H1 needs a sample from after the wash to prove a limit. The same has always gone for a treatment of their block.
+None.
 
 ## Rules that must always hold
 1. No buyer gets fruit that an ingredient they ban has reached, whether on its own block, by drift or in a wash tank.
@@ -14,6 +13,9 @@
 7. The date that I'm told to wait for works, and no earlier one does. If any fruit would need a test then, I'm told which, and for what.
 8. No report is ever given from a map where one block covers a real part of another.
 9. Recording one day's cut of a block as several harvests never hides a finding, unless a tank additive may explain it.
+10. A screen never clears fruit that got a heavier, fresher or more direct dose than the sample did, and never outweighs a result over the limit.
+11. If I order the tests that `samples` lists for a buyer, and they find nothing, it takes every lot that lacked only tests I could get.
+12. A screen excuses nothing but a missing test.
 
 ## Other rules
 - A buyer accepts any ingredient that it sets no condition on.
@@ -31,15 +33,20 @@
 - Water stops carrying something only at a refill, and a harvest that's washed on both sides of one carries it all across.
 - A harvest that's washed in parts counts as wholly in each wash. One that the tank log doesn't mention shared no water.
 - For a treatment that came in the water, the waiting period runs to the cutting of the fruit that brought it.
-- Each harvest needs a test for each of a buyer's residue limits, unless the buyer asks for tests only after an exposure.
+- Each harvest needs a test or a screen for each of a buyer's residue limits, unless the buyer asks for tests only after an exposure.
 - Any amount that a laboratory finds is an exposure, even with no treatment to explain it. It breaks a ban, and passes to fruit that's washed with or after that harvest.
-- A finding also counts against every other harvest with the same block and recorded date, as an exposure and against a residue limit, whatever their own tests say. The exception is a sample from after the wash, if an additive with that ingredient had reached the sampled harvest. A result never proves a limit for another harvest.
+- A finding also counts against every other harvest with the same block and recorded date, as an exposure and against a residue limit, whatever their own tests say. The exception is a sample from after the wash, if an additive with that ingredient had reached the sampled harvest. A result proves a limit for another harvest only as its screen.
 - A sample from several harvests counts against each of them, and proves nothing for any. Each of them takes a finding to the rest of its own cut, unless an additive may explain it in that harvest. The report names the first such harvest that the test lists.
 - A finding after the wash counts in all of that harvest's tanks, even if an additive in the last one explains it. The water doesn't take it to fruit that was washed earlier.
-- A sample from before the wash proves nothing about an ingredient that the water may have brought, even if that's the sample's own finding, carried by another harvest of the same cut. `after_wash` means after the harvest's last wash.
+- A sample from before the wash proves nothing about an ingredient that the water may have brought, even if that's the sample's own finding. So if H1 is washed with or after H2 from the same cut, H2 brings it H1's finding, and H1 needs a sample from after the wash. `after_wash` means after the harvest's last wash.
+- A harvest whose own tests are all too coarse, pooled or from before the wash lacks a test, so it may have a screen. A limit of 0 never has one.
+- A screen compares doses one at a time, and never adds them up. Drift that came on a carrier counts as wash water. The sampled harvest needn't be in a lot, or acceptable to the buyer.
+- A result over the limit that came in the wash water stops every screen, whenever its fruit was cut. A pooled one stops screens across the day of each harvest in the pool.
+- If a buyer has two limits for one ingredient, by spelling it in two ways, each is screened and sampled by itself, and has its own lines in a report.
+- `samples` plans for each buyer apart, and only picks harvests from the lots that it's given. A lot that's named twice counts once.
 - The date puts off all of a lot's harvests. So there's none if a harvest that passes today would meet a banned spray by then, though putting off only the others would work.
-- A test on record doesn't count toward a date if waiting puts off that harvest's cut, or lets the water bring it more of the ingredient. The report then asks for a new one.
-- Fruit that's put off keeps the findings of its recorded date, and joins its block's cut of the new one. So the date passes over a day whose finding would block the lot, on its own blocks or through a carrier. Findings on the days in between don't count.
+- A test on record doesn't count toward a date if waiting puts off that harvest's cut, or lets the water bring it more of the ingredient. The report then asks for a new one. A screen never counts toward a date, so the report asks for a test even where one would do.
+- Fruit that's put off keeps the findings of its recorded date, and joins its block's cut of the new one. So the date passes over a day whose finding would block the lot, on its own blocks or through a carrier: with a banned finding in the cut of March 4, it's March 5. Findings on the days in between don't count.
 - No date is given after a residue over the limit, since nothing says how fast it fades. Nor is one if the fruit would need a test for a limit of 0, since every test is too coarse for that.
 - Treatments, tank log entries and laboratory tests share one set of ids. Names other than ingredients have to match exactly.
 - Numbers are never rounded. One with too many decimal places is refused: more than 3 for a product's strength or rate, or 6 for a limit or a result.
