@@ -117,15 +117,15 @@ pub spec fn has_waited(known: Evidence, days: Int, not_before: Int) -> Bool {
 
 pub spec fn came_after(exposure: Exposure, cut: Int) -> Bool {
   match exposure.source {
-    :treatment(day, _) | :drift(day) => day > cut
-    :additive | :detection(_) => false
+    :treatment(day, _) | :drift(day, _) => day > cut
+    :additive(_) | :detection(_) => false
   }
 }
 
 pub spec fn has_worn_off(exposure: Exposure, days: Int, cut: Int) -> Bool {
   match exposure.source {
-    :treatment(day, _) | :drift(day) => day + days <= cut
-    :additive => days == 0
+    :treatment(day, _) | :drift(day, _) => day + days <= cut
+    :additive(_) => days == 0
     :detection(_) => true
   }
 }
@@ -163,7 +163,7 @@ pub spec fn has_no_excess(known: Evidence, limit: Residue) -> Bool {
 pub spec fn can_check(tested: LabResult, known: Evidence, limit: Residue) -> Bool {
   water_added_none = every exposure in known.exposures {
     came_after(exposure, exposure.cut)
-      or (exposure.carrier is none and exposure.source is not :additive)
+      or (exposure.carrier is none and exposure.source is not :additive(_))
   }
 
   tested.reporting_limit <= limit

@@ -55,8 +55,8 @@ fn check_waiting_period(known: Evidence, days: Days) -> Breach? {
 
 pub fn is_too_recent(exposure: Exposure, days: Days) -> Bool {
   match exposure.source {
-    :treatment(day, _) | :drift(day) => 0 <= exposure.cut - day < days
-    :additive => days > 0
+    :treatment(day, _) | :drift(day, _) => 0 <= exposure.cut - day < days
+    :additive(_) => days > 0
     :detection(_) => false  // It doesn't say when the ingredient was applied.
   }
 }

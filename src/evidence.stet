@@ -14,8 +14,8 @@ pub type Residue = Decimal(6) where it >= 0
 
 pub type Source =
   | treatment(day: Day, grams: Grams)  // a treatment of the block that the fruit grew on
-  | drift(day: Day)                    // a treatment of a block nearby
-  | additive                           // a product that was added to a wash tank
+  | drift(day: Day, grams: Grams)      // a treatment of a block nearby, at its rate there
+  | additive(product: Text)            // a product that was added to a wash tank
   | detection(found_in: Text?)         // a laboratory result that found some, as in LabResult
 
 // A record that links an ingredient to a harvest.
@@ -68,8 +68,8 @@ pub fn LabResult.is_own(self) -> Bool { @found_in is none }
 // The day of a treatment in the field, here or nearby.
 pub fn Exposure.field_day(self) -> Day? {
   match @source {
-    :treatment(day, _) | :drift(day) => day
-    :additive | :detection(_) => none
+    :treatment(day, _) | :drift(day, _) => day
+    :additive(_) | :detection(_) => none
   }
 }
 
@@ -84,7 +84,7 @@ pub fn Exposure.grams(self) -> Grams {
   if @source is :treatment(_, grams) { grams } else { 0 }
 }
 
-pub fn Exposure.is_from_water(self) -> Bool { @source is :additive or @carrier is not none }
+pub fn Exposure.is_from_water(self) -> Bool { @source is :additive(_) or @carrier is not none }
 
 // The exposure as it would be if no fruit had been cut before this day.
 pub fn Exposure.postponed(self, day: Day) -> Exposure { Exposure { ..self, cut: max(@cut, day) } }

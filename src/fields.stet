@@ -103,12 +103,8 @@ fn add_sprays(edit history: History, treatment: Treatment, contents: Contents, i
       )
     }
 
-    source = if is_treated {
-      Source.treatment(day, dose(treatment, grams_per_unit))
-    } else {
-      Source.drift(day)
-    }
-
+    grams = dose(treatment, grams_per_unit)
+    source = if is_treated { Source.treatment(day, grams) } else { Source.drift(day, grams) }
     prove is_source(source, treatment, is_treated, grams_per_unit)
     history.get_or_insert(ingredient, []).push(Spray { record: treatment.id, source })
   }

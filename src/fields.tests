@@ -39,13 +39,13 @@ test "every product's share of an ingredient is filed together, with nothing rou
 
 test "each treatment drifts by its own reach, and no further by way of a neighbor" {
   expect sources([treatment(["A"], 0)], "B").is_empty()
-  expect sources([treatment(["A"], 20)], "B") == [:drift(5)]
+  expect sources([treatment(["A"], 20)], "B") == [:drift(5, 800.8)]
   expect sources([treatment(["A"], 20)], "C").is_empty()
-  expect sources([treatment(["B"], 19.99), treatment(["B"], 20)], "C") == [:drift(5)]
+  expect sources([treatment(["B"], 19.99), treatment(["B"], 20)], "C") == [:drift(5, 800.8)]
 }
 
 test "a treatment reaches a block once, however many of its blocks are near" {
-  expect sources([treatment(["A", "C"], 20)], "B") == [:drift(5)]
+  expect sources([treatment(["A", "C"], 20)], "B") == [:drift(5, 800.8)]
   expect sources([treatment(["A", "B", "B"], 20)], "B") == [:treatment(5, 800.8)]
 }
 

@@ -119,10 +119,10 @@ pub spec fn was_added(
   supplied: Records,
   known: Catalog,
 ) -> Bool {
-  exposure.source is :additive and exposure.cut == cut_of(harvest) and any product: Text {
-    is_addition(supplied.tank_log, exposure.record, product, harvest.id)
-      and known.strength(product, ingredient) is not none
-  }
+  exposure.source is :additive(product)
+    and exposure.cut == cut_of(harvest)
+    and is_addition(supplied.tank_log, exposure.record, product, harvest.id)
+    and known.strength(product, ingredient) is not none
 }
 
 pub spec fn is_result(

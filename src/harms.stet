@@ -13,7 +13,7 @@ spec fn has_exposure(fruit: Fruit, ingredient: Text, exposure: Exposure) -> Bool
 }
 
 spec fn was_exposed(exposure: Exposure) -> Bool {
-  if exposure.source is :treatment(day, _) | :drift(day) { day <= exposure.cut } else { true }
+  if exposure.source is :treatment(day, _) | :drift(day, _) { day <= exposure.cut } else { true }
 }
 
 // No laboratory result, new season or other condition lets a banned ingredient through.
@@ -45,7 +45,7 @@ pub proof fn freshly_treated_fruit_never_ships(
 ) {
   require lot.has(fruit), has_exposure(fruit, ingredient, exposure)
   require buyer.conditions.has(Condition { ingredient, rule: :waiting_period(days) })
-  require exposure.source is :treatment(day, _) | :drift(day) and day == treated
+  require exposure.source is :treatment(day, _) | :drift(day, _) and day == treated
   require treated <= exposure.cut < treated + days
 
   claim not judge(lot, buyer).is_permitted()

@@ -114,7 +114,7 @@ pub proof fn banned_additive_never_ships(
     label_is_known(plantation, product, banned)
     spec exposure = Exposure {
       record: supplied.tank_log[position].id,
-      source: :additive,
+      source: :additive(product),
       cut: gathering.cut_of(offer.harvest),
     }
 

@@ -73,8 +73,8 @@ fn add_exposures(edit text: Text, exposures: [Exposure], indent: Str) {
 fn route(exposure: Exposure) -> Text {
   source = match exposure.source {
     :treatment(day, grams) => "{plain(grams)} g/ha on {date(day)}"
-    :drift(day) => "drift on {date(day)}"
-    :additive => "added to the wash water"
+    :drift(day, _) => "drift on {date(day)}"
+    :additive(_) => "added to the wash water"
     :detection(found_in) => "found by a laboratory{in_sample(found_in)}"
   }
 

@@ -6,11 +6,13 @@ pub fn treated(record: Str, day: Day, cut: Day, grams: Grams = 100) -> Exposure 
   Exposure { record, source: :treatment(day, grams), cut }
 }
 
-pub fn drifted(record: Str, day: Day, cut: Day) -> Exposure {
-  Exposure { record, source: :drift(day), cut }
+pub fn drifted(record: Str, day: Day, cut: Day, grams: Grams = 100) -> Exposure {
+  Exposure { record, source: :drift(day, grams), cut }
 }
 
-pub fn added(record: Str, cut: Day) -> Exposure { Exposure { record, source: :additive, cut } }
+pub fn added(record: Str, cut: Day, product: Str = "Crown Dip") -> Exposure {
+  Exposure { record, source: :additive(product), cut }
+}
 
 // A sample of one harvest, taken after it was washed.
 pub fn tested(record: Str, found: Residue, reporting_limit: Residue = 0.01) -> LabResult {

@@ -54,8 +54,9 @@ pub spec fn is_source(
   match source {
     :treatment(day, grams) =>
       is_treated and day == day_of(treatment) and grams.units == micrograms(treatment, strength)
-    :drift(day) => not is_treated and day == day_of(treatment)
-    :additive | :detection(_) => false
+    :drift(day, grams) =>
+      not is_treated and day == day_of(treatment) and grams.units == micrograms(treatment, strength)
+    :additive(_) | :detection(_) => false
   }
 }
 

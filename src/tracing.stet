@@ -456,7 +456,7 @@ fn Tracer.add_additive(
     panic("the tank log's products were checked")
   }
 
-  exposure = Exposure { record: addition.record, source: :additive, cut }
+  exposure = Exposure { record: addition.record, source: :additive(addition.product), cut }
   for ingredient, _ in contents {
     invariant every other: Text {
       has_gained(

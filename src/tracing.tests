@@ -24,6 +24,13 @@ test "an additive reaches only the fruit that's washed after it" {
   expect exposures(example, "H3", "imazalil").is_empty()
 }
 
+test "drift keeps its treatment's full rate, even in the water, and an additive its product" {
+  fruit = load(example).fruit("H4")
+  expect fruit.by_ingredient["chlorpyrifos"].exposures[0].source is :drift(_, grams)
+    and grams == 480
+  expect fruit.by_ingredient["imazalil"].exposures[0].source == :additive("Crown Dip")
+}
+
 test "what a laboratory finds on one harvest is passed on, but its test isn't" {
   source = example_with(`["H4"], "stage"`, `["H1"], "stage"`).replace(`"found": 0`, `"found": 0.1`)
   expect exposures(source, "H1", "imazalil") == ["R1/own"]

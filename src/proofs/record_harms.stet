@@ -59,7 +59,7 @@ proof fn spray_is_exposure(
   claim any exposure: Exposure {
     gathering.is_exposure(exposure, ingredient, offer.harvest, supplied, known)
       and exposure.cut == sprayed.date.day_number()
-      and exposure.source is :treatment(day, _) | :drift(day)
+      and exposure.source is :treatment(day, _) | :drift(day, _)
       and day == treatment.date.day_number()
   }
 

@@ -207,7 +207,7 @@ spec fn Tracer.brought_by(self, carrier: Text, ingredient: Text) -> [Exposure] {
 spec fn Tracer.added(self, additions: [Addition], ingredient: Text, cut: Day) -> [Exposure] {
   additions
     .filter(addition => @known.strength(addition.product, ingredient) is not none)
-    .map(addition => Exposure { record: addition.record, source: :additive, cut })
+    .map(addition => Exposure { record: addition.record, source: :additive(addition.product), cut })
 }
 
 proof fn gathers_all(
