@@ -1,7 +1,11 @@
 // When one harvest's test is a screen for another. These definitions are only for claims, and call
 // none of the code that they judge.
-import ./evidence { Exposure }
+import ./archives { Archive, Measurement, Sample }
+import ./catalog { Catalog }
+import ./evidence { Exposure, LabResult }
+import ./gathering { cut_of, is_exposure, reports }
 import ./loads { Dose }
+import ./records { Harvest, LabTest, Records }
 
 // Each dose that reached the untested fruit is matched on the sampled fruit, and so is each
 // additive.
@@ -40,4 +44,119 @@ pub spec fn matches(sampled: Dose, untested: Dose) -> Bool {
   is_as_direct =
     sampled.route == untested.route or sampled.route == :own_block or untested.route == :wash_water
   sampled.grams >= untested.grams and sampled.days <= untested.days and is_as_direct
+}
+
+// The rest says what the archive has to hold, going by the records alone.
+
+pub spec fn is_archive(
+  archive: Archive,
+  lab_tests: [LabTest],
+  supplied: Records,
+  known: Catalog,
+) -> Bool {
+  opaque
+
+  every ingredient: Text {
+    are_samples(samples_in(archive.samples, ingredient), ingredient, lab_tests, supplied, known)
+      and are_measurements(
+        measurements_in(archive.measurements, ingredient),
+        ingredient,
+        lab_tests,
+        supplied,
+        known,
+      )
+  }
+}
+
+pub spec fn samples_in(by_ingredient: Map<Text, List<Sample>>, ingredient: Text) -> [Sample] {
+  if by_ingredient.get(ingredient) is some(samples) { samples } else { [] }
+}
+
+pub spec fn measurements_in(
+  by_ingredient: Map<Text, List<Measurement>>,
+  ingredient: Text,
+) -> [Measurement] {
+  if by_ingredient.get(ingredient) is some(measurements) { measurements } else { [] }
+}
+
+// There's a sample for each result that's of one harvest after its wash, and no other.
+pub spec fn are_samples(
+  samples: [Sample],
+  ingredient: Text,
+  lab_tests: [LabTest],
+  supplied: Records,
+  known: Catalog,
+) -> Bool {
+  none_is_missing = every harvest in supplied.harvests {
+    every tested: LabResult {
+      if is_reported(tested, ingredient, harvest, lab_tests, known) and is_sole_and_washed(tested) {
+        any sample in samples {
+          is_sample(sample, tested, ingredient, harvest, supplied, known)
+        }
+      }
+    }
+  }
+
+  none_is_missing and every sample in samples {
+    any harvest in supplied.harvests {
+      any tested: LabResult {
+        is_reported(tested, ingredient, harvest, lab_tests, known)
+          and is_sole_and_washed(tested)
+          and is_sample(sample, tested, ingredient, harvest, supplied, known)
+      }
+    }
+  }
+}
+
+pub spec fn is_sole_and_washed(tested: LabResult) -> Bool {
+  not tested.is_pooled and tested.stage == :after_wash
+}
+
+pub spec fn is_sample(
+  sample: Sample,
+  tested: LabResult,
+  ingredient: Text,
+  harvest: Harvest,
+  supplied: Records,
+  known: Catalog,
+) -> Bool {
+  opaque
+
+  sample.record == tested.record
+    and sample.reporting_limit == tested.reporting_limit
+    and sample.harvest == harvest.id
+    and sample.cut == cut_of(harvest)
+    and every exposure: Exposure {
+      sample.load.exposures.has(exposure)
+        == is_exposure(exposure, ingredient, harvest, supplied, known)
+    }
+}
+
+pub spec fn are_measurements(
+  measurements: [Measurement],
+  ingredient: Text,
+  lab_tests: [LabTest],
+  supplied: Records,
+  known: Catalog,
+) -> Bool {
+  every measured: Measurement {
+    measurements.has(measured) == any harvest in supplied.harvests {
+      any tested: LabResult {
+        is_reported(tested, ingredient, harvest, lab_tests, known)
+          and tested.found > 0
+          and measured
+            == Measurement { record: tested.record, cut: cut_of(harvest), found: tested.found }
+      }
+    }
+  }
+}
+
+pub spec fn is_reported(
+  tested: LabResult,
+  ingredient: Text,
+  harvest: Harvest,
+  lab_tests: [LabTest],
+  known: Catalog,
+) -> Bool {
+  any lab_test in lab_tests { reports(lab_test, tested, ingredient, harvest.id, known) }
 }

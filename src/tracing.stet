@@ -207,7 +207,7 @@ fn add_by_block(edit by_block: Map<Text, List<Finding>>, found: [Finding]) {
   }
 }
 
-fn results_of(lab_test: LabTest, known: Catalog) -> List<(Text, LabResult)> {
+pub fn results_of(lab_test: LabTest, known: Catalog) -> List<(Text, LabResult)> {
   claim if succeeds { gathering.are_results_of(result, lab_test, known) }
   claim if succeeds { gathering.has_listed_ingredients(lab_test, known) }
 
@@ -260,6 +260,15 @@ pub fn Tracer.has(self, harvest: Str) -> Bool {
 }
 
 pub fn Tracer.harvest_ids(self) -> List<Text> { @crops.keys() }
+
+pub fn Tracer.cut(self, harvest: Str) -> Day {
+  require @has(harvest)
+  claim every listed in @supplied.harvests {
+    if listed.id == harvest { result == cut_of(listed) }
+  }
+
+  @crops[harvest].cut
+}
 
 // For each ingredient, the harvest's own exposures come before those from the water.
 pub fn Tracer.fruit(self, harvest: Str) -> Fruit {
