@@ -21,6 +21,12 @@ pub spec fn meets(fruit: Fruit, condition: Condition, season_starts: [Day]) -> B
   }
 }
 
+pub spec fn lacks_only_test(fruit: Fruit, condition: Condition) -> Bool {
+  :residue(limit, testing) = condition.rule else return false
+  known = fruit.by_ingredient.get(condition.ingredient) else Evidence {}
+  has_no_excess(known, limit) and not is_within_residue_limit(known, limit, testing)
+}
+
 // Whether the lot would pass if no fruit had been cut before this day. Fruit that's cut later
 // needs tests of its own, so this assumes that any which the buyer asks for will be supplied.
 pub spec fn would_accept(buyer: Buyer, lot: [Fruit], day: Int) -> Bool {

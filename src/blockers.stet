@@ -97,14 +97,21 @@ fn check_residue(known: Evidence, limit: Residue, testing: Testing) -> Breach? {
     return Breach { reason: :too_much_residue(limit), results: too_high }
   }
 
-  has_reached = known.exposures.any(exposure => exposure.has_reached_fruit())
-  if testing is :if_exposed and not has_reached { return none }
-
-  if has_fit_test(known, limit) { return none }
+  if not lacks_only_test(known, limit, testing) { return none }
 
   exposures = known.exposures.filter(exposure => exposure.has_reached_fruit())
   results = known.results.filter(tested => tested.is_own())
   Breach { reason: :residue_unproved(limit), exposures, results }
+}
+
+pub fn lacks_only_test(known: Evidence, limit: Residue, testing: Testing) -> Bool {
+  claim result
+    == (acceptance.has_no_excess(known, limit)
+      and not acceptance.is_within_residue_limit(known, limit, testing))
+
+  if known.results.any(tested => tested.found > limit) { return false }
+  has_reached = known.exposures.any(exposure => exposure.has_reached_fruit())
+  (testing is :always or has_reached) and not has_fit_test(known, limit)
 }
 
 // Whether some test could have shown that the harvest was over the limit.

@@ -4,6 +4,9 @@ import ./evidence { Day, Grams, Residue }
 // No period is longer than the calendar, which runs from the year 0 to 9999.
 pub type Days = Int where 0 <= it <= 3_652_424
 
+// How much earlier than a harvest another may have been cut, for its test to be a screen.
+pub type ScreenDays = Int where it >= 0
+
 // When a harvest needs a test to show that it's within a residue limit.
 pub type Testing = always | if_exposed
 

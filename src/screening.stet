@@ -1,11 +1,114 @@
 // When one harvest's test is a screen for another. These definitions are only for claims, and call
 // none of the code that they judge.
+import ./acceptance
 import ./archives { Archive, Measurement, Sample }
+import ./buyers { Condition, ScreenDays }
 import ./catalog { Catalog }
-import ./evidence { Exposure, LabResult }
+import ./evidence { Evidence, Exposure, Fruit, LabResult }
 import ./gathering { cut_of, is_exposure, reports }
 import ./loads { Dose }
 import ./records { Harvest, LabTest, Records }
+import ./screens { Screen, Untested }
+
+pub spec fn is_screened(
+  fruit: Fruit,
+  condition: Condition,
+  screen_days: ScreenDays?,
+  archive: Archive,
+) -> Bool {
+  acceptance.lacks_only_test(fruit, condition)
+    and any sample in samples_in(archive.samples, condition.ingredient) {
+      is_screen(sample, fruit, condition, screen_days, archive)
+    }
+}
+
+// It names a sample that's a screen, and no screen was cut later.
+pub spec fn names_screen(
+  screen: Screen,
+  fruit: Fruit,
+  condition: Condition,
+  screen_days: ScreenDays?,
+  archive: Archive,
+) -> Bool {
+  opaque
+
+  samples = samples_in(archive.samples, condition.ingredient)
+  screen.harvest == fruit.harvest
+    and screen.ingredient == condition.ingredient
+    and any sample in samples {
+      screen.record == sample.record
+        and screen.sampled == sample.harvest
+        and is_screen(sample, fruit, condition, screen_days, archive)
+        and every other in samples {
+          if is_screen(other, fruit, condition, screen_days, archive) { other.cut <= sample.cut }
+        }
+    }
+}
+
+pub spec fn is_screen(
+  sample: Sample,
+  fruit: Fruit,
+  condition: Condition,
+  screen_days: ScreenDays?,
+  archive: Archive,
+) -> Bool {
+  condition.rule is :residue(limit, _)
+    and sample.reporting_limit <= limit
+    and may_be_cut_on(sample.cut, fruit, condition, screen_days, archive)
+    and covers(sample.load.exposures, exposures_to(fruit, condition))
+}
+
+// A screen is recent, and no result over the limit stands in its way.
+pub spec fn may_be_cut_on(
+  day: Int,
+  fruit: Fruit,
+  condition: Condition,
+  screen_days: ScreenDays?,
+  archive: Archive,
+) -> Bool {
+  opaque
+
+  :residue(limit, _) = condition.rule else return false
+  days = screen_days else return false
+  fruit.cut - days <= day <= fruit.cut
+    and every measured in measurements_in(archive.measurements, condition.ingredient) {
+      if measured.found > limit {
+        not (day <= measured.cut <= fruit.cut)
+          and not was_carried(measured, exposures_to(fruit, condition))
+      }
+    }
+}
+
+pub spec fn was_carried(measured: Measurement, exposures: [Exposure]) -> Bool {
+  any exposure in exposures {
+    exposure.source is :detection(_)
+      and exposure.carrier is not none
+      and exposure.record == measured.record
+  }
+}
+
+pub spec fn exposures_to(fruit: Fruit, condition: Condition) -> [Exposure] {
+  (fruit.by_ingredient.get(condition.ingredient) else Evidence {}).exposures
+}
+
+pub spec fn describes(
+  untested: Untested,
+  fruit: Fruit,
+  condition: Condition,
+  screen_days: ScreenDays?,
+  archive: Archive,
+) -> Bool {
+  untested.harvest == fruit.harvest
+    and untested.ingredient == condition.ingredient
+    and condition.rule is :residue(limit, _)
+    and untested.limit == limit
+    and untested.cut == fruit.cut
+    and untested.load.exposures == exposures_to(fruit, condition)
+    and every day: Int {
+      (0 <= fruit.cut - day <= untested.reach)
+        == may_be_cut_on(day, fruit, condition, screen_days, archive)
+    }
+}
 
 // Each dose that reached the untested fruit is matched on the sampled fruit, and so is each
 // additive.

@@ -1,0 +1,110 @@
+// Finds another harvest's test to stand in for one that a harvest lacks.
+import ./acceptance
+import ./archives { Archive, Measurement, filed }
+import ./blockers
+import ./buyers { Condition, ScreenDays }
+import ./evidence { Day, Exposure, Fruit, Residue, no_evidence }
+import ./loads { Load }
+import ./screening
+
+// The test `record`, of the harvest `sampled`, shows that `harvest` is within a limit.
+pub data Screen { harvest: Text, ingredient: Text, record: Text, sampled: Text }
+
+// A harvest that would meet a residue limit but for a missing test.
+pub data Untested {
+  harvest: Text,
+  ingredient: Text,
+  limit: Residue,
+  cut: Day,
+  load: Load,
+
+  // The most days before the cut that a screen may be from. It's -1 if there can't be one.
+  reach: Int,
+}
+
+// Returns none if the fruit has no screen for this condition, or doesn't need one.
+pub fn find(
+  fruit: Fruit,
+  condition: Condition,
+  screen_days: ScreenDays?,
+  archive: Archive,
+) -> Screen? {
+  claim (result is not none) == screening.is_screened(fruit, condition, screen_days, archive)
+  claim if result is some(screen) {
+    screening.names_screen(screen, fruit, condition, screen_days, archive)
+  }
+
+  if screen_days is none { return none }
+  (try untested(fruit, condition, screen_days, archive)).screen(archive)
+}
+
+pub fn untested(
+  fruit: Fruit,
+  condition: Condition,
+  screen_days: ScreenDays?,
+  archive: Archive,
+) -> Untested? {
+  claim (result is not none) == acceptance.lacks_only_test(fruit, condition)
+  claim if result is some(found) {
+    screening.describes(found, fruit, condition, screen_days, archive)
+  }
+
+  :residue(limit, testing) = condition.rule else return none
+  ingredient = condition.ingredient
+  known = fruit.by_ingredient.get(ingredient) else no_evidence
+  if not blockers.lacks_only_test(known, limit, testing) { return none }
+
+  excesses = filed(archive.measurements, ingredient).filter(measured => measured.found > limit)
+  Untested {
+    harvest: fruit.harvest,
+    ingredient,
+    limit,
+    cut: fruit.cut,
+    load: Load(known.exposures),
+    reach: reach_of(fruit.cut, known.exposures, screen_days, excesses),
+  }
+}
+
+// A screen can't reach back to a day with a result over the limit, or clear fruit that one reached.
+fn reach_of(
+  cut: Day,
+  exposures: [Exposure],
+  screen_days: ScreenDays?,
+  excesses: [Measurement],
+) -> Int {
+  var reach: Int = screen_days else return -1
+  for excess in excesses {
+    if excess.cut <= cut { reach = min(reach, cut - excess.cut - 1) }
+  }
+
+  if reach < 0 or excesses.is_empty() { return reach }
+  is_tainted = exposures.any(
+    exposure => exposure.source is :detection(_)
+      and exposure.is_from_water()
+      and excesses.any(excess => excess.record == exposure.record)
+  )
+  if is_tainted { -1 } else { reach }
+}
+
+// Whether a clean and fine enough test of fruit with this cut and load would be a screen.
+pub fn Untested.is_covered_by(self, cut: Day, load: Load) -> Bool {
+  0 <= @cut - cut <= @reach and load.covers(@load)
+}
+
+// The screen that was cut latest, and then the first on record.
+pub fn Untested.screen(self, archive: Archive) -> Screen? {
+  samples = filed(archive.samples, @ingredient)
+  var best: Size? = none
+  for at, sample in samples {
+    if best is some(chosen) and sample.cut <= samples[chosen].cut { continue }
+    if sample.reporting_limit <= @limit and @is_covered_by(sample.cut, sample.load) { best = at }
+  }
+
+  sample = samples[try best]
+  Screen {
+    harvest: @harvest,
+    ingredient: @ingredient,
+    record: sample.record,
+    sampled: sample.harvest,
+  }
+}
