@@ -10,6 +10,7 @@ import ./src/evidence
 import ./src/outlines
 import ./src/problems
 import ./src/records
+import ./src/screens
 import ./src/verdicts
 import ./src/waiting
 
@@ -43,6 +44,7 @@ pub type Verdict = verdicts.Verdict
 pub type Blocker = blockers.Blocker
 pub type Breach = blockers.Breach
 pub type Reason = blockers.Reason
+pub type Screen = screens.Screen
 pub type Exposure = evidence.Exposure
 pub type Source = evidence.Source
 pub type LabResult = evidence.LabResult
@@ -56,6 +58,7 @@ pub type Grams = evidence.Grams
 pub type Residue = evidence.Residue
 pub type Day = evidence.Day
 pub type Days = buyers.Days
+pub type ScreenDays = buyers.ScreenDays
 pub type Coordinate = outlines.Coordinate
 pub type Distance = outlines.Distance
 pub type Point = outlines.Point

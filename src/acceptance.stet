@@ -1,15 +1,21 @@
 // What it means for a buyer to accept fruit. These definitions are only for claims, and call none
 // of the code that they judge, so that one slip can't change both.
+import ./archives { Archive }
 import ./buyers { Buyer, Condition, Testing }
 import ./evidence { Day, Evidence, Exposure, Fruit, LabResult, Residue, first_day }
+import ./screening { is_screened }
 import ./waiting { NeededTest }
 
-pub spec fn accepts(buyer: Buyer, lot: [Fruit]) -> Bool {
+pub spec fn accepts(buyer: Buyer, lot: [Fruit], archive: Archive) -> Bool {
   every fruit in lot {
-    every condition in buyer.conditions { meets(fruit, condition, buyer.season_starts) }
+    every condition in buyer.conditions {
+      meets(fruit, condition, buyer.season_starts)
+        or is_screened(fruit, condition, buyer.screen_days, archive)
+    }
   }
 }
 
+// This goes by the fruit's own evidence, with no screen.
 pub spec fn meets(fruit: Fruit, condition: Condition, season_starts: [Day]) -> Bool {
   known = fruit.by_ingredient.get(condition.ingredient) else Evidence {}
   match condition.rule {

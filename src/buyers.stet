@@ -25,4 +25,7 @@ pub data Buyer {
 
   // The first day of each season, in any order. The last season never ends.
   season_starts: List<Day> = [],
+
+  // Without this, the buyer accepts no screens.
+  screen_days: ScreenDays? = none,
 }

@@ -2,6 +2,7 @@
 part proofs/clearance
 
 import ./acceptance
+import ./archives { Archive }
 import ./buyers { Buyer }
 import ./catalog { Catalog }
 import ./evidence { Evidence, Exposure, Fruit }
@@ -9,6 +10,8 @@ import ./gathering { is_exposure, is_fruit_of }
 import ./grounds
 import ./problems { Problem }
 import ./records { Harvest, Lot, Name, Records }
+import ./screening
+import ./screens { Screen }
 import ./spraying
 import ./terms
 import ./tracing { Tracer }
@@ -19,15 +22,27 @@ pub type Plantation {
   internal readonly tracer: Tracer,
   lots: Map<Text, List<Text>>,
   internal readonly buyers: List<Buyer>,
+  internal readonly archive: Archive,
 }
   claim @tracer.known.has_ingredients(@tracer.supplied.ingredients)
   claim @tracer.known.has_products(@tracer.supplied.products)
   claim terms.are_buyers_for(@buyers, @tracer.supplied.buyers, @tracer.known)
   claim are_lots(@lots, @tracer.supplied.lots)
   claim every _, ids in @lots { are_listed(ids, @tracer.supplied.harvests) }
+  claim every buyer in @buyers {
+    if buyer.screen_days is not none {
+      screening.is_archive(@archive, @tracer.supplied.lab_tests, @tracer.supplied, @tracer.known)
+    }
+  }
 
 // Each buyer is in one of the two lists, in the order of the records.
-pub data Clearance { permitted: List<Text>, refused: List<Verdict> }
+pub data Clearance {
+  permitted: List<Text>,
+  refused: List<Verdict>,
+
+  // By name, for each permitted buyer that needed any.
+  screens: Map<Text, List<Screen>> = Map(),
+}
 
 // Fails with a Problem if the records contradict each other, or name something that isn't listed.
 pub fn Plantation.new(supplied: Records) -> Plantation fails Problem {
@@ -39,7 +54,11 @@ pub fn Plantation.new(supplied: Records) -> Plantation fails Problem {
   buyers = terms.buyers_from(supplied.buyers, known)
   tracer = Tracer(supplied, known)
   lots = lots_by_id(supplied.lots, tracer)
-  Plantation { tracer, lots, buyers }
+
+  // Each sample has to be traced, which is slow if there are many.
+  takes_screens = buyers.any(buyer => buyer.screen_days is not none)
+  archive = if takes_screens { Archive(supplied.lab_tests, tracer) } else { Archive {} }
+  Plantation { tracer, lots, buyers, archive }
 }
 
 fn lots_by_id(listed: [Lot], tracer: Tracer) -> Map<Text, List<Text>> {
@@ -79,9 +98,9 @@ pub fn Plantation.clear_lot(self, id: Str) -> Clearance? {
     if lot.id == id {
       result is some(cleared) and any fruits: List<Fruit> {
         @are_fruits_of(fruits, lot.harvests)
-          and cleared == decide(fruits, @buyers)
+          and cleared == decide(fruits, @buyers, @archive)
           and every buyer in @buyers {
-            cleared.permitted.has(buyer.name) == acceptance.accepts(buyer, fruits)
+            cleared.permitted.has(buyer.name) == acceptance.accepts(buyer, fruits, @archive)
           }
       }
     }
@@ -96,7 +115,7 @@ pub fn Plantation.clear_lot(self, id: Str) -> Clearance? {
     }
   }
 
-  decide(fruits, @buyers)
+  decide(fruits, @buyers, @archive)
 }
 
 pub fn Plantation.clear_harvest(self, id: Str) -> Clearance? {
@@ -106,13 +125,13 @@ pub fn Plantation.clear_harvest(self, id: Str) -> Clearance? {
     if harvest.id == id {
       any fruit: Fruit {
         is_fruit_of(fruit, harvest, @tracer.supplied, @tracer.known)
-          and result == decide([fruit], @buyers)
+          and result == decide([fruit], @buyers, @archive)
       }
     }
   }
 
   if not @tracer.has(id) { return none }
-  decide([@tracer.fruit(id)], @buyers)
+  decide([@tracer.fruit(id)], @buyers, @archive)
 }
 
 // All that reached a harvest, by ingredient in sorted order. A record appears once for each way
@@ -184,30 +203,46 @@ internal spec fn Plantation.are_fruits_of(self, fruits: [Fruit], ids: [Name]) ->
   }
 }
 
-fn decide(lot: [Fruit], buyers: [Buyer]) -> Clearance {
+fn decide(lot: [Fruit], buyers: [Buyer], archive: Archive) -> Clearance {
   claim every name in result.permitted {
-    any buyer in buyers { buyer.name == name and acceptance.accepts(buyer, lot) }
+    any buyer in buyers {
+      buyer.name == name and acceptance.accepts(buyer, lot, archive)
+    }
   }
 
   claim every buyer in buyers {
-    if acceptance.accepts(buyer, lot) { result.permitted.has(buyer.name) }
+    if acceptance.accepts(buyer, lot, archive) { result.permitted.has(buyer.name) }
   }
 
   claim every verdict in result.refused {
-    not verdict.is_permitted() and any buyer in buyers { verdict == verdicts.judge(lot, buyer) }
+    not verdict.is_permitted()
+      and any buyer in buyers { verdict == verdicts.judge(lot, buyer, archive) }
   }
 
   claim every buyer in buyers {
-    acceptance.accepts(buyer, lot) or any verdict in result.refused { verdict.buyer == buyer.name }
+    acceptance.accepts(buyer, lot, archive)
+      or any verdict in result.refused { verdict.buyer == buyer.name }
   }
 
   claim result.permitted.size + result.refused.size == buyers.size
-
-  var permitted = List<Text>(), refused = List<Verdict>()
-  for buyer in buyers {
-    verdict = verdicts.judge(lot, buyer)
-    if verdict.is_permitted() { permitted.push(verdict.buyer) } else { refused.push(verdict) }
+  claim if buyers.all_distinct(buyer => buyer.name) {
+    every buyer in buyers {
+      if acceptance.accepts(buyer, lot, archive) {
+        grounds.names_all_screens(result.screens.get(buyer.name) else [], lot, buyer, archive)
+      }
+    }
   }
 
-  Clearance { permitted, refused }
+  var permitted = List<Text>(), refused = List<Verdict>(), screened = Map<Text, List<Screen>>()
+  for buyer in buyers {
+    verdict = verdicts.judge(lot, buyer, archive)
+    if verdict.is_permitted() {
+      if not verdict.screens.is_empty() { screened[verdict.buyer] = verdict.screens }
+      permitted.push(verdict.buyer)
+    } else {
+      refused.push(verdict)
+    }
+  }
+
+  Clearance { permitted, refused, screens: screened }
 }

@@ -3,24 +3,60 @@
 import ./acceptance {
   came_after, counts_in_season, has_no_excess, has_worn_off, meets, season_micrograms,
 }
+import ./archives { Archive }
 import ./blockers { Blocker, Breach }
 import ./buyers { Buyer, Condition, Days }
 import ./evidence { Day, Evidence, Exposure, Fruit, Grams, Residue }
+import ./screening { is_screened, names_screen }
+import ./screens { Screen }
 
-// Each broken condition has a blocker, and there are no others.
-pub spec fn explains_all(found: [Blocker], lot: [Fruit], buyer: Buyer) -> Bool {
+// Each broken condition has a blocker, unless a screen meets it, and there are no others.
+pub spec fn explains_all(found: [Blocker], lot: [Fruit], buyer: Buyer, archive: Archive) -> Bool {
   opaque
 
   none_is_missing = every fruit in lot {
     every condition in buyer.conditions {
       meets(fruit, condition, buyer.season_starts)
+        or is_screened(fruit, condition, buyer.screen_days, archive)
         or any blocker in found { explains(blocker, fruit, condition, buyer.season_starts) }
     }
   }
 
   none_is_missing and every blocker in found {
     any fruit in lot {
-      any condition in buyer.conditions { explains(blocker, fruit, condition, buyer.season_starts) }
+      any condition in buyer.conditions {
+        explains(blocker, fruit, condition, buyer.season_starts)
+          and not is_screened(fruit, condition, buyer.screen_days, archive)
+      }
+    }
+  }
+}
+
+// Each limit that a screen meets has its screen named, and there are no others.
+pub spec fn names_all_screens(
+  found: [Screen],
+  lot: [Fruit],
+  buyer: Buyer,
+  archive: Archive,
+) -> Bool {
+  opaque
+
+  none_is_missing = every fruit in lot {
+    every condition in buyer.conditions {
+      if is_screened(fruit, condition, buyer.screen_days, archive) {
+        any screen in found {
+          names_screen(screen, fruit, condition, buyer.screen_days, archive)
+        }
+      }
+    }
+  }
+
+  none_is_missing and every screen in found {
+    any fruit in lot {
+      any condition in buyer.conditions {
+        is_screened(fruit, condition, buyer.screen_days, archive)
+          and names_screen(screen, fruit, condition, buyer.screen_days, archive)
+      }
     }
   }
 }

@@ -1,6 +1,7 @@
 // What must never happen to a buyer or a grower. These claims are worded without the definitions
 // in acceptance.stet, so that they don't share a mistake in those.
 import ./acceptance
+import ./archives { Archive }
 import ./blockers { Blocker }
 import ./buyers { Buyer, Condition, Days, Testing }
 import ./evidence { Day, Evidence, Exposure, Fruit, LabResult, Residue }
@@ -20,6 +21,7 @@ spec fn was_exposed(exposure: Exposure) -> Bool {
 pub proof fn banned_fruit_never_ships(
   lot: [Fruit],
   buyer: Buyer,
+  archive: Archive,
   fruit: Fruit,
   ingredient: Text,
   exposure: Exposure,
@@ -28,15 +30,16 @@ pub proof fn banned_fruit_never_ships(
   require buyer.conditions.has(Condition { ingredient, rule: :ban })
   require was_exposed(exposure)
 
-  claim not judge(lot, buyer).is_permitted()
+  claim not judge(lot, buyer, archive).is_permitted()
 
   // Nor is the grower told to wait in vain.
-  claim judge(lot, buyer).wait_until is none
+  claim judge(lot, buyer, archive).wait_until is none
 }
 
 pub proof fn freshly_treated_fruit_never_ships(
   lot: [Fruit],
   buyer: Buyer,
+  archive: Archive,
   fruit: Fruit,
   ingredient: Text,
   exposure: Exposure,
@@ -48,14 +51,19 @@ pub proof fn freshly_treated_fruit_never_ships(
   require exposure.source is :treatment(day, _) | :drift(day, _) and day == treated
   require treated <= exposure.cut < treated + days
 
-  claim not judge(lot, buyer).is_permitted()
-  claim if judge(lot, buyer).wait_until is some(until) { until >= treated + days }
+  claim not judge(lot, buyer, archive).is_permitted()
+  claim if judge(lot, buyer, archive).wait_until is some(until) { until >= treated + days }
 }
 
 // Nobody is refused without a record to look at, unless what's wrong is that there's no test. Nor
 // is a harvest blamed that isn't in the lot, or a record that has nothing to do with it.
-pub proof fn refusals_can_be_checked(lot: [Fruit], buyer: Buyer, blocker: Blocker) {
-  require judge(lot, buyer).blockers.has(blocker)
+pub proof fn refusals_can_be_checked(
+  lot: [Fruit],
+  buyer: Buyer,
+  archive: Archive,
+  blocker: Blocker,
+) {
+  require judge(lot, buyer, archive).blockers.has(blocker)
 
   spec breach = blocker.breach
   claim has_grounds(blocker)
@@ -136,11 +144,14 @@ spec fn is_as_asked(tested: LabResult, needed: NeededTest) -> Bool {
 pub proof fn waiting_is_never_in_vain(
   lot: [Fruit],
   buyer: Buyer,
+  archive: Archive,
   day: Day,
   asked_for: [NeededTest],
   later: [Fruit],
+  later_archive: Archive,
 ) {
-  require judge(lot, buyer).wait_until == day, judge(lot, buyer).tests_then == asked_for
+  require judge(lot, buyer, archive).wait_until == day,
+    judge(lot, buyer, archive).tests_then == asked_for
   require later.size == lot.size,
     every i in 0..lot.size {
       every condition in buyer.conditions {
@@ -148,7 +159,7 @@ pub proof fn waiting_is_never_in_vain(
       }
     }
 
-  claim judge(later, buyer).is_permitted()
+  claim judge(later, buyer, later_archive).is_permitted()
 
   prove every i in 0..lot.size {
     every condition in buyer.conditions {
@@ -176,25 +187,26 @@ proof fn meets_when_put_off(
 }
 
 // Good fruit never carries bad fruit through, and two good harvests never make a bad lot.
-pub proof fn mixing_hides_nothing(lot: [Fruit], buyer: Buyer) {
-  claim if judge(lot, buyer).is_permitted() {
+pub proof fn mixing_hides_nothing(lot: [Fruit], buyer: Buyer, archive: Archive) {
+  claim if judge(lot, buyer, archive).is_permitted() {
     every fruit in lot {
-      if judge([fruit], buyer) returns alone { alone.is_permitted() }
+      if judge([fruit], buyer, archive) returns alone { alone.is_permitted() }
     }
   }
 
-  claim if not judge(lot, buyer).is_permitted() {
+  claim if not judge(lot, buyer, archive).is_permitted() {
     any fruit in lot {
-      if judge([fruit], buyer) returns alone { not alone.is_permitted() }
+      if judge([fruit], buyer, archive) returns alone { not alone.is_permitted() }
     }
   }
 }
 
 // Fruit that needs a test doesn't ship on coarse ones, however many there are and whatever they
-// found.
+// found. That goes for other harvests' tests too.
 pub proof fn coarse_tests_prove_nothing(
   lot: [Fruit],
   buyer: Buyer,
+  archive: Archive,
   fruit: Fruit,
   ingredient: Text,
   limit: Residue,
@@ -205,13 +217,16 @@ pub proof fn coarse_tests_prove_nothing(
   require fruit.by_ingredient.get(ingredient) is some(known)
     and (every tested in known.results { tested.reporting_limit > limit })
     and (testing == :always or any exposure in known.exposures { was_exposed(exposure) })
+  require buyer.screen_days is none
+    or every sample in archive.samples.get(ingredient) else [] { sample.reporting_limit > limit }
 
-  claim not judge(lot, buyer).is_permitted()
+  claim not judge(lot, buyer, archive).is_permitted()
 }
 
 pub proof fn retesting_hides_nothing(
   lot: [Fruit],
   buyer: Buyer,
+  archive: Archive,
   fruit: Fruit,
   ingredient: Text,
   limit: Residue,
@@ -222,5 +237,5 @@ pub proof fn retesting_hides_nothing(
   require fruit.by_ingredient.get(ingredient) is some(known)
     and any tested in known.results { tested.found > limit }
 
-  claim not judge(lot, buyer).is_permitted()
+  claim not judge(lot, buyer, archive).is_permitted()
 }

@@ -11,6 +11,7 @@ import ./evidence { Day, Evidence, Exposure, Fruit, Grams, LabResult, Residue, S
 import ./findings { Cutting, Finding }
 import ./gathering
 import ./records { Amount, BuyerTerms, Harvest, LabTest, Lot, Name, Records, TankEntry, Treatment }
+import ./screening
 import ./spraying
 import ./terms
 import ./washing

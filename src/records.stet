@@ -1,7 +1,7 @@
 // The records as a manager supplies them. They refer to each other by name.
 import json { Json }
 import time { Date }
-import ./buyers { Days, Testing }
+import ./buyers { Days, ScreenDays, Testing }
 import ./evidence { Grams, Residue, Stage }
 import ./outlines { Corners, Distance }
 
@@ -71,6 +71,7 @@ pub data BuyerTerms {
   grams_per_hectare_per_season: Map<Text, Grams> = Map(),
   residue_limits: Map<Text, Residue> = Map(),
   testing: Testing = :always,
+  screen_days: ScreenDays? = none,
 }
 
 pub Records is Json

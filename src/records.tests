@@ -23,6 +23,7 @@ test "a field that's missing or misspelled is refused" {
 
 test "a value that makes no sense is refused" {
   expect complaint(`"mancozeb": 7`, `"mancozeb": -7`).ends_with("must be 0 to 3652424")
+  expect complaint(`"banned"`, `"screen_days": 1.5, "banned"`).contains("screen_days")
   expect complaint("1.5", "-1.5").ends_with("must be at least 0")
   expect complaint("0.05", "0").ends_with("reporting_limit must be above 0")
   expect complaint("2027-02-25", "2027-02-30").ends_with("must be a date, such as 2026-01-02")

@@ -8,7 +8,15 @@ import ./waiting { NeededTest }
 
 pub fn of_clearance(title: Str, cleared: Clearance) -> Text {
   var text = "{title}\n"
-  for buyer in cleared.permitted { text.add("  permitted: {buyer}\n") }
+  for buyer in cleared.permitted {
+    text.add("  permitted: {buyer}\n")
+    for screen in cleared.screens.get(buyer) else [] {
+      text.add(
+        "    {screen.harvest}, {screen.ingredient}: screened by {screen.record} of {screen.sampled}\n"
+      )
+    }
+  }
+
   for verdict in cleared.refused {
     text.add("  refused: {verdict.buyer} ({outlook(verdict)})\n")
     for blocker in verdict.blockers { add_blocker(edit text, blocker) }

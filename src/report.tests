@@ -1,3 +1,4 @@
+import ./archives { Archive }
 import ./samples { added, buyer_with, drifted, fruit_with, tested, treated }
 
 test "a refusal gives each broken condition with its records" {
@@ -13,7 +14,7 @@ test "a refusal gives each broken condition with its records" {
     [:waiting_period(2), :season_uses(0), :season_grams(1), :residue(0.01, :always)],
     [31],
   )
-  cleared = Clearance { permitted: ["Lima"], refused: [verdicts.judge([fruit], buyer)] }
+  cleared = Clearance { permitted: ["Lima"], refused: [verdicts.judge([fruit], buyer, Archive {})] }
   expect of_clearance("Lot L1", cleared) == """
     Lot L1
       permitted: Lima
@@ -38,7 +39,9 @@ test "a refusal gives each broken condition with its records" {
 test "a refusal that waiting can't lift says so" {
   detected = Exposure { record: "R1", source: :detection(none), cut: 10 }
   fruit = fruit_with([detected, added("W1", 10)], results: [tested("R1", 0.2)])
-  refused: List<Verdict> = [verdicts.judge([fruit], buyer_with([:ban, :residue(0.1, :always)]))]
+  refused: List<Verdict> = [
+    verdicts.judge([fruit], buyer_with([:ban, :residue(0.1, :always)]), Archive {}),
+  ]
   expect of_clearance("Harvest H1", Clearance { permitted: [], refused }) == """
     Harvest H1
       refused: Hamburg (no date to wait for)

@@ -24,7 +24,7 @@ fn buyer_from(terms: BuyerTerms, known: Catalog) -> Buyer {
   }
 
   season_starts = terms.season_starts.map(date => date.day_number())
-  Buyer { name: terms.name, conditions, season_starts }
+  Buyer { name: terms.name, conditions, season_starts, screen_days: terms.screen_days }
 }
 
 // Each rule is paired with its ingredient, as the manager spelled it.
@@ -69,6 +69,7 @@ pub spec fn is_buyer_for(buyer: Buyer, terms: BuyerTerms, known: Catalog) -> Boo
 
   buyer.name == terms.name
     and buyer.season_starts == terms.season_starts.map(date => date.day_number())
+    and buyer.screen_days == terms.screen_days
     and none_is_lost
     and none_is_made_up
 }

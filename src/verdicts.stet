@@ -1,14 +1,19 @@
 // Decides whether a buyer may receive a lot.
 import ./acceptance
+import ./archives { Archive }
 import ./blockers { Blocker }
 import ./buyers { Buyer }
 import ./evidence { Day, Fruit, first_day, last_day }
 import ./grounds
+import ./screens { Screen }
 import ./waiting { NeededTest }
 
 pub data Verdict {
   buyer: Text,
   blockers: List<Blocker>,
+
+  // The other harvests' tests that stand in for missing ones. They don't count toward a date.
+  screens: List<Screen>,
 
   // The earliest day to put the cutting off to, if waiting would help.
   wait_until: Day?,
@@ -20,10 +25,11 @@ pub data Verdict {
 pub fn Verdict.is_permitted(self) -> Bool { @blockers.is_empty() }
 
 // A harvest by itself is judged as a lot of one.
-pub fn judge(lot: [Fruit], buyer: Buyer) -> Verdict {
+pub fn judge(lot: [Fruit], buyer: Buyer, archive: Archive) -> Verdict {
   claim result.buyer == buyer.name
-  claim result.is_permitted() == acceptance.accepts(buyer, lot)
-  claim grounds.explains_all(result.blockers, lot, buyer)
+  claim result.is_permitted() == acceptance.accepts(buyer, lot, archive)
+  claim grounds.explains_all(result.blockers, lot, buyer, archive)
+  claim grounds.names_all_screens(result.screens, lot, buyer, archive)
   claim if result.wait_until is some(day) {
     not result.is_permitted()
       and acceptance.would_accept(buyer, lot, day)
@@ -41,10 +47,12 @@ pub fn judge(lot: [Fruit], buyer: Buyer) -> Verdict {
     every day in first_day..=last_day { not acceptance.would_accept(buyer, lot, day) }
   }
 
-  var found = List<Blocker>()
+  var found = List<Blocker>(), screened = List<Screen>()
   for fruit in lot {
     for condition in buyer.conditions {
-      if blockers.find(fruit, condition, buyer.season_starts) is some(blocker) {
+      if screens.find(fruit, condition, buyer.screen_days, archive) is some(screen) {
+        screened.push(screen)
+      } else if blockers.find(fruit, condition, buyer.season_starts) is some(blocker) {
         found.push(blocker)
       }
     }
@@ -53,5 +61,5 @@ pub fn judge(lot: [Fruit], buyer: Buyer) -> Verdict {
   earliest = if found.is_empty() { none } else { waiting.earliest_day(lot, buyer) }
   wait_until = if earliest == first_day { none } else { earliest }
   tests_then = if wait_until is some(day) { waiting.needed_tests(lot, buyer, day) } else { [] }
-  Verdict { buyer: buyer.name, blockers: found, wait_until, tests_then }
+  Verdict { buyer: buyer.name, blockers: found, screens: screened, wait_until, tests_then }
 }

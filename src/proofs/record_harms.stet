@@ -267,7 +267,7 @@ proof fn fruit_has_totals(plantation: Plantation, offer: Offer, name: Text, frui
   )
 }
 
-// If the harvest's evidence has to break a term, the buyer isn't permitted.
+// If the harvest's evidence has to break a term, and no screen meets it, the buyer isn't permitted.
 proof fn breach_refuses(plantation: Plantation, offer: Offer, name: Text, rule: Rule) {
   spec supplied = plantation.tracer.supplied
   spec condition = Condition { ingredient: listed_as(plantation, name), rule }
@@ -276,6 +276,7 @@ proof fn breach_refuses(plantation: Plantation, offer: Offer, name: Text, rule: 
   require every fruit: Fruit {
     if gathering.is_fruit_of(fruit, offer.harvest, supplied, plantation.tracer.known) {
       not acceptance.meets(fruit, condition, starts_of(offer))
+        and not screening.is_screened(fruit, condition, offer.buyer.screen_days, plantation.archive)
     }
   }
 
@@ -285,7 +286,7 @@ proof fn breach_refuses(plantation: Plantation, offer: Offer, name: Text, rule: 
   prove every fruits: List<Fruit> {
     every buyer in plantation.buyers {
       if plantation.are_fruits_of(fruits, offer.lot.harvests) and buyer.name == offer.buyer.name {
-        not acceptance.accepts(buyer, fruits)
+        not acceptance.accepts(buyer, fruits, plantation.archive)
       }
     }
   }
