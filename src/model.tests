@@ -141,6 +141,8 @@ pub data Contact {
   is_from_water: Bool,
   route: Text,  // in the report's words
   grams: Int = 0,
+  directness: Int? = none,  // of a treatment: 2 on its own block, 1 by drift and 0 by water
+  found: Int = 0,
 }
 
 pub fn Model.contacts(self, pick: Pick, ingredient: Ingredient, not_before: Int) -> List<Contact> {
@@ -156,14 +158,21 @@ pub fn Model.contacts(self, pick: Pick, ingredient: Ingredient, not_before: Int)
         grams = treatment.product.grams(ingredient) * treatment.rate
         amount = if treatment.blocks.has(block) { "{grams} g/ha" } else { Text("drift") }
         route = "{amount} on {date(treatment.day)}{carried}"
-        contacts.push(Contact { record: "T{index}", age, is_from_water, route, grams })
+        directness = if is_from_water { 0 } else if treatment.blocks.has(block) { 2 } else { 1 }
+        contacts.push(Contact { record: "T{index}", age, is_from_water, route, grams, directness })
       }
     }
 
     for index, lab in @world.lab_tests {
       if lab.ingredient == ingredient and lab.found > 0 and @sampled_for(lab, other) is not none {
         route = "found by a laboratory{@found_in(lab, other)}{carried}"
-        contacts.push(Contact { record: "R{index}", age: none, is_from_water, route })
+        contacts.push(Contact {
+          record: "R{index}",
+          age: none,
+          is_from_water,
+          route,
+          found: lab.found,
+        })
       }
 
       if lab.ingredient == ingredient and @joins_finding(lab, other, not_before) {
@@ -243,6 +252,71 @@ fn Model.residue_faults(
   [Text("unproved")] + contacts.map(contact => contact.record) + all
 }
 
+// The position of the test that's the harvest's screen for this term, if it needs one.
+pub fn Model.screen(self, pick: Pick, buyer: Buyer, ingredient: Ingredient, term: Term) -> Int? {
+  :residue(limit) = term else return none
+  if @faults(pick, buyer, ingredient, term, 0).first() != "unproved" { return none }
+  for day in reverse 0..=horizon {
+    for index, lab in @world.lab_tests {
+      sampled = lab.harvests[0]
+      if lab.ingredient == ingredient
+          and lab.harvests[1] == sampled
+          and lab.stage is :after_wash
+          and lab.limit + 1 <= limit
+          and @world.harvests[sampled].1 == day
+          and @stands_for(sampled, pick, buyer, ingredient, limit) {
+        return index
+      }
+    }
+  }
+
+  none
+}
+
+// The conditions on a screen, apart from those on the test itself.
+pub fn Model.stands_for(
+  self,
+  sampled: Pick,
+  pick: Pick,
+  buyer: Buyer,
+  ingredient: Ingredient,
+  limit: Int,
+) -> Bool {
+  days = buyer.screen_days else return false
+  (first, last) = (@world.harvests[sampled].1, @world.harvests[pick].1)
+  (its, mine) = (@contacts(sampled, ingredient, 0), @contacts(pick, ingredient, 0))
+  has_excess = @world.lab_tests.any(
+    lab => lab.ingredient == ingredient
+      and lab.found > limit
+      and lab.harvests.any(tested => first <= @world.harvests[tested].1 <= last)
+  )
+
+  first <= last <= first + days
+    and mine.all(
+      contact => contact.directness is none or its.any(other => is_no_less(other, contact))
+    )
+    and @additives(sampled, ingredient).has_all(@additives(pick, ingredient))
+    and not has_excess
+    and not mine.any(contact => contact.is_from_water and contact.found > limit)
+}
+
+fn is_no_less(one: Contact, other: Contact) -> Bool {
+  (some(directness), some(age)) = (one.directness, one.age) else return false
+  (some(its_directness), some(its_age)) = (other.directness, other.age) else return false
+  one.grams >= other.grams and age <= its_age and directness >= its_directness
+}
+
+fn Model.additives(self, pick: Pick, ingredient: Ingredient) -> Set<Text> {
+  var products = Set<Text>()
+  for index, (_, action) in @world.log {
+    if action is :add(product) and @additions(pick, ingredient).has("W{index}") {
+      _ = products.add(product.name)
+    }
+  }
+
+  products
+}
+
 fn labeled(word: Str, ids: [Text]) -> List<Text> {
   if ids.is_empty() { [] } else { ["{word}"] + ids }
 }
@@ -252,6 +326,7 @@ fn Model.lot_faults(self, lot: [Pick], buyer: Buyer, not_before: Int) -> Set<Tex
   var lines = Set<Text>()
   for pick in lot {
     for (ingredient, term) in buyer.terms {
+      if not_before == 0 and @screen(pick, buyer, ingredient, term) is not none { continue }
       faults = @faults(pick, buyer, ingredient, term, not_before)
       for fault in faults {
         _ = lines.add("H{pick} {ingredient.name} {faults[0]} {fault}")
@@ -366,7 +441,7 @@ test "a map is refused exactly when two blocks overlap, and the refusal names su
 
 test "each lot's and harvest's verdicts, records and days agree with the model" (drawn: World) {
   plain = laid_out(drawn)
-  for world in [plain, plain.with_split_cuts(), plain.with_later_findings()] {
+  for world in [plain, plain.with_split_cuts(), plain.with_later_findings(), plain.with_screens()] {
     plantation = Plantation(world.records())
     model = Model(world)
     for index, lot in world.lots {

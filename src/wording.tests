@@ -39,15 +39,22 @@ fn routes(contacts: [Contact]) -> List<List<Text>> {
 fn clearance_paragraphs(model: Model, lot: [Pick]) -> List<Paragraph> {
   var permitted = List<Paragraph>(), refused = List<Paragraph>()
   for index, buyer in model.world.buyers {
-    var complaints = List<Paragraph>()
+    var complaints = List<Paragraph>(), screens = List<Paragraph>()
     for pick in Set.of(lot) {
       for (ingredient, term) in Set.of(buyer.terms.sorted_by(((_, term)) => rank(term))) {
-        if complaint(model, pick, buyer, ingredient, term) is some(found) { complaints.push(found) }
+        if model.screen(pick, buyer, ingredient, term) is some(at) {
+          sampled = model.world.lab_tests[at].harvests[0]
+          heading = "    H{pick}, {ingredient.name}: screened by R{at} of H{sampled}"
+          screens.push(Paragraph { heading })
+        } else if complaint(model, pick, buyer, ingredient, term) is some(found) {
+          complaints.push(found)
+        }
       }
     }
 
     if complaints.is_empty() {
       permitted.push(Paragraph { heading: "  permitted: B{index}" })
+      permitted.append(screens)
     } else {
       refused.push(Paragraph { heading: "  refused: B{index} ({outlook(model, lot, buyer)})" })
       refused.append(complaints)
@@ -151,6 +158,7 @@ test "each lot's report says what the model does" (
   expect_reports(world.with_dates(terms))
   expect_reports(world.with_split_cuts())
   expect_reports(world.with_later_findings())
+  expect_reports(world.with_screens())
 }
 
 fn expect_reports(world: World) {
@@ -268,6 +276,7 @@ test "doing as the report says clears the lot, and cutting any earlier doesn't" 
   expect_sound_advice(world)
   expect_sound_advice(world.with_dates(terms))
   expect_sound_advice(world.with_later_findings())
+  expect_sound_advice(world.with_screens())
 }
 
 fn expect_sound_advice(world: World) {

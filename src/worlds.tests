@@ -49,7 +49,7 @@ pub type Term = ban | wait(Few) | uses(Few) | grams(Day) | residue(Few)
 
 // One or two terms leave many lots permitted, or with a day to wait for. A long list seldom does.
 pub type Terms = List<(Ingredient, Term)> where it.size <= 4
-pub data Buyer { terms: Terms, season_starts: List<Day>, testing: Testing }
+pub data Buyer { terms: Terms, season_starts: List<Day>, testing: Testing, screen_days: Day? }
 
 pub data World {
   blocks: [Block; 4],
@@ -95,6 +95,33 @@ pub fn World.with_later_findings(self) -> World {
   for edit lab in world.lab_tests { lab.ingredient = :copper }
   for index, term in [Term.ban, :residue(0), :residue(1), :residue(2)] {
     world.buyers[index].terms = [(:zinc, :wait(max(@harvests[index].1 % 4, 1))), (:copper, term)]
+  }
+
+  world
+}
+
+// A random test is seldom a screen. So here the fruit is cut within four days, most tests are of
+// one harvest after its wash, and each buyer has a limit on zinc. Three keep a random term as well.
+pub fn World.with_screens(self) -> World {
+  var world = copy self
+  for index, (block, day) in @harvests { world.harvests[index] = (block, 5 + day / 3) }
+  world.treatments.truncate(4)
+  world.lab_tests.truncate(4)
+  for index, lab in copy world.lab_tests {
+    if index == 2 { continue }
+    world.lab_tests[index] = LabTest {
+      harvests: [lab.harvests[0], lab.harvests[0]],
+      stage: :after_wash,
+      ingredient: :zinc,
+      found: if lab.stage is :after_wash { 0 } else { lab.found },
+      limit: lab.limit / 2,
+    }
+  }
+
+  for index, (limit, days) in [(1, 0), (1, 9), (2, 1), (2, 2)] {
+    edit buyer = world.buyers[index]
+    buyer.terms = [(:zinc, :residue(limit))] + buyer.terms.first_items(min(index, 1))
+    buyer.screen_days = days
   }
 
   world
@@ -202,7 +229,13 @@ fn LabTest.record(self, id: records.Name) -> records.LabTest {
 // A buyer's Map holds one entry for a name, so each term spells its ingredient with more spaces.
 fn Buyer.record(self, name: records.Name) -> records.BuyerTerms {
   season_starts = @season_starts.map(day => date(day))
-  var buyer = records.BuyerTerms { name, season_starts, testing: @testing }
+  var buyer = records.BuyerTerms {
+    name,
+    season_starts,
+    testing: @testing,
+    screen_days: @screen_days,
+  }
+
   for index, (ingredient, term) in @terms {
     spelling = ingredient.name + " ".repeat(index)
     match term {
