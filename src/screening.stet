@@ -149,6 +149,12 @@ pub spec fn matches(sampled: Dose, untested: Dose) -> Bool {
   sampled.grams >= untested.grams and sampled.days <= untested.days and is_as_direct
 }
 
+// Whether a clean test of the one would be the other's screen.
+pub spec fn would_screen(sampled: Untested, other: Untested) -> Bool {
+  0 <= other.cut - sampled.cut <= other.reach
+    and covers(sampled.load.exposures, other.load.exposures)
+}
+
 // The rest says what the archive has to hold, going by the records alone.
 
 pub spec fn is_archive(

@@ -1,0 +1,34 @@
+// Chooses which untested harvests to sample for one limit, so that their tests screen the rest.
+import ./screening
+import ./screens { Untested }
+
+pub type Shortlist {
+  pub readonly listed: List<Untested> = [],
+  pub readonly candidates: ProofOnly<List<Untested>> = proof_only([]),
+}
+  // Clean tests of those that are listed would clear every candidate.
+  claim every candidate in @candidates {
+    any chosen in @listed {
+      identical(chosen, candidate) or screening.would_screen(chosen, candidate)
+    }
+  }
+
+pub fn Shortlist.new() -> Shortlist { Shortlist {} }
+
+// Candidates have to come by date of cut, and within a day, the preferred ones first.
+pub fn Shortlist.add(edit self, take candidate: Untested) {
+  claim identical(@candidates, old @candidates + [candidate])
+
+  @candidates = proof_only(@candidates + [candidate])
+  recent = @listed.partition_point(chosen => candidate.cut - chosen.cut > candidate.reach)
+  if @listed[recent..].any(chosen => candidate.is_covered_by(chosen.cut, chosen.load)) { return }
+
+  // It replaces those of the same day that it would screen, since it would also screen all that
+  // they would.
+  var same_day = @listed.split_off(@listed.partition_point(chosen => chosen.cut < candidate.cut))
+  same_day.retain(
+    chosen => chosen.cut != candidate.cut or not chosen.is_covered_by(candidate.cut, candidate.load)
+  )
+  @listed.append(same_day)
+  @listed.push(candidate)
+}
