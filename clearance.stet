@@ -7,6 +7,7 @@ import ./src/blockers
 import ./src/buyers
 import ./src/clearance as deciding
 import ./src/evidence
+import ./src/orders
 import ./src/outlines
 import ./src/problems
 import ./src/records
@@ -49,6 +50,7 @@ pub type Exposure = evidence.Exposure
 pub type Source = evidence.Source
 pub type LabResult = evidence.LabResult
 pub type NeededTest = waiting.NeededTest
+pub type Order = orders.Order
 
 // The names and numbers in both.
 pub type Name = records.Name

@@ -8,6 +8,7 @@ import ./catalog { Catalog }
 import ./evidence { Evidence, Exposure, Fruit }
 import ./gathering { is_exposure, is_fruit_of }
 import ./grounds
+import ./orders { Order }
 import ./problems { Problem }
 import ./records { Harvest, Lot, Name, Records }
 import ./screening
@@ -90,7 +91,7 @@ pub fn Plantation.lot_ids(self) -> List<Text> { @lots.keys() }
 
 pub fn Plantation.harvest_ids(self) -> List<Text> { @tracer.harvest_ids() }
 
-// This and the next two return none for an id that isn't in the records.
+// This and the next three return none for an id that isn't in the records.
 pub fn Plantation.clear_lot(self, id: Str) -> Clearance? {
   claim never panics
   claim (result is none) == every lot in @tracer.supplied.lots { lot.id != id }
@@ -132,6 +133,13 @@ pub fn Plantation.clear_harvest(self, id: Str) -> Clearance? {
 
   if not @tracer.has(id) { return none }
   decide([@tracer.fruit(id)], @buyers, @archive)
+}
+
+// The tests to order for each buyer, so that it takes those of these lots that lack only tests.
+pub fn Plantation.samples(self, lot_ids: [Text]) -> List<Order>? {
+  var lots = List<List<Text>>()
+  for id in lot_ids { lots.push(try @lots.get(id)) }
+  orders.for_lots(lots, @buyers, @tracer, @archive)
 }
 
 // All that reached a harvest, by ingredient in sorted order. A record appears once for each way

@@ -32,6 +32,7 @@ test "an id that isn't in the records has no answer" {
   expect plantation.clear_lot("H1") is none
   expect plantation.clear_harvest("L1") is none
   expect plantation.exposures("L1") is none
+  expect plantation.samples(["L1", "H1"]) is none
 }
 
 test "a lot that's repeated, or has an unknown harvest, is refused" {

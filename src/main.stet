@@ -13,6 +13,7 @@ type Command =
   | lots(Selection)       // say who may receive each packed lot, and what blocks the rest
   | harvests(Selection)   // say the same for each block's harvest
   | exposures(Selection)  // list what each harvest was exposed to
+  | samples(Selection)    // list the tests to order for each buyer, for lots that lack only tests
 
 data Selection {
   file: cli.File,
@@ -29,9 +30,9 @@ fn load(file: cli.File) -> Plantation {
 }
 
 fn run(command: Command) {
-  :lots(selection) | :harvests(selection) | :exposures(selection) = command
+  :lots(selection) | :harvests(selection) | :exposures(selection) | :samples(selection) = command
   plantation = load(selection.file)
-  (kind, all_ids) = if command is :lots(_) {
+  (kind, all_ids) = if command is :lots(_) | :samples(_) {
     ("lot", plantation.lot_ids())
   } else {
     ("harvest", plantation.harvest_ids())
@@ -42,22 +43,26 @@ fn run(command: Command) {
     fail Failure.bad_input("there's no {kind} \"{id}\"")
   }
 
+  ids = if selection.ids.is_empty() { all_ids } else { selection.ids }
   io.with_stdout(print => {
-    for id in if selection.ids.is_empty() { all_ids } else { selection.ids } {
-      print(section(plantation, command, id) else panic("the ids were checked"))
+    match command {
+      :lots(_) => for id in ids {
+        print(report.of_clearance("Lot {id}", checked(plantation.clear_lot(id))))
+      }
+      :harvests(_) => for id in ids {
+        print(report.of_clearance("Harvest {id}", checked(plantation.clear_harvest(id))))
+      }
+      :exposures(_) => for id in ids {
+        print(report.of_exposures("Harvest {id}", checked(plantation.exposures(id))))
+      }
+      :samples(_) => for order in checked(plantation.samples(ids)) { print(report.of_order(order)) }
     }
   }) catch e {
     fail Failure.write_failed("the output is incomplete: {e}")
   }
 }
 
-fn section(plantation: Plantation, command: Command, id: Str) -> Text? {
-  match command {
-    :lots(_) => report.of_clearance("Lot {id}", try plantation.clear_lot(id))
-    :harvests(_) => report.of_clearance("Harvest {id}", try plantation.clear_harvest(id))
-    :exposures(_) => report.of_exposures("Harvest {id}", try plantation.exposures(id))
-  }
-}
+fn checked<T>(take answer: T?) -> T { answer else panic("the ids were checked") }
 
 fn report_error(exit_code: u8, message: Str) -> u8 {
   io.report(exit_code, "clearance: {system.unquoted_line(message)}")

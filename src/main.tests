@@ -111,6 +111,7 @@ test "a wrong file, id or command prints no verdict" with scenarios {
     expect run_command("lots x") == refusal(`"x": no such file or folder`)
     expect run_command("lots in L1 H1") == refusal(`there's no lot "H1"`)
     expect run_command("exposures in L1") == refusal(`there's no harvest "L1"`)
+    expect run_command("samples in L1 H1") == refusal(`there's no lot "H1"`)
     expect run_command("ship in") is CommandResult { exit_code: 2, stdout: "", .. }
   })
 }
@@ -170,7 +171,7 @@ test "blocks that overlap print no report, even if nothing was cut or sprayed on
   )
 
   with_records(source, () => {
-    for command in ["lots", "harvests", "exposures"] {
+    for command in ["lots", "harvests", "exposures", "samples"] {
       expect run_command("{command} in")
         == refusal("the blocks {names} overlap by more than 5% of the smaller one's area")
     }
@@ -707,5 +708,95 @@ test "a screen lifts no other refusal, and doesn't count toward a date" with sce
     """
   with_records(five_blocks(lists), () => {
     expect run_command("lots in") == CommandResult { stdout }
+  })
+}
+
+test "samples lists the tests to order for each buyer, for all lots or some" with scenarios {
+  lists = `
+    "lab_tests": [],
+    "treatments": [
+      {"id": "T1", "date": "2027-03-01", "product": "Manco Flow", "blocks": ["A", "B", "E"],
+       "units_per_hectare": 1, "drift_meters": 0},
+      {"id": "T2", "date": "2027-03-01", "product": "Manco 80", "blocks": ["C", "D"],
+       "units_per_hectare": 1, "drift_meters": 0},
+      {"id": "T3", "date": "2027-03-01", "product": "Clor 48", "blocks": ["E"],
+       "units_per_hectare": 1, "drift_meters": 0}
+    ],
+    "harvests": [
+      {"id": "H1", "block": "A", "date": "2027-03-18"},
+      {"id": "H2", "block": "A", "date": "2027-03-10"},
+      {"id": "H3", "block": "C", "date": "2027-03-10"},
+      {"id": "H4", "block": "D", "date": "2027-03-10"},
+      {"id": "H5", "block": "B", "date": "2027-03-17"},
+      {"id": "H6", "block": "E", "date": "2027-03-09"}
+    ],
+    "tank_log": [
+      {"id": "W1", "date": "2027-03-17", "tank": "Main", "event": {"add": "Crown Dip"}},
+      {"id": "W2", "date": "2027-03-17", "tank": "Main", "event": {"wash": ["H5"]}}
+    ],
+    "lots": [
+      {"id": "L1", "harvests": ["H1"]},
+      {"id": "L2", "harvests": ["H2", "H4", "H3"]},
+      {"id": "L3", "harvests": ["H5"]},
+      {"id": "L4", "harvests": ["H6"]}
+    ],
+    "buyers": [
+      {"name": "Hamburg", "banned": ["chlorpyrifos"],
+       "residue_limits": {"imazalil": 2, "mancozeb": 0.05}, "testing": "if_exposed",
+       "screen_days": 7},
+      {"name": "Yokohama", "residue_limits": {"imazalil": 0, "mancozeb": 2},
+       "testing": "if_exposed"},
+      {"name": "Valparaíso", "waiting_days": {"mancozeb": 3}}
+    ]
+    `
+
+  for_all = """
+    Hamburg
+      test H3 for mancozeb, after its wash, to 0.05 mg/kg or finer
+      test H5 for imazalil, after its wash, to 2 mg/kg or finer
+      test H1 for mancozeb, after its wash, to 0.05 mg/kg or finer
+    Yokohama
+      test H6 for mancozeb, after its wash, to 2 mg/kg or finer
+      test H2 for mancozeb, after its wash, to 2 mg/kg or finer
+      test H3 for mancozeb, after its wash, to 2 mg/kg or finer
+      test H4 for mancozeb, after its wash, to 2 mg/kg or finer
+      test H1 for mancozeb, after its wash, to 2 mg/kg or finer
+    Valparaíso
+      nothing to test
+
+    """
+  for_some = """
+    Hamburg
+      test H5 for imazalil, after its wash, to 2 mg/kg or finer
+      test H5 for mancozeb, after its wash, to 0.05 mg/kg or finer
+    Yokohama
+      test H1 for mancozeb, after its wash, to 2 mg/kg or finer
+    Valparaíso
+      nothing to test
+
+    """
+  with_records(five_blocks(lists), () => {
+    expect run_command("samples in") == CommandResult { stdout: for_all }
+    expect run_command("samples in L3 L1") == CommandResult { stdout: for_some }
+    expect run_command("samples in L1 L3 L1") == CommandResult { stdout: for_some }
+  })
+}
+
+test "screen_days can't be negative" with scenarios {
+  lists = `
+    "treatments": [], "tank_log": [], "lab_tests": [],
+    "harvests": [
+      {"id": "H1", "block": "A", "date": "2027-03-10"}
+    ],
+    "lots": [
+      {"id": "L1", "harvests": ["H1"]}
+    ],
+    "buyers": [
+      {"name": "Hamburg", "residue_limits": {"mancozeb": 0.05}, "screen_days": -1}
+    ]
+    `
+
+  with_records(five_blocks(lists), () => {
+    expect run_command("samples in") == refusal(`"buyers[0].screen_days": must be at least 0`)
   })
 }

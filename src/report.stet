@@ -3,6 +3,7 @@ import time { Date }
 import ./blockers { Blocker, Breach }
 import ./clearance { Clearance }
 import ./evidence { Day, Exposure, LabResult }
+import ./orders { Order }
 import ./verdicts { Verdict }
 import ./waiting { NeededTest }
 
@@ -34,6 +35,13 @@ pub fn of_exposures(title: Str, by_ingredient: Map<Text, List<Exposure>>) -> Tex
     add_exposures(edit text, exposures, indent: "    ")
   }
 
+  text
+}
+
+pub fn of_order(order: Order) -> Text {
+  var text = "{order.buyer}\n"
+  if order.tests.is_empty() { text.add("  nothing to test\n") }
+  for needed in order.tests { text.add("  {instruction(needed)}\n") }
   text
 }
 

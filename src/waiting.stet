@@ -24,6 +24,13 @@ pub fn earliest_day(lot: [Fruit], buyer: Buyer) -> Day? {
   }
 }
 
+// Whether the lot would pass as it is, given clean results in tests that a laboratory could do.
+pub fn would_pass_if_tested(lot: [Fruit], buyer: Buyer) -> Bool {
+  claim result == acceptance.would_accept(buyer, lot, first_day)
+
+  next_chance(lot, buyer, first_day) == first_day
+}
+
 // Each of these functions returns `day` if the fruit would pass on it. Otherwise it skips ahead
 // over days on which the fruit is sure to fail, and returns none if that's all of them.
 fn next_chance(lot: [Fruit], buyer: Buyer, day: Day) -> Day? {

@@ -31,4 +31,5 @@ expect_text out usage
 if [ -w /dev/full ]; then
   expect_exit 3 sh -c '"$0" lots "$1" > /dev/full' "$PROGRAM" "$examples/plantation.json"
   expect_text err 'the output is incomplete'
+  expect_exit 3 sh -c '"$0" samples "$1" > /dev/full' "$PROGRAM" "$examples/plantation.json"
 fi

@@ -1,5 +1,8 @@
 // Uses the library as another project would, so it sees only what the package offers.
-import clearance { Block, BuyerTerms, Harvest, Plantation, Problem, Product, Records, Treatment }
+import clearance {
+  Block, BuyerTerms, Harvest, LabTest, NeededTest, Order, Plantation, Problem, Product, Reading,
+  Records, Screen, Treatment,
+}
 import time { Date }
 
 const example: Str = embed "../examples/plantation.json"
@@ -47,4 +50,19 @@ test "a caller can build records, and tell what's wrong with them" {
 
   supplied.blocks.push(Block { id: "B", outline: [(1, 1), (2, 1), (1, 2)] })
   expect Plantation(supplied) fails Problem.overlapping_blocks("A", "B")
+}
+
+test "a caller can ask what to sample, and then read the screens" {
+  var supplied = clearance.parse(example)
+  residue_limits: Map<Text, clearance.Residue> = Map.of_pairs([("mancozeb", 2)])
+  supplied.buyers = [BuyerTerms { name: "Lima", residue_limits, screen_days: 0 }]
+  needed = NeededTest { harvest: "H2", ingredient: "mancozeb", limit: 2 }
+  expect Plantation(supplied).samples(["L2"]) == [Order { buyer: "Lima", tests: [needed] }]
+
+  results = Map.of_pairs([(needed.ingredient, Reading { found: 0, reporting_limit: 2 })])
+  supplied.lab_tests.push(LabTest { id: "R2", harvests: ["H2"], stage: :after_wash, results })
+  cleared = try Plantation(supplied).clear_lot("L2")
+  expect cleared.permitted == ["Lima"]
+  expect cleared.screens["Lima"]
+    == [Screen { harvest: "H1", ingredient: "mancozeb", record: "R2", sampled: "H2" }]
 }
