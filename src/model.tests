@@ -373,6 +373,43 @@ pub fn Model.tests_then(self, lot: [Pick], buyer: Buyer) -> List<(Pick, Ingredie
   tests
 }
 
+// The tests that `samples` lists for all of the lots.
+pub fn Model.samples(self, buyer: Buyer) -> List<(Pick, Ingredient, Int)> {
+  lots = @world.lots.filter(lot => @lacks_only_tests(lot, buyer))
+  by_date = [0, 1, 2, 3].map(pick => Pick(pick)).sorted_by(pick => @world.harvests[pick].1)
+  var tests = List<(Pick, Ingredient, Int)>()
+  for pick in by_date {
+    for (ingredient, term) in Set.of(buyer.terms) {
+      :residue(limit) = term else continue
+      candidates = by_date.filter(
+        other => lots.any(lot => lot.has(other)) and @is_refused(other, buyer, ingredient, term)
+      )
+      is_skipped = candidates.any(other => {
+        is_same_day = other != pick and @world.harvests[other].1 == @world.harvests[pick].1
+        is_preferred = other < pick or not @stands_for(pick, other, buyer, ingredient, limit)
+        @stands_for(other, pick, buyer, ingredient, limit)
+          and (tests.has((other, ingredient, limit)) or (is_same_day and is_preferred))
+      })
+
+      if candidates.has(pick) and not is_skipped { tests.push((pick, ingredient, limit)) }
+    }
+  }
+
+  tests
+}
+
+fn Model.is_refused(self, pick: Pick, buyer: Buyer, ingredient: Ingredient, term: Term) -> Bool {
+  not @faults(pick, buyer, ingredient, term, 0).is_empty()
+    and @screen(pick, buyer, ingredient, term) is none
+}
+
+fn Model.lacks_only_tests(self, lot: [Pick], buyer: Buyer) -> Bool {
+  lot.all(pick => buyer.terms.all(((ingredient, term)) => {
+    word = @faults(pick, buyer, ingredient, term, 0).first() else return true
+    word == "unproved" and term != :residue(0)
+  }))
+}
+
 // The rest compares the library's answers with the model's.
 
 table word(reason: Reason) -> Str {

@@ -195,6 +195,38 @@ fn expect_exposures(world: World) {
   }
 }
 
+// A random plantation seldom has many untested harvests on one day.
+fn sampling_worlds(drawn: World) -> List<World> {
+  world = laid_out(drawn)
+  untested = World { ..world.with_screens(), lab_tests: [] }
+  [world, world.with_screens(), world.with_screens().with_split_cuts(), untested]
+}
+
+fn sample_reports(world: World) -> List<Text> {
+  plantation = Plantation(world.records())
+  orders = plantation.samples(plantation.lot_ids()) else panic("the lots are listed")
+  orders.map(order => report.of_order(order))
+}
+
+test "each buyer's list of samples says what the model does" (drawn: World) {
+  for world in sampling_worlds(drawn) {
+    model = Model(world)
+    texts = sample_reports(world)
+    expect texts.size == world.buyers.size
+    for index, buyer in world.buyers {
+      lines = model.samples(buyer).map(
+        ((
+          pick,
+          ingredient,
+          limit,
+        )) => "  test H{pick} for {ingredient.name}, after its wash, to {limit} mg/kg or finer\n"
+      )
+      expect texts[index]
+        == "B{index}\n{if lines.is_empty() { "  nothing to test\n" } else { lines.join("") }}"
+    }
+  }
+}
+
 // The rest doesn't use the model. It changes the records as a manager would, and asks again.
 
 fn lot_report(supplied: records.Records, lot: Int) -> Text {
@@ -251,13 +283,19 @@ fn orders_under(advice: Str, text: Str) -> List<Order> {
   var orders = List<Order>()
   for line in (text.cut_text(advice).1 else panic("the advice was found")).lines()[1..] {
     if not line.starts_with("    ") { break }
-    ["then", "test", harvest, "for", ingredient, .., limit, "mg/kg", "or", "finer"] =
-      line.words().list() else continue
-    reporting_limit = Residue(limit.to_int() else panic("a world's limits are whole"))
-    orders.push(Order { harvest, ingredient: ingredient.trim_suffix(","), reporting_limit })
+    if line.strip_prefix("    then ") is some(rest) and order_in(rest) is some(order) {
+      orders.push(order)
+    }
   }
 
   orders
+}
+
+fn order_in(line: Str) -> Order? {
+  ["test", harvest, "for", ingredient, .., limit, "mg/kg", "or", "finer"] =
+    line.words().list() else return none
+  reporting_limit = Residue(limit.to_int() else panic("a world's limits are whole"))
+  Order { harvest, ingredient: ingredient.trim_suffix(","), reporting_limit }
 }
 
 fn every_order() -> List<Order> {
@@ -292,6 +330,19 @@ fn expect_sound_advice(world: World) {
         for earlier in 0..day {
           expect not lot_report(put_off(world, earlier, every_order()), lot).contains(permit)
         }
+      }
+    }
+  }
+}
+
+test "ordering the listed samples clears each lot that testing every harvest would" (drawn: World) {
+  for world in sampling_worlds(drawn) {
+    all_tested = Plantation(put_off(world, 0, every_order()))
+    for buyer, text in sample_reports(world) {
+      sampled = Plantation(put_off(world, 0, text.lines().filter_map(line => order_in(line))))
+      for lot in sampled.lot_ids() {
+        expect (try sampled.clear_lot(lot)).permitted.has("B{buyer}")
+          == (try all_tested.clear_lot(lot)).permitted.has("B{buyer}")
       }
     }
   }
