@@ -1,8 +1,12 @@
 // Files the laboratory's results by ingredient, for screens, which look beyond a harvest's own.
-import ./evidence { Day, Fruit, LabResult, Residue, no_evidence }
+part proofs/archives
+
+import ./catalog { Catalog }
+import ./evidence { Day, Evidence, Fruit, LabResult, Residue, no_evidence }
+import ./gathering { cut_of, reports }
 import ./loads { Load }
-import ./records { LabTest }
-import ./screening
+import ./records { Harvest, LabTest, Records }
+import ./screening { measurements_in, samples_in }
 import ./tracing { Tracer }
 
 // A result for one harvest alone, from after its wash.
@@ -22,31 +26,134 @@ pub fn Archive.new(lab_tests: [LabTest], tracer: Tracer) -> Archive {
     screening.is_archive(result, lab_tests, tracer.supplied, tracer.known)
   }
 
-  var archive = Archive {}
-  for lab_test in lab_tests {
+  var samples = Map<Text, List<Sample>>(), measurements = Map<Text, List<Measurement>>()
+  for at, lab_test in lab_tests {
+    invariant every ingredient: Text {
+      screening.are_samples(
+        samples_in(samples, ingredient),
+        ingredient,
+        lab_tests[..at],
+        tracer.supplied,
+        tracer.known,
+      )
+    }
+
+    invariant every ingredient: Text {
+      screening.are_measurements(
+        measurements_in(measurements, ingredient),
+        ingredient,
+        lab_tests[..at],
+        tracer.supplied,
+        tracer.known,
+      )
+    }
+
     results = tracing.results_of(lab_test, tracer.known)
-    for harvest in lab_test.harvests {
-      add_measurements(edit archive.measurements, results, tracer.cut(harvest))
+    spec old_measurements = measurements
+    cuts = lab_test.harvests.map(harvest => tracer.cut(harvest))
+    add_measurements(edit measurements, results, cuts)
+    prove every ingredient: Text {
+      screening.are_measurements(
+        measurements_in(measurements, ingredient),
+        ingredient,
+        lab_tests[..at + 1],
+        tracer.supplied,
+        tracer.known,
+      )
+    } by {
+      measurements_grow(
+        measurements_in(old_measurements, ingredient),
+        measurements_in(measurements, ingredient),
+        ingredient,
+        lab_tests[..at],
+        lab_test,
+        results,
+        cuts,
+        tracer.supplied,
+        tracer.known,
+      )
     }
 
     first = lab_test.harvests[0]
+    spec old_samples = samples
     if lab_test.stage is :after_wash and lab_test.harvests.all(harvest => harvest == first) {
-      add_samples(edit archive.samples, results, tracer.fruit(first))
+      fruit = tracer.fruit(first)
+      add_samples(edit samples, results, fruit)
+      prove every ingredient: Text {
+        screening.are_samples(
+          samples_in(samples, ingredient),
+          ingredient,
+          lab_tests[..at + 1],
+          tracer.supplied,
+          tracer.known,
+        )
+      } by {
+        samples_grow(
+          samples_in(old_samples, ingredient),
+          samples_in(samples, ingredient),
+          ingredient,
+          lab_tests[..at],
+          lab_test,
+          results,
+          fruit,
+          tracer.supplied,
+          tracer.known,
+        )
+      }
+    } else {
+      prove every ingredient: Text {
+        screening.are_samples(
+          samples_in(samples, ingredient),
+          ingredient,
+          lab_tests[..at + 1],
+          tracer.supplied,
+          tracer.known,
+        )
+      } by {
+        samples_stay(
+          samples_in(samples, ingredient),
+          ingredient,
+          lab_tests[..at],
+          lab_test,
+          tracer.supplied,
+          tracer.known,
+        )
+      }
     }
   }
 
-  archive
+  Archive { samples, measurements }
 }
 
 fn add_measurements(
   edit by_ingredient: Map<Text, List<Measurement>>,
   results: [(Text, LabResult)],
-  cut: Day,
+  cuts: [Day],
 ) {
-  for (ingredient, tested) in results {
+  claim every ingredient: Text {
+    has_measured(
+      measurements_in(old by_ingredient, ingredient),
+      measurements_in(by_ingredient, ingredient),
+      ingredient,
+      results,
+      cuts,
+    )
+  }
+
+  for at, (ingredient, tested) in results {
+    invariant every other: Text {
+      has_measured(
+        measurements_in(old by_ingredient, other),
+        measurements_in(by_ingredient, other),
+        other,
+        results[..at],
+        cuts,
+      )
+    }
+
     if tested.found == 0 { continue }
-    measured = Measurement { record: tested.record, cut, found: tested.found }
-    by_ingredient.get_or_insert(ingredient, []).push(measured)
+    measured = cuts.map(cut => Measurement { record: tested.record, cut, found: tested.found })
+    by_ingredient.get_or_insert(ingredient, []).append(measured)
   }
 }
 
@@ -55,7 +162,27 @@ fn add_samples(
   results: [(Text, LabResult)],
   fruit: Fruit,
 ) {
-  for (ingredient, tested) in results {
+  claim every ingredient: Text {
+    has_sampled(
+      samples_in(old by_ingredient, ingredient),
+      samples_in(by_ingredient, ingredient),
+      ingredient,
+      results,
+      fruit,
+    )
+  }
+
+  for at, (ingredient, tested) in results {
+    invariant every other: Text {
+      has_sampled(
+        samples_in(old by_ingredient, other),
+        samples_in(by_ingredient, other),
+        other,
+        results[..at],
+        fruit,
+      )
+    }
+
     known = fruit.by_ingredient.get(ingredient) else no_evidence
     by_ingredient.get_or_insert(ingredient, []).push(Sample {
       record: tested.record,

@@ -242,7 +242,19 @@ fn decide(lot: [Fruit], buyers: [Buyer], archive: Archive) -> Clearance {
   }
 
   var permitted = List<Text>(), refused = List<Verdict>(), screened = Map<Text, List<Screen>>()
-  for buyer in buyers {
+  for at, buyer in buyers {
+    invariant every name, _ in screened {
+      any done in buyers[..at] { done.name == name }
+    }
+
+    invariant if buyers.all_distinct(each => each.name) {
+      every done in buyers[..at] {
+        if acceptance.accepts(done, lot, archive) {
+          grounds.names_all_screens(screened.get(done.name) else [], lot, done, archive)
+        }
+      }
+    }
+
     verdict = verdicts.judge(lot, buyer, archive)
     if verdict.is_permitted() {
       if not verdict.screens.is_empty() { screened[verdict.buyer] = verdict.screens }

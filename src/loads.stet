@@ -40,6 +40,10 @@ pub fn Load.new(exposures: [Exposure]) -> Load {
 pub fn Load.covers(self, other: Load) -> Bool {
   claim result == screening.covers(@exposures, other.exposures)
 
+  prove every exposure in other.exposures {
+    if exposure.source is :additive(product) { other.additives.has(product) }
+  }
+
   other.doses.all(dose => @doses.any(own => own.matches(dose)))
     and other.additives.all(product => @additives.has(product))
 }

@@ -120,8 +120,8 @@ pub spec fn covers(sampled: [Exposure], untested: [Exposure]) -> Bool {
   }
 
   has_doses and every exposure in untested {
-    if exposure.source is :additive(_) {
-      any other in sampled { other.source == exposure.source }
+    if exposure.source is :additive(product) {
+      any other in sampled { other.source == :additive(product) }
     }
   }
 }
@@ -149,10 +149,9 @@ pub spec fn matches(sampled: Dose, untested: Dose) -> Bool {
   sampled.grams >= untested.grams and sampled.days <= untested.days and is_as_direct
 }
 
-// Whether a clean test of the one would be the other's screen.
-pub spec fn would_screen(sampled: Untested, other: Untested) -> Bool {
-  0 <= other.cut - sampled.cut <= other.reach
-    and covers(sampled.load.exposures, other.load.exposures)
+// Whether a clean test of fruit with this cut and these exposures would be its screen.
+pub spec fn is_covered(untested: Untested, cut: Int, exposures: [Exposure]) -> Bool {
+  0 <= untested.cut - cut <= untested.reach and covers(exposures, untested.load.exposures)
 }
 
 // The rest says what the archive has to hold, going by the records alone.

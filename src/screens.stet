@@ -1,6 +1,6 @@
 // Finds another harvest's test to stand in for one that a harvest lacks.
 import ./acceptance
-import ./archives { Archive, Measurement, filed }
+import ./archives { Archive, Measurement, Sample, filed }
 import ./blockers
 import ./buyers { Condition, ScreenDays }
 import ./evidence { Day, Exposure, Fruit, Residue, no_evidence }
@@ -72,8 +72,22 @@ fn reach_of(
   screen_days: ScreenDays?,
   excesses: [Measurement],
 ) -> Int {
+  claim every day: Int {
+    (0 <= cut - day <= result)
+      == (screen_days is some(days) and cut - days <= day <= cut and every excess in excesses {
+        not (day <= excess.cut <= cut) and not screening.was_carried(excess, exposures)
+      })
+  }
+
   var reach: Int = screen_days else return -1
-  for excess in excesses {
+  for at, excess in excesses {
+    invariant every day: Int {
+      (0 <= cut - day <= reach)
+        == (screen_days is some(days)
+          and cut - days <= day <= cut
+          and every done in excesses[..at] { not (day <= done.cut <= cut) })
+    }
+
     if excess.cut <= cut { reach = min(reach, cut - excess.cut - 1) }
   }
 
@@ -88,14 +102,35 @@ fn reach_of(
 
 // Whether a clean and fine enough test of fruit with this cut and load would be a screen.
 pub fn Untested.is_covered_by(self, cut: Day, load: Load) -> Bool {
+  claim result == screening.is_covered(self, cut, load.exposures)
+
   0 <= @cut - cut <= @reach and load.covers(@load)
 }
 
 // The screen that was cut latest, and then the first on record.
 pub fn Untested.screen(self, archive: Archive) -> Screen? {
+  spec filed_samples = screening.samples_in(archive.samples, @ingredient)
+
+  claim (result is none) == every sample in filed_samples { not @is_screened_by(sample) }
+  claim if result is some(screen) {
+    screen.harvest == @harvest
+      and screen.ingredient == @ingredient
+      and any sample in filed_samples {
+        screen.record == sample.record
+          and screen.sampled == sample.harvest
+          and @is_latest_screen(sample, filed_samples)
+      }
+  }
+
   samples = filed(archive.samples, @ingredient)
   var best: Size? = none
   for at, sample in samples {
+    invariant if best is some(chosen) {
+      chosen < at and @is_latest_screen(samples[chosen], samples[..at])
+    } else {
+      every done in samples[..at] { not @is_screened_by(done) }
+    }
+
     if best is some(chosen) and sample.cut <= samples[chosen].cut { continue }
     if sample.reporting_limit <= @limit and @is_covered_by(sample.cut, sample.load) { best = at }
   }
@@ -106,5 +141,15 @@ pub fn Untested.screen(self, archive: Archive) -> Screen? {
     ingredient: @ingredient,
     record: sample.record,
     sampled: sample.harvest,
+  }
+}
+
+spec fn Untested.is_screened_by(self, sample: Sample) -> Bool {
+  sample.reporting_limit <= @limit and screening.is_covered(self, sample.cut, sample.load.exposures)
+}
+
+spec fn Untested.is_latest_screen(self, sample: Sample, samples: [Sample]) -> Bool {
+  @is_screened_by(sample) and every other in samples {
+    if @is_screened_by(other) { other.cut <= sample.cut }
   }
 }

@@ -9,7 +9,8 @@ pub type Shortlist {
   // Clean tests of those that are listed would clear every candidate.
   claim every candidate in @candidates {
     any chosen in @listed {
-      identical(chosen, candidate) or screening.would_screen(chosen, candidate)
+      identical(chosen, candidate)
+        or screening.is_covered(candidate, chosen.cut, chosen.load.exposures)
     }
   }
 

@@ -5,6 +5,7 @@ import ./blockers { Blocker }
 import ./buyers { Buyer }
 import ./evidence { Day, Fruit, first_day, last_day }
 import ./grounds
+import ./screening
 import ./screens { Screen }
 import ./waiting { NeededTest }
 
@@ -48,8 +49,27 @@ pub fn judge(lot: [Fruit], buyer: Buyer, archive: Archive) -> Verdict {
   }
 
   var found = List<Blocker>(), screened = List<Screen>()
-  for fruit in lot {
-    for condition in buyer.conditions {
+  for at, fruit in lot {
+    invariant grounds.names_all_screens(screened, lot[..at], buyer, archive)
+
+    spec before = screened
+    for index, condition in buyer.conditions {
+      invariant every screen in before { screened.has(screen) }
+      invariant every done in buyer.conditions[..index] {
+        if screening.is_screened(fruit, done, buyer.screen_days, archive) {
+          any screen in screened {
+            screening.names_screen(screen, fruit, done, buyer.screen_days, archive)
+          }
+        }
+      }
+
+      invariant every screen in screened {
+        before.has(screen) or any done in buyer.conditions {
+          screening.is_screened(fruit, done, buyer.screen_days, archive)
+            and screening.names_screen(screen, fruit, done, buyer.screen_days, archive)
+        }
+      }
+
       if screens.find(fruit, condition, buyer.screen_days, archive) is some(screen) {
         screened.push(screen)
       } else if blockers.find(fruit, condition, buyer.season_starts) is some(blocker) {

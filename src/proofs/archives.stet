@@ -1,0 +1,162 @@
+// The terms and lemmas that the proofs in archives.stet use along the way.
+part of archives
+
+spec fn has_measured(
+  before: [Measurement],
+  after: [Measurement],
+  ingredient: Text,
+  results: [(Text, LabResult)],
+  cuts: [Day],
+) -> Bool {
+  every measured: Measurement {
+    after.has(measured)
+      == (before.has(measured)
+        or (cuts.has(measured.cut) and any (name, tested) in results {
+          name == ingredient
+            and tested.found > 0
+            and measured.record == tested.record
+            and measured.found == tested.found
+        }))
+  }
+}
+
+proof fn measurements_grow(
+  before: [Measurement],
+  after: [Measurement],
+  ingredient: Text,
+  done: [LabTest],
+  lab_test: LabTest,
+  results: [(Text, LabResult)],
+  cuts: [Day],
+  supplied: Records,
+  known: Catalog,
+) {
+  require screening.are_measurements(before, ingredient, done, supplied, known)
+  require gathering.are_results_of(results, lab_test, known)
+  require has_measured(before, after, ingredient, results, cuts)
+  require every cut: Day {
+    cuts.has(cut)
+      == any harvest in supplied.harvests { is_in(harvest, lab_test) and cut == cut_of(harvest) }
+  }
+
+  claim screening.are_measurements(after, ingredient, done + [lab_test], supplied, known)
+
+  reports_grow(ingredient, done, lab_test, results, known)
+}
+
+spec fn is_in(harvest: Harvest, lab_test: LabTest) -> Bool {
+  any id in lab_test.harvests { id == harvest.id }
+}
+
+proof fn reports_grow(
+  ingredient: Text,
+  done: [LabTest],
+  lab_test: LabTest,
+  results: [(Text, LabResult)],
+  known: Catalog,
+) {
+  require gathering.are_results_of(results, lab_test, known)
+
+  claim every harvest: Harvest {
+    every tested: LabResult {
+      screening.is_reported(tested, ingredient, harvest, done + [lab_test], known)
+        == (screening.is_reported(tested, ingredient, harvest, done, known)
+          or (is_in(harvest, lab_test) and results.has((ingredient, tested))))
+    }
+  }
+}
+
+spec fn has_sampled(
+  before: [Sample],
+  after: [Sample],
+  ingredient: Text,
+  results: [(Text, LabResult)],
+  fruit: Fruit,
+) -> Bool {
+  gained = results.filter(pair => pair.0 == ingredient)
+  after.size == before.size + gained.size
+    and (every at in 0..before.size { identical(after[at], before[at]) })
+    and every at, pair in gained { is_from(after[before.size + at], pair.1, ingredient, fruit) }
+}
+
+spec fn is_from(sample: Sample, tested: LabResult, ingredient: Text, fruit: Fruit) -> Bool {
+  sample.record == tested.record
+    and sample.reporting_limit == tested.reporting_limit
+    and sample.harvest == fruit.harvest
+    and sample.cut == fruit.cut
+    and sample.load.exposures == (fruit.by_ingredient.get(ingredient) else Evidence {}).exposures
+}
+
+proof fn samples_grow(
+  before: [Sample],
+  after: [Sample],
+  ingredient: Text,
+  done: [LabTest],
+  lab_test: LabTest,
+  results: [(Text, LabResult)],
+  fruit: Fruit,
+  supplied: Records,
+  known: Catalog,
+) {
+  require screening.are_samples(before, ingredient, done, supplied, known)
+  require gathering.are_results_of(results, lab_test, known)
+  require has_sampled(before, after, ingredient, results, fruit)
+  require lab_test.stage == :after_wash,
+    every id in lab_test.harvests { id == lab_test.harvests[0] }
+  require any harvest in supplied.harvests { is_in(harvest, lab_test) }
+  require every harvest in supplied.harvests {
+    if is_in(harvest, lab_test) { gathering.is_fruit_of(fruit, harvest, supplied, known) }
+  }
+
+  claim screening.are_samples(after, ingredient, done + [lab_test], supplied, known)
+
+  reports_grow(ingredient, done, lab_test, results, known)
+  prove every tested: LabResult {
+    if results.has((ingredient, tested)) { screening.is_sole_and_washed(tested) }
+  }
+
+  prove every harvest in supplied.harvests {
+    every tested: LabResult {
+      every sample in after {
+        if is_in(harvest, lab_test) and is_from(sample, tested, ingredient, fruit) {
+          screening.is_sample(sample, tested, ingredient, harvest, supplied, known)
+        }
+      }
+    }
+  }
+
+  prove every tested: LabResult {
+    if results.has((ingredient, tested)) {
+      any sample in after { is_from(sample, tested, ingredient, fruit) }
+    }
+  }
+
+  prove every sample in after {
+    (any earlier in before { identical(earlier, sample) }) or any tested: LabResult {
+      results.has((ingredient, tested)) and is_from(sample, tested, ingredient, fruit)
+    }
+  }
+}
+
+proof fn samples_stay(
+  samples: [Sample],
+  ingredient: Text,
+  done: [LabTest],
+  lab_test: LabTest,
+  supplied: Records,
+  known: Catalog,
+) {
+  require screening.are_samples(samples, ingredient, done, supplied, known)
+  require lab_test.stage != :after_wash
+    or any id in lab_test.harvests { id != lab_test.harvests[0] }
+
+  claim screening.are_samples(samples, ingredient, done + [lab_test], supplied, known)
+
+  prove every harvest in supplied.harvests {
+    every tested: LabResult {
+      if reports(lab_test, tested, ingredient, harvest.id, known) {
+        not screening.is_sole_and_washed(tested)
+      }
+    }
+  }
+}
