@@ -239,3 +239,24 @@ pub proof fn retesting_hides_nothing(
 
   claim not judge(lot, buyer, archive).is_permitted()
 }
+
+// Accepting screens lifts no refusal but for a missing test, and moves no date.
+pub proof fn screens_excuse_only_missing_tests(
+  lot: [Fruit],
+  buyer: Buyer,
+  archive: Archive,
+  blocker: Blocker,
+) {
+  spec strict = Buyer { ..buyer, screen_days: none }
+
+  require judge(lot, strict, archive).blockers.has(blocker)
+  require blocker.breach.reason is not :residue_unproved(_)
+
+  claim any kept in judge(lot, buyer, archive).blockers {
+    kept.harvest == blocker.harvest
+      and kept.ingredient == blocker.ingredient
+      and kept.breach.reason == blocker.breach.reason
+  }
+
+  claim judge(lot, buyer, archive).wait_until == judge(lot, strict, archive).wait_until
+}

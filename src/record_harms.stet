@@ -1,15 +1,18 @@
 // What must never happen, from the records that a manager writes to the list of permitted buyers.
 // These claims are worded without the definitions that the code's own claims use, so that they
 // don't share a mistake in those. harms.stet has more, which start from a harvest's evidence.
-part proofs/record_harms
+part proofs/record_harms, proofs/screen_harms
 
+import time { Date }
 import ./acceptance
+import ./archives { Measurement }
 import ./buyers { Condition, Days, Rule }
 import ./catalog { key_of }
 import ./clearance { Clearance, Plantation }
 import ./evidence { Day, Evidence, Exposure, Fruit, Grams, LabResult, Residue, Source }
 import ./findings { Cutting, Finding }
 import ./gathering
+import ./loads { Dose }
 import ./records { Amount, BuyerTerms, Harvest, LabTest, Lot, Name, Records, TankEntry, Treatment }
 import ./screening
 import ./spraying
@@ -213,6 +216,129 @@ pub proof fn high_finding_never_ships(
   term_is_known(plantation, offer, name, rule)
   finding_is_result(plantation, name, finding, offer.harvest)
   breach_refuses(plantation, offer, name, rule)
+}
+
+// The buyer has this limit, and the harvest was never tested.
+spec fn is_untested(offer: Offer, name: Text, limit: Residue, supplied: Records) -> Bool {
+  is_on_record(offer, supplied)
+    and offer.buyer.residue_limits.get(name) == limit
+    and every lab_test in supplied.lab_tests { not lab_test.harvests.has(offer.harvest.id) }
+}
+
+spec fn was_sampled_lately(sampled: Harvest, offer: Offer, supplied: Records) -> Bool {
+  offer.buyer.screen_days is some(days)
+    and 0 <= age(sampled.date, offer.harvest) <= days
+    and any lab_test in supplied.lab_tests { lab_test.harvests.has(sampled.id) }
+}
+
+spec fn age(date: Date, harvest: Harvest) -> Int { harvest.date.day_number() - date.day_number() }
+
+// A treatment in the field, and a harvest that it fell on.
+pub spec data Spraying { treatment: Treatment, harvest: Harvest }
+
+spec fn is_no_milder(one: Spraying, other: Spraying, name: Text, supplied: Records) -> Bool {
+  on_label(one.treatment.product, name, supplied) is some(strength)
+    and on_label(other.treatment.product, name, supplied) is some(other_strength)
+    and fell_on(one.treatment, one.harvest, supplied)
+    and one.treatment.units_per_hectare.units * strength.units
+      >= other.treatment.units_per_hectare.units * other_strength.units
+    and age(one.treatment.date, one.harvest) <= age(other.treatment.date, other.harvest)
+    and (one.treatment.blocks.has(one.harvest.block)
+      or not other.treatment.blocks.has(other.harvest.block))
+}
+
+spec fn is_worse_than_samples(
+  treatment: Treatment,
+  offer: Offer,
+  name: Text,
+  supplied: Records,
+) -> Bool {
+  own = Spraying { treatment, harvest: offer.harvest }
+  every sampled in supplied.harvests {
+    every other in supplied.treatments {
+      not (was_sampled_lately(sampled, offer, supplied)
+        and is_no_milder(Spraying { treatment: other, harvest: sampled }, own, name, supplied))
+    }
+  }
+}
+
+// Untested fruit doesn't ship if its spray was heavier, fresher or more direct than any on the
+// samples.
+pub proof fn screen_never_clears_worse_fruit(
+  plantation: Plantation,
+  offer: Offer,
+  name: Text,
+  limit: Residue,
+  treatment: Treatment,
+) {
+  spec supplied = plantation.tracer.supplied
+
+  require is_untested(offer, name, limit, supplied)
+  require on_label(treatment.product, name, supplied) is not none,
+    fell_on(treatment, offer.harvest, supplied)
+  require is_worse_than_samples(treatment, offer, name, supplied)
+
+  claim if plantation.clear_lot(offer.lot.id) returns answer { refuses(answer, offer) }
+
+  spec condition = limit_condition(plantation, offer, name, limit)
+  term_is_known(plantation, offer, name, condition.rule)
+  prove every fruit: Fruit {
+    if gathering.is_fruit_of(fruit, offer.harvest, supplied, plantation.tracer.known) {
+      not acceptance.meets(fruit, condition, starts_of(offer))
+        and not screening.is_screened(fruit, condition, offer.buyer.screen_days, plantation.archive)
+    }
+  } by {
+    sprayed_fruit_is_unscreened(plantation, offer, name, limit, treatment, fruit)
+  }
+
+  breach_refuses(plantation, offer, name, condition.rule)
+}
+
+// Nor does it ship if a laboratory found too much in any fruit that was cut since the last sample,
+// or that shared its water.
+pub proof fn screen_never_outweighs_high_finding(
+  plantation: Plantation,
+  offer: Offer,
+  name: Text,
+  limit: Residue,
+  finding: Detection,
+) {
+  spec supplied = plantation.tracer.supplied
+
+  require is_untested(offer, name, limit, supplied), offer.buyer.testing == :always
+  require key_of(finding.name) == key_of(name), finding.amount > limit, was_found(finding, supplied)
+  require is_or_followed(offer.harvest, finding.sampled, supplied.tank_log)
+    or is_since_last_sample(finding, offer, supplied)
+
+  claim if plantation.clear_lot(offer.lot.id) returns answer { refuses(answer, offer) }
+
+  spec condition = limit_condition(plantation, offer, name, limit)
+  term_is_known(plantation, offer, name, condition.rule)
+  prove every fruit: Fruit {
+    if gathering.is_fruit_of(fruit, offer.harvest, supplied, plantation.tracer.known) {
+      not acceptance.meets(fruit, condition, starts_of(offer))
+        and not screening.is_screened(fruit, condition, offer.buyer.screen_days, plantation.archive)
+    }
+  } by {
+    untested_fruit_has_no_test(plantation, offer, name, limit, fruit)
+    suspect_fruit_is_unscreened(plantation, offer, name, limit, finding, fruit)
+  }
+
+  breach_refuses(plantation, offer, name, condition.rule)
+}
+
+spec fn was_found(finding: Detection, supplied: Records) -> Bool {
+  (any listed in supplied.lab_tests { identical(listed, finding.lab_test) })
+    and finding.lab_test.results.get(finding.name) is some(reading)
+    and reading.found == finding.amount
+    and finding.lab_test.harvests.has(finding.sampled.id)
+    and supplied.harvests.has(finding.sampled)
+}
+
+spec fn is_since_last_sample(finding: Detection, offer: Offer, supplied: Records) -> Bool {
+  age(finding.sampled.date, offer.harvest) >= 0 and every sampled in supplied.harvests {
+    if was_sampled_lately(sampled, offer, supplied) { age(sampled.date, finding.sampled) >= 0 }
+  }
 }
 
 // It was on the harvest's own block, and no season began between it and the cut.
