@@ -3,7 +3,7 @@ part proofs/archives
 
 import ./catalog { Catalog }
 import ./evidence { Day, Evidence, Fruit, LabResult, Residue, no_evidence }
-import ./gathering { cut_of, reports }
+import ./gathering { cut_of }
 import ./loads { Load }
 import ./records { Harvest, LabTest, Records }
 import ./screening { measurements_in, samples_in }

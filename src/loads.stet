@@ -23,9 +23,7 @@ pub fn Load.new(exposures: [Exposure]) -> Load {
   claim result.exposures == exposures
 
   var doses = List<Dose>(), additives = List<Text>()
-  for at, exposure in exposures {
-    invariant are_worst_doses(doses, exposures[..at]) and are_additives(additives, exposures[..at])
-
+  for exposure in exposures {
     if exposure.source is :additive(product) { additives.push_unique(product) }
     if dose_of(exposure) is some(dose) and not doses.any(kept => kept.matches(dose)) {
       doses.retain(kept => not dose.matches(kept))

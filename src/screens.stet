@@ -80,14 +80,7 @@ fn reach_of(
   }
 
   var reach: Int = screen_days else return -1
-  for at, excess in excesses {
-    invariant every day: Int {
-      (0 <= cut - day <= reach)
-        == (screen_days is some(days)
-          and cut - days <= day <= cut
-          and every done in excesses[..at] { not (day <= done.cut <= cut) })
-    }
-
+  for excess in excesses {
     if excess.cut <= cut { reach = min(reach, cut - excess.cut - 1) }
   }
 

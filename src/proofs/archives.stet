@@ -151,12 +151,4 @@ proof fn samples_stay(
     or any id in lab_test.harvests { id != lab_test.harvests[0] }
 
   claim screening.are_samples(samples, ingredient, done + [lab_test], supplied, known)
-
-  prove every harvest in supplied.harvests {
-    every tested: LabResult {
-      if reports(lab_test, tested, ingredient, harvest.id, known) {
-        not screening.is_sole_and_washed(tested)
-      }
-    }
-  }
 }

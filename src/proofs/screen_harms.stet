@@ -70,11 +70,7 @@ proof fn screen_is_on_record(
       }
   }
 
-  prove offer.buyer.screen_days is not none
-  prove any buyer in plantation.buyers { buyer.screen_days == offer.buyer.screen_days }
-  prove screening.is_archive(plantation.archive, supplied.lab_tests, supplied, known)
   spec samples = screening.samples_in(plantation.archive.samples, ingredient)
-  prove screening.are_samples(samples, ingredient, supplied.lab_tests, supplied, known)
   prove fruit.cut == offer.harvest.date.day_number()
   prove every sample in samples {
     every sampled in supplied.harvests {
@@ -274,7 +270,6 @@ proof fn suspect_fruit_is_unscreened(
   spec cut = gathering.cut_of(finding.sampled)
   spec measured = Measurement { record: lab_test.id, cut, found: finding.amount }
   prove known.spelling(finding.name) == ingredient
-  prove gathering.reports(lab_test, tested, ingredient, finding.sampled.id, known)
   prove screening.is_reported(tested, ingredient, finding.sampled, supplied.lab_tests, known)
   prove fruit.cut == offer.harvest.date.day_number()
   if is_or_followed(offer.harvest, finding.sampled, supplied.tank_log) {
@@ -296,10 +291,8 @@ proof fn suspect_fruit_is_unscreened(
     prove gathering.is_result(
       tested, ingredient, finding.sampled.id, supplied.lab_tests, supplied, known,
     )
-    prove washing.is_carrier(supplied.tank_log, finding.sampled.id, offer.harvest.id)
     prove gathering.is_exposure(exposure, ingredient, offer.harvest, supplied, known)
     prove screening.exposures_to(fruit, condition).has(exposure)
-    prove screening.was_carried(measured, screening.exposures_to(fruit, condition))
   }
 
   if screening.is_screened(fruit, condition, offer.buyer.screen_days, plantation.archive) {
