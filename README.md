@@ -1,6 +1,6 @@
 # Banana Market Clearance
 
-A library, with a small command, that decides which buyers may receive a plantation's bananas. It works out what each harvest was exposed to, on its own block, by drift and in shared wash tanks, and compares that and the laboratory's results with each buyer's conditions. For each lot it gives the permitted buyers, the records that block the others, and the earliest date that waiting would help.
+A library, with a small command, that decides which buyers may receive a plantation's bananas. It works out what each harvest was exposed to, on its own block, by drift and in shared wash tanks, and compares that and the laboratory's results with each buyer's conditions. For each lot it gives the permitted buyers, the records that block the others, and the earliest date that waiting would help. It also says which harvests to sample.
 
 ## The command
 
@@ -19,7 +19,7 @@ Lot L2
       T2: 860 g/ha on 2027-02-25
 ```
 
-`harvests` in place of `lots` gives the same for single harvests, and `exposures` lists what reached each one. With no ids, they report everything. The exit code is 0 for a report, even one with refusals, 2 for a mistake in the arguments or the records, and 3 if output was lost.
+`harvests` in place of `lots` gives the same for single harvests, and `exposures` lists what reached each one. `samples` says which tests to order (see below). With no ids, they report everything. The exit code is 0 for a report, even one with refusals, 2 for a mistake in the arguments or the records, and 3 if output was lost.
 
 **The date is for cutting.** Holding fruit that's already cut doesn't clear it. The date is the first on which the lot would pass if none of its fruit, or of the fruit that shared its water, had been cut earlier. It allows for every treatment on record, including later ones, and for any finding in a block's cut of that day. It assumes that the fruit is washed with the same fruit and additives as before. If the buyer would then need laboratory tests too, the report lists each one's harvest, ingredient and limit.
 
@@ -37,15 +37,48 @@ Start from [examples/plantation.json](examples/plantation.json). Every list has 
 | `tank_log` | `id`, `date`, `tank`, and an `event`: `"refill"`, `{"add": product}` or `{"wash": [harvests]}`. List them in the order that they happened, across all tanks. |
 | `lab_tests` | `id`, the `harvests` sampled, a `stage` (`before_wash` or `after_wash`), and `results`. Each ingredient's has `reporting_limit` and `found`, in mg/kg, with 0 for none found. |
 | `lots` | `id` and `harvests`. |
-| `buyers` | `name`, and any of `banned`, `waiting_days`, `season_starts`, `uses_per_season`, `grams_per_hectare_per_season`, `residue_limits` in mg/kg, and `testing` (`always`, the default, or `if_exposed`). |
+| `buyers` | `name`, and any of `banned`, `waiting_days`, `season_starts`, `uses_per_season`, `grams_per_hectare_per_season`, `residue_limits` in mg/kg, `testing` (`always`, the default, or `if_exposed`), and `screen_days`. |
 
 **Blocks may not overlap.** The records are refused if any two blocks share more than 5% of the smaller one's area, even if nothing was cut or sprayed on them. Neighboring surveys overlap by slivers, so blocks that share less count as touching, and a spray on one reaches the other only as drift.
 - For a spray on the whole farm, name every block in the treatment's `blocks`. Don't list a block for the farm.
 - For a field that lies inside another, cut the outer one into two or more blocks that go around it, and name all of those in each of the outer one's treatments. Name the inner field too, if it was sprayed with them.
 
-**A finding counts against the whole day's cut.** What a laboratory finds in one harvest also counts against every other with the same block and date, and is shown as `R1: found by a laboratory in H1` or `R1: found 0.3 mg/kg in H1`. The exception is a sample from after the wash, if a tank additive with that ingredient had reached the sampled harvest. A result never proves a limit for another harvest.
+**A finding counts against the whole day's cut.** What a laboratory finds in one harvest also counts against every other with the same block and date, and is shown as `R1: found by a laboratory in H1` or `R1: found 0.3 mg/kg in H1`. The exception is a sample from after the wash, if a tank additive with that ingredient had reached the sampled harvest. A result proves a limit for another harvest only as its screen.
 
-[NOTES.md](NOTES.md) has the finer rules, and the open questions.
+[NOTES.md](NOTES.md) has the finer rules.
+
+## Screens
+A buyer that accepts routine samples has `screen_days`, a whole number from 0 up. A harvest that lacks a test for one of its residue limits then meets that limit through another harvest's test, its screen, if all of these hold:
+
+1. The sample was of one harvest, taken after the wash, and tested finely enough.
+2. That harvest was cut the same day, or at most `screen_days` earlier.
+3. Each way that a treatment with that ingredient reached the untested harvest is matched by one that reached the sampled harvest: at least as many grams per hectare, no more days before the cut, and a route at least as direct. Its own block is most direct, then drift, then wash water. Drift and water count at the treatment's full rate. By water, the days run to the carrier's cut. One treatment may match several.
+4. Each additive product with that ingredient that reached the untested harvest reached the sampled one too.
+5. No result of any kind for that ingredient is over the buyer's limit in any harvest cut from the sample's day through the untested harvest's, and no result over the limit reached the untested harvest in wash water. Findings within the limit never stop a screen.
+
+`lots` and `harvests` show the evidence. If several screens would do, it's the one cut latest, and then the first in `lab_tests`.
+
+```text
+Lot L2
+  permitted: Hamburg
+    H2, imazalil: screened by R1 of H1
+```
+
+A screen excuses nothing but a missing test. A refusal leaves out the limits that a screen meets, but its date, and the tests listed with that, take no account of screens.
+
+## What to sample
+`samples FILE [ID...]` takes lots, or all of them if none is named, and lists the tests to order for each buyer.
+
+```text
+Hamburg
+  test H1 for imazalil, after its wash, to 0.01 mg/kg or finer
+Yokohama
+  nothing to test
+```
+
+If those tests find nothing, the buyer takes each of the lots that it refuses only for missing tests. That leaves out a lot that needs a test for a limit of 0, since none is fine enough.
+
+The candidates are those lots' harvests that lack a test and have no screen. They're taken by date of cut, and one is skipped if a clean test of one that's already listed, or of another that was cut that day, would be its screen. Of those that would screen each other, the first in `harvests` is listed. The lines are by date of cut, then in the order of `harvests`, then of the buyer's limits.
 
 ## The library
 Add it to another Stet project with `stet add DIR farm/clearance`, where DIR is this folder. [clearance.stet](clearance.stet) lists what it offers. It does no input or output. Records can be parsed from JSON, or built from the types in [src/records.stet](src/records.stet).
@@ -64,6 +97,8 @@ fn main() {
 }
 ```
 
+A `Clearance` has the `screens` of each permitted buyer that needed any, by its name, and a refused buyer's are in its `Verdict`. `plantation.samples(plantation.lot_ids())` returns an `Order` for each buyer, with its `tests`.
+
 ## What's proved, and what's tested
 These are proved for any records that `Plantation` accepts. The proofs run from the parsed records to the answers of `clear_lot`, `clear_harvest` and `exposures`. They take two things as given: whether two outlines are within a distance of each other, and whether they overlap.
 
@@ -73,23 +108,26 @@ These are proved for any records that `Plantation` accepts. The proofs run from 
 | Records with two blocks that overlap are never accepted. | clearance.stet, spraying.stet |
 | A harvest's exposures are exactly those that the records give it: by treatment, by drift, by a laboratory's finding in it or in the rest of its day's cut, and in wash water through any number of tanks. Its laboratory results are exactly its own and those findings. | gathering.stet, spraying.stet, washing.stet |
 | A season's uses and grams are those of the block's treatments, across all products, with none dropped or counted twice. | gathering.stet |
-| A lot is judged by every harvest that its record names, and by no other. A buyer is permitted exactly when each of those meets all of its bans, waiting periods, seasonal limits and residue limits. | clearance.stet, acceptance.stet |
-| A refusal lists each broken condition and no others, with the right harvest, reason, figures and records. | grounds.stet |
+| A lot is judged by every harvest that its record names, and by no other. A buyer is permitted exactly when each of those meets all of its bans, waiting periods, seasonal limits and residue limits, the last by its own test or by a screen. | clearance.stet, acceptance.stet |
+| A harvest that lacks only a test has a screen exactly when some test on record meets the five conditions above. Each limit that needed one has a screen named, and no other screen was cut later. | screening.stet, grounds.stet |
+| A refusal lists each broken condition that no screen meets, and no others, with the right harvest, reason, figures and records. | grounds.stet |
 | If a date is given, the lot would pass on it, given any tests that it needs then, and on no earlier date. The verdict lists exactly those tests. If a refusal has no date, then none would do, or only a test is missing. | verdicts.stet, acceptance.stet |
 | No block, harvest, product or ingredient that a record names is missing from its list. Clearing a lot or a harvest never crashes, unless memory runs out. | clearance.stet, tracing.stet |
 
 Two more files say what must never happen, in words of their own, in case those definitions are wrong.
-- src/record_harms.stet starts from the records. No buyer gets a lot with fruit that a banned spray or additive reached, that was cut inside a waiting period, or whose block went over a seasonal limit. Nor does one get fruit from a day's cut in which a laboratory found what it bans, or more than its limit. Its wording of wash water only covers one tank, and it leaves out a sample from after the wash if any additive on record has that ingredient.
-- src/harms.stet starts from a harvest's exposures and results. A mixed lot is permitted exactly when each of its harvests would be. Coarse tests never clear fruit that needs a test, and no retest outweighs a result over the limit. A refusal cites some record, unless what's wrong is a missing test. A grower who waits as told, and gets clean results in the tests that were listed, isn't refused again.
+- src/record_harms.stet starts from the records. No buyer gets a lot with fruit that a banned spray or additive reached, that was cut inside a waiting period, or whose block went over a seasonal limit. Nor does one get fruit from a day's cut in which a laboratory found what it bans, or more than its limit. A harvest that was never tested doesn't ship if a spray or drift on its block was heavier, fresher or more direct than each on the harvests sampled within `screen_days`. Nor does it go to a buyer that always wants tests, if a result over the limit was in its water, or in fruit cut from the last sample's day through its own. Its wording of wash water only covers one tank, and it leaves out a sample from after the wash if any additive on record has that ingredient.
+- src/harms.stet starts from a harvest's exposures and results. A mixed lot is permitted exactly when each of its harvests would be. Coarse tests, its own or another harvest's, never clear fruit that needs a test, and no retest or screen outweighs a result over the limit. If a lot is refused for anything but a missing test, screens leave that reason and the date as they are. A refusal cites some record, unless what's wrong is a missing test. A grower who waits as told, and gets clean results in the tests that were listed, isn't refused again.
 
 These are only tested:
 - The distance between two outlines, and so which blocks are near enough for drift.
 - The area that two outlines share, and so which blocks overlap. It's worked out in floating point.
 - Reading the JSON, accepting good records, and refusing other mistakes in them, such as a repeated id, an outline that crosses itself, an unlisted tank or a tank log that's out of order.
+- Which screen is named, of those that were cut on the same day.
+- What `samples` lists, and that the lots pass once those tests come back clean. Just one step of it is proved, in shortlists.stet: each candidate is listed, or would be screened by one that is.
 - The report's text, the order of its lines, and the command, including its lists of ids.
 
-The tests compare the whole library and the report's text with a slow model, on generated plantations of four blocks, four harvests, three lots and four buyers. They also change the records as the report advises, and expect the lot to pass. A script runs a year of 200 blocks, 10,400 harvests and 10 buyers, which takes a few seconds for each command. Others load 200 blocks of 800 corners each, which takes under a second, or a few seconds if they're long, slanting strips.
+The tests compare the whole library and the report's text with a slow model, on generated plantations of four blocks, four harvests, three lots and four buyers. They also change the records as the report advises, or add the tests that `samples` lists, and expect the lot to pass. A script runs a year of 200 blocks, 10,400 harvests and 10 buyers, which takes a few seconds for each command. Another gives such a year weekly screens for 6 ingredients, and takes about 10 seconds for each command. Others load 200 blocks of 800 corners each, which takes under a second, or a few seconds if they're long, slanting strips.
 
-**Long runs of shared water are slow.** The work for a harvest grows with the number of harvests that its water goes back to, times the treatments and findings on their blocks. That year has 30 harvests to each filling of the tank. With 200, a report on every lot takes about a minute. If the water goes back the whole year, each late harvest of a lot takes about 550 MB and over a second, and a report on every lot is impractical.
+**Long runs of shared water are slow.** The work for a harvest grows with the number of harvests that its water goes back to, times the treatments and findings on their blocks. That year has 30 harvests to each filling of the tank. With 200, a report on every lot takes about a minute. If the water goes back the whole year, each late harvest of a lot takes about 550 MB and over a second, and a report on every lot is impractical. If any buyer has `screen_days`, each sampled harvest is also traced as the records are loaded.
 
 Nothing can tell whether the records are complete. A treatment or a wash that nobody wrote down blocks nothing.

@@ -1,5 +1,5 @@
 // Decides which buyers may receive a plantation's bananas. This is all that another project sees.
-// Parse or build Records, make a Plantation of them, and ask that about a lot or a harvest.
+// Parse or build Records, make a Plantation of them, and ask that about its lots or harvests.
 pub module
 
 import json
