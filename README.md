@@ -115,7 +115,7 @@ These are proved for any records that `Plantation` accepts. The proofs run from 
 | No block, harvest, product or ingredient that a record names is missing from its list. Clearing a lot or a harvest never crashes, unless memory runs out. | clearance.stet, tracing.stet |
 
 Two more files say what must never happen, in words of their own, in case those definitions are wrong.
-- src/record_harms.stet starts from the records. No buyer gets a lot with fruit that a banned spray or additive reached, that was cut inside a waiting period, or whose block went over a seasonal limit. Nor does one get fruit from a day's cut in which a laboratory found what it bans, or more than its limit. A harvest that was never tested doesn't ship if a spray or drift on its block was heavier, fresher or more direct than each on the harvests sampled within `screen_days`. Nor does it go to a buyer that always wants tests, if a result over the limit was in its water, or in fruit cut from the last sample's day through its own. Its wording of wash water only covers one tank, and it leaves out a sample from after the wash if any additive on record has that ingredient.
+- src/record_harms.stet starts from the records. No buyer gets a lot with fruit that a banned spray or additive reached, that was cut inside a waiting period, or whose block went over a seasonal limit. Nor does one get fruit from a day's cut in which a laboratory found what it bans, or more than its limit. A harvest that was never tested doesn't ship if a spray or drift on its block was heavier, fresher or more direct than each on the harvests sampled within `screen_days`. Nor does it go to a buyer that always wants tests, if a laboratory found more than the limit in fruit that came before it in the water, or that was cut from the last sample's day through its own. Its wording of wash water only covers one tank, and it leaves out a sample from after the wash if any additive on record has that ingredient.
 - src/harms.stet starts from a harvest's exposures and results. A mixed lot is permitted exactly when each of its harvests would be. Coarse tests, its own or another harvest's, never clear fruit that needs a test, and no retest or screen outweighs a result over the limit. If a lot is refused for anything but a missing test, screens leave that reason and the date as they are. A refusal cites some record, unless what's wrong is a missing test. A grower who waits as told, and gets clean results in the tests that were listed, isn't refused again.
 
 These are only tested:

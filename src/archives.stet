@@ -28,98 +28,27 @@ pub fn Archive.new(lab_tests: [LabTest], tracer: Tracer) -> Archive {
 
   var samples = Map<Text, List<Sample>>(), measurements = Map<Text, List<Measurement>>()
   for at, lab_test in lab_tests {
-    invariant every ingredient: Text {
-      screening.are_samples(
-        samples_in(samples, ingredient),
-        ingredient,
-        lab_tests[..at],
-        tracer.supplied,
-        tracer.known,
-      )
-    }
+    invariant has_samples(samples, lab_tests[..at], tracer)
+    invariant has_measurements(measurements, lab_tests[..at], tracer)
 
-    invariant every ingredient: Text {
-      screening.are_measurements(
-        measurements_in(measurements, ingredient),
-        ingredient,
-        lab_tests[..at],
-        tracer.supplied,
-        tracer.known,
-      )
-    }
-
+    spec done = lab_tests[..at]
     results = tracing.results_of(lab_test, tracer.known)
-    spec old_measurements = measurements
     cuts = lab_test.harvests.map(harvest => tracer.cut(harvest))
+    spec old_measurements = measurements
     add_measurements(edit measurements, results, cuts)
-    prove every ingredient: Text {
-      screening.are_measurements(
-        measurements_in(measurements, ingredient),
-        ingredient,
-        lab_tests[..at + 1],
-        tracer.supplied,
-        tracer.known,
-      )
-    } by {
-      measurements_grow(
-        measurements_in(old_measurements, ingredient),
-        measurements_in(measurements, ingredient),
-        ingredient,
-        lab_tests[..at],
-        lab_test,
-        results,
-        cuts,
-        tracer.supplied,
-        tracer.known,
-      )
-    }
+    proof measurements_grow(old_measurements, measurements, done, lab_test, results, cuts, tracer)
 
     first = lab_test.harvests[0]
-    spec old_samples = samples
     if lab_test.stage is :after_wash and lab_test.harvests.all(harvest => harvest == first) {
       fruit = tracer.fruit(first)
+      spec old_samples = samples
       add_samples(edit samples, results, fruit)
-      prove every ingredient: Text {
-        screening.are_samples(
-          samples_in(samples, ingredient),
-          ingredient,
-          lab_tests[..at + 1],
-          tracer.supplied,
-          tracer.known,
-        )
-      } by {
-        samples_grow(
-          samples_in(old_samples, ingredient),
-          samples_in(samples, ingredient),
-          ingredient,
-          lab_tests[..at],
-          lab_test,
-          results,
-          fruit,
-          tracer.supplied,
-          tracer.known,
-        )
-      }
+      proof samples_grow(old_samples, samples, done, lab_test, results, fruit, tracer)
     } else {
-      prove every ingredient: Text {
-        screening.are_samples(
-          samples_in(samples, ingredient),
-          ingredient,
-          lab_tests[..at + 1],
-          tracer.supplied,
-          tracer.known,
-        )
-      } by {
-        samples_stay(
-          samples_in(samples, ingredient),
-          ingredient,
-          lab_tests[..at],
-          lab_test,
-          tracer.supplied,
-          tracer.known,
-        )
-      }
+      proof samples_stay(samples, done, lab_test, tracer)
     }
+
+    prove done + [lab_test] == lab_tests[..at + 1]
   }
 
   Archive { samples, measurements }

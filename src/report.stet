@@ -4,6 +4,7 @@ import ./blockers { Blocker, Breach }
 import ./clearance { Clearance }
 import ./evidence { Day, Exposure, LabResult }
 import ./orders { Order }
+import ./screens { Screen }
 import ./verdicts { Verdict }
 import ./waiting { NeededTest }
 
@@ -11,11 +12,7 @@ pub fn of_clearance(title: Str, cleared: Clearance) -> Text {
   var text = "{title}\n"
   for buyer in cleared.permitted {
     text.add("  permitted: {buyer}\n")
-    for screen in cleared.screens.get(buyer) else [] {
-      text.add(
-        "    {screen.harvest}, {screen.ingredient}: screened by {screen.record} of {screen.sampled}\n"
-      )
-    }
+    for screen in cleared.screens.get(buyer) else [] { add_screen(edit text, screen) }
   }
 
   for verdict in cleared.refused {
@@ -54,6 +51,11 @@ fn outlook(verdict: Verdict) -> Text {
 fn instruction(needed: NeededTest) -> Text {
   limit = plain(needed.limit)
   "test {needed.harvest} for {needed.ingredient}, after its wash, to {limit} mg/kg or finer"
+}
+
+fn add_screen(edit text: Text, screen: Screen) {
+  text.add("    {screen.harvest}, {screen.ingredient}: ")
+  text.add("screened by {screen.record} of {screen.sampled}\n")
 }
 
 fn add_blocker(edit text: Text, blocker: Blocker) {

@@ -1,6 +1,162 @@
 // The terms and lemmas that the proofs in archives.stet use along the way.
 part of archives
 
+spec fn has_samples(
+  samples: Map<Text, List<Sample>>,
+  lab_tests: [LabTest],
+  tracer: Tracer,
+) -> Bool {
+  every ingredient: Text {
+    screening.are_samples(
+      samples_in(samples, ingredient),
+      ingredient,
+      lab_tests,
+      tracer.supplied,
+      tracer.known,
+    )
+  }
+}
+
+spec fn has_measurements(
+  measurements: Map<Text, List<Measurement>>,
+  lab_tests: [LabTest],
+  tracer: Tracer,
+) -> Bool {
+  every ingredient: Text {
+    screening.are_measurements(
+      measurements_in(measurements, ingredient),
+      ingredient,
+      lab_tests,
+      tracer.supplied,
+      tracer.known,
+    )
+  }
+}
+
+proof fn measurements_grow(
+  before: Map<Text, List<Measurement>>,
+  after: Map<Text, List<Measurement>>,
+  done: [LabTest],
+  lab_test: LabTest,
+  results: [(Text, LabResult)],
+  cuts: [Day],
+  tracer: Tracer,
+) {
+  require has_measurements(before, done, tracer)
+  require gathering.are_results_of(results, lab_test, tracer.known)
+  require are_cuts(cuts, lab_test, tracer.supplied)
+  require every ingredient: Text {
+    has_measured(
+      measurements_in(before, ingredient),
+      measurements_in(after, ingredient),
+      ingredient,
+      results,
+      cuts,
+    )
+  }
+
+  claim has_measurements(after, done + [lab_test], tracer)
+
+  prove every ingredient: Text {
+    screening.are_measurements(
+      measurements_in(after, ingredient),
+      ingredient,
+      done + [lab_test],
+      tracer.supplied,
+      tracer.known,
+    )
+  } by {
+    measurement_list_grows(
+      measurements_in(before, ingredient),
+      measurements_in(after, ingredient),
+      ingredient,
+      done,
+      lab_test,
+      results,
+      cuts,
+      tracer.supplied,
+      tracer.known,
+    )
+  }
+}
+
+proof fn samples_grow(
+  before: Map<Text, List<Sample>>,
+  after: Map<Text, List<Sample>>,
+  done: [LabTest],
+  lab_test: LabTest,
+  results: [(Text, LabResult)],
+  fruit: Fruit,
+  tracer: Tracer,
+) {
+  require has_samples(before, done, tracer)
+  require gathering.are_results_of(results, lab_test, tracer.known)
+  require is_sample_of(lab_test, fruit, tracer.supplied, tracer.known)
+  require every ingredient: Text {
+    has_sampled(
+      samples_in(before, ingredient),
+      samples_in(after, ingredient),
+      ingredient,
+      results,
+      fruit,
+    )
+  }
+
+  claim has_samples(after, done + [lab_test], tracer)
+
+  prove every ingredient: Text {
+    screening.are_samples(
+      samples_in(after, ingredient),
+      ingredient,
+      done + [lab_test],
+      tracer.supplied,
+      tracer.known,
+    )
+  } by {
+    sample_list_grows(
+      samples_in(before, ingredient),
+      samples_in(after, ingredient),
+      ingredient,
+      done,
+      lab_test,
+      results,
+      fruit,
+      tracer.supplied,
+      tracer.known,
+    )
+  }
+}
+
+proof fn samples_stay(
+  samples: Map<Text, List<Sample>>,
+  done: [LabTest],
+  lab_test: LabTest,
+  tracer: Tracer,
+) {
+  require has_samples(samples, done, tracer)
+  require lab_test.stage != :after_wash
+    or any id in lab_test.harvests { id != lab_test.harvests[0] }
+
+  claim has_samples(samples, done + [lab_test], tracer)
+}
+
+spec fn are_cuts(cuts: [Day], lab_test: LabTest, supplied: Records) -> Bool {
+  every cut: Day {
+    cuts.has(cut)
+      == any harvest in supplied.harvests { is_in(harvest, lab_test) and cut == cut_of(harvest) }
+  }
+}
+
+// The test is of this fruit alone, after its wash.
+spec fn is_sample_of(lab_test: LabTest, fruit: Fruit, supplied: Records, known: Catalog) -> Bool {
+  lab_test.stage == :after_wash
+    and (every id in lab_test.harvests { id == lab_test.harvests[0] })
+    and (any harvest in supplied.harvests { is_in(harvest, lab_test) })
+    and every harvest in supplied.harvests {
+      if is_in(harvest, lab_test) { gathering.is_fruit_of(fruit, harvest, supplied, known) }
+    }
+}
+
 spec fn has_measured(
   before: [Measurement],
   after: [Measurement],
@@ -20,7 +176,7 @@ spec fn has_measured(
   }
 }
 
-proof fn measurements_grow(
+proof fn measurement_list_grows(
   before: [Measurement],
   after: [Measurement],
   ingredient: Text,
@@ -34,10 +190,7 @@ proof fn measurements_grow(
   require screening.are_measurements(before, ingredient, done, supplied, known)
   require gathering.are_results_of(results, lab_test, known)
   require has_measured(before, after, ingredient, results, cuts)
-  require every cut: Day {
-    cuts.has(cut)
-      == any harvest in supplied.harvests { is_in(harvest, lab_test) and cut == cut_of(harvest) }
-  }
+  require are_cuts(cuts, lab_test, supplied)
 
   claim screening.are_measurements(after, ingredient, done + [lab_test], supplied, known)
 
@@ -87,7 +240,7 @@ spec fn is_from(sample: Sample, tested: LabResult, ingredient: Text, fruit: Frui
     and sample.load.exposures == (fruit.by_ingredient.get(ingredient) else Evidence {}).exposures
 }
 
-proof fn samples_grow(
+proof fn sample_list_grows(
   before: [Sample],
   after: [Sample],
   ingredient: Text,
@@ -101,12 +254,7 @@ proof fn samples_grow(
   require screening.are_samples(before, ingredient, done, supplied, known)
   require gathering.are_results_of(results, lab_test, known)
   require has_sampled(before, after, ingredient, results, fruit)
-  require lab_test.stage == :after_wash,
-    every id in lab_test.harvests { id == lab_test.harvests[0] }
-  require any harvest in supplied.harvests { is_in(harvest, lab_test) }
-  require every harvest in supplied.harvests {
-    if is_in(harvest, lab_test) { gathering.is_fruit_of(fruit, harvest, supplied, known) }
-  }
+  require is_sample_of(lab_test, fruit, supplied, known)
 
   claim screening.are_samples(after, ingredient, done + [lab_test], supplied, known)
 
@@ -136,19 +284,4 @@ proof fn samples_grow(
       results.has((ingredient, tested)) and is_from(sample, tested, ingredient, fruit)
     }
   }
-}
-
-proof fn samples_stay(
-  samples: [Sample],
-  ingredient: Text,
-  done: [LabTest],
-  lab_test: LabTest,
-  supplied: Records,
-  known: Catalog,
-) {
-  require screening.are_samples(samples, ingredient, done, supplied, known)
-  require lab_test.stage != :after_wash
-    or any id in lab_test.harvests { id != lab_test.harvests[0] }
-
-  claim screening.are_samples(samples, ingredient, done + [lab_test], supplied, known)
 }
