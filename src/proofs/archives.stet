@@ -65,18 +65,6 @@ proof fn measurements_grow(
       tracer.supplied,
       tracer.known,
     )
-  } by {
-    measurement_list_grows(
-      measurements_in(before, ingredient),
-      measurements_in(after, ingredient),
-      ingredient,
-      done,
-      lab_test,
-      results,
-      cuts,
-      tracer.supplied,
-      tracer.known,
-    )
   }
 }
 
@@ -176,27 +164,6 @@ spec fn has_measured(
   }
 }
 
-proof fn measurement_list_grows(
-  before: [Measurement],
-  after: [Measurement],
-  ingredient: Text,
-  done: [LabTest],
-  lab_test: LabTest,
-  results: [(Text, LabResult)],
-  cuts: [Day],
-  supplied: Records,
-  known: Catalog,
-) {
-  require screening.are_measurements(before, ingredient, done, supplied, known)
-  require gathering.are_results_of(results, lab_test, known)
-  require has_measured(before, after, ingredient, results, cuts)
-  require are_cuts(cuts, lab_test, supplied)
-
-  claim screening.are_measurements(after, ingredient, done + [lab_test], supplied, known)
-
-  reports_grow(ingredient, done, lab_test, results, known)
-}
-
 spec fn is_in(harvest: Harvest, lab_test: LabTest) -> Bool {
   any id in lab_test.harvests { id == harvest.id }
 }
@@ -259,9 +226,6 @@ proof fn sample_list_grows(
   claim screening.are_samples(after, ingredient, done + [lab_test], supplied, known)
 
   reports_grow(ingredient, done, lab_test, results, known)
-  prove every tested: LabResult {
-    if results.has((ingredient, tested)) { screening.is_sole_and_washed(tested) }
-  }
 
   prove every harvest in supplied.harvests {
     every tested: LabResult {
