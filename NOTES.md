@@ -1,7 +1,8 @@
 # Notes
 
 ## Open questions
-None.
+- Should `bunch_days` cut short a waiting period that's longer than it? The ticket doesn't say, so rule 2 stands: with `bunch_days` 84 and a waiting period of 120 days, a spray or drift on the block 100 days before the cut still blocks that harvest, though it wouldn't break a ban. It doesn't block fruit that only shared the water.
+- Should a spray from before the bunch existed count toward a seasonal limit? The ticket doesn't say, and the limit is on the block, so rule 3 stands and it counts.
 
 ## Rules that must always hold
 1. No buyer gets fruit that an ingredient they ban has reached, whether on its own block, by drift or in a wash tank.
@@ -16,10 +17,13 @@ None.
 10. A screen never clears fruit that got a heavier, fresher or more direct dose than the sample did, and never outweighs a result over the limit.
 11. If I order the tests that `samples` lists for a buyer, and they find nothing, it takes every lot that lacked only tests I could get.
 12. A screen excuses nothing but a missing test.
+13. A treatment at most `bunch_days` before a cut counts against that fruit, and the fruit that shares its water, just as it would without `bunch_days`.
+14. What a laboratory found is never set aside because the spray was old.
 
 ## Other rules
 - A buyer accepts any ingredient that it sets no condition on.
-- A ban looks back through all of the records, whatever the season. A buyer who forgives a use after some time should be given a waiting period of that length.
+- A ban looks back `bunch_days` from the recorded cut, or without that through all of the records, whatever the season. A buyer who forgives a use after some time should be given a waiting period of that length.
+- A treatment more than `bunch_days` before a harvest's recorded cut isn't one of its exposures, and that harvest doesn't bring it into the water. A refusal for a waiting period or a seasonal limit still names it, if it counts there.
 - A waiting period ends at cutting, not at shipping. A product that's added to a wash tank never meets one, unless the period is 0 days.
 - A treatment on the day of a cut came before it. A waiting period of 7 days from March 1 allows cutting on March 8.
 - A figure that equals its limit passes, and a test whose reporting limit equals the buyer's limit is fine enough.
@@ -45,6 +49,7 @@ None.
 - If a buyer has two limits for one ingredient, by spelling it in two ways, each is screened and sampled by itself, and has its own lines in a report.
 - `samples` plans for each buyer apart, and only picks harvests from the lots that it's given. A lot that's named twice counts once.
 - The date puts off all of a lot's harvests. So there's none if a harvest that passes today would meet a banned spray by then, though putting off only the others would work.
+- A date counts `bunch_days` back from each recorded cut, never from the new one. So fruit that's put off keeps all that had reached it, and meets every later treatment up to the date, however long the wait.
 - A test on record doesn't count toward a date if waiting puts off that harvest's cut, or lets the water bring it more of the ingredient. The report then asks for a new one. A screen never counts toward a date, so the report asks for a test even where one would do.
 - Fruit that's put off keeps the findings of its recorded date, and joins its block's cut of the new one. So the date passes over a day whose finding would block the lot, on its own blocks or through a carrier: with a banned finding in the cut of March 4, it's March 5. Findings on the days in between don't count.
 - No date is given after a residue over the limit, since nothing says how fast it fades. Nor is one if the fruit would need a test for a limit of 0, since every test is too coarse for that.
