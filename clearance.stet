@@ -61,6 +61,7 @@ pub type Residue = evidence.Residue
 pub type Day = evidence.Day
 pub type Days = buyers.Days
 pub type ScreenDays = buyers.ScreenDays
+pub type BunchDays = records.BunchDays
 pub type Coordinate = outlines.Coordinate
 pub type Distance = outlines.Distance
 pub type Point = outlines.Point

@@ -12,6 +12,9 @@ pub type Names = List<Name> where it.size > 0, "can't be empty"
 // A product's unit is a liter or a kilogram, whichever its label uses.
 pub type Amount = Decimal(3) where it >= 0
 
+// The longest that a bunch hangs before it's cut. A smaller number is likely to be weeks.
+pub type BunchDays = Int where it >= 60
+
 // No list has a default, since one that was left out by mistake would clear fruit.
 pub data Records {
   ingredients: List<Name>,
@@ -24,6 +27,7 @@ pub data Records {
   lab_tests: List<LabTest>,
   lots: List<Lot>,
   buyers: List<BuyerTerms>,
+  bunch_days: BunchDays? = none,
 }
 
 pub data Product { name: Name, grams_per_unit: Map<Text, Amount> }

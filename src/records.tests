@@ -43,3 +43,11 @@ test "a number is never rounded, so degrees aren't taken for meters" {
 test "a block north of the equator is read in Ecuador's usual zone, 17 south" {
   expect complaint("[620000, 9640000]", "[670000, 10036000]") == "accepted"
 }
+
+test "bunch_days may be left out, and is otherwise a whole number from 60 up" {
+  expect parse(example).bunch_days is none
+  expect parse(example_with(`"tanks"`, `"bunch_days": 60, "tanks"`)).bunch_days == 60
+
+  wrong = each("59", "12", "0", "-84", "84.5", `"84"`)
+  expect complaint(`"tanks"`, `"bunch_days": ` + wrong + `, "tanks"`).contains("bunch_days")
+}
