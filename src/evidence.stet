@@ -29,6 +29,10 @@ pub data Exposure {
   // When the fruit that first bore the ingredient was cut. If there's a carrier, it's the carrier's
   // day, since that's when a treatment of its block stopped wearing off in the field.
   cut: Day,
+
+  // The treatment came more than `bunch_days` before the recorded cut, so it never reached the
+  // fruit. It counts only toward the block's waiting periods and seasonal limits.
+  is_before_bunch: Bool = false,
 }
 
 pub type Stage = before_wash | after_wash
@@ -52,7 +56,8 @@ pub data LabResult {
 pub data LaterFinding { day: Day, found: Residue, is_from_water: Bool } where day > first_day
 
 // What's known of one ingredient. It includes the treatments and findings that came after the cut,
-// which could have reached the fruit if it had been left longer.
+// which could have reached the fruit if it had been left longer, and its own block's treatments
+// from before the bunch existed.
 pub data Evidence {
   exposures: List<Exposure> = [],
   results: List<LabResult> = [],
@@ -76,7 +81,7 @@ pub fn Exposure.field_day(self) -> Day? {
 // Records have no time of day, so a treatment on the day of the cut is taken to have come first.
 pub fn Exposure.has_reached_fruit(self) -> Bool {
   day = @field_day() else return true
-  day <= @cut
+  day <= @cut and not @is_before_bunch
 }
 
 // How much a treatment put on its own block. Nobody knows the amount for the other sources.

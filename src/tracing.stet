@@ -8,7 +8,7 @@ import ./fields { History, Spray }
 import ./findings { Cuttings, Finding }
 import ./gathering { cut_of, has_totals, is_fruit_of, is_result, reports, was_borne }
 import ./problems { Problem }
-import ./records { Harvest, LabTest, Records, TankEntry, Treatment }
+import ./records { BunchDays, Harvest, LabTest, Records, TankEntry, Treatment }
 import ./spraying { is_history, sprays_in }
 import ./tanks { Addition, TankLog }
 import ./washing
@@ -21,6 +21,7 @@ pub type Tracer {
   crops: Map<Text, Crop>,
   findings: Map<Text, List<Finding>>,  // by block
   tank_log: TankLog,
+  bunch_days: BunchDays?,
 }
   claim every id, history in @histories {
     is_history(history, id, @supplied.blocks, @supplied.treatments, @known)
@@ -97,7 +98,15 @@ pub fn Tracer.new(supplied: Records, take known: Catalog) -> Tracer {
   }
 
   check_tank_log(supplied, crops, known)
-  Tracer { supplied: proof_only(supplied), known, histories, crops, findings: by_block, tank_log }
+  Tracer {
+    supplied: proof_only(supplied),
+    known,
+    histories,
+    crops,
+    findings: by_block,
+    tank_log,
+    bunch_days: supplied.bunch_days,
+  }
 }
 
 fn crops_of(harvests: [Harvest], histories: Map<Text, History>) -> Map<Text, Crop> {
@@ -365,7 +374,8 @@ fn results_by_ingredient(crop: Crop) -> Map<Text, Evidence> {
   by_ingredient
 }
 
-// Adds all that a crop bore when it came in from the field.
+// Adds all that a crop bore when it came in from the field. A spray from before its bunches existed
+// is marked as that, and a carrier doesn't bring it.
 fn Tracer.add_exposures(self, edit by_ingredient: Map<Text, Evidence>, crop: Crop, carrier: Str?) {
   claim every ingredient: Text {
     has_gained(
@@ -390,11 +400,14 @@ fn Tracer.add_exposures(self, edit by_ingredient: Map<Text, Evidence>, crop: Cro
     for at, spray in sprays {
       invariant has_gained(before, found, sprayed(sprays[..at], crop.cut, carrier))
 
+      is_before_bunch = @predates_bunch(spray, crop.cut)
+      if is_before_bunch and carrier is not none { continue }
       found.exposures.push(Exposure {
         record: spray.record,
         source: spray.source,
         carrier,
         cut: crop.cut,
+        is_before_bunch,
       })
     }
   }
@@ -415,6 +428,12 @@ fn Tracer.add_exposures(self, edit by_ingredient: Map<Text, Evidence>, crop: Cro
     exposure = Exposure { record: tested.record, source, carrier, cut: crop.cut }
     by_ingredient.get_or_insert(ingredient, Evidence {}).exposures.push(exposure)
   }
+}
+
+fn Tracer.predates_bunch(self, spray: Spray, cut: Day) -> Bool {
+  @bunch_days is some(days)
+    and spray.source is :treatment(day, _) | :drift(day, _)
+    and cut - day > days
 }
 
 fn Tracer.add_later_findings(
