@@ -1086,3 +1086,96 @@ test "samples lists no test for an old spray" with scenarios {
     expect run_command("samples in") == CommandResult { stdout }
   })
 }
+
+test "an old spray still counts toward its block's seasonal limits" with scenarios {
+  lists = `
+    "tank_log": [], "lab_tests": [], "lots": [],
+    "treatments": [
+      {"id": "T2", "date": "2027-05-01", "product": "Manco 80", "blocks": ["A"],
+       "units_per_hectare": 1, "drift_meters": 0},
+      {"id": "T1", "date": "2027-01-01", "product": "Manco 80", "blocks": ["A"],
+       "units_per_hectare": 2, "drift_meters": 0}
+    ],
+    "harvests": [
+      {"id": "H1", "block": "A", "date": "2027-06-01"}
+    ],
+    "buyers": [
+      {"name": "Hamburg", "uses_per_season": {"mancozeb": 1}},
+      {"name": "Yokohama", "grams_per_hectare_per_season": {"mancozeb": 2000},
+       "season_starts": ["2027-01-01", "2027-07-01"]}
+    ]
+    `
+
+  stdout = """
+    Harvest H1
+      refused: Hamburg (no date to wait for)
+        H1, mancozeb: 2 uses this season, over the limit of 1
+          T2: 800 g/ha on 2027-05-01
+          T1: 1600 g/ha on 2027-01-01
+      refused: Yokohama (put off cutting until 2027-07-01)
+        H1, mancozeb: 2400 g/ha this season, over the limit of 2000
+          T2: 800 g/ha on 2027-05-01
+          T1: 1600 g/ha on 2027-01-01
+
+    """
+  with_records(three_blocks(lists), () => {
+    expect run_command("harvests in") == CommandResult { stdout }
+  })
+}
+
+test "a waiting period outlasts bunch_days on the block, but doesn't follow the water"
+    with scenarios {
+  lists = `
+    "lab_tests": [], "lots": [],
+    "treatments": [
+      {"id": "T1", "date": "2027-01-01", "product": "Clor 48", "blocks": ["A"],
+       "units_per_hectare": 1, "drift_meters": 30}
+    ],
+    "harvests": [
+      {"id": "H1", "block": "A", "date": "2027-04-11"},
+      {"id": "H2", "block": "B", "date": "2027-04-11"},
+      {"id": "H3", "block": "C", "date": "2027-04-11"}
+    ],
+    "tank_log": [
+      {"id": "W1", "date": "2027-04-11", "tank": "East", "event": {"wash": ["H1", "H2", "H3"]}}
+    ],
+    "buyers": [
+      {"name": "Hamburg", "waiting_days": {"chlorpyrifos": 120}}
+    ]
+    `
+
+  stdout = """
+    Harvest H1
+      refused: Hamburg (put off cutting until 2027-05-01)
+        H1, chlorpyrifos: inside the waiting period of 120 days
+          T1: 480 g/ha on 2027-01-01
+    Harvest H2
+      refused: Hamburg (put off cutting until 2027-05-01)
+        H2, chlorpyrifos: inside the waiting period of 120 days
+          T1: drift on 2027-01-01
+    Harvest H3
+      permitted: Hamburg
+
+    """
+  with_records(three_blocks(lists), () => {
+    expect run_command("harvests in") == CommandResult { stdout }
+  })
+}
+
+test "an additive counts however long it's been in the tank" with scenarios {
+  lists = `
+    "treatments": [], "lab_tests": [], "lots": [], "buyers": [],
+    "harvests": [
+      {"id": "H1", "block": "A", "date": "2027-06-01"}
+    ],
+    "tank_log": [
+      {"id": "W1", "date": "2027-01-01", "tank": "East", "event": {"add": "Manco 80"}},
+      {"id": "W2", "date": "2027-06-01", "tank": "East", "event": {"wash": ["H1"]}}
+    ]
+    `
+
+  with_records(three_blocks(lists), () => {
+    stdout = "Harvest H1\n  mancozeb\n    W1: added to the wash water\n"
+    expect run_command("exposures in") == CommandResult { stdout }
+  })
+}

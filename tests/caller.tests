@@ -66,3 +66,15 @@ test "a caller can ask what to sample, and then read the screens" {
   expect cleared.screens["Lima"]
     == [Screen { harvest: "H1", ingredient: "mancozeb", record: "R2", sampled: "H2" }]
 }
+
+test "a caller can set bunch_days, and an older spray is no longer an exposure" {
+  var supplied = clearance.parse(example)
+  supplied.treatments[2].date = Date.from_day_number(supplied.harvests[2].date.day_number() - 85)
+
+  (days, is_exposed): (clearance.BunchDays, Bool) =
+    each((84, false), (85, true), (Int.max_value(), true))
+  supplied.bunch_days = days
+  for harvest in ["H3", "H4"] {
+    expect (try Plantation(supplied).exposures(harvest)).has("chlorpyrifos") == is_exposed
+  }
+}
