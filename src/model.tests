@@ -48,9 +48,9 @@ fn overlap(one: Block, other: Block) -> Bool {
 }
 
 // Starts the blocks close together, and moves each east until it overlaps none before it. Two wide
-// ones may still share a cell.
+// ones may still share a cell. The sprays are all recent.
 pub fn laid_out(drawn: World) -> World {
-  var world = copy drawn
+  var world = drawn.with_recent_sprays()
   for index in 0..4 {
     world.blocks[index].east %= 8
     while world.blocks[..index].any(earlier => overlap(earlier, world.blocks[index])) {
@@ -143,9 +143,15 @@ pub data Contact {
   grams: Int = 0,
   directness: Int? = none,  // of a treatment: 2 on its own block, 1 by drift and 0 by water
   found: Int = 0,
+  is_old: Bool = false,  // more than bunch_days before the recorded cut
 }
 
 pub fn Model.contacts(self, pick: Pick, ingredient: Ingredient, not_before: Int) -> List<Contact> {
+  @history(pick, ingredient, not_before).filter(contact => not contact.is_old)
+}
+
+// What reached the fruit, and what fell on its block before it existed.
+pub fn Model.history(self, pick: Pick, ingredient: Ingredient, not_before: Int) -> List<Contact> {
   water = @water["H{pick}"]
   var contacts = List<Contact>()
   for other, (block, cut) in @world.harvests {
@@ -153,13 +159,23 @@ pub fn Model.contacts(self, pick: Pick, ingredient: Ingredient, not_before: Int)
     if is_from_water and not water.has("H{other}") { continue }
     carried = if is_from_water { ", in wash water from H{other}" } else { Text("") }
     for index, treatment in @world.treatments {
+      is_old = @world.bunch_days is some(days) and treatment.day + days < cut
+      if is_old and is_from_water { continue }
       age = max(cut, not_before) - treatment.day
       if age >= 0 and @reaches(treatment, block) and treatment.product.grams(ingredient) > 0 {
         grams = treatment.product.grams(ingredient) * treatment.rate
         amount = if treatment.blocks.has(block) { "{grams} g/ha" } else { Text("drift") }
         route = "{amount} on {date(treatment.day)}{carried}"
         directness = if is_from_water { 0 } else if treatment.blocks.has(block) { 2 } else { 1 }
-        contacts.push(Contact { record: "T{index}", age, is_from_water, route, grams, directness })
+        contacts.push(Contact {
+          record: "T{index}",
+          age,
+          is_from_water,
+          route,
+          grams,
+          directness,
+          is_old,
+        })
       }
     }
 
@@ -200,7 +216,8 @@ pub fn Model.faults(
   contacts = @contacts(pick, ingredient, not_before)
   (block, cut_day) = @world.harvests[pick]
   cut = max(cut_day, not_before)
-  season_start = buyer.season_starts.filter(start => start <= cut).max() else 0
+  season_start = buyer.season_starts.map(start => Int(start)).filter(start => start <= cut).max()
+    else Int.min_value()
 
   var used = List<Text>(), grams = 0
   for index, treatment in @world.treatments {
@@ -215,7 +232,7 @@ pub fn Model.faults(
     :ban => labeled("banned", contacts.map(contact => contact.record))
     :wait(days) => labeled(
       "soon",
-      contacts
+      @history(pick, ingredient, not_before)
         .filter(contact => contact.age is some(age) and age < days)
         .map(contact => contact.record),
     )
@@ -478,7 +495,14 @@ test "a map is refused exactly when two blocks overlap, and the refusal names su
 
 test "each lot's and harvest's verdicts, records and days agree with the model" (drawn: World) {
   plain = laid_out(drawn)
-  for world in [plain, plain.with_split_cuts(), plain.with_later_findings(), plain.with_screens()] {
+  for world in [
+    plain,
+    plain.with_split_cuts(),
+    plain.with_later_findings(),
+    plain.with_screens(),
+    plain.with_old_sprays(),
+    plain.with_screens().with_old_sprays(),
+  ] {
     plantation = Plantation(world.records())
     model = Model(world)
     for index, lot in world.lots {

@@ -96,12 +96,13 @@ fn complaint(
   faults = model.faults(pick, buyer, ingredient, term, 0)
   word = try faults.first()
   contacts = model.contacts(pick, ingredient, 0)
-  uses = contacts.filter(contact => not contact.is_from_water and faults.has(contact.record))
+  history = model.history(pick, ingredient, 0)
+  uses = history.filter(contact => not contact.is_from_water and faults.has(contact.record))
   (reason, records): (Text, List<List<Text>>) = match term {
     :ban => (Text("banned"), routes(contacts))
     :wait(days) => (
       "inside the waiting period of {days} day{if days == 1 { "" } else { "s" }}",
-      routes(contacts.filter(contact => contact.age is some(age) and age < days)),
+      routes(history.filter(contact => contact.age is some(age) and age < days)),
     )
     :uses(limit) => (
       "{uses.size} use{if uses.size == 1 { "" } else { "s" }} this season, over the limit of {limit}",
@@ -159,6 +160,9 @@ test "each lot's report says what the model does" (
   expect_reports(world.with_split_cuts())
   expect_reports(world.with_later_findings())
   expect_reports(world.with_screens())
+  expect_reports(world.with_old_sprays())
+  expect_reports(world.with_dates(terms).with_old_sprays())
+  expect_reports(world.with_screens().with_old_sprays())
 }
 
 fn expect_reports(world: World) {
@@ -174,6 +178,7 @@ fn expect_reports(world: World) {
 test "each harvest's list of exposures says what the model does" (drawn: World) {
   expect_exposures(laid_out(drawn))
   expect_exposures(laid_out(drawn).with_split_cuts())
+  expect_exposures(laid_out(drawn).with_old_sprays())
 }
 
 fn expect_exposures(world: World) {
@@ -199,7 +204,13 @@ fn expect_exposures(world: World) {
 fn sampling_worlds(drawn: World) -> List<World> {
   world = laid_out(drawn)
   untested = World { ..world.with_screens(), lab_tests: [] }
-  [world, world.with_screens(), world.with_screens().with_split_cuts(), untested]
+  [
+    world,
+    world.with_screens(),
+    world.with_screens().with_split_cuts(),
+    untested,
+    untested.with_old_sprays(),
+  ]
 }
 
 fn sample_reports(world: World) -> List<Text> {
@@ -329,6 +340,29 @@ fn expect_sound_advice(world: World) {
         expect lot_report(put_off(world, day, orders_under(advice, text)), lot).contains(permit)
         for earlier in 0..day {
           expect not lot_report(put_off(world, earlier, every_order()), lot).contains(permit)
+        }
+      }
+    }
+  }
+}
+
+// An earlier date isn't tried. Writing it in the records would age the sprays, and putting off a
+// cut doesn't.
+test "doing as the report says clears the lot, with sprays from before the bunch existed" (
+  drawn: World,
+  terms: [(Few, Ingredient, Few); 4],
+) {
+  plain = laid_out(drawn)
+  for world in [plain.with_old_sprays(), plain.with_dates(terms).with_old_sprays()] {
+    for lot in 0..world.lots.size {
+      text = lot_report(world.records(), lot)
+      for buyer in 0..world.buyers.size {
+        for day in 0..=horizon {
+          advice = "refused: B{buyer} (put off cutting until {date(day)}"
+          if not text.contains(advice) { continue }
+
+          later = lot_report(put_off(world, day, orders_under(advice, text)), lot)
+          expect later.contains("permitted: B{buyer}")
         }
       }
     }

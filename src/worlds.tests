@@ -6,6 +6,9 @@ import ./outlines { Coordinate, Distance }
 import ./records
 
 pub type Day = Int where 0 <= it <= 9
+pub type SprayDay = Int where -60 <= it <= 9
+pub type Wait = Int where 0 <= it <= 63
+pub type BunchDays = Int where 60 <= it <= 62
 pub type Few = Int where 0 <= it <= 3
 pub type Pick = Int where 0 <= it <= 3  // one of the four blocks, or of the four harvests
 pub type Picks = List<Pick> where 1 <= it.size <= 4
@@ -33,7 +36,7 @@ pub table Product | zinc: Int | copper: Int {
   blue            | 0         | 3
 }
 
-pub data Treatment { day: Day, product: Product, blocks: [Pick; 2], rate: Few, reach: Reach }
+pub data Treatment { day: SprayDay, product: Product, blocks: [Pick; 2], rate: Few, reach: Reach }
 pub type Action = refill | add(Product) | wash(Pick, Pick)
 
 // The reporting limit is one more than `limit`.
@@ -45,7 +48,7 @@ pub data LabTest {
   limit: Few,
 }
 
-pub type Term = ban | wait(Few) | uses(Few) | grams(Day) | residue(Few)
+pub type Term = ban | wait(Wait) | uses(Few) | grams(Day) | residue(Few)
 
 // One or two terms leave many lots permitted, or with a day to wait for. A long list seldom does.
 pub type Terms = List<(Ingredient, Term)> where it.size <= 4
@@ -60,6 +63,39 @@ pub data World {
   lab_tests: List<LabTest>,
   lots: [Picks; 3],
   buyers: [Buyer; 4],
+  bunch_days: BunchDays?,
+}
+
+// Sprays and cuts have to be close together to clash. So here each spray is on one of the days of
+// the cuts, and each waiting period is a few days.
+pub fn World.with_recent_sprays(self) -> World {
+  var world = copy self
+  for edit treatment in world.treatments { treatment.day = treatment.day.floor_mod(10) }
+  for edit buyer in world.buyers {
+    for edit entry in buyer.terms {
+      if entry.1 is :wait(days) { entry.1 = :wait(days % 4) }
+    }
+  }
+
+  world
+}
+
+// Here each recent spray with zinc is 60 days earlier, which is near the end of `bunch_days`, and
+// so is the end of each waiting period for zinc.
+pub fn World.with_old_sprays(self) -> World {
+  var world = copy self
+  world.bunch_days = @bunch_days else 60
+  for edit treatment in world.treatments {
+    if treatment.product.zinc > 0 { treatment.day -= 60 }
+  }
+
+  for edit buyer in world.buyers {
+    for edit entry in buyer.terms {
+      if entry is (:zinc, :wait(days)) { entry.1 = :wait(days + 60) }
+    }
+  }
+
+  world
 }
 
 // Random terms seldom give a date and call for a test at once. So here each buyer has a waiting
@@ -148,6 +184,7 @@ pub fn World.records(self) -> records.Records {
     lab_tests: [],
     lots: [],
     buyers: [],
+    bunch_days: @bunch_days.map(days => records.BunchDays(days)),
   }
 
   for index, block in @blocks { supplied.blocks.push(block.record("F{index}", @is_turned)) }
