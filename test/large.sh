@@ -80,3 +80,23 @@ PYTHON
 "$PROGRAM" lots tested.json > out
 expect_count $((52 * 190 * 10)) 'found by a laboratory in H'
 expect_count $((52 * 10 * 10 - 6 * 10)) 'permitted: '
+
+# Now the buyers ban I0, and a bunch hangs for 12 weeks. I0 is sprayed in the first week alone, so
+# it reaches the first 12 weeks' cuts.
+python3 - > bunches.json <<'PYTHON'
+import json
+
+year = json.load(open("year.json"))
+for treatment in year["treatments"][200:]:
+    if treatment["product"] == "P0":
+        treatment["product"] = "P1"
+year["buyers"] = [{"name": f"Buyer {n}", "banned": ["I0"]} for n in range(10)]
+print(json.dumps(dict(year, bunch_days=84)))
+PYTHON
+
+"$PROGRAM" lots bunches.json > out
+expect_count $((12 * 100 * 10)) 'refused: '
+expect_count $((40 * 100 * 10)) 'permitted: '
+
+"$PROGRAM" exposures bunches.json H51-199 > out
+expect_count $((12 * 40)) '^    T'
