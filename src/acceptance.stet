@@ -110,20 +110,28 @@ pub spec fn would_lack_test(fruit: Fruit, condition: Condition, day: Int) -> Boo
   is_same_fruit = day <= fruit.cut
     and would_join_no_finding(known, day)
     and every exposure in known.exposures {
-      came_after(exposure, exposure.cut) == came_after(exposure, max(exposure.cut, day))
+      missed(exposure, exposure.cut) == missed(exposure, max(exposure.cut, day))
     }
 
   not is_excused and not (is_proved and is_same_fruit)
 }
 
 pub spec fn is_untouched(known: Evidence, not_before: Int) -> Bool {
-  every exposure in known.exposures { came_after(exposure, max(exposure.cut, not_before)) }
+  every exposure in known.exposures { missed(exposure, max(exposure.cut, not_before)) }
 }
 
 pub spec fn has_waited(known: Evidence, days: Int, not_before: Int) -> Bool {
   every exposure in known.exposures {
     cut = max(exposure.cut, not_before)
     came_after(exposure, cut) or has_worn_off(exposure, days, cut)
+  }
+}
+
+// A treatment misses fruit that didn't exist yet, or that was already cut.
+pub spec fn missed(exposure: Exposure, cut: Int) -> Bool {
+  match exposure.source {
+    :treatment(day, _) | :drift(day, _) => exposure.is_before_bunch or day > cut
+    :additive(_) | :detection(_) => false
   }
 }
 
@@ -174,7 +182,7 @@ pub spec fn has_no_excess(known: Evidence, limit: Residue) -> Bool {
 
 pub spec fn can_check(tested: LabResult, known: Evidence, limit: Residue) -> Bool {
   water_added_none = every exposure in known.exposures {
-    came_after(exposure, exposure.cut)
+    missed(exposure, exposure.cut)
       or (exposure.carrier is none and exposure.source is not :additive(_))
   }
 

@@ -189,7 +189,7 @@ spec fn Plantation.are_exposures_of(
     every exposure: Exposure {
       (by_ingredient.get(ingredient) else []).has(exposure)
         == (is_exposure(exposure, ingredient, harvest, @tracer.supplied, @tracer.known)
-          and not acceptance.came_after(exposure, exposure.cut))
+          and not acceptance.missed(exposure, exposure.cut))
     }
   }
 }

@@ -2,9 +2,9 @@
 // for claims, and call none of the code that gathers it.
 import ./acceptance { season_micrograms, season_uses }
 import ./catalog { Catalog }
-import ./evidence { Day, Evidence, Exposure, Fruit, LabResult, LaterFinding, Stage }
+import ./evidence { Day, Evidence, Exposure, Fruit, LabResult, LaterFinding, Source, Stage }
 import ./findings { Cutting, Finding }
-import ./records { Harvest, LabTest, Reading, Records, Treatment }
+import ./records { BunchDays, Harvest, LabTest, Reading, Records, Treatment }
 import ./spraying { day_of, is_source, micrograms, names, reaches }
 import ./washing { is_addition, is_carrier }
 
@@ -62,9 +62,11 @@ pub spec fn is_exposure(
     else return was_borne(exposure, ingredient, harvest, supplied, known)
       or was_added(exposure, ingredient, harvest, supplied, known)
 
-  is_carrier(supplied.tank_log, carrier, harvest.id) and any other in supplied.harvests {
-    other.id == carrier and was_borne(exposure, ingredient, other, supplied, known)
-  }
+  not exposure.is_before_bunch
+    and is_carrier(supplied.tank_log, carrier, harvest.id)
+    and any other in supplied.harvests {
+      other.id == carrier and was_borne(exposure, ingredient, other, supplied, known)
+    }
 }
 
 // Whether the harvest bore it in the field, as a treatment or a laboratory says.
@@ -78,8 +80,18 @@ pub spec fn was_borne(
   opaque
 
   exposure.cut == cut_of(harvest)
+    and exposure.is_before_bunch == is_old(exposure.source, cut_of(harvest), supplied.bunch_days)
     and (was_sprayed(exposure, ingredient, harvest.block, supplied, known)
       or was_detected(exposure, ingredient, harvest.id, supplied, known))
+}
+
+// Only a treatment is ever too old, and only if the records say how long a bunch hangs.
+pub spec fn is_old(source: Source, cut: Day, bunch_days: BunchDays?) -> Bool {
+  days = bunch_days else return false
+  match source {
+    :treatment(day, _) | :drift(day, _) => day + days < cut
+    :additive(_) | :detection(_) => false
+  }
 }
 
 pub spec fn was_sprayed(
@@ -121,6 +133,7 @@ pub spec fn was_added(
 ) -> Bool {
   exposure.source is :additive(product)
     and exposure.cut == cut_of(harvest)
+    and not exposure.is_before_bunch
     and is_addition(supplied.tank_log, exposure.record, product, harvest.id)
     and known.strength(product, ingredient) is not none
 }

@@ -1,7 +1,7 @@
 // What a refusal has to say: which harvest, why, and by which records. Like those in
 // acceptance.stet, these definitions are only for claims.
 import ./acceptance {
-  came_after, counts_in_season, has_no_excess, has_worn_off, meets, season_micrograms,
+  came_after, counts_in_season, has_no_excess, has_worn_off, meets, missed, season_micrograms,
 }
 import ./archives { Archive }
 import ./blockers { Blocker, Breach }
@@ -136,7 +136,7 @@ pub spec fn cites_residue(breach: Breach, known: Evidence, limit: Residue) -> Bo
 }
 
 pub spec fn reached(known: Evidence) -> [Exposure] {
-  known.exposures.filter(exposure => not came_after(exposure, exposure.cut))
+  known.exposures.filter(exposure => not missed(exposure, exposure.cut))
 }
 
 spec fn in_season(known: Evidence, season_starts: [Day], cut: Day) -> [Exposure] {

@@ -14,7 +14,11 @@ spec fn has_exposure(fruit: Fruit, ingredient: Text, exposure: Exposure) -> Bool
 }
 
 spec fn was_exposed(exposure: Exposure) -> Bool {
-  if exposure.source is :treatment(day, _) | :drift(day, _) { day <= exposure.cut } else { true }
+  if exposure.source is :treatment(day, _) | :drift(day, _) {
+    day <= exposure.cut and not exposure.is_before_bunch
+  } else {
+    true
+  }
 }
 
 // No laboratory result, new season or other condition lets a banned ingredient through.

@@ -53,6 +53,12 @@ spec fn fell_on(treatment: Treatment, harvest: Harvest, supplied: Records) -> Bo
     and (treatment.blocks.has(harvest.block) or has_drifted)
 }
 
+// The treatment is recent enough that the harvest's bunches may have been hanging.
+spec fn was_hanging(treatment: Treatment, harvest: Harvest, supplied: Records) -> Bool {
+  days = supplied.bunch_days else return true
+  age(treatment.date, harvest) <= days
+}
+
 // The harvest was washed at this entry, or later in the same tank with no refill in between.
 spec fn was_in_water_of(harvest: Harvest, position: Size, log: [TankEntry]) -> Bool {
   any later in position..log.size {
@@ -86,6 +92,7 @@ pub proof fn banned_spray_never_ships(
   require on_label(treatment.product, banned, supplied) is not none
   require fell_on(treatment, sprayed, supplied),
     is_or_followed(offer.harvest, sprayed, supplied.tank_log)
+  require was_hanging(treatment, sprayed, supplied)
 
   claim if plantation.clear_lot(offer.lot.id) returns answer { refuses(answer, offer) }
 
@@ -130,6 +137,7 @@ pub proof fn banned_additive_never_ships(
   breach_refuses(plantation, offer, banned, :ban)
 }
 
+// On the harvest's own block, that holds even for a spray from before the bunch existed.
 pub proof fn fresh_spray_never_ships(
   plantation: Plantation,
   offer: Offer,
@@ -145,6 +153,7 @@ pub proof fn fresh_spray_never_ships(
   require fell_on(treatment, sprayed, supplied),
     is_or_followed(offer.harvest, sprayed, supplied.tank_log)
   require sprayed.date.day_number() < treatment.date.day_number() + days
+  require sprayed == offer.harvest or was_hanging(treatment, sprayed, supplied)
 
   claim if plantation.clear_lot(offer.lot.id) returns answer { refuses(answer, offer) }
 
@@ -276,6 +285,7 @@ pub proof fn screen_never_clears_worse_fruit(
   require is_untested(offer, name, limit, supplied)
   require on_label(treatment.product, name, supplied) is not none,
     fell_on(treatment, offer.harvest, supplied)
+  require was_hanging(treatment, offer.harvest, supplied)
   require is_worse_than_samples(treatment, offer, name, supplied)
 
   claim if plantation.clear_lot(offer.lot.id) returns answer { refuses(answer, offer) }

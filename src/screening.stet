@@ -127,6 +127,7 @@ pub spec fn covers(sampled: [Exposure], untested: [Exposure]) -> Bool {
 }
 
 pub spec fn dose_of(exposure: Exposure) -> Dose? {
+  if exposure.is_before_bunch { return none }
   is_carried = exposure.carrier is not none
   match exposure.source {
     :treatment(day, grams) if day <= exposure.cut => Dose {

@@ -32,6 +32,7 @@ pub type Tracer {
     has_results(crop, id, @supplied.lab_tests, @supplied, @known)
   }
   claim has_findings(@findings, @supplied.lab_tests, @supplied, @known)
+  claim @bunch_days == @supplied.bunch_days
   claim @tank_log.entries == @supplied.tank_log
   claim every entry in @supplied.tank_log { has_listed_names(entry, @crops, @known) }
 
@@ -391,14 +392,18 @@ fn Tracer.add_exposures(self, edit by_ingredient: Map<Text, Evidence>, crop: Cro
       has_gained(
         evidence_in(old by_ingredient, other),
         evidence_in(by_ingredient, other),
-        if _rest.has(other) { [] } else { sprayed(sprays_in(history, other), crop.cut, carrier) },
+        if _rest.has(other) {
+          []
+        } else {
+          sprayed(sprays_in(history, other), crop.cut, carrier, @bunch_days)
+        },
       )
     }
 
     edit found = by_ingredient.get_or_insert(ingredient, Evidence {})
     spec before = found
     for at, spray in sprays {
-      invariant has_gained(before, found, sprayed(sprays[..at], crop.cut, carrier))
+      invariant has_gained(before, found, sprayed(sprays[..at], crop.cut, carrier, @bunch_days))
 
       is_before_bunch = @predates_bunch(spray, crop.cut)
       if is_before_bunch and carrier is not none { continue }

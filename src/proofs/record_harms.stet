@@ -55,10 +55,12 @@ proof fn spray_is_exposure(
   require on_label(treatment.product, name, supplied) is not none
   require fell_on(treatment, sprayed, supplied),
     is_or_followed(offer.harvest, sprayed, supplied.tank_log)
+  require sprayed == offer.harvest or was_hanging(treatment, sprayed, supplied)
 
   claim any exposure: Exposure {
     gathering.is_exposure(exposure, ingredient, offer.harvest, supplied, known)
       and exposure.cut == sprayed.date.day_number()
+      and exposure.is_before_bunch != was_hanging(treatment, sprayed, supplied)
       and exposure.source is :treatment(day, _) | :drift(day, _)
       and day == treatment.date.day_number()
   }
@@ -82,7 +84,7 @@ proof fn spray_is_exposure(
           strength,
         ) {
       gathering.is_exposure(
-        exposure_of(treatment, source, sprayed, offer.harvest),
+        exposure_of(treatment, source, sprayed, offer.harvest, supplied),
         ingredient,
         offer.harvest,
         supplied,
@@ -97,9 +99,16 @@ spec fn exposure_of(
   source: Source,
   sprayed: Harvest,
   harvest: Harvest,
+  supplied: Records,
 ) -> Exposure {
   carrier: Text? = if sprayed == harvest { none } else { sprayed.id }
-  Exposure { record: treatment.id, source, carrier, cut: gathering.cut_of(sprayed) }
+  Exposure {
+    record: treatment.id,
+    source,
+    carrier,
+    cut: gathering.cut_of(sprayed),
+    is_before_bunch: not was_hanging(treatment, sprayed, supplied),
+  }
 }
 
 proof fn strength_is_on_label(plantation: Plantation, product: Name, name: Text) {

@@ -131,6 +131,7 @@ proof fn spray_gives_dose(
   require known.spelling(name) is not none
   require on_label(treatment.product, name, supplied) is not none,
     fell_on(treatment, harvest, supplied)
+  require was_hanging(treatment, harvest, supplied)
 
   claim any exposure: Exposure {
     gathering.is_exposure(exposure, ingredient, harvest, supplied, known)
@@ -148,7 +149,7 @@ proof fn spray_gives_dose(
           spraying.names(treatment, harvest.block),
           strength,
         ) {
-      exposure = exposure_of(treatment, source, harvest, harvest)
+      exposure = exposure_of(treatment, source, harvest, harvest, supplied)
       gathering.is_exposure(exposure, ingredient, harvest, supplied, known)
         and screening.dose_of(exposure) is some(dose)
         and is_dose(dose, treatment, harvest, name, supplied)
@@ -211,6 +212,7 @@ proof fn sprayed_fruit_is_unscreened(
   require gathering.is_fruit_of(fruit, offer.harvest, supplied, known)
   require on_label(treatment.product, name, supplied) is not none,
     fell_on(treatment, offer.harvest, supplied)
+  require was_hanging(treatment, offer.harvest, supplied)
   require is_worse_than_samples(treatment, offer, name, supplied)
 
   claim not acceptance.meets(fruit, condition, starts_of(offer))

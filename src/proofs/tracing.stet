@@ -170,8 +170,16 @@ spec fn Tracer.ahead_of_carrier(self, carrier: Text, ingredient: Text) -> [Later
   if @crops.get(carrier) is some(crop) { @ahead_of(crop, ingredient, true) } else { [] }
 }
 
-spec fn sprayed(sprays: [Spray], cut: Day, carrier: Text?) -> [Exposure] {
-  sprays.map(spray => Exposure { record: spray.record, source: spray.source, carrier, cut })
+spec fn sprayed(sprays: [Spray], cut: Day, carrier: Text?, bunch_days: BunchDays?) -> [Exposure] {
+  all = sprays.map(spray => Exposure {
+    record: spray.record,
+    source: spray.source,
+    carrier,
+    cut,
+    is_before_bunch: gathering.is_old(spray.source, cut, bunch_days),
+  })
+
+  if carrier is none { all } else { all.filter(exposure => not exposure.is_before_bunch) }
 }
 
 spec fn detected(
@@ -192,7 +200,7 @@ spec fn Tracer.borne(self, crop: Crop, ingredient: Text, carrier: Text?) -> [Exp
   opaque
 
   history = @histories.get(crop.block) else return []
-  sprayed(sprays_in(history, ingredient), crop.cut, carrier)
+  sprayed(sprays_in(history, ingredient), crop.cut, carrier, @bunch_days)
     + detected(crop.results, ingredient, crop.cut, carrier)
 }
 
@@ -288,6 +296,7 @@ proof fn borne_is_exact(tracer: Tracer, harvest: Harvest, ingredient: Text, carr
   claim tracer.crops.get(harvest.id) is some(crop) and every exposure: Exposure {
     tracer.borne(crop, ingredient, carrier).has(exposure)
       == (exposure.carrier == carrier
+        and (carrier is none or not exposure.is_before_bunch)
         and was_borne(exposure, ingredient, harvest, tracer.supplied, tracer.known))
   }
 
@@ -296,6 +305,7 @@ proof fn borne_is_exact(tracer: Tracer, harvest: Harvest, ingredient: Text, carr
   prove every exposure: Exposure {
     tracer.borne(its, ingredient, carrier).has(exposure)
       == (exposure.carrier == carrier
+        and (carrier is none or not exposure.is_before_bunch)
         and was_borne(exposure, ingredient, harvest, tracer.supplied, tracer.known))
   } by {
     sprayed_is_exact(
@@ -321,9 +331,11 @@ proof fn sprayed_is_exact(
 
   require spraying.are_sprays(sprays, reaching, block, ingredient, known)
 
-  claim sprayed(sprays, cut, carrier).has(exposure)
+  claim sprayed(sprays, cut, carrier, supplied.bunch_days).has(exposure)
     == (exposure.carrier == carrier
       and exposure.cut == cut
+      and exposure.is_before_bunch == gathering.is_old(exposure.source, cut, supplied.bunch_days)
+      and (carrier is none or not exposure.is_before_bunch)
       and gathering.was_sprayed(exposure, ingredient, block, supplied, known))
 }
 
@@ -341,6 +353,7 @@ proof fn detected_is_exact(
   claim detected(crop.results, ingredient, crop.cut, carrier).has(exposure)
     == (exposure.carrier == carrier
       and exposure.cut == crop.cut
+      and not exposure.is_before_bunch
       and gathering.was_detected(exposure, ingredient, harvest, supplied, known))
 }
 
@@ -349,6 +362,7 @@ proof fn carried_is_exact(tracer: Tracer, carriers: [Str], ingredient: Text) {
     tracer.carried(carriers, ingredient).has(exposure)
       == (exposure.carrier is some(carrier)
         and carriers.has(carrier)
+        and not exposure.is_before_bunch
         and any other in tracer.supplied.harvests {
           other.id == carrier
             and was_borne(exposure, ingredient, other, tracer.supplied, tracer.known)
@@ -359,6 +373,7 @@ proof fn carried_is_exact(tracer: Tracer, carriers: [Str], ingredient: Text) {
     every exposure: Exposure {
       tracer.brought_by(other.id, ingredient).has(exposure)
         == (exposure.carrier == other.id
+          and not exposure.is_before_bunch
           and was_borne(exposure, ingredient, other, tracer.supplied, tracer.known))
     }
   } by {
@@ -446,7 +461,7 @@ proof fn totals_are_exact(
   )
 
   require spraying.are_sprays(sprays, reaching, block, ingredient, known)
-  require found.exposures == sprayed(sprays, own_cut, none) + rest
+  require found.exposures == sprayed(sprays, own_cut, none, supplied.bunch_days) + rest
   require every exposure in rest {
     exposure.carrier is not none or exposure.source is not :treatment(_, _)
   }
@@ -458,7 +473,7 @@ proof fn totals_are_exact(
     treatment => gathering.micrograms_used(treatment, ingredient, block, starts, cut, known)
   )
 
-  spec own = sprayed(sprays, own_cut, none)
+  spec own = sprayed(sprays, own_cut, none, supplied.bunch_days)
   prove every treatment in supplied.treatments {
     if spraying.names(treatment, block) { spraying.reaches(treatment, block, supplied.blocks) }
   }
