@@ -163,6 +163,40 @@ pub proof fn fresh_spray_never_ships(
   breach_refuses(plantation, offer, name, :waiting_period(days))
 }
 
+// A grower is never blamed for a spray from before the bunch existed. Each treatment that's listed
+// came while the harvest was hanging, or else the carrier that's named with it.
+pub proof fn old_spray_is_never_listed(
+  plantation: Plantation,
+  harvest: Harvest,
+  ingredient: Text,
+  exposure: Exposure,
+) {
+  spec supplied = plantation.tracer.supplied
+
+  require supplied.harvests.has(harvest), exposure.source is :treatment(_, _) | :drift(_, _)
+
+  claim if plantation.exposures(harvest.id) returns answer {
+    answer is some(listed)
+      and (not (listed.get(ingredient) else []).has(exposure)
+        or fell_on_bunch(exposure, harvest, supplied))
+  }
+
+  if gathering.is_exposure(exposure, ingredient, harvest, supplied, plantation.tracer.known)
+      and not acceptance.missed(exposure, exposure.cut) {
+    exposure_fell_on_bunch(plantation, harvest, ingredient, exposure)
+  }
+}
+
+spec fn fell_on_bunch(exposure: Exposure, harvest: Harvest, supplied: Records) -> Bool {
+  any sprayed in supplied.harvests {
+    sprayed.id == (exposure.carrier else harvest.id) and any treatment in supplied.treatments {
+      treatment.id == exposure.record
+        and fell_on(treatment, sprayed, supplied)
+        and was_hanging(treatment, sprayed, supplied)
+    }
+  }
+}
+
 // One result in a laboratory's report, and one of the harvests that were sampled for it.
 pub spec data Detection { lab_test: LabTest, sampled: Harvest, name: Text, amount: Residue }
 

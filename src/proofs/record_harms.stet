@@ -111,6 +111,35 @@ spec fn exposure_of(
   }
 }
 
+proof fn exposure_fell_on_bunch(
+  plantation: Plantation,
+  harvest: Harvest,
+  ingredient: Text,
+  exposure: Exposure,
+) {
+  spec supplied = plantation.tracer.supplied
+  spec known = plantation.tracer.known
+
+  require supplied.harvests.has(harvest), exposure.source is :treatment(_, _) | :drift(_, _)
+  require gathering.is_exposure(exposure, ingredient, harvest, supplied, known),
+    not acceptance.missed(exposure, exposure.cut)
+
+  claim fell_on_bunch(exposure, harvest, supplied)
+
+  prove every sprayed in supplied.harvests {
+    if gathering.was_borne(exposure, ingredient, sprayed, supplied, known) {
+      any treatment in supplied.treatments {
+        treatment.id == exposure.record
+          and fell_on(treatment, sprayed, supplied)
+          and was_hanging(treatment, sprayed, supplied)
+      }
+    }
+  } by {
+    prove exposure.cut == sprayed.date.day_number()
+      and gathering.was_sprayed(exposure, ingredient, sprayed.block, supplied, known)
+  }
+}
+
 proof fn strength_is_on_label(plantation: Plantation, product: Name, name: Text) {
   spec known = plantation.tracer.known
 
