@@ -39,6 +39,13 @@ Start from [examples/plantation.json](examples/plantation.json). Every list has 
 | `lots` | `id` and `harvests`. |
 | `buyers` | `name`, and any of `banned`, `waiting_days`, `season_starts`, `uses_per_season`, `grams_per_hectare_per_season`, `residue_limits` in mg/kg, `testing` (`always`, the default, or `if_exposed`), and `screen_days`. |
 
+**Sprays from before the bunch existed.** Beside the lists, the records may have `bunch_days`, the longest that a bunch hangs before it's cut, as in `"bunch_days": 84`. It's a whole number from 60 up, so that weeks aren't taken for days. A treatment more than that many days before a harvest's recorded cut didn't reach the fruit, on its own block or by drift. With 84, a spray on January 1 reaches the cut of March 26, and not that of March 27. Without `bunch_days`, no treatment is too old.
+- Such a treatment isn't one of the harvest's exposures. It breaks no ban, doesn't make an `if_exposed` buyer ask for a test, and needn't be matched on a screen's sample.
+- That harvest doesn't bring it into the wash water. For a treatment that came in the water, the days run to the carrier's cut.
+- It still counts toward its block's seasonal limits. A waiting period that's longer than `bunch_days` also runs in full, on the blocks that were sprayed or drifted on.
+- Putting off a cut doesn't undo a spray, so a lot that's refused for a ban has no date to wait for.
+- Tank additives and laboratory findings count however old they are.
+
 **Blocks may not overlap.** The records are refused if any two blocks share more than 5% of the smaller one's area, even if nothing was cut or sprayed on them. Neighboring surveys overlap by slivers, so blocks that share less count as touching, and a spray on one reaches the other only as drift.
 - For a spray on the whole farm, name every block in the treatment's `blocks`. Don't list a block for the farm.
 - For a field that lies inside another, cut the outer one into two or more blocks that go around it, and name all of those in each of the outer one's treatments. Name the inner field too, if it was sprayed with them.
@@ -97,7 +104,7 @@ fn main() {
 }
 ```
 
-A `Clearance` has the `screens` of each permitted buyer that needed any, by its name, and a refused buyer's are in its `Verdict`. `plantation.samples(plantation.lot_ids())` returns an `Order` for each buyer, with its `tests`.
+A `Clearance` has the `screens` of each permitted buyer that needed any, by its name, and a refused buyer's are in its `Verdict`. `plantation.samples(plantation.lot_ids())` returns an `Order` for each buyer, with its `tests`. An `Exposure` that's marked `is_before_bunch` is only ever cited for a waiting period or a seasonal limit.
 
 ## What's proved, and what's tested
 These are proved for any records that `Plantation` accepts. The proofs run from the parsed records to the answers of `clear_lot`, `clear_harvest` and `exposures`. They take two things as given: whether two outlines are within a distance of each other, and whether they overlap.
@@ -106,8 +113,8 @@ These are proved for any records that `Plantation` accepts. The proofs run from 
 |-|-|
 | Each of a buyer's written terms becomes a condition, and nothing else does. Each product has just the ingredients on its label. | terms.stet, catalog.stet |
 | Records with two blocks that overlap are never accepted. | clearance.stet, spraying.stet |
-| A harvest's exposures are exactly those that the records give it: by treatment, by drift, by a laboratory's finding in it or in the rest of its day's cut, and in wash water through any number of tanks. Its laboratory results are exactly its own and those findings. | gathering.stet, spraying.stet, washing.stet |
-| A season's uses and grams are those of the block's treatments, across all products, with none dropped or counted twice. | gathering.stet |
+| A harvest's exposures are exactly those that the records give it: by treatment, by drift, by a laboratory's finding in it or in the rest of its day's cut, and in wash water through any number of tanks. They leave out just the treatments that came more than `bunch_days` before its cut, or its carrier's. Its laboratory results are exactly its own and those findings. | gathering.stet, spraying.stet, washing.stet |
+| A season's uses and grams are those of the block's treatments, across all products and whatever `bunch_days` is, with none dropped or counted twice. | gathering.stet |
 | A lot is judged by every harvest that its record names, and by no other. A buyer is permitted exactly when each of those meets all of its bans, waiting periods, seasonal limits and residue limits, the last by its own test or by a screen. | clearance.stet, acceptance.stet |
 | A harvest that lacks only a test has a screen exactly when some test on record meets the five conditions above. Each limit that needed one has a screen named, and no other screen was cut later. | screening.stet, grounds.stet |
 | A refusal lists each broken condition that no screen meets, and no others, with the right harvest, reason, figures and records. | grounds.stet |
@@ -115,18 +122,18 @@ These are proved for any records that `Plantation` accepts. The proofs run from 
 | No block, harvest, product or ingredient that a record names is missing from its list. Clearing a lot or a harvest never crashes, unless memory runs out. | clearance.stet, tracing.stet |
 
 Two more files say what must never happen, in words of their own, in case those definitions are wrong.
-- src/record_harms.stet starts from the records. No buyer gets a lot with fruit that a banned spray or additive reached, that was cut inside a waiting period, or whose block went over a seasonal limit. Nor does one get fruit from a day's cut in which a laboratory found what it bans, or more than its limit. A harvest that was never tested doesn't ship if a spray or drift on its block was heavier, fresher or more direct than each on the harvests sampled within `screen_days`. Nor does it go to a buyer that always wants tests, if a laboratory found more than the limit in fruit that came before it in the water, or that was cut from the last sample's day through its own. Its wording of wash water only covers one tank, and it leaves out a sample from after the wash if any additive on record has that ingredient.
+- src/record_harms.stet starts from the records. No buyer gets a lot with fruit that a banned spray or additive reached, that was cut inside a waiting period, or whose block went over a seasonal limit. A ban covers each spray within `bunch_days` of the cut, and so does a waiting period, which also covers older ones on the harvest's own block. No older spray is listed as an exposure. No buyer gets fruit from a day's cut in which a laboratory found what it bans, or more than its limit, however old the spray. A harvest that was never tested doesn't ship if a spray or drift on its block, within `bunch_days`, was heavier, fresher or more direct than each on the harvests sampled within `screen_days`. Nor does it go to a buyer that always wants tests, if a laboratory found more than the limit in fruit that came before it in the water, or that was cut from the last sample's day through its own. Its wording of wash water only covers one tank, and it leaves out a sample from after the wash if any additive on record has that ingredient.
 - src/harms.stet starts from a harvest's exposures and results. A mixed lot is permitted exactly when each of its harvests would be. Coarse tests, its own or another harvest's, never clear fruit that needs a test, and no retest or screen outweighs a result over the limit. If a lot is refused for anything but a missing test, screens leave that reason and the date as they are. A refusal cites some record, unless what's wrong is a missing test. A grower who waits as told, and gets clean results in the tests that were listed, isn't refused again.
 
 These are only tested:
 - The distance between two outlines, and so which blocks are near enough for drift.
 - The area that two outlines share, and so which blocks overlap. It's worked out in floating point.
-- Reading the JSON, accepting good records, and refusing other mistakes in them, such as a repeated id, an outline that crosses itself, an unlisted tank or a tank log that's out of order.
+- Reading the JSON, accepting good records, and refusing other mistakes in them, such as a `bunch_days` under 60, a repeated id, an outline that crosses itself, an unlisted tank or a tank log that's out of order.
 - Which screen is named, of those that were cut on the same day.
 - What `samples` lists, and that the lots pass once those tests come back clean. Just one step of it is proved, in shortlists.stet: each candidate is listed, or would be screened by one that is.
 - The report's text, the order of its lines, and the command, including its lists of ids.
 
-The tests compare the whole library and the report's text with a slow model, on generated plantations of four blocks, four harvests, three lots and four buyers. They also change the records as the report advises, or add the tests that `samples` lists, and expect the lot to pass. A script runs a year of 200 blocks, 10,400 harvests and 10 buyers, which takes a few seconds for each command. Another gives such a year weekly screens for 6 ingredients, and takes about 10 seconds for each command. Others load 200 blocks of 800 corners each, which takes under a second, or a few seconds if they're long, slanting strips.
+The tests compare the whole library and the report's text with a slow model, on generated plantations of four blocks, four harvests, three lots and four buyers. They also change the records as the report advises, or add the tests that `samples` lists, and expect the lot to pass. A script runs a year of 200 blocks, 10,400 harvests and 10 buyers, which takes a few seconds for each command, with or without `bunch_days`. Another gives such a year weekly screens for 6 ingredients, and takes about 10 seconds for each command. Others load 200 blocks of 800 corners each, which takes under a second, or a few seconds if they're long, slanting strips.
 
 **Long runs of shared water are slow.** The work for a harvest grows with the number of harvests that its water goes back to, times the treatments and findings on their blocks. That year has 30 harvests to each filling of the tank. With 200, a report on every lot takes about a minute. If the water goes back the whole year, each late harvest of a lot takes about 550 MB and over a second, and a report on every lot is impractical. If any buyer has `screen_days`, each sampled harvest is also traced as the records are loaded.
 
