@@ -134,9 +134,6 @@ proof fn exposure_fell_on_bunch(
           and was_hanging(treatment, sprayed, supplied)
       }
     }
-  } by {
-    prove exposure.cut == sprayed.date.day_number()
-      and gathering.was_sprayed(exposure, ingredient, sprayed.block, supplied, known)
   }
 }
 
