@@ -107,23 +107,42 @@ fn main() {
 A `Clearance` has the `screens` of each permitted buyer that needed any, by its name, and a refused buyer's are in its `Verdict`. `plantation.samples(plantation.lot_ids())` returns an `Order` for each buyer, with its `tests`. An `Exposure` that's marked `is_before_bunch` is only ever cited for a waiting period or a seasonal limit.
 
 ## What's proved, and what's tested
-These are proved for any records that `Plantation` accepts. The proofs run from the parsed records to the answers of `clear_lot`, `clear_harvest` and `exposures`. They take two things as given: whether two outlines are within a distance of each other, and whether they overlap.
+These are proved for any records that `Plantation` accepts. The proofs run from the parsed records to the answers of `clear_lot`, `clear_harvest` and `exposures`. Measuring the map, for drift and for overlaps, is only tested.
 
 | What's proved | Defined in src/ |
 |-|-|
 | Each of a buyer's written terms becomes a condition, and nothing else does. Each product has just the ingredients on its label. | terms.stet, catalog.stet |
-| Records with two blocks that overlap are never accepted. | clearance.stet, spraying.stet |
-| A harvest's exposures are exactly those that the records give it: by treatment, by drift, by a laboratory's finding in it or in the rest of its day's cut, and in wash water through any number of tanks. They leave out just the treatments that came more than `bunch_days` before its cut, or its carrier's. Its laboratory results are exactly its own and those findings. | gathering.stet, spraying.stet, washing.stet |
+| Records are never accepted if two blocks measure as overlapping by more than 5%. | clearance.stet, spraying.stet |
+| A harvest's exposures are exactly those that the records give it: by treatment, by drift, by a laboratory's finding, and in wash water through any number of tanks. A treatment counts if it came at most `bunch_days` before the cut of the fruit that it fell on. A harvest's laboratory results are exactly its own and the findings in the rest of its day's cut, except those that a tank additive may explain. | gathering.stet, spraying.stet, washing.stet |
 | A season's uses and grams are those of the block's treatments, across all products and whatever `bunch_days` is, with none dropped or counted twice. | gathering.stet |
-| A lot is judged by every harvest that its record names, and by no other. A buyer is permitted exactly when each of those meets all of its bans, waiting periods, seasonal limits and residue limits, the last by its own test or by a screen. | clearance.stet, acceptance.stet |
+| A lot is judged by every harvest that its record names, and by no other. A buyer is permitted exactly when each of those meets all of its bans, waiting periods, seasonal limits and residue limits. A residue limit is met by its own test or by a screen, or with no test if the buyer is `if_exposed` and nothing exposed the fruit. | clearance.stet, acceptance.stet |
 | A harvest that lacks only a test has a screen exactly when some test on record meets the five conditions above. Each limit that needed one has a screen named, and no other screen was cut later. | screening.stet, grounds.stet |
 | A refusal lists each broken condition that no screen meets, and no others, with the right harvest, reason, figures and records. | grounds.stet |
-| If a date is given, the lot would pass on it, given any tests that it needs then, and on no earlier date. The verdict lists exactly those tests. If a refusal has no date, then none would do, or only a test is missing. | verdicts.stet, acceptance.stet |
+| A date is the first on which the lot would pass, given clean results in the tests that it needs then. The verdict lists exactly those tests. If a refusal has no date, then none would do, or only a test is missing. See below for what a date assumes. | verdicts.stet, acceptance.stet |
 | No block, harvest, product or ingredient that a record names is missing from its list. Clearing a lot or a harvest never crashes, unless memory runs out. | clearance.stet, tracing.stet |
 
-Two more files say what must never happen, in words of their own, in case those definitions are wrong.
-- src/record_harms.stet starts from the records. No buyer gets a lot with fruit that a banned spray or additive reached, that was cut inside a waiting period, or whose block went over a seasonal limit. A ban covers each spray within `bunch_days` of the cut, and so does a waiting period, which also covers older ones on the harvest's own block. No older spray is listed as an exposure. No buyer gets fruit from a day's cut in which a laboratory found what it bans, or more than its limit, however old the spray. A harvest that was never tested doesn't ship if a spray or drift on its block, within `bunch_days`, was heavier, fresher or more direct than each on the harvests sampled within `screen_days`. Nor does it go to a buyer that always wants tests, if a laboratory found more than the limit in fruit that came before it in the water, or that was cut from the last sample's day through its own. Its wording of wash water only covers one tank, and it leaves out a sample from after the wash if any additive on record has that ingredient.
-- src/harms.stet starts from a harvest's exposures and results. A mixed lot is permitted exactly when each of its harvests would be. Coarse tests, its own or another harvest's, never clear fruit that needs a test, and no retest or screen outweighs a result over the limit. If a lot is refused for anything but a missing test, screens leave that reason and the date as they are. A refusal cites some record, unless what's wrong is a missing test. A grower who waits as told, and gets clean results in the tests that were listed, isn't refused again.
+**What a date assumes.** The proofs about dates put off all of a lot's fruit, and all that shared its water, and wash it as before. They don't cover editing the dates in the records, which can give another answer:
+- Putting off only some of the harvests may work where no date is given.
+- A later recorded cut can leave a spray outside `bunch_days`, and so pass sooner than the report said.
+- Two of a block's cuts that are moved to one day share their findings, which can refuse a lot that waited as told.
+
+Two more files prove what must never happen, in words of their own, in case the definitions above are wrong.
+
+src/record_harms.stet starts from the records. It follows wash water through one tank only, and its sprays are those within `bunch_days` of the cut, unless it says otherwise.
+- No buyer gets fruit that a spray or an additive that it bans has reached.
+- No buyer gets fruit that was cut inside its waiting period for a spray, or whose block went over its seasonal limit. Older sprays on the block count for both.
+- No older spray is listed as an exposure.
+- No buyer gets fruit from a day's cut in which a laboratory found what it bans, or more than its limit, however old the spray. This leaves out samples from after the wash, if any additive on record has that ingredient.
+- A buyer with a limit for an ingredient doesn't get an untested harvest whose spray or drift of it was heavier, fresher or more direct than each on the harvests sampled within `screen_days`.
+- A buyer that always wants tests doesn't get an untested harvest after a result over its limit, in fruit that came before it in the water, or that was cut from the last sample's day through its own.
+
+src/harms.stet starts from a harvest's exposures and results.
+- A mixed lot is permitted exactly when each of its harvests would be.
+- Coarse tests, its own or another harvest's, never clear fruit that needs a test.
+- No retest or screen outweighs a harvest's result over the limit.
+- If a lot is refused for anything but a missing test, screens leave that reason and the date as they are.
+- A refusal cites some record, unless what's wrong is a missing test.
+- A lot that waits as told, and gets clean results in the listed tests, is permitted, if all else goes as the date assumes.
 
 These are only tested:
 - The distance between two outlines, and so which blocks are near enough for drift.
