@@ -1,9 +1,5 @@
 # Notes
 
-## Open questions
-- Should `bunch_days` cut short a waiting period that's longer than it? The ticket doesn't say, so rule 2 stands: with `bunch_days` 84 and a waiting period of 120 days, a spray or drift on the block 100 days before the cut still blocks that harvest, though it wouldn't break a ban. It doesn't block fruit that only shared the water.
-- Should a spray from before the bunch existed count toward a seasonal limit? The ticket doesn't say, and the limit is on the block, so rule 3 stands and it counts.
-
 ## Rules that must always hold
 1. No buyer gets fruit that an ingredient they ban has reached, whether on its own block, by drift or in a wash tank.
 2. No buyer gets fruit that was cut before their waiting period was over.
@@ -24,6 +20,8 @@
 - A buyer accepts any ingredient that it sets no condition on.
 - A ban looks back `bunch_days` from the recorded cut, or without that through all of the records, whatever the season. A buyer who forgives a use after some time should be given a waiting period of that length.
 - A treatment more than `bunch_days` before a harvest's recorded cut isn't one of its exposures, and that harvest doesn't bring it into the water. A refusal for a waiting period or a seasonal limit still names it, if it counts there.
+- `bunch_days` doesn't cut short a waiting period that's longer than it. With `bunch_days` 84 and a waiting period of 120 days, a spray or drift on the block 100 days before the cut still blocks that harvest, though it wouldn't break a ban. It doesn't block fruit that only shared the water.
+- A spray from before the bunch existed counts toward a seasonal limit, since the limit is on the block.
 - A waiting period ends at cutting, not at shipping. A product that's added to a wash tank never meets one, unless the period is 0 days.
 - A treatment on the day of a cut came before it. A waiting period of 7 days from March 1 allows cutting on March 8.
 - A figure that equals its limit passes, and a test whose reporting limit equals the buyer's limit is fine enough.
