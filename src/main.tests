@@ -202,6 +202,74 @@ test "blocks that share a sliver or a border count as touching" with scenarios {
   })
 }
 
+// Block A is cut the day after its neighbor is sprayed, with 30 m of drift.
+fn beside_neighbor(blocks: [(Str, Str)]) -> Text {
+  listed = blocks.map(((id, outline)) => `{"id": "` + id + `", "outline": ` + outline + `}`)
+  others = `
+    "ingredients": ["chlorpyrifos"],
+    "products": [{"name": "Clor 48", "grams_per_unit": {"chlorpyrifos": 480}}],
+    "treatments": [
+      {"id": "T1", "date": "2027-03-01", "product": "Clor 48", "blocks": ["Neighbor"],
+       "units_per_hectare": 1, "drift_meters": 30}
+    ],
+    "harvests": [{"id": "H1", "block": "A", "date": "2027-03-02"}],
+    "tanks": [], "tank_log": [], "lab_tests": [],
+    "lots": [{"id": "L1", "harvests": ["H1"]}],
+    "buyers": [{"name": "Hamburg", "banned": ["chlorpyrifos"]}]
+    `
+
+  "\{\"blocks\": [{listed.join(", ")}], {others}}"
+}
+
+const block_a = "[[620000, 9640000], [620100, 9640000], [620100, 9640100], [620000, 9640100]]"
+
+test "a map that spans over 300 km prints no report" with scenarios {
+  swapped = "[[9640000, 620110], [9640000, 620210], [9640100, 620210], [9640100, 620110]]"
+  near = "[[620110, 9640000], [620210, 9640000], [620210, 9640100], [620110, 9640100]]"
+  far = "[[620000, 9939900], [620100, 9939900], [620100, 9940000.01], [620000, 9940000.01]]"
+  (source, ends) = each(
+    (beside_neighbor([("A", block_a), ("Neighbor", swapped)]), `"A" to "Neighbor"`),
+    (beside_neighbor([("Faraway", far), ("A", block_a), ("Neighbor", near)]), `"A" to "Faraway"`),
+  )
+
+  with_records(source, () => {
+    for command in ["lots", "harvests", "exposures", "samples"] {
+      expect run_command("{command} in")
+        == refusal("the map spans more than 300 km, from {ends}, so it isn't all on one grid")
+    }
+  })
+}
+
+test "a map in degrees prints no report, even if rounding has tangled an outline" with scenarios {
+  outline = each(
+    "[[-79.92, -3.26], [-79.91, -3.26], [-79.91, -3.25], [-79.92, -3.25]]",
+    "[[-79.92, -3.26], [-79.92, -3.26], [-79.92, -3.25], [-79.92, -3.25]]",
+  )
+  neighbor = "[[-79.72, -3.26], [-79.71, -3.26], [-79.71, -3.25], [-79.72, -3.25]]"
+
+  with_records(beside_neighbor([("A", outline), ("Neighbor", neighbor)]), () => {
+    for command in ["lots", "harvests", "exposures", "samples"] {
+      expect run_command("{command} in")
+        == refusal(`the block "A" spans less than 1 m both ways, so it isn't on a grid in meters`)
+    }
+  })
+}
+
+test "a map may span just 300 km both ways, and a block just 1 m one way" with scenarios {
+  small = "[[620110, 9640000], [620111, 9640000], [620111, 9640000.5], [620110, 9640000.5]]"
+  far = "[[320111, 9939900], [320211, 9939900], [320211, 9940000], [320111, 9940000]]"
+  stdout = """
+    Lot L1
+      refused: Hamburg (no date to wait for)
+        H1, chlorpyrifos: banned
+          T1: drift on 2027-03-01
+
+    """
+  with_records(beside_neighbor([("A", block_a), ("Neighbor", small), ("Faraway", far)]), () => {
+    expect run_command("lots in") == CommandResult { stdout }
+  })
+}
+
 // Two blocks that are far apart, with these harvests and then these other lists.
 fn two_blocks(harvests: [(Str, Str, Str)], lists: Str) -> Text {
   listed = harvests.map(
