@@ -27,6 +27,7 @@ pub type Plantation {
 }
   claim @tracer.known.has_ingredients(@tracer.supplied.ingredients)
   claim @tracer.known.has_products(@tracer.supplied.products)
+  claim spraying.are_on_one_grid(@tracer.supplied.blocks)
   claim terms.are_buyers_for(@buyers, @tracer.supplied.buyers, @tracer.known)
   claim are_lots(@lots, @tracer.supplied.lots)
   claim every _, ids in @lots { are_listed(ids, @tracer.supplied.harvests) }

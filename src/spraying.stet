@@ -4,7 +4,7 @@
 import ./catalog { Catalog }
 import ./evidence { Source }
 import ./fields { History, Spray }
-import ./outlines { Distance, Outline }
+import ./outlines { Distance, Outline, Point }
 import ./records { Amount, Block, Treatment }
 
 // A block's history has one spray for each treatment that brought it an ingredient, in order.
@@ -110,6 +110,25 @@ pub spec fn is_near(one: Outline, other: Outline, reach: Distance) -> Bool {
   opaque
 
   one.is_within(other, reach)
+}
+
+// No two corners of the map are over 300 km apart either way, and each block has two that are at
+// least 1 m apart one way.
+pub spec fn are_on_one_grid(blocks: [Block]) -> Bool {
+  is_compact = every one in blocks {
+    every other in blocks { are_all_within(one.outline, other.outline, 30_000_000) }
+  }
+
+  is_compact and every block in blocks { not are_all_within(block.outline, block.outline, 99) }
+}
+
+pub spec fn are_all_within(corners: [Point], others: [Point], centimeters: Int) -> Bool {
+  every corner in corners {
+    every other in others {
+      corner.0.units - other.0.units <= centimeters
+        and corner.1.units - other.1.units <= centimeters
+    }
+  }
 }
 
 pub spec fn are_apart(blocks: [Block]) -> Bool {
