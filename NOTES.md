@@ -15,6 +15,7 @@
 12. A screen excuses nothing but a missing test.
 13. A treatment at most `bunch_days` before a cut counts against that fruit, and the fruit that shares its water, just as it would without `bunch_days`.
 14. What a laboratory found is never set aside because the spray was old.
+15. No report is ever given from a map that spans over 300 km, or has a block under 1 m both ways.
 
 ## Other rules
 - A buyer accepts any ingredient that it sets no condition on.

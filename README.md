@@ -30,7 +30,7 @@ Start from [examples/plantation.json](examples/plantation.json). Every list has 
 |-|-|
 | `ingredients` | A name. List all that a product, a laboratory or a buyer mentions, each by one name. Case is ignored, but if both "chlorpyrifos" and "clorpirifós" are listed, a ban on one doesn't cover the other. |
 | `products` | `name`, and `grams_per_unit` of each ingredient. A unit is a liter or a kilogram. |
-| `blocks` | `id`, and an `outline` of `[east, north]` corners in meters on one grid, such as UTM zone 17 south, to at most 2 decimal places. Give them in order around the block. An outline that crosses or touches itself is refused, so leave out any holes. So are blocks that overlap (see below). List neighbors' fields too. |
+| `blocks` | `id`, and an `outline` of `[east, north]` corners in meters on one grid, such as UTM zone 17 south, to at most 2 decimal places. Give them in order around the block. An outline that crosses or touches itself is refused, so leave out any holes. So are blocks that overlap or are on the wrong grid (see below). List neighbors' fields too. |
 | `treatments` | `id`, `date`, `product`, `blocks`, `units_per_hectare`, and `drift_meters`, which is how far it may have traveled. |
 | `harvests` | `id`, `block` and `date`. |
 | `tanks` | A name. |
@@ -45,6 +45,8 @@ Start from [examples/plantation.json](examples/plantation.json). Every list has 
 - It still counts toward its block's seasonal limits. A waiting period that's longer than `bunch_days` also runs in full, on the blocks that were sprayed or drifted on.
 - Putting off a cut doesn't undo a spray, so a lot that's refused for a ban has no date to wait for.
 - Tank additives and laboratory findings count however old they are.
+
+**The map has to be on one grid, in meters.** The records are refused if the map's corners span more than 300 km, east to west or north to south, as when one block is given as `[north, east]`. They're also refused if any block spans less than 1 m both ways, as one in degrees does. Smaller shifts go unnoticed: a block that's misplaced within those 300 km is taken to be where it's drawn, and its drift is measured from there.
 
 **Blocks may not overlap.** The records are refused if any two blocks share more than 5% of the smaller one's area, even if nothing was cut or sprayed on them. Neighboring surveys overlap by slivers, so blocks that share less count as touching, and a spray on one reaches the other only as drift.
 - For a spray on the whole farm, name every block in the treatment's `blocks`. Don't list a block for the farm.
@@ -112,7 +114,7 @@ These are proved for any records that `Plantation` accepts. The proofs run from 
 | What's proved | Defined in src/ |
 |-|-|
 | Each of a buyer's written terms becomes a condition, and nothing else does. Each product has just the ingredients on its label. | terms.stet, catalog.stet |
-| Records are never accepted if two blocks measure as overlapping by more than 5%. | clearance.stet, spraying.stet |
+| Records are never accepted if the map spans more than 300 km either way, a block spans less than 1 m both ways, or two blocks measure as overlapping by more than 5%. | clearance.stet, spraying.stet |
 | A harvest's exposures are exactly those that the records give it: by treatment, by drift, by a laboratory's finding, and in wash water through any number of tanks. A treatment counts if it came at most `bunch_days` before the cut of the fruit that it fell on. A harvest's laboratory results are exactly its own and the findings in the rest of its day's cut, except those that a tank additive may explain. | gathering.stet, spraying.stet, washing.stet |
 | A season's uses and grams are those of the block's treatments, across all products and whatever `bunch_days` is, with none dropped or counted twice. | gathering.stet |
 | A lot is judged by every harvest that its record names, and by no other. A buyer is permitted exactly when each of those meets all of its bans, waiting periods, seasonal limits and residue limits. A residue limit is met by its own test or by a screen, or with no test if the buyer is `if_exposed` and nothing exposed the fruit. | clearance.stet, acceptance.stet |

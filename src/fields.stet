@@ -3,11 +3,13 @@ part proofs/fields
 
 import ./catalog { Catalog, Contents }
 import ./evidence { Grams, Source }
+import ./grids
 import ./outlines { Distance, Outline }
 import ./problems { Problem }
 import ./records { Amount, Block, Treatment }
 import ./spraying {
-  are_apart, are_near, has_listed_names, is_block, is_history, is_source, names, reaches, sprays_in,
+  are_apart, are_near, are_on_one_grid, has_listed_names, is_block, is_history, is_source, names,
+  reaches, sprays_in,
 }
 
 pub data Spray { record: Text, source: Source }
@@ -30,7 +32,7 @@ pub fn histories(blocks: [Block], treatments: [Treatment], known: Catalog) -> Ma
     every treatment in treatments { has_listed_names(treatment, blocks, known) }
   }
 
-  claim if succeeds { are_apart(blocks) }
+  claim if succeeds { are_on_one_grid(blocks) and are_apart(blocks) }
 
   var map = BlockMap(blocks), by_block = Map<Text, History>()
   for block in blocks { by_block[block.id] = Map() }
@@ -131,9 +133,14 @@ type BlockMap {
   claim every key, ids in @neighbors { are_neighbors(ids, key.0, key.1, @blocks) }
 
 fn BlockMap.new(blocks: [Block]) -> BlockMap {
-  claim if succeeds { result.blocks == blocks and are_apart(blocks) }
+  claim if succeeds {
+    result.blocks == blocks and are_on_one_grid(blocks) and are_apart(blocks)
+  }
 
   problems.check_unique(:block, blocks.map(block => block.id))
+
+  // This comes first, since the wrong grid can also tangle outlines or make them overlap.
+  grids.check(blocks)
   outlines: Map<Text, Outline> = Map.of(blocks, block => (block.id, Outline(block.outline)))
   for id, outline in outlines {
     if outline.tangle() is some((start, end)) { fail Problem.tangled_outline(id, start, end) }

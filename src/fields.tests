@@ -126,7 +126,8 @@ test "a block that slides across another is refused while they share over 5% of 
   for west in -61..=61 {
     shared_area = height * max(0, min(still.0, west + moving.0) - max(0, west))
     blocks = [skew.rectangle("A", (0, 0), still), skew.rectangle("B", (west, south), moving)]
-    if 1000 * shared_area < 49 * smaller { expect histories(blocks, [], known()) succeeds }
-    if 1000 * shared_area > 51 * smaller { expect histories(blocks, [], known()) fails _ }
+    outlines = blocks.map(block => Outline(block.outline))
+    if 1000 * shared_area < 49 * smaller { expect check_apart(blocks, outlines) succeeds }
+    if 1000 * shared_area > 51 * smaller { expect check_apart(blocks, outlines) fails _ }
   }
 }

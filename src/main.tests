@@ -160,10 +160,10 @@ fn example_with_blocks(blocks: [(Str, Str)]) -> Text {
 test "blocks that overlap print no report, even if nothing was cut or sprayed on them"
     with scenarios {
   farm = "[[619900, 9639900], [620250, 9639900], [620250, 9640900], [619900, 9640900]]"
-  wide = "[[0, 100], [500, 100], [500, 140], [0, 140]]"
-  tall = "[[60, 600], [90, 600], [90, -400], [60, -400]]"
-  north = "[[500, 0], [700, 0], [700, 200], [500, 200]]"
-  norte = "[[500, 200], [700, 200], [700, 0], [500, 0]]"
+  wide = "[[630000, 9640100], [630500, 9640100], [630500, 9640140], [630000, 9640140]]"
+  tall = "[[630060, 9640600], [630090, 9640600], [630090, 9639600], [630060, 9639600]]"
+  north = "[[630500, 9640000], [630700, 9640000], [630700, 9640200], [630500, 9640200]]"
+  norte = "[[630500, 9640200], [630700, 9640200], [630700, 9640000], [630500, 9640000]]"
   (source, names) = each(
     (example_with_blocks([("Farm", farm)]), `"Farm" and "Ceibo"`),
     (example_with_blocks([("Wide", wide), ("Tall", tall)]), `"Wide" and "Tall"`),

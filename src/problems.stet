@@ -1,5 +1,6 @@
 // The ways that records can contradict each other. None is skipped or guessed at, since a record
 // that's lost to a typing mistake could clear fruit that it should block.
+import ./grids { max_map_kilometers, min_block_meters }
 import ./outlines { Point, sliver_percent }
 
 pub table Kind | noun: Str {
@@ -17,6 +18,8 @@ pub type Problem =
   | unknown(kind: Kind, name: Text, named_by: Text)
   | repeated(kind: Kind, name: Text)
   | repeated_ingredient(product: Text, ingredient: Text)
+  | map_too_wide(first: Text, last: Text)  // the blocks at its two ends
+  | tiny_block(block: Text)
   | tangled_outline(block: Text, start: Point, end: Point)
   | overlapping_blocks(one: Text, other: Text)
   | dose_too_large(treatment: Text)
@@ -31,6 +34,11 @@ pub Problem is Shown {
       :repeated(kind, name) => "the {kind.noun} \"{name}\" is listed twice"
       :repeated_ingredient(product, ingredient) =>
         "{product} lists the ingredient \"{ingredient}\" twice"
+      :map_too_wide(first, last) =>
+        "the map spans more than {max_map_kilometers} km, from \"{first}\" to \"{last}\", "
+          + "so it isn't all on one grid"
+      :tiny_block(block) => "the block \"{block}\" spans less than {min_block_meters} m both ways, "
+        + "so it isn't on a grid in meters"
       :tangled_outline(block, start, end) =>
         "the outline of {block} runs into itself between {corner(start)} and {corner(end)}"
       :overlapping_blocks(one, other) =>

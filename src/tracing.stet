@@ -45,6 +45,7 @@ pub fn Tracer.new(supplied: Records, take known: Catalog) -> Tracer {
   }
 
   claim if succeeds { gathering.has_listed_names(supplied, known) }
+  claim if succeeds { spraying.are_on_one_grid(supplied.blocks) }
   claim if succeeds { spraying.are_apart(supplied.blocks) }
 
   // A verdict cites these three kinds of record by id alone.

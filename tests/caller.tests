@@ -50,6 +50,12 @@ test "a caller can build records, and tell what's wrong with them" {
 
   supplied.blocks.push(Block { id: "B", outline: [(1, 1), (2, 1), (1, 2)] })
   expect Plantation(supplied) fails Problem.overlapping_blocks("A", "B")
+
+  supplied.blocks[1].outline = [(0, 400_000), (9, 400_000), (0, 400_009)]
+  expect Plantation(supplied) fails Problem.map_too_wide("A", "B")
+
+  supplied.blocks[1].outline = [(20, 0), (20.5, 0), (20, 0.5)]
+  expect Plantation(supplied) fails Problem.tiny_block("B")
 }
 
 test "a caller can ask what to sample, and then read the screens" {
