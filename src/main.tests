@@ -483,6 +483,60 @@ test "a date skips a day on which the block's fruit has a finding that would blo
   })
 }
 
+test "a harvest that's in no wash has a warning, if any was logged since its cut" with scenarios {
+  harvests = [
+    ("H1", "A", "2027-03-02"),
+    ("H2", "B", "2027-03-02"),
+    ("H3", "B", march_1),
+    ("H4", "B", "2027-03-03"),
+  ]
+
+  lists = `
+    "treatments": [], "lab_tests": [],
+    "tank_log": [
+      {"id": "A1", "date": "2027-03-02", "tank": "Dip", "event": {"add": "Crown Dip"}},
+      {"id": "W1", "date": "2027-03-02", "tank": "Dip", "event": {"wash": ["H1"]}},
+      {"id": "F1", "date": "2027-03-03", "tank": "Dip", "event": "refill"}
+    ],
+    "lots": [
+      {"id": "L1", "harvests": ["H2"]},
+      {"id": "L2", "harvests": ["H3", "H1", "H2", "H3"]},
+      {"id": "L3", "harvests": ["H4"]}
+    ],
+    "buyers": [{"name": "Hamburg", "banned": ["imazalil"]}]
+    `
+
+  for_lots = """
+    Lot L1
+      warning: H2 is in no wash in the tank log
+      permitted: Hamburg
+    Lot L2
+      warning: H3 is in no wash in the tank log
+      warning: H2 is in no wash in the tank log
+      refused: Hamburg (no date to wait for)
+        H1, imazalil: banned
+          A1: added to the wash water
+    Lot L3
+      permitted: Hamburg
+
+    """
+  for_harvests = """
+    Harvest H2
+      warning: H2 is in no wash in the tank log
+      permitted: Hamburg
+    Harvest H4
+      permitted: Hamburg
+
+    """
+  with_records(two_blocks(harvests, lists), () => {
+    expect run_command("lots in") == CommandResult { stdout: for_lots }
+    expect run_command("harvests in H2 H4") == CommandResult { stdout: for_harvests }
+    expect run_command("exposures in H2")
+      == CommandResult { stdout: "Harvest H2\n  nothing on record\n" }
+    expect run_command("samples in") == CommandResult { stdout: "Hamburg\n  nothing to test\n" }
+  })
+}
+
 test "a reader that goes away ends the command with 141" with scenarios {
   with_records(example, () => {
     process = start_command("lots in")
