@@ -34,7 +34,7 @@
 - A harvest's season runs from the buyer's latest start on or before the cut, or else from the beginning of the records. The last season never ends, so a date for a seasonal limit needs a later start on record.
 - Water holds all that entered it since the last refill, undiluted. Fruit picks that up and takes it to the next tank, and isn't affected by what enters after it left.
 - Water stops carrying something only at a refill, and a harvest that's washed on both sides of one carries it all across.
-- A harvest that's washed in parts counts as wholly in each wash. One that the tank log doesn't mention shared no water.
+- A harvest that's washed in parts counts as wholly in each wash. One that the tank log doesn't mention shared no water, whether or not it gets a warning. A wash in any tank counts toward that warning.
 - For a treatment that came in the water, the waiting period runs to the cutting of the fruit that brought it.
 - Each harvest needs a test or a screen for each of a buyer's residue limits, unless the buyer asks for tests only after an exposure.
 - Any amount that a laboratory finds is an exposure, even with no treatment to explain it. It breaks a ban, and passes to fruit that's washed with or after that harvest.

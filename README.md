@@ -23,6 +23,15 @@ Lot L2
 
 **The date is for cutting.** Holding fruit that's already cut doesn't clear it. The date is the first on which the lot would pass if none of its fruit, or of the fruit that shared its water, had been cut earlier. It allows for every treatment on record, including later ones, and for any finding in a block's cut of that day. It assumes that the fruit is washed with the same fruit and additives as before. If the buyer would then need laboratory tests too, the report lists each one's harvest, ingredient and limit.
 
+**A harvest that's missing from the tank log gets a warning.** Some fruit really isn't washed, so it's judged as unwashed. But if the log has any wash on or after the day of its cut, `lots` and `harvests` say so straight under the heading:
+
+```text
+Lot L1
+  warning: H2 is in no wash in the tank log
+```
+
+There's no warning if the log has no washes, or if its last wash was before the day of the cut, whatever refills or additives came later. Nor is there one for a harvest that's in some wash, even if another of its washes was left out.
+
 ## The records
 Start from [examples/plantation.json](examples/plantation.json). Every list has to be there, even if it's empty, and every name that a record uses has to be listed. So a misspelled ban is an error, and never a pass.
 
@@ -106,7 +115,7 @@ fn main() {
 }
 ```
 
-A `Clearance` has the `screens` of each permitted buyer that needed any, by its name, and a refused buyer's are in its `Verdict`. `plantation.samples(plantation.lot_ids())` returns an `Order` for each buyer, with its `tests`. An `Exposure` that's marked `is_before_bunch` is only ever cited for a waiting period or a seasonal limit.
+A `Clearance` lists the harvests that have a warning in `unlogged`. It has the `screens` of each permitted buyer that needed any, by its name, and a refused buyer's are in its `Verdict`. `plantation.samples(plantation.lot_ids())` returns an `Order` for each buyer, with its `tests`. An `Exposure` that's marked `is_before_bunch` is only ever cited for a waiting period or a seasonal limit.
 
 ## What's proved, and what's tested
 These are proved for any records that `Plantation` accepts. The proofs run from the parsed records to the answers of `clear_lot`, `clear_harvest` and `exposures`. Measuring the map, for drift and for overlaps, is only tested.
@@ -119,6 +128,7 @@ These are proved for any records that `Plantation` accepts. The proofs run from 
 | A season's uses and grams are those of the block's treatments, across all products and whatever `bunch_days` is, with none dropped or counted twice. | gathering.stet |
 | A lot is judged by every harvest that its record names, and by no other. A buyer is permitted exactly when each of those meets all of its bans, waiting periods, seasonal limits and residue limits. A residue limit is met by its own test or by a screen, or with no test if the buyer is `if_exposed` and nothing exposed the fruit. | clearance.stet, acceptance.stet |
 | A harvest that lacks only a test has a screen exactly when some test on record meets the five conditions above. Each limit that needed one has a screen named, and no other screen was cut later. | screening.stet, grounds.stet |
+| A lot's or a harvest's `unlogged` has exactly those of its harvests that are in no wash, where the log has a wash on or after the day of the cut. | washing.stet, clearance.stet |
 | A refusal lists each broken condition that no screen meets, and no others, with the right harvest, reason, figures and records. | grounds.stet |
 | A date is the first on which the lot would pass, given clean results in the tests that it needs then. The verdict lists exactly those tests. If a refusal has no date, then none would do, or only a test is missing. See below for what a date assumes. | verdicts.stet, acceptance.stet |
 | No block, harvest, product or ingredient that a record names is missing from its list. Clearing a lot or a harvest never crashes, unless memory runs out. | clearance.stet, tracing.stet |
@@ -158,4 +168,4 @@ The tests compare the whole library and the report's text with a slow model, on 
 
 **Long runs of shared water are slow.** The work for a harvest grows with the number of harvests that its water goes back to, times the treatments and findings on their blocks. That year has 30 harvests to each filling of the tank. With 200, a report on every lot takes about a minute. If the water goes back the whole year, each late harvest of a lot takes about 590 MB and over a second, and a report on every lot is impractical. If any buyer has `screen_days`, each sampled harvest is also traced as the records are loaded.
 
-Nothing can tell whether the records are complete. A treatment or a wash that nobody wrote down blocks nothing.
+Nothing can tell whether the records are complete. A treatment or a wash that nobody wrote down blocks nothing, and only a harvest that's in no wash at all can get a warning.

@@ -44,6 +44,10 @@ pub data Clearance {
 
   // By name, for each permitted buyer that needed any.
   screens: Map<Text, List<Screen>> = Map(),
+
+  // The harvests that are in no wash, though the tank log has one on or after the day of their cut.
+  // They're judged as unwashed. Each is listed once, in the lot's order.
+  unlogged: List<Text> = [],
 }
 
 // Fails with a Problem if the records contradict each other, or name something that isn't listed.
@@ -233,6 +237,10 @@ fn decide(lot: [Fruit], buyers: [Buyer], archive: Archive) -> Clearance {
       or any verdict in result.refused { verdict.buyer == buyer.name }
   }
 
+  claim every id: Text {
+    result.unlogged.has(id) == any fruit in lot { fruit.harvest == id and fruit.is_unlogged }
+  }
+
   claim result.permitted.size + result.refused.size == buyers.size
   claim if buyers.all_distinct(buyer => buyer.name) {
     every buyer in buyers {
@@ -265,5 +273,7 @@ fn decide(lot: [Fruit], buyers: [Buyer], archive: Archive) -> Clearance {
     }
   }
 
-  Clearance { permitted, refused, screens: screened }
+  unlogged: List<Text> =
+    lot.filter_map(fruit => if fruit.is_unlogged { fruit.harvest } else { none })
+  Clearance { permitted, refused, screens: screened, unlogged }
 }

@@ -66,7 +66,14 @@ pub data Evidence {
 
 pub const no_evidence = Evidence {}
 
-pub data Fruit { harvest: Text, cut: Day, by_ingredient: Map<Text, Evidence> }
+pub data Fruit {
+  harvest: Text,
+  cut: Day,
+  by_ingredient: Map<Text, Evidence>,
+
+  // It's in no wash, though the tank log has one on or after the day of its cut.
+  is_unlogged: Bool = false,
+}
 
 pub fn LabResult.is_own(self) -> Bool { @found_in is none }
 

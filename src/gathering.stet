@@ -11,15 +11,18 @@ import ./washing { is_addition, is_carrier }
 pub spec fn is_fruit_of(fruit: Fruit, harvest: Harvest, supplied: Records, known: Catalog) -> Bool {
   opaque
 
-  fruit.harvest == harvest.id and fruit.cut == cut_of(harvest) and every ingredient: Text {
-    is_evidence(
-      fruit.by_ingredient.get(ingredient) else Evidence {},
-      ingredient,
-      harvest,
-      supplied,
-      known,
-    )
-  }
+  fruit.harvest == harvest.id
+    and fruit.cut == cut_of(harvest)
+    and fruit.is_unlogged == washing.is_unlogged(supplied.tank_log, harvest.id, fruit.cut)
+    and every ingredient: Text {
+      is_evidence(
+        fruit.by_ingredient.get(ingredient) else Evidence {},
+        ingredient,
+        harvest,
+        supplied,
+        known,
+      )
+    }
 }
 
 // Nothing is left out, nothing is made up, and no use is counted twice.

@@ -10,6 +10,10 @@ import ./waiting { NeededTest }
 
 pub fn of_clearance(title: Str, cleared: Clearance) -> Text {
   var text = "{title}\n"
+  for harvest in cleared.unlogged {
+    text.add("  warning: {harvest} is in no wash in the tank log\n")
+  }
+
   for buyer in cleared.permitted {
     text.add("  permitted: {buyer}\n")
     for screen in cleared.screens.get(buyer) else [] { add_screen(edit text, screen) }

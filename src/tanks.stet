@@ -4,6 +4,7 @@
 // takes it along to the next tank.
 part proofs/tanks
 
+import ./evidence { Day }
 import ./records { TankEntry }
 import ./washing { feeds, flows_to, is_addition, is_carrier, washes }
 
@@ -13,10 +14,14 @@ type Step { entry: TankEntry, fed_by: List<Size> }
 pub type TankLog {
   steps: List<Step>,
   last_wash: Map<Text, Size>,
+  last_wash_day: Day?,  // of any harvest
   pub readonly entries: ProofOnly<List<TankEntry>>,
 }
   claim @steps.size == @entries.size and are_steps(@steps, @entries)
   claim are_last_washes(@last_wash, @entries, @entries.size)
+  claim every day: Int {
+    (@last_wash_day is some(last) and last >= day) == washing.has_wash_since(@entries, day)
+  }
 
 pub data Addition { record: Str, product: Str }
 
@@ -49,7 +54,9 @@ pub fn TankLog.new(entries: [TankEntry]) -> TankLog {
     }
   }
 
-  TankLog { steps, last_wash, entries: proof_only(entries) }
+  washings = entries.filter(entry => entry.event is :wash(_))
+  last_wash_day = washings.map(entry => entry.date.day_number()).max()
+  TankLog { steps, last_wash, last_wash_day, entries: proof_only(entries) }
 }
 
 fn links_to(
@@ -87,6 +94,13 @@ fn links_to(
   }
 
   fed_by
+}
+
+// Fruit that was cut after the last wash on record may just be waiting for its own.
+pub fn TankLog.leaves_out(self, harvest: Str, cut: Day) -> Bool {
+  claim result == washing.is_unlogged(@entries, harvest, cut)
+
+  not @last_wash.has(harvest) and @last_wash_day is some(last) and last >= cut
 }
 
 pub fn TankLog.water_of(self, harvest: Str) -> Water {

@@ -356,7 +356,8 @@ pub fn Tracer.fruit(self, harvest: Str) -> Fruit {
     )
   }
 
-  Fruit { harvest, cut: crop.cut, by_ingredient }
+  is_unlogged = @tank_log.leaves_out(harvest, crop.cut)
+  Fruit { harvest, cut: crop.cut, by_ingredient, is_unlogged }
 }
 
 fn results_by_ingredient(crop: Crop) -> Map<Text, Evidence> {

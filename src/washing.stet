@@ -38,6 +38,15 @@ pub spec fn washes(entry: TankEntry, harvest: Str) -> Bool {
   entry.event is :wash(harvests) and any washed in harvests { washed == harvest }
 }
 
+// The log has no wash of the harvest, but has one of other fruit on or after the day of its cut.
+pub spec fn is_unlogged(log: [TankEntry], harvest: Str, cut: Int) -> Bool {
+  (every entry in log { not washes(entry, harvest) }) and has_wash_since(log, cut)
+}
+
+pub spec fn has_wash_since(log: [TankEntry], day: Int) -> Bool {
+  any entry in log { entry.event is :wash(_) and entry.date.day_number() >= day }
+}
+
 pub spec fn is_carrier(log: [TankEntry], carrier: Str, harvest: Str) -> Bool {
   carrier != harvest
     and any position, entry in log { washes(entry, carrier) and flows_to(log, position, harvest) }

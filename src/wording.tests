@@ -66,7 +66,13 @@ fn clearance_paragraphs(model: Model, lot: [Pick]) -> List<Paragraph> {
     }
   }
 
-  [Paragraph { heading: "Title" }] + permitted + refused
+  // A world's washes are all after its cuts.
+  has_wash = model.world.log.any(((_, action)) => action is :wash(_, _))
+  unlogged = Set.of(lot).keys().filter(pick => has_wash and model.water["H{pick}"].is_empty())
+  warnings =
+    unlogged.map(pick => Paragraph { heading: "  warning: H{pick} is in no wash in the tank log" })
+
+  [Paragraph { heading: "Title" }] + warnings + permitted + refused
 }
 
 table rank(term: Term) -> Int {

@@ -84,3 +84,12 @@ test "a caller can set bunch_days, and an older spray is no longer an exposure" 
     expect (try Plantation(supplied).exposures(harvest)).has("chlorpyrifos") == is_exposed
   }
 }
+
+test "a caller is given the harvests that the tank log leaves out" {
+  var supplied = clearance.parse(example)
+  expect (try Plantation(supplied).clear_lot("L2")).unlogged.is_empty()
+
+  supplied.tank_log.remove_range(0, 2)
+  expect (try Plantation(supplied).clear_lot("L2")).unlogged == ["H1", "H2"]
+  expect (try Plantation(supplied).clear_harvest("H2")).unlogged == ["H2"]
+}
