@@ -740,6 +740,131 @@ test "a screen needs the same additives, and a sample that's fit to check the li
   })
 }
 
+test "a screen doesn't clear fruit that got more doses of an additive" with scenarios {
+  lists = `
+    "treatments": [], "lots": [],
+    "harvests": [
+      {"id": "H1", "block": "A", "date": "2027-03-01"},
+      {"id": "H2", "block": "B", "date": "2027-03-01"},
+      {"id": "H3", "block": "C", "date": "2027-03-01"},
+      {"id": "H4", "block": "D", "date": "2027-03-01"}
+    ],
+    "tank_log": [
+      {"id": "A1", "date": "2027-03-01", "tank": "Main", "event": {"add": "Crown Dip"}},
+      {"id": "W1", "date": "2027-03-01", "tank": "Main", "event": {"wash": ["H1"]}},
+      {"id": "W2", "date": "2027-03-01", "tank": "Main", "event": {"wash": ["H2"]}},
+      {"id": "W3", "date": "2027-03-01", "tank": "Main", "event": {"wash": ["H2"]}},
+      {"id": "A2", "date": "2027-03-01", "tank": "Main", "event": {"add": "Crown Dip"}},
+      {"id": "W4", "date": "2027-03-01", "tank": "Main", "event": {"wash": ["H3"]}},
+      {"id": "F1", "date": "2027-03-01", "tank": "Main", "event": "refill"},
+      {"id": "A3", "date": "2027-03-01", "tank": "Main", "event": {"add": "Crown Dip"}},
+      {"id": "W5", "date": "2027-03-01", "tank": "Main", "event": {"wash": ["H4"]}}
+    ],
+    "lab_tests": [
+      {"id": "R1", "harvests": ["H1"], "stage": "after_wash",
+       "results": {"imazalil": {"found": 0, "reporting_limit": 0.01}}}
+    ],
+    "buyers": [
+      {"name": "Hamburg", "residue_limits": {"imazalil": 1}, "screen_days": 7}
+    ]
+    `
+
+  stdout = """
+    Harvest H1
+      permitted: Hamburg
+    Harvest H2
+      permitted: Hamburg
+        H2, imazalil: screened by R1 of H1
+    Harvest H3
+      refused: Hamburg (no date to wait for)
+        H3, imazalil: no test proves the limit of 1 mg/kg
+          A2: added to the wash water
+          A1: added to the wash water
+    Harvest H4
+      permitted: Hamburg
+        H4, imazalil: screened by R1 of H1
+
+    """
+  with_records(five_blocks(lists), () => {
+    expect run_command("harvests in") == CommandResult { stdout }
+  })
+}
+
+test "a screen doesn't clear fruit whose block got more in its last 28 days" with scenarios {
+  lists = `
+    "tank_log": [], "lots": [],
+    "treatments": [
+      {"id": "T1", "date": "2027-03-02", "product": "Manco 80", "blocks": ["D"],
+       "units_per_hectare": 2, "drift_meters": 0},
+      {"id": "T2", "date": "2027-03-03", "product": "Manco 80", "blocks": ["B", "C", "D"],
+       "units_per_hectare": 1, "drift_meters": 0},
+      {"id": "T3", "date": "2027-03-03", "product": "Manco Flow", "blocks": ["C"],
+       "units_per_hectare": 1, "drift_meters": 0},
+      {"id": "T4", "date": "2027-03-28", "product": "Manco 80", "blocks": ["B", "C", "D"],
+       "units_per_hectare": 1, "drift_meters": 0},
+      {"id": "T5", "date": "2027-03-28", "product": "Manco 80", "blocks": ["A"],
+       "units_per_hectare": 2, "drift_meters": 0}
+    ],
+    "harvests": [
+      {"id": "H1", "block": "A", "date": "2027-03-30"},
+      {"id": "H2", "block": "B", "date": "2027-03-30"},
+      {"id": "H3", "block": "C", "date": "2027-03-30"},
+      {"id": "H4", "block": "D", "date": "2027-03-30"}
+    ],
+    "lab_tests": [
+      {"id": "R1", "harvests": ["H1"], "stage": "after_wash",
+       "results": {"mancozeb": {"found": 0.9, "reporting_limit": 0.01}}}
+    ],
+    "buyers": [
+      {"name": "Hamburg", "residue_limits": {"mancozeb": 1}, "screen_days": 7}
+    ]
+    `
+
+  stdout = """
+    Harvest H2
+      permitted: Hamburg
+        H2, mancozeb: screened by R1 of H1
+    Harvest H3
+      refused: Hamburg (no date to wait for)
+        H3, mancozeb: no test proves the limit of 1 mg/kg
+          T2: 800 g/ha on 2027-03-03
+          T3: 400 g/ha on 2027-03-03
+          T4: 800 g/ha on 2027-03-28
+    Harvest H4
+      permitted: Hamburg
+        H4, mancozeb: screened by R1 of H1
+
+    """
+  with_records(five_blocks(lists), () => {
+    expect run_command("harvests in H2 H3 H4") == CommandResult { stdout }
+  })
+}
+
+test "samples lists the harvest that was sprayed more often" with scenarios {
+  lists = `
+    "tank_log": [], "lab_tests": [],
+    "treatments": [
+      {"id": "T1", "date": "2027-03-07", "product": "Manco 80", "blocks": ["C"],
+       "units_per_hectare": 1, "drift_meters": 0},
+      {"id": "T2", "date": "2027-03-08", "product": "Manco 80", "blocks": ["A", "C"],
+       "units_per_hectare": 1, "drift_meters": 0}
+    ],
+    "harvests": [
+      {"id": "H1", "block": "A", "date": "2027-03-10"},
+      {"id": "H2", "block": "C", "date": "2027-03-10"}
+    ],
+    "lots": [{"id": "L1", "harvests": ["H1"]}, {"id": "L2", "harvests": ["H2"]}],
+    "buyers": [
+      {"name": "Hamburg", "residue_limits": {"mancozeb": 1}, "screen_days": 7}
+    ]
+    `
+
+  stdout = "Hamburg\n  test H2 for mancozeb, after its wash, to 1 mg/kg or finer\n"
+  with_records(five_blocks(lists), () => {
+    expect run_command("samples in") == CommandResult { stdout }
+  })
+}
+
 test "a result over a buyer's limit stops its screens until the next sample" with scenarios {
   lists = `
     "treatments": [], "tank_log": [], "lots": [],
