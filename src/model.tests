@@ -6,7 +6,7 @@ import ./evidence { Residue }
 import ./verdicts { Verdict }
 import ./waiting { NeededTest }
 import ./worlds {
-  Block, Buyer, Ingredient, LabTest, Pick, Tank, Term, Treatment, World, date, horizon,
+  Block, Buyer, Ingredient, LabTest, Pick, Product, Tank, Term, Treatment, World, date, horizon,
 }
 
 fn cells(block: Block) -> List<(Int, Int)> {
@@ -312,7 +312,10 @@ pub fn Model.stands_for(
     and mine.all(
       contact => contact.directness is none or its.any(other => is_no_less(other, contact))
     )
-    and @additives(sampled, ingredient).has_all(@additives(pick, ingredient))
+    and Product.all.all(
+      product => product.grams(ingredient) == 0 or @doses(sampled, product) >= @doses(pick, product)
+    )
+    and @recent_grams(sampled, ingredient) >= @recent_grams(pick, ingredient)
     and not has_excess
     and not mine.any(contact => contact.is_from_water and contact.found > limit)
 }
@@ -323,15 +326,20 @@ fn is_no_less(one: Contact, other: Contact) -> Bool {
   one.grams >= other.grams and age <= its_age and directness >= its_directness
 }
 
-fn Model.additives(self, pick: Pick, ingredient: Ingredient) -> Set<Text> {
-  var products = Set<Text>()
+fn Model.doses(self, pick: Pick, product: Product) -> Int {
+  var doses = 0
   for index, (_, action) in @world.log {
-    if action is :add(product) and @additions(pick, ingredient).has("W{index}") {
-      _ = products.add(product.name)
-    }
+    if action == :add(product) and @water["H{pick}"].has("W{index}") { doses += 1 }
   }
 
-  products
+  doses
+}
+
+fn Model.recent_grams(self, pick: Pick, ingredient: Ingredient) -> Int {
+  (block, cut) = @world.harvests[pick]
+  @world.treatments
+    .filter(treatment => treatment.blocks.has(block) and cut - 27 <= treatment.day <= cut)
+    .sum(treatment => treatment.product.grams(ingredient) * treatment.rate)
 }
 
 fn labeled(word: Str, ids: [Text]) -> List<Text> {
@@ -502,6 +510,7 @@ test "each lot's and harvest's verdicts, records and days agree with the model" 
     plain.with_screens(),
     plain.with_old_sprays(),
     plain.with_screens().with_old_sprays(),
+    plain.with_repeated_doses(),
   ] {
     plantation = Plantation(world.records())
     model = Model(world)

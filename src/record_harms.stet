@@ -15,6 +15,7 @@ import ./gathering
 import ./loads { Dose }
 import ./records { Amount, BuyerTerms, Harvest, LabTest, Lot, Name, Records, TankEntry, Treatment }
 import ./screening
+import ./screens { Screen }
 import ./spraying
 import ./terms
 import ./washing
@@ -338,8 +339,60 @@ pub proof fn screen_never_clears_worse_fruit(
   breach_refuses(plantation, offer, name, condition.rule)
 }
 
-// Nor does it ship if a laboratory found too much in any fruit that was cut since the last sample,
-// or that shared its water.
+// The entries in the tank log that added this product to water that reached the harvest.
+spec fn doses_of(product: Name, harvest: Harvest, log: [TankEntry]) -> Int {
+  log.count(entry => washing.is_addition(log, entry.id, product, harvest.id))
+}
+
+spec fn micrograms_lately(
+  treatment: Treatment,
+  harvest: Harvest,
+  name: Text,
+  supplied: Records,
+) -> Int {
+  strength = on_label(treatment.product, name, supplied) else return 0
+  if treatment.blocks.has(harvest.block) and 0 <= age(treatment.date, harvest) < 28 {
+    treatment.units_per_hectare.units * strength.units
+  } else {
+    0
+  }
+}
+
+spec fn got_more(harvest: Harvest, sampled: Harvest, name: Text, supplied: Records) -> Bool {
+  has_more_spray = supplied.treatments.sum(
+    treatment => micrograms_lately(treatment, harvest, name, supplied)
+  ) > supplied.treatments.sum(treatment => micrograms_lately(treatment, sampled, name, supplied))
+
+  has_more_spray or any product in supplied.products {
+    on_label(product.name, name, supplied) is not none
+      and doses_of(product.name, harvest, supplied.tank_log)
+        > doses_of(product.name, sampled, supplied.tank_log)
+  }
+}
+
+// No lot is permitted on a screen whose sample got fewer doses of an additive than the fruit did,
+// or less spray on its block in its last 28 days.
+pub proof fn screen_never_clears_more_doses(
+  plantation: Plantation,
+  offer: Offer,
+  screen: Screen,
+  sampled: Harvest,
+) {
+  spec supplied = plantation.tracer.supplied
+
+  require is_on_record(offer, supplied), supplied.harvests.has(sampled)
+  require screen.harvest == offer.harvest.id, screen.sampled == sampled.id
+  require got_more(offer.harvest, sampled, screen.ingredient, supplied)
+
+  claim if plantation.clear_lot(offer.lot.id) returns answer {
+    refuses(answer, offer)
+      or (answer is some(cleared)
+        and not (cleared.screens.get(offer.buyer.name) else []).has(screen))
+  }
+}
+
+// Untested fruit doesn't ship if a laboratory found too much in any fruit that was cut since the
+// last sample, or that shared its water.
 pub proof fn screen_never_outweighs_high_finding(
   plantation: Plantation,
   offer: Offer,

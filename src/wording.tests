@@ -264,6 +264,7 @@ fn sampling_worlds(drawn: World) -> List<World> {
     world.with_screens().with_split_cuts(),
     untested,
     untested.with_old_sprays(),
+    World { ..world.with_repeated_doses(), lab_tests: [] },
   ]
 }
 

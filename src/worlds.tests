@@ -163,6 +163,25 @@ pub fn World.with_screens(self) -> World {
   world
 }
 
+// Two harvests seldom differ only in how many doses they got. So here all are cut within two days,
+// and every block gets the heaviest spray just before. The other sprays are about 28 days old, and
+// the tanks have one additive. H0 tests clean.
+pub fn World.with_repeated_doses(self) -> World {
+  var world = @with_screens()
+  for index, (block, day) in @harvests { world.harvests[index] = (block, 5 + day / 5) }
+  for edit treatment in world.treatments { treatment.day = -23 + treatment.day / 3 }
+  heaviest = Treatment { day: 5, product: :mix, blocks: [0, 1], rate: 3, reach: :nowhere }
+  world.treatments += [heaviest, Treatment { ..heaviest, blocks: [2, 3] }]
+  for edit entry in world.log {
+    if entry.1 is :add(_) { entry.1 = :add(:plain) }
+  }
+
+  world.lab_tests = [
+    LabTest { harvests: [0, 0], stage: :after_wash, ingredient: :zinc, found: 0, limit: 0 },
+  ]
+  world
+}
+
 pub fn Product.grams(self, ingredient: Ingredient) -> Int {
   if ingredient is :zinc { @zinc } else { @copper }
 }
