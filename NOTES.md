@@ -16,6 +16,7 @@
 13. A treatment at most `bunch_days` before a cut counts against that fruit, and the fruit that shares its water, just as it would without `bunch_days`.
 14. What a laboratory found is never set aside because the spray was old.
 15. No report is ever given from a map that spans over 300 km, or has a block under 1 m both ways.
+16. A screen never clears fruit that got more doses of an additive, or more spray on its block in its last 28 days, than the sample did.
 
 ## Other rules
 - A buyer accepts any ingredient that it sets no condition on.
@@ -43,7 +44,7 @@
 - A finding after the wash counts in all of that harvest's tanks, even if an additive in the last one explains it. The water doesn't take it to fruit that was washed earlier.
 - A sample from before the wash proves nothing about an ingredient that the water may have brought, even if that's the sample's own finding. So if H1 is washed with or after H2 from the same cut, H2 brings it H1's finding, and H1 needs a sample from after the wash. `after_wash` means after the harvest's last wash.
 - A harvest whose own tests are all too coarse, pooled or from before the wash lacks a test, so it may have a screen. A limit of 0 never has one.
-- A screen compares doses one at a time, and never adds them up. Drift that came on a carrier counts as wash water. The sampled harvest needn't be in a lot, or acceptable to the buyer.
+- A screen counts each additive product's doses apart, so more of one doesn't make up for another, even with the same ingredient. Drift that came on a carrier counts as wash water. The sampled harvest needn't be in a lot, or acceptable to the buyer.
 - A result over the limit that came in the wash water stops every screen, whenever its fruit was cut. A pooled one stops screens across the day of each harvest in the pool.
 - If a buyer has two limits for one ingredient, by spelling it in two ways, each is screened and sampled by itself, and has its own lines in a report.
 - `samples` plans for each buyer apart, and only picks harvests from the lots that it's given. A lot that's named twice counts once.

@@ -71,8 +71,11 @@ A buyer that accepts routine samples has `screen_days`, a whole number from 0 up
 1. The sample was of one harvest, taken after the wash, and tested finely enough.
 2. That harvest was cut the same day, or at most `screen_days` earlier.
 3. Each way that a treatment with that ingredient reached the untested harvest is matched by one that reached the sampled harvest: at least as many grams per hectare, no more days before the cut, and a route at least as direct. Its own block is most direct, then drift, then wash water. Drift and water count at the treatment's full rate. By water, the days run to the carrier's cut. One treatment may match several.
-4. Each additive product with that ingredient that reached the untested harvest reached the sampled one too.
-5. No result of any kind for that ingredient is over the buyer's limit in any harvest cut from the sample's day through the untested harvest's, and no result over the limit reached the untested harvest in wash water. Findings within the limit never stop a screen.
+4. Each additive product with that ingredient that reached the untested harvest reached the sampled one at least as many times. Each entry in the tank log counts once, however many routes it took.
+5. The sampled harvest's block got at least as many grams per hectare of that ingredient in total, across products. For each harvest, that counts the treatments that name its block, from 27 days before its own cut through that day.
+6. No result of any kind for that ingredient is over the buyer's limit in any harvest cut from the sample's day through the untested harvest's, and no result over the limit reached the untested harvest in wash water. Findings within the limit never stop a screen.
+
+Older sprays, drift and carriers' sprays aren't added up. They're only matched one at a time, so a sample with one of them can screen fruit that got many.
 
 `lots` and `harvests` show the evidence. If several screens would do, it's the one cut latest, and then the first in `lab_tests`.
 
@@ -127,7 +130,7 @@ These are proved for any records that `Plantation` accepts. The proofs run from 
 | A harvest's exposures are exactly those that the records give it: by treatment, by drift, by a laboratory's finding, and in wash water through any number of tanks. A treatment counts if it came at most `bunch_days` before the cut of the fruit that it fell on. A harvest's laboratory results are exactly its own and the findings in the rest of its day's cut, except those that a tank additive may explain. | gathering.stet, spraying.stet, washing.stet |
 | A season's uses and grams are those of the block's treatments, across all products and whatever `bunch_days` is, with none dropped or counted twice. | gathering.stet |
 | A lot is judged by every harvest that its record names, and by no other. A buyer is permitted exactly when each of those meets all of its bans, waiting periods, seasonal limits and residue limits. A residue limit is met by its own test or by a screen, or with no test if the buyer is `if_exposed` and nothing exposed the fruit. | clearance.stet, acceptance.stet |
-| A harvest that lacks only a test has a screen exactly when some test on record meets the five conditions above. Each limit that needed one has a screen named, and no other screen was cut later. | screening.stet, grounds.stet |
+| A harvest that lacks only a test has a screen exactly when some test on record meets the six conditions above. Each limit that needed one has a screen named, and no other screen was cut later. | screening.stet, grounds.stet |
 | A lot's or a harvest's `unlogged` has exactly those of its harvests that are in no wash, where the log has a wash on or after the day of the cut. | washing.stet, clearance.stet |
 | A refusal lists each broken condition that no screen meets, and no others, with the right harvest, reason, figures and records. | grounds.stet |
 | A date is the first on which the lot would pass, given clean results in the tests that it needs then. The verdict lists exactly those tests. If a refusal has no date, then none would do, or only a test is missing. See below for what a date assumes. | verdicts.stet, acceptance.stet |
@@ -146,6 +149,7 @@ src/record_harms.stet starts from the records. It follows wash water through one
 - No older spray is listed as an exposure.
 - No buyer gets fruit from a day's cut in which a laboratory found what it bans, or more than its limit, however old the spray. This leaves out samples from after the wash, if any additive on record has that ingredient.
 - A buyer with a limit for an ingredient doesn't get an untested harvest whose spray or drift of it was heavier, fresher or more direct than each on the harvests sampled within `screen_days`.
+- No lot is permitted on a screen whose sample got fewer doses of an additive with that ingredient than the fruit did, through any number of tanks, or less of it on its block in its last 28 days.
 - A buyer that always wants tests doesn't get an untested harvest after a result over its limit, in fruit that came before it in the water, or that was cut from the last sample's day through its own.
 
 src/harms.stet starts from a harvest's exposures and results.

@@ -108,6 +108,16 @@ pub fn Plantation.clear_lot(self, id: Str) -> Clearance? {
           and every buyer in @buyers {
             cleared.permitted.has(buyer.name) == acceptance.accepts(buyer, fruits, @archive)
           }
+          and every buyer in @buyers {
+            if cleared.permitted.has(buyer.name) {
+              grounds.names_all_screens(
+                cleared.screens.get(buyer.name) else [],
+                fruits,
+                buyer,
+                @archive,
+              )
+            }
+          }
       }
     }
   }

@@ -3,6 +3,9 @@
 import ./evidence { Exposure, Grams }
 import ./screening
 
+// A block's sprays are added up over this many days, ending on the day of the cut.
+const recent_days = 28
+
 // Each is more direct than the one before.
 pub type Route = wash_water | drift | own_block
 
@@ -13,37 +16,57 @@ pub data Dose { grams: Grams, days: Int, route: Route }
 // Only those few are kept, so comparing two loads is quick.
 pub type Load {
   doses: List<Dose>,
-  additives: List<Text>,
+  additives: Map<Text, Set<Text>>,  // each product's entries in the tank log
+  recent_micrograms: i128,          // per hectare, on the fruit's own block
   pub readonly exposures: ProofOnly<List<Exposure>>,
 }
   claim are_worst_doses(@doses, @exposures)
   claim are_additives(@additives, @exposures)
+  claim @recent_micrograms == screening.recent_micrograms(@exposures)
 
 pub fn Load.new(exposures: [Exposure]) -> Load {
   claim result.exposures == exposures
 
-  var doses = List<Dose>(), additives = List<Text>()
+  var doses = List<Dose>(), additives = Map<Text, Set<Text>>()
   for exposure in exposures {
-    if exposure.source is :additive(product) { additives.push_unique(product) }
+    if exposure.source is :additive(product) {
+      _ = additives.get_or_insert(product, Set()).add(exposure.record)
+    }
+
     if dose_of(exposure) is some(dose) and not doses.any(kept => kept.matches(dose)) {
       doses.retain(kept => not dose.matches(kept))
       doses.push(dose)
     }
   }
 
-  Load { doses, additives, exposures: proof_only(exposures) }
+  recent_micrograms = exposures.sum(exposure => i128(recent_grams(exposure).units))
+  Load { doses, additives, recent_micrograms, exposures: proof_only(exposures) }
 }
 
 // Whether this fruit got all that the other did, or worse.
 pub fn Load.covers(self, other: Load) -> Bool {
   claim result == screening.covers(@exposures, other.exposures)
 
-  prove every exposure in other.exposures {
-    if exposure.source is :additive(product) { other.additives.has(product) }
-  }
+  @recent_micrograms >= other.recent_micrograms
+    and other.doses.all(dose => @doses.any(own => own.matches(dose)))
+    and other.additives.all((product, _) => @times_added(product) >= other.times_added(product))
+}
 
-  other.doses.all(dose => @doses.any(own => own.matches(dose)))
-    and other.additives.all(product => @additives.has(product))
+fn Load.times_added(self, product: Text) -> Size {
+  claim result == screening.entries_adding(product, @exposures).size
+
+  entries = @additives.get(product) else return 0
+  spec listed = screening.entries_adding(product, @exposures)
+  proof pigeonhole(listed, record => record, entries.keys())
+  proof pigeonhole(entries.keys(), record => record, listed)
+  entries.size
+}
+
+fn recent_grams(exposure: Exposure) -> Grams {
+  claim result.units == screening.micrograms_if_recent(exposure)
+
+  :treatment(day, grams) = exposure.source else return 0
+  if not exposure.is_from_water() and 0 <= exposure.cut - day < recent_days { grams } else { 0 }
 }
 
 fn dose_of(exposure: Exposure) -> Dose? {
@@ -79,8 +102,11 @@ spec fn are_worst_doses(doses: [Dose], exposures: [Exposure]) -> Bool {
     }
 }
 
-spec fn are_additives(products: [Text], exposures: [Exposure]) -> Bool {
+spec fn are_additives(by_product: Map<Text, Set<Text>>, exposures: [Exposure]) -> Bool {
   every product: Text {
-    products.has(product) == any exposure in exposures { exposure.source == :additive(product) }
+    every record: Text {
+      (by_product.get(product) is some(entries) and entries.has(record))
+        == screening.has_entry(exposures, product, record)
+    }
   }
 }

@@ -1,17 +1,18 @@
 // What must never happen, from the records that a manager writes to the list of permitted buyers.
 // These claims are worded without the definitions that the code's own claims use, so that they
 // don't share a mistake in those. harms.stet has more, which start from a harvest's evidence.
-part proofs/record_harms, proofs/screen_harms
+part proofs/record_harms, proofs/screen_harms, proofs/dose_harms
 
 import time { Date }
 import ./acceptance
-import ./archives { Measurement }
-import ./buyers { Condition, Days, Rule }
+import ./archives { Measurement, Sample }
+import ./buyers { Buyer, Condition, Days, Rule }
 import ./catalog { key_of }
 import ./clearance { Clearance, Plantation }
-import ./evidence { Day, Evidence, Exposure, Fruit, Grams, LabResult, Residue, Source }
+import ./evidence { Day, Evidence, Exposure, Fruit, Grams, LabResult, Residue, Source, first_day }
 import ./findings { Cutting, Finding }
 import ./gathering
+import ./grounds
 import ./loads { Dose }
 import ./records { Amount, BuyerTerms, Harvest, LabTest, Lot, Name, Records, TankEntry, Treatment }
 import ./screening
@@ -389,6 +390,21 @@ pub proof fn screen_never_clears_more_doses(
       or (answer is some(cleared)
         and not (cleared.screens.get(offer.buyer.name) else []).has(screen))
   }
+
+  prove every fruits: List<Fruit> {
+    every buyer in plantation.buyers {
+      every found: List<Screen> {
+        if plantation.are_fruits_of(fruits, offer.lot.harvests)
+            and grounds.names_all_screens(found, fruits, buyer, plantation.archive) {
+          not found.has(screen)
+        }
+      }
+    }
+  } by {
+    screen_is_not_named(plantation, offer, screen, sampled, fruits, buyer, found)
+  }
+
+  prove any buyer in plantation.buyers { buyer.name == offer.buyer.name }
 }
 
 // Untested fruit doesn't ship if a laboratory found too much in any fruit that was cut since the

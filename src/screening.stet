@@ -5,7 +5,7 @@ import ./archives { Archive, Measurement, Sample }
 import ./buyers { Condition, ScreenDays }
 import ./catalog { Catalog }
 import ./evidence { Evidence, Exposure, Fruit, LabResult }
-import ./gathering { cut_of, is_exposure, reports }
+import ./gathering { cut_of, is_evidence, reports }
 import ./loads { Dose }
 import ./records { Harvest, LabTest, Records }
 import ./screens { Screen, Untested }
@@ -110,19 +110,53 @@ pub spec fn describes(
     }
 }
 
-// Each dose that reached the untested fruit is matched on the sampled fruit, and so is each
-// additive.
+// Each dose that reached the untested fruit is matched on the sampled fruit. That also got each
+// additive as many times, and as much spray on its block in its last 28 days.
 pub spec fn covers(sampled: [Exposure], untested: [Exposure]) -> Bool {
+  opaque
+
   has_doses = every exposure in untested {
     if dose_of(exposure) is some(dose) {
       any other in sampled { dose_of(other) is some(its) and matches(its, dose) }
     }
   }
 
-  has_doses and every exposure in untested {
-    if exposure.source is :additive(product) {
-      any other in sampled { other.source == :additive(product) }
-    }
+  has_additives = every product: Text {
+    entries_adding(product, sampled).size >= entries_adding(product, untested).size
+  }
+
+  has_doses and has_additives and recent_micrograms(sampled) >= recent_micrograms(untested)
+}
+
+// The entries in the tank log that added this product, each listed once.
+pub spec fn entries_adding(product: Text, exposures: [Exposure]) -> [Text] {
+  opaque
+
+  claim result.all_distinct(record => record)
+  claim every record: Text { result.has(record) == has_entry(exposures, product, record) }
+
+  last = exposures.last() else return []
+  before = entries_adding(product, exposures[..exposures.size - 1])
+  is_new = last.source == :additive(product) and not before.has(last.record)
+  if is_new { before + [last.record] } else { before }
+}
+
+pub spec fn has_entry(exposures: [Exposure], product: Text, record: Text) -> Bool {
+  any exposure in exposures {
+    exposure.source == :additive(product) and exposure.record == record
+  }
+}
+
+pub spec fn recent_micrograms(exposures: [Exposure]) -> Int {
+  exposures.sum(exposure => micrograms_if_recent(exposure))
+}
+
+pub spec fn micrograms_if_recent(exposure: Exposure) -> Int {
+  :treatment(day, grams) = exposure.source else return 0
+  if exposure.carrier is none and exposure.cut - 27 <= day <= exposure.cut {
+    grams.units
+  } else {
+    0
   }
 }
 
@@ -235,9 +269,9 @@ pub spec fn is_sample(
     and sample.reporting_limit == tested.reporting_limit
     and sample.harvest == harvest.id
     and sample.cut == cut_of(harvest)
-    and every exposure: Exposure {
-      sample.load.exposures.has(exposure)
-        == is_exposure(exposure, ingredient, harvest, supplied, known)
+    and any found: Evidence {
+      sample.load.exposures == found.exposures
+        and is_evidence(found, ingredient, harvest, supplied, known)
     }
 }
 

@@ -34,6 +34,7 @@ pub type Tracer {
   claim has_findings(@findings, @supplied.lab_tests, @supplied, @known)
   claim @bunch_days == @supplied.bunch_days
   claim @tank_log.entries == @supplied.tank_log
+  claim @supplied.tank_log.all_distinct(entry => entry.id)
   claim every entry in @supplied.tank_log { has_listed_names(entry, @crops, @known) }
 
 // A harvest, apart from its washing. Each result is paired with its ingredient.

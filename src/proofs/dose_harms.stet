@@ -1,0 +1,166 @@
+// The lemmas that lead from the records to the claim about a screen's repeated doses.
+part of record_harms
+
+proof fn screen_is_not_named(
+  plantation: Plantation,
+  offer: Offer,
+  screen: Screen,
+  sampled: Harvest,
+  fruits: [Fruit],
+  buyer: Buyer,
+  found: [Screen],
+) {
+  spec supplied = plantation.tracer.supplied
+  spec known = plantation.tracer.known
+
+  require is_on_record(offer, supplied), supplied.harvests.has(sampled)
+  require screen.harvest == offer.harvest.id, screen.sampled == sampled.id
+  require got_more(offer.harvest, sampled, screen.ingredient, supplied)
+  require plantation.are_fruits_of(fruits, offer.lot.harvests), plantation.buyers.has(buyer)
+  require grounds.names_all_screens(found, fruits, buyer, plantation.archive)
+
+  claim not found.has(screen)
+
+  prove every fruit in fruits {
+    every condition in buyer.conditions {
+      not screening.names_screen(screen, fruit, condition, buyer.screen_days, plantation.archive)
+    }
+  } by {
+    if screening.names_screen(screen, fruit, condition, buyer.screen_days, plantation.archive) {
+      prove gathering.is_fruit_of(fruit, offer.harvest, supplied, known)
+      prove known.spelling(screen.ingredient) == screen.ingredient
+      prove buyer.screen_days is not none
+      no_sample_covers(plantation, offer.harvest, sampled, screen.ingredient, fruit)
+    }
+  }
+}
+
+proof fn no_sample_covers(
+  plantation: Plantation,
+  harvest: Harvest,
+  sampled: Harvest,
+  ingredient: Text,
+  fruit: Fruit,
+) {
+  spec supplied = plantation.tracer.supplied
+  spec known = plantation.tracer.known
+  spec own = fruit.by_ingredient.get(ingredient) else Evidence {}
+  spec samples = screening.samples_in(plantation.archive.samples, ingredient)
+
+  require supplied.harvests.has(sampled), known.spelling(ingredient) == ingredient
+  require gathering.is_fruit_of(fruit, harvest, supplied, known)
+  require screening.is_archive(plantation.archive, supplied.lab_tests, supplied, known)
+  require got_more(harvest, sampled, ingredient, supplied)
+
+  claim every sample in samples {
+    if sample.harvest == sampled.id { not screening.covers(sample.load.exposures, own.exposures) }
+  }
+
+  doses_are_on_record(plantation, harvest, ingredient, own)
+  spray_is_on_record(plantation, harvest, ingredient, own)
+  prove every found: Evidence {
+    if gathering.is_evidence(found, ingredient, sampled, supplied, known) {
+      not screening.covers(found.exposures, own.exposures)
+    }
+  } by {
+    doses_are_on_record(plantation, sampled, ingredient, found)
+    spray_is_on_record(plantation, sampled, ingredient, found)
+  }
+}
+
+proof fn doses_are_on_record(
+  plantation: Plantation,
+  harvest: Harvest,
+  ingredient: Text,
+  found: Evidence,
+) {
+  spec supplied = plantation.tracer.supplied
+
+  require plantation.tracer.known.spelling(ingredient) == ingredient
+  require gathering.is_evidence(found, ingredient, harvest, supplied, plantation.tracer.known)
+
+  claim every product in supplied.products {
+    if on_label(product.name, ingredient, supplied) is not none {
+      screening.entries_adding(product.name, found.exposures).size
+        == doses_of(product.name, harvest, supplied.tank_log)
+    }
+  } by {
+    label_is_known(plantation, product.name, ingredient)
+    entries_are_doses(plantation, harvest, ingredient, found, product.name)
+  }
+}
+
+proof fn entries_are_doses(
+  plantation: Plantation,
+  harvest: Harvest,
+  ingredient: Text,
+  found: Evidence,
+  product: Name,
+) {
+  spec supplied = plantation.tracer.supplied
+  spec log = supplied.tank_log
+  spec entries = screening.entries_adding(product, found.exposures)
+
+  require plantation.tracer.known.strength(product, ingredient) is not none
+  require gathering.is_evidence(found, ingredient, harvest, supplied, plantation.tracer.known)
+
+  claim entries.size == doses_of(product, harvest, log)
+
+  prove every record: Text {
+    entries.has(record) == washing.is_addition(log, record, product, harvest.id)
+  } by {
+    spec exposure = Exposure { record, source: :additive(product), cut: gathering.cut_of(harvest) }
+    prove every other in found.exposures {
+      if other.source == :additive(product) and other.record == record {
+        gathering.is_exposure(other, ingredient, harvest, supplied, plantation.tracer.known)
+          and other.carrier is none
+          and other == exposure
+      }
+    }
+
+    prove found.exposures.has(exposure) == washing.is_addition(log, record, product, harvest.id)
+  }
+
+  spec doses = log.filter(entry => washing.is_addition(log, entry.id, product, harvest.id))
+  pigeonhole(doses, entry => Text(entry.id), entries)
+  pigeonhole(entries, id => id, doses.map(entry => Text(entry.id)))
+}
+
+// The last 28 days are counted as a season would be, if it began on the first of them.
+proof fn spray_is_on_record(
+  plantation: Plantation,
+  harvest: Harvest,
+  ingredient: Text,
+  found: Evidence,
+) {
+  spec supplied = plantation.tracer.supplied
+  spec known = plantation.tracer.known
+
+  require known.spelling(ingredient) == ingredient
+  require gathering.is_evidence(found, ingredient, harvest, supplied, plantation.tracer.known)
+
+  claim screening.recent_micrograms(found.exposures) == supplied.treatments.sum(
+    treatment => micrograms_lately(treatment, harvest, ingredient, supplied)
+  )
+
+  spec cut = gathering.cut_of(harvest)
+  spec starts: List<Day> = [max(cut - 27, first_day)]
+  prove every exposure in found.exposures {
+    screening.micrograms_if_recent(exposure)
+      == acceptance.micrograms_in_season(exposure, starts, cut)
+  }
+
+  prove acceptance.season_micrograms(found, starts, cut) == supplied.treatments.sum(
+    treatment => gathering.micrograms_used(treatment, ingredient, harvest.block, starts, cut, known)
+  )
+
+  prove every treatment in supplied.treatments {
+    micrograms_lately(treatment, harvest, ingredient, supplied)
+      == gathering.micrograms_used(treatment, ingredient, harvest.block, starts, cut, known)
+  } by {
+    label_is_known(plantation, treatment.product, ingredient)
+    if known.strength(treatment.product, ingredient) is not none {
+      strength_is_on_label(plantation, treatment.product, ingredient)
+    }
+  }
+}
