@@ -2,6 +2,7 @@
 # Runs a year of a large plantation through each command: 200 blocks of 4 ha, 10,400 treatments,
 # 10,400 harvests, 30 harvests to each filling of the tank, 5,200 mixed lots and 10 buyers.
 set -eu
+. "$(dirname "$0")/timing.sh"
 
 python3 - > year.json <<'PYTHON'
 import datetime, json
@@ -54,8 +55,22 @@ expect_count 51400 'permitted: '
 expect_count 600 'refused: Buyer 9 (put off cutting until'
 expect_count 100 'until 2027-01-07'
 
-"$PROGRAM" harvests year.json > out
+seconds=$(seconds_for harvests year.json)
 expect_count 102800 'permitted: '
+
+# Now it's packed as 41,600 pallets of five harvests, so each harvest is in 20 lots.
+python3 - > pallets.json <<'PYTHON'
+import json
+
+lots = [{"id": f"L{week}-{n}", "harvests": [f"H{week}-{n // 20 * 5 + at}" for at in range(5)]}
+        for week in range(52) for n in range(800)]
+print(json.dumps(dict(json.load(open("year.json")), lots=lots)))
+PYTHON
+
+expect_within $((3 * seconds)) lots pallets.json
+expect_count $((41600 * 10 - 6 * 800)) 'permitted: '
+expect_count $((6 * 800)) 'refused: Buyer 9 (put off cutting until'
+expect_count 800 'until 2027-01-07'
 
 # The last harvest followed 19 others in its water, and drift takes in the row of blocks below.
 "$PROGRAM" exposures year.json H51-199 > out
