@@ -118,6 +118,8 @@ fn main() {
 }
 ```
 
+To clear many lots, make a `var inspector = Inspector(plantation)` and call its `clear_lot`, as the command does. It gives the same answers, and remembers each harvest from one lot to the next.
+
 A `Clearance` lists the harvests that have a warning in `unlogged`. It has the `screens` of each permitted buyer that needed any, by its name, and a refused buyer's are in its `Verdict`. `plantation.samples(plantation.lot_ids())` returns an `Order` for each buyer, with its `tests`. An `Exposure` that's marked `is_before_bunch` is only ever cited for a waiting period or a seasonal limit.
 
 ## What's proved, and what's tested
@@ -134,7 +136,8 @@ These are proved for any records that `Plantation` accepts. The proofs run from 
 | A lot's or a harvest's `unlogged` has exactly those of its harvests that are in no wash, where the log has a wash on or after the day of the cut. | washing.stet, clearance.stet |
 | A refusal lists each broken condition that no screen meets, and no others, with the right harvest, reason, figures and records. | grounds.stet |
 | A date is the first on which the lot would pass, given clean results in the tests that it needs then. The verdict lists exactly those tests. If a refusal has no date, then none would do, or only a test is missing. See below for what a date assumes. | verdicts.stet, acceptance.stet |
-| No block, harvest, product or ingredient that a record names is missing from its list. Clearing a lot or a harvest never crashes, unless memory runs out. | clearance.stet, tracing.stet |
+| An `Inspector` gives just the answer that `Plantation.clear_lot` does, whichever lots it cleared before. | inspectors.stet |
+| No block, harvest, product or ingredient that a record names is missing from its list. Clearing a lot or a harvest never crashes, unless memory runs out. | clearance.stet, tracing.stet, inspectors.stet |
 
 **What a date assumes.** The proofs about dates put off all of a lot's fruit, and all that shared its water, and wash it as before. They don't cover editing the dates in the records, which can give another answer:
 - Putting off only some of the harvests may work where no date is given.
@@ -168,8 +171,10 @@ These are only tested:
 - What `samples` lists, and that the lots pass once those tests come back clean. Just one step of it is proved, in shortlists.stet: each candidate is listed, or would be screened by one that is.
 - The report's text, the order of its lines, and the command, including its lists of ids.
 
-The tests compare the whole library and the report's text with a slow model, on generated plantations of four blocks, four harvests, three lots and four buyers. They also change the records as the report advises, or add the tests that `samples` lists, and expect the lot to pass. A script runs a year of 200 blocks, 10,400 harvests and 10 buyers, which takes a few seconds for each command, with or without `bunch_days`. Another gives such a year weekly screens for 6 ingredients, and takes about 10 seconds for each command. Others load 200 blocks of 800 corners each, which takes under a second, or a few seconds if they're long, slanting strips.
+The tests compare the whole library and the report's text with a slow model, on generated plantations of four blocks, four harvests, three lots and four buyers. They also change the records as the report advises, or add the tests that `samples` lists, and expect the lot to pass. A script runs a year of 200 blocks, 10,400 harvests and 10 buyers, which takes a few seconds for each command, with or without `bunch_days`. `lots` takes about as long when it's packed as 41,600 lots of five harvests. Another gives such a year weekly screens for 6 ingredients, and takes about 10 seconds for each command. Others load 200 blocks of 800 corners each, which takes under a second, or a few seconds if they're long, slanting strips.
 
 **Long runs of shared water are slow.** The work for a harvest grows with the number of harvests that its water goes back to, times the treatments and findings on their blocks. That year has 30 harvests to each filling of the tank. With 200, a report on every lot takes about a minute. If the water goes back the whole year, each late harvest of a lot takes about 590 MB and over a second, and a report on every lot is impractical. If any buyer has `screen_days`, each sampled harvest is also traced as the records are loaded.
+
+**Lots that share harvests take longer if many are refused.** `lots` traces a harvest again when another harvest in its lot has to wait until a new day, or when its refusals cite over 1,000 records and the lot just before didn't have it. Those 41,600 lots take about 15 seconds if one buyer has them all wait, and half a minute if each mixes harvests from all over the year. If they're listed in no order, the refusals that are kept for later lots can take some 600 MB.
 
 Nothing can tell whether the records are complete. A treatment or a wash that nobody wrote down blocks nothing, and only a harvest that's in no wash at all can get a warning.

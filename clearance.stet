@@ -7,6 +7,7 @@ import ./src/blockers
 import ./src/buyers
 import ./src/clearance as deciding
 import ./src/evidence
+import ./src/inspectors
 import ./src/orders
 import ./src/outlines
 import ./src/problems
@@ -19,6 +20,9 @@ import ./src/waiting
 pub fn parse(source: [u8]) -> Records fails json.Error { records.parse(source) }
 
 pub type Plantation = deciding.Plantation
+
+// Clears many of a Plantation's lots, and is much quicker if they share harvests.
+pub type Inspector = inspectors.Inspector
 
 // Why a Plantation refuses its records.
 pub type Problem = problems.Problem

@@ -94,6 +94,19 @@ pub spec fn are_needed_tests(tests: [NeededTest], buyer: Buyer, lot: [Fruit], da
   }
 }
 
+// One harvest's tests, in the order of the buyer's limits.
+pub spec fn tests_for(fruit: Fruit, buyer: Buyer, day: Int) -> [NeededTest] {
+  opaque
+
+  buyer.conditions.flat_map(condition => test_for(fruit, condition, day))
+}
+
+pub spec fn test_for(fruit: Fruit, condition: Condition, day: Int) -> [NeededTest] {
+  :residue(limit, _) = condition.rule else return []
+  needed = NeededTest { harvest: fruit.harvest, ingredient: condition.ingredient, limit }
+  if would_lack_test(fruit, condition, day) { [needed] } else { [] }
+}
+
 pub spec fn is_test_for(needed: NeededTest, fruit: Fruit, condition: Condition) -> Bool {
   needed.harvest == fruit.harvest
     and needed.ingredient == condition.ingredient

@@ -21,7 +21,7 @@ import ./verdicts { Verdict }
 // Records that have been checked against each other.
 pub type Plantation {
   internal readonly tracer: Tracer,
-  lots: Map<Text, List<Text>>,
+  internal readonly lots: Map<Text, List<Text>>,
   internal readonly buyers: List<Buyer>,
   internal readonly archive: Archive,
 }
@@ -120,6 +120,12 @@ pub fn Plantation.clear_lot(self, id: Str) -> Clearance? {
           }
       }
     }
+  }
+
+  claim if @lots.get(id) is some(ids) {
+    result is some(cleared) and is_clearance(cleared, @traced(ids), @buyers, @archive)
+  } else {
+    result is none
   }
 
   harvests = try @lots.get(id)
@@ -260,21 +266,34 @@ fn decide(lot: [Fruit], buyers: [Buyer], archive: Archive) -> Clearance {
     }
   }
 
+  claim is_clearance(result, lot, buyers, archive)
+
+  unlogged: List<Text> =
+    lot.filter_map(fruit => if fruit.is_unlogged { fruit.harvest } else { none })
+  Clearance(buyers.map(buyer => verdicts.judge(lot, buyer, archive)), unlogged)
+}
+
+internal fn Clearance.new(take judged: List<Verdict>, take unlogged: List<Text>) -> Clearance {
+  claim if judged.all_distinct(verdict => verdict.buyer) {
+    every verdict in judged {
+      if verdict.is_permitted() {
+        (result.screens.get(verdict.buyer) else []) == verdict.screens
+      }
+    }
+  }
+
   var permitted = List<Text>(), refused = List<Verdict>(), screened = Map<Text, List<Screen>>()
-  for at, buyer in buyers {
+  for at, verdict in take judged {
     invariant every name, _ in screened {
-      any done in buyers[..at] { done.name == name }
+      any done in (old judged)[..at] { done.buyer == name }
     }
 
-    invariant if buyers.all_distinct(each => each.name) {
-      every done in buyers[..at] {
-        if acceptance.accepts(done, lot, archive) {
-          grounds.names_all_screens(screened.get(done.name) else [], lot, done, archive)
-        }
+    invariant if (old judged).all_distinct(each => each.buyer) {
+      every done in (old judged)[..at] {
+        if done.is_permitted() { (screened.get(done.buyer) else []) == done.screens }
       }
     }
 
-    verdict = verdicts.judge(lot, buyer, archive)
     if verdict.is_permitted() {
       if not verdict.screens.is_empty() { screened[verdict.buyer] = verdict.screens }
       permitted.push(verdict.buyer)
@@ -283,7 +302,5 @@ fn decide(lot: [Fruit], buyers: [Buyer], archive: Archive) -> Clearance {
     }
   }
 
-  unlogged: List<Text> =
-    lot.filter_map(fruit => if fruit.is_unlogged { fruit.harvest } else { none })
   Clearance { permitted, refused, screens: screened, unlogged }
 }

@@ -3,6 +3,7 @@ import cli
 import io
 import system
 import ./clearance { Plantation }
+import ./inspectors { Inspector }
 import ./records
 import ./report
 
@@ -46,8 +47,11 @@ fn run(command: Command) {
   ids = if selection.ids.is_empty() { all_ids } else { selection.ids }
   io.with_stdout(print => {
     match command {
-      :lots(_) => for id in ids {
-        print(report.of_clearance("Lot {id}", checked(plantation.clear_lot(id))))
+      :lots(_) => {
+        var inspector = Inspector(plantation)
+        for id in ids {
+          print(report.of_clearance("Lot {id}", checked(inspector.clear_lot(id))))
+        }
       }
       :harvests(_) => for id in ids {
         print(report.of_clearance("Harvest {id}", checked(plantation.clear_harvest(id))))

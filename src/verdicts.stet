@@ -1,4 +1,6 @@
 // Decides whether a buyer may receive a lot.
+part proofs/verdicts
+
 import ./acceptance
 import ./archives { Archive }
 import ./blockers { Blocker }
@@ -48,38 +50,58 @@ pub fn judge(lot: [Fruit], buyer: Buyer, archive: Archive) -> Verdict {
     every day in first_day..=last_day { not acceptance.would_accept(buyer, lot, day) }
   }
 
+  claim is_verdict(result, lot, buyer, archive)
+
   var found = List<Blocker>(), screened = List<Screen>()
   for at, fruit in lot {
+    invariant grounds.explains_all(found, lot[..at], buyer, archive)
     invariant grounds.names_all_screens(screened, lot[..at], buyer, archive)
+    invariant found.is_empty() == acceptance.accepts(buyer, lot[..at], archive)
+    invariant found == lot[..at].flat_map(done => blockers_of(done, buyer, archive))
+    invariant screened == lot[..at].flat_map(done => screens_of(done, buyer, archive))
 
-    spec before = screened
-    for index, condition in buyer.conditions {
-      invariant every screen in before { screened.has(screen) }
-      invariant every done in buyer.conditions[..index] {
-        if screening.is_screened(fruit, done, buyer.screen_days, archive) {
-          any screen in screened {
-            screening.names_screen(screen, fruit, done, buyer.screen_days, archive)
-          }
-        }
-      }
-
-      invariant every screen in screened {
-        before.has(screen) or any done in buyer.conditions {
-          screening.is_screened(fruit, done, buyer.screen_days, archive)
-            and screening.names_screen(screen, fruit, done, buyer.screen_days, archive)
-        }
-      }
-
-      if screens.find(fruit, condition, buyer.screen_days, archive) is some(screen) {
-        screened.push(screen)
-      } else if blockers.find(fruit, condition, buyer.season_starts) is some(blocker) {
-        found.push(blocker)
-      }
-    }
+    Assessment { blockers: its_blockers, screens: its_screens } = assess(fruit, buyer, archive)
+    found.append(its_blockers)
+    screened.append(its_screens)
   }
 
   earliest = if found.is_empty() { none } else { waiting.earliest_day(lot, buyer) }
   wait_until = if earliest == first_day { none } else { earliest }
   tests_then = if wait_until is some(day) { waiting.needed_tests(lot, buyer, day) } else { [] }
   Verdict { buyer: buyer.name, blockers: found, screens: screened, wait_until, tests_then }
+}
+
+// One harvest's part of a verdict, which is the same in any lot.
+pub data Assessment { blockers: List<Blocker>, screens: List<Screen> }
+
+pub fn assess(fruit: Fruit, buyer: Buyer, archive: Archive) -> Assessment {
+  claim result.blockers.is_empty() == acceptance.accepts(buyer, [fruit], archive)
+  claim grounds.explains_all(result.blockers, [fruit], buyer, archive)
+  claim grounds.names_all_screens(result.screens, [fruit], buyer, archive)
+
+  var found = List<Blocker>(), screened = List<Screen>()
+  for at, condition in buyer.conditions {
+    invariant every done in buyer.conditions[..at] {
+      if screening.is_screened(fruit, done, buyer.screen_days, archive) {
+        any screen in screened {
+          screening.names_screen(screen, fruit, done, buyer.screen_days, archive)
+        }
+      }
+    }
+
+    invariant every screen in screened {
+      any done in buyer.conditions {
+        screening.is_screened(fruit, done, buyer.screen_days, archive)
+          and screening.names_screen(screen, fruit, done, buyer.screen_days, archive)
+      }
+    }
+
+    if screens.find(fruit, condition, buyer.screen_days, archive) is some(screen) {
+      screened.push(screen)
+    } else if blockers.find(fruit, condition, buyer.season_starts) is some(blocker) {
+      found.push(blocker)
+    }
+  }
+
+  Assessment { blockers: found, screens: screened }
 }

@@ -8,15 +8,15 @@ import ./blockers
 import ./buyers { Buyer, Condition, Days, Testing }
 import ./evidence { Day, Evidence, Exposure, Fruit, Residue, first_day, last_day, no_evidence }
 
-// Returns none if no day would do, and `first_day` if there's nothing to wait for.
-pub fn earliest_day(lot: [Fruit], buyer: Buyer) -> Day? {
-  claim if result is some(day) { acceptance.would_accept(buyer, lot, day) }
-  claim every earlier in first_day..(result else last_day + 1) {
+// Returns none if no day from `start` on would do, and `start` if there's nothing to wait for.
+pub fn earliest_day(lot: [Fruit], buyer: Buyer, start: Day = first_day) -> Day? {
+  claim if result is some(day) { day >= start and acceptance.would_accept(buyer, lot, day) }
+  claim every earlier in start..(result else last_day + 1) {
     not acceptance.would_accept(buyer, lot, earlier)
   }
 
   // Waiting out one treatment can run into the next, so go on until no condition moves the day.
-  var day: Day = first_day
+  var day = start
   loop {
     next = try next_chance(lot, buyer, day)
     if next == day { return day }
@@ -137,10 +137,18 @@ pub data NeededTest { harvest: Text, ingredient: Text, limit: Residue }
 // those that it asks for now, since the fruit may meet a later treatment.
 pub fn needed_tests(lot: [Fruit], buyer: Buyer, day: Day) -> List<NeededTest> {
   claim acceptance.are_needed_tests(result, buyer, lot, day)
+  claim result == lot.flat_map(fruit => acceptance.tests_for(fruit, buyer, day))
 
   var tests = List<NeededTest>()
-  for fruit in lot {
-    for condition in buyer.conditions {
+  for at, fruit in lot {
+    invariant tests == lot[..at].flat_map(done => acceptance.tests_for(done, buyer, day))
+
+    spec before = tests
+    for index, condition in buyer.conditions {
+      invariant tests
+        == before
+          + buyer.conditions[..index].flat_map(done => acceptance.test_for(fruit, done, day))
+
       if condition.rule is :residue(limit, _) and lacks_test(fruit, condition, day) {
         tests.push(NeededTest { harvest: fruit.harvest, ingredient: condition.ingredient, limit })
       }

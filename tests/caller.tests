@@ -1,7 +1,7 @@
 // Uses the library as another project would, so it sees only what the package offers.
 import clearance {
-  Block, BuyerTerms, Harvest, LabTest, NeededTest, Order, Plantation, Problem, Product, Reading,
-  Records, Screen, Treatment,
+  Block, BuyerTerms, Harvest, Inspector, LabTest, NeededTest, Order, Plantation, Problem, Product,
+  Reading, Records, Screen, Treatment,
 }
 import time { Date }
 
@@ -92,4 +92,10 @@ test "a caller is given the harvests that the tank log leaves out" {
   supplied.tank_log.remove_range(0, 2)
   expect (try Plantation(supplied).clear_lot("L2")).unlogged == ["H1", "H2"]
   expect (try Plantation(supplied).clear_harvest("H2")).unlogged == ["H2"]
+}
+
+test "a caller can clear many lots with an Inspector" {
+  plantation = Plantation(clearance.parse(example))
+  var inspector = Inspector(plantation)
+  for id in plantation.lot_ids() { expect inspector.clear_lot(id) == plantation.clear_lot(id) }
 }
