@@ -49,3 +49,9 @@ expect_as_quick() {
 # On each side, the nearest strips are 0, 25 and 50 m away.
 expect_as_quick 1600 52 'week + 1' $((2 * (52 + 28 + 3)))
 expect_as_quick 8000 52 'week + 1' $((2 * (52 + 28 + 3)))
+
+# It doesn't matter which drift comes first, whether any two are the same, or how far they go.
+expect_as_quick 1600 52 '52 - week' $((2 * (52 + 28 + 3)))
+expect_as_quick 1600 104 '(week * 23 % 52 * 200 + block + 1) / 100' 270
+expect_as_quick 1600 300 '300 if week == 26 else week + 1' 188
+expect_as_quick 1600 519 '10 * week + 9' 1144
