@@ -171,7 +171,7 @@ These are only tested:
 - What `samples` lists, and that the lots pass once those tests come back clean. Just one step of it is proved, in shortlists.stet: each candidate is listed, or would be screened by one that is.
 - The report's text, the order of its lines, and the command, including its lists of ids.
 
-The tests compare the whole library and the report's text with a slow model, on generated plantations of four blocks, four harvests, three lots and four buyers. They also change the records as the report advises, or add the tests that `samples` lists, and expect the lot to pass. A script runs a year of 200 blocks, 10,400 harvests and 10 buyers, which takes a few seconds for each command, with or without `bunch_days`. `lots` takes about as long when it's packed as 41,600 lots of five harvests. Another gives such a year weekly screens for 6 ingredients, and takes about 10 seconds for each command. Others load 200 blocks of 800 corners each, which takes under a second, or a few seconds if they're long, slanting strips.
+The tests compare the whole library and the report's text with a slow model, on generated plantations of four blocks, four harvests, three lots and four buyers. They also change the records as the report advises, or add the tests that `samples` lists, and expect the lot to pass. A script runs a year of 200 blocks, 10,400 harvests and 10 buyers, which takes a few seconds for each command, with or without `bunch_days`. `lots` takes about as long when it's packed as 41,600 lots of five harvests. Another gives such a year weekly screens for 6 ingredients, and takes about 10 seconds for each command. Others load 200 blocks of 800 corners each, which takes under a second, or a few seconds if they're long, slanting strips. Drift that varies takes about as long as the largest alone.
 
 **Long runs of shared water are slow.** The work for a harvest grows with the number of harvests that its water goes back to, times the treatments and findings on their blocks. That year has 30 harvests to each filling of the tank. With 200, a report on every lot takes about a minute. If the water goes back the whole year, each late harvest of a lot takes about 590 MB and over a second, and a report on every lot is impractical. If any buyer has `screen_days`, each sampled harvest is also traced as the records are loaded.
 

@@ -34,7 +34,8 @@ pub fn histories(blocks: [Block], treatments: [Treatment], known: Catalog) -> Ma
 
   claim if succeeds { are_on_one_grid(blocks) and are_apart(blocks) }
 
-  var map = BlockMap(blocks), by_block = Map<Text, History>()
+  map = BlockMap(blocks, treatments)
+  var by_block = Map<Text, History>()
   for block in blocks { by_block[block.id] = Map() }
 
   for at, treatment in treatments {
@@ -123,16 +124,16 @@ fn dose(treatment: Treatment, grams_per_unit: Amount) -> Grams {
   Grams.units(micrograms)
 }
 
-// A block is treated many times with the same few reaches, so its neighbors are remembered.
+// Measuring is slow, so a block's neighbors are found at once for all of its treatments' reaches.
 type BlockMap {
   outlines: Map<Text, Outline>,
-  neighbors: Map<(Text, Distance), List<Text>> = Map(),
+  neighbors: Map<(Text, Distance), List<Text>>,
   blocks: ProofOnly<List<Block>>,
 }
   claim are_outlines(@outlines, @blocks)
   claim every key, ids in @neighbors { are_neighbors(ids, key.0, key.1, @blocks) }
 
-fn BlockMap.new(blocks: [Block]) -> BlockMap {
+fn BlockMap.new(blocks: [Block], treatments: [Treatment]) -> BlockMap {
   claim if succeeds {
     result.blocks == blocks and are_on_one_grid(blocks) and are_apart(blocks)
   }
@@ -147,7 +148,8 @@ fn BlockMap.new(blocks: [Block]) -> BlockMap {
   }
 
   check_apart(blocks, blocks.map(block => outlines[block.id]))
-  BlockMap { outlines, blocks: proof_only(blocks) }
+  neighbors = find_neighbors(outlines, treatments, proof_only(blocks))
+  BlockMap { outlines, neighbors, blocks: proof_only(blocks) }
 }
 
 // A treatment reaches other blocks only as drift, so it would miss one that's on the same ground.
@@ -163,9 +165,9 @@ fn check_apart(blocks: [Block], outlines: [Outline]) {
   }
 }
 
-// The blocks that were treated, and those within reach of any of them.
-fn BlockMap.reached_by(edit self, treatment: Treatment) -> Set<Text> {
-  claim @blocks == old @blocks
+// The blocks that were treated, and those within reach of any of them. The treatment has to be one
+// that the map was made with.
+fn BlockMap.reached_by(self, treatment: Treatment) -> Set<Text> {
   claim if succeeds {
     every id: Text { result.has(id) == reaches(treatment, id, @blocks) }
   }
@@ -185,43 +187,75 @@ fn BlockMap.reached_by(edit self, treatment: Treatment) -> Set<Text> {
 
     if not @outlines.has(block) { fail Problem.unknown(:block, block, treatment.id) }
     _ = reached.add(block)
-    if reach > 0 { reached.extend(@neighbors_of(block, reach)) }
+    if reach > 0 { reached.extend(@neighbors[(block, reach)]) }
   }
 
   reached
 }
 
-fn BlockMap.neighbors_of(edit self, block: Str, reach: Distance) -> List<Text> {
-  claim @blocks == old @blocks
-  claim are_neighbors(result, block, reach, @blocks)
+// For each block that's treated, the distances that its treatments drift.
+fn reaches_by_block(treatments: [Treatment]) -> Map<Text, Set<Distance>> {
+  var by_block = Map<Text, Set<Distance>>()
+  for treatment in treatments {
+    if treatment.drift_meters == 0 { continue }
+    for block in treatment.blocks {
+      _ = by_block.get_or_insert(block, Set()).add(treatment.drift_meters)
+    }
+  }
 
-  @neighbors.get_or_insert_by(
-    (block, reach),
-    () => find_neighbors(@outlines, block, reach, @blocks),
-  )
+  by_block
 }
 
 fn find_neighbors(
   outlines: Map<Text, Outline>,
-  block: Str,
-  reach: Distance,
+  treatments: [Treatment],
   blocks: ProofOnly<List<Block>>,
-) -> List<Text> {
+) -> Map<(Text, Distance), List<Text>> {
   proved require are_outlines(outlines, blocks)
-  claim are_neighbors(result, block, reach, blocks)
+  claim every key, ids in result { are_neighbors(ids, key.0, key.1, blocks) }
 
-  outline = outlines[block]
-  var ids = List<Text>()
-  for id, other in outlines {
-    invariant every done: Text {
-      ids.has(done)
-        == (not _rest.has(done)
-          and outlines.get(done) is some(its)
-          and spraying.is_near(outline, its, reach))
+  var neighbors = Map<(Text, Distance), List<Text>>()
+  for block, distances in reaches_by_block(treatments) {
+    outline = outlines.get(block) else continue  // Its treatment is refused when it's filed.
+    reaches = distances.keys().sorted()
+    firsts = first_reaches(outline, outlines, reaches)
+    for at, reach in reaches {
+      ids = firsts.keys().filter(id => firsts[id] <= at)
+      prove are_neighbors(ids, block, reach, blocks)
+      neighbors[(block, reach)] = ids
     }
-
-    if outline.is_within(other, reach) { ids.push(id) }
   }
 
-  ids
+  neighbors
+}
+
+// For each block that's within any of the reaches, the position of the first.
+fn first_reaches(
+  outline: Outline,
+  outlines: Map<Text, Outline>,
+  reaches: [Distance],
+) -> Map<Text, Size> {
+  proved require reaches.is_sorted()
+  claim every id: Text {
+    every at, reach in reaches {
+      (result.get(id) is some(first) and first <= at)
+        == (outlines.get(id) is some(other) and spraying.is_near(outline, other, reach))
+    }
+  }
+
+  var firsts = Map<Text, Size>()
+  for id, other in outlines {
+    invariant every done: Text {
+      every at, reach in reaches {
+        (firsts.get(done) is some(first) and first <= at)
+          == (not _rest.has(done)
+            and outlines.get(done) is some(its)
+            and spraying.is_near(outline, its, reach))
+      }
+    }
+
+    if outline.first_reach(other, reaches) is some(first) { firsts[id] = first }
+  }
+
+  firsts
 }

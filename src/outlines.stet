@@ -3,6 +3,8 @@
 // to rounding.
 must only panic explicitly
 
+part proofs/outlines
+
 // Meters on a flat grid. The range holds a southern UTM zone that's carried on past the equator, as
 // in Ecuador, and keeps the products in an i128.
 pub type Coordinate = Decimal(2) where -12_000_000 <= it <= 12_000_000
@@ -24,7 +26,13 @@ pub type Outline {
   stretches: List<Stretch>,
 }
 
-type Stretch { bounds: Bounds, edges: List<Edge> }
+// Upright bounds fit a long, slanting stretch badly. So it also has a chord, from its first corner
+// to its last, and no part of it is further from that than `spread` centimeters.
+type Stretch { bounds: Bounds, chord: Edge, spread: Spread, edges: List<Edge> }
+
+// One that's over the longest Distance rules nothing out.
+type Spread = Int where 0 <= it <= 2 * longest_centimeters + 1
+const longest_centimeters = 1_200_000_000
 
 pub fn Outline.new(corners: Corners) -> Outline {
   var edges = List<Edge>()
@@ -38,9 +46,7 @@ pub fn Outline.new(corners: Corners) -> Outline {
   }
 
   var stretches = List<Stretch>()
-  for run in edges.chunks(edges.size.isqrt() + 1) {
-    stretches.push(Stretch { bounds: Bounds.around(run), edges: copy run })
-  }
+  for run in edges.chunks(edges.size.isqrt() + 1) { stretches.push(Stretch(run)) }
 
   Outline {
     corner: corners[0],
@@ -80,12 +86,32 @@ fn Outline.are_tangled(self, earlier: Edge, later: Edge) -> Bool {
 pub fn Outline.is_within(self, other: Outline, reach: Distance) -> Bool {
   if not @bounds.is_within(other.bounds, reach) { return false }
 
-  for stretch in @stretches {
-    if other.stretches.any(its => stretch.is_within(its, reach)) { return true }
+  if @stretches.any(stretch => other.stretches.any(its => stretch.is_within(its, reach))) {
+    return true
   }
 
   // No edges come close, so either the two are far apart, or one is wholly inside the other.
   @encloses(other.corner) or other.encloses(@corner)
+}
+
+// The position of the first of these reaches that the other is within. They're in rising order.
+pub fn Outline.first_reach(self, other: Outline, reaches: [Distance]) -> Size? {
+  proved require reaches.is_sorted()
+  claim every at, reach in reaches {
+    (result is some(first) and first <= at) == @is_within(other, reach)
+  }
+
+  prove every low, shorter in reaches {
+    every high, longer in reaches {
+      if low <= high and @is_within(other, shorter) { @is_within(other, longer) }
+    }
+  } by {
+    outline_stays_within(self, other, shorter, longer)
+  }
+
+  // Most blocks are out of every reach, and one measurement shows that.
+  if not @is_within(other, try reaches.last()) { return none }
+  reaches[..reaches.size - 1].partition_point(reach => not @is_within(other, reach))
 }
 
 // A point is inside if a line going east from it crosses the outline an odd number of times.
@@ -132,10 +158,26 @@ fn Outline.shared_area(self, other: Outline) -> F64 {
   total.abs()
 }
 
+fn Stretch.new(edges: [Edge]) -> Stretch {
+  require not edges.is_empty()
+
+  chord = Edge { ..edges[0], end: edges[edges.size - 1].end }
+  var spread: Spread = 0
+  for edge in edges {
+    while spread <= longest_centimeters and not chord.is_near(edge.end, Distance.units(spread)) {
+      spread = 2 * spread + 1
+    }
+  }
+
+  Stretch { bounds: Bounds.around(edges), chord, spread, edges }
+}
+
 fn Stretch.is_within(self, other: Stretch, reach: Distance) -> Bool {
   @bounds.is_within(other.bounds, reach)
+    and @chord.may_be_within(other.chord, reach.units + @spread + other.spread)
     and @edges.any(
       edge => edge.bounds().is_within(other.bounds, reach)
+        and edge.may_be_within(other.chord, reach.units + other.spread)
         and other.edges.any(its => edge.is_within(its, reach))
     )
 }
@@ -195,6 +237,10 @@ fn Edge.is_within(self, other: Edge, reach: Distance) -> Bool {
     or @is_near(other.end, reach)
     or other.is_near(@start, reach)
     or other.is_near(@end, reach)
+}
+
+fn Edge.may_be_within(self, other: Edge, centimeters: Size) -> Bool {
+  centimeters > longest_centimeters or @is_within(other, Distance.units(centimeters))
 }
 
 // Whether it shares more than its start with the edge that leads to it.

@@ -92,6 +92,41 @@ test "thousands of corners change neither the answer nor, by much, the work" (
   }
 }
 
+type Wobble = Int where -300 <= it <= 300
+
+// A walk along a slanting border, in steps of about 5 m, and back by one straight edge.
+fn wandering(wobbles: [(Wobble, Wobble); 24], offset: Int) -> Outline {
+  Outline(List.filled_by(24, at => {
+    (x, y) = (400 * at + wobbles[at].0, 300 * at + wobbles[at].1 + offset)
+    (Coordinate.units(x), Coordinate.units(y))
+  }))
+}
+
+test "no stretch is ruled out that has an edge within reach, to the centimeter" (
+  one: [(Wobble, Wobble); 24],
+  other: [(Wobble, Wobble); 24],
+  offset: Step,
+) {
+  for stretch in wandering(one, 0).stretches {
+    for its in wandering(other, 100 * offset).stretches {
+      gap = 20_000.partition_point(
+        centimeters => not stretch.edges.any(
+          edge => its.edges.any(near => edge.is_within(near, Distance.units(centimeters)))
+        )
+      )
+      expect stretch.is_within(its, Distance.units(gap))
+      if gap > 0 { expect not stretch.is_within(its, Distance.units(gap - 1)) }
+    }
+  }
+}
+
+test "the first reach that's long enough is found, if there is one" {
+  (here, there) = (square(0, 0, 100), square(130, 0, 100))
+  expect here.first_reach(there, [1, 29.99, 30, 31, 52]) == 2
+  expect here.first_reach(there, [30, 31]) == 0 and here.first_reach(there, [29, 30]) == 1
+  expect here.first_reach(there, [1, 29.99]) is none and here.first_reach(there, []) is none
+}
+
 test "a long outline is tangled wherever one of its corners is out of place" (
   moved: Size,
   distance: Size,
