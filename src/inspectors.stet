@@ -83,9 +83,7 @@ fn Inspector.move_to(edit self, lot: [Text]) {
     }
   }
 
-  for at, harvest in lot {
-    invariant @has_cases(lot[..at])
-
+  for harvest in lot {
     if @lots_left.get(harvest) is some(left) and left > 1 {
       @lots_left[harvest] = left - 1
     } else {

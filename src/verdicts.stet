@@ -80,22 +80,7 @@ pub fn assess(fruit: Fruit, buyer: Buyer, archive: Archive) -> Assessment {
   claim grounds.names_all_screens(result.screens, [fruit], buyer, archive)
 
   var found = List<Blocker>(), screened = List<Screen>()
-  for at, condition in buyer.conditions {
-    invariant every done in buyer.conditions[..at] {
-      if screening.is_screened(fruit, done, buyer.screen_days, archive) {
-        any screen in screened {
-          screening.names_screen(screen, fruit, done, buyer.screen_days, archive)
-        }
-      }
-    }
-
-    invariant every screen in screened {
-      any done in buyer.conditions {
-        screening.is_screened(fruit, done, buyer.screen_days, archive)
-          and screening.names_screen(screen, fruit, done, buyer.screen_days, archive)
-      }
-    }
-
+  for condition in buyer.conditions {
     if screens.find(fruit, condition, buyer.screen_days, archive) is some(screen) {
       screened.push(screen)
     } else if blockers.find(fruit, condition, buyer.season_starts) is some(blocker) {

@@ -69,6 +69,7 @@ proof fn parts_are_kept(inspector: Inspector, lot: [Text], buyer: Size) {
       .flat_map(fruit => verdicts.screens_of(fruit, plantation.buyers[buyer], plantation.archive))
 }
 
+// The plantation's own verdicts meet the same definition, and only one verdict does for each buyer.
 proof fn verdicts_are_unique(judged: [Verdict], lot: [Text], plantation: Plantation) {
   spec fruits = plantation.traced(lot)
 

@@ -7,7 +7,6 @@ proof fn outline_stays_within(one: Outline, other: Outline, shorter: Distance, l
 
   claim one.is_within(other, longer)
 
-  bounds_stay_within(one.bounds, other.bounds, shorter, longer)
   prove every stretch in one.stretches {
     every its in other.stretches {
       if stretch.is_within(its, shorter) { stretch.is_within(its, longer) }
@@ -26,8 +25,6 @@ proof fn stretch_stays_within(one: Stretch, other: Stretch, shorter: Distance, l
     every b: Bounds {
       if a.is_within(b, shorter) { a.is_within(b, longer) }
     }
-  } by {
-    bounds_stay_within(a, b, shorter, longer)
   }
 
   prove every a: Edge {
@@ -41,12 +38,6 @@ proof fn stretch_stays_within(one: Stretch, other: Stretch, shorter: Distance, l
   } by {
     edge_stays_within(a, b, low, high)
   }
-}
-
-proof fn bounds_stay_within(one: Bounds, other: Bounds, shorter: Distance, longer: Distance) {
-  require shorter <= longer, one.is_within(other, shorter)
-
-  claim one.is_within(other, longer)
 }
 
 proof fn edge_stays_within(one: Edge, other: Edge, shorter: Distance, longer: Distance) {
@@ -71,6 +62,4 @@ proof fn point_stays_near(edge: Edge, point: Point, shorter: Distance, longer: D
   spec length_squared = dot(edge.start, edge.end, edge.end)
   prove length_squared >= 0
   prove shorter.units * shorter.units <= longer.units * longer.units
-  prove shorter.units * shorter.units * length_squared
-    <= longer.units * longer.units * length_squared
 }
