@@ -152,7 +152,7 @@ src/record_harms.stet starts from the records. It follows wash water through one
 - No older spray is listed as an exposure.
 - No buyer gets fruit from a day's cut in which a laboratory found what it bans, or more than its limit, however old the spray. This leaves out samples from after the wash, if any additive on record has that ingredient.
 - A buyer with a limit for an ingredient doesn't get an untested harvest whose spray or drift of it was heavier, fresher or more direct than each on the harvests sampled within `screen_days`.
-- No lot is permitted on a screen whose sample got fewer doses of an additive with that ingredient than the fruit did, through any number of tanks, or less of it on its block in its last 28 days.
+- No lot is permitted on a screen whose sample got fewer doses of an additive with that ingredient than the fruit did, or less of it on its block in its last 28 days. This one follows the water through any number of tanks, by the definition in washing.stet.
 - A buyer that always wants tests doesn't get an untested harvest after a result over its limit, in fruit that came before it in the water, or that was cut from the last sample's day through its own.
 
 src/harms.stet starts from a harvest's exposures and results.
@@ -167,6 +167,7 @@ These are only tested:
 - The distance between two outlines, and so which blocks are near enough for drift.
 - The area that two outlines share, and so which blocks overlap. It's worked out in floating point.
 - Reading the JSON, accepting good records, and refusing other mistakes in them, such as a `bunch_days` under 60, a repeated id, an outline that crosses itself, an unlisted tank or a tank log that's out of order.
+- That each warning is given once, in the lot's order.
 - Which screen is named, of those that were cut on the same day.
 - What `samples` lists, and that the lots pass once those tests come back clean. Just one step of it is proved, in shortlists.stet: each candidate is listed, or would be screened by one that is.
 - The report's text, the order of its lines, and the command, including its lists of ids.

@@ -340,7 +340,8 @@ pub proof fn screen_never_clears_worse_fruit(
   breach_refuses(plantation, offer, name, condition.rule)
 }
 
-// The entries in the tank log that added this product to water that reached the harvest.
+// The entries in the tank log that added this product to water that reached the harvest. To follow
+// it through any number of tanks, this does use the code's own definition of where water goes.
 spec fn doses_of(product: Name, harvest: Harvest, log: [TankEntry]) -> Int {
   log.count(entry => washing.is_addition(log, entry.id, product, harvest.id))
 }
