@@ -1,13 +1,10 @@
 // These tests run the real main on a simulated machine.
 import server/scenarios { CommandResult, run_command, start_command }
 import ./example { example, example_with }
+import ./scenes/farms { refusal }
 
 fn with_records(source: Str, scene: fn()) {
   scenarios.run(main, autostart: false, files: [("in", source)], scene)
-}
-
-fn refusal(message: Str) -> CommandResult {
-  CommandResult { exit_code: 2, stderr: "clearance: {message}\n" }
 }
 
 const example_lots: Str = embed "../examples/lots.txt"
@@ -130,143 +127,6 @@ test "a mistake in the records prints no verdict" with scenarios {
 
   with_records(example_with(original, replacement), () => {
     expect run_command("lots in") == refusal(message)
-  })
-}
-
-test "a block whose corners are out of order prints no verdict" with scenarios {
-  // The neighbor's field is 20 m from the middle of Laurel's east side, which the mistake removes.
-  crossed = example_with(
-    `[620800, 9640200], [620600, 9640200]`,
-    `[620600, 9640200], [620800, 9640200]`,
-  )
-    .replace(
-      `[620820, 9640000], [621000, 9640000], [620820, 9640200]`,
-      `[620820, 9640100], [621000, 9640000], [621000, 9640200]`,
-    )
-
-  with_records(crossed, () => {
-    expect run_command("harvests in H3") == refusal(
-      "the outline of Laurel runs into itself between [620800, 9640000] and [620600, 9640200]"
-    )
-  })
-}
-
-// Lists these ids and outlines ahead of the example's own blocks.
-fn example_with_blocks(blocks: [(Str, Str)]) -> Text {
-  added = blocks.map(((id, outline)) => `{"id": "` + id + `", "outline": ` + outline + `},`)
-  example_with(`{"id": "Ceibo"`, added.join("") + `{"id": "Ceibo"`)
-}
-
-test "blocks that overlap print no report, even if nothing was cut or sprayed on them"
-    with scenarios {
-  farm = "[[619900, 9639900], [620250, 9639900], [620250, 9640900], [619900, 9640900]]"
-  wide = "[[630000, 9640100], [630500, 9640100], [630500, 9640140], [630000, 9640140]]"
-  tall = "[[630060, 9640600], [630090, 9640600], [630090, 9639600], [630060, 9639600]]"
-  north = "[[630500, 9640000], [630700, 9640000], [630700, 9640200], [630500, 9640200]]"
-  norte = "[[630500, 9640200], [630700, 9640200], [630700, 9640000], [630500, 9640000]]"
-  (source, names) = each(
-    (example_with_blocks([("Farm", farm)]), `"Farm" and "Ceibo"`),
-    (example_with_blocks([("Wide", wide), ("Tall", tall)]), `"Wide" and "Tall"`),
-    (example_with_blocks([("North", north), ("Norte", norte)]), `"North" and "Norte"`),
-  )
-
-  with_records(source, () => {
-    for command in ["lots", "harvests", "exposures", "samples"] {
-      expect run_command("{command} in")
-        == refusal("the blocks {names} overlap by more than 5% of the smaller one's area")
-    }
-  })
-}
-
-test "blocks that share a sliver or a border count as touching" with scenarios {
-  east = "[[620192, 9640000], [620292, 9639800], [620292, 9640400], [620192, 9640200]]"
-  ell = "[[619900, 9639900], [620150, 9639900], [620150, 9640000], [620000, 9640000],"
-    + "[620000, 9640200], [619900, 9640200]]"
-  source = example_with_blocks([("East", east), ("Ell", ell)]).replace(
-    `"treatments": [`,
-    `"treatments": [{"id": "T4", "date": "2027-02-01", "product": "Clor 48",`
-      + `"blocks": ["East", "Ell"], "units_per_hectare": 1, "drift_meters": 0},`
-      + `{"id": "T5", "date": "2027-02-02", "product": "Manco 80",`
-      + `"blocks": ["East"], "units_per_hectare": 1, "drift_meters": 1},`,
-  )
-
-  with_records(source, () => {
-    stdout = """
-      Harvest H1
-        mancozeb
-          T5: drift on 2027-02-02
-          T1: 1200 g/ha on 2027-02-01
-
-      """
-    expect run_command("exposures in H1") == CommandResult { stdout }
-  })
-}
-
-// Block A is cut the day after its neighbor is sprayed, with 30 m of drift.
-fn beside_neighbor(blocks: [(Str, Str)]) -> Text {
-  listed = blocks.map(((id, outline)) => `{"id": "` + id + `", "outline": ` + outline + `}`)
-  others = `
-    "ingredients": ["chlorpyrifos"],
-    "products": [{"name": "Clor 48", "grams_per_unit": {"chlorpyrifos": 480}}],
-    "treatments": [
-      {"id": "T1", "date": "2027-03-01", "product": "Clor 48", "blocks": ["Neighbor"],
-       "units_per_hectare": 1, "drift_meters": 30}
-    ],
-    "harvests": [{"id": "H1", "block": "A", "date": "2027-03-02"}],
-    "tanks": [], "tank_log": [], "lab_tests": [],
-    "lots": [{"id": "L1", "harvests": ["H1"]}],
-    "buyers": [{"name": "Hamburg", "banned": ["chlorpyrifos"]}]
-    `
-
-  "\{\"blocks\": [{listed.join(", ")}], {others}}"
-}
-
-const block_a = "[[620000, 9640000], [620100, 9640000], [620100, 9640100], [620000, 9640100]]"
-
-test "a map that spans over 300 km prints no report" with scenarios {
-  swapped = "[[9640000, 620110], [9640000, 620210], [9640100, 620210], [9640100, 620110]]"
-  near = "[[620110, 9640000], [620210, 9640000], [620210, 9640100], [620110, 9640100]]"
-  far = "[[620000, 9939900], [620100, 9939900], [620100, 9940000.01], [620000, 9940000.01]]"
-  (source, ends) = each(
-    (beside_neighbor([("A", block_a), ("Neighbor", swapped)]), `"A" to "Neighbor"`),
-    (beside_neighbor([("Faraway", far), ("A", block_a), ("Neighbor", near)]), `"A" to "Faraway"`),
-  )
-
-  with_records(source, () => {
-    for command in ["lots", "harvests", "exposures", "samples"] {
-      expect run_command("{command} in")
-        == refusal("the map spans more than 300 km, from {ends}, so it isn't all on one grid")
-    }
-  })
-}
-
-test "a map in degrees prints no report, even if rounding has tangled an outline" with scenarios {
-  outline = each(
-    "[[-79.92, -3.26], [-79.91, -3.26], [-79.91, -3.25], [-79.92, -3.25]]",
-    "[[-79.92, -3.26], [-79.92, -3.26], [-79.92, -3.25], [-79.92, -3.25]]",
-  )
-  neighbor = "[[-79.72, -3.26], [-79.71, -3.26], [-79.71, -3.25], [-79.72, -3.25]]"
-
-  with_records(beside_neighbor([("A", outline), ("Neighbor", neighbor)]), () => {
-    for command in ["lots", "harvests", "exposures", "samples"] {
-      expect run_command("{command} in")
-        == refusal(`the block "A" spans less than 1 m both ways, so it isn't on a grid in meters`)
-    }
-  })
-}
-
-test "a map may span just 300 km both ways, and a block just 1 m one way" with scenarios {
-  small = "[[620110, 9640000], [620111, 9640000], [620111, 9640000.5], [620110, 9640000.5]]"
-  far = "[[320111, 9939900], [320211, 9939900], [320211, 9940000], [320111, 9940000]]"
-  stdout = """
-    Lot L1
-      refused: Hamburg (no date to wait for)
-        H1, chlorpyrifos: banned
-          T1: drift on 2027-03-01
-
-    """
-  with_records(beside_neighbor([("A", block_a), ("Neighbor", small), ("Faraway", far)]), () => {
-    expect run_command("lots in") == CommandResult { stdout }
   })
 }
 
