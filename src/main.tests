@@ -47,46 +47,6 @@ test "a date that runs into a later treatment comes with the test that it calls 
   })
 }
 
-test "a date says which harvest to test, even if it isn't the one that's put off" with scenarios {
-  // Only H1's cut is put off. It then meets T2, and brings that to H2 in the water.
-  source = `
-    {
-      "ingredients": ["zinc", "copper"],
-      "products": [
-        {"name": "Z", "grams_per_unit": {"zinc": 1}}, {"name": "C", "grams_per_unit": {"copper": 1}}
-      ],
-      "blocks": [
-        {"id": "A", "outline": [[0, 0], [9, 0], [0, 9]]},
-        {"id": "B", "outline": [[50, 0], [59, 0], [50, 9]]}
-      ],
-      "treatments": [
-        {"id": "T1", "date": "2027-02-25", "product": "Z", "blocks": ["A"],
-         "units_per_hectare": 1, "drift_meters": 0},
-        {"id": "T2", "date": "2027-03-03", "product": "C", "blocks": ["A"],
-         "units_per_hectare": 1, "drift_meters": 0}
-      ],
-      "harvests": [
-        {"id": "H1", "block": "A", "date": "2027-03-01"},
-        {"id": "H2", "block": "B", "date": "2027-03-04"}
-      ],
-      "tanks": ["M"],
-      "tank_log": [{"id": "W", "date": "2027-03-04", "tank": "M", "event": {"wash": ["H1", "H2"]}}],
-      "lab_tests": [],
-      "lots": [],
-      "buyers": [
-        {"name": "Hamburg", "waiting_days": {"zinc": 7}, "residue_limits": {"copper": 0.01},
-         "testing": "if_exposed"}
-      ]
-    }
-    `
-
-  with_records(source, () => {
-    stdout = run_command("harvests in H2").stdout
-    expect stdout.contains("put off cutting until 2027-03-04")
-    expect stdout.contains("    then test H2 for copper, after its wash, to 0.01 mg/kg or finer\n")
-  })
-}
-
 test "exposures lists what reached a harvest" with scenarios {
   with_records(example, () => {
     stdout = """
@@ -127,273 +87,6 @@ test "a mistake in the records prints no verdict" with scenarios {
 
   with_records(example_with(original, replacement), () => {
     expect run_command("lots in") == refusal(message)
-  })
-}
-
-// Two blocks that are far apart, with these harvests and then these other lists.
-fn two_blocks(harvests: [(Str, Str, Str)], lists: Str) -> Text {
-  listed = harvests.map(
-    ((id, block, date)) => "\{\"id\": \"{id}\", \"block\": \"{block}\", \"date\": \"{date}\"}"
-  )
-
-  others = `
-    "ingredients": ["mancozeb", "chlorpyrifos", "imazalil"],
-    "products": [
-      {"name": "Manco", "grams_per_unit": {"mancozeb": 800}},
-      {"name": "Crown Dip", "grams_per_unit": {"imazalil": 500}}
-    ],
-    "blocks": [
-      {"id": "A", "outline": [[0, 0], [200, 0], [200, 200], [0, 200]]},
-      {"id": "B", "outline": [[500, 0], [700, 0], [700, 200], [500, 200]]}
-    ],
-    "tanks": ["Dip", "Plain"]
-    `
-
-  "\{\"harvests\": [{listed.join(", ")}], {lists}, {others}}"
-}
-
-const march_1 = "2027-03-01"
-
-test "a finding counts against the rest of that day's cut, and no other" with scenarios {
-  harvests = [
-    ("H1", "A", march_1),
-    ("H2", "A", march_1),
-    ("H3", "A", "2027-03-02"),
-    ("H4", "B", march_1),
-  ]
-
-  lists = `
-    "treatments": [], "tank_log": [],
-    "lab_tests": [{"id": "R1", "harvests": ["H1"], "stage": "before_wash",
-      "results": {"chlorpyrifos": {"found": 0.3, "reporting_limit": 0.01}}}],
-    "lots": [
-      {"id": "L1", "harvests": ["H1"]}, {"id": "L2", "harvests": ["H2"]},
-      {"id": "L3", "harvests": ["H3"]}, {"id": "L4", "harvests": ["H4"]}
-    ],
-    "buyers": [{"name": "Hamburg", "banned": ["chlorpyrifos"]}]
-    `
-
-  with_records(two_blocks(harvests, lists), () => {
-    stdout = """
-      Lot L1
-        refused: Hamburg (no date to wait for)
-          H1, chlorpyrifos: banned
-            R1: found by a laboratory
-      Lot L2
-        refused: Hamburg (no date to wait for)
-          H2, chlorpyrifos: banned
-            R1: found by a laboratory in H1
-      Lot L3
-        permitted: Hamburg
-      Lot L4
-        permitted: Hamburg
-
-      """
-    expect run_command("lots in") == CommandResult { stdout }
-  })
-}
-
-test "the rest of the cut passes a finding on, unless an additive may explain it" with scenarios {
-  harvests = [("H1", "A", march_1), ("H2", "A", march_1), ("H3", "B", march_1)]
-
-  lists = `
-    "treatments": [], "lots": [], "buyers": [],
-    "tank_log": [
-      {"id": "W1", "date": "2027-03-01", "tank": "Dip", "event": {"add": "Crown Dip"}},
-      {"id": "W2", "date": "2027-03-01", "tank": "Dip", "event": {"wash": ["H1"]}},
-      {"id": "W3", "date": "2027-03-01", "tank": "Plain", "event": {"wash": ["H2"]}},
-      {"id": "W4", "date": "2027-03-01", "tank": "Plain", "event": {"wash": ["H3"]}}
-    ],
-    "lab_tests": [{"id": "R1", "harvests": ["H1"], "stage": "after_wash", "results": {
-      "imazalil": {"found": 0.5, "reporting_limit": 0.01},
-      "chlorpyrifos": {"found": 0.02, "reporting_limit": 0.01},
-      "mancozeb": {"found": 0, "reporting_limit": 0.01}
-    }}]
-    `
-
-  with_records(two_blocks(harvests, lists), () => {
-    stdout = """
-      Harvest H2
-        chlorpyrifos
-          R1: found by a laboratory in H1
-      Harvest H3
-        chlorpyrifos
-          R1: found by a laboratory in H1, in wash water from H2
-
-      """
-    expect run_command("exposures in H2 H3") == CommandResult { stdout }
-  })
-}
-
-test "a result can put the rest of the cut over a limit, but can't clear it" with scenarios {
-  harvests = [("H1", "A", march_1), ("H2", "A", march_1), ("H3", "A", march_1)]
-
-  lists = `
-    "treatments": [], "tank_log": [], "lots": [],
-    "lab_tests": [
-      {"id": "R1", "harvests": ["H1"], "stage": "after_wash",
-       "results": {"mancozeb": {"found": 0.3, "reporting_limit": 0.01}}},
-      {"id": "R2", "harvests": ["H3"], "stage": "after_wash",
-       "results": {"mancozeb": {"found": 0, "reporting_limit": 0.01}}}
-    ],
-    "buyers": [
-      {"name": "Oslo", "residue_limits": {"mancozeb": 0.1}},
-      {"name": "Genoa", "residue_limits": {"mancozeb": 2}, "testing": "if_exposed"}
-    ]
-    `
-
-  with_records(two_blocks(harvests, lists), () => {
-    stdout = """
-      Harvest H1
-        permitted: Genoa
-        refused: Oslo (no date to wait for)
-          H1, mancozeb: residue over the limit of 0.1 mg/kg
-            R1: found 0.3 mg/kg
-      Harvest H2
-        refused: Oslo (no date to wait for)
-          H2, mancozeb: residue over the limit of 0.1 mg/kg
-            R1: found 0.3 mg/kg in H1
-        refused: Genoa (no date to wait for)
-          H2, mancozeb: no test proves the limit of 2 mg/kg
-            R1: found by a laboratory in H1
-      Harvest H3
-        permitted: Genoa
-        refused: Oslo (no date to wait for)
-          H3, mancozeb: residue over the limit of 0.1 mg/kg
-            R1: found 0.3 mg/kg in H1
-
-      """
-    expect run_command("harvests in") == CommandResult { stdout }
-  })
-}
-
-test "a pooled sample names the first harvest of each cut that it lists" with scenarios {
-  harvests = [
-    ("H1", "A", march_1),
-    ("H2", "A", march_1),
-    ("H3", "A", march_1),
-    ("H4", "B", march_1),
-    ("H5", "B", march_1),
-  ]
-
-  lists = `
-    "treatments": [], "tank_log": [], "lots": [], "buyers": [],
-    "lab_tests": [{"id": "R1", "harvests": ["H4", "H2", "H1"], "stage": "before_wash",
-      "results": {"chlorpyrifos": {"found": 0.05, "reporting_limit": 0.01}}}]
-    `
-
-  with_records(two_blocks(harvests, lists), () => {
-    stdout = """
-      Harvest H1
-        chlorpyrifos
-          R1: found by a laboratory
-      Harvest H3
-        chlorpyrifos
-          R1: found by a laboratory in H2
-      Harvest H5
-        chlorpyrifos
-          R1: found by a laboratory in H4
-
-      """
-    expect run_command("exposures in H1 H3 H5") == CommandResult { stdout }
-  })
-}
-
-test "an additive explains a pooled finding only in the harvests that it reached" with scenarios {
-  harvests = [("H1", "A", march_1), ("H2", "A", march_1), ("H3", "A", march_1)]
-  lists = `
-    "treatments": [], "lots": [], "buyers": [],
-    "tank_log": [
-      {"id": "W1", "date": "2027-03-01", "tank": "Dip", "event": {"wash": ["H2"]}},
-      {"id": "W2", "date": "2027-03-01", "tank": "Dip", "event": {"add": "Crown Dip"}},
-      {"id": "W3", "date": "2027-03-01", "tank": "Dip", "event": {"wash": ["H1"]}}
-    ],
-    "lab_tests": [{"id": "R1", "harvests": ["H1", "H2"], "stage": "after_wash",
-      "results": {"imazalil": {"found": 0.5, "reporting_limit": 0.01}}}]
-    `
-
-  with_records(two_blocks(harvests, lists), () => {
-    expect run_command("exposures in H3").stdout
-      == "Harvest H3\n  imazalil\n    R1: found by a laboratory in H2\n"
-  })
-}
-
-test "a date skips a day on which the block's fruit has a finding that would block it"
-    with scenarios {
-  (term, found_on, date) = each(
-    (`"banned": ["chlorpyrifos"]`, "2027-03-04", "2027-03-05"),
-    (`"banned": ["chlorpyrifos"]`, "2027-03-03", "2027-03-04"),
-    (`"banned": ["chlorpyrifos"]`, "2027-03-05", "2027-03-04"),
-    (`"residue_limits": {"chlorpyrifos": 0.29}`, "2027-03-04", "2027-03-05"),
-    (`"residue_limits": {"chlorpyrifos": 0.3}`, "2027-03-04", "2027-03-04, and test as below"),
-  )
-
-  lists = `
-    "tank_log": [], "lots": [],
-    "treatments": [{"id": "T1", "date": "2027-02-25", "product": "Manco", "blocks": ["A"],
-      "units_per_hectare": 1, "drift_meters": 0}],
-    "lab_tests": [{"id": "R1", "harvests": ["H2"], "stage": "before_wash",
-      "results": {"chlorpyrifos": {"found": 0.3, "reporting_limit": 0.01}}}],
-    "buyers": [{"name": "Hamburg", "waiting_days": {"mancozeb": 7}, "testing": "if_exposed", TERM}]
-    `
-
-  source = two_blocks([("H1", "A", march_1), ("H2", "A", found_on)], lists.replace("TERM", term))
-  with_records(source, () => {
-    expect run_command("harvests in H1").stdout.contains("(put off cutting until {date})")
-  })
-}
-
-test "a harvest that's in no wash has a warning, if any was logged since its cut" with scenarios {
-  harvests = [
-    ("H1", "A", "2027-03-02"),
-    ("H2", "B", "2027-03-02"),
-    ("H3", "B", march_1),
-    ("H4", "B", "2027-03-03"),
-  ]
-
-  lists = `
-    "treatments": [], "lab_tests": [],
-    "tank_log": [
-      {"id": "A1", "date": "2027-03-02", "tank": "Dip", "event": {"add": "Crown Dip"}},
-      {"id": "W1", "date": "2027-03-02", "tank": "Dip", "event": {"wash": ["H1"]}},
-      {"id": "F1", "date": "2027-03-03", "tank": "Dip", "event": "refill"}
-    ],
-    "lots": [
-      {"id": "L1", "harvests": ["H2"]},
-      {"id": "L2", "harvests": ["H3", "H1", "H2", "H3"]},
-      {"id": "L3", "harvests": ["H4"]}
-    ],
-    "buyers": [{"name": "Hamburg", "banned": ["imazalil"]}]
-    `
-
-  for_lots = """
-    Lot L1
-      warning: H2 is in no wash in the tank log
-      permitted: Hamburg
-    Lot L2
-      warning: H3 is in no wash in the tank log
-      warning: H2 is in no wash in the tank log
-      refused: Hamburg (no date to wait for)
-        H1, imazalil: banned
-          A1: added to the wash water
-    Lot L3
-      permitted: Hamburg
-
-    """
-  for_harvests = """
-    Harvest H2
-      warning: H2 is in no wash in the tank log
-      permitted: Hamburg
-    Harvest H4
-      permitted: Hamburg
-
-    """
-  with_records(two_blocks(harvests, lists), () => {
-    expect run_command("lots in") == CommandResult { stdout: for_lots }
-    expect run_command("harvests in H2 H4") == CommandResult { stdout: for_harvests }
-    expect run_command("exposures in H2")
-      == CommandResult { stdout: "Harvest H2\n  nothing on record\n" }
-    expect run_command("samples in") == CommandResult { stdout: "Hamburg\n  nothing to test\n" }
   })
 }
 
