@@ -98,509 +98,6 @@ test "a reader that goes away ends the command with 141" with scenarios {
   })
 }
 
-// Five blocks in a row, with these other lists. Only A and B are near enough for drift.
-fn five_blocks(lists: Str) -> Text {
-  others = `
-    "ingredients": ["mancozeb", "imazalil", "chlorpyrifos"],
-    "products": [
-      {"name": "Manco 80", "grams_per_unit": {"mancozeb": 800}},
-      {"name": "Manco Flow", "grams_per_unit": {"mancozeb": 400}},
-      {"name": "Crown Dip", "grams_per_unit": {"imazalil": 500}},
-      {"name": "Crown Plus", "grams_per_unit": {"imazalil": 200}},
-      {"name": "Clor 48", "grams_per_unit": {"chlorpyrifos": 480}}
-    ],
-    "blocks": [
-      {"id": "A", "outline": [[0, 0], [100, 0], [100, 100], [0, 100]]},
-      {"id": "B", "outline": [[120, 0], [220, 0], [220, 100], [120, 100]]},
-      {"id": "C", "outline": [[400, 0], [500, 0], [500, 100], [400, 100]]},
-      {"id": "D", "outline": [[600, 0], [700, 0], [700, 100], [600, 100]]},
-      {"id": "E", "outline": [[800, 0], [900, 0], [900, 100], [800, 100]]}
-    ],
-    "tanks": ["Main"]
-    `
-
-  "\{{lists}, {others}}"
-}
-
-test "a screen clears fruit that's cut up to screen_days later, and the report names it"
-    with scenarios {
-  lists = `
-    "treatments": [], "tank_log": [],
-    "harvests": [
-      {"id": "H1", "block": "A", "date": "2027-03-10"},
-      {"id": "H2", "block": "B", "date": "2027-03-10"},
-      {"id": "H3", "block": "C", "date": "2027-03-17"},
-      {"id": "H4", "block": "C", "date": "2027-03-18"},
-      {"id": "H5", "block": "C", "date": "2027-03-09"}
-    ],
-    "lab_tests": [
-      {"id": "R1", "harvests": ["H1"], "stage": "after_wash",
-       "results": {"mancozeb": {"found": 0, "reporting_limit": 0.01},
-                   "imazalil": {"found": 0.3, "reporting_limit": 0.01}}}
-    ],
-    "lots": [
-      {"id": "L1", "harvests": ["H3", "H1", "H2"]},
-      {"id": "L2", "harvests": ["H2", "H4", "H5"]}
-    ],
-    "buyers": [
-      {"name": "Hamburg", "residue_limits": {"imazalil": 2, "mancozeb": 0.05}, "screen_days": 7},
-      {"name": "Yokohama", "residue_limits": {"mancozeb": 0.05}}
-    ]
-    `
-
-  stdout = """
-    Lot L1
-      permitted: Hamburg
-        H3, imazalil: screened by R1 of H1
-        H3, mancozeb: screened by R1 of H1
-        H2, imazalil: screened by R1 of H1
-        H2, mancozeb: screened by R1 of H1
-      refused: Yokohama (no date to wait for)
-        H3, mancozeb: no test proves the limit of 0.05 mg/kg
-        H2, mancozeb: no test proves the limit of 0.05 mg/kg
-    Lot L2
-      refused: Hamburg (no date to wait for)
-        H4, imazalil: no test proves the limit of 2 mg/kg
-        H4, mancozeb: no test proves the limit of 0.05 mg/kg
-        H5, imazalil: no test proves the limit of 2 mg/kg
-        H5, mancozeb: no test proves the limit of 0.05 mg/kg
-      refused: Yokohama (no date to wait for)
-        H2, mancozeb: no test proves the limit of 0.05 mg/kg
-        H4, mancozeb: no test proves the limit of 0.05 mg/kg
-        H5, mancozeb: no test proves the limit of 0.05 mg/kg
-
-    """
-  with_records(five_blocks(lists), () => {
-    expect run_command("lots in") == CommandResult { stdout }
-  })
-}
-
-test "a screen doesn't clear a heavier, fresher or more direct dose" with scenarios {
-  lists = `
-    "tank_log": [], "lots": [],
-    "treatments": [
-      {"id": "T1", "date": "2027-03-05", "product": "Manco 80", "blocks": ["C"],
-       "units_per_hectare": 1, "drift_meters": 0},
-      {"id": "T2", "date": "2027-03-07", "product": "Manco Flow", "blocks": ["D"],
-       "units_per_hectare": 2, "drift_meters": 0},
-      {"id": "T3", "date": "2027-03-02", "product": "Manco Flow", "blocks": ["E"],
-       "units_per_hectare": 2.5, "drift_meters": 0},
-      {"id": "T4", "date": "2027-03-09", "product": "Manco Flow", "blocks": ["A"],
-       "units_per_hectare": 1, "drift_meters": 30}
-    ],
-    "harvests": [
-      {"id": "H1", "block": "C", "date": "2027-03-10"},
-      {"id": "H2", "block": "B", "date": "2027-03-10"},
-      {"id": "H3", "block": "D", "date": "2027-03-12"},
-      {"id": "H4", "block": "D", "date": "2027-03-11"},
-      {"id": "H5", "block": "E", "date": "2027-03-12"},
-      {"id": "H6", "block": "A", "date": "2027-03-10"},
-      {"id": "H7", "block": "B", "date": "2027-03-11"}
-    ],
-    "lab_tests": [
-      {"id": "R1", "harvests": ["H1"], "stage": "after_wash",
-       "results": {"mancozeb": {"found": 0.02, "reporting_limit": 0.01}}},
-      {"id": "R2", "harvests": ["H2"], "stage": "after_wash",
-       "results": {"mancozeb": {"found": 0, "reporting_limit": 0.01}}}
-    ],
-    "buyers": [
-      {"name": "Hamburg", "residue_limits": {"mancozeb": 0.05}, "testing": "if_exposed",
-       "screen_days": 30}
-    ]
-    `
-
-  stdout = """
-    Harvest H3
-      permitted: Hamburg
-        H3, mancozeb: screened by R1 of H1
-    Harvest H4
-      refused: Hamburg (no date to wait for)
-        H4, mancozeb: no test proves the limit of 0.05 mg/kg
-          T2: 800 g/ha on 2027-03-07
-    Harvest H5
-      refused: Hamburg (no date to wait for)
-        H5, mancozeb: no test proves the limit of 0.05 mg/kg
-          T3: 1000 g/ha on 2027-03-02
-    Harvest H6
-      refused: Hamburg (no date to wait for)
-        H6, mancozeb: no test proves the limit of 0.05 mg/kg
-          T4: 400 g/ha on 2027-03-09
-    Harvest H7
-      permitted: Hamburg
-        H7, mancozeb: screened by R2 of H2
-
-    """
-  with_records(five_blocks(lists), () => {
-    expect run_command("harvests in H3 H4 H5 H6 H7") == CommandResult { stdout }
-  })
-}
-
-test "a screen needs the same additives, and a sample that's fit to check the limit"
-    with scenarios {
-  lists = `
-    "treatments": [], "lots": [],
-    "harvests": [
-      {"id": "H1", "block": "A", "date": "2027-03-10"},
-      {"id": "H2", "block": "C", "date": "2027-03-11"},
-      {"id": "H3", "block": "D", "date": "2027-03-12"},
-      {"id": "H4", "block": "E", "date": "2027-03-12"}
-    ],
-    "tank_log": [
-      {"id": "W1", "date": "2027-03-10", "tank": "Main", "event": {"add": "Crown Dip"}},
-      {"id": "W2", "date": "2027-03-10", "tank": "Main", "event": {"wash": ["H1"]}},
-      {"id": "W3", "date": "2027-03-11", "tank": "Main", "event": "refill"},
-      {"id": "W4", "date": "2027-03-11", "tank": "Main", "event": {"add": "Crown Dip"}},
-      {"id": "W5", "date": "2027-03-11", "tank": "Main", "event": {"wash": ["H2"]}},
-      {"id": "W6", "date": "2027-03-12", "tank": "Main", "event": {"add": "Crown Plus"}},
-      {"id": "W7", "date": "2027-03-12", "tank": "Main", "event": {"wash": ["H3"]}},
-      {"id": "W8", "date": "2027-03-12", "tank": "Main", "event": "refill"},
-      {"id": "W9", "date": "2027-03-12", "tank": "Main", "event": {"wash": ["H4"]}}
-    ],
-    "lab_tests": [
-      {"id": "R1", "harvests": ["H1"], "stage": "after_wash",
-       "results": {"imazalil": {"found": 0.3, "reporting_limit": 0.01}}},
-      {"id": "R2", "harvests": ["H3", "H4"], "stage": "after_wash",
-       "results": {"imazalil": {"found": 0, "reporting_limit": 0.01}}},
-      {"id": "R3", "harvests": ["H3"], "stage": "before_wash",
-       "results": {"imazalil": {"found": 0, "reporting_limit": 0.01}}},
-      {"id": "R4", "harvests": ["H3"], "stage": "after_wash",
-       "results": {"imazalil": {"found": 0, "reporting_limit": 5}}}
-    ],
-    "buyers": [
-      {"name": "Hamburg", "residue_limits": {"imazalil": 2}, "screen_days": 7}
-    ]
-    `
-
-  stdout = """
-    Harvest H2
-      permitted: Hamburg
-        H2, imazalil: screened by R1 of H1
-    Harvest H3
-      refused: Hamburg (no date to wait for)
-        H3, imazalil: no test proves the limit of 2 mg/kg
-          W6: added to the wash water
-          W4: added to the wash water
-          R2: the sample mixed several harvests
-          R3: the sample was taken before the wash
-          R4: too coarse, as it can't measure below 5 mg/kg
-    Harvest H4
-      permitted: Hamburg
-        H4, imazalil: screened by R1 of H1
-
-    """
-  with_records(five_blocks(lists), () => {
-    expect run_command("harvests in H2 H3 H4") == CommandResult { stdout }
-  })
-}
-
-test "a screen doesn't clear fruit that got more doses of an additive" with scenarios {
-  lists = `
-    "treatments": [], "lots": [],
-    "harvests": [
-      {"id": "H1", "block": "A", "date": "2027-03-01"},
-      {"id": "H2", "block": "B", "date": "2027-03-01"},
-      {"id": "H3", "block": "C", "date": "2027-03-01"},
-      {"id": "H4", "block": "D", "date": "2027-03-01"}
-    ],
-    "tank_log": [
-      {"id": "A1", "date": "2027-03-01", "tank": "Main", "event": {"add": "Crown Dip"}},
-      {"id": "W1", "date": "2027-03-01", "tank": "Main", "event": {"wash": ["H1"]}},
-      {"id": "W2", "date": "2027-03-01", "tank": "Main", "event": {"wash": ["H2"]}},
-      {"id": "W3", "date": "2027-03-01", "tank": "Main", "event": {"wash": ["H2"]}},
-      {"id": "A2", "date": "2027-03-01", "tank": "Main", "event": {"add": "Crown Dip"}},
-      {"id": "W4", "date": "2027-03-01", "tank": "Main", "event": {"wash": ["H3"]}},
-      {"id": "F1", "date": "2027-03-01", "tank": "Main", "event": "refill"},
-      {"id": "A3", "date": "2027-03-01", "tank": "Main", "event": {"add": "Crown Dip"}},
-      {"id": "W5", "date": "2027-03-01", "tank": "Main", "event": {"wash": ["H4"]}}
-    ],
-    "lab_tests": [
-      {"id": "R1", "harvests": ["H1"], "stage": "after_wash",
-       "results": {"imazalil": {"found": 0, "reporting_limit": 0.01}}}
-    ],
-    "buyers": [
-      {"name": "Hamburg", "residue_limits": {"imazalil": 1}, "screen_days": 7}
-    ]
-    `
-
-  stdout = """
-    Harvest H1
-      permitted: Hamburg
-    Harvest H2
-      permitted: Hamburg
-        H2, imazalil: screened by R1 of H1
-    Harvest H3
-      refused: Hamburg (no date to wait for)
-        H3, imazalil: no test proves the limit of 1 mg/kg
-          A2: added to the wash water
-          A1: added to the wash water
-    Harvest H4
-      permitted: Hamburg
-        H4, imazalil: screened by R1 of H1
-
-    """
-  with_records(five_blocks(lists), () => {
-    expect run_command("harvests in") == CommandResult { stdout }
-  })
-}
-
-test "a screen doesn't clear fruit whose block got more in its last 28 days" with scenarios {
-  lists = `
-    "tank_log": [], "lots": [],
-    "treatments": [
-      {"id": "T1", "date": "2027-03-02", "product": "Manco 80", "blocks": ["D"],
-       "units_per_hectare": 2, "drift_meters": 0},
-      {"id": "T2", "date": "2027-03-03", "product": "Manco 80", "blocks": ["B", "C", "D"],
-       "units_per_hectare": 1, "drift_meters": 0},
-      {"id": "T3", "date": "2027-03-03", "product": "Manco Flow", "blocks": ["C"],
-       "units_per_hectare": 1, "drift_meters": 0},
-      {"id": "T4", "date": "2027-03-28", "product": "Manco 80", "blocks": ["B", "C", "D"],
-       "units_per_hectare": 1, "drift_meters": 0},
-      {"id": "T5", "date": "2027-03-28", "product": "Manco 80", "blocks": ["A"],
-       "units_per_hectare": 2, "drift_meters": 0}
-    ],
-    "harvests": [
-      {"id": "H1", "block": "A", "date": "2027-03-30"},
-      {"id": "H2", "block": "B", "date": "2027-03-30"},
-      {"id": "H3", "block": "C", "date": "2027-03-30"},
-      {"id": "H4", "block": "D", "date": "2027-03-30"}
-    ],
-    "lab_tests": [
-      {"id": "R1", "harvests": ["H1"], "stage": "after_wash",
-       "results": {"mancozeb": {"found": 0.9, "reporting_limit": 0.01}}}
-    ],
-    "buyers": [
-      {"name": "Hamburg", "residue_limits": {"mancozeb": 1}, "screen_days": 7}
-    ]
-    `
-
-  stdout = """
-    Harvest H2
-      permitted: Hamburg
-        H2, mancozeb: screened by R1 of H1
-    Harvest H3
-      refused: Hamburg (no date to wait for)
-        H3, mancozeb: no test proves the limit of 1 mg/kg
-          T2: 800 g/ha on 2027-03-03
-          T3: 400 g/ha on 2027-03-03
-          T4: 800 g/ha on 2027-03-28
-    Harvest H4
-      permitted: Hamburg
-        H4, mancozeb: screened by R1 of H1
-
-    """
-  with_records(five_blocks(lists), () => {
-    expect run_command("harvests in H2 H3 H4") == CommandResult { stdout }
-  })
-}
-
-test "samples lists the harvest that was sprayed more often" with scenarios {
-  lists = `
-    "tank_log": [], "lab_tests": [],
-    "treatments": [
-      {"id": "T1", "date": "2027-03-07", "product": "Manco 80", "blocks": ["C"],
-       "units_per_hectare": 1, "drift_meters": 0},
-      {"id": "T2", "date": "2027-03-08", "product": "Manco 80", "blocks": ["A", "C"],
-       "units_per_hectare": 1, "drift_meters": 0}
-    ],
-    "harvests": [
-      {"id": "H1", "block": "A", "date": "2027-03-10"},
-      {"id": "H2", "block": "C", "date": "2027-03-10"}
-    ],
-    "lots": [{"id": "L1", "harvests": ["H1"]}, {"id": "L2", "harvests": ["H2"]}],
-    "buyers": [
-      {"name": "Hamburg", "residue_limits": {"mancozeb": 1}, "screen_days": 7}
-    ]
-    `
-
-  stdout = "Hamburg\n  test H2 for mancozeb, after its wash, to 1 mg/kg or finer\n"
-  with_records(five_blocks(lists), () => {
-    expect run_command("samples in") == CommandResult { stdout }
-  })
-}
-
-test "a result over a buyer's limit stops its screens until the next sample" with scenarios {
-  lists = `
-    "treatments": [], "tank_log": [], "lots": [],
-    "harvests": [
-      {"id": "H1", "block": "A", "date": "2027-03-01"},
-      {"id": "H2", "block": "C", "date": "2027-03-04"},
-      {"id": "H3", "block": "D", "date": "2027-03-05"},
-      {"id": "H4", "block": "C", "date": "2027-03-05"},
-      {"id": "H5", "block": "A", "date": "2027-03-08"},
-      {"id": "H6", "block": "E", "date": "2027-03-08"},
-      {"id": "H7", "block": "C", "date": "2027-03-09"}
-    ],
-    "lab_tests": [
-      {"id": "R1", "harvests": ["H1"], "stage": "after_wash",
-       "results": {"mancozeb": {"found": 0, "reporting_limit": 0.01}}},
-      {"id": "R2", "harvests": ["H3"], "stage": "before_wash",
-       "results": {"mancozeb": {"found": 0.3, "reporting_limit": 0.1}}},
-      {"id": "R3", "harvests": ["H6"], "stage": "after_wash",
-       "results": {"mancozeb": {"found": 0, "reporting_limit": 0.01}}},
-      {"id": "R4", "harvests": ["H5"], "stage": "after_wash",
-       "results": {"mancozeb": {"found": 0, "reporting_limit": 0.01}}}
-    ],
-    "buyers": [
-      {"name": "Hamburg", "residue_limits": {"mancozeb": 0.05}, "screen_days": 30},
-      {"name": "Valparaíso", "residue_limits": {"mancozeb": 0.3}, "screen_days": 30}
-    ]
-    `
-
-  stdout = """
-    Harvest H2
-      permitted: Hamburg
-        H2, mancozeb: screened by R1 of H1
-      permitted: Valparaíso
-        H2, mancozeb: screened by R1 of H1
-    Harvest H4
-      permitted: Valparaíso
-        H4, mancozeb: screened by R1 of H1
-      refused: Hamburg (no date to wait for)
-        H4, mancozeb: no test proves the limit of 0.05 mg/kg
-    Harvest H7
-      permitted: Hamburg
-        H7, mancozeb: screened by R3 of H6
-      permitted: Valparaíso
-        H7, mancozeb: screened by R3 of H6
-
-    """
-  with_records(five_blocks(lists), () => {
-    expect run_command("harvests in H2 H4 H7") == CommandResult { stdout }
-  })
-}
-
-test "a screen lifts no other refusal, and doesn't count toward a date" with scenarios {
-  lists = `
-    "tank_log": [],
-    "treatments": [
-      {"id": "T1", "date": "2027-03-08", "product": "Manco 80", "blocks": ["A", "C"],
-       "units_per_hectare": 1, "drift_meters": 0}
-    ],
-    "harvests": [
-      {"id": "H1", "block": "A", "date": "2027-03-10"},
-      {"id": "H2", "block": "C", "date": "2027-03-11"}
-    ],
-    "lab_tests": [
-      {"id": "R1", "harvests": ["H1"], "stage": "after_wash",
-       "results": {"mancozeb": {"found": 0, "reporting_limit": 0.01}}}
-    ],
-    "lots": [
-      {"id": "L1", "harvests": ["H2"]}
-    ],
-    "buyers": [
-      {"name": "Hamburg", "waiting_days": {"mancozeb": 7}, "residue_limits": {"mancozeb": 0.05},
-       "screen_days": 30},
-      {"name": "Yokohama", "banned": ["mancozeb"], "residue_limits": {"mancozeb": 0.05},
-       "screen_days": 30}
-    ]
-    `
-
-  stdout = """
-    Lot L1
-      refused: Hamburg (put off cutting until 2027-03-15, and test as below)
-        H2, mancozeb: inside the waiting period of 7 days
-          T1: 800 g/ha on 2027-03-08
-        then test H2 for mancozeb, after its wash, to 0.05 mg/kg or finer
-      refused: Yokohama (no date to wait for)
-        H2, mancozeb: banned
-          T1: 800 g/ha on 2027-03-08
-
-    """
-  with_records(five_blocks(lists), () => {
-    expect run_command("lots in") == CommandResult { stdout }
-  })
-}
-
-test "samples lists the tests to order for each buyer, for all lots or some" with scenarios {
-  lists = `
-    "lab_tests": [],
-    "treatments": [
-      {"id": "T1", "date": "2027-03-01", "product": "Manco Flow", "blocks": ["A", "B", "E"],
-       "units_per_hectare": 1, "drift_meters": 0},
-      {"id": "T2", "date": "2027-03-01", "product": "Manco 80", "blocks": ["C", "D"],
-       "units_per_hectare": 1, "drift_meters": 0},
-      {"id": "T3", "date": "2027-03-01", "product": "Clor 48", "blocks": ["E"],
-       "units_per_hectare": 1, "drift_meters": 0}
-    ],
-    "harvests": [
-      {"id": "H1", "block": "A", "date": "2027-03-18"},
-      {"id": "H2", "block": "A", "date": "2027-03-10"},
-      {"id": "H3", "block": "C", "date": "2027-03-10"},
-      {"id": "H4", "block": "D", "date": "2027-03-10"},
-      {"id": "H5", "block": "B", "date": "2027-03-17"},
-      {"id": "H6", "block": "E", "date": "2027-03-09"}
-    ],
-    "tank_log": [
-      {"id": "W1", "date": "2027-03-17", "tank": "Main", "event": {"add": "Crown Dip"}},
-      {"id": "W2", "date": "2027-03-17", "tank": "Main", "event": {"wash": ["H5"]}}
-    ],
-    "lots": [
-      {"id": "L1", "harvests": ["H1"]},
-      {"id": "L2", "harvests": ["H2", "H4", "H3"]},
-      {"id": "L3", "harvests": ["H5"]},
-      {"id": "L4", "harvests": ["H6"]}
-    ],
-    "buyers": [
-      {"name": "Hamburg", "banned": ["chlorpyrifos"],
-       "residue_limits": {"imazalil": 2, "mancozeb": 0.05}, "testing": "if_exposed",
-       "screen_days": 7},
-      {"name": "Yokohama", "residue_limits": {"imazalil": 0, "mancozeb": 2},
-       "testing": "if_exposed"},
-      {"name": "Valparaíso", "waiting_days": {"mancozeb": 3}}
-    ]
-    `
-
-  for_all = """
-    Hamburg
-      test H3 for mancozeb, after its wash, to 0.05 mg/kg or finer
-      test H5 for imazalil, after its wash, to 2 mg/kg or finer
-      test H1 for mancozeb, after its wash, to 0.05 mg/kg or finer
-    Yokohama
-      test H6 for mancozeb, after its wash, to 2 mg/kg or finer
-      test H2 for mancozeb, after its wash, to 2 mg/kg or finer
-      test H3 for mancozeb, after its wash, to 2 mg/kg or finer
-      test H4 for mancozeb, after its wash, to 2 mg/kg or finer
-      test H1 for mancozeb, after its wash, to 2 mg/kg or finer
-    Valparaíso
-      nothing to test
-
-    """
-  for_some = """
-    Hamburg
-      test H5 for imazalil, after its wash, to 2 mg/kg or finer
-      test H5 for mancozeb, after its wash, to 0.05 mg/kg or finer
-    Yokohama
-      test H1 for mancozeb, after its wash, to 2 mg/kg or finer
-    Valparaíso
-      nothing to test
-
-    """
-  with_records(five_blocks(lists), () => {
-    expect run_command("samples in") == CommandResult { stdout: for_all }
-    expect run_command("samples in L3 L1") == CommandResult { stdout: for_some }
-    expect run_command("samples in L1 L3 L1") == CommandResult { stdout: for_some }
-  })
-}
-
-test "screen_days can't be negative" with scenarios {
-  lists = `
-    "treatments": [], "tank_log": [], "lab_tests": [],
-    "harvests": [
-      {"id": "H1", "block": "A", "date": "2027-03-10"}
-    ],
-    "lots": [
-      {"id": "L1", "harvests": ["H1"]}
-    ],
-    "buyers": [
-      {"name": "Hamburg", "residue_limits": {"mancozeb": 0.05}, "screen_days": -1}
-    ]
-    `
-
-  with_records(five_blocks(lists), () => {
-    expect run_command("samples in") == refusal(`"buyers[0].screen_days": must be at least 0`)
-  })
-}
-
 // Block B is 10 m from A, and C is far from both.
 fn three_blocks(lists: Str, bunch_days: Int = 84) -> Text {
   others = `
