@@ -45,7 +45,8 @@ test "samples lists the tests to order for each buyer, for all lots or some" wit
     Valparaíso
       nothing to test
     """)
-  expect farm.run("samples", "L3 L1") == printed("""
+
+  for_some = printed("""
     Hamburg
       test H5 for imazalil, after its wash, to 2 mg/kg or finer
       test H5 for mancozeb, after its wash, to 0.05 mg/kg or finer
@@ -54,15 +55,8 @@ test "samples lists the tests to order for each buyer, for all lots or some" wit
     Valparaíso
       nothing to test
     """)
-  expect farm.run("samples", "L1 L3 L1") == printed("""
-    Hamburg
-      test H5 for imazalil, after its wash, to 2 mg/kg or finer
-      test H5 for mancozeb, after its wash, to 0.05 mg/kg or finer
-    Yokohama
-      test H1 for mancozeb, after its wash, to 2 mg/kg or finer
-    Valparaíso
-      nothing to test
-    """)
+  expect farm.run("samples", "L3 L1") == for_some
+  expect farm.run("samples", "L1 L3 L1") == for_some
 }
 
 test "samples lists the harvest that was sprayed more often" with scenarios {
