@@ -223,3 +223,38 @@ test "an additive counts however long it's been in the tank" with scenarios {
         W1: added to the wash water
     """)
 }
+
+test "an old spray breaks no ban, but counts for a long wait and for its block's uses"
+    with scenarios {
+  var farm = Farm()
+  farm.bunch_days = 84
+  farm.spray("T1", "2027-01-01", "Clor 48", ["A"], drift: 10)
+  farm.cut("H1", "A", "2027-04-11")
+  farm.cut("H2", "B", "2027-04-11")
+  farm.cut("H3", "C", "2027-04-11")
+  farm.wash("W1", "2027-04-11", ["H1", "H2", "H3"])
+  farm.buyer("Hamburg", [`"waiting_days": {"chlorpyrifos": 120}`])
+  farm.buyer("Oslo", [`"uses_per_season": {"chlorpyrifos": 0}`])
+  farm.buyer("Yokohama", [`"banned": ["chlorpyrifos"]`])
+
+  expect farm.run("harvests") == printed("""
+    Harvest H1
+      permitted: Yokohama
+      refused: Hamburg (put off cutting until 2027-05-01)
+        H1, chlorpyrifos: inside the waiting period of 120 days
+          T1: 480 g/ha on 2027-01-01
+      refused: Oslo (no date to wait for)
+        H1, chlorpyrifos: 1 use this season, over the limit of 0
+          T1: 480 g/ha on 2027-01-01
+    Harvest H2
+      permitted: Oslo
+      permitted: Yokohama
+      refused: Hamburg (put off cutting until 2027-05-01)
+        H2, chlorpyrifos: inside the waiting period of 120 days
+          T1: drift on 2027-01-01
+    Harvest H3
+      permitted: Hamburg
+      permitted: Oslo
+      permitted: Yokohama
+    """)
+}
