@@ -1,10 +1,8 @@
-// Compares the report's text with the slow model, and then does what the text says.
+// Compares the report's text with the slow model.
 import ./clearance { Plantation }
-import ./evidence { Residue }
 import ./model { Contact, Model, laid_out }
-import ./records
 import ./report
-import ./worlds { Buyer, Few, Ingredient, LabTest, Pick, Term, World, date, horizon }
+import ./worlds { Buyer, Few, Ingredient, LabTest, Pick, Term, World, date }
 
 // A line, and the lines about records that follow it in any order. Each of those is one of a few
 // wordings, since a record that came on several carriers is shown with just one of them.
@@ -206,56 +204,8 @@ fn expect_exposures(world: World) {
   }
 }
 
-type LogDay = Int where 0 <= it <= 10
-
-// The log's entries are put on these days in order, or as soon after as their fruit was cut.
-fn with_log_days(world: World, days: [LogDay; 4]) -> records.Records {
-  var supplied = world.records(), day = 0
-  for index, (_, action) in world.log {
-    day = max(day, days.sorted()[min(index, 3)])
-    if action is :wash(a, b) {
-      day = max(day, max(world.harvests[a].1, world.harvests[b].1))
-    }
-
-    supplied.tank_log[index].date = date(day)
-  }
-
-  supplied
-}
-
-fn expect_warnings(text: Str, harvests: [Pick], supplied: records.Records) {
-  washes = supplied.tank_log.filter(entry => entry.event is :wash(_))
-  unlogged = Set.of(harvests)
-    .keys()
-    .filter(
-      pick => not washes.any(entry => entry.event is :wash(washed) and washed.has("H{pick}"))
-        and washes.any(entry => entry.date >= supplied.harvests[pick].date)
-    )
-
-  warnings = unlogged.map(pick => "  warning: H{pick} is in no wash in the tank log\n")
-  expect text.starts_with("Title\n{warnings.join("")}")
-  expect text.count("warning") == warnings.size
-}
-
-test "a report warns of just the harvests that the log leaves out, with a wash since their cut" (
-  drawn: World,
-  days: [LogDay; 4],
-  entries: Few,
-) {
-  whole = laid_out(drawn)
-  for world in [whole, World { ..whole, log: whole.log.first_items(entries) }] {
-    supplied = with_log_days(world, days)
-    plantation = Plantation(supplied)
-    for index, lot in world.lots { expect_warnings(lot_report(supplied, index), lot, supplied) }
-    for pick in 0..4 {
-      text = report.of_clearance("Title", try plantation.clear_harvest("H{pick}"))
-      expect_warnings(text, [pick], supplied)
-    }
-  }
-}
-
 // A random plantation seldom has many untested harvests on one day.
-fn sampling_worlds(drawn: World) -> List<World> {
+pub fn sampling_worlds(drawn: World) -> List<World> {
   world = laid_out(drawn)
   untested = World { ..world.with_screens(), lab_tests: [] }
   [
@@ -268,7 +218,7 @@ fn sampling_worlds(drawn: World) -> List<World> {
   ]
 }
 
-fn sample_reports(world: World) -> List<Text> {
+pub fn sample_reports(world: World) -> List<Text> {
   plantation = Plantation(world.records())
   orders = plantation.samples(plantation.lot_ids()) else panic("the lots are listed")
   orders.map(order => report.of_order(order))
@@ -289,150 +239,6 @@ test "each buyer's list of samples says what the model does" (drawn: World) {
       )
       expect texts[index]
         == "B{index}\n{if lines.is_empty() { "  nothing to test\n" } else { lines.join("") }}"
-    }
-  }
-}
-
-// The rest doesn't use the model. It changes the records as a manager would, and asks again.
-
-fn lot_report(supplied: records.Records, lot: Int) -> Text {
-  cleared = Plantation(supplied).clear_lot("L{lot}") else panic("the lot is listed")
-  report.of_clearance("Title", cleared)
-}
-
-// The tests on record are kept, so that what they found still counts.
-fn put_off(world: World, day: Int, orders: [Order]) -> records.Records {
-  var supplied = world.records()
-  for edit harvest in supplied.harvests { harvest.date = max(harvest.date, date(day)) }
-  for pick in 0..4 {
-    if joins_another_cut(world, pick, day) { leave_findings_behind(edit supplied, world, pick) }
-  }
-
-  for index, order in orders {
-    clean = records.Reading { found: 0, reporting_limit: order.reporting_limit }
-    supplied.lab_tests.push(records.LabTest {
-      id: "N{index}",
-      harvests: [order.harvest],
-      stage: :after_wash,
-      results: Map.of_pairs([(order.ingredient, clean)]),
-    })
-  }
-
-  supplied
-}
-
-fn joins_another_cut(world: World, pick: Pick, day: Int) -> Bool {
-  (block, cut) = world.harvests[pick]
-  cut < day
-    and world.harvests.any(
-      ((its_block, its_cut)) => its_block == block and its_cut != cut and its_cut <= day
-    )
-}
-
-// A finding is of the fruit that was cut on the recorded day, and says nothing of another day's.
-fn leave_findings_behind(edit supplied: records.Records, world: World, pick: Pick) {
-  (block, cut) = world.harvests[pick]
-  supplied.harvests.push(records.Harvest { id: "Old{pick}", block: "F{block}", date: date(cut) })
-  for index, lab in world.lab_tests {
-    if lab.found == 0 { continue }
-    for at, sampled in lab.harvests {
-      if sampled == pick { supplied.lab_tests[index].harvests[at] = "Old{pick}" }
-    }
-  }
-}
-
-// A test that the manager asks a laboratory for.
-type Order { harvest: Text, ingredient: Text, reporting_limit: Residue }
-
-// Just the tests that the report lists under this advice, each as coarse as it allows.
-fn orders_under(advice: Str, text: Str) -> List<Order> {
-  var orders = List<Order>()
-  for line in (text.cut_text(advice).1 else panic("the advice was found")).lines()[1..] {
-    if not line.starts_with("    ") { break }
-    if line.strip_prefix("    then ") is some(rest) and order_in(rest) is some(order) {
-      orders.push(order)
-    }
-  }
-
-  orders
-}
-
-fn order_in(line: Str) -> Order? {
-  ["test", harvest, "for", ingredient, .., limit, "mg/kg", "or", "finer"] =
-    line.words().list() else return none
-  reporting_limit = Residue(limit.to_int() else panic("a world's limits are whole"))
-  Order { harvest, ingredient: ingredient.trim_suffix(","), reporting_limit }
-}
-
-fn every_order() -> List<Order> {
-  worlds.ids("H", [0, 1, 2, 3]).flat_map(harvest => Ingredient.all.map(ingredient => Order {
-    harvest,
-    ingredient: ingredient.name,
-    reporting_limit: 0.000001,
-  }))
-}
-
-test "doing as the report says clears the lot, and cutting any earlier doesn't" (
-  drawn: World,
-  terms: [(Few, Ingredient, Few); 4],
-) {
-  world = laid_out(drawn)
-  expect_sound_advice(world)
-  expect_sound_advice(world.with_dates(terms))
-  expect_sound_advice(world.with_later_findings())
-  expect_sound_advice(world.with_screens())
-}
-
-fn expect_sound_advice(world: World) {
-  for lot in 0..world.lots.size {
-    text = lot_report(world.records(), lot)
-    for buyer in 0..world.buyers.size {
-      permit = "permitted: B{buyer}"
-      for day in 0..=horizon {
-        advice = "refused: B{buyer} (put off cutting until {date(day)}"
-        if not text.contains(advice) { continue }
-
-        expect lot_report(put_off(world, day, orders_under(advice, text)), lot).contains(permit)
-        for earlier in 0..day {
-          expect not lot_report(put_off(world, earlier, every_order()), lot).contains(permit)
-        }
-      }
-    }
-  }
-}
-
-// An earlier date isn't tried. Writing it in the records would age the sprays, and putting off a
-// cut doesn't.
-test "doing as the report says clears the lot, with sprays from before the bunch existed" (
-  drawn: World,
-  terms: [(Few, Ingredient, Few); 4],
-) {
-  plain = laid_out(drawn)
-  for world in [plain.with_old_sprays(), plain.with_dates(terms).with_old_sprays()] {
-    for lot in 0..world.lots.size {
-      text = lot_report(world.records(), lot)
-      for buyer in 0..world.buyers.size {
-        for day in 0..=horizon {
-          advice = "refused: B{buyer} (put off cutting until {date(day)}"
-          if not text.contains(advice) { continue }
-
-          later = lot_report(put_off(world, day, orders_under(advice, text)), lot)
-          expect later.contains("permitted: B{buyer}")
-        }
-      }
-    }
-  }
-}
-
-test "ordering the listed samples clears each lot that testing every harvest would" (drawn: World) {
-  for world in sampling_worlds(drawn) {
-    all_tested = Plantation(put_off(world, 0, every_order()))
-    for buyer, text in sample_reports(world) {
-      sampled = Plantation(put_off(world, 0, text.lines().filter_map(line => order_in(line))))
-      for lot in sampled.lot_ids() {
-        expect (try sampled.clear_lot(lot)).permitted.has("B{buyer}")
-          == (try all_tested.clear_lot(lot)).permitted.has("B{buyer}")
-      }
     }
   }
 }
