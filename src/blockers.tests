@@ -1,5 +1,5 @@
 import ./buyers { Rule }
-import ./samples { added, drifted, fruit_with, tested, treated }
+import ./shorthand { added, drifted, fruit_with, tested, treated }
 
 // The records that block the fruit, joined by spaces, or none if it passes.
 fn blocking(fruit: Fruit, rule: Rule, season_starts: [Day] = []) -> Text? {

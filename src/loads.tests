@@ -1,4 +1,4 @@
-import ./samples { added, drifted, treated }
+import ./shorthand { added, drifted, treated }
 
 fn covers(sampled: [Exposure], untested: [Exposure]) -> Bool {
   Load(sampled).covers(Load(untested))

@@ -1,5 +1,5 @@
 import ./archives { Archive }
-import ./samples { added, buyer_with, drifted, fruit_with, tested, treated }
+import ./shorthand { added, buyer_with, drifted, fruit_with, tested, treated }
 
 test "a refusal gives each broken condition with its records" {
   results: List<LabResult> = [

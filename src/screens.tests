@@ -1,6 +1,6 @@
 import ./archives { Sample }
 import ./buyers { Testing }
-import ./samples { fruit_with, tested, treated }
+import ./shorthand { fruit_with, tested, treated }
 
 fn sample(record: Str, cut: Day, reporting_limit: Residue = 0.01) -> Sample {
   Sample { record, harvest: "H0", cut, reporting_limit, load: Load([]) }

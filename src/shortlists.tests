@@ -1,6 +1,6 @@
 import ./evidence { Day, Grams }
 import ./loads { Load }
-import ./samples { treated }
+import ./shorthand { treated }
 
 // Each candidate is its day, the grams that it got on that day, and how far back it may be
 // screened.

@@ -1,4 +1,4 @@
-import ./samples { buyer_with, fruit_with, treated }
+import ./shorthand { buyer_with, fruit_with, treated }
 
 test "a mixed lot is refused for one harvest, and the verdict says which" {
   clean = fruit_with([treated("T1", 0, cut: 10)], "H1")

@@ -1,4 +1,4 @@
-import ./samples { added, buyer_with, drifted, fruit_with, tested, treated }
+import ./shorthand { added, buyer_with, drifted, fruit_with, tested, treated }
 
 test "the longest wait in a mixed lot decides" {
   lot = [fruit_with([treated("T1", 9, cut: 10)]), fruit_with([drifted("T2", 5, cut: 10)])]
