@@ -2,29 +2,17 @@
 # Runs a year of a large plantation through each command: 200 blocks of 4 ha, 10,400 treatments,
 # 10,400 harvests, 30 harvests to each filling of the tank, 5,200 mixed lots and 10 buyers.
 set -eu
-. "$(dirname "$0")/timing.sh"
+. "$(dirname "$0")/helpers.sh"
 
-python3 - > year.json <<'PYTHON'
-import datetime, json
+python3 - <<'PYTHON'
+from farms import date, lots_of_two, plantation, treatment, write
 
-def date(day):
-    return str(datetime.date(2027, 1, 1) + datetime.timedelta(day))
+def spray(week, block):
+    return treatment(week, block, f"P{week % 10}", units=1.5, drift=30)
 
-def outline(block):
-    east, north = 620000 + block % 20 * 210, 9640000 + block // 20 * 210
-    return [[east, north], [east + 200, north], [east + 200, north + 200], [east, north + 200]]
-
-ingredients = [f"I{n}" for n in range(500)]
-treatments, harvests, log = [], [], []
-for week in range(52):
-    for block in range(200):
-        name, day = f"{week}-{block}", date(week * 7 + 5)
-        treatments.append({"id": "T" + name, "date": date(week * 7), "product": f"P{week % 10}",
-                           "blocks": [f"B{block}"], "units_per_hectare": 1.5, "drift_meters": 30})
-        harvests.append({"id": "H" + name, "block": f"B{block}", "date": day})
-        if block % 30 == 0:
-            log.append({"id": "F" + name, "date": day, "tank": "Main", "event": "refill"})
-        log.append({"id": "W" + name, "date": day, "tank": "Main", "event": {"wash": ["H" + name]}})
+year = plantation(weeks=52, ingredients=500, products=10, spray=spray,
+                  cut_weekday=lambda block: 5, washes_per_filling=30)
+ingredients = year["ingredients"]
 
 # Fruit is cut 5 days after each spraying, so only the last buyer's waiting period is too long. It's
 # for I0, which is sprayed in 6 of the weeks.
@@ -34,21 +22,8 @@ buyers = [{"name": f"Buyer {n}", "banned": ingredients[10:],
            "uses_per_season": {name: 3 for name in ingredients[:10]}} for n in range(10)]
 buyers[-1]["waiting_days"]["I0"] = 6
 
-print(json.dumps({
-    "ingredients": ingredients,
-    "products": [{"name": f"P{n}", "grams_per_unit": {f"I{n}": 500}} for n in range(10)],
-    "blocks": [{"id": f"B{block}", "outline": outline(block)} for block in range(200)],
-    "treatments": treatments, "harvests": harvests, "tanks": ["Main"], "tank_log": log,
-    "lab_tests": [], "buyers": buyers,
-    "lots": [{"id": f"L{n}", "harvests": [harvest["id"] for harvest in harvests[2 * n:2 * n + 2]]}
-             for n in range(5200)],
-}))
+write("year.json", dict(year, lots=lots_of_two(year), buyers=buyers))
 PYTHON
-
-expect_count() {
-  count=$(grep -c -- "$2" out || true)
-  [ "$count" = "$1" ] || { echo "expected $1 lines with '$2', but got $count"; exit 1; }
-}
 
 "$PROGRAM" lots year.json > out
 expect_count 51400 'permitted: '
@@ -59,12 +34,12 @@ seconds=$(seconds_for harvests year.json)
 expect_count 102800 'permitted: '
 
 # Now it's packed as 41,600 pallets of five harvests, so each harvest is in 20 lots.
-python3 - > pallets.json <<'PYTHON'
-import json
+python3 - <<'PYTHON'
+from farms import read, write
 
 lots = [{"id": f"L{week}-{n}", "harvests": [f"H{week}-{n // 20 * 5 + at}" for at in range(5)]}
         for week in range(52) for n in range(800)]
-print(json.dumps(dict(json.load(open("year.json")), lots=lots)))
+write("pallets.json", dict(read("year.json"), lots=lots))
 PYTHON
 
 expect_within $((3 * seconds)) lots pallets.json
@@ -78,10 +53,10 @@ expect_count $((52 * 40)) '^    T'
 
 # Now a banned ingredient is found in each harvest of the first 190 blocks. Each lot is another
 # harvest from the same cut, which wasn't sampled or washed.
-python3 - > tested.json <<'PYTHON'
-import json
+python3 - <<'PYTHON'
+from farms import read, write
 
-year = json.load(open("year.json"))
+year = read("year.json")
 sampled = [harvest for harvest in year["harvests"] if int(harvest["block"][1:]) < 190]
 year["lab_tests"] = [{"id": "R" + harvest["id"], "harvests": [harvest["id"]], "stage": "after_wash",
                       "results": {"I10": {"found": 0.1, "reporting_limit": 0.01}}}
@@ -89,7 +64,7 @@ year["lab_tests"] = [{"id": "R" + harvest["id"], "harvests": [harvest["id"]], "s
 twins = [dict(harvest, id="Twin" + harvest["id"]) for harvest in year["harvests"]]
 year["harvests"] += twins
 year["lots"] = [{"id": "L" + twin["id"], "harvests": [twin["id"]]} for twin in twins]
-print(json.dumps(year))
+write("tested.json", year)
 PYTHON
 
 "$PROGRAM" lots tested.json > out
@@ -98,15 +73,15 @@ expect_count $((52 * 10 * 10 - 6 * 10)) 'permitted: '
 
 # Now the buyers ban I0, and a bunch hangs for 12 weeks. I0 is sprayed in the first week alone, so
 # it reaches the first 12 weeks' cuts.
-python3 - > bunches.json <<'PYTHON'
-import json
+python3 - <<'PYTHON'
+from farms import read, write
 
-year = json.load(open("year.json"))
+year = read("year.json")
 for treatment in year["treatments"][200:]:
     if treatment["product"] == "P0":
         treatment["product"] = "P1"
 year["buyers"] = [{"name": f"Buyer {n}", "banned": ["I0"]} for n in range(10)]
-print(json.dumps(dict(year, bunch_days=84)))
+write("bunches.json", dict(year, bunch_days=84))
 PYTHON
 
 "$PROGRAM" lots bunches.json > out
