@@ -17,20 +17,20 @@ pub spec fn accepts(buyer: Buyer, lot: [Fruit], archive: Archive) -> Bool {
 
 // This goes by the fruit's own evidence, with no screen.
 pub spec fn meets(fruit: Fruit, condition: Condition, season_starts: [Day]) -> Bool {
-  known = fruit.by_ingredient.get(condition.ingredient) else Evidence {}
+  evidence = fruit.by_ingredient.get(condition.ingredient) else Evidence {}
   match condition.rule {
-    :ban => is_untouched(known, first_day)
-    :waiting_period(days) => has_waited(known, days, first_day)
-    :season_uses(limit) => season_uses(known, season_starts, fruit.cut) <= limit
-    :season_grams(limit) => season_micrograms(known, season_starts, fruit.cut) <= limit.units
-    :residue(limit, testing) => is_within_residue_limit(known, limit, testing)
+    :ban => is_untouched(evidence, first_day)
+    :waiting_period(days) => has_waited(evidence, days, first_day)
+    :season_uses(limit) => season_uses(evidence, season_starts, fruit.cut) <= limit
+    :season_grams(limit) => season_micrograms(evidence, season_starts, fruit.cut) <= limit.units
+    :residue(limit, testing) => is_within_residue_limit(evidence, limit, testing)
   }
 }
 
 pub spec fn lacks_only_test(fruit: Fruit, condition: Condition) -> Bool {
   :residue(limit, testing) = condition.rule else return false
-  known = fruit.by_ingredient.get(condition.ingredient) else Evidence {}
-  has_no_excess(known, limit) and not is_within_residue_limit(known, limit, testing)
+  evidence = fruit.by_ingredient.get(condition.ingredient) else Evidence {}
+  has_no_excess(evidence, limit) and not is_within_residue_limit(evidence, limit, testing)
 }
 
 // Whether the lot would pass if no fruit had been cut before this day. Fruit that's cut later
@@ -42,37 +42,42 @@ pub spec fn would_accept(buyer: Buyer, lot: [Fruit], day: Int) -> Bool {
 }
 
 pub spec fn would_meet(fruit: Fruit, condition: Condition, season_starts: [Day], day: Int) -> Bool {
-  known = fruit.by_ingredient.get(condition.ingredient) else Evidence {}
+  evidence = fruit.by_ingredient.get(condition.ingredient) else Evidence {}
   cut = max(fruit.cut, day)
   match condition.rule {
-    :ban => would_be_untouched(known, day)
-    :waiting_period(days) => has_waited(known, days, day)
-    :season_uses(limit) => season_uses(known, season_starts, cut) <= limit
-    :season_grams(limit) => season_micrograms(known, season_starts, cut) <= limit.units
-    :residue(limit, testing) => has_no_excess(known, limit)
-      and would_join_no_excess(known, limit, day)
-      and could_be_cleared(known, limit, testing, day)
+    :ban => would_be_untouched(evidence, day)
+    :waiting_period(days) => has_waited(evidence, days, day)
+    :season_uses(limit) => season_uses(evidence, season_starts, cut) <= limit
+    :season_grams(limit) => season_micrograms(evidence, season_starts, cut) <= limit.units
+    :residue(limit, testing) => has_no_excess(evidence, limit)
+      and would_join_no_excess(evidence, limit, day)
+      and could_be_cleared(evidence, limit, testing, day)
   }
 }
 
-pub spec fn would_be_untouched(known: Evidence, day: Int) -> Bool {
-  is_untouched(known, day) and would_join_no_finding(known, day)
+pub spec fn would_be_untouched(evidence: Evidence, day: Int) -> Bool {
+  is_untouched(evidence, day) and would_join_no_finding(evidence, day)
 }
 
-pub spec fn would_join_no_finding(known: Evidence, day: Int) -> Bool {
-  every later in known.later_findings { later.day != day }
+pub spec fn would_join_no_finding(evidence: Evidence, day: Int) -> Bool {
+  every later in evidence.later_findings { later.day != day }
 }
 
 // The water passes on an exposure, but not an amount.
-pub spec fn would_join_no_excess(known: Evidence, limit: Residue, day: Int) -> Bool {
-  every later in known.later_findings {
+pub spec fn would_join_no_excess(evidence: Evidence, limit: Residue, day: Int) -> Bool {
+  every later in evidence.later_findings {
     if later.day == day and not later.is_from_water { later.found <= limit }
   }
 }
 
 // Every test is too coarse for a limit of 0, so only fruit that needs none can meet it.
-pub spec fn could_be_cleared(known: Evidence, limit: Residue, testing: Testing, day: Int) -> Bool {
-  limit > 0 or (testing == :if_exposed and would_be_untouched(known, day))
+pub spec fn could_be_cleared(
+  evidence: Evidence,
+  limit: Residue,
+  testing: Testing,
+  day: Int,
+) -> Bool {
+  limit > 0 or (testing == :if_exposed and would_be_untouched(evidence, day))
 }
 
 // Each test that would have to be supplied is listed, and no other.
@@ -117,24 +122,24 @@ pub spec fn is_test_for(needed: NeededTest, fruit: Fruit, condition: Condition) 
 // A test on record only counts if waiting changes neither the cut nor what reached the fruit.
 pub spec fn would_lack_test(fruit: Fruit, condition: Condition, day: Int) -> Bool {
   :residue(limit, testing) = condition.rule else return false
-  known = fruit.by_ingredient.get(condition.ingredient) else Evidence {}
-  is_excused = testing == :if_exposed and would_be_untouched(known, day)
-  is_proved = any tested in known.results { can_check(tested, known, limit) }
+  evidence = fruit.by_ingredient.get(condition.ingredient) else Evidence {}
+  is_excused = testing == :if_exposed and would_be_untouched(evidence, day)
+  is_proved = any tested in evidence.results { can_check(tested, evidence, limit) }
   is_same_fruit = day <= fruit.cut
-    and would_join_no_finding(known, day)
-    and every exposure in known.exposures {
+    and would_join_no_finding(evidence, day)
+    and every exposure in evidence.exposures {
       missed(exposure, exposure.cut) == missed(exposure, max(exposure.cut, day))
     }
 
   not is_excused and not (is_proved and is_same_fruit)
 }
 
-pub spec fn is_untouched(known: Evidence, not_before: Int) -> Bool {
-  every exposure in known.exposures { missed(exposure, max(exposure.cut, not_before)) }
+pub spec fn is_untouched(evidence: Evidence, not_before: Int) -> Bool {
+  every exposure in evidence.exposures { missed(exposure, max(exposure.cut, not_before)) }
 }
 
-pub spec fn has_waited(known: Evidence, days: Int, not_before: Int) -> Bool {
-  every exposure in known.exposures {
+pub spec fn has_waited(evidence: Evidence, days: Int, not_before: Int) -> Bool {
+  every exposure in evidence.exposures {
     cut = max(exposure.cut, not_before)
     came_after(exposure, cut) or has_worn_off(exposure, days, cut)
   }
@@ -163,12 +168,12 @@ pub spec fn has_worn_off(exposure: Exposure, days: Int, cut: Int) -> Bool {
   }
 }
 
-pub spec fn season_uses(known: Evidence, season_starts: [Day], cut: Int) -> Int {
-  known.exposures.count(exposure => counts_in_season(exposure, season_starts, cut))
+pub spec fn season_uses(evidence: Evidence, season_starts: [Day], cut: Int) -> Int {
+  evidence.exposures.count(exposure => counts_in_season(exposure, season_starts, cut))
 }
 
-pub spec fn season_micrograms(known: Evidence, season_starts: [Day], cut: Int) -> Int {
-  known.exposures.sum(exposure => micrograms_in_season(exposure, season_starts, cut))
+pub spec fn season_micrograms(evidence: Evidence, season_starts: [Day], cut: Int) -> Int {
+  evidence.exposures.sum(exposure => micrograms_in_season(exposure, season_starts, cut))
 }
 
 pub spec fn micrograms_in_season(exposure: Exposure, season_starts: [Day], cut: Int) -> Int {
@@ -183,18 +188,18 @@ pub spec fn counts_in_season(exposure: Exposure, season_starts: [Day], cut: Int)
     and every start in season_starts { (start <= day) == (start <= cut) }
 }
 
-pub spec fn is_within_residue_limit(known: Evidence, limit: Residue, testing: Testing) -> Bool {
-  is_excused = testing == :if_exposed and is_untouched(known, first_day)
-  is_proved = any tested in known.results { can_check(tested, known, limit) }
-  has_no_excess(known, limit) and (is_excused or is_proved)
+pub spec fn is_within_residue_limit(evidence: Evidence, limit: Residue, testing: Testing) -> Bool {
+  is_excused = testing == :if_exposed and is_untouched(evidence, first_day)
+  is_proved = any tested in evidence.results { can_check(tested, evidence, limit) }
+  has_no_excess(evidence, limit) and (is_excused or is_proved)
 }
 
-pub spec fn has_no_excess(known: Evidence, limit: Residue) -> Bool {
-  every tested in known.results { tested.found <= limit }
+pub spec fn has_no_excess(evidence: Evidence, limit: Residue) -> Bool {
+  every tested in evidence.results { tested.found <= limit }
 }
 
-pub spec fn can_check(tested: LabResult, known: Evidence, limit: Residue) -> Bool {
-  water_added_none = every exposure in known.exposures {
+pub spec fn can_check(tested: LabResult, evidence: Evidence, limit: Residue) -> Bool {
+  water_added_none = every exposure in evidence.exposures {
     missed(exposure, exposure.cut)
       or (exposure.carrier is none and exposure.source is not :additive(_))
   }

@@ -23,7 +23,7 @@ pub data Archive {
 
 pub fn Archive.new(lab_tests: [LabTest], tracer: Tracer) -> Archive {
   claim if succeeds {
-    screening.is_archive(result, lab_tests, tracer.supplied, tracer.known)
+    screening.is_archive(result, lab_tests, tracer.supplied, tracer.catalog)
   }
 
   var samples = Map<Text, List<Sample>>(), measurements = Map<Text, List<Measurement>>()
@@ -32,7 +32,7 @@ pub fn Archive.new(lab_tests: [LabTest], tracer: Tracer) -> Archive {
     invariant has_measurements(measurements, lab_tests[..at], tracer)
 
     spec done = lab_tests[..at]
-    results = tracing.results_of(lab_test, tracer.known)
+    results = tracing.results_of(lab_test, tracer.catalog)
     cuts = lab_test.harvests.map(harvest => tracer.cut(harvest))
     spec old_measurements = measurements
     add_measurements(edit measurements, results, cuts)
@@ -112,13 +112,13 @@ fn add_samples(
       )
     }
 
-    known = fruit.by_ingredient.get(ingredient) else no_evidence
+    evidence = fruit.by_ingredient.get(ingredient) else no_evidence
     by_ingredient.get_or_insert(ingredient, []).push(Sample {
       record: tested.record,
       harvest: fruit.harvest,
       cut: fruit.cut,
       reporting_limit: tested.reporting_limit,
-      load: Load(known.exposures),
+      load: Load(evidence.exposures),
     })
   }
 }

@@ -23,32 +23,32 @@ pub fn find(fruit: Fruit, condition: Condition, season_starts: [Day]) -> Blocker
   claim (result is none) == acceptance.meets(fruit, condition, season_starts)
   claim if result is some(blocker) { grounds.explains(blocker, fruit, condition, season_starts) }
 
-  known = fruit.by_ingredient.get(condition.ingredient) else no_evidence
+  evidence = fruit.by_ingredient.get(condition.ingredient) else no_evidence
   breach = try match condition.rule {
-    :ban => check_ban(known)
-    :waiting_period(days) => check_waiting_period(known, days)
-    :season_uses(limit) => check_uses(known, season_starts, fruit.cut, limit)
-    :season_grams(limit) => check_grams(known, season_starts, fruit.cut, limit)
-    :residue(limit, testing) => check_residue(known, limit, testing)
+    :ban => check_ban(evidence)
+    :waiting_period(days) => check_waiting_period(evidence, days)
+    :season_uses(limit) => check_uses(evidence, season_starts, fruit.cut, limit)
+    :season_grams(limit) => check_grams(evidence, season_starts, fruit.cut, limit)
+    :residue(limit, testing) => check_residue(evidence, limit, testing)
   }
 
   Blocker { harvest: fruit.harvest, ingredient: condition.ingredient, breach }
 }
 
-fn check_ban(known: Evidence) -> Breach? {
-  claim (result is none) == acceptance.is_untouched(known, first_day)
-  claim if result is some(breach) { grounds.cites_ban(breach, known) }
+fn check_ban(evidence: Evidence) -> Breach? {
+  claim (result is none) == acceptance.is_untouched(evidence, first_day)
+  claim if result is some(breach) { grounds.cites_ban(breach, evidence) }
 
-  exposures = known.exposures.filter(exposure => exposure.has_reached_fruit())
+  exposures = evidence.exposures.filter(exposure => exposure.has_reached_fruit())
   if exposures.is_empty() { return none }
   Breach { reason: :banned, exposures }
 }
 
-fn check_waiting_period(known: Evidence, days: Days) -> Breach? {
-  claim (result is none) == acceptance.has_waited(known, days, first_day)
-  claim if result is some(breach) { grounds.cites_waiting_period(breach, known, days) }
+fn check_waiting_period(evidence: Evidence, days: Days) -> Breach? {
+  claim (result is none) == acceptance.has_waited(evidence, days, first_day)
+  claim if result is some(breach) { grounds.cites_waiting_period(breach, evidence, days) }
 
-  exposures = known.exposures.filter(exposure => is_too_recent(exposure, days))
+  exposures = evidence.exposures.filter(exposure => is_too_recent(exposure, days))
   if exposures.is_empty() { return none }
   Breach { reason: :cut_too_soon(days), exposures }
 }
@@ -61,22 +61,25 @@ pub fn is_too_recent(exposure: Exposure, days: Days) -> Bool {
   }
 }
 
-pub fn check_uses(known: Evidence, season_starts: [Day], cut: Day, limit: Size) -> Breach? {
-  claim (result is none) == (acceptance.season_uses(known, season_starts, cut) <= limit)
-  claim if result is some(breach) { grounds.cites_uses(breach, known, season_starts, cut, limit) }
+pub fn check_uses(evidence: Evidence, season_starts: [Day], cut: Day, limit: Size) -> Breach? {
+  claim (result is none) == (acceptance.season_uses(evidence, season_starts, cut) <= limit)
+  claim if result is some(breach) {
+    grounds.cites_uses(breach, evidence, season_starts, cut, limit)
+  }
 
-  exposures = known.exposures.filter(exposure => is_use_in_season(exposure, season_starts, cut))
+  exposures = evidence.exposures.filter(exposure => is_use_in_season(exposure, season_starts, cut))
   if exposures.size <= limit { return none }
   Breach { reason: :too_many_uses(limit), exposures }
 }
 
-pub fn check_grams(known: Evidence, season_starts: [Day], cut: Day, limit: Grams) -> Breach? {
-  claim (result is none) == (acceptance.season_micrograms(known, season_starts, cut) <= limit.units)
+pub fn check_grams(evidence: Evidence, season_starts: [Day], cut: Day, limit: Grams) -> Breach? {
+  claim (result is none)
+    == (acceptance.season_micrograms(evidence, season_starts, cut) <= limit.units)
   claim if result is some(breach) {
-    grounds.cites_grams(breach, known, season_starts, cut, limit)
+    grounds.cites_grams(breach, evidence, season_starts, cut, limit)
   }
 
-  exposures = known.exposures.filter(exposure => is_use_in_season(exposure, season_starts, cut))
+  exposures = evidence.exposures.filter(exposure => is_use_in_season(exposure, season_starts, cut))
   total = exposures.sum(exposure => i128(exposure.grams().units))
   if total <= limit.units { return none }
   Breach { reason: :too_many_grams(total, limit), exposures }
@@ -88,39 +91,41 @@ fn is_use_in_season(exposure: Exposure, season_starts: [Day], cut: Day) -> Bool 
   exposure.carrier is none and day <= cut and not season_starts.any(start => day < start <= cut)
 }
 
-fn check_residue(known: Evidence, limit: Residue, testing: Testing) -> Breach? {
-  claim (result is none) == acceptance.is_within_residue_limit(known, limit, testing)
-  claim if result is some(breach) { grounds.cites_residue(breach, known, limit) }
+fn check_residue(evidence: Evidence, limit: Residue, testing: Testing) -> Breach? {
+  claim (result is none) == acceptance.is_within_residue_limit(evidence, limit, testing)
+  claim if result is some(breach) { grounds.cites_residue(breach, evidence, limit) }
 
-  too_high = known.results.filter(tested => tested.found > limit)
+  too_high = evidence.results.filter(tested => tested.found > limit)
   if not too_high.is_empty() {
     return Breach { reason: :too_much_residue(limit), results: too_high }
   }
 
-  if not lacks_only_test(known, limit, testing) { return none }
+  if not lacks_only_test(evidence, limit, testing) { return none }
 
-  exposures = known.exposures.filter(exposure => exposure.has_reached_fruit())
-  results = known.results.filter(tested => tested.is_own())
+  exposures = evidence.exposures.filter(exposure => exposure.has_reached_fruit())
+  results = evidence.results.filter(tested => tested.is_own())
   Breach { reason: :residue_unproved(limit), exposures, results }
 }
 
-pub fn lacks_only_test(known: Evidence, limit: Residue, testing: Testing) -> Bool {
+pub fn lacks_only_test(evidence: Evidence, limit: Residue, testing: Testing) -> Bool {
   claim result
-    == (acceptance.has_no_excess(known, limit)
-      and not acceptance.is_within_residue_limit(known, limit, testing))
+    == (acceptance.has_no_excess(evidence, limit)
+      and not acceptance.is_within_residue_limit(evidence, limit, testing))
 
-  if known.results.any(tested => tested.found > limit) { return false }
-  has_reached = known.exposures.any(exposure => exposure.has_reached_fruit())
-  (testing is :always or has_reached) and not has_fit_test(known, limit)
+  if evidence.results.any(tested => tested.found > limit) { return false }
+  has_reached = evidence.exposures.any(exposure => exposure.has_reached_fruit())
+  (testing is :always or has_reached) and not has_fit_test(evidence, limit)
 }
 
 // Whether some test could have shown that the harvest was over the limit.
-pub fn has_fit_test(known: Evidence, limit: Residue) -> Bool {
-  claim result == any tested in known.results { acceptance.can_check(tested, known, limit) }
+pub fn has_fit_test(evidence: Evidence, limit: Residue) -> Bool {
+  claim result == any tested in evidence.results { acceptance.can_check(tested, evidence, limit) }
 
   is_in_water =
-    known.exposures.any(exposure => exposure.has_reached_fruit() and exposure.is_from_water())
-  known.results.any(tested => tested.is_own() and shortcoming(tested, limit, is_in_water) is none)
+    evidence.exposures.any(exposure => exposure.has_reached_fruit() and exposure.is_from_water())
+  evidence.results.any(
+    tested => tested.is_own() and shortcoming(tested, limit, is_in_water) is none
+  )
 }
 
 pub type Shortcoming = too_coarse | pooled | taken_before_wash

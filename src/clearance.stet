@@ -25,15 +25,15 @@ pub type Plantation {
   internal readonly buyers: List<Buyer>,
   internal readonly archive: Archive,
 }
-  claim @tracer.known.has_ingredients(@tracer.supplied.ingredients)
-  claim @tracer.known.has_products(@tracer.supplied.products)
+  claim @tracer.catalog.has_ingredients(@tracer.supplied.ingredients)
+  claim @tracer.catalog.has_products(@tracer.supplied.products)
   claim spraying.are_on_one_grid(@tracer.supplied.blocks)
-  claim terms.are_buyers_for(@buyers, @tracer.supplied.buyers, @tracer.known)
+  claim terms.are_buyers_for(@buyers, @tracer.supplied.buyers, @tracer.catalog)
   claim are_lots(@lots, @tracer.supplied.lots)
   claim every _, ids in @lots { are_listed(ids, @tracer.supplied.harvests) }
   claim every buyer in @buyers {
     if buyer.screen_days is not none {
-      screening.is_archive(@archive, @tracer.supplied.lab_tests, @tracer.supplied, @tracer.known)
+      screening.is_archive(@archive, @tracer.supplied.lab_tests, @tracer.supplied, @tracer.catalog)
     }
   }
 
@@ -53,12 +53,12 @@ pub data Clearance {
 // Fails with a Problem if the records contradict each other, or name something that isn't listed.
 pub fn Plantation.new(supplied: Records) -> Plantation fails Problem {
   claim if succeeds { identical(result.tracer.supplied, supplied) }
-  claim if succeeds { gathering.has_listed_names(supplied, result.tracer.known) }
+  claim if succeeds { gathering.has_listed_names(supplied, result.tracer.catalog) }
   claim if succeeds { spraying.are_apart(supplied.blocks) }
 
-  known = Catalog(supplied.ingredients, supplied.products)
-  buyers = terms.buyers_from(supplied.buyers, known)
-  tracer = Tracer(supplied, known)
+  catalog = Catalog(supplied.ingredients, supplied.products)
+  buyers = terms.buyers_from(supplied.buyers, catalog)
+  tracer = Tracer(supplied, catalog)
   lots = lots_by_id(supplied.lots, tracer)
 
   // Each sample has to be traced, which is slow if there are many.
@@ -146,7 +146,7 @@ pub fn Plantation.clear_harvest(self, id: Str) -> Clearance? {
   claim every harvest in @tracer.supplied.harvests {
     if harvest.id == id {
       any fruit: Fruit {
-        is_fruit_of(fruit, harvest, @tracer.supplied, @tracer.known)
+        is_fruit_of(fruit, harvest, @tracer.supplied, @tracer.catalog)
           and result == decide([fruit], @buyers, @archive)
       }
     }
@@ -188,8 +188,8 @@ pub fn Plantation.exposures(self, harvest: Str) -> Map<Text, List<Exposure>>? {
         }
     }
 
-    known = fruit.by_ingredient[ingredient]
-    reached = known.exposures.filter(exposure => exposure.has_reached_fruit())
+    evidence = fruit.by_ingredient[ingredient]
+    reached = evidence.exposures.filter(exposure => exposure.has_reached_fruit())
     if not reached.is_empty() { by_ingredient[ingredient] = reached }
   }
 
@@ -209,7 +209,7 @@ spec fn Plantation.are_exposures_of(
   every ingredient: Text {
     every exposure: Exposure {
       (by_ingredient.get(ingredient) else []).has(exposure)
-        == (is_exposure(exposure, ingredient, harvest, @tracer.supplied, @tracer.known)
+        == (is_exposure(exposure, ingredient, harvest, @tracer.supplied, @tracer.catalog)
           and not acceptance.missed(exposure, exposure.cut))
     }
   }
@@ -221,13 +221,13 @@ internal spec fn Plantation.are_fruits_of(self, fruits: [Fruit], ids: [Name]) ->
   none_is_left_out = every id in ids {
     any harvest in supplied.harvests {
       harvest.id == id
-        and any fruit in fruits { is_fruit_of(fruit, harvest, supplied, @tracer.known) }
+        and any fruit in fruits { is_fruit_of(fruit, harvest, supplied, @tracer.catalog) }
     }
   }
 
   none_is_left_out and every fruit in fruits {
     any harvest in supplied.harvests {
-      ids.has(harvest.id) and is_fruit_of(fruit, harvest, supplied, @tracer.known)
+      ids.has(harvest.id) and is_fruit_of(fruit, harvest, supplied, @tracer.catalog)
     }
   }
 }

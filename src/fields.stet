@@ -19,9 +19,9 @@ pub data Spray { record: Text, source: Source }
 pub type History = Map<Text, List<Spray>>
 
 // Returns the history of every block, by the block's id.
-pub fn histories(blocks: [Block], treatments: [Treatment], known: Catalog) -> Map<Text, History> {
+pub fn histories(blocks: [Block], treatments: [Treatment], catalog: Catalog) -> Map<Text, History> {
   claim if succeeds {
-    every id, history in result { is_history(history, id, blocks, treatments, known) }
+    every id, history in result { is_history(history, id, blocks, treatments, catalog) }
   }
 
   claim if succeeds {
@@ -29,7 +29,7 @@ pub fn histories(blocks: [Block], treatments: [Treatment], known: Catalog) -> Ma
   }
 
   claim if succeeds {
-    every treatment in treatments { has_listed_names(treatment, blocks, known) }
+    every treatment in treatments { has_listed_names(treatment, blocks, catalog) }
   }
 
   claim if succeeds { are_on_one_grid(blocks) and are_apart(blocks) }
@@ -41,16 +41,16 @@ pub fn histories(blocks: [Block], treatments: [Treatment], known: Catalog) -> Ma
   for at, treatment in treatments {
     // Each history is right for the treatments so far.
     invariant every id, history in by_block {
-      is_history(history, id, blocks, treatments[..at], known)
+      is_history(history, id, blocks, treatments[..at], catalog)
     }
 
-    contents = known.contents(treatment.product, named_by: treatment.id)
+    contents = catalog.contents(treatment.product, named_by: treatment.id)
     spec before = by_block
     file_treatment(edit by_block, treatment, contents, map.reached_by(treatment))
     prove every id, history in by_block {
-      is_history(history, id, blocks, treatments[..at + 1], known)
+      is_history(history, id, blocks, treatments[..at + 1], catalog)
     } by {
-      history_grows(before[id], history, id, blocks, treatments[..at], treatment, contents, known)
+      history_grows(before[id], history, id, blocks, treatments[..at], treatment, contents, catalog)
     }
   }
 

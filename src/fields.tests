@@ -10,7 +10,7 @@ fn block(id: Name, west_meters: Int) -> Block {
   Block { id, outline: [(west, 0), (west + 100, 0), (west + 100, 100), (west, 100)] }
 }
 
-fn known() -> Catalog {
+fn two_products() -> Catalog {
   Catalog(
     ["zinc", "copper"],
     [
@@ -26,7 +26,7 @@ fn treatment(blocks: [Name], drift_meters: Distance) -> Treatment {
 }
 
 fn sources(treatments: [Treatment], id: Str, ingredient: Str = "zinc") -> List<Source> {
-  by_block = histories(row(), treatments, known())
+  by_block = histories(row(), treatments, two_products())
   sprays = by_block[id].get(ingredient) else return []
   sprays.map(spray => spray.source)
 }
@@ -51,7 +51,7 @@ test "a treatment reaches a block once, however many of its blocks are near" {
 
 test "an unknown block, a repeated one and a huge dose are refused" {
   expect sources([treatment(["D"], 0)], "A") fails :unknown(:block, "D", "T1")
-  expect histories(row() + row(), [], known()) fails :repeated(:block, "A")
+  expect histories(row() + row(), [], two_products()) fails :repeated(:block, "A")
 
   huge = Treatment { ..treatment(["A"], 0), units_per_hectare: 1_000_000_000_000 }
   expect sources([huge], "A") fails :dose_too_large("T1")
@@ -78,7 +78,7 @@ fn goes_around(walk: [Post]) -> Bool {
 
 fn is_accepted(walk: Walk) -> Bool {
   outline = walk.map(post => (Coordinate(rim[post].0), Coordinate(rim[post].1)))
-  _ = histories([Block { id: "A", outline }], [], known()) catch _ { return false }
+  _ = histories([Block { id: "A", outline }], [], two_products()) catch _ { return false }
   true
 }
 

@@ -65,29 +65,29 @@ pub fn Cuttings.findings(
   self,
   lab_test: LabTest,
   results: [(Text, LabResult)],
-  known: Catalog,
+  catalog: Catalog,
 ) -> List<Finding> {
-  proved require gathering.are_results_of(results, lab_test, known)
+  proved require gathering.are_results_of(results, lab_test, catalog)
   claim every finding: Finding {
-    result.has(finding) == gathering.finds(lab_test, finding, @supplied, known)
+    result.has(finding) == gathering.finds(lab_test, finding, @supplied, catalog)
   }
 
   var found = List<Finding>()
   for at, (ingredient, tested) in results {
     invariant every finding: Finding {
       found.has(finding)
-        == any done in results[..at] { is_from(finding, done, lab_test, @supplied, known) }
+        == any done in results[..at] { is_from(finding, done, lab_test, @supplied, catalog) }
     }
 
     if tested.found == 0 { continue }
-    first = @first_sampled(lab_test, ingredient, known)
+    first = @first_sampled(lab_test, ingredient, catalog)
     spec before = found
     for cutting, sampled in first {
       invariant every finding: Finding {
         found.has(finding)
           == (before.has(finding)
             or (not _rest.has(finding.cutting)
-              and is_from(finding, (ingredient, tested), lab_test, @supplied, known)))
+              and is_from(finding, (ingredient, tested), lab_test, @supplied, catalog)))
       }
 
       found.push(Finding { cutting, ingredient, tested: LabResult { ..tested, found_in: sampled } })
@@ -95,9 +95,9 @@ pub fn Cuttings.findings(
   }
 
   prove every finding: Finding {
-    found.has(finding) == gathering.finds(lab_test, finding, @supplied, known)
+    found.has(finding) == gathering.finds(lab_test, finding, @supplied, catalog)
   } by {
-    finding_is_exact(finding, results, lab_test, @supplied, known)
+    finding_is_exact(finding, results, lab_test, @supplied, catalog)
   }
 
   found
@@ -108,30 +108,31 @@ fn Cuttings.first_sampled(
   self,
   lab_test: LabTest,
   ingredient: Text,
-  known: Catalog,
+  catalog: Catalog,
 ) -> Map<Cutting, Text> {
   claim every cutting: Cutting {
-    result.get(cutting) == gathering.first_sampled(lab_test, cutting, ingredient, @supplied, known)
+    result.get(cutting)
+      == gathering.first_sampled(lab_test, cutting, ingredient, @supplied, catalog)
   }
 
   var first = Map<Cutting, Text>()
   for at, sampled in lab_test.harvests {
     invariant every cutting: Cutting {
       first.get(cutting) == lab_test.harvests[..at].first_where(
-        id => gathering.stands_for(id, cutting, lab_test.stage, ingredient, @supplied, known)
+        id => gathering.stands_for(id, cutting, lab_test.stage, ingredient, @supplied, catalog)
       )
     }
 
-    if lab_test.stage is :after_wash and @had_additive(sampled, ingredient, known) { continue }
+    if lab_test.stage is :after_wash and @had_additive(sampled, ingredient, catalog) { continue }
     _ = first.get_or_insert(@of_harvest[sampled], sampled)
   }
 
   first
 }
 
-fn Cuttings.had_additive(self, harvest: Str, ingredient: Str, known: Catalog) -> Bool {
-  claim result == gathering.had_additive(harvest, ingredient, @supplied, known)
+fn Cuttings.had_additive(self, harvest: Str, ingredient: Str, catalog: Catalog) -> Bool {
+  claim result == gathering.had_additive(harvest, ingredient, @supplied, catalog)
 
   @additives.get(harvest) is some(products)
-    and products.any(product => known.contains(product, ingredient))
+    and products.any(product => catalog.contains(product, ingredient))
 }

@@ -8,7 +8,12 @@ import ./records { BunchDays, Harvest, LabTest, Reading, Records, Treatment }
 import ./spraying { day_of, is_source, micrograms, names, reaches }
 import ./washing { is_addition, is_carrier }
 
-pub spec fn is_fruit_of(fruit: Fruit, harvest: Harvest, supplied: Records, known: Catalog) -> Bool {
+pub spec fn is_fruit_of(
+  fruit: Fruit,
+  harvest: Harvest,
+  supplied: Records,
+  catalog: Catalog,
+) -> Bool {
   opaque
 
   fruit.harvest == harvest.id
@@ -20,7 +25,7 @@ pub spec fn is_fruit_of(fruit: Fruit, harvest: Harvest, supplied: Records, known
         ingredient,
         harvest,
         supplied,
-        known,
+        catalog,
       )
     }
 }
@@ -31,25 +36,26 @@ pub spec fn is_evidence(
   ingredient: Text,
   harvest: Harvest,
   supplied: Records,
-  known: Catalog,
+  catalog: Catalog,
 ) -> Bool {
   has_exposures = every exposure: Exposure {
-    found.exposures.has(exposure) == is_exposure(exposure, ingredient, harvest, supplied, known)
+    found.exposures.has(exposure) == is_exposure(exposure, ingredient, harvest, supplied, catalog)
   }
 
   has_results = every tested: LabResult {
     found.results.has(tested)
-      == is_result(tested, ingredient, harvest.id, supplied.lab_tests, supplied, known)
+      == is_result(tested, ingredient, harvest.id, supplied.lab_tests, supplied, catalog)
   }
 
   has_later_findings = every later: LaterFinding {
-    found.later_findings.has(later) == is_later_finding(later, ingredient, harvest, supplied, known)
+    found.later_findings.has(later)
+      == is_later_finding(later, ingredient, harvest, supplied, catalog)
   }
 
   has_exposures
     and has_results
     and has_later_findings
-    and has_totals(found, ingredient, harvest.block, supplied.treatments, known)
+    and has_totals(found, ingredient, harvest.block, supplied.treatments, catalog)
 }
 
 pub spec fn is_exposure(
@@ -57,18 +63,18 @@ pub spec fn is_exposure(
   ingredient: Text,
   harvest: Harvest,
   supplied: Records,
-  known: Catalog,
+  catalog: Catalog,
 ) -> Bool {
   opaque
 
   carrier = exposure.carrier
-    else return was_borne(exposure, ingredient, harvest, supplied, known)
-      or was_added(exposure, ingredient, harvest, supplied, known)
+    else return was_borne(exposure, ingredient, harvest, supplied, catalog)
+      or was_added(exposure, ingredient, harvest, supplied, catalog)
 
   not exposure.is_before_bunch
     and is_carrier(supplied.tank_log, carrier, harvest.id)
     and any other in supplied.harvests {
-      other.id == carrier and was_borne(exposure, ingredient, other, supplied, known)
+      other.id == carrier and was_borne(exposure, ingredient, other, supplied, catalog)
     }
 }
 
@@ -78,14 +84,14 @@ pub spec fn was_borne(
   ingredient: Text,
   harvest: Harvest,
   supplied: Records,
-  known: Catalog,
+  catalog: Catalog,
 ) -> Bool {
   opaque
 
   exposure.cut == cut_of(harvest)
     and exposure.is_before_bunch == is_old(exposure.source, cut_of(harvest), supplied.bunch_days)
-    and (was_sprayed(exposure, ingredient, harvest.block, supplied, known)
-      or was_detected(exposure, ingredient, harvest.id, supplied, known))
+    and (was_sprayed(exposure, ingredient, harvest.block, supplied, catalog)
+      or was_detected(exposure, ingredient, harvest.id, supplied, catalog))
 }
 
 // Only a treatment is ever too old, and only if the records say how long a bunch hangs.
@@ -102,10 +108,10 @@ pub spec fn was_sprayed(
   ingredient: Text,
   block: Text,
   supplied: Records,
-  known: Catalog,
+  catalog: Catalog,
 ) -> Bool {
   any treatment in supplied.treatments {
-    known.strength(treatment.product, ingredient) is some(strength)
+    catalog.strength(treatment.product, ingredient) is some(strength)
       and reaches(treatment, block, supplied.blocks)
       and exposure.record == treatment.id
       and is_source(exposure.source, treatment, names(treatment, block), strength)
@@ -117,10 +123,10 @@ pub spec fn was_detected(
   ingredient: Text,
   harvest: Text,
   supplied: Records,
-  known: Catalog,
+  catalog: Catalog,
 ) -> Bool {
   any tested: LabResult {
-    is_result(tested, ingredient, harvest, supplied.lab_tests, supplied, known)
+    is_result(tested, ingredient, harvest, supplied.lab_tests, supplied, catalog)
       and tested.found > 0
       and exposure.source == :detection(tested.found_in)
       and exposure.record == tested.record
@@ -132,13 +138,13 @@ pub spec fn was_added(
   ingredient: Text,
   harvest: Harvest,
   supplied: Records,
-  known: Catalog,
+  catalog: Catalog,
 ) -> Bool {
   exposure.source is :additive(product)
     and exposure.cut == cut_of(harvest)
     and not exposure.is_before_bunch
     and is_addition(supplied.tank_log, exposure.record, product, harvest.id)
-    and known.strength(product, ingredient) is not none
+    and catalog.strength(product, ingredient) is not none
 }
 
 pub spec fn is_result(
@@ -147,13 +153,13 @@ pub spec fn is_result(
   harvest: Text,
   lab_tests: [LabTest],
   supplied: Records,
-  known: Catalog,
+  catalog: Catalog,
 ) -> Bool {
   opaque
 
   any lab_test in lab_tests {
-    reports(lab_test, tested, ingredient, harvest, known)
-      or implicates(lab_test, tested, ingredient, harvest, supplied, known)
+    reports(lab_test, tested, ingredient, harvest, catalog)
+      or implicates(lab_test, tested, ingredient, harvest, supplied, catalog)
   }
 }
 
@@ -162,13 +168,13 @@ pub spec fn reports(
   tested: LabResult,
   ingredient: Text,
   harvest: Text,
-  known: Catalog,
+  catalog: Catalog,
 ) -> Bool {
   opaque
 
   (any sampled in lab_test.harvests { sampled == harvest })
     and any name, reading in lab_test.results {
-      known.spelling(name) == ingredient and tested == result_of(lab_test, reading)
+      catalog.spelling(name) == ingredient and tested == result_of(lab_test, reading)
     }
 }
 
@@ -179,23 +185,28 @@ pub spec fn implicates(
   ingredient: Text,
   harvest: Text,
   supplied: Records,
-  known: Catalog,
+  catalog: Catalog,
 ) -> Bool {
   opaque
 
   (every sampled in lab_test.harvests { sampled != harvest }) and any cutting: Cutting {
     is_part_of(harvest, cutting, supplied.harvests)
-      and finds(lab_test, Finding { cutting, ingredient, tested }, supplied, known)
+      and finds(lab_test, Finding { cutting, ingredient, tested }, supplied, catalog)
   }
 }
 
 // A finding names the first harvest in the sample that stands for its cutting.
-pub spec fn finds(lab_test: LabTest, finding: Finding, supplied: Records, known: Catalog) -> Bool {
+pub spec fn finds(
+  lab_test: LabTest,
+  finding: Finding,
+  supplied: Records,
+  catalog: Catalog,
+) -> Bool {
   opaque
 
-  first = first_sampled(lab_test, finding.cutting, finding.ingredient, supplied, known)
+  first = first_sampled(lab_test, finding.cutting, finding.ingredient, supplied, catalog)
   first is some(sampled) and finding.tested.found > 0 and any name, reading in lab_test.results {
-    known.spelling(name) == finding.ingredient
+    catalog.spelling(name) == finding.ingredient
       and finding.tested == LabResult { ..result_of(lab_test, reading), found_in: sampled }
   }
 }
@@ -205,17 +216,17 @@ pub spec fn is_later_finding(
   ingredient: Text,
   harvest: Harvest,
   supplied: Records,
-  known: Catalog,
+  catalog: Catalog,
 ) -> Bool {
   opaque
 
   if not later.is_from_water {
-    return was_found_after(later, ingredient, harvest, supplied, known)
+    return was_found_after(later, ingredient, harvest, supplied, catalog)
   }
 
   any other in supplied.harvests {
     is_carrier(supplied.tank_log, other.id, harvest.id)
-      and was_found_after(later, ingredient, other, supplied, known)
+      and was_found_after(later, ingredient, other, supplied, catalog)
   }
 }
 
@@ -224,12 +235,12 @@ pub spec fn was_found_after(
   ingredient: Text,
   harvest: Harvest,
   supplied: Records,
-  known: Catalog,
+  catalog: Catalog,
 ) -> Bool {
   opaque
 
   later.day > cut_of(harvest) and any finding: Finding {
-    is_finding(finding, supplied.lab_tests, supplied, known)
+    is_finding(finding, supplied.lab_tests, supplied, catalog)
       and finding.cutting == Cutting { block: harvest.block, day: later.day }
       and finding.ingredient == ingredient
       and finding.tested.found == later.found
@@ -240,9 +251,9 @@ pub spec fn is_finding(
   finding: Finding,
   lab_tests: [LabTest],
   supplied: Records,
-  known: Catalog,
+  catalog: Catalog,
 ) -> Bool {
-  any lab_test in lab_tests { finds(lab_test, finding, supplied, known) }
+  any lab_test in lab_tests { finds(lab_test, finding, supplied, catalog) }
 }
 
 pub spec fn first_sampled(
@@ -250,12 +261,12 @@ pub spec fn first_sampled(
   cutting: Cutting,
   ingredient: Text,
   supplied: Records,
-  known: Catalog,
+  catalog: Catalog,
 ) -> Text? {
   opaque
 
   lab_test.harvests.first_where(
-    id => stands_for(id, cutting, lab_test.stage, ingredient, supplied, known)
+    id => stands_for(id, cutting, lab_test.stage, ingredient, supplied, catalog)
   )
 }
 
@@ -265,25 +276,25 @@ pub spec fn stands_for(
   stage: Stage,
   ingredient: Text,
   supplied: Records,
-  known: Catalog,
+  catalog: Catalog,
 ) -> Bool {
   opaque
 
   is_part_of(sampled, cutting, supplied.harvests)
-    and (stage == :before_wash or not had_additive(sampled, ingredient, supplied, known))
+    and (stage == :before_wash or not had_additive(sampled, ingredient, supplied, catalog))
 }
 
 pub spec fn had_additive(
   harvest: Text,
   ingredient: Text,
   supplied: Records,
-  known: Catalog,
+  catalog: Catalog,
 ) -> Bool {
   opaque
 
   any product: Text {
     washing.has_reached(supplied.tank_log, product, harvest)
-      and known.strength(product, ingredient) is not none
+      and catalog.strength(product, ingredient) is not none
   }
 }
 
@@ -296,12 +307,12 @@ pub spec fn is_part_of(id: Text, cutting: Cutting, harvests: [Harvest]) -> Bool 
 pub spec fn are_results_of(
   results: [(Text, LabResult)],
   lab_test: LabTest,
-  known: Catalog,
+  catalog: Catalog,
 ) -> Bool {
   every ingredient: Text {
     every tested: LabResult {
       results.has((ingredient, tested)) == any name, reading in lab_test.results {
-        known.spelling(name) == ingredient and tested == result_of(lab_test, reading)
+        catalog.spelling(name) == ingredient and tested == result_of(lab_test, reading)
       }
     }
   }
@@ -323,17 +334,17 @@ pub spec fn has_totals(
   ingredient: Text,
   block: Text,
   treatments: [Treatment],
-  known: Catalog,
+  catalog: Catalog,
 ) -> Bool {
   opaque
 
   every season_starts: List<Day> {
     every cut: Day {
       season_uses(found, season_starts, cut) == treatments.count(
-        treatment => is_use(treatment, ingredient, block, season_starts, cut, known)
+        treatment => is_use(treatment, ingredient, block, season_starts, cut, catalog)
       )
         and season_micrograms(found, season_starts, cut) == treatments.sum(
-          treatment => micrograms_used(treatment, ingredient, block, season_starts, cut, known)
+          treatment => micrograms_used(treatment, ingredient, block, season_starts, cut, catalog)
         )
     }
   }
@@ -345,10 +356,10 @@ pub spec fn is_use(
   block: Text,
   season_starts: [Day],
   cut: Day,
-  known: Catalog,
+  catalog: Catalog,
 ) -> Bool {
   day = day_of(treatment)
-  known.strength(treatment.product, ingredient) is not none
+  catalog.strength(treatment.product, ingredient) is not none
     and names(treatment, block)
     and day <= cut
     and every start in season_starts { (start <= day) == (start <= cut) }
@@ -360,10 +371,10 @@ pub spec fn micrograms_used(
   block: Text,
   season_starts: [Day],
   cut: Day,
-  known: Catalog,
+  catalog: Catalog,
 ) -> Int {
-  strength = known.strength(treatment.product, ingredient) else return 0
-  if is_use(treatment, ingredient, block, season_starts, cut, known) {
+  strength = catalog.strength(treatment.product, ingredient) else return 0
+  if is_use(treatment, ingredient, block, season_starts, cut, catalog) {
     micrograms(treatment, strength)
   } else {
     0
@@ -378,18 +389,18 @@ pub spec fn cut_of(harvest: Harvest) -> Day {
 
 // A record with a misspelled name would reach nothing, so it has to be refused. The tank log, the
 // lots, the labels and the buyers' terms have claims of their own that say the same.
-pub spec fn has_listed_names(supplied: Records, known: Catalog) -> Bool {
+pub spec fn has_listed_names(supplied: Records, catalog: Catalog) -> Bool {
   (every treatment in supplied.treatments {
-    spraying.has_listed_names(treatment, supplied.blocks, known)
+    spraying.has_listed_names(treatment, supplied.blocks, catalog)
   })
     and (every harvest in supplied.harvests { spraying.is_block(harvest.block, supplied.blocks) })
     and every lab_test in supplied.lab_tests {
-      has_listed_ingredients(lab_test, known) and every id in lab_test.harvests {
+      has_listed_ingredients(lab_test, catalog) and every id in lab_test.harvests {
         any harvest in supplied.harvests { harvest.id == id }
       }
     }
 }
 
-pub spec fn has_listed_ingredients(lab_test: LabTest, known: Catalog) -> Bool {
-  every name, _ in lab_test.results { known.spelling(name) is not none }
+pub spec fn has_listed_ingredients(lab_test: LabTest, catalog: Catalog) -> Bool {
+  every name, _ in lab_test.results { catalog.spelling(name) is not none }
 }

@@ -67,14 +67,14 @@ pub spec fn explains(
   condition: Condition,
   season_starts: [Day],
 ) -> Bool {
-  known = fruit.by_ingredient.get(condition.ingredient) else Evidence {}
+  evidence = fruit.by_ingredient.get(condition.ingredient) else Evidence {}
   breach = blocker.breach
   is_cited = match condition.rule {
-    :ban => cites_ban(breach, known)
-    :waiting_period(days) => cites_waiting_period(breach, known, days)
-    :season_uses(limit) => cites_uses(breach, known, season_starts, fruit.cut, limit)
-    :season_grams(limit) => cites_grams(breach, known, season_starts, fruit.cut, limit)
-    :residue(limit, _) => cites_residue(breach, known, limit)
+    :ban => cites_ban(breach, evidence)
+    :waiting_period(days) => cites_waiting_period(breach, evidence, days)
+    :season_uses(limit) => cites_uses(breach, evidence, season_starts, fruit.cut, limit)
+    :season_grams(limit) => cites_grams(breach, evidence, season_starts, fruit.cut, limit)
+    :residue(limit, _) => cites_residue(breach, evidence, limit)
   }
 
   not meets(fruit, condition, season_starts)
@@ -83,12 +83,12 @@ pub spec fn explains(
     and is_cited
 }
 
-pub spec fn cites_ban(breach: Breach, known: Evidence) -> Bool {
-  breach.reason == :banned and breach.exposures == reached(known) and breach.results.is_empty()
+pub spec fn cites_ban(breach: Breach, evidence: Evidence) -> Bool {
+  breach.reason == :banned and breach.exposures == reached(evidence) and breach.results.is_empty()
 }
 
-pub spec fn cites_waiting_period(breach: Breach, known: Evidence, days: Days) -> Bool {
-  fresh = known.exposures.filter(
+pub spec fn cites_waiting_period(breach: Breach, evidence: Evidence, days: Days) -> Bool {
+  fresh = evidence.exposures.filter(
     exposure => not came_after(exposure, exposure.cut)
       and not has_worn_off(exposure, days, exposure.cut)
   )
@@ -97,48 +97,48 @@ pub spec fn cites_waiting_period(breach: Breach, known: Evidence, days: Days) ->
 
 pub spec fn cites_uses(
   breach: Breach,
-  known: Evidence,
+  evidence: Evidence,
   season_starts: [Day],
   cut: Day,
   limit: Size,
 ) -> Bool {
   breach.reason == :too_many_uses(limit)
-    and breach.exposures == in_season(known, season_starts, cut)
+    and breach.exposures == in_season(evidence, season_starts, cut)
     and breach.results.is_empty()
 }
 
 pub spec fn cites_grams(
   breach: Breach,
-  known: Evidence,
+  evidence: Evidence,
   season_starts: [Day],
   cut: Day,
   limit: Grams,
 ) -> Bool {
   breach.reason is :too_many_grams(total, stated)
-    and total == season_micrograms(known, season_starts, cut)
+    and total == season_micrograms(evidence, season_starts, cut)
     and stated == limit
-    and breach.exposures == in_season(known, season_starts, cut)
+    and breach.exposures == in_season(evidence, season_starts, cut)
     and breach.results.is_empty()
 }
 
 // If no test is over the limit, the refusal gives what called for one, and the harvest's own
 // tests, which fell short.
-pub spec fn cites_residue(breach: Breach, known: Evidence, limit: Residue) -> Bool {
-  if has_no_excess(known, limit) {
+pub spec fn cites_residue(breach: Breach, evidence: Evidence, limit: Residue) -> Bool {
+  if has_no_excess(evidence, limit) {
     breach.reason == :residue_unproved(limit)
-      and breach.exposures == reached(known)
-      and breach.results == known.results.filter(tested => tested.found_in is none)
+      and breach.exposures == reached(evidence)
+      and breach.results == evidence.results.filter(tested => tested.found_in is none)
   } else {
     breach.reason == :too_much_residue(limit)
       and breach.exposures.is_empty()
-      and breach.results == known.results.filter(tested => tested.found > limit)
+      and breach.results == evidence.results.filter(tested => tested.found > limit)
   }
 }
 
-pub spec fn reached(known: Evidence) -> [Exposure] {
-  known.exposures.filter(exposure => not missed(exposure, exposure.cut))
+pub spec fn reached(evidence: Evidence) -> [Exposure] {
+  evidence.exposures.filter(exposure => not missed(exposure, exposure.cut))
 }
 
-spec fn in_season(known: Evidence, season_starts: [Day], cut: Day) -> [Exposure] {
-  known.exposures.filter(exposure => counts_in_season(exposure, season_starts, cut))
+spec fn in_season(evidence: Evidence, season_starts: [Day], cut: Day) -> [Exposure] {
+  evidence.exposures.filter(exposure => counts_in_season(exposure, season_starts, cut))
 }

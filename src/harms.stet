@@ -10,7 +10,7 @@ import ./verdicts { judge }
 import ./waiting { NeededTest }
 
 spec fn has_exposure(fruit: Fruit, ingredient: Text, exposure: Exposure) -> Bool {
-  fruit.by_ingredient.get(ingredient) is some(known) and known.exposures.has(exposure)
+  fruit.by_ingredient.get(ingredient) is some(evidence) and evidence.exposures.has(exposure)
 }
 
 spec fn was_exposed(exposure: Exposure) -> Bool {
@@ -72,10 +72,10 @@ pub proof fn refusals_can_be_checked(
   spec breach = blocker.breach
   claim has_grounds(blocker)
   claim any fruit in lot {
-    known = fruit.by_ingredient.get(blocker.ingredient) else Evidence {}
+    evidence = fruit.by_ingredient.get(blocker.ingredient) else Evidence {}
     fruit.harvest == blocker.harvest
-      and (every exposure in breach.exposures { known.exposures.has(exposure) })
-      and every tested in breach.results { known.results.has(tested) }
+      and (every exposure in breach.exposures { evidence.exposures.has(exposure) })
+      and every tested in breach.results { evidence.results.has(tested) }
   }
 
   prove every fruit in lot {
@@ -218,9 +218,9 @@ pub proof fn coarse_tests_prove_nothing(
 ) {
   require lot.has(fruit)
   require buyer.conditions.has(Condition { ingredient, rule: :residue(limit, testing) })
-  require fruit.by_ingredient.get(ingredient) is some(known)
-    and (every tested in known.results { tested.reporting_limit > limit })
-    and (testing == :always or any exposure in known.exposures { was_exposed(exposure) })
+  require fruit.by_ingredient.get(ingredient) is some(evidence)
+    and (every tested in evidence.results { tested.reporting_limit > limit })
+    and (testing == :always or any exposure in evidence.exposures { was_exposed(exposure) })
   require buyer.screen_days is none
     or every sample in archive.samples.get(ingredient) else [] { sample.reporting_limit > limit }
 
@@ -238,8 +238,8 @@ pub proof fn retesting_hides_nothing(
 ) {
   require lot.has(fruit)
   require buyer.conditions.has(Condition { ingredient, rule: :residue(limit, testing) })
-  require fruit.by_ingredient.get(ingredient) is some(known)
-    and any tested in known.results { tested.found > limit }
+  require fruit.by_ingredient.get(ingredient) is some(evidence)
+    and any tested in evidence.results { tested.found > limit }
 
   claim not judge(lot, buyer, archive).is_permitted()
 }

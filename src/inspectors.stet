@@ -196,7 +196,7 @@ fn Case.outlook(edit self, plantation: Plantation, buyer: Size, start: Day) -> O
   claim is_outlook(result, plantation.fruit_of(@harvest), plantation.buyers[buyer])
     and result.covers(start)
 
-  if @outlooks[buyer].first_where(known => known.covers(start)) is some(known) { return known }
+  if @outlooks[buyer].first_where(kept => kept.covers(start)) is some(kept) { return kept }
 
   if @alone.is_empty() { @alone.push(plantation.tracer.fruit(@harvest)) }
   outlook = Outlook(@alone, plantation.buyers[buyer], start)

@@ -132,7 +132,7 @@ pub proof fn banned_additive_never_ships(
     }
 
     prove gathering.is_exposure(
-      exposure, ingredient, offer.harvest, supplied, plantation.tracer.known,
+      exposure, ingredient, offer.harvest, supplied, plantation.tracer.catalog,
     )
   }
 
@@ -183,7 +183,7 @@ pub proof fn old_spray_is_never_listed(
         or fell_on_bunch(exposure, harvest, supplied))
   }
 
-  if gathering.is_exposure(exposure, ingredient, harvest, supplied, plantation.tracer.known)
+  if gathering.is_exposure(exposure, ingredient, harvest, supplied, plantation.tracer.catalog)
       and not acceptance.missed(exposure, exposure.cut) {
     exposure_fell_on_bunch(plantation, harvest, ingredient, exposure)
   }
@@ -329,7 +329,7 @@ pub proof fn screen_never_clears_worse_fruit(
   spec condition = limit_condition(plantation, offer, name, limit)
   term_is_known(plantation, offer, name, condition.rule)
   prove every fruit: Fruit {
-    if gathering.is_fruit_of(fruit, offer.harvest, supplied, plantation.tracer.known) {
+    if gathering.is_fruit_of(fruit, offer.harvest, supplied, plantation.tracer.catalog) {
       not acceptance.meets(fruit, condition, starts_of(offer))
         and not screening.is_screened(fruit, condition, offer.buyer.screen_days, plantation.archive)
     }
@@ -429,7 +429,7 @@ pub proof fn screen_never_outweighs_high_finding(
   spec condition = limit_condition(plantation, offer, name, limit)
   term_is_known(plantation, offer, name, condition.rule)
   prove every fruit: Fruit {
-    if gathering.is_fruit_of(fruit, offer.harvest, supplied, plantation.tracer.known) {
+    if gathering.is_fruit_of(fruit, offer.harvest, supplied, plantation.tracer.catalog) {
       not acceptance.meets(fruit, condition, starts_of(offer))
         and not screening.is_screened(fruit, condition, offer.buyer.screen_days, plantation.archive)
     }
@@ -499,7 +499,7 @@ pub proof fn too_many_uses_never_ship(
 
   prove terms.is_written(offer.buyer, name, :season_uses(limit))
   prove every fruit: Fruit {
-    if gathering.is_fruit_of(fruit, offer.harvest, supplied, plantation.tracer.known) {
+    if gathering.is_fruit_of(fruit, offer.harvest, supplied, plantation.tracer.catalog) {
       found = fruit.by_ingredient.get(listed_as(plantation, name)) else Evidence {}
       acceptance.season_uses(found, starts_of(offer), fruit.cut) > limit
     }
@@ -526,7 +526,7 @@ pub proof fn too_many_grams_never_ship(
 
   prove terms.is_written(offer.buyer, name, :season_grams(limit))
   prove every fruit: Fruit {
-    if gathering.is_fruit_of(fruit, offer.harvest, supplied, plantation.tracer.known) {
+    if gathering.is_fruit_of(fruit, offer.harvest, supplied, plantation.tracer.catalog) {
       found = fruit.by_ingredient.get(listed_as(plantation, name)) else Evidence {}
       acceptance.season_micrograms(found, starts_of(offer), fruit.cut) > limit.units
     }

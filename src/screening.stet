@@ -195,18 +195,18 @@ pub spec fn is_archive(
   archive: Archive,
   lab_tests: [LabTest],
   supplied: Records,
-  known: Catalog,
+  catalog: Catalog,
 ) -> Bool {
   opaque
 
   every ingredient: Text {
-    are_samples(samples_in(archive.samples, ingredient), ingredient, lab_tests, supplied, known)
+    are_samples(samples_in(archive.samples, ingredient), ingredient, lab_tests, supplied, catalog)
       and are_measurements(
         measurements_in(archive.measurements, ingredient),
         ingredient,
         lab_tests,
         supplied,
-        known,
+        catalog,
       )
   }
 }
@@ -228,13 +228,14 @@ pub spec fn are_samples(
   ingredient: Text,
   lab_tests: [LabTest],
   supplied: Records,
-  known: Catalog,
+  catalog: Catalog,
 ) -> Bool {
   none_is_missing = every harvest in supplied.harvests {
     every tested: LabResult {
-      if is_reported(tested, ingredient, harvest, lab_tests, known) and is_sole_and_washed(tested) {
+      if is_reported(tested, ingredient, harvest, lab_tests, catalog)
+          and is_sole_and_washed(tested) {
         any sample in samples {
-          is_sample(sample, tested, ingredient, harvest, supplied, known)
+          is_sample(sample, tested, ingredient, harvest, supplied, catalog)
         }
       }
     }
@@ -243,9 +244,9 @@ pub spec fn are_samples(
   none_is_missing and every sample in samples {
     any harvest in supplied.harvests {
       any tested: LabResult {
-        is_reported(tested, ingredient, harvest, lab_tests, known)
+        is_reported(tested, ingredient, harvest, lab_tests, catalog)
           and is_sole_and_washed(tested)
-          and is_sample(sample, tested, ingredient, harvest, supplied, known)
+          and is_sample(sample, tested, ingredient, harvest, supplied, catalog)
       }
     }
   }
@@ -261,7 +262,7 @@ pub spec fn is_sample(
   ingredient: Text,
   harvest: Harvest,
   supplied: Records,
-  known: Catalog,
+  catalog: Catalog,
 ) -> Bool {
   opaque
 
@@ -271,7 +272,7 @@ pub spec fn is_sample(
     and sample.cut == cut_of(harvest)
     and any found: Evidence {
       sample.load.exposures == found.exposures
-        and is_evidence(found, ingredient, harvest, supplied, known)
+        and is_evidence(found, ingredient, harvest, supplied, catalog)
     }
 }
 
@@ -280,12 +281,12 @@ pub spec fn are_measurements(
   ingredient: Text,
   lab_tests: [LabTest],
   supplied: Records,
-  known: Catalog,
+  catalog: Catalog,
 ) -> Bool {
   every measured: Measurement {
     measurements.has(measured) == any harvest in supplied.harvests {
       any tested: LabResult {
-        is_reported(tested, ingredient, harvest, lab_tests, known)
+        is_reported(tested, ingredient, harvest, lab_tests, catalog)
           and tested.found > 0
           and measured
             == Measurement { record: tested.record, cut: cut_of(harvest), found: tested.found }
@@ -299,7 +300,7 @@ pub spec fn is_reported(
   ingredient: Text,
   harvest: Harvest,
   lab_tests: [LabTest],
-  known: Catalog,
+  catalog: Catalog,
 ) -> Bool {
-  any lab_test in lab_tests { reports(lab_test, tested, ingredient, harvest.id, known) }
+  any lab_test in lab_tests { reports(lab_test, tested, ingredient, harvest.id, catalog) }
 }

@@ -51,8 +51,8 @@ pub fn untested(
 
   :residue(limit, testing) = condition.rule else return none
   ingredient = condition.ingredient
-  known = fruit.by_ingredient.get(ingredient) else no_evidence
-  if not blockers.lacks_only_test(known, limit, testing) { return none }
+  evidence = fruit.by_ingredient.get(ingredient) else no_evidence
+  if not blockers.lacks_only_test(evidence, limit, testing) { return none }
 
   excesses = filed(archive.measurements, ingredient).filter(measured => measured.found > limit)
   Untested {
@@ -60,8 +60,8 @@ pub fn untested(
     ingredient,
     limit,
     cut: fruit.cut,
-    load: Load(known.exposures),
-    reach: reach_of(fruit.cut, known.exposures, screen_days, excesses),
+    load: Load(evidence.exposures),
+    reach: reach_of(fruit.cut, evidence.exposures, screen_days, excesses),
   }
 }
 

@@ -13,15 +13,15 @@ pub spec fn is_history(
   block: Text,
   blocks: [Block],
   treatments: [Treatment],
-  known: Catalog,
+  catalog: Catalog,
 ) -> Bool {
   every ingredient: Text {
     are_sprays(
       sprays_in(history, ingredient),
-      treatments.filter(treatment => brings(treatment, ingredient, block, blocks, known)),
+      treatments.filter(treatment => brings(treatment, ingredient, block, blocks, catalog)),
       block,
       ingredient,
-      known,
+      catalog,
     )
   }
 }
@@ -35,11 +35,11 @@ pub spec fn are_sprays(
   treatments: [Treatment],
   block: Text,
   ingredient: Text,
-  known: Catalog,
+  catalog: Catalog,
 ) -> Bool {
   sprays.size == treatments.size and every index in 0..sprays.size {
     treatment = treatments[index]
-    known.strength(treatment.product, ingredient) is some(strength)
+    catalog.strength(treatment.product, ingredient) is some(strength)
       and sprays[index].record == treatment.id
       and is_source(sprays[index].source, treatment, names(treatment, block), strength)
   }
@@ -78,9 +78,9 @@ pub spec fn brings(
   ingredient: Text,
   block: Text,
   blocks: [Block],
-  known: Catalog,
+  catalog: Catalog,
 ) -> Bool {
-  known.strength(treatment.product, ingredient) is not none and reaches(treatment, block, blocks)
+  catalog.strength(treatment.product, ingredient) is not none and reaches(treatment, block, blocks)
 }
 
 pub spec fn reaches(treatment: Treatment, block: Text, blocks: [Block]) -> Bool {
@@ -145,8 +145,8 @@ pub spec fn do_overlap(one: Outline, other: Outline) -> Bool {
   one.overlaps(other)
 }
 
-pub spec fn has_listed_names(treatment: Treatment, blocks: [Block], known: Catalog) -> Bool {
-  known.lists(treatment.product) and every id in treatment.blocks { is_block(id, blocks) }
+pub spec fn has_listed_names(treatment: Treatment, blocks: [Block], catalog: Catalog) -> Bool {
+  catalog.lists(treatment.product) and every id in treatment.blocks { is_block(id, blocks) }
 }
 
 pub spec fn is_block(id: Text, blocks: [Block]) -> Bool {

@@ -4,21 +4,21 @@ import ./catalog { Catalog }
 import ./problems
 import ./records { BuyerTerms }
 
-pub fn buyers_from(all_terms: [BuyerTerms], known: Catalog) -> List<Buyer> {
-  claim if succeeds { are_buyers_for(result, all_terms, known) }
+pub fn buyers_from(all_terms: [BuyerTerms], catalog: Catalog) -> List<Buyer> {
+  claim if succeeds { are_buyers_for(result, all_terms, catalog) }
 
   problems.check_unique(:buyer, all_terms.map(terms => terms.name))
-  all_terms.map(terms => buyer_from(terms, known))
+  all_terms.map(terms => buyer_from(terms, catalog))
 }
 
-fn buyer_from(terms: BuyerTerms, known: Catalog) -> Buyer {
-  claim if succeeds { is_buyer_for(result, terms, known) }
+fn buyer_from(terms: BuyerTerms, catalog: Catalog) -> Buyer {
+  claim if succeeds { is_buyer_for(result, terms, catalog) }
 
   rules = written_rules(terms)
   var conditions = List<Condition>()
   for (name, rule) in rules {
     conditions.push_unique(Condition {
-      ingredient: known.ingredient(name, named_by: terms.name),
+      ingredient: catalog.ingredient(name, named_by: terms.name),
       rule,
     })
   }
@@ -44,18 +44,18 @@ fn written_rules(terms: BuyerTerms) -> List<(Text, Rule)> {
   bans + waits + uses + grams + residues
 }
 
-pub spec fn are_buyers_for(buyers: [Buyer], all_terms: [BuyerTerms], known: Catalog) -> Bool {
+pub spec fn are_buyers_for(buyers: [Buyer], all_terms: [BuyerTerms], catalog: Catalog) -> Bool {
   buyers.size == all_terms.size
     and buyers.all_distinct(buyer => buyer.name)
-    and every index, terms in all_terms { is_buyer_for(buyers[index], terms, known) }
+    and every index, terms in all_terms { is_buyer_for(buyers[index], terms, catalog) }
 }
 
 // Each term that's written down is a condition, and nothing else is.
-pub spec fn is_buyer_for(buyer: Buyer, terms: BuyerTerms, known: Catalog) -> Bool {
+pub spec fn is_buyer_for(buyer: Buyer, terms: BuyerTerms, catalog: Catalog) -> Bool {
   none_is_lost = every name: Text {
     every rule: Rule {
       if is_written(terms, name, rule) {
-        known.spelling(name) is some(ingredient)
+        catalog.spelling(name) is some(ingredient)
           and buyer.conditions.has(Condition { ingredient, rule })
       }
     }
@@ -63,7 +63,7 @@ pub spec fn is_buyer_for(buyer: Buyer, terms: BuyerTerms, known: Catalog) -> Boo
 
   none_is_made_up = every condition in buyer.conditions {
     any name: Text {
-      is_written(terms, name, condition.rule) and known.spelling(name) == condition.ingredient
+      is_written(terms, name, condition.rule) and catalog.spelling(name) == condition.ingredient
     }
   }
 

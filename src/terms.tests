@@ -21,7 +21,7 @@ test "a ban that's written twice is one condition" {
 
 test "a misspelled ban is refused, and so is a second buyer of the same name" {
   terms = BuyerTerms { name: "Hamburg", banned: ["zink"] }
-  known = Catalog(["zinc"], [])
-  expect buyers_from([terms], known) fails :unknown(:ingredient, "zink", "Hamburg")
-  expect buyers_from([terms, terms], known) fails :repeated(:buyer, "Hamburg")
+  catalog = Catalog(["zinc"], [])
+  expect buyers_from([terms], catalog) fails :unknown(:ingredient, "zink", "Hamburg")
+  expect buyers_from([terms, terms], catalog) fails :repeated(:buyer, "Hamburg")
 }

@@ -16,7 +16,7 @@ import ./washing
 // Every name in here has been checked, so looking one up can't fail.
 pub type Tracer {
   pub readonly supplied: ProofOnly<Records>,
-  pub readonly known: Catalog,
+  pub readonly catalog: Catalog,
   histories: Map<Text, History>,
   crops: Map<Text, Crop>,
   findings: Map<Text, List<Finding>>,  // by block
@@ -24,28 +24,28 @@ pub type Tracer {
   bunch_days: BunchDays?,
 }
   claim every id, history in @histories {
-    is_history(history, id, @supplied.blocks, @supplied.treatments, @known)
+    is_history(history, id, @supplied.blocks, @supplied.treatments, @catalog)
   }
   claim @supplied.harvests.all_distinct(harvest => harvest.id)
   claim are_crops(@crops, @supplied.harvests, @histories)
   claim every id, crop in @crops {
-    has_results(crop, id, @supplied.lab_tests, @supplied, @known)
+    has_results(crop, id, @supplied.lab_tests, @supplied, @catalog)
   }
-  claim has_findings(@findings, @supplied.lab_tests, @supplied, @known)
+  claim has_findings(@findings, @supplied.lab_tests, @supplied, @catalog)
   claim @bunch_days == @supplied.bunch_days
   claim @tank_log.entries == @supplied.tank_log
   claim @supplied.tank_log.all_distinct(entry => entry.id)
-  claim every entry in @supplied.tank_log { has_listed_names(entry, @crops, @known) }
+  claim every entry in @supplied.tank_log { has_listed_names(entry, @crops, @catalog) }
 
 // A harvest, apart from its washing. Each result is paired with its ingredient.
 type Crop { block: Text, cut: Day, results: List<(Text, LabResult)> = [] }
 
-pub fn Tracer.new(supplied: Records, take known: Catalog) -> Tracer {
+pub fn Tracer.new(supplied: Records, take catalog: Catalog) -> Tracer {
   claim if succeeds {
-    identical(result.supplied, supplied) and identical(result.known, known)
+    identical(result.supplied, supplied) and identical(result.catalog, catalog)
   }
 
-  claim if succeeds { gathering.has_listed_names(supplied, known) }
+  claim if succeeds { gathering.has_listed_names(supplied, catalog) }
   claim if succeeds { spraying.are_on_one_grid(supplied.blocks) }
   claim if succeeds { spraying.are_apart(supplied.blocks) }
 
@@ -56,7 +56,7 @@ pub fn Tracer.new(supplied: Records, take known: Catalog) -> Tracer {
   problems.check_unique(:record, ids)
   problems.check_unique(:harvest, supplied.harvests.map(harvest => harvest.id))
 
-  histories = fields.histories(supplied.blocks, supplied.treatments, known)
+  histories = fields.histories(supplied.blocks, supplied.treatments, catalog)
   tank_log = TankLog(supplied.tank_log)
   cuttings = Cuttings(supplied, tank_log)
   var crops = crops_of(supplied.harvests, histories), by_block = Map<Text, List<Finding>>()
@@ -65,25 +65,26 @@ pub fn Tracer.new(supplied: Records, take known: Catalog) -> Tracer {
 
     // Each crop has just the results of the tests so far, and those name nothing that isn't listed.
     invariant every id, crop in crops {
-      has_results(crop, id, supplied.lab_tests[..at], supplied, known)
+      has_results(crop, id, supplied.lab_tests[..at], supplied, catalog)
     }
 
     invariant every done in supplied.lab_tests[..at] {
-      gathering.has_listed_ingredients(done, known) and every id in done.harvests { crops.has(id) }
+      gathering.has_listed_ingredients(done, catalog)
+        and every id in done.harvests { crops.has(id) }
     }
 
-    invariant has_findings(by_block, supplied.lab_tests[..at], supplied, known)
+    invariant has_findings(by_block, supplied.lab_tests[..at], supplied, catalog)
 
     spec before = crops
-    results = results_of(lab_test, known)
+    results = results_of(lab_test, catalog)
     file_results(edit crops, lab_test, results)
-    found = cuttings.findings(lab_test, results, known)
+    found = cuttings.findings(lab_test, results, catalog)
     spec with_own = crops
     file_findings(edit crops, lab_test, found, cuttings)
     add_by_block(edit by_block, found)
 
     prove every id, crop in crops {
-      has_results(crop, id, supplied.lab_tests[..at + 1], supplied, known)
+      has_results(crop, id, supplied.lab_tests[..at + 1], supplied, catalog)
     } by {
       results_grow(
         before[id],
@@ -95,15 +96,15 @@ pub fn Tracer.new(supplied: Records, take known: Catalog) -> Tracer {
         results,
         found,
         supplied,
-        known,
+        catalog,
       )
     }
   }
 
-  check_tank_log(supplied, crops, known)
+  check_tank_log(supplied, crops, catalog)
   Tracer {
     supplied: proof_only(supplied),
-    known,
+    catalog,
     histories,
     crops,
     findings: by_block,
@@ -219,9 +220,9 @@ fn add_by_block(edit by_block: Map<Text, List<Finding>>, found: [Finding]) {
   }
 }
 
-pub fn results_of(lab_test: LabTest, known: Catalog) -> List<(Text, LabResult)> {
-  claim if succeeds { gathering.are_results_of(result, lab_test, known) }
-  claim if succeeds { gathering.has_listed_ingredients(lab_test, known) }
+pub fn results_of(lab_test: LabTest, catalog: Catalog) -> List<(Text, LabResult)> {
+  claim if succeeds { gathering.are_results_of(result, lab_test, catalog) }
+  claim if succeeds { gathering.has_listed_ingredients(lab_test, catalog) }
 
   is_pooled = lab_test.harvests.any(other => other != lab_test.harvests[0])
   var results = List<(Text, LabResult)>()
@@ -234,15 +235,15 @@ pub fn results_of(lab_test: LabTest, known: Catalog) -> List<(Text, LabResult)> 
       found: reading.found,
     }
 
-    results.push((known.ingredient(name, named_by: lab_test.id), tested))
+    results.push((catalog.ingredient(name, named_by: lab_test.id), tested))
   }
 
   results
 }
 
-fn check_tank_log(supplied: Records, crops: Map<Text, Crop>, known: Catalog) {
+fn check_tank_log(supplied: Records, crops: Map<Text, Crop>, catalog: Catalog) {
   claim if succeeds {
-    every entry in supplied.tank_log { has_listed_names(entry, crops, known) }
+    every entry in supplied.tank_log { has_listed_names(entry, crops, catalog) }
   }
 
   problems.check_unique(:tank, supplied.tanks)
@@ -256,7 +257,7 @@ fn check_tank_log(supplied: Records, crops: Map<Text, Crop>, known: Catalog) {
 
     match entry.event {
       :refill => {}
-      :add(product) => _ = known.contents(product, named_by: entry.id)
+      :add(product) => _ = catalog.contents(product, named_by: entry.id)
       :wash(harvests) => for harvest in harvests {
         crop = crops.get(harvest) else fail Problem.unknown(:harvest, harvest, entry.id)
         if entry.date.day_number() < crop.cut { fail Problem.washed_before_cut(entry.id, harvest) }
@@ -286,7 +287,7 @@ pub fn Tracer.cut(self, harvest: Str) -> Day {
 pub fn Tracer.fruit(self, harvest: Str) -> Fruit {
   require @has(harvest)
   claim every listed in @supplied.harvests {
-    if listed.id == harvest { is_fruit_of(result, listed, @supplied, @known) }
+    if listed.id == harvest { is_fruit_of(result, listed, @supplied, @catalog) }
   }
 
   crop = @crops[harvest]
@@ -342,7 +343,7 @@ pub fn Tracer.fruit(self, harvest: Str) -> Fruit {
           ingredient,
           listed,
           @supplied,
-          @known,
+          @catalog,
         )
       }
     }
@@ -488,7 +489,7 @@ fn Tracer.add_additive(
     )
   }
 
-  contents = @known.contents(addition.product, named_by: addition.record) catch _ {
+  contents = @catalog.contents(addition.product, named_by: addition.record) catch _ {
     panic("the tank log's products were checked")
   }
 

@@ -9,8 +9,8 @@ fn load(source: Str) -> Tracer {
 fn exposures(source: Str, harvest: Str, ingredient: Str) -> List<Text> {
   tracer = load(source)
   fruit = tracer.fruit(harvest)
-  known = fruit.by_ingredient.get(ingredient) else return []
-  known.exposures.map(exposure => "{exposure.record}/{exposure.carrier else "own"}")
+  evidence = fruit.by_ingredient.get(ingredient) else return []
+  evidence.exposures.map(exposure => "{exposure.record}/{exposure.carrier else "own"}")
 }
 
 test "a neighbor's spray drifts onto one harvest, and the water takes it to the next" {

@@ -57,66 +57,71 @@ fn next_chance_to_meet(fruit: Fruit, condition: Condition, season_starts: [Day],
     not acceptance.would_meet(fruit, condition, season_starts, skipped)
   }
 
-  known = fruit.by_ingredient.get(condition.ingredient) else no_evidence
+  evidence = fruit.by_ingredient.get(condition.ingredient) else no_evidence
   cut = max(fruit.cut, day)
   match condition.rule {
-    :ban => next_chance_to_be_untouched(known, day)
-    :waiting_period(days) => end_of_waiting_period(known, days, day)
-    :season_uses(limit) => if blockers.check_uses(known, season_starts, cut, limit) is none {
+    :ban => next_chance_to_be_untouched(evidence, day)
+    :waiting_period(days) => end_of_waiting_period(evidence, days, day)
+    :season_uses(limit) => if blockers.check_uses(evidence, season_starts, cut, limit) is none {
       day
     } else {
       next_season(season_starts, cut)
     }
-    :season_grams(limit) => if blockers.check_grams(known, season_starts, cut, limit) is none {
+    :season_grams(limit) => if blockers.check_grams(evidence, season_starts, cut, limit) is none {
       day
     } else {
       next_season(season_starts, cut)
     }
-    :residue(limit, testing) => next_chance_to_meet_limit(known, limit, testing, day)
+    :residue(limit, testing) => next_chance_to_meet_limit(evidence, limit, testing, day)
   }
 }
 
-fn next_chance_to_be_untouched(known: Evidence, day: Day) -> Day? {
-  if is_exposed(known, day) { return none }
-  if joins_finding(known, day) { Day.of(day + 1) } else { day }
+fn next_chance_to_be_untouched(evidence: Evidence, day: Day) -> Day? {
+  if is_exposed(evidence, day) { return none }
+  if joins_finding(evidence, day) { Day.of(day + 1) } else { day }
 }
 
-fn next_chance_to_meet_limit(known: Evidence, limit: Residue, testing: Testing, day: Day) -> Day? {
+fn next_chance_to_meet_limit(
+  evidence: Evidence,
+  limit: Residue,
+  testing: Testing,
+  day: Day,
+) -> Day? {
   // Nothing says how fast a residue fades, so no day is promised after a result over the limit.
-  if known.results.any(tested => tested.found > limit) { return none }
+  if evidence.results.any(tested => tested.found > limit) { return none }
 
   // Nor is one if the fruit would need a test, and none could be fine enough.
   if limit == 0 {
-    return if testing is :always { none } else { next_chance_to_be_untouched(known, day) }
+    return if testing is :always { none } else { next_chance_to_be_untouched(evidence, day) }
   }
 
-  joins_excess = known.later_findings.any(
+  joins_excess = evidence.later_findings.any(
     later => later.day == day and later.found > limit and not later.is_from_water
   )
   if joins_excess { Day.of(day + 1) } else { day }
 }
 
-fn calls_for_test(known: Evidence, testing: Testing, day: Day) -> Bool {
-  testing is :always or is_exposed(known, day) or joins_finding(known, day)
+fn calls_for_test(evidence: Evidence, testing: Testing, day: Day) -> Bool {
+  testing is :always or is_exposed(evidence, day) or joins_finding(evidence, day)
 }
 
-fn joins_finding(known: Evidence, day: Day) -> Bool {
-  known.later_findings.any(later => later.day == day)
+fn joins_finding(evidence: Evidence, day: Day) -> Bool {
+  evidence.later_findings.any(later => later.day == day)
 }
 
-fn is_exposed(known: Evidence, day: Day) -> Bool {
-  known.exposures.any(exposure => exposure.postponed(day).has_reached_fruit())
+fn is_exposed(evidence: Evidence, day: Day) -> Bool {
+  evidence.exposures.any(exposure => exposure.postponed(day).has_reached_fruit())
 }
 
-fn end_of_waiting_period(known: Evidence, days: Days, day: Day) -> Day? {
-  claim (result == day) == acceptance.has_waited(known, days, day)
+fn end_of_waiting_period(evidence: Evidence, days: Days, day: Day) -> Day? {
+  claim (result == day) == acceptance.has_waited(evidence, days, day)
   claim if result is some(next) { next >= day }
   claim every skipped in day..(result else last_day + 1) {
-    not acceptance.has_waited(known, days, skipped)
+    not acceptance.has_waited(evidence, days, skipped)
   }
 
   var next = day
-  for exposure in known.exposures {
+  for exposure in evidence.exposures {
     if blockers.is_too_recent(exposure.postponed(next), days) {
       treated = try exposure.field_day()  // An additive is just as fresh on any other day.
       next = try Day.of(treated + days)
@@ -162,13 +167,13 @@ fn lacks_test(fruit: Fruit, condition: Condition, day: Day) -> Bool {
   claim result == acceptance.would_lack_test(fruit, condition, day)
 
   :residue(limit, testing) = condition.rule else return false
-  known = fruit.by_ingredient.get(condition.ingredient) else no_evidence
-  if not calls_for_test(known, testing, day) { return false }
+  evidence = fruit.by_ingredient.get(condition.ingredient) else no_evidence
+  if not calls_for_test(evidence, testing, day) { return false }
 
   // A sample says nothing of fruit that's cut later, or that picks up more from a carrier that is.
-  picks_up_more = joins_finding(known, day)
-    or known.exposures.any(
+  picks_up_more = joins_finding(evidence, day)
+    or evidence.exposures.any(
       exposure => exposure.postponed(day).has_reached_fruit() and not exposure.has_reached_fruit()
     )
-  fruit.cut < day or picks_up_more or not blockers.has_fit_test(known, limit)
+  fruit.cut < day or picks_up_more or not blockers.has_fit_test(evidence, limit)
 }

@@ -12,7 +12,7 @@ spec fn has_samples(
       ingredient,
       lab_tests,
       tracer.supplied,
-      tracer.known,
+      tracer.catalog,
     )
   }
 }
@@ -28,7 +28,7 @@ spec fn has_measurements(
       ingredient,
       lab_tests,
       tracer.supplied,
-      tracer.known,
+      tracer.catalog,
     )
   }
 }
@@ -43,7 +43,7 @@ proof fn measurements_grow(
   tracer: Tracer,
 ) {
   require has_measurements(before, done, tracer)
-  require gathering.are_results_of(results, lab_test, tracer.known)
+  require gathering.are_results_of(results, lab_test, tracer.catalog)
   require are_cuts(cuts, lab_test, tracer.supplied)
   require every ingredient: Text {
     has_measured(
@@ -63,7 +63,7 @@ proof fn measurements_grow(
       ingredient,
       done + [lab_test],
       tracer.supplied,
-      tracer.known,
+      tracer.catalog,
     )
   }
 }
@@ -78,8 +78,8 @@ proof fn samples_grow(
   tracer: Tracer,
 ) {
   require has_samples(before, done, tracer)
-  require gathering.are_results_of(results, lab_test, tracer.known)
-  require is_sample_of(lab_test, fruit, tracer.supplied, tracer.known)
+  require gathering.are_results_of(results, lab_test, tracer.catalog)
+  require is_sample_of(lab_test, fruit, tracer.supplied, tracer.catalog)
   require every ingredient: Text {
     has_sampled(
       samples_in(before, ingredient),
@@ -98,7 +98,7 @@ proof fn samples_grow(
       ingredient,
       done + [lab_test],
       tracer.supplied,
-      tracer.known,
+      tracer.catalog,
     )
   } by {
     sample_list_grows(
@@ -110,7 +110,7 @@ proof fn samples_grow(
       results,
       fruit,
       tracer.supplied,
-      tracer.known,
+      tracer.catalog,
     )
   }
 }
@@ -136,12 +136,12 @@ spec fn are_cuts(cuts: [Day], lab_test: LabTest, supplied: Records) -> Bool {
 }
 
 // The test is of this fruit alone, after its wash.
-spec fn is_sample_of(lab_test: LabTest, fruit: Fruit, supplied: Records, known: Catalog) -> Bool {
+spec fn is_sample_of(lab_test: LabTest, fruit: Fruit, supplied: Records, catalog: Catalog) -> Bool {
   lab_test.stage == :after_wash
     and (every id in lab_test.harvests { id == lab_test.harvests[0] })
     and (any harvest in supplied.harvests { is_in(harvest, lab_test) })
     and every harvest in supplied.harvests {
-      if is_in(harvest, lab_test) { gathering.is_fruit_of(fruit, harvest, supplied, known) }
+      if is_in(harvest, lab_test) { gathering.is_fruit_of(fruit, harvest, supplied, catalog) }
     }
 }
 
@@ -173,14 +173,14 @@ proof fn reports_grow(
   done: [LabTest],
   lab_test: LabTest,
   results: [(Text, LabResult)],
-  known: Catalog,
+  catalog: Catalog,
 ) {
-  require gathering.are_results_of(results, lab_test, known)
+  require gathering.are_results_of(results, lab_test, catalog)
 
   claim every harvest: Harvest {
     every tested: LabResult {
-      screening.is_reported(tested, ingredient, harvest, done + [lab_test], known)
-        == (screening.is_reported(tested, ingredient, harvest, done, known)
+      screening.is_reported(tested, ingredient, harvest, done + [lab_test], catalog)
+        == (screening.is_reported(tested, ingredient, harvest, done, catalog)
           or (is_in(harvest, lab_test) and results.has((ingredient, tested))))
     }
   }
@@ -216,22 +216,22 @@ proof fn sample_list_grows(
   results: [(Text, LabResult)],
   fruit: Fruit,
   supplied: Records,
-  known: Catalog,
+  catalog: Catalog,
 ) {
-  require screening.are_samples(before, ingredient, done, supplied, known)
-  require gathering.are_results_of(results, lab_test, known)
+  require screening.are_samples(before, ingredient, done, supplied, catalog)
+  require gathering.are_results_of(results, lab_test, catalog)
   require has_sampled(before, after, ingredient, results, fruit)
-  require is_sample_of(lab_test, fruit, supplied, known)
+  require is_sample_of(lab_test, fruit, supplied, catalog)
 
-  claim screening.are_samples(after, ingredient, done + [lab_test], supplied, known)
+  claim screening.are_samples(after, ingredient, done + [lab_test], supplied, catalog)
 
-  reports_grow(ingredient, done, lab_test, results, known)
+  reports_grow(ingredient, done, lab_test, results, catalog)
 
   prove every harvest in supplied.harvests {
     every tested: LabResult {
       every sample in after {
         if is_in(harvest, lab_test) and is_from(sample, tested, ingredient, fruit) {
-          screening.is_sample(sample, tested, ingredient, harvest, supplied, known)
+          screening.is_sample(sample, tested, ingredient, harvest, supplied, catalog)
         }
       }
     }

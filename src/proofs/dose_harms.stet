@@ -11,7 +11,7 @@ proof fn screen_is_not_named(
   found: [Screen],
 ) {
   spec supplied = plantation.tracer.supplied
-  spec known = plantation.tracer.known
+  spec catalog = plantation.tracer.catalog
 
   require is_on_record(offer, supplied), supplied.harvests.has(sampled)
   require screen.harvest == offer.harvest.id, screen.sampled == sampled.id
@@ -27,8 +27,8 @@ proof fn screen_is_not_named(
     }
   } by {
     if screening.names_screen(screen, fruit, condition, buyer.screen_days, plantation.archive) {
-      prove gathering.is_fruit_of(fruit, offer.harvest, supplied, known)
-      prove known.spelling(screen.ingredient) == screen.ingredient
+      prove gathering.is_fruit_of(fruit, offer.harvest, supplied, catalog)
+      prove catalog.spelling(screen.ingredient) == screen.ingredient
       prove buyer.screen_days is not none
       no_sample_covers(plantation, offer.harvest, sampled, screen.ingredient, fruit)
     }
@@ -43,13 +43,13 @@ proof fn no_sample_covers(
   fruit: Fruit,
 ) {
   spec supplied = plantation.tracer.supplied
-  spec known = plantation.tracer.known
+  spec catalog = plantation.tracer.catalog
   spec own = fruit.by_ingredient.get(ingredient) else Evidence {}
   spec samples = screening.samples_in(plantation.archive.samples, ingredient)
 
-  require supplied.harvests.has(sampled), known.spelling(ingredient) == ingredient
-  require gathering.is_fruit_of(fruit, harvest, supplied, known)
-  require screening.is_archive(plantation.archive, supplied.lab_tests, supplied, known)
+  require supplied.harvests.has(sampled), catalog.spelling(ingredient) == ingredient
+  require gathering.is_fruit_of(fruit, harvest, supplied, catalog)
+  require screening.is_archive(plantation.archive, supplied.lab_tests, supplied, catalog)
   require got_more(harvest, sampled, ingredient, supplied)
 
   claim every sample in samples {
@@ -59,7 +59,7 @@ proof fn no_sample_covers(
   doses_are_on_record(plantation, harvest, ingredient, own)
   spray_is_on_record(plantation, harvest, ingredient, own)
   prove every found: Evidence {
-    if gathering.is_evidence(found, ingredient, sampled, supplied, known) {
+    if gathering.is_evidence(found, ingredient, sampled, supplied, catalog) {
       not screening.covers(found.exposures, own.exposures)
     }
   } by {
@@ -76,8 +76,8 @@ proof fn doses_are_on_record(
 ) {
   spec supplied = plantation.tracer.supplied
 
-  require plantation.tracer.known.spelling(ingredient) == ingredient
-  require gathering.is_evidence(found, ingredient, harvest, supplied, plantation.tracer.known)
+  require plantation.tracer.catalog.spelling(ingredient) == ingredient
+  require gathering.is_evidence(found, ingredient, harvest, supplied, plantation.tracer.catalog)
 
   claim every product in supplied.products {
     if on_label(product.name, ingredient, supplied) is not none {
@@ -101,8 +101,8 @@ proof fn entries_are_doses(
   spec log = supplied.tank_log
   spec entries = screening.entries_adding(product, found.exposures)
 
-  require plantation.tracer.known.strength(product, ingredient) is not none
-  require gathering.is_evidence(found, ingredient, harvest, supplied, plantation.tracer.known)
+  require plantation.tracer.catalog.strength(product, ingredient) is not none
+  require gathering.is_evidence(found, ingredient, harvest, supplied, plantation.tracer.catalog)
 
   claim entries.size == doses_of(product, harvest, log)
 
@@ -112,7 +112,7 @@ proof fn entries_are_doses(
     spec exposure = Exposure { record, source: :additive(product), cut: gathering.cut_of(harvest) }
     prove every other in found.exposures {
       if other.source == :additive(product) and other.record == record {
-        gathering.is_exposure(other, ingredient, harvest, supplied, plantation.tracer.known)
+        gathering.is_exposure(other, ingredient, harvest, supplied, plantation.tracer.catalog)
           and other.carrier is none
           and other == exposure
       }
@@ -134,10 +134,10 @@ proof fn spray_is_on_record(
   found: Evidence,
 ) {
   spec supplied = plantation.tracer.supplied
-  spec known = plantation.tracer.known
+  spec catalog = plantation.tracer.catalog
 
-  require known.spelling(ingredient) == ingredient
-  require gathering.is_evidence(found, ingredient, harvest, supplied, plantation.tracer.known)
+  require catalog.spelling(ingredient) == ingredient
+  require gathering.is_evidence(found, ingredient, harvest, supplied, plantation.tracer.catalog)
 
   claim screening.recent_micrograms(found.exposures) == supplied.treatments.sum(
     treatment => micrograms_lately(treatment, harvest, ingredient, supplied)
@@ -151,15 +151,17 @@ proof fn spray_is_on_record(
   }
 
   prove acceptance.season_micrograms(found, starts, cut) == supplied.treatments.sum(
-    treatment => gathering.micrograms_used(treatment, ingredient, harvest.block, starts, cut, known)
+    treatment => gathering.micrograms_used(
+      treatment, ingredient, harvest.block, starts, cut, catalog,
+    )
   )
 
   prove every treatment in supplied.treatments {
     micrograms_lately(treatment, harvest, ingredient, supplied)
-      == gathering.micrograms_used(treatment, ingredient, harvest.block, starts, cut, known)
+      == gathering.micrograms_used(treatment, ingredient, harvest.block, starts, cut, catalog)
   } by {
     label_is_known(plantation, treatment.product, ingredient)
-    if known.strength(treatment.product, ingredient) is not none {
+    if catalog.strength(treatment.product, ingredient) is not none {
       strength_is_on_label(plantation, treatment.product, ingredient)
     }
   }

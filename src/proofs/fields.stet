@@ -54,11 +54,11 @@ proof fn history_grows(
   done: [Treatment],
   treatment: Treatment,
   contents: Contents,
-  known: Catalog,
+  catalog: Catalog,
 ) {
-  require is_history(before, block, blocks, done, known)
+  require is_history(before, block, blocks, done, catalog)
   require every ingredient: Text {
-    contents.get(ingredient) == known.strength(treatment.product, ingredient)
+    contents.get(ingredient) == catalog.strength(treatment.product, ingredient)
   }
 
   require if reaches(treatment, block, blocks) {
@@ -67,5 +67,5 @@ proof fn history_grows(
     identical(after, before)
   }
 
-  claim is_history(after, block, blocks, done + [treatment], known)
+  claim is_history(after, block, blocks, done + [treatment], catalog)
 }

@@ -14,9 +14,9 @@ spec fn is_from(
   own: (Text, LabResult),
   lab_test: LabTest,
   supplied: Records,
-  known: Catalog,
+  catalog: Catalog,
 ) -> Bool {
-  gathering.first_sampled(lab_test, finding.cutting, own.0, supplied, known) is some(sampled)
+  gathering.first_sampled(lab_test, finding.cutting, own.0, supplied, catalog) is some(sampled)
     and own.1.found > 0
     and finding.ingredient == own.0
     and finding.tested == LabResult { ..own.1, found_in: sampled }
@@ -27,15 +27,16 @@ proof fn finding_is_exact(
   results: [(Text, LabResult)],
   lab_test: LabTest,
   supplied: Records,
-  known: Catalog,
+  catalog: Catalog,
 ) {
-  require gathering.are_results_of(results, lab_test, known)
+  require gathering.are_results_of(results, lab_test, catalog)
 
-  claim gathering.finds(lab_test, finding, supplied, known)
-    == any own in results { is_from(finding, own, lab_test, supplied, known) }
+  claim gathering.finds(lab_test, finding, supplied, catalog)
+    == any own in results { is_from(finding, own, lab_test, supplied, catalog) }
 
   spec tested = LabResult { ..finding.tested, found_in: none }
   prove results.has((finding.ingredient, tested)) == any name, reading in lab_test.results {
-    known.spelling(name) == finding.ingredient and tested == gathering.result_of(lab_test, reading)
+    catalog.spelling(name) == finding.ingredient
+      and tested == gathering.result_of(lab_test, reading)
   }
 }

@@ -2,7 +2,7 @@
 part of record_harms
 
 spec fn listed_as(plantation: Plantation, name: Text) -> Text {
-  plantation.tracer.known.spelling(name) else ""
+  plantation.tracer.catalog.spelling(name) else ""
 }
 
 spec fn starts_of(offer: Offer) -> [Day] {
@@ -12,7 +12,7 @@ spec fn starts_of(offer: Offer) -> [Day] {
 proof fn term_is_known(plantation: Plantation, offer: Offer, name: Text, rule: Rule) {
   require is_on_record(offer, plantation.tracer.supplied), terms.is_written(offer.buyer, name, rule)
 
-  claim plantation.tracer.known.spelling(name) is not none
+  claim plantation.tracer.catalog.spelling(name) is not none
   claim any buyer in plantation.buyers {
     buyer.name == offer.buyer.name
       and buyer.season_starts == starts_of(offer)
@@ -21,16 +21,16 @@ proof fn term_is_known(plantation: Plantation, offer: Offer, name: Text, rule: R
 }
 
 proof fn label_is_known(plantation: Plantation, product: Name, name: Text) {
-  spec known = plantation.tracer.known
+  spec catalog = plantation.tracer.catalog
 
-  require known.spelling(name) is not none
+  require catalog.spelling(name) is not none
 
   claim if on_label(product, name, plantation.tracer.supplied) is some(strength) {
-    known.strength(product, listed_as(plantation, name)) == strength
+    catalog.strength(product, listed_as(plantation, name)) == strength
   }
 
   prove every label: Text {
-    if key_of(label) == key_of(name) { known.spelling(label) == known.spelling(name) }
+    if key_of(label) == key_of(name) { catalog.spelling(label) == catalog.spelling(name) }
   }
 }
 
@@ -49,16 +49,16 @@ proof fn spray_is_exposure(
   sprayed: Harvest,
 ) {
   spec supplied = plantation.tracer.supplied
-  spec known = plantation.tracer.known
+  spec catalog = plantation.tracer.catalog
 
-  require is_on_record(offer, supplied), known.spelling(name) == ingredient
+  require is_on_record(offer, supplied), catalog.spelling(name) == ingredient
   require on_label(treatment.product, name, supplied) is not none
   require fell_on(treatment, sprayed, supplied),
     is_or_followed(offer.harvest, sprayed, supplied.tank_log)
   require sprayed == offer.harvest or was_hanging(treatment, sprayed, supplied)
 
   claim any exposure: Exposure {
-    gathering.is_exposure(exposure, ingredient, offer.harvest, supplied, known)
+    gathering.is_exposure(exposure, ingredient, offer.harvest, supplied, catalog)
       and exposure.cut == sprayed.date.day_number()
       and exposure.is_before_bunch != was_hanging(treatment, sprayed, supplied)
       and exposure.source is :treatment(day, _) | :drift(day, _)
@@ -76,7 +76,7 @@ proof fn spray_is_exposure(
   }
 
   prove every source: Source {
-    if known.strength(treatment.product, ingredient) is some(strength)
+    if catalog.strength(treatment.product, ingredient) is some(strength)
         and spraying.is_source(
           source,
           treatment,
@@ -88,7 +88,7 @@ proof fn spray_is_exposure(
         ingredient,
         offer.harvest,
         supplied,
-        known,
+        catalog,
       )
     }
   }
@@ -118,16 +118,16 @@ proof fn exposure_fell_on_bunch(
   exposure: Exposure,
 ) {
   spec supplied = plantation.tracer.supplied
-  spec known = plantation.tracer.known
+  spec catalog = plantation.tracer.catalog
 
   require supplied.harvests.has(harvest), exposure.source is :treatment(_, _) | :drift(_, _)
-  require gathering.is_exposure(exposure, ingredient, harvest, supplied, known),
+  require gathering.is_exposure(exposure, ingredient, harvest, supplied, catalog),
     not acceptance.missed(exposure, exposure.cut)
 
   claim fell_on_bunch(exposure, harvest, supplied)
 
   prove every sprayed in supplied.harvests {
-    if gathering.was_borne(exposure, ingredient, sprayed, supplied, known) {
+    if gathering.was_borne(exposure, ingredient, sprayed, supplied, catalog) {
       any treatment in supplied.treatments {
         treatment.id == exposure.record
           and fell_on(treatment, sprayed, supplied)
@@ -138,15 +138,15 @@ proof fn exposure_fell_on_bunch(
 }
 
 proof fn strength_is_on_label(plantation: Plantation, product: Name, name: Text) {
-  spec known = plantation.tracer.known
+  spec catalog = plantation.tracer.catalog
 
-  require known.spelling(name) is some(ingredient)
-    and known.strength(product, ingredient) is not none
+  require catalog.spelling(name) is some(ingredient)
+    and catalog.strength(product, ingredient) is not none
 
   claim on_label(product, name, plantation.tracer.supplied) is not none
 
   prove every label: Text {
-    if known.spelling(label) == known.spelling(name) { key_of(label) == key_of(name) }
+    if catalog.spelling(label) == catalog.spelling(name) { key_of(label) == key_of(name) }
   }
 }
 
@@ -157,41 +157,41 @@ proof fn finding_is_result(
   harvest: Harvest,
 ) {
   spec supplied = plantation.tracer.supplied
-  spec known = plantation.tracer.known
+  spec catalog = plantation.tracer.catalog
   spec ingredient = listed_as(plantation, name)
 
-  require known.spelling(name) is not none, key_of(finding.name) == key_of(name)
+  require catalog.spelling(name) is not none, key_of(finding.name) == key_of(name)
   require finding.amount > 0, is_in_cut_of(finding, harvest, supplied)
 
   claim any tested: LabResult {
-    gathering.is_result(tested, ingredient, harvest.id, supplied.lab_tests, supplied, known)
+    gathering.is_result(tested, ingredient, harvest.id, supplied.lab_tests, supplied, catalog)
       and tested.found == finding.amount
   }
 
   spec lab_test = finding.lab_test
   spec own = gathering.result_of(lab_test, lab_test.results[finding.name])
   spec cutting = Cutting { block: harvest.block, day: gathering.cut_of(harvest) }
-  prove known.spelling(finding.name) == ingredient
+  prove catalog.spelling(finding.name) == ingredient
 
   // A harvest that was in the sample has the result as its own.
   if every sampled in lab_test.harvests { sampled != harvest.id } {
     prove every entry in supplied.tank_log {
       if lab_test.stage != :before_wash and entry.event is :add(product) {
-        known.strength(product, ingredient) is none
+        catalog.strength(product, ingredient) is none
       }
     } by {
-      if entry.event is :add(product) and known.strength(product, ingredient) is not none {
+      if entry.event is :add(product) and catalog.strength(product, ingredient) is not none {
         strength_is_on_label(plantation, product, finding.name)
       }
     }
 
     prove gathering.stands_for(
-      finding.sampled.id, cutting, lab_test.stage, ingredient, supplied, known,
+      finding.sampled.id, cutting, lab_test.stage, ingredient, supplied, catalog,
     )
-    spec found_in = gathering.first_sampled(lab_test, cutting, ingredient, supplied, known)
+    spec found_in = gathering.first_sampled(lab_test, cutting, ingredient, supplied, catalog)
     spec tested = LabResult { ..own, found_in }
-    prove gathering.finds(lab_test, Finding { cutting, ingredient, tested }, supplied, known)
-    prove gathering.is_result(tested, ingredient, harvest.id, supplied.lab_tests, supplied, known)
+    prove gathering.finds(lab_test, Finding { cutting, ingredient, tested }, supplied, catalog)
+    prove gathering.is_result(tested, ingredient, harvest.id, supplied.lab_tests, supplied, catalog)
   }
 }
 
@@ -203,16 +203,16 @@ proof fn finding_is_exposure(
   tainted: Harvest,
 ) {
   spec supplied = plantation.tracer.supplied
-  spec known = plantation.tracer.known
+  spec catalog = plantation.tracer.catalog
   spec ingredient = listed_as(plantation, name)
 
-  require is_on_record(offer, supplied), known.spelling(name) is not none
+  require is_on_record(offer, supplied), catalog.spelling(name) is not none
   require key_of(finding.name) == key_of(name), finding.amount > 0
   require is_in_cut_of(finding, tainted, supplied),
     is_or_followed(offer.harvest, tainted, supplied.tank_log)
 
   claim any exposure: Exposure {
-    gathering.is_exposure(exposure, ingredient, offer.harvest, supplied, known)
+    gathering.is_exposure(exposure, ingredient, offer.harvest, supplied, catalog)
       and exposure.source is :detection(_)
   }
 
@@ -227,7 +227,7 @@ proof fn finding_is_exposure(
 
   spec carrier: Text? = if tainted == offer.harvest { none } else { tainted.id }
   prove every tested: LabResult {
-    if gathering.is_result(tested, ingredient, tainted.id, supplied.lab_tests, supplied, known)
+    if gathering.is_result(tested, ingredient, tainted.id, supplied.lab_tests, supplied, catalog)
         and tested.found > 0 {
       exposure = Exposure {
         record: tested.record,
@@ -236,23 +236,23 @@ proof fn finding_is_exposure(
         cut: gathering.cut_of(tainted),
       }
 
-      gathering.is_exposure(exposure, ingredient, offer.harvest, supplied, known)
+      gathering.is_exposure(exposure, ingredient, offer.harvest, supplied, catalog)
     }
   }
 }
 
 proof fn totals_are_no_less(plantation: Plantation, offer: Offer, name: Text) {
   spec supplied = plantation.tracer.supplied
-  spec known = plantation.tracer.known
+  spec catalog = plantation.tracer.catalog
   spec ingredient = listed_as(plantation, name)
   spec block = offer.harvest.block
   spec cut = gathering.cut_of(offer.harvest)
 
-  require known.spelling(name) is not none
+  require catalog.spelling(name) is not none
 
   claim supplied.treatments.count(treatment => is_counted(treatment, offer, name, supplied))
     <= supplied.treatments.count(
-      treatment => gathering.is_use(treatment, ingredient, block, starts_of(offer), cut, known)
+      treatment => gathering.is_use(treatment, ingredient, block, starts_of(offer), cut, catalog)
     )
   claim supplied.treatments.sum(treatment => micrograms_counted(treatment, offer, name, supplied))
     <= supplied.treatments.sum(
@@ -262,15 +262,15 @@ proof fn totals_are_no_less(plantation: Plantation, offer: Offer, name: Text) {
         block,
         starts_of(offer),
         cut,
-        known,
+        catalog,
       )
     )
 
   prove every treatment in supplied.treatments {
     (not is_counted(treatment, offer, name, supplied)
-        or gathering.is_use(treatment, ingredient, block, starts_of(offer), cut, known))
+        or gathering.is_use(treatment, ingredient, block, starts_of(offer), cut, catalog))
       and micrograms_counted(treatment, offer, name, supplied)
-        <= gathering.micrograms_used(treatment, ingredient, block, starts_of(offer), cut, known)
+        <= gathering.micrograms_used(treatment, ingredient, block, starts_of(offer), cut, catalog)
   } by {
     label_is_known(plantation, treatment.product, name)
   }
@@ -278,12 +278,12 @@ proof fn totals_are_no_less(plantation: Plantation, offer: Offer, name: Text) {
 
 proof fn fruit_has_totals(plantation: Plantation, offer: Offer, name: Text, fruit: Fruit) {
   spec supplied = plantation.tracer.supplied
-  spec known = plantation.tracer.known
+  spec catalog = plantation.tracer.catalog
   spec ingredient = listed_as(plantation, name)
   spec found = fruit.by_ingredient.get(ingredient) else Evidence {}
 
-  require known.spelling(name) is not none,
-    gathering.is_fruit_of(fruit, offer.harvest, supplied, known)
+  require catalog.spelling(name) is not none,
+    gathering.is_fruit_of(fruit, offer.harvest, supplied, catalog)
 
   claim supplied.treatments.count(treatment => is_counted(treatment, offer, name, supplied))
     <= acceptance.season_uses(found, starts_of(offer), fruit.cut)
@@ -292,12 +292,12 @@ proof fn fruit_has_totals(plantation: Plantation, offer: Offer, name: Text, frui
 
   totals_are_no_less(plantation, offer, name)
   prove fruit.cut == gathering.cut_of(offer.harvest)
-  prove gathering.has_totals(found, ingredient, offer.harvest.block, supplied.treatments, known)
+  prove gathering.has_totals(found, ingredient, offer.harvest.block, supplied.treatments, catalog)
   spec starts = starts_of(offer)
   prove starts.size == offer.buyer.season_starts.size
   prove acceptance.season_micrograms(found, starts, fruit.cut) == supplied.treatments.sum(
     treatment => gathering.micrograms_used(
-      treatment, ingredient, offer.harvest.block, starts, fruit.cut, known,
+      treatment, ingredient, offer.harvest.block, starts, fruit.cut, catalog,
     )
   )
 }
@@ -309,7 +309,7 @@ proof fn breach_refuses(plantation: Plantation, offer: Offer, name: Text, rule: 
 
   require is_on_record(offer, supplied), terms.is_written(offer.buyer, name, rule)
   require every fruit: Fruit {
-    if gathering.is_fruit_of(fruit, offer.harvest, supplied, plantation.tracer.known) {
+    if gathering.is_fruit_of(fruit, offer.harvest, supplied, plantation.tracer.catalog) {
       not acceptance.meets(fruit, condition, starts_of(offer))
         and not screening.is_screened(fruit, condition, offer.buyer.screen_days, plantation.archive)
     }

@@ -21,7 +21,7 @@ proof fn untested_fruit_has_no_test(
   spec found = fruit.by_ingredient.get(listed_as(plantation, name)) else Evidence {}
 
   require is_untested(offer, name, limit, supplied)
-  require gathering.is_fruit_of(fruit, offer.harvest, supplied, plantation.tracer.known)
+  require gathering.is_fruit_of(fruit, offer.harvest, supplied, plantation.tracer.catalog)
 
   claim every tested in found.results { tested.found_in is not none }
 
@@ -32,7 +32,7 @@ proof fn untested_fruit_has_no_test(
       offer.harvest.id,
       supplied.lab_tests,
       supplied,
-      plantation.tracer.known,
+      plantation.tracer.catalog,
     )
   }
 }
@@ -45,15 +45,15 @@ proof fn screen_is_on_record(
   fruit: Fruit,
 ) {
   spec supplied = plantation.tracer.supplied
-  spec known = plantation.tracer.known
+  spec catalog = plantation.tracer.catalog
   spec ingredient = listed_as(plantation, name)
   spec condition = limit_condition(plantation, offer, name, limit)
 
   require is_untested(offer, name, limit, supplied)
-  require gathering.is_fruit_of(fruit, offer.harvest, supplied, known)
+  require gathering.is_fruit_of(fruit, offer.harvest, supplied, catalog)
   require screening.is_screened(fruit, condition, offer.buyer.screen_days, plantation.archive)
 
-  claim screening.is_archive(plantation.archive, supplied.lab_tests, supplied, known)
+  claim screening.is_archive(plantation.archive, supplied.lab_tests, supplied, catalog)
   claim any sampled in supplied.harvests {
     was_sampled_lately(sampled, offer, supplied)
       and screening.may_be_cut_on(
@@ -78,8 +78,8 @@ proof fn screen_is_on_record(
         if screening.is_screen(
           sample, fruit, condition, offer.buyer.screen_days, plantation.archive,
         )
-            and screening.is_reported(tested, ingredient, sampled, supplied.lab_tests, known)
-            and screening.is_sample(sample, tested, ingredient, sampled, supplied, known) {
+            and screening.is_reported(tested, ingredient, sampled, supplied.lab_tests, catalog)
+            and screening.is_sample(sample, tested, ingredient, sampled, supplied, catalog) {
           was_sampled_lately(sampled, offer, supplied)
             and sample.cut == gathering.cut_of(sampled)
             and every exposure in screening.exposures_to(fruit, condition) {
@@ -96,7 +96,7 @@ proof fn screen_is_on_record(
 spec fn has_match(sampled: Harvest, dose: Dose, ingredient: Text, plantation: Plantation) -> Bool {
   any exposure: Exposure {
     gathering.is_exposure(
-      exposure, ingredient, sampled, plantation.tracer.supplied, plantation.tracer.known,
+      exposure, ingredient, sampled, plantation.tracer.supplied, plantation.tracer.catalog,
     )
       and screening.dose_of(exposure) is some(its)
       and screening.matches(its, dose)
@@ -125,16 +125,16 @@ proof fn spray_gives_dose(
   harvest: Harvest,
 ) {
   spec supplied = plantation.tracer.supplied
-  spec known = plantation.tracer.known
+  spec catalog = plantation.tracer.catalog
   spec ingredient = listed_as(plantation, name)
 
-  require known.spelling(name) is not none
+  require catalog.spelling(name) is not none
   require on_label(treatment.product, name, supplied) is not none,
     fell_on(treatment, harvest, supplied)
   require was_hanging(treatment, harvest, supplied)
 
   claim any exposure: Exposure {
-    gathering.is_exposure(exposure, ingredient, harvest, supplied, known)
+    gathering.is_exposure(exposure, ingredient, harvest, supplied, catalog)
       and screening.dose_of(exposure) is some(dose)
       and is_dose(dose, treatment, harvest, name, supplied)
   }
@@ -142,7 +142,7 @@ proof fn spray_gives_dose(
   label_is_known(plantation, treatment.product, name)
   plantation.tracer.has_source(treatment, harvest, ingredient)
   prove every source: Source {
-    if known.strength(treatment.product, ingredient) is some(strength)
+    if catalog.strength(treatment.product, ingredient) is some(strength)
         and spraying.is_source(
           source,
           treatment,
@@ -150,7 +150,7 @@ proof fn spray_gives_dose(
           strength,
         ) {
       exposure = exposure_of(treatment, source, harvest, harvest, supplied)
-      gathering.is_exposure(exposure, ingredient, harvest, supplied, known)
+      gathering.is_exposure(exposure, ingredient, harvest, supplied, catalog)
         and screening.dose_of(exposure) is some(dose)
         and is_dose(dose, treatment, harvest, name, supplied)
     }
@@ -165,19 +165,19 @@ proof fn dose_is_from_spray(
   dose: Dose,
 ) {
   spec supplied = plantation.tracer.supplied
-  spec known = plantation.tracer.known
+  spec catalog = plantation.tracer.catalog
   spec ingredient = listed_as(plantation, name)
 
-  require known.spelling(name) is not none, supplied.harvests.has(harvest)
-  require gathering.is_exposure(exposure, ingredient, harvest, supplied, known)
+  require catalog.spelling(name) is not none, supplied.harvests.has(harvest)
+  require gathering.is_exposure(exposure, ingredient, harvest, supplied, catalog)
   require screening.dose_of(exposure) == dose, dose.route != :wash_water
 
   claim any treatment in supplied.treatments { is_dose(dose, treatment, harvest, name, supplied) }
 
   prove exposure.cut == harvest.date.day_number()
-    and gathering.was_sprayed(exposure, ingredient, harvest.block, supplied, known)
+    and gathering.was_sprayed(exposure, ingredient, harvest.block, supplied, catalog)
   prove every treatment in supplied.treatments {
-    if known.strength(treatment.product, ingredient) is some(strength)
+    if catalog.strength(treatment.product, ingredient) is some(strength)
         and spraying.reaches(treatment, harvest.block, supplied.blocks)
         and spraying.is_source(
           exposure.source,
@@ -189,7 +189,7 @@ proof fn dose_is_from_spray(
     }
   } by {
     label_is_known(plantation, treatment.product, name)
-    if known.strength(treatment.product, ingredient) is not none {
+    if catalog.strength(treatment.product, ingredient) is not none {
       strength_is_on_label(plantation, treatment.product, name)
     }
   }
@@ -204,12 +204,12 @@ proof fn sprayed_fruit_is_unscreened(
   fruit: Fruit,
 ) {
   spec supplied = plantation.tracer.supplied
-  spec known = plantation.tracer.known
+  spec catalog = plantation.tracer.catalog
   spec ingredient = listed_as(plantation, name)
   spec condition = limit_condition(plantation, offer, name, limit)
 
-  require is_untested(offer, name, limit, supplied), known.spelling(name) is not none
-  require gathering.is_fruit_of(fruit, offer.harvest, supplied, known)
+  require is_untested(offer, name, limit, supplied), catalog.spelling(name) is not none
+  require gathering.is_fruit_of(fruit, offer.harvest, supplied, catalog)
   require on_label(treatment.product, name, supplied) is not none,
     fell_on(treatment, offer.harvest, supplied)
   require was_hanging(treatment, offer.harvest, supplied)
@@ -232,7 +232,7 @@ proof fn sprayed_fruit_is_unscreened(
         every exposure: Exposure {
           if was_sampled_lately(sampled, offer, supplied)
               and is_dose(dose, treatment, offer.harvest, name, supplied)
-              and gathering.is_exposure(exposure, ingredient, sampled, supplied, known)
+              and gathering.is_exposure(exposure, ingredient, sampled, supplied, catalog)
               and screening.dose_of(exposure) is some(its) {
             not screening.matches(its, dose)
           }
@@ -255,12 +255,12 @@ proof fn suspect_fruit_is_unscreened(
   fruit: Fruit,
 ) {
   spec supplied = plantation.tracer.supplied
-  spec known = plantation.tracer.known
+  spec catalog = plantation.tracer.catalog
   spec ingredient = listed_as(plantation, name)
   spec condition = limit_condition(plantation, offer, name, limit)
 
-  require is_untested(offer, name, limit, supplied), known.spelling(name) is not none
-  require gathering.is_fruit_of(fruit, offer.harvest, supplied, known)
+  require is_untested(offer, name, limit, supplied), catalog.spelling(name) is not none
+  require gathering.is_fruit_of(fruit, offer.harvest, supplied, catalog)
   require key_of(finding.name) == key_of(name), finding.amount > limit, was_found(finding, supplied)
   require is_or_followed(offer.harvest, finding.sampled, supplied.tank_log)
     or is_since_last_sample(finding, offer, supplied)
@@ -271,8 +271,8 @@ proof fn suspect_fruit_is_unscreened(
   spec tested = gathering.result_of(lab_test, lab_test.results[finding.name])
   spec cut = gathering.cut_of(finding.sampled)
   spec measured = Measurement { record: lab_test.id, cut, found: finding.amount }
-  prove known.spelling(finding.name) == ingredient
-  prove screening.is_reported(tested, ingredient, finding.sampled, supplied.lab_tests, known)
+  prove catalog.spelling(finding.name) == ingredient
+  prove screening.is_reported(tested, ingredient, finding.sampled, supplied.lab_tests, catalog)
   prove fruit.cut == offer.harvest.date.day_number()
   if is_or_followed(offer.harvest, finding.sampled, supplied.tank_log) {
     prove every position in 0..supplied.tank_log.size {
@@ -291,9 +291,9 @@ proof fn suspect_fruit_is_unscreened(
     }
 
     prove gathering.is_result(
-      tested, ingredient, finding.sampled.id, supplied.lab_tests, supplied, known,
+      tested, ingredient, finding.sampled.id, supplied.lab_tests, supplied, catalog,
     )
-    prove gathering.is_exposure(exposure, ingredient, offer.harvest, supplied, known)
+    prove gathering.is_exposure(exposure, ingredient, offer.harvest, supplied, catalog)
     prove screening.exposures_to(fruit, condition).has(exposure)
   }
 

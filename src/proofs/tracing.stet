@@ -17,10 +17,10 @@ spec fn are_crops(
     }
 }
 
-spec fn has_listed_names(entry: TankEntry, crops: Map<Text, Crop>, known: Catalog) -> Bool {
+spec fn has_listed_names(entry: TankEntry, crops: Map<Text, Crop>, catalog: Catalog) -> Bool {
   match entry.event {
     :refill => true
-    :add(product) => known.lists(product)
+    :add(product) => catalog.lists(product)
     :wash(harvests) => every harvest in harvests { crops.has(harvest) }
   }
 }
@@ -30,12 +30,12 @@ spec fn has_results(
   harvest: Text,
   lab_tests: [LabTest],
   supplied: Records,
-  known: Catalog,
+  catalog: Catalog,
 ) -> Bool {
   every ingredient: Text {
     every tested: LabResult {
       crop.results.has((ingredient, tested))
-        == is_result(tested, ingredient, harvest, lab_tests, supplied, known)
+        == is_result(tested, ingredient, harvest, lab_tests, supplied, catalog)
     }
   }
 }
@@ -78,24 +78,24 @@ proof fn results_grow(
   results: [(Text, LabResult)],
   found: [Finding],
   supplied: Records,
-  known: Catalog,
+  catalog: Catalog,
 ) {
-  require has_results(before, harvest, done, supplied, known)
-  require gathering.are_results_of(results, lab_test, known)
+  require has_results(before, harvest, done, supplied, catalog)
+  require gathering.are_results_of(results, lab_test, catalog)
   require every finding: Finding {
-    found.has(finding) == gathering.finds(lab_test, finding, supplied, known)
+    found.has(finding) == gathering.finds(lab_test, finding, supplied, catalog)
   }
 
   require has_filed(before, with_own, if is_sampled(harvest, lab_test) { results } else { [] })
   require has_shared(with_own, after, harvest, lab_test, found, supplied.harvests)
 
-  claim has_results(after, harvest, done + [lab_test], supplied, known)
+  claim has_results(after, harvest, done + [lab_test], supplied, catalog)
 
   prove every ingredient: Text {
     every tested: LabResult {
       with_own.results.has((ingredient, tested))
         == (before.results.has((ingredient, tested))
-          or reports(lab_test, tested, ingredient, harvest, known))
+          or reports(lab_test, tested, ingredient, harvest, catalog))
     }
   }
 }
@@ -108,7 +108,7 @@ spec fn has_findings(
   by_block: Map<Text, List<Finding>>,
   lab_tests: [LabTest],
   supplied: Records,
-  known: Catalog,
+  catalog: Catalog,
 ) -> Bool {
   opaque
 
@@ -116,7 +116,7 @@ spec fn has_findings(
     every finding: Finding {
       findings_on(by_block, block).has(finding)
         == (finding.cutting.block == block
-          and gathering.is_finding(finding, lab_tests, supplied, known))
+          and gathering.is_finding(finding, lab_tests, supplied, catalog))
     }
   }
 }
@@ -214,7 +214,7 @@ spec fn Tracer.brought_by(self, carrier: Text, ingredient: Text) -> [Exposure] {
 
 spec fn Tracer.added(self, additions: [Addition], ingredient: Text, cut: Day) -> [Exposure] {
   additions
-    .filter(addition => @known.strength(addition.product, ingredient) is not none)
+    .filter(addition => @catalog.strength(addition.product, ingredient) is not none)
     .map(addition => Exposure { record: addition.record, source: :additive(addition.product), cut })
 }
 
@@ -249,7 +249,7 @@ proof fn gathers_all(
       found.results.has(tested) == crop.results.has((ingredient, tested))
     }
 
-  claim gathering.is_evidence(found, ingredient, harvest, supplied, tracer.known)
+  claim gathering.is_evidence(found, ingredient, harvest, supplied, tracer.catalog)
 
   spec its = tracer.crops[harvest.id]
   spec carried = tracer.carried(carriers, ingredient)
@@ -259,7 +259,7 @@ proof fn gathers_all(
   prove every exposure: Exposure {
     added.has(exposure)
       == (exposure.carrier is none
-        and gathering.was_added(exposure, ingredient, harvest, supplied, tracer.known))
+        and gathering.was_added(exposure, ingredient, harvest, supplied, tracer.catalog))
   } by {
     prove every product: Text {
       additions.has(Addition { record: exposure.record, product })
@@ -275,17 +275,17 @@ proof fn gathers_all(
   prove every starts: List<Day> {
     every cut: Day {
       acceptance.season_uses(found, starts, cut) == supplied.treatments.count(
-        treatment => gathering.is_use(treatment, ingredient, its.block, starts, cut, tracer.known)
+        treatment => gathering.is_use(treatment, ingredient, its.block, starts, cut, tracer.catalog)
       )
         and acceptance.season_micrograms(found, starts, cut) == supplied.treatments.sum(
           treatment => gathering.micrograms_used(
-            treatment, ingredient, its.block, starts, cut, tracer.known,
+            treatment, ingredient, its.block, starts, cut, tracer.catalog,
           )
         )
     }
   } by {
     totals_are_exact(
-      found, sprays, its.cut, rest, ingredient, its.block, supplied, tracer.known, starts, cut,
+      found, sprays, its.cut, rest, ingredient, its.block, supplied, tracer.catalog, starts, cut,
     )
   }
 }
@@ -297,7 +297,7 @@ proof fn borne_is_exact(tracer: Tracer, harvest: Harvest, ingredient: Text, carr
     tracer.borne(crop, ingredient, carrier).has(exposure)
       == (exposure.carrier == carrier
         and (carrier is none or not exposure.is_before_bunch)
-        and was_borne(exposure, ingredient, harvest, tracer.supplied, tracer.known))
+        and was_borne(exposure, ingredient, harvest, tracer.supplied, tracer.catalog))
   }
 
   spec its = tracer.crops[harvest.id]
@@ -306,12 +306,14 @@ proof fn borne_is_exact(tracer: Tracer, harvest: Harvest, ingredient: Text, carr
     tracer.borne(its, ingredient, carrier).has(exposure)
       == (exposure.carrier == carrier
         and (carrier is none or not exposure.is_before_bunch)
-        and was_borne(exposure, ingredient, harvest, tracer.supplied, tracer.known))
+        and was_borne(exposure, ingredient, harvest, tracer.supplied, tracer.catalog))
   } by {
     sprayed_is_exact(
-      exposure, sprays, its.cut, carrier, ingredient, its.block, tracer.supplied, tracer.known,
+      exposure, sprays, its.cut, carrier, ingredient, its.block, tracer.supplied, tracer.catalog,
     )
-    detected_is_exact(exposure, its, carrier, ingredient, harvest.id, tracer.supplied, tracer.known)
+    detected_is_exact(
+      exposure, its, carrier, ingredient, harvest.id, tracer.supplied, tracer.catalog,
+    )
   }
 }
 
@@ -323,20 +325,20 @@ proof fn sprayed_is_exact(
   ingredient: Text,
   block: Text,
   supplied: Records,
-  known: Catalog,
+  catalog: Catalog,
 ) {
   spec reaching = supplied.treatments.filter(
-    treatment => spraying.brings(treatment, ingredient, block, supplied.blocks, known)
+    treatment => spraying.brings(treatment, ingredient, block, supplied.blocks, catalog)
   )
 
-  require spraying.are_sprays(sprays, reaching, block, ingredient, known)
+  require spraying.are_sprays(sprays, reaching, block, ingredient, catalog)
 
   claim sprayed(sprays, cut, carrier, supplied.bunch_days).has(exposure)
     == (exposure.carrier == carrier
       and exposure.cut == cut
       and exposure.is_before_bunch == gathering.is_old(exposure.source, cut, supplied.bunch_days)
       and (carrier is none or not exposure.is_before_bunch)
-      and gathering.was_sprayed(exposure, ingredient, block, supplied, known))
+      and gathering.was_sprayed(exposure, ingredient, block, supplied, catalog))
 }
 
 proof fn detected_is_exact(
@@ -346,15 +348,15 @@ proof fn detected_is_exact(
   ingredient: Text,
   harvest: Text,
   supplied: Records,
-  known: Catalog,
+  catalog: Catalog,
 ) {
-  require has_results(crop, harvest, supplied.lab_tests, supplied, known)
+  require has_results(crop, harvest, supplied.lab_tests, supplied, catalog)
 
   claim detected(crop.results, ingredient, crop.cut, carrier).has(exposure)
     == (exposure.carrier == carrier
       and exposure.cut == crop.cut
       and not exposure.is_before_bunch
-      and gathering.was_detected(exposure, ingredient, harvest, supplied, known))
+      and gathering.was_detected(exposure, ingredient, harvest, supplied, catalog))
 }
 
 proof fn carried_is_exact(tracer: Tracer, carriers: [Str], ingredient: Text) {
@@ -365,7 +367,7 @@ proof fn carried_is_exact(tracer: Tracer, carriers: [Str], ingredient: Text) {
         and not exposure.is_before_bunch
         and any other in tracer.supplied.harvests {
           other.id == carrier
-            and was_borne(exposure, ingredient, other, tracer.supplied, tracer.known)
+            and was_borne(exposure, ingredient, other, tracer.supplied, tracer.catalog)
         })
   }
 
@@ -374,7 +376,7 @@ proof fn carried_is_exact(tracer: Tracer, carriers: [Str], ingredient: Text) {
       tracer.brought_by(other.id, ingredient).has(exposure)
         == (exposure.carrier == other.id
           and not exposure.is_before_bunch
-          and was_borne(exposure, ingredient, other, tracer.supplied, tracer.known))
+          and was_borne(exposure, ingredient, other, tracer.supplied, tracer.catalog))
     }
   } by {
     borne_is_exact(tracer, other, ingredient, other.id)
@@ -399,7 +401,7 @@ proof fn later_findings_are_exact(
 
   claim every later: LaterFinding {
     found.has(later)
-      == gathering.is_later_finding(later, ingredient, harvest, tracer.supplied, tracer.known)
+      == gathering.is_later_finding(later, ingredient, harvest, tracer.supplied, tracer.catalog)
   }
 
   ahead_is_exact(tracer, harvest, ingredient, false)
@@ -407,7 +409,7 @@ proof fn later_findings_are_exact(
     every later: LaterFinding {
       tracer.ahead_of_carrier(other.id, ingredient).has(later)
         == (later.is_from_water
-          and gathering.was_found_after(later, ingredient, other, tracer.supplied, tracer.known))
+          and gathering.was_found_after(later, ingredient, other, tracer.supplied, tracer.catalog))
     }
   } by {
     ahead_is_exact(tracer, other, ingredient, true)
@@ -417,7 +419,7 @@ proof fn later_findings_are_exact(
     tracer.ahead_of_carriers(carriers, ingredient).has(later)
       == (later.is_from_water and any other in tracer.supplied.harvests {
         carriers.has(other.id)
-          and gathering.was_found_after(later, ingredient, other, tracer.supplied, tracer.known)
+          and gathering.was_found_after(later, ingredient, other, tracer.supplied, tracer.catalog)
       })
   }
 }
@@ -428,7 +430,7 @@ proof fn ahead_is_exact(tracer: Tracer, harvest: Harvest, ingredient: Text, is_f
   claim tracer.crops.get(harvest.id) is some(crop) and every later: LaterFinding {
     tracer.ahead_of(crop, ingredient, is_from_water).has(later)
       == (later.is_from_water == is_from_water
-        and gathering.was_found_after(later, ingredient, harvest, tracer.supplied, tracer.known))
+        and gathering.was_found_after(later, ingredient, harvest, tracer.supplied, tracer.catalog))
   }
 
   spec on_block = findings_on(tracer.findings, harvest.block)
@@ -452,25 +454,25 @@ proof fn totals_are_exact(
   ingredient: Text,
   block: Text,
   supplied: Records,
-  known: Catalog,
+  catalog: Catalog,
   starts: [Day],
   cut: Day,
 ) {
   spec reaching = supplied.treatments.filter(
-    treatment => spraying.brings(treatment, ingredient, block, supplied.blocks, known)
+    treatment => spraying.brings(treatment, ingredient, block, supplied.blocks, catalog)
   )
 
-  require spraying.are_sprays(sprays, reaching, block, ingredient, known)
+  require spraying.are_sprays(sprays, reaching, block, ingredient, catalog)
   require found.exposures == sprayed(sprays, own_cut, none, supplied.bunch_days) + rest
   require every exposure in rest {
     exposure.carrier is not none or exposure.source is not :treatment(_, _)
   }
 
   claim acceptance.season_uses(found, starts, cut) == supplied.treatments.count(
-    treatment => gathering.is_use(treatment, ingredient, block, starts, cut, known)
+    treatment => gathering.is_use(treatment, ingredient, block, starts, cut, catalog)
   )
   claim acceptance.season_micrograms(found, starts, cut) == supplied.treatments.sum(
-    treatment => gathering.micrograms_used(treatment, ingredient, block, starts, cut, known)
+    treatment => gathering.micrograms_used(treatment, ingredient, block, starts, cut, catalog)
   )
 
   spec own = sprayed(sprays, own_cut, none, supplied.bunch_days)
@@ -479,25 +481,25 @@ proof fn totals_are_exact(
   }
 
   prove own.count(exposure => acceptance.counts_in_season(exposure, starts, cut)) == reaching.count(
-    treatment => gathering.is_use(treatment, ingredient, block, starts, cut, known)
+    treatment => gathering.is_use(treatment, ingredient, block, starts, cut, catalog)
   )
   prove own.sum(exposure => acceptance.micrograms_in_season(exposure, starts, cut)) == reaching.sum(
-    treatment => gathering.micrograms_used(treatment, ingredient, block, starts, cut, known)
+    treatment => gathering.micrograms_used(treatment, ingredient, block, starts, cut, catalog)
   )
 }
 
 // A treatment that reaches a harvest has a dose that can be written down, or it was refused.
 pub proof fn Tracer.has_source(self, treatment: Treatment, harvest: Harvest, ingredient: Text) {
   require @supplied.treatments.has(treatment), @supplied.harvests.has(harvest)
-  require spraying.brings(treatment, ingredient, harvest.block, @supplied.blocks, @known)
+  require spraying.brings(treatment, ingredient, harvest.block, @supplied.blocks, @catalog)
 
-  claim @known.strength(treatment.product, ingredient) is some(strength) and any source: Source {
+  claim @catalog.strength(treatment.product, ingredient) is some(strength) and any source: Source {
     spraying.is_source(source, treatment, spraying.names(treatment, harvest.block), strength)
   }
 
   spec reaching = @supplied.treatments.filter(
-    other => spraying.brings(other, ingredient, harvest.block, @supplied.blocks, @known)
+    other => spraying.brings(other, ingredient, harvest.block, @supplied.blocks, @catalog)
   )
   spec sprays = sprays_in(@histories[harvest.block], ingredient)
-  prove spraying.are_sprays(sprays, reaching, harvest.block, ingredient, @known)
+  prove spraying.are_sprays(sprays, reaching, harvest.block, ingredient, @catalog)
 }
