@@ -128,14 +128,14 @@ These are proved for any records that `Plantation` accepts. The proofs run from 
 | What's proved | Defined in src/ |
 |-|-|
 | Each of a buyer's written terms becomes a condition, and nothing else does. Each product has just the ingredients on its label. | terms.stet, catalog.stet |
-| Records are never accepted if the map spans more than 300 km either way, a block spans less than 1 m both ways, or two blocks measure as overlapping by more than 5%. | clearance.stet, spraying.stet |
-| A harvest's exposures are exactly those that the records give it: by treatment, by drift, by a laboratory's finding, and in wash water through any number of tanks. A treatment counts if it came at most `bunch_days` before the cut of the fruit that it fell on. A harvest's laboratory results are exactly its own and the findings in the rest of its day's cut, except those that a tank additive may explain. | gathering.stet, spraying.stet, washing.stet |
-| A season's uses and grams are those of the block's treatments, across all products and whatever `bunch_days` is, with none dropped or counted twice. | gathering.stet |
-| A lot is judged by every harvest that its record names, and by no other. A buyer is permitted exactly when each of those meets all of its bans, waiting periods, seasonal limits and residue limits. A residue limit is met by its own test or by a screen, or with no test if the buyer is `if_exposed` and nothing exposed the fruit. | clearance.stet, acceptance.stet |
-| A harvest that lacks only a test has a screen exactly when some test on record meets the six conditions above. Each limit that needed one has a screen named, and no other screen was cut later. | screening.stet, grounds.stet |
-| A lot's or a harvest's `unlogged` has exactly those of its harvests that are in no wash, where the log has a wash on or after the day of the cut. | washing.stet, clearance.stet |
-| A refusal lists each broken condition that no screen meets, and no others, with the right harvest, reason, figures and records. | grounds.stet |
-| A date is the first on which the lot would pass, given clean results in the tests that it needs then. The verdict lists exactly those tests. If a refusal has no date, then none would do, or only a test is missing. See below for what a date assumes. | verdicts.stet, acceptance.stet |
+| Records are never accepted if the map spans more than 300 km either way, a block spans less than 1 m both ways, or two blocks measure as overlapping by more than 5%. | clearance.stet, field_spec.stet |
+| A harvest's exposures are exactly those that the records give it: by treatment, by drift, by a laboratory's finding, and in wash water through any number of tanks. A treatment counts if it came at most `bunch_days` before the cut of the fruit that it fell on. A harvest's laboratory results are exactly its own and the findings in the rest of its day's cut, except those that a tank additive may explain. | tracing_spec.stet, field_spec.stet, tank_spec.stet |
+| A season's uses and grams are those of the block's treatments, across all products and whatever `bunch_days` is, with none dropped or counted twice. | tracing_spec.stet |
+| A lot is judged by every harvest that its record names, and by no other. A buyer is permitted exactly when each of those meets all of its bans, waiting periods, seasonal limits and residue limits. A residue limit is met by its own test or by a screen, or with no test if the buyer is `if_exposed` and nothing exposed the fruit. | clearance.stet, acceptance_spec.stet |
+| A harvest that lacks only a test has a screen exactly when some test on record meets the six conditions above. Each limit that needed one has a screen named, and no other screen was cut later. | screen_spec.stet, refusal_spec.stet |
+| A lot's or a harvest's `unlogged` has exactly those of its harvests that are in no wash, where the log has a wash on or after the day of the cut. | tank_spec.stet, clearance.stet |
+| A refusal lists each broken condition that no screen meets, and no others, with the right harvest, reason, figures and records. | refusal_spec.stet |
+| A date is the first on which the lot would pass, given clean results in the tests that it needs then. The verdict lists exactly those tests. If a refusal has no date, then none would do, or only a test is missing. See below for what a date assumes. | verdicts.stet, acceptance_spec.stet |
 | An `Inspector` gives just the answer that `Plantation.clear_lot` does, whichever lots it cleared before. | inspectors.stet |
 | No block, harvest, product or ingredient that a record names is missing from its list. Clearing a lot or a harvest never crashes, unless memory runs out. | clearance.stet, tracing.stet, inspectors.stet |
 
@@ -152,7 +152,7 @@ src/record_harms.stet starts from the records. It follows wash water through one
 - No older spray is listed as an exposure.
 - No buyer gets fruit from a day's cut in which a laboratory found what it bans, or more than its limit, however old the spray. This leaves out samples from after the wash, if any additive on record has that ingredient.
 - A buyer with a limit for an ingredient doesn't get an untested harvest whose spray or drift of it was heavier, fresher or more direct than each on the harvests sampled within `screen_days`.
-- No lot is permitted on a screen whose sample got fewer doses of an additive with that ingredient than the fruit did, or less of it on its block in its last 28 days. This one follows the water through any number of tanks, by the definition in washing.stet.
+- No lot is permitted on a screen whose sample got fewer doses of an additive with that ingredient than the fruit did, or less of it on its block in its last 28 days. This one follows the water through any number of tanks, by the definition in tank_spec.stet.
 - A buyer that always wants tests doesn't get an untested harvest after a result over its limit, in fruit that came before it in the water, or that was cut from the last sample's day through its own.
 
 src/harms.stet starts from a harvest's exposures and results.

@@ -3,11 +3,11 @@ part proofs/archives
 
 import ./catalog { Catalog }
 import ./evidence { Day, Evidence, Fruit, LabResult, Residue, no_evidence }
-import ./gathering { cut_of }
 import ./loads { Load }
 import ./records { Harvest, LabTest, Records }
-import ./screening { measurements_in, samples_in }
+import ./screen_spec { measurements_in, samples_in }
 import ./tracing { Tracer }
+import ./tracing_spec { cut_of }
 
 // A result for one harvest alone, from after its wash.
 pub data Sample { record: Text, harvest: Text, cut: Day, reporting_limit: Residue, load: Load }
@@ -23,7 +23,7 @@ pub data Archive {
 
 pub fn Archive.new(lab_tests: [LabTest], tracer: Tracer) -> Archive {
   claim if succeeds {
-    screening.is_archive(result, lab_tests, tracer.supplied, tracer.catalog)
+    screen_spec.is_archive(result, lab_tests, tracer.supplied, tracer.catalog)
   }
 
   var samples = Map<Text, List<Sample>>(), measurements = Map<Text, List<Measurement>>()

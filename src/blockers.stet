@@ -1,10 +1,10 @@
 // Checks one harvest against one condition, and names the records that break it.
-import ./acceptance
+import ./acceptance_spec
 import ./buyers { Condition, Days, Testing }
 import ./evidence {
   Evidence, Day, Exposure, Fruit, Grams, LabResult, Residue, first_day, no_evidence,
 }
-import ./grounds
+import ./refusal_spec
 
 pub type Reason =
   | banned
@@ -20,8 +20,10 @@ pub data Blocker { harvest: Text, ingredient: Text, breach: Breach }
 pub data Breach { reason: Reason, exposures: List<Exposure> = [], results: List<LabResult> = [] }
 
 pub fn find(fruit: Fruit, condition: Condition, season_starts: [Day]) -> Blocker? {
-  claim (result is none) == acceptance.meets(fruit, condition, season_starts)
-  claim if result is some(blocker) { grounds.explains(blocker, fruit, condition, season_starts) }
+  claim (result is none) == acceptance_spec.meets(fruit, condition, season_starts)
+  claim if result is some(blocker) {
+    refusal_spec.explains(blocker, fruit, condition, season_starts)
+  }
 
   evidence = fruit.by_ingredient.get(condition.ingredient) else no_evidence
   breach = try match condition.rule {
@@ -36,8 +38,8 @@ pub fn find(fruit: Fruit, condition: Condition, season_starts: [Day]) -> Blocker
 }
 
 fn check_ban(evidence: Evidence) -> Breach? {
-  claim (result is none) == acceptance.is_untouched(evidence, first_day)
-  claim if result is some(breach) { grounds.cites_ban(breach, evidence) }
+  claim (result is none) == acceptance_spec.is_untouched(evidence, first_day)
+  claim if result is some(breach) { refusal_spec.cites_ban(breach, evidence) }
 
   exposures = evidence.exposures.filter(exposure => exposure.has_reached_fruit())
   if exposures.is_empty() { return none }
@@ -45,8 +47,8 @@ fn check_ban(evidence: Evidence) -> Breach? {
 }
 
 fn check_waiting_period(evidence: Evidence, days: Days) -> Breach? {
-  claim (result is none) == acceptance.has_waited(evidence, days, first_day)
-  claim if result is some(breach) { grounds.cites_waiting_period(breach, evidence, days) }
+  claim (result is none) == acceptance_spec.has_waited(evidence, days, first_day)
+  claim if result is some(breach) { refusal_spec.cites_waiting_period(breach, evidence, days) }
 
   exposures = evidence.exposures.filter(exposure => is_too_recent(exposure, days))
   if exposures.is_empty() { return none }
@@ -62,9 +64,9 @@ pub fn is_too_recent(exposure: Exposure, days: Days) -> Bool {
 }
 
 pub fn check_uses(evidence: Evidence, season_starts: [Day], cut: Day, limit: Size) -> Breach? {
-  claim (result is none) == (acceptance.season_uses(evidence, season_starts, cut) <= limit)
+  claim (result is none) == (acceptance_spec.season_uses(evidence, season_starts, cut) <= limit)
   claim if result is some(breach) {
-    grounds.cites_uses(breach, evidence, season_starts, cut, limit)
+    refusal_spec.cites_uses(breach, evidence, season_starts, cut, limit)
   }
 
   exposures = evidence.exposures.filter(exposure => is_use_in_season(exposure, season_starts, cut))
@@ -74,9 +76,9 @@ pub fn check_uses(evidence: Evidence, season_starts: [Day], cut: Day, limit: Siz
 
 pub fn check_grams(evidence: Evidence, season_starts: [Day], cut: Day, limit: Grams) -> Breach? {
   claim (result is none)
-    == (acceptance.season_micrograms(evidence, season_starts, cut) <= limit.units)
+    == (acceptance_spec.season_micrograms(evidence, season_starts, cut) <= limit.units)
   claim if result is some(breach) {
-    grounds.cites_grams(breach, evidence, season_starts, cut, limit)
+    refusal_spec.cites_grams(breach, evidence, season_starts, cut, limit)
   }
 
   exposures = evidence.exposures.filter(exposure => is_use_in_season(exposure, season_starts, cut))
@@ -92,8 +94,8 @@ fn is_use_in_season(exposure: Exposure, season_starts: [Day], cut: Day) -> Bool 
 }
 
 fn check_residue(evidence: Evidence, limit: Residue, testing: Testing) -> Breach? {
-  claim (result is none) == acceptance.is_within_residue_limit(evidence, limit, testing)
-  claim if result is some(breach) { grounds.cites_residue(breach, evidence, limit) }
+  claim (result is none) == acceptance_spec.is_within_residue_limit(evidence, limit, testing)
+  claim if result is some(breach) { refusal_spec.cites_residue(breach, evidence, limit) }
 
   too_high = evidence.results.filter(tested => tested.found > limit)
   if not too_high.is_empty() {
@@ -109,8 +111,8 @@ fn check_residue(evidence: Evidence, limit: Residue, testing: Testing) -> Breach
 
 pub fn lacks_only_test(evidence: Evidence, limit: Residue, testing: Testing) -> Bool {
   claim result
-    == (acceptance.has_no_excess(evidence, limit)
-      and not acceptance.is_within_residue_limit(evidence, limit, testing))
+    == (acceptance_spec.has_no_excess(evidence, limit)
+      and not acceptance_spec.is_within_residue_limit(evidence, limit, testing))
 
   if evidence.results.any(tested => tested.found > limit) { return false }
   has_reached = evidence.exposures.any(exposure => exposure.has_reached_fruit())
@@ -119,7 +121,8 @@ pub fn lacks_only_test(evidence: Evidence, limit: Residue, testing: Testing) -> 
 
 // Whether some test could have shown that the harvest was over the limit.
 pub fn has_fit_test(evidence: Evidence, limit: Residue) -> Bool {
-  claim result == any tested in evidence.results { acceptance.can_check(tested, evidence, limit) }
+  claim result
+    == any tested in evidence.results { acceptance_spec.can_check(tested, evidence, limit) }
 
   is_in_water =
     evidence.exposures.any(exposure => exposure.has_reached_fruit() and exposure.is_from_water())

@@ -1,21 +1,21 @@
 // Decides which buyers may receive a plantation's lots and harvests.
 part proofs/clearance
 
-import ./acceptance
+import ./acceptance_spec
 import ./archives { Archive }
 import ./buyers { Buyer }
 import ./catalog { Catalog }
 import ./evidence { Evidence, Exposure, Fruit }
-import ./gathering { is_exposure, is_fruit_of }
-import ./grounds
+import ./field_spec
 import ./orders { Order }
 import ./problems { Problem }
 import ./records { Harvest, Lot, Name, Records }
-import ./screening
+import ./refusal_spec
+import ./screen_spec
 import ./screens { Screen }
-import ./spraying
 import ./terms
 import ./tracing { Tracer }
+import ./tracing_spec { is_exposure, is_fruit_of }
 import ./verdicts { Verdict }
 
 // Records that have been checked against each other.
@@ -27,13 +27,15 @@ pub type Plantation {
 }
   claim @tracer.catalog.has_ingredients(@tracer.supplied.ingredients)
   claim @tracer.catalog.has_products(@tracer.supplied.products)
-  claim spraying.are_on_one_grid(@tracer.supplied.blocks)
+  claim field_spec.are_on_one_grid(@tracer.supplied.blocks)
   claim terms.are_buyers_for(@buyers, @tracer.supplied.buyers, @tracer.catalog)
   claim are_lots(@lots, @tracer.supplied.lots)
   claim every _, ids in @lots { are_listed(ids, @tracer.supplied.harvests) }
   claim every buyer in @buyers {
     if buyer.screen_days is not none {
-      screening.is_archive(@archive, @tracer.supplied.lab_tests, @tracer.supplied, @tracer.catalog)
+      screen_spec.is_archive(
+        @archive, @tracer.supplied.lab_tests, @tracer.supplied, @tracer.catalog,
+      )
     }
   }
 
@@ -53,8 +55,11 @@ pub data Clearance {
 // Fails with a Problem if the records contradict each other, or name something that isn't listed.
 pub fn Plantation.new(supplied: Records) -> Plantation fails Problem {
   claim if succeeds { identical(result.tracer.supplied, supplied) }
-  claim if succeeds { gathering.has_listed_names(supplied, result.tracer.catalog) }
-  claim if succeeds { spraying.are_apart(supplied.blocks) }
+  claim if succeeds {
+    tracing_spec.has_listed_names(supplied, result.tracer.catalog)
+  }
+
+  claim if succeeds { field_spec.are_apart(supplied.blocks) }
 
   catalog = Catalog(supplied.ingredients, supplied.products)
   buyers = terms.buyers_from(supplied.buyers, catalog)
@@ -106,11 +111,11 @@ pub fn Plantation.clear_lot(self, id: Str) -> Clearance? {
         @are_fruits_of(fruits, lot.harvests)
           and cleared == decide(fruits, @buyers, @archive)
           and every buyer in @buyers {
-            cleared.permitted.has(buyer.name) == acceptance.accepts(buyer, fruits, @archive)
+            cleared.permitted.has(buyer.name) == acceptance_spec.accepts(buyer, fruits, @archive)
           }
           and every buyer in @buyers {
             if cleared.permitted.has(buyer.name) {
-              grounds.names_all_screens(
+              refusal_spec.names_all_screens(
                 cleared.screens.get(buyer.name) else [],
                 fruits,
                 buyer,
@@ -182,7 +187,7 @@ pub fn Plantation.exposures(self, harvest: Str) -> Map<Text, List<Exposure>>? {
     invariant every other: Text {
       (by_ingredient.get(other) else [])
         == if ingredients[..at].has(other) {
-          grounds.reached(fruit.by_ingredient.get(other) else Evidence {})
+          refusal_spec.reached(fruit.by_ingredient.get(other) else Evidence {})
         } else {
           []
         }
@@ -195,7 +200,7 @@ pub fn Plantation.exposures(self, harvest: Str) -> Map<Text, List<Exposure>>? {
 
   prove every other: Text {
     (by_ingredient.get(other) else [])
-      == grounds.reached(fruit.by_ingredient.get(other) else Evidence {})
+      == refusal_spec.reached(fruit.by_ingredient.get(other) else Evidence {})
   }
 
   by_ingredient
@@ -210,7 +215,7 @@ spec fn Plantation.are_exposures_of(
     every exposure: Exposure {
       (by_ingredient.get(ingredient) else []).has(exposure)
         == (is_exposure(exposure, ingredient, harvest, @tracer.supplied, @tracer.catalog)
-          and not acceptance.missed(exposure, exposure.cut))
+          and not acceptance_spec.missed(exposure, exposure.cut))
     }
   }
 }
@@ -235,12 +240,12 @@ internal spec fn Plantation.are_fruits_of(self, fruits: [Fruit], ids: [Name]) ->
 fn decide(lot: [Fruit], buyers: [Buyer], archive: Archive) -> Clearance {
   claim every name in result.permitted {
     any buyer in buyers {
-      buyer.name == name and acceptance.accepts(buyer, lot, archive)
+      buyer.name == name and acceptance_spec.accepts(buyer, lot, archive)
     }
   }
 
   claim every buyer in buyers {
-    if acceptance.accepts(buyer, lot, archive) { result.permitted.has(buyer.name) }
+    if acceptance_spec.accepts(buyer, lot, archive) { result.permitted.has(buyer.name) }
   }
 
   claim every verdict in result.refused {
@@ -249,7 +254,7 @@ fn decide(lot: [Fruit], buyers: [Buyer], archive: Archive) -> Clearance {
   }
 
   claim every buyer in buyers {
-    acceptance.accepts(buyer, lot, archive)
+    acceptance_spec.accepts(buyer, lot, archive)
       or any verdict in result.refused { verdict.buyer == buyer.name }
   }
 
@@ -260,8 +265,8 @@ fn decide(lot: [Fruit], buyers: [Buyer], archive: Archive) -> Clearance {
   claim result.permitted.size + result.refused.size == buyers.size
   claim if buyers.all_distinct(buyer => buyer.name) {
     every buyer in buyers {
-      if acceptance.accepts(buyer, lot, archive) {
-        grounds.names_all_screens(result.screens.get(buyer.name) else [], lot, buyer, archive)
+      if acceptance_spec.accepts(buyer, lot, archive) {
+        refusal_spec.names_all_screens(result.screens.get(buyer.name) else [], lot, buyer, archive)
       }
     }
   }

@@ -3,14 +3,14 @@ part proofs/fields
 
 import ./catalog { Catalog, Contents }
 import ./evidence { Grams, Source }
+import ./field_spec {
+  are_apart, are_near, are_on_one_grid, has_listed_names, is_block, is_history, is_source, names,
+  reaches, sprays_in,
+}
 import ./grids
 import ./outlines { Distance, Outline }
 import ./problems { Problem }
 import ./records { Amount, Block, Treatment }
-import ./spraying {
-  are_apart, are_near, are_on_one_grid, has_listed_names, is_block, is_history, is_source, names,
-  reaches, sprays_in,
-}
 
 pub data Spray { record: Text, source: Source }
 
@@ -116,7 +116,7 @@ fn add_sprays(edit history: History, treatment: Treatment, contents: Contents, i
 // Each factor has three decimal places and the answer has six, so nothing is rounded.
 fn dose(treatment: Treatment, grams_per_unit: Amount) -> Grams {
   claim if succeeds {
-    result.units == spraying.micrograms(treatment, grams_per_unit)
+    result.units == field_spec.micrograms(treatment, grams_per_unit)
   }
 
   micrograms = treatment.units_per_hectare.units.checked_mul(grams_per_unit.units)
@@ -239,7 +239,7 @@ fn first_reaches(
   claim every id: Text {
     every at, reach in reaches {
       (result.get(id) is some(first) and first <= at)
-        == (outlines.get(id) is some(other) and spraying.is_near(outline, other, reach))
+        == (outlines.get(id) is some(other) and field_spec.is_near(outline, other, reach))
     }
   }
 
@@ -250,7 +250,7 @@ fn first_reaches(
         (firsts.get(done) is some(first) and first <= at)
           == (not _rest.has(done)
             and outlines.get(done) is some(its)
-            and spraying.is_near(outline, its, reach))
+            and field_spec.is_near(outline, its, reach))
       }
     }
 

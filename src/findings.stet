@@ -3,10 +3,10 @@ part proofs/findings
 
 import ./catalog { Catalog }
 import ./evidence { Day, LabResult }
-import ./gathering
 import ./records { Harvest, LabTest, Records }
+import ./tank_spec
 import ./tanks { TankLog }
-import ./washing
+import ./tracing_spec
 
 // All that was cut on one block on one day. It's the same fruit, however many harvests it makes.
 pub data Cutting { block: Text, day: Day }
@@ -22,11 +22,11 @@ pub type Cuttings {
 }
   claim every id: Text {
     every cutting: Cutting {
-      (@of_harvest.get(id) == cutting) == gathering.is_part_of(id, cutting, @supplied.harvests)
+      (@of_harvest.get(id) == cutting) == tracing_spec.is_part_of(id, cutting, @supplied.harvests)
     }
   }
   claim are_grouped(@harvests, @supplied.harvests)
-  claim washing.are_additives(@additives, @supplied.tank_log)
+  claim tank_spec.are_additives(@additives, @supplied.tank_log)
 
 pub fn Cuttings.new(supplied: Records, tank_log: TankLog) -> Cuttings {
   proved require supplied.harvests.all_distinct(harvest => harvest.id)
@@ -38,7 +38,7 @@ pub fn Cuttings.new(supplied: Records, tank_log: TankLog) -> Cuttings {
     invariant every id: Text {
       every cutting: Cutting {
         (of_harvest.get(id) == cutting)
-          == gathering.is_part_of(id, cutting, supplied.harvests[..at])
+          == tracing_spec.is_part_of(id, cutting, supplied.harvests[..at])
       }
     }
 
@@ -54,7 +54,7 @@ pub fn Cuttings.new(supplied: Records, tank_log: TankLog) -> Cuttings {
 
 pub fn Cuttings.harvests_of(self, cutting: Cutting) -> List<Text> {
   claim every id: Text {
-    result.has(id) == gathering.is_part_of(id, cutting, @supplied.harvests)
+    result.has(id) == tracing_spec.is_part_of(id, cutting, @supplied.harvests)
   }
 
   @harvests.get(cutting) else []
@@ -67,9 +67,9 @@ pub fn Cuttings.findings(
   results: [(Text, LabResult)],
   catalog: Catalog,
 ) -> List<Finding> {
-  proved require gathering.are_results_of(results, lab_test, catalog)
+  proved require tracing_spec.are_results_of(results, lab_test, catalog)
   claim every finding: Finding {
-    result.has(finding) == gathering.finds(lab_test, finding, @supplied, catalog)
+    result.has(finding) == tracing_spec.finds(lab_test, finding, @supplied, catalog)
   }
 
   var found = List<Finding>()
@@ -95,7 +95,7 @@ pub fn Cuttings.findings(
   }
 
   prove every finding: Finding {
-    found.has(finding) == gathering.finds(lab_test, finding, @supplied, catalog)
+    found.has(finding) == tracing_spec.finds(lab_test, finding, @supplied, catalog)
   } by {
     finding_is_exact(finding, results, lab_test, @supplied, catalog)
   }
@@ -112,14 +112,14 @@ fn Cuttings.first_sampled(
 ) -> Map<Cutting, Text> {
   claim every cutting: Cutting {
     result.get(cutting)
-      == gathering.first_sampled(lab_test, cutting, ingredient, @supplied, catalog)
+      == tracing_spec.first_sampled(lab_test, cutting, ingredient, @supplied, catalog)
   }
 
   var first = Map<Cutting, Text>()
   for at, sampled in lab_test.harvests {
     invariant every cutting: Cutting {
       first.get(cutting) == lab_test.harvests[..at].first_where(
-        id => gathering.stands_for(id, cutting, lab_test.stage, ingredient, @supplied, catalog)
+        id => tracing_spec.stands_for(id, cutting, lab_test.stage, ingredient, @supplied, catalog)
       )
     }
 
@@ -131,7 +131,7 @@ fn Cuttings.first_sampled(
 }
 
 fn Cuttings.had_additive(self, harvest: Str, ingredient: Str, catalog: Catalog) -> Bool {
-  claim result == gathering.had_additive(harvest, ingredient, @supplied, catalog)
+  claim result == tracing_spec.had_additive(harvest, ingredient, @supplied, catalog)
 
   @additives.get(harvest) is some(products)
     and products.any(product => catalog.contains(product, ingredient))

@@ -1,9 +1,9 @@
 // Refuses a map that can't be all on one grid in meters. Drift is measured on the map, so it would
 // miss a block that's on another grid, and reach every block of a map in degrees.
+import ./field_spec { are_on_one_grid }
 import ./outlines { Coordinate, Corners, Point }
 import ./problems { Problem }
 import ./records { Block }
-import ./spraying { are_on_one_grid }
 
 pub const max_map_kilometers = 300
 pub const min_block_meters = 1

@@ -1,11 +1,11 @@
 // What must never happen to a buyer or a grower. These claims are worded without the definitions
-// in acceptance.stet, so that they don't share a mistake in those.
-import ./acceptance
+// in acceptance_spec.stet, so that they don't share a mistake in those.
+import ./acceptance_spec
 import ./archives { Archive }
 import ./blockers { Blocker }
 import ./buyers { Buyer, Condition, Days, Testing }
 import ./evidence { Day, Evidence, Exposure, Fruit, LabResult, Residue }
-import ./grounds
+import ./refusal_spec
 import ./verdicts { judge }
 import ./waiting { NeededTest }
 
@@ -80,7 +80,9 @@ pub proof fn refusals_can_be_checked(
 
   prove every fruit in lot {
     every condition in buyer.conditions {
-      if grounds.explains(blocker, fruit, condition, buyer.season_starts) { has_grounds(blocker) }
+      if refusal_spec.explains(blocker, fruit, condition, buyer.season_starts) {
+        has_grounds(blocker)
+      }
     }
   } by {
     explanation_has_grounds(blocker, fruit, condition, buyer.season_starts)
@@ -98,7 +100,7 @@ proof fn explanation_has_grounds(
   condition: Condition,
   season_starts: [Day],
 ) {
-  require grounds.explains(blocker, fruit, condition, season_starts)
+  require refusal_spec.explains(blocker, fruit, condition, season_starts)
 
   claim has_grounds(blocker)
 }
@@ -167,7 +169,7 @@ pub proof fn waiting_is_never_in_vain(
 
   prove every i in 0..lot.size {
     every condition in buyer.conditions {
-      acceptance.meets(later[i], condition, buyer.season_starts)
+      acceptance_spec.meets(later[i], condition, buyer.season_starts)
     }
   } by {
     meets_when_put_off(lot[i], later[i], condition, buyer.season_starts, day, asked_for)
@@ -183,11 +185,11 @@ proof fn meets_when_put_off(
   asked_for: [NeededTest],
 ) {
   require is_put_off(fruit, later, condition.ingredient, day, asked_for)
-  require acceptance.would_meet(fruit, condition, starts, day)
-  require not acceptance.would_lack_test(fruit, condition, day)
-    or any needed in asked_for { acceptance.is_test_for(needed, fruit, condition) }
+  require acceptance_spec.would_meet(fruit, condition, starts, day)
+  require not acceptance_spec.would_lack_test(fruit, condition, day)
+    or any needed in asked_for { acceptance_spec.is_test_for(needed, fruit, condition) }
 
-  claim acceptance.meets(later, condition, starts)
+  claim acceptance_spec.meets(later, condition, starts)
 }
 
 // Good fruit never carries bad fruit through, and two good harvests never make a bad lot.

@@ -4,7 +4,7 @@
 // made of it, and it's traced again only if a lot asks about a day that no earlier one did.
 part proofs/inspectors
 
-import ./acceptance { would_accept }
+import ./acceptance_spec { would_accept }
 import ./buyers { Buyer }
 import ./clearance { Clearance, Plantation }
 import ./evidence { Day, Fruit, first_day }

@@ -1,7 +1,7 @@
 // Compares what two harvests bore of one ingredient, so that a sample of one can stand for the
 // other.
 import ./evidence { Exposure, Grams }
-import ./screening
+import ./screen_spec
 
 // A block's sprays are added up over this many days, ending on the day of the cut.
 const recent_days = 28
@@ -22,7 +22,7 @@ pub type Load {
 }
   claim are_worst_doses(@doses, @exposures)
   claim are_additives(@additives, @exposures)
-  claim @recent_micrograms == screening.recent_micrograms(@exposures)
+  claim @recent_micrograms == screen_spec.recent_micrograms(@exposures)
 
 pub fn Load.new(exposures: [Exposure]) -> Load {
   claim result.exposures == exposures
@@ -45,7 +45,7 @@ pub fn Load.new(exposures: [Exposure]) -> Load {
 
 // Whether this fruit got all that the other did, or worse.
 pub fn Load.covers(self, other: Load) -> Bool {
-  claim result == screening.covers(@exposures, other.exposures)
+  claim result == screen_spec.covers(@exposures, other.exposures)
 
   @recent_micrograms >= other.recent_micrograms
     and other.doses.all(dose => @doses.any(own => own.matches(dose)))
@@ -53,24 +53,24 @@ pub fn Load.covers(self, other: Load) -> Bool {
 }
 
 fn Load.times_added(self, product: Text) -> Size {
-  claim result == screening.entries_adding(product, @exposures).size
+  claim result == screen_spec.entries_adding(product, @exposures).size
 
   entries = @additives.get(product) else return 0
-  spec listed = screening.entries_adding(product, @exposures)
+  spec listed = screen_spec.entries_adding(product, @exposures)
   proof pigeonhole(listed, record => record, entries.keys())
   proof pigeonhole(entries.keys(), record => record, listed)
   entries.size
 }
 
 fn recent_grams(exposure: Exposure) -> Grams {
-  claim result.units == screening.micrograms_if_recent(exposure)
+  claim result.units == screen_spec.micrograms_if_recent(exposure)
 
   :treatment(day, grams) = exposure.source else return 0
   if not exposure.is_from_water() and 0 <= exposure.cut - day < recent_days { grams } else { 0 }
 }
 
 fn dose_of(exposure: Exposure) -> Dose? {
-  claim result == screening.dose_of(exposure)
+  claim result == screen_spec.dose_of(exposure)
 
   :treatment(day, grams) | :drift(day, grams) = exposure.source else return none
   if not exposure.has_reached_fruit() { return none }
@@ -86,18 +86,18 @@ fn dose_of(exposure: Exposure) -> Dose? {
 }
 
 fn Dose.matches(self, other: Dose) -> Bool {
-  claim result == screening.matches(self, other)
+  claim result == screen_spec.matches(self, other)
 
   @grams >= other.grams and @days <= other.days and Int(@route) >= Int(other.route)
 }
 
 spec fn are_worst_doses(doses: [Dose], exposures: [Exposure]) -> Bool {
   (every dose in doses {
-    any exposure in exposures { screening.dose_of(exposure) == dose }
+    any exposure in exposures { screen_spec.dose_of(exposure) == dose }
   })
     and every exposure in exposures {
-      if screening.dose_of(exposure) is some(dose) {
-        any kept in doses { screening.matches(kept, dose) }
+      if screen_spec.dose_of(exposure) is some(dose) {
+        any kept in doses { screen_spec.matches(kept, dose) }
       }
     }
 }
@@ -106,7 +106,7 @@ spec fn are_additives(by_product: Map<Text, Set<Text>>, exposures: [Exposure]) -
   every product: Text {
     every record: Text {
       (by_product.get(product) is some(entries) and entries.has(record))
-        == screening.has_entry(exposures, product, record)
+        == screen_spec.has_entry(exposures, product, record)
     }
   }
 }

@@ -4,22 +4,22 @@
 part proofs/record_harms, proofs/screen_harms, proofs/dose_harms
 
 import time { Date }
-import ./acceptance
+import ./acceptance_spec
 import ./archives { Measurement, Sample }
 import ./buyers { Buyer, Condition, Days, Rule }
 import ./catalog { key_of }
 import ./clearance { Clearance, Plantation }
 import ./evidence { Day, Evidence, Exposure, Fruit, Grams, LabResult, Residue, Source, first_day }
+import ./field_spec
 import ./findings { Cutting, Finding }
-import ./gathering
-import ./grounds
 import ./loads { Dose }
 import ./records { Amount, BuyerTerms, Harvest, LabTest, Lot, Name, Records, TankEntry, Treatment }
-import ./screening
+import ./refusal_spec
+import ./screen_spec
 import ./screens { Screen }
-import ./spraying
+import ./tank_spec
 import ./terms
-import ./washing
+import ./tracing_spec
 
 // One harvest of one lot, offered to one buyer.
 pub spec data Offer { lot: Lot, harvest: Harvest, buyer: BuyerTerms }
@@ -46,7 +46,7 @@ spec fn on_label(product: Name, ingredient: Text, supplied: Records) -> Amount? 
 
 spec fn fell_on(treatment: Treatment, harvest: Harvest, supplied: Records) -> Bool {
   has_drifted = treatment.drift_meters > 0 and any treated in treatment.blocks {
-    spraying.are_near(treated, harvest.block, treatment.drift_meters, supplied.blocks)
+    field_spec.are_near(treated, harvest.block, treatment.drift_meters, supplied.blocks)
   }
 
   supplied.treatments.has(treatment)
@@ -128,10 +128,10 @@ pub proof fn banned_additive_never_ships(
     spec exposure = Exposure {
       record: supplied.tank_log[position].id,
       source: :additive(product),
-      cut: gathering.cut_of(offer.harvest),
+      cut: tracing_spec.cut_of(offer.harvest),
     }
 
-    prove gathering.is_exposure(
+    prove tracing_spec.is_exposure(
       exposure, ingredient, offer.harvest, supplied, plantation.tracer.catalog,
     )
   }
@@ -183,8 +183,8 @@ pub proof fn old_spray_is_never_listed(
         or fell_on_bunch(exposure, harvest, supplied))
   }
 
-  if gathering.is_exposure(exposure, ingredient, harvest, supplied, plantation.tracer.catalog)
-      and not acceptance.missed(exposure, exposure.cut) {
+  if tracing_spec.is_exposure(exposure, ingredient, harvest, supplied, plantation.tracer.catalog)
+      and not acceptance_spec.missed(exposure, exposure.cut) {
     exposure_fell_on_bunch(plantation, harvest, ingredient, exposure)
   }
 }
@@ -329,9 +329,11 @@ pub proof fn screen_never_clears_worse_fruit(
   spec condition = limit_condition(plantation, offer, name, limit)
   term_is_known(plantation, offer, name, condition.rule)
   prove every fruit: Fruit {
-    if gathering.is_fruit_of(fruit, offer.harvest, supplied, plantation.tracer.catalog) {
-      not acceptance.meets(fruit, condition, starts_of(offer))
-        and not screening.is_screened(fruit, condition, offer.buyer.screen_days, plantation.archive)
+    if tracing_spec.is_fruit_of(fruit, offer.harvest, supplied, plantation.tracer.catalog) {
+      not acceptance_spec.meets(fruit, condition, starts_of(offer))
+        and not screen_spec.is_screened(
+          fruit, condition, offer.buyer.screen_days, plantation.archive,
+        )
     }
   } by {
     sprayed_fruit_is_unscreened(plantation, offer, name, limit, treatment, fruit)
@@ -343,7 +345,7 @@ pub proof fn screen_never_clears_worse_fruit(
 // The entries in the tank log that added this product to water that reached the harvest. To follow
 // it through any number of tanks, this does use the code's own definition of where water goes.
 spec fn doses_of(product: Name, harvest: Harvest, log: [TankEntry]) -> Int {
-  log.count(entry => washing.is_addition(log, entry.id, product, harvest.id))
+  log.count(entry => tank_spec.is_addition(log, entry.id, product, harvest.id))
 }
 
 spec fn micrograms_lately(
@@ -396,7 +398,7 @@ pub proof fn screen_never_clears_more_doses(
     every buyer in plantation.buyers {
       every found: List<Screen> {
         if plantation.are_fruits_of(fruits, offer.lot.harvests)
-            and grounds.names_all_screens(found, fruits, buyer, plantation.archive) {
+            and refusal_spec.names_all_screens(found, fruits, buyer, plantation.archive) {
           not found.has(screen)
         }
       }
@@ -429,9 +431,11 @@ pub proof fn screen_never_outweighs_high_finding(
   spec condition = limit_condition(plantation, offer, name, limit)
   term_is_known(plantation, offer, name, condition.rule)
   prove every fruit: Fruit {
-    if gathering.is_fruit_of(fruit, offer.harvest, supplied, plantation.tracer.catalog) {
-      not acceptance.meets(fruit, condition, starts_of(offer))
-        and not screening.is_screened(fruit, condition, offer.buyer.screen_days, plantation.archive)
+    if tracing_spec.is_fruit_of(fruit, offer.harvest, supplied, plantation.tracer.catalog) {
+      not acceptance_spec.meets(fruit, condition, starts_of(offer))
+        and not screen_spec.is_screened(
+          fruit, condition, offer.buyer.screen_days, plantation.archive,
+        )
     }
   } by {
     untested_fruit_has_no_test(plantation, offer, name, limit, fruit)
@@ -499,9 +503,9 @@ pub proof fn too_many_uses_never_ship(
 
   prove terms.is_written(offer.buyer, name, :season_uses(limit))
   prove every fruit: Fruit {
-    if gathering.is_fruit_of(fruit, offer.harvest, supplied, plantation.tracer.catalog) {
+    if tracing_spec.is_fruit_of(fruit, offer.harvest, supplied, plantation.tracer.catalog) {
       found = fruit.by_ingredient.get(listed_as(plantation, name)) else Evidence {}
-      acceptance.season_uses(found, starts_of(offer), fruit.cut) > limit
+      acceptance_spec.season_uses(found, starts_of(offer), fruit.cut) > limit
     }
   } by {
     fruit_has_totals(plantation, offer, name, fruit)
@@ -526,9 +530,9 @@ pub proof fn too_many_grams_never_ship(
 
   prove terms.is_written(offer.buyer, name, :season_grams(limit))
   prove every fruit: Fruit {
-    if gathering.is_fruit_of(fruit, offer.harvest, supplied, plantation.tracer.catalog) {
+    if tracing_spec.is_fruit_of(fruit, offer.harvest, supplied, plantation.tracer.catalog) {
       found = fruit.by_ingredient.get(listed_as(plantation, name)) else Evidence {}
-      acceptance.season_micrograms(found, starts_of(offer), fruit.cut) > limit.units
+      acceptance_spec.season_micrograms(found, starts_of(offer), fruit.cut) > limit.units
     }
   } by {
     fruit_has_totals(plantation, offer, name, fruit)

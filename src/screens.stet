@@ -1,11 +1,11 @@
 // Finds another harvest's test to stand in for one that a harvest lacks.
-import ./acceptance
+import ./acceptance_spec
 import ./archives { Archive, Measurement, Sample, filed }
 import ./blockers
 import ./buyers { Condition, ScreenDays }
 import ./evidence { Day, Exposure, Fruit, Residue, no_evidence }
 import ./loads { Load }
-import ./screening
+import ./screen_spec
 
 // The test `record`, of the harvest `sampled`, shows that `harvest` is within a limit.
 pub data Screen { harvest: Text, ingredient: Text, record: Text, sampled: Text }
@@ -29,9 +29,9 @@ pub fn find(
   screen_days: ScreenDays?,
   archive: Archive,
 ) -> Screen? {
-  claim (result is not none) == screening.is_screened(fruit, condition, screen_days, archive)
+  claim (result is not none) == screen_spec.is_screened(fruit, condition, screen_days, archive)
   claim if result is some(screen) {
-    screening.names_screen(screen, fruit, condition, screen_days, archive)
+    screen_spec.names_screen(screen, fruit, condition, screen_days, archive)
   }
 
   if screen_days is none { return none }
@@ -44,9 +44,9 @@ pub fn untested(
   screen_days: ScreenDays?,
   archive: Archive,
 ) -> Untested? {
-  claim (result is not none) == acceptance.lacks_only_test(fruit, condition)
+  claim (result is not none) == acceptance_spec.lacks_only_test(fruit, condition)
   claim if result is some(found) {
-    screening.describes(found, fruit, condition, screen_days, archive)
+    screen_spec.describes(found, fruit, condition, screen_days, archive)
   }
 
   :residue(limit, testing) = condition.rule else return none
@@ -75,7 +75,7 @@ fn reach_of(
   claim every day: Int {
     (0 <= cut - day <= result)
       == (screen_days is some(days) and cut - days <= day <= cut and every excess in excesses {
-        not (day <= excess.cut <= cut) and not screening.was_carried(excess, exposures)
+        not (day <= excess.cut <= cut) and not screen_spec.was_carried(excess, exposures)
       })
   }
 
@@ -95,14 +95,14 @@ fn reach_of(
 
 // Whether a clean and fine enough test of fruit with this cut and load would be a screen.
 pub fn Untested.is_covered_by(self, cut: Day, load: Load) -> Bool {
-  claim result == screening.is_covered(self, cut, load.exposures)
+  claim result == screen_spec.is_covered(self, cut, load.exposures)
 
   0 <= @cut - cut <= @reach and load.covers(@load)
 }
 
 // The screen that was cut latest, and then the first on record.
 pub fn Untested.screen(self, archive: Archive) -> Screen? {
-  spec filed_samples = screening.samples_in(archive.samples, @ingredient)
+  spec filed_samples = screen_spec.samples_in(archive.samples, @ingredient)
 
   claim (result is none) == every sample in filed_samples { not @is_screened_by(sample) }
   claim if result is some(screen) {
@@ -138,7 +138,8 @@ pub fn Untested.screen(self, archive: Archive) -> Screen? {
 }
 
 spec fn Untested.is_screened_by(self, sample: Sample) -> Bool {
-  sample.reporting_limit <= @limit and screening.is_covered(self, sample.cut, sample.load.exposures)
+  sample.reporting_limit <= @limit
+    and screen_spec.is_covered(self, sample.cut, sample.load.exposures)
 }
 
 spec fn Untested.is_latest_screen(self, sample: Sample, samples: [Sample]) -> Bool {

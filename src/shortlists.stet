@@ -1,5 +1,5 @@
 // Chooses which untested harvests to sample for one limit, so that their tests screen the rest.
-import ./screening
+import ./screen_spec
 import ./screens { Untested }
 
 pub type Shortlist {
@@ -10,7 +10,7 @@ pub type Shortlist {
   claim every candidate in @candidates {
     any chosen in @listed {
       identical(chosen, candidate)
-        or screening.is_covered(candidate, chosen.cut, chosen.load.exposures)
+        or screen_spec.is_covered(candidate, chosen.cut, chosen.load.exposures)
     }
   }
 

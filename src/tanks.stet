@@ -6,7 +6,7 @@ part proofs/tanks
 
 import ./evidence { Day }
 import ./records { TankEntry }
-import ./washing { feeds, flows_to, is_addition, is_carrier, washes }
+import ./tank_spec { feeds, flows_to, is_addition, is_carrier, washes }
 
 // An entry of the log, with the positions of the earlier entries that feed straight into it.
 type Step { entry: TankEntry, fed_by: List<Size> }
@@ -20,7 +20,7 @@ pub type TankLog {
   claim @steps.size == @entries.size and are_steps(@steps, @entries)
   claim are_last_washes(@last_wash, @entries, @entries.size)
   claim every day: Int {
-    (@last_wash_day is some(last) and last >= day) == washing.has_wash_since(@entries, day)
+    (@last_wash_day is some(last) and last >= day) == tank_spec.has_wash_since(@entries, day)
   }
 
 pub data Addition { record: Str, product: Str }
@@ -98,7 +98,7 @@ fn links_to(
 
 // Fruit that was cut after the last wash on record may just be waiting for its own.
 pub fn TankLog.leaves_out(self, harvest: Str, cut: Day) -> Bool {
-  claim result == washing.is_unlogged(@entries, harvest, cut)
+  claim result == tank_spec.is_unlogged(@entries, harvest, cut)
 
   not @last_wash.has(harvest) and @last_wash_day is some(last) and last >= cut
 }
@@ -125,7 +125,7 @@ pub fn TankLog.water_of(self, harvest: Str) -> Water {
 
     invariant every addition: Addition {
       water.additions.has(addition) == any done in found[..at] {
-        washing.adds(@entries[done], addition.record, addition.product)
+        tank_spec.adds(@entries[done], addition.record, addition.product)
       }
     }
 
@@ -153,7 +153,7 @@ pub fn TankLog.water_of(self, harvest: Str) -> Water {
 // The products that reached each harvest that was washed. This takes one pass through the log,
 // where `water_of` would take one for each harvest if the water were never changed.
 pub fn TankLog.additives(self) -> Map<Text, Set<Text>> {
-  claim washing.are_additives(result, @entries)
+  claim tank_spec.are_additives(result, @entries)
 
   var held = List<Set<Text>>()
   for position, step in @steps {
@@ -189,7 +189,7 @@ pub fn TankLog.additives(self) -> Map<Text, Set<Text>> {
   prove every harvest: Text {
     every product: Text {
       (@last_wash.get(harvest) is some(last) and holds(held, last, product))
-        == washing.has_reached(@entries, product, harvest)
+        == tank_spec.has_reached(@entries, product, harvest)
     }
   } by {
     last_wash_holds_all(self, held, harvest, product)

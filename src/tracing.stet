@@ -1,17 +1,17 @@
 // Gathers the evidence on a harvest: from its block, from the wash water and from the laboratory.
 part proofs/tracing
 
-import ./acceptance
+import ./acceptance_spec
 import ./catalog { Catalog }
 import ./evidence { Day, Evidence, Exposure, Fruit, LabResult, LaterFinding, Source }
+import ./field_spec { is_history, sprays_in }
 import ./fields { History, Spray }
 import ./findings { Cuttings, Finding }
-import ./gathering { cut_of, has_totals, is_fruit_of, is_result, reports, was_borne }
 import ./problems { Problem }
 import ./records { BunchDays, Harvest, LabTest, Records, TankEntry, Treatment }
-import ./spraying { is_history, sprays_in }
+import ./tank_spec
 import ./tanks { Addition, TankLog }
-import ./washing
+import ./tracing_spec { cut_of, has_totals, is_fruit_of, is_result, reports, was_borne }
 
 // Every name in here has been checked, so looking one up can't fail.
 pub type Tracer {
@@ -45,9 +45,9 @@ pub fn Tracer.new(supplied: Records, take catalog: Catalog) -> Tracer {
     identical(result.supplied, supplied) and identical(result.catalog, catalog)
   }
 
-  claim if succeeds { gathering.has_listed_names(supplied, catalog) }
-  claim if succeeds { spraying.are_on_one_grid(supplied.blocks) }
-  claim if succeeds { spraying.are_apart(supplied.blocks) }
+  claim if succeeds { tracing_spec.has_listed_names(supplied, catalog) }
+  claim if succeeds { field_spec.are_on_one_grid(supplied.blocks) }
+  claim if succeeds { field_spec.are_apart(supplied.blocks) }
 
   // A verdict cites these three kinds of record by id alone.
   ids = supplied.treatments.map(treatment => treatment.id)
@@ -69,7 +69,7 @@ pub fn Tracer.new(supplied: Records, take catalog: Catalog) -> Tracer {
     }
 
     invariant every done in supplied.lab_tests[..at] {
-      gathering.has_listed_ingredients(done, catalog)
+      tracing_spec.has_listed_ingredients(done, catalog)
         and every id in done.harvests { crops.has(id) }
     }
 
@@ -221,8 +221,8 @@ fn add_by_block(edit by_block: Map<Text, List<Finding>>, found: [Finding]) {
 }
 
 pub fn results_of(lab_test: LabTest, catalog: Catalog) -> List<(Text, LabResult)> {
-  claim if succeeds { gathering.are_results_of(result, lab_test, catalog) }
-  claim if succeeds { gathering.has_listed_ingredients(lab_test, catalog) }
+  claim if succeeds { tracing_spec.are_results_of(result, lab_test, catalog) }
+  claim if succeeds { tracing_spec.has_listed_ingredients(lab_test, catalog) }
 
   is_pooled = lab_test.harvests.any(other => other != lab_test.harvests[0])
   var results = List<(Text, LabResult)>()
@@ -338,7 +338,7 @@ pub fn Tracer.fruit(self, harvest: Str) -> Fruit {
   prove every listed in @supplied.harvests {
     every ingredient: Text {
       if listed.id == harvest {
-        gathering.is_evidence(
+        tracing_spec.is_evidence(
           evidence_in(by_ingredient, ingredient),
           ingredient,
           listed,

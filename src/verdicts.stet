@@ -1,13 +1,13 @@
 // Decides whether a buyer may receive a lot.
 part proofs/verdicts
 
-import ./acceptance
+import ./acceptance_spec
 import ./archives { Archive }
 import ./blockers { Blocker }
 import ./buyers { Buyer }
 import ./evidence { Day, Fruit, first_day, last_day }
-import ./grounds
-import ./screening
+import ./refusal_spec
+import ./screen_spec
 import ./screens { Screen }
 import ./waiting { NeededTest }
 
@@ -30,33 +30,33 @@ pub fn Verdict.is_permitted(self) -> Bool { @blockers.is_empty() }
 // A harvest by itself is judged as a lot of one.
 pub fn judge(lot: [Fruit], buyer: Buyer, archive: Archive) -> Verdict {
   claim result.buyer == buyer.name
-  claim result.is_permitted() == acceptance.accepts(buyer, lot, archive)
-  claim grounds.explains_all(result.blockers, lot, buyer, archive)
-  claim grounds.names_all_screens(result.screens, lot, buyer, archive)
+  claim result.is_permitted() == acceptance_spec.accepts(buyer, lot, archive)
+  claim refusal_spec.explains_all(result.blockers, lot, buyer, archive)
+  claim refusal_spec.names_all_screens(result.screens, lot, buyer, archive)
   claim if result.wait_until is some(day) {
     not result.is_permitted()
-      and acceptance.would_accept(buyer, lot, day)
-      and every earlier in first_day..day { not acceptance.would_accept(buyer, lot, earlier) }
+      and acceptance_spec.would_accept(buyer, lot, day)
+      and every earlier in first_day..day { not acceptance_spec.would_accept(buyer, lot, earlier) }
   }
 
   claim if result.wait_until is some(day) {
-    acceptance.are_needed_tests(result.tests_then, buyer, lot, day)
+    acceptance_spec.are_needed_tests(result.tests_then, buyer, lot, day)
   } else {
     result.tests_then.is_empty()
   }
 
   // A day is only withheld if none would do, or if nothing but a test is needed.
-  claim if result.wait_until is none and not acceptance.would_accept(buyer, lot, first_day) {
-    every day in first_day..=last_day { not acceptance.would_accept(buyer, lot, day) }
+  claim if result.wait_until is none and not acceptance_spec.would_accept(buyer, lot, first_day) {
+    every day in first_day..=last_day { not acceptance_spec.would_accept(buyer, lot, day) }
   }
 
   claim is_verdict(result, lot, buyer, archive)
 
   var found = List<Blocker>(), screened = List<Screen>()
   for at, fruit in lot {
-    invariant grounds.explains_all(found, lot[..at], buyer, archive)
-    invariant grounds.names_all_screens(screened, lot[..at], buyer, archive)
-    invariant found.is_empty() == acceptance.accepts(buyer, lot[..at], archive)
+    invariant refusal_spec.explains_all(found, lot[..at], buyer, archive)
+    invariant refusal_spec.names_all_screens(screened, lot[..at], buyer, archive)
+    invariant found.is_empty() == acceptance_spec.accepts(buyer, lot[..at], archive)
     invariant found == lot[..at].flat_map(done => blockers_of(done, buyer, archive))
     invariant screened == lot[..at].flat_map(done => screens_of(done, buyer, archive))
 
@@ -75,9 +75,9 @@ pub fn judge(lot: [Fruit], buyer: Buyer, archive: Archive) -> Verdict {
 pub data Assessment { blockers: List<Blocker>, screens: List<Screen> }
 
 pub fn assess(fruit: Fruit, buyer: Buyer, archive: Archive) -> Assessment {
-  claim result.blockers.is_empty() == acceptance.accepts(buyer, [fruit], archive)
-  claim grounds.explains_all(result.blockers, [fruit], buyer, archive)
-  claim grounds.names_all_screens(result.screens, [fruit], buyer, archive)
+  claim result.blockers.is_empty() == acceptance_spec.accepts(buyer, [fruit], archive)
+  claim refusal_spec.explains_all(result.blockers, [fruit], buyer, archive)
+  claim refusal_spec.names_all_screens(result.screens, [fruit], buyer, archive)
 
   var found = List<Blocker>(), screened = List<Screen>()
   for condition in buyer.conditions {

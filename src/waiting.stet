@@ -3,16 +3,19 @@
 // Waiting until a day means that each harvest that was cut earlier is cut on that day instead, and
 // then washed with the same fruit as before. It meets every treatment on record up to that day.
 // It keeps the findings that it has, and gains any in its block's cut of that day.
-import ./acceptance
+import ./acceptance_spec
 import ./blockers
 import ./buyers { Buyer, Condition, Days, Testing }
 import ./evidence { Day, Evidence, Exposure, Fruit, Residue, first_day, last_day, no_evidence }
 
 // Returns none if no day from `start` on would do, and `start` if there's nothing to wait for.
 pub fn earliest_day(lot: [Fruit], buyer: Buyer, start: Day = first_day) -> Day? {
-  claim if result is some(day) { day >= start and acceptance.would_accept(buyer, lot, day) }
+  claim if result is some(day) {
+    day >= start and acceptance_spec.would_accept(buyer, lot, day)
+  }
+
   claim every earlier in start..(result else last_day + 1) {
-    not acceptance.would_accept(buyer, lot, earlier)
+    not acceptance_spec.would_accept(buyer, lot, earlier)
   }
 
   // Waiting out one treatment can run into the next, so go on until no condition moves the day.
@@ -26,7 +29,7 @@ pub fn earliest_day(lot: [Fruit], buyer: Buyer, start: Day = first_day) -> Day? 
 
 // Whether the lot would pass as it is, given clean results in tests that a laboratory could do.
 pub fn would_pass_if_tested(lot: [Fruit], buyer: Buyer) -> Bool {
-  claim result == acceptance.would_accept(buyer, lot, first_day)
+  claim result == acceptance_spec.would_accept(buyer, lot, first_day)
 
   next_chance(lot, buyer, first_day) == first_day
 }
@@ -34,10 +37,10 @@ pub fn would_pass_if_tested(lot: [Fruit], buyer: Buyer) -> Bool {
 // Each of these functions returns `day` if the fruit would pass on it. Otherwise it skips ahead
 // over days on which the fruit is sure to fail, and returns none if that's all of them.
 fn next_chance(lot: [Fruit], buyer: Buyer, day: Day) -> Day? {
-  claim (result == day) == acceptance.would_accept(buyer, lot, day)
+  claim (result == day) == acceptance_spec.would_accept(buyer, lot, day)
   claim if result is some(next) { next >= day }
   claim every skipped in day..(result else last_day + 1) {
-    not acceptance.would_accept(buyer, lot, skipped)
+    not acceptance_spec.would_accept(buyer, lot, skipped)
   }
 
   var next = day
@@ -51,10 +54,10 @@ fn next_chance(lot: [Fruit], buyer: Buyer, day: Day) -> Day? {
 }
 
 fn next_chance_to_meet(fruit: Fruit, condition: Condition, season_starts: [Day], day: Day) -> Day? {
-  claim (result == day) == acceptance.would_meet(fruit, condition, season_starts, day)
+  claim (result == day) == acceptance_spec.would_meet(fruit, condition, season_starts, day)
   claim if result is some(next) { next >= day }
   claim every skipped in day..(result else last_day + 1) {
-    not acceptance.would_meet(fruit, condition, season_starts, skipped)
+    not acceptance_spec.would_meet(fruit, condition, season_starts, skipped)
   }
 
   evidence = fruit.by_ingredient.get(condition.ingredient) else no_evidence
@@ -114,10 +117,10 @@ fn is_exposed(evidence: Evidence, day: Day) -> Bool {
 }
 
 fn end_of_waiting_period(evidence: Evidence, days: Days, day: Day) -> Day? {
-  claim (result == day) == acceptance.has_waited(evidence, days, day)
+  claim (result == day) == acceptance_spec.has_waited(evidence, days, day)
   claim if result is some(next) { next >= day }
   claim every skipped in day..(result else last_day + 1) {
-    not acceptance.has_waited(evidence, days, skipped)
+    not acceptance_spec.has_waited(evidence, days, skipped)
   }
 
   var next = day
@@ -141,18 +144,18 @@ pub data NeededTest { harvest: Text, ingredient: Text, limit: Residue }
 // The tests that the buyer would still ask for after waiting until this day. They can differ from
 // those that it asks for now, since the fruit may meet a later treatment.
 pub fn needed_tests(lot: [Fruit], buyer: Buyer, day: Day) -> List<NeededTest> {
-  claim acceptance.are_needed_tests(result, buyer, lot, day)
-  claim result == lot.flat_map(fruit => acceptance.tests_for(fruit, buyer, day))
+  claim acceptance_spec.are_needed_tests(result, buyer, lot, day)
+  claim result == lot.flat_map(fruit => acceptance_spec.tests_for(fruit, buyer, day))
 
   var tests = List<NeededTest>()
   for at, fruit in lot {
-    invariant tests == lot[..at].flat_map(done => acceptance.tests_for(done, buyer, day))
+    invariant tests == lot[..at].flat_map(done => acceptance_spec.tests_for(done, buyer, day))
 
     spec before = tests
     for index, condition in buyer.conditions {
       invariant tests
         == before
-          + buyer.conditions[..index].flat_map(done => acceptance.test_for(fruit, done, day))
+          + buyer.conditions[..index].flat_map(done => acceptance_spec.test_for(fruit, done, day))
 
       if condition.rule is :residue(limit, _) and lacks_test(fruit, condition, day) {
         tests.push(NeededTest { harvest: fruit.harvest, ingredient: condition.ingredient, limit })
@@ -164,7 +167,7 @@ pub fn needed_tests(lot: [Fruit], buyer: Buyer, day: Day) -> List<NeededTest> {
 }
 
 fn lacks_test(fruit: Fruit, condition: Condition, day: Day) -> Bool {
-  claim result == acceptance.would_lack_test(fruit, condition, day)
+  claim result == acceptance_spec.would_lack_test(fruit, condition, day)
 
   :residue(limit, testing) = condition.rule else return false
   evidence = fruit.by_ingredient.get(condition.ingredient) else no_evidence

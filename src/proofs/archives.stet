@@ -7,7 +7,7 @@ spec fn has_samples(
   tracer: Tracer,
 ) -> Bool {
   every ingredient: Text {
-    screening.are_samples(
+    screen_spec.are_samples(
       samples_in(samples, ingredient),
       ingredient,
       lab_tests,
@@ -23,7 +23,7 @@ spec fn has_measurements(
   tracer: Tracer,
 ) -> Bool {
   every ingredient: Text {
-    screening.are_measurements(
+    screen_spec.are_measurements(
       measurements_in(measurements, ingredient),
       ingredient,
       lab_tests,
@@ -43,7 +43,7 @@ proof fn measurements_grow(
   tracer: Tracer,
 ) {
   require has_measurements(before, done, tracer)
-  require gathering.are_results_of(results, lab_test, tracer.catalog)
+  require tracing_spec.are_results_of(results, lab_test, tracer.catalog)
   require are_cuts(cuts, lab_test, tracer.supplied)
   require every ingredient: Text {
     has_measured(
@@ -58,7 +58,7 @@ proof fn measurements_grow(
   claim has_measurements(after, done + [lab_test], tracer)
 
   prove every ingredient: Text {
-    screening.are_measurements(
+    screen_spec.are_measurements(
       measurements_in(after, ingredient),
       ingredient,
       done + [lab_test],
@@ -78,7 +78,7 @@ proof fn samples_grow(
   tracer: Tracer,
 ) {
   require has_samples(before, done, tracer)
-  require gathering.are_results_of(results, lab_test, tracer.catalog)
+  require tracing_spec.are_results_of(results, lab_test, tracer.catalog)
   require is_sample_of(lab_test, fruit, tracer.supplied, tracer.catalog)
   require every ingredient: Text {
     has_sampled(
@@ -93,7 +93,7 @@ proof fn samples_grow(
   claim has_samples(after, done + [lab_test], tracer)
 
   prove every ingredient: Text {
-    screening.are_samples(
+    screen_spec.are_samples(
       samples_in(after, ingredient),
       ingredient,
       done + [lab_test],
@@ -141,7 +141,7 @@ spec fn is_sample_of(lab_test: LabTest, fruit: Fruit, supplied: Records, catalog
     and (every id in lab_test.harvests { id == lab_test.harvests[0] })
     and (any harvest in supplied.harvests { is_in(harvest, lab_test) })
     and every harvest in supplied.harvests {
-      if is_in(harvest, lab_test) { gathering.is_fruit_of(fruit, harvest, supplied, catalog) }
+      if is_in(harvest, lab_test) { tracing_spec.is_fruit_of(fruit, harvest, supplied, catalog) }
     }
 }
 
@@ -175,12 +175,12 @@ proof fn reports_grow(
   results: [(Text, LabResult)],
   catalog: Catalog,
 ) {
-  require gathering.are_results_of(results, lab_test, catalog)
+  require tracing_spec.are_results_of(results, lab_test, catalog)
 
   claim every harvest: Harvest {
     every tested: LabResult {
-      screening.is_reported(tested, ingredient, harvest, done + [lab_test], catalog)
-        == (screening.is_reported(tested, ingredient, harvest, done, catalog)
+      screen_spec.is_reported(tested, ingredient, harvest, done + [lab_test], catalog)
+        == (screen_spec.is_reported(tested, ingredient, harvest, done, catalog)
           or (is_in(harvest, lab_test) and results.has((ingredient, tested))))
     }
   }
@@ -218,12 +218,12 @@ proof fn sample_list_grows(
   supplied: Records,
   catalog: Catalog,
 ) {
-  require screening.are_samples(before, ingredient, done, supplied, catalog)
-  require gathering.are_results_of(results, lab_test, catalog)
+  require screen_spec.are_samples(before, ingredient, done, supplied, catalog)
+  require tracing_spec.are_results_of(results, lab_test, catalog)
   require has_sampled(before, after, ingredient, results, fruit)
   require is_sample_of(lab_test, fruit, supplied, catalog)
 
-  claim screening.are_samples(after, ingredient, done + [lab_test], supplied, catalog)
+  claim screen_spec.are_samples(after, ingredient, done + [lab_test], supplied, catalog)
 
   reports_grow(ingredient, done, lab_test, results, catalog)
 
@@ -231,7 +231,7 @@ proof fn sample_list_grows(
     every tested: LabResult {
       every sample in after {
         if is_in(harvest, lab_test) and is_from(sample, tested, ingredient, fruit) {
-          screening.is_sample(sample, tested, ingredient, harvest, supplied, catalog)
+          screen_spec.is_sample(sample, tested, ingredient, harvest, supplied, catalog)
         }
       }
     }

@@ -17,17 +17,17 @@ proof fn screen_is_not_named(
   require screen.harvest == offer.harvest.id, screen.sampled == sampled.id
   require got_more(offer.harvest, sampled, screen.ingredient, supplied)
   require plantation.are_fruits_of(fruits, offer.lot.harvests), plantation.buyers.has(buyer)
-  require grounds.names_all_screens(found, fruits, buyer, plantation.archive)
+  require refusal_spec.names_all_screens(found, fruits, buyer, plantation.archive)
 
   claim not found.has(screen)
 
   prove every fruit in fruits {
     every condition in buyer.conditions {
-      not screening.names_screen(screen, fruit, condition, buyer.screen_days, plantation.archive)
+      not screen_spec.names_screen(screen, fruit, condition, buyer.screen_days, plantation.archive)
     }
   } by {
-    if screening.names_screen(screen, fruit, condition, buyer.screen_days, plantation.archive) {
-      prove gathering.is_fruit_of(fruit, offer.harvest, supplied, catalog)
+    if screen_spec.names_screen(screen, fruit, condition, buyer.screen_days, plantation.archive) {
+      prove tracing_spec.is_fruit_of(fruit, offer.harvest, supplied, catalog)
       prove catalog.spelling(screen.ingredient) == screen.ingredient
       prove buyer.screen_days is not none
       no_sample_covers(plantation, offer.harvest, sampled, screen.ingredient, fruit)
@@ -45,22 +45,22 @@ proof fn no_sample_covers(
   spec supplied = plantation.tracer.supplied
   spec catalog = plantation.tracer.catalog
   spec own = fruit.by_ingredient.get(ingredient) else Evidence {}
-  spec samples = screening.samples_in(plantation.archive.samples, ingredient)
+  spec samples = screen_spec.samples_in(plantation.archive.samples, ingredient)
 
   require supplied.harvests.has(sampled), catalog.spelling(ingredient) == ingredient
-  require gathering.is_fruit_of(fruit, harvest, supplied, catalog)
-  require screening.is_archive(plantation.archive, supplied.lab_tests, supplied, catalog)
+  require tracing_spec.is_fruit_of(fruit, harvest, supplied, catalog)
+  require screen_spec.is_archive(plantation.archive, supplied.lab_tests, supplied, catalog)
   require got_more(harvest, sampled, ingredient, supplied)
 
   claim every sample in samples {
-    if sample.harvest == sampled.id { not screening.covers(sample.load.exposures, own.exposures) }
+    if sample.harvest == sampled.id { not screen_spec.covers(sample.load.exposures, own.exposures) }
   }
 
   doses_are_on_record(plantation, harvest, ingredient, own)
   spray_is_on_record(plantation, harvest, ingredient, own)
   prove every found: Evidence {
-    if gathering.is_evidence(found, ingredient, sampled, supplied, catalog) {
-      not screening.covers(found.exposures, own.exposures)
+    if tracing_spec.is_evidence(found, ingredient, sampled, supplied, catalog) {
+      not screen_spec.covers(found.exposures, own.exposures)
     }
   } by {
     doses_are_on_record(plantation, sampled, ingredient, found)
@@ -77,11 +77,11 @@ proof fn doses_are_on_record(
   spec supplied = plantation.tracer.supplied
 
   require plantation.tracer.catalog.spelling(ingredient) == ingredient
-  require gathering.is_evidence(found, ingredient, harvest, supplied, plantation.tracer.catalog)
+  require tracing_spec.is_evidence(found, ingredient, harvest, supplied, plantation.tracer.catalog)
 
   claim every product in supplied.products {
     if on_label(product.name, ingredient, supplied) is not none {
-      screening.entries_adding(product.name, found.exposures).size
+      screen_spec.entries_adding(product.name, found.exposures).size
         == doses_of(product.name, harvest, supplied.tank_log)
     }
   } by {
@@ -99,29 +99,34 @@ proof fn entries_are_doses(
 ) {
   spec supplied = plantation.tracer.supplied
   spec log = supplied.tank_log
-  spec entries = screening.entries_adding(product, found.exposures)
+  spec entries = screen_spec.entries_adding(product, found.exposures)
 
   require plantation.tracer.catalog.strength(product, ingredient) is not none
-  require gathering.is_evidence(found, ingredient, harvest, supplied, plantation.tracer.catalog)
+  require tracing_spec.is_evidence(found, ingredient, harvest, supplied, plantation.tracer.catalog)
 
   claim entries.size == doses_of(product, harvest, log)
 
   prove every record: Text {
-    entries.has(record) == washing.is_addition(log, record, product, harvest.id)
+    entries.has(record) == tank_spec.is_addition(log, record, product, harvest.id)
   } by {
-    spec exposure = Exposure { record, source: :additive(product), cut: gathering.cut_of(harvest) }
+    spec exposure = Exposure {
+      record,
+      source: :additive(product),
+      cut: tracing_spec.cut_of(harvest),
+    }
+
     prove every other in found.exposures {
       if other.source == :additive(product) and other.record == record {
-        gathering.is_exposure(other, ingredient, harvest, supplied, plantation.tracer.catalog)
+        tracing_spec.is_exposure(other, ingredient, harvest, supplied, plantation.tracer.catalog)
           and other.carrier is none
           and other == exposure
       }
     }
 
-    prove found.exposures.has(exposure) == washing.is_addition(log, record, product, harvest.id)
+    prove found.exposures.has(exposure) == tank_spec.is_addition(log, record, product, harvest.id)
   }
 
-  spec doses = log.filter(entry => washing.is_addition(log, entry.id, product, harvest.id))
+  spec doses = log.filter(entry => tank_spec.is_addition(log, entry.id, product, harvest.id))
   pigeonhole(doses, entry => Text(entry.id), entries)
   pigeonhole(entries, id => id, doses.map(entry => Text(entry.id)))
 }
@@ -137,28 +142,28 @@ proof fn spray_is_on_record(
   spec catalog = plantation.tracer.catalog
 
   require catalog.spelling(ingredient) == ingredient
-  require gathering.is_evidence(found, ingredient, harvest, supplied, plantation.tracer.catalog)
+  require tracing_spec.is_evidence(found, ingredient, harvest, supplied, plantation.tracer.catalog)
 
-  claim screening.recent_micrograms(found.exposures) == supplied.treatments.sum(
+  claim screen_spec.recent_micrograms(found.exposures) == supplied.treatments.sum(
     treatment => micrograms_lately(treatment, harvest, ingredient, supplied)
   )
 
-  spec cut = gathering.cut_of(harvest)
+  spec cut = tracing_spec.cut_of(harvest)
   spec starts: List<Day> = [max(cut - 27, first_day)]
   prove every exposure in found.exposures {
-    screening.micrograms_if_recent(exposure)
-      == acceptance.micrograms_in_season(exposure, starts, cut)
+    screen_spec.micrograms_if_recent(exposure)
+      == acceptance_spec.micrograms_in_season(exposure, starts, cut)
   }
 
-  prove acceptance.season_micrograms(found, starts, cut) == supplied.treatments.sum(
-    treatment => gathering.micrograms_used(
+  prove acceptance_spec.season_micrograms(found, starts, cut) == supplied.treatments.sum(
+    treatment => tracing_spec.micrograms_used(
       treatment, ingredient, harvest.block, starts, cut, catalog,
     )
   )
 
   prove every treatment in supplied.treatments {
     micrograms_lately(treatment, harvest, ingredient, supplied)
-      == gathering.micrograms_used(treatment, ingredient, harvest.block, starts, cut, catalog)
+      == tracing_spec.micrograms_used(treatment, ingredient, harvest.block, starts, cut, catalog)
   } by {
     label_is_known(plantation, treatment.product, ingredient)
     if catalog.strength(treatment.product, ingredient) is not none {

@@ -4,7 +4,7 @@ part of findings
 spec fn are_grouped(groups: Map<Cutting, List<Text>>, harvests: [Harvest]) -> Bool {
   every id: Text {
     every cutting: Cutting {
-      (groups.get(cutting) else []).has(id) == gathering.is_part_of(id, cutting, harvests)
+      (groups.get(cutting) else []).has(id) == tracing_spec.is_part_of(id, cutting, harvests)
     }
   }
 }
@@ -16,7 +16,7 @@ spec fn is_from(
   supplied: Records,
   catalog: Catalog,
 ) -> Bool {
-  gathering.first_sampled(lab_test, finding.cutting, own.0, supplied, catalog) is some(sampled)
+  tracing_spec.first_sampled(lab_test, finding.cutting, own.0, supplied, catalog) is some(sampled)
     and own.1.found > 0
     and finding.ingredient == own.0
     and finding.tested == LabResult { ..own.1, found_in: sampled }
@@ -29,14 +29,14 @@ proof fn finding_is_exact(
   supplied: Records,
   catalog: Catalog,
 ) {
-  require gathering.are_results_of(results, lab_test, catalog)
+  require tracing_spec.are_results_of(results, lab_test, catalog)
 
-  claim gathering.finds(lab_test, finding, supplied, catalog)
+  claim tracing_spec.finds(lab_test, finding, supplied, catalog)
     == any own in results { is_from(finding, own, lab_test, supplied, catalog) }
 
   spec tested = LabResult { ..finding.tested, found_in: none }
   prove results.has((finding.ingredient, tested)) == any name, reading in lab_test.results {
     catalog.spelling(name) == finding.ingredient
-      and tested == gathering.result_of(lab_test, reading)
+      and tested == tracing_spec.result_of(lab_test, reading)
   }
 }

@@ -22,7 +22,7 @@ spec fn is_case(case: Case, plantation: Plantation) -> Bool {
 spec fn is_outlook(outlook: Outlook, fruit: Fruit, buyer: Buyer) -> Bool {
   is_earliest(outlook.day, [fruit], buyer, outlook.start)
     and outlook.tests
-      == if outlook.day is some(day) { acceptance.tests_for(fruit, buyer, day) } else { [] }
+      == if outlook.day is some(day) { acceptance_spec.tests_for(fruit, buyer, day) } else { [] }
 }
 
 spec fn Inspector.has_cases(self, lot: [Text]) -> Bool {
@@ -31,7 +31,7 @@ spec fn Inspector.has_cases(self, lot: [Text]) -> Bool {
 
 spec fn tests_of(lot: [Text], buyer: Size, day: Day, plantation: Plantation) -> [NeededTest] {
   terms = plantation.buyers.get(buyer) else return []
-  plantation.traced(lot).flat_map(fruit => acceptance.tests_for(fruit, terms, day))
+  plantation.traced(lot).flat_map(fruit => acceptance_spec.tests_for(fruit, terms, day))
 }
 
 spec fn are_verdicts_so_far(

@@ -37,7 +37,7 @@ proof fn label_is_known(plantation: Plantation, product: Name, name: Text) {
 proof fn water_flows(harvest: Harvest, position: Size, log: [TankEntry]) {
   require was_in_water_of(harvest, position, log)
 
-  claim washing.flows_to(log, position, harvest.id)
+  claim tank_spec.flows_to(log, position, harvest.id)
 }
 
 proof fn spray_is_exposure(
@@ -58,7 +58,7 @@ proof fn spray_is_exposure(
   require sprayed == offer.harvest or was_hanging(treatment, sprayed, supplied)
 
   claim any exposure: Exposure {
-    gathering.is_exposure(exposure, ingredient, offer.harvest, supplied, catalog)
+    tracing_spec.is_exposure(exposure, ingredient, offer.harvest, supplied, catalog)
       and exposure.cut == sprayed.date.day_number()
       and exposure.is_before_bunch != was_hanging(treatment, sprayed, supplied)
       and exposure.source is :treatment(day, _) | :drift(day, _)
@@ -69,7 +69,7 @@ proof fn spray_is_exposure(
   plantation.tracer.has_source(treatment, sprayed, ingredient)
   prove every position in 0..supplied.tank_log.size {
     if was_in_water_of(offer.harvest, position, supplied.tank_log) {
-      washing.flows_to(supplied.tank_log, position, offer.harvest.id)
+      tank_spec.flows_to(supplied.tank_log, position, offer.harvest.id)
     }
   } by {
     water_flows(offer.harvest, position, supplied.tank_log)
@@ -77,13 +77,13 @@ proof fn spray_is_exposure(
 
   prove every source: Source {
     if catalog.strength(treatment.product, ingredient) is some(strength)
-        and spraying.is_source(
+        and field_spec.is_source(
           source,
           treatment,
-          spraying.names(treatment, sprayed.block),
+          field_spec.names(treatment, sprayed.block),
           strength,
         ) {
-      gathering.is_exposure(
+      tracing_spec.is_exposure(
         exposure_of(treatment, source, sprayed, offer.harvest, supplied),
         ingredient,
         offer.harvest,
@@ -106,7 +106,7 @@ spec fn exposure_of(
     record: treatment.id,
     source,
     carrier,
-    cut: gathering.cut_of(sprayed),
+    cut: tracing_spec.cut_of(sprayed),
     is_before_bunch: not was_hanging(treatment, sprayed, supplied),
   }
 }
@@ -121,13 +121,13 @@ proof fn exposure_fell_on_bunch(
   spec catalog = plantation.tracer.catalog
 
   require supplied.harvests.has(harvest), exposure.source is :treatment(_, _) | :drift(_, _)
-  require gathering.is_exposure(exposure, ingredient, harvest, supplied, catalog),
-    not acceptance.missed(exposure, exposure.cut)
+  require tracing_spec.is_exposure(exposure, ingredient, harvest, supplied, catalog),
+    not acceptance_spec.missed(exposure, exposure.cut)
 
   claim fell_on_bunch(exposure, harvest, supplied)
 
   prove every sprayed in supplied.harvests {
-    if gathering.was_borne(exposure, ingredient, sprayed, supplied, catalog) {
+    if tracing_spec.was_borne(exposure, ingredient, sprayed, supplied, catalog) {
       any treatment in supplied.treatments {
         treatment.id == exposure.record
           and fell_on(treatment, sprayed, supplied)
@@ -164,13 +164,13 @@ proof fn finding_is_result(
   require finding.amount > 0, is_in_cut_of(finding, harvest, supplied)
 
   claim any tested: LabResult {
-    gathering.is_result(tested, ingredient, harvest.id, supplied.lab_tests, supplied, catalog)
+    tracing_spec.is_result(tested, ingredient, harvest.id, supplied.lab_tests, supplied, catalog)
       and tested.found == finding.amount
   }
 
   spec lab_test = finding.lab_test
-  spec own = gathering.result_of(lab_test, lab_test.results[finding.name])
-  spec cutting = Cutting { block: harvest.block, day: gathering.cut_of(harvest) }
+  spec own = tracing_spec.result_of(lab_test, lab_test.results[finding.name])
+  spec cutting = Cutting { block: harvest.block, day: tracing_spec.cut_of(harvest) }
   prove catalog.spelling(finding.name) == ingredient
 
   // A harvest that was in the sample has the result as its own.
@@ -185,13 +185,15 @@ proof fn finding_is_result(
       }
     }
 
-    prove gathering.stands_for(
+    prove tracing_spec.stands_for(
       finding.sampled.id, cutting, lab_test.stage, ingredient, supplied, catalog,
     )
-    spec found_in = gathering.first_sampled(lab_test, cutting, ingredient, supplied, catalog)
+    spec found_in = tracing_spec.first_sampled(lab_test, cutting, ingredient, supplied, catalog)
     spec tested = LabResult { ..own, found_in }
-    prove gathering.finds(lab_test, Finding { cutting, ingredient, tested }, supplied, catalog)
-    prove gathering.is_result(tested, ingredient, harvest.id, supplied.lab_tests, supplied, catalog)
+    prove tracing_spec.finds(lab_test, Finding { cutting, ingredient, tested }, supplied, catalog)
+    prove tracing_spec.is_result(
+      tested, ingredient, harvest.id, supplied.lab_tests, supplied, catalog,
+    )
   }
 }
 
@@ -212,14 +214,14 @@ proof fn finding_is_exposure(
     is_or_followed(offer.harvest, tainted, supplied.tank_log)
 
   claim any exposure: Exposure {
-    gathering.is_exposure(exposure, ingredient, offer.harvest, supplied, catalog)
+    tracing_spec.is_exposure(exposure, ingredient, offer.harvest, supplied, catalog)
       and exposure.source is :detection(_)
   }
 
   finding_is_result(plantation, name, finding, tainted)
   prove every position in 0..supplied.tank_log.size {
     if was_in_water_of(offer.harvest, position, supplied.tank_log) {
-      washing.flows_to(supplied.tank_log, position, offer.harvest.id)
+      tank_spec.flows_to(supplied.tank_log, position, offer.harvest.id)
     }
   } by {
     water_flows(offer.harvest, position, supplied.tank_log)
@@ -227,16 +229,16 @@ proof fn finding_is_exposure(
 
   spec carrier: Text? = if tainted == offer.harvest { none } else { tainted.id }
   prove every tested: LabResult {
-    if gathering.is_result(tested, ingredient, tainted.id, supplied.lab_tests, supplied, catalog)
+    if tracing_spec.is_result(tested, ingredient, tainted.id, supplied.lab_tests, supplied, catalog)
         and tested.found > 0 {
       exposure = Exposure {
         record: tested.record,
         source: :detection(tested.found_in),
         carrier,
-        cut: gathering.cut_of(tainted),
+        cut: tracing_spec.cut_of(tainted),
       }
 
-      gathering.is_exposure(exposure, ingredient, offer.harvest, supplied, catalog)
+      tracing_spec.is_exposure(exposure, ingredient, offer.harvest, supplied, catalog)
     }
   }
 }
@@ -246,17 +248,17 @@ proof fn totals_are_no_less(plantation: Plantation, offer: Offer, name: Text) {
   spec catalog = plantation.tracer.catalog
   spec ingredient = listed_as(plantation, name)
   spec block = offer.harvest.block
-  spec cut = gathering.cut_of(offer.harvest)
+  spec cut = tracing_spec.cut_of(offer.harvest)
 
   require catalog.spelling(name) is not none
 
   claim supplied.treatments.count(treatment => is_counted(treatment, offer, name, supplied))
     <= supplied.treatments.count(
-      treatment => gathering.is_use(treatment, ingredient, block, starts_of(offer), cut, catalog)
+      treatment => tracing_spec.is_use(treatment, ingredient, block, starts_of(offer), cut, catalog)
     )
   claim supplied.treatments.sum(treatment => micrograms_counted(treatment, offer, name, supplied))
     <= supplied.treatments.sum(
-      treatment => gathering.micrograms_used(
+      treatment => tracing_spec.micrograms_used(
         treatment,
         ingredient,
         block,
@@ -268,9 +270,15 @@ proof fn totals_are_no_less(plantation: Plantation, offer: Offer, name: Text) {
 
   prove every treatment in supplied.treatments {
     (not is_counted(treatment, offer, name, supplied)
-        or gathering.is_use(treatment, ingredient, block, starts_of(offer), cut, catalog))
-      and micrograms_counted(treatment, offer, name, supplied)
-        <= gathering.micrograms_used(treatment, ingredient, block, starts_of(offer), cut, catalog)
+        or tracing_spec.is_use(treatment, ingredient, block, starts_of(offer), cut, catalog))
+      and micrograms_counted(treatment, offer, name, supplied) <= tracing_spec.micrograms_used(
+        treatment,
+        ingredient,
+        block,
+        starts_of(offer),
+        cut,
+        catalog,
+      )
   } by {
     label_is_known(plantation, treatment.product, name)
   }
@@ -283,20 +291,22 @@ proof fn fruit_has_totals(plantation: Plantation, offer: Offer, name: Text, frui
   spec found = fruit.by_ingredient.get(ingredient) else Evidence {}
 
   require catalog.spelling(name) is not none,
-    gathering.is_fruit_of(fruit, offer.harvest, supplied, catalog)
+    tracing_spec.is_fruit_of(fruit, offer.harvest, supplied, catalog)
 
   claim supplied.treatments.count(treatment => is_counted(treatment, offer, name, supplied))
-    <= acceptance.season_uses(found, starts_of(offer), fruit.cut)
+    <= acceptance_spec.season_uses(found, starts_of(offer), fruit.cut)
   claim supplied.treatments.sum(treatment => micrograms_counted(treatment, offer, name, supplied))
-    <= acceptance.season_micrograms(found, starts_of(offer), fruit.cut)
+    <= acceptance_spec.season_micrograms(found, starts_of(offer), fruit.cut)
 
   totals_are_no_less(plantation, offer, name)
-  prove fruit.cut == gathering.cut_of(offer.harvest)
-  prove gathering.has_totals(found, ingredient, offer.harvest.block, supplied.treatments, catalog)
+  prove fruit.cut == tracing_spec.cut_of(offer.harvest)
+  prove tracing_spec.has_totals(
+    found, ingredient, offer.harvest.block, supplied.treatments, catalog,
+  )
   spec starts = starts_of(offer)
   prove starts.size == offer.buyer.season_starts.size
-  prove acceptance.season_micrograms(found, starts, fruit.cut) == supplied.treatments.sum(
-    treatment => gathering.micrograms_used(
+  prove acceptance_spec.season_micrograms(found, starts, fruit.cut) == supplied.treatments.sum(
+    treatment => tracing_spec.micrograms_used(
       treatment, ingredient, offer.harvest.block, starts, fruit.cut, catalog,
     )
   )
@@ -309,9 +319,11 @@ proof fn breach_refuses(plantation: Plantation, offer: Offer, name: Text, rule: 
 
   require is_on_record(offer, supplied), terms.is_written(offer.buyer, name, rule)
   require every fruit: Fruit {
-    if gathering.is_fruit_of(fruit, offer.harvest, supplied, plantation.tracer.catalog) {
-      not acceptance.meets(fruit, condition, starts_of(offer))
-        and not screening.is_screened(fruit, condition, offer.buyer.screen_days, plantation.archive)
+    if tracing_spec.is_fruit_of(fruit, offer.harvest, supplied, plantation.tracer.catalog) {
+      not acceptance_spec.meets(fruit, condition, starts_of(offer))
+        and not screen_spec.is_screened(
+          fruit, condition, offer.buyer.screen_days, plantation.archive,
+        )
     }
   }
 
@@ -321,7 +333,7 @@ proof fn breach_refuses(plantation: Plantation, offer: Offer, name: Text, rule: 
   prove every fruits: List<Fruit> {
     every buyer in plantation.buyers {
       if plantation.are_fruits_of(fruits, offer.lot.harvests) and buyer.name == offer.buyer.name {
-        not acceptance.accepts(buyer, fruits, plantation.archive)
+        not acceptance_spec.accepts(buyer, fruits, plantation.archive)
       }
     }
   }

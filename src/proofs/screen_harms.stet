@@ -21,12 +21,12 @@ proof fn untested_fruit_has_no_test(
   spec found = fruit.by_ingredient.get(listed_as(plantation, name)) else Evidence {}
 
   require is_untested(offer, name, limit, supplied)
-  require gathering.is_fruit_of(fruit, offer.harvest, supplied, plantation.tracer.catalog)
+  require tracing_spec.is_fruit_of(fruit, offer.harvest, supplied, plantation.tracer.catalog)
 
   claim every tested in found.results { tested.found_in is not none }
 
   prove every tested in found.results {
-    gathering.is_result(
+    tracing_spec.is_result(
       tested,
       listed_as(plantation, name),
       offer.harvest.id,
@@ -50,40 +50,40 @@ proof fn screen_is_on_record(
   spec condition = limit_condition(plantation, offer, name, limit)
 
   require is_untested(offer, name, limit, supplied)
-  require gathering.is_fruit_of(fruit, offer.harvest, supplied, catalog)
-  require screening.is_screened(fruit, condition, offer.buyer.screen_days, plantation.archive)
+  require tracing_spec.is_fruit_of(fruit, offer.harvest, supplied, catalog)
+  require screen_spec.is_screened(fruit, condition, offer.buyer.screen_days, plantation.archive)
 
-  claim screening.is_archive(plantation.archive, supplied.lab_tests, supplied, catalog)
+  claim screen_spec.is_archive(plantation.archive, supplied.lab_tests, supplied, catalog)
   claim any sampled in supplied.harvests {
     was_sampled_lately(sampled, offer, supplied)
-      and screening.may_be_cut_on(
-        gathering.cut_of(sampled),
+      and screen_spec.may_be_cut_on(
+        tracing_spec.cut_of(sampled),
         fruit,
         condition,
         offer.buyer.screen_days,
         plantation.archive,
       )
-      and every exposure in screening.exposures_to(fruit, condition) {
-        if screening.dose_of(exposure) is some(dose) {
+      and every exposure in screen_spec.exposures_to(fruit, condition) {
+        if screen_spec.dose_of(exposure) is some(dose) {
           has_match(sampled, dose, ingredient, plantation)
         }
       }
   }
 
-  spec samples = screening.samples_in(plantation.archive.samples, ingredient)
+  spec samples = screen_spec.samples_in(plantation.archive.samples, ingredient)
   prove fruit.cut == offer.harvest.date.day_number()
   prove every sample in samples {
     every sampled in supplied.harvests {
       every tested: LabResult {
-        if screening.is_screen(
+        if screen_spec.is_screen(
           sample, fruit, condition, offer.buyer.screen_days, plantation.archive,
         )
-            and screening.is_reported(tested, ingredient, sampled, supplied.lab_tests, catalog)
-            and screening.is_sample(sample, tested, ingredient, sampled, supplied, catalog) {
+            and screen_spec.is_reported(tested, ingredient, sampled, supplied.lab_tests, catalog)
+            and screen_spec.is_sample(sample, tested, ingredient, sampled, supplied, catalog) {
           was_sampled_lately(sampled, offer, supplied)
-            and sample.cut == gathering.cut_of(sampled)
-            and every exposure in screening.exposures_to(fruit, condition) {
-              if screening.dose_of(exposure) is some(dose) {
+            and sample.cut == tracing_spec.cut_of(sampled)
+            and every exposure in screen_spec.exposures_to(fruit, condition) {
+              if screen_spec.dose_of(exposure) is some(dose) {
                 has_match(sampled, dose, ingredient, plantation)
               }
             }
@@ -95,11 +95,11 @@ proof fn screen_is_on_record(
 
 spec fn has_match(sampled: Harvest, dose: Dose, ingredient: Text, plantation: Plantation) -> Bool {
   any exposure: Exposure {
-    gathering.is_exposure(
+    tracing_spec.is_exposure(
       exposure, ingredient, sampled, plantation.tracer.supplied, plantation.tracer.catalog,
     )
-      and screening.dose_of(exposure) is some(its)
-      and screening.matches(its, dose)
+      and screen_spec.dose_of(exposure) is some(its)
+      and screen_spec.matches(its, dose)
   }
 }
 
@@ -134,8 +134,8 @@ proof fn spray_gives_dose(
   require was_hanging(treatment, harvest, supplied)
 
   claim any exposure: Exposure {
-    gathering.is_exposure(exposure, ingredient, harvest, supplied, catalog)
-      and screening.dose_of(exposure) is some(dose)
+    tracing_spec.is_exposure(exposure, ingredient, harvest, supplied, catalog)
+      and screen_spec.dose_of(exposure) is some(dose)
       and is_dose(dose, treatment, harvest, name, supplied)
   }
 
@@ -143,15 +143,15 @@ proof fn spray_gives_dose(
   plantation.tracer.has_source(treatment, harvest, ingredient)
   prove every source: Source {
     if catalog.strength(treatment.product, ingredient) is some(strength)
-        and spraying.is_source(
+        and field_spec.is_source(
           source,
           treatment,
-          spraying.names(treatment, harvest.block),
+          field_spec.names(treatment, harvest.block),
           strength,
         ) {
       exposure = exposure_of(treatment, source, harvest, harvest, supplied)
-      gathering.is_exposure(exposure, ingredient, harvest, supplied, catalog)
-        and screening.dose_of(exposure) is some(dose)
+      tracing_spec.is_exposure(exposure, ingredient, harvest, supplied, catalog)
+        and screen_spec.dose_of(exposure) is some(dose)
         and is_dose(dose, treatment, harvest, name, supplied)
     }
   }
@@ -169,20 +169,20 @@ proof fn dose_is_from_spray(
   spec ingredient = listed_as(plantation, name)
 
   require catalog.spelling(name) is not none, supplied.harvests.has(harvest)
-  require gathering.is_exposure(exposure, ingredient, harvest, supplied, catalog)
-  require screening.dose_of(exposure) == dose, dose.route != :wash_water
+  require tracing_spec.is_exposure(exposure, ingredient, harvest, supplied, catalog)
+  require screen_spec.dose_of(exposure) == dose, dose.route != :wash_water
 
   claim any treatment in supplied.treatments { is_dose(dose, treatment, harvest, name, supplied) }
 
   prove exposure.cut == harvest.date.day_number()
-    and gathering.was_sprayed(exposure, ingredient, harvest.block, supplied, catalog)
+    and tracing_spec.was_sprayed(exposure, ingredient, harvest.block, supplied, catalog)
   prove every treatment in supplied.treatments {
     if catalog.strength(treatment.product, ingredient) is some(strength)
-        and spraying.reaches(treatment, harvest.block, supplied.blocks)
-        and spraying.is_source(
+        and field_spec.reaches(treatment, harvest.block, supplied.blocks)
+        and field_spec.is_source(
           exposure.source,
           treatment,
-          spraying.names(treatment, harvest.block),
+          field_spec.names(treatment, harvest.block),
           strength,
         ) {
       is_dose(dose, treatment, harvest, name, supplied)
@@ -209,37 +209,37 @@ proof fn sprayed_fruit_is_unscreened(
   spec condition = limit_condition(plantation, offer, name, limit)
 
   require is_untested(offer, name, limit, supplied), catalog.spelling(name) is not none
-  require gathering.is_fruit_of(fruit, offer.harvest, supplied, catalog)
+  require tracing_spec.is_fruit_of(fruit, offer.harvest, supplied, catalog)
   require on_label(treatment.product, name, supplied) is not none,
     fell_on(treatment, offer.harvest, supplied)
   require was_hanging(treatment, offer.harvest, supplied)
   require is_worse_than_samples(treatment, offer, name, supplied)
 
-  claim not acceptance.meets(fruit, condition, starts_of(offer))
-  claim not screening.is_screened(fruit, condition, offer.buyer.screen_days, plantation.archive)
+  claim not acceptance_spec.meets(fruit, condition, starts_of(offer))
+  claim not screen_spec.is_screened(fruit, condition, offer.buyer.screen_days, plantation.archive)
 
   untested_fruit_has_no_test(plantation, offer, name, limit, fruit)
   spray_gives_dose(plantation, name, treatment, offer.harvest)
-  prove any exposure in screening.exposures_to(fruit, condition) {
-    screening.dose_of(exposure) is some(dose)
+  prove any exposure in screen_spec.exposures_to(fruit, condition) {
+    screen_spec.dose_of(exposure) is some(dose)
       and is_dose(dose, treatment, offer.harvest, name, supplied)
   }
 
-  if screening.is_screened(fruit, condition, offer.buyer.screen_days, plantation.archive) {
+  if screen_spec.is_screened(fruit, condition, offer.buyer.screen_days, plantation.archive) {
     screen_is_on_record(plantation, offer, name, limit, fruit)
     prove every sampled in supplied.harvests {
       every dose: Dose {
         every exposure: Exposure {
           if was_sampled_lately(sampled, offer, supplied)
               and is_dose(dose, treatment, offer.harvest, name, supplied)
-              and gathering.is_exposure(exposure, ingredient, sampled, supplied, catalog)
-              and screening.dose_of(exposure) is some(its) {
-            not screening.matches(its, dose)
+              and tracing_spec.is_exposure(exposure, ingredient, sampled, supplied, catalog)
+              and screen_spec.dose_of(exposure) is some(its) {
+            not screen_spec.matches(its, dose)
           }
         }
       }
     } by {
-      if screening.dose_of(exposure) is some(its) and its.route != :wash_water {
+      if screen_spec.dose_of(exposure) is some(its) and its.route != :wash_water {
         dose_is_from_spray(plantation, name, sampled, exposure, its)
       }
     }
@@ -260,24 +260,24 @@ proof fn suspect_fruit_is_unscreened(
   spec condition = limit_condition(plantation, offer, name, limit)
 
   require is_untested(offer, name, limit, supplied), catalog.spelling(name) is not none
-  require gathering.is_fruit_of(fruit, offer.harvest, supplied, catalog)
+  require tracing_spec.is_fruit_of(fruit, offer.harvest, supplied, catalog)
   require key_of(finding.name) == key_of(name), finding.amount > limit, was_found(finding, supplied)
   require is_or_followed(offer.harvest, finding.sampled, supplied.tank_log)
     or is_since_last_sample(finding, offer, supplied)
 
-  claim not screening.is_screened(fruit, condition, offer.buyer.screen_days, plantation.archive)
+  claim not screen_spec.is_screened(fruit, condition, offer.buyer.screen_days, plantation.archive)
 
   spec lab_test = finding.lab_test
-  spec tested = gathering.result_of(lab_test, lab_test.results[finding.name])
-  spec cut = gathering.cut_of(finding.sampled)
+  spec tested = tracing_spec.result_of(lab_test, lab_test.results[finding.name])
+  spec cut = tracing_spec.cut_of(finding.sampled)
   spec measured = Measurement { record: lab_test.id, cut, found: finding.amount }
   prove catalog.spelling(finding.name) == ingredient
-  prove screening.is_reported(tested, ingredient, finding.sampled, supplied.lab_tests, catalog)
+  prove screen_spec.is_reported(tested, ingredient, finding.sampled, supplied.lab_tests, catalog)
   prove fruit.cut == offer.harvest.date.day_number()
   if is_or_followed(offer.harvest, finding.sampled, supplied.tank_log) {
     prove every position in 0..supplied.tank_log.size {
       if was_in_water_of(offer.harvest, position, supplied.tank_log) {
-        washing.flows_to(supplied.tank_log, position, offer.harvest.id)
+        tank_spec.flows_to(supplied.tank_log, position, offer.harvest.id)
       }
     } by {
       water_flows(offer.harvest, position, supplied.tank_log)
@@ -290,15 +290,15 @@ proof fn suspect_fruit_is_unscreened(
       cut,
     }
 
-    prove gathering.is_result(
+    prove tracing_spec.is_result(
       tested, ingredient, finding.sampled.id, supplied.lab_tests, supplied, catalog,
     )
-    prove gathering.is_exposure(exposure, ingredient, offer.harvest, supplied, catalog)
-    prove screening.exposures_to(fruit, condition).has(exposure)
+    prove tracing_spec.is_exposure(exposure, ingredient, offer.harvest, supplied, catalog)
+    prove screen_spec.exposures_to(fruit, condition).has(exposure)
   }
 
-  if screening.is_screened(fruit, condition, offer.buyer.screen_days, plantation.archive) {
+  if screen_spec.is_screened(fruit, condition, offer.buyer.screen_days, plantation.archive) {
     screen_is_on_record(plantation, offer, name, limit, fruit)
-    prove screening.measurements_in(plantation.archive.measurements, ingredient).has(measured)
+    prove screen_spec.measurements_in(plantation.archive.measurements, ingredient).has(measured)
   }
 }

@@ -134,10 +134,10 @@ proof fn held_has_reached(
   require holds(held, position, product), flows_to(log.entries, position, harvest)
   decreases position
 
-  claim washing.has_reached(log.entries, product, harvest)
+  claim tank_spec.has_reached(log.entries, product, harvest)
 
   prove every link in log.steps[position].fed_by {
-    if holds(held, link, product) { washing.has_reached(log.entries, product, harvest) }
+    if holds(held, link, product) { tank_spec.has_reached(log.entries, product, harvest) }
   } by {
     held_has_reached(log, held, harvest, product, link)
   }
@@ -147,7 +147,7 @@ proof fn last_wash_holds_all(log: TankLog, held: [Set<Text>], harvest: Text, pro
   require held.size == log.steps.size, are_held(held, log.steps)
 
   claim (log.last_wash.get(harvest) is some(last) and holds(held, last, product))
-    == washing.has_reached(log.entries, product, harvest)
+    == tank_spec.has_reached(log.entries, product, harvest)
 
   if log.last_wash.get(harvest) is some(last) {
     if holds(held, last, product) {

@@ -63,7 +63,7 @@ spec fn has_shared(
       == (before.results.has(pair)
         or (not is_sampled(harvest, lab_test) and any finding in found {
           pair == (finding.ingredient, finding.tested)
-            and gathering.is_part_of(harvest, finding.cutting, harvests)
+            and tracing_spec.is_part_of(harvest, finding.cutting, harvests)
         }))
   }
 }
@@ -81,9 +81,9 @@ proof fn results_grow(
   catalog: Catalog,
 ) {
   require has_results(before, harvest, done, supplied, catalog)
-  require gathering.are_results_of(results, lab_test, catalog)
+  require tracing_spec.are_results_of(results, lab_test, catalog)
   require every finding: Finding {
-    found.has(finding) == gathering.finds(lab_test, finding, supplied, catalog)
+    found.has(finding) == tracing_spec.finds(lab_test, finding, supplied, catalog)
   }
 
   require has_filed(before, with_own, if is_sampled(harvest, lab_test) { results } else { [] })
@@ -116,7 +116,7 @@ spec fn has_findings(
     every finding: Finding {
       findings_on(by_block, block).has(finding)
         == (finding.cutting.block == block
-          and gathering.is_finding(finding, lab_tests, supplied, catalog))
+          and tracing_spec.is_finding(finding, lab_tests, supplied, catalog))
     }
   }
 }
@@ -176,7 +176,7 @@ spec fn sprayed(sprays: [Spray], cut: Day, carrier: Text?, bunch_days: BunchDays
     source: spray.source,
     carrier,
     cut,
-    is_before_bunch: gathering.is_old(spray.source, cut, bunch_days),
+    is_before_bunch: tracing_spec.is_old(spray.source, cut, bunch_days),
   })
 
   if carrier is none { all } else { all.filter(exposure => not exposure.is_before_bunch) }
@@ -230,12 +230,12 @@ proof fn gathers_all(
 
   require any listed in supplied.harvests { listed == harvest }
   require every other: Text {
-    carriers.has(other) == washing.is_carrier(supplied.tank_log, other, harvest.id)
+    carriers.has(other) == tank_spec.is_carrier(supplied.tank_log, other, harvest.id)
   }
 
   require every addition: Addition {
     additions.has(addition)
-      == washing.is_addition(supplied.tank_log, addition.record, addition.product, harvest.id)
+      == tank_spec.is_addition(supplied.tank_log, addition.record, addition.product, harvest.id)
   }
 
   require tracer.crops.get(harvest.id) is some(crop)
@@ -249,7 +249,7 @@ proof fn gathers_all(
       found.results.has(tested) == crop.results.has((ingredient, tested))
     }
 
-  claim gathering.is_evidence(found, ingredient, harvest, supplied, tracer.catalog)
+  claim tracing_spec.is_evidence(found, ingredient, harvest, supplied, tracer.catalog)
 
   spec its = tracer.crops[harvest.id]
   spec carried = tracer.carried(carriers, ingredient)
@@ -259,11 +259,11 @@ proof fn gathers_all(
   prove every exposure: Exposure {
     added.has(exposure)
       == (exposure.carrier is none
-        and gathering.was_added(exposure, ingredient, harvest, supplied, tracer.catalog))
+        and tracing_spec.was_added(exposure, ingredient, harvest, supplied, tracer.catalog))
   } by {
     prove every product: Text {
       additions.has(Addition { record: exposure.record, product })
-        == washing.is_addition(supplied.tank_log, exposure.record, product, harvest.id)
+        == tank_spec.is_addition(supplied.tank_log, exposure.record, product, harvest.id)
     }
   }
 
@@ -274,11 +274,13 @@ proof fn gathers_all(
 
   prove every starts: List<Day> {
     every cut: Day {
-      acceptance.season_uses(found, starts, cut) == supplied.treatments.count(
-        treatment => gathering.is_use(treatment, ingredient, its.block, starts, cut, tracer.catalog)
+      acceptance_spec.season_uses(found, starts, cut) == supplied.treatments.count(
+        treatment => tracing_spec.is_use(
+          treatment, ingredient, its.block, starts, cut, tracer.catalog,
+        )
       )
-        and acceptance.season_micrograms(found, starts, cut) == supplied.treatments.sum(
-          treatment => gathering.micrograms_used(
+        and acceptance_spec.season_micrograms(found, starts, cut) == supplied.treatments.sum(
+          treatment => tracing_spec.micrograms_used(
             treatment, ingredient, its.block, starts, cut, tracer.catalog,
           )
         )
@@ -328,17 +330,17 @@ proof fn sprayed_is_exact(
   catalog: Catalog,
 ) {
   spec reaching = supplied.treatments.filter(
-    treatment => spraying.brings(treatment, ingredient, block, supplied.blocks, catalog)
+    treatment => field_spec.brings(treatment, ingredient, block, supplied.blocks, catalog)
   )
 
-  require spraying.are_sprays(sprays, reaching, block, ingredient, catalog)
+  require field_spec.are_sprays(sprays, reaching, block, ingredient, catalog)
 
   claim sprayed(sprays, cut, carrier, supplied.bunch_days).has(exposure)
     == (exposure.carrier == carrier
       and exposure.cut == cut
-      and exposure.is_before_bunch == gathering.is_old(exposure.source, cut, supplied.bunch_days)
+      and exposure.is_before_bunch == tracing_spec.is_old(exposure.source, cut, supplied.bunch_days)
       and (carrier is none or not exposure.is_before_bunch)
-      and gathering.was_sprayed(exposure, ingredient, block, supplied, catalog))
+      and tracing_spec.was_sprayed(exposure, ingredient, block, supplied, catalog))
 }
 
 proof fn detected_is_exact(
@@ -356,7 +358,7 @@ proof fn detected_is_exact(
     == (exposure.carrier == carrier
       and exposure.cut == crop.cut
       and not exposure.is_before_bunch
-      and gathering.was_detected(exposure, ingredient, harvest, supplied, catalog))
+      and tracing_spec.was_detected(exposure, ingredient, harvest, supplied, catalog))
 }
 
 proof fn carried_is_exact(tracer: Tracer, carriers: [Str], ingredient: Text) {
@@ -392,7 +394,7 @@ proof fn later_findings_are_exact(
 ) {
   require any listed in tracer.supplied.harvests { listed == harvest }
   require every other: Text {
-    carriers.has(other) == washing.is_carrier(tracer.supplied.tank_log, other, harvest.id)
+    carriers.has(other) == tank_spec.is_carrier(tracer.supplied.tank_log, other, harvest.id)
   }
 
   require tracer.crops.get(harvest.id) is some(crop)
@@ -401,7 +403,7 @@ proof fn later_findings_are_exact(
 
   claim every later: LaterFinding {
     found.has(later)
-      == gathering.is_later_finding(later, ingredient, harvest, tracer.supplied, tracer.catalog)
+      == tracing_spec.is_later_finding(later, ingredient, harvest, tracer.supplied, tracer.catalog)
   }
 
   ahead_is_exact(tracer, harvest, ingredient, false)
@@ -409,7 +411,9 @@ proof fn later_findings_are_exact(
     every later: LaterFinding {
       tracer.ahead_of_carrier(other.id, ingredient).has(later)
         == (later.is_from_water
-          and gathering.was_found_after(later, ingredient, other, tracer.supplied, tracer.catalog))
+          and tracing_spec.was_found_after(
+            later, ingredient, other, tracer.supplied, tracer.catalog,
+          ))
     }
   } by {
     ahead_is_exact(tracer, other, ingredient, true)
@@ -419,7 +423,9 @@ proof fn later_findings_are_exact(
     tracer.ahead_of_carriers(carriers, ingredient).has(later)
       == (later.is_from_water and any other in tracer.supplied.harvests {
         carriers.has(other.id)
-          and gathering.was_found_after(later, ingredient, other, tracer.supplied, tracer.catalog)
+          and tracing_spec.was_found_after(
+            later, ingredient, other, tracer.supplied, tracer.catalog,
+          )
       })
   }
 }
@@ -430,7 +436,9 @@ proof fn ahead_is_exact(tracer: Tracer, harvest: Harvest, ingredient: Text, is_f
   claim tracer.crops.get(harvest.id) is some(crop) and every later: LaterFinding {
     tracer.ahead_of(crop, ingredient, is_from_water).has(later)
       == (later.is_from_water == is_from_water
-        and gathering.was_found_after(later, ingredient, harvest, tracer.supplied, tracer.catalog))
+        and tracing_spec.was_found_after(
+          later, ingredient, harvest, tracer.supplied, tracer.catalog,
+        ))
   }
 
   spec on_block = findings_on(tracer.findings, harvest.block)
@@ -459,47 +467,49 @@ proof fn totals_are_exact(
   cut: Day,
 ) {
   spec reaching = supplied.treatments.filter(
-    treatment => spraying.brings(treatment, ingredient, block, supplied.blocks, catalog)
+    treatment => field_spec.brings(treatment, ingredient, block, supplied.blocks, catalog)
   )
 
-  require spraying.are_sprays(sprays, reaching, block, ingredient, catalog)
+  require field_spec.are_sprays(sprays, reaching, block, ingredient, catalog)
   require found.exposures == sprayed(sprays, own_cut, none, supplied.bunch_days) + rest
   require every exposure in rest {
     exposure.carrier is not none or exposure.source is not :treatment(_, _)
   }
 
-  claim acceptance.season_uses(found, starts, cut) == supplied.treatments.count(
-    treatment => gathering.is_use(treatment, ingredient, block, starts, cut, catalog)
+  claim acceptance_spec.season_uses(found, starts, cut) == supplied.treatments.count(
+    treatment => tracing_spec.is_use(treatment, ingredient, block, starts, cut, catalog)
   )
-  claim acceptance.season_micrograms(found, starts, cut) == supplied.treatments.sum(
-    treatment => gathering.micrograms_used(treatment, ingredient, block, starts, cut, catalog)
+  claim acceptance_spec.season_micrograms(found, starts, cut) == supplied.treatments.sum(
+    treatment => tracing_spec.micrograms_used(treatment, ingredient, block, starts, cut, catalog)
   )
 
   spec own = sprayed(sprays, own_cut, none, supplied.bunch_days)
   prove every treatment in supplied.treatments {
-    if spraying.names(treatment, block) { spraying.reaches(treatment, block, supplied.blocks) }
+    if field_spec.names(treatment, block) { field_spec.reaches(treatment, block, supplied.blocks) }
   }
 
-  prove own.count(exposure => acceptance.counts_in_season(exposure, starts, cut)) == reaching.count(
-    treatment => gathering.is_use(treatment, ingredient, block, starts, cut, catalog)
-  )
-  prove own.sum(exposure => acceptance.micrograms_in_season(exposure, starts, cut)) == reaching.sum(
-    treatment => gathering.micrograms_used(treatment, ingredient, block, starts, cut, catalog)
-  )
+  prove own.count(exposure => acceptance_spec.counts_in_season(exposure, starts, cut))
+    == reaching.count(
+      treatment => tracing_spec.is_use(treatment, ingredient, block, starts, cut, catalog)
+    )
+  prove own.sum(exposure => acceptance_spec.micrograms_in_season(exposure, starts, cut))
+    == reaching.sum(
+      treatment => tracing_spec.micrograms_used(treatment, ingredient, block, starts, cut, catalog)
+    )
 }
 
 // A treatment that reaches a harvest has a dose that can be written down, or it was refused.
 pub proof fn Tracer.has_source(self, treatment: Treatment, harvest: Harvest, ingredient: Text) {
   require @supplied.treatments.has(treatment), @supplied.harvests.has(harvest)
-  require spraying.brings(treatment, ingredient, harvest.block, @supplied.blocks, @catalog)
+  require field_spec.brings(treatment, ingredient, harvest.block, @supplied.blocks, @catalog)
 
   claim @catalog.strength(treatment.product, ingredient) is some(strength) and any source: Source {
-    spraying.is_source(source, treatment, spraying.names(treatment, harvest.block), strength)
+    field_spec.is_source(source, treatment, field_spec.names(treatment, harvest.block), strength)
   }
 
   spec reaching = @supplied.treatments.filter(
-    other => spraying.brings(other, ingredient, harvest.block, @supplied.blocks, @catalog)
+    other => field_spec.brings(other, ingredient, harvest.block, @supplied.blocks, @catalog)
   )
   spec sprays = sprays_in(@histories[harvest.block], ingredient)
-  prove spraying.are_sprays(sprays, reaching, harvest.block, ingredient, @catalog)
+  prove field_spec.are_sprays(sprays, reaching, harvest.block, ingredient, @catalog)
 }

@@ -9,7 +9,7 @@ pub spec fn is_verdict(verdict: Verdict, lot: [Fruit], buyer: Buyer, archive: Ar
     not verdict.blockers.is_empty()
       and day != first_day
       and is_earliest(day, lot, buyer, first_day)
-      and verdict.tests_then == lot.flat_map(fruit => acceptance.tests_for(fruit, buyer, day))
+      and verdict.tests_then == lot.flat_map(fruit => acceptance_spec.tests_for(fruit, buyer, day))
   } else {
     verdict.tests_then.is_empty()
       and (verdict.blockers.is_empty()
@@ -25,12 +25,12 @@ pub spec fn is_verdict(verdict: Verdict, lot: [Fruit], buyer: Buyer, archive: Ar
 
 pub spec fn is_earliest(found: Day?, lot: [Fruit], buyer: Buyer, start: Day) -> Bool {
   (if found is some(day) {
-    day >= start and acceptance.would_accept(buyer, lot, day)
+    day >= start and acceptance_spec.would_accept(buyer, lot, day)
   } else {
     true
   })
     and every earlier in start..(found else last_day + 1) {
-      not acceptance.would_accept(buyer, lot, earlier)
+      not acceptance_spec.would_accept(buyer, lot, earlier)
     }
 }
 

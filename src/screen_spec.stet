@@ -1,14 +1,14 @@
 // When one harvest's test is a screen for another. These definitions are only for claims, and call
 // none of the code that they judge.
-import ./acceptance
+import ./acceptance_spec
 import ./archives { Archive, Measurement, Sample }
 import ./buyers { Condition, ScreenDays }
 import ./catalog { Catalog }
 import ./evidence { Evidence, Exposure, Fruit, LabResult }
-import ./gathering { cut_of, is_evidence, reports }
 import ./loads { Dose }
 import ./records { Harvest, LabTest, Records }
 import ./screens { Screen, Untested }
+import ./tracing_spec { cut_of, is_evidence, reports }
 
 pub spec fn is_screened(
   fruit: Fruit,
@@ -16,7 +16,7 @@ pub spec fn is_screened(
   screen_days: ScreenDays?,
   archive: Archive,
 ) -> Bool {
-  acceptance.lacks_only_test(fruit, condition)
+  acceptance_spec.lacks_only_test(fruit, condition)
     and any sample in samples_in(archive.samples, condition.ingredient) {
       is_screen(sample, fruit, condition, screen_days, archive)
     }

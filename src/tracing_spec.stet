@@ -1,12 +1,12 @@
 // What the evidence on a harvest has to be, going by the records alone. These definitions are only
 // for claims, and call none of the code that gathers it.
-import ./acceptance { season_micrograms, season_uses }
+import ./acceptance_spec { season_micrograms, season_uses }
 import ./catalog { Catalog }
 import ./evidence { Day, Evidence, Exposure, Fruit, LabResult, LaterFinding, Source, Stage }
+import ./field_spec { day_of, is_source, micrograms, names, reaches }
 import ./findings { Cutting, Finding }
 import ./records { BunchDays, Harvest, LabTest, Reading, Records, Treatment }
-import ./spraying { day_of, is_source, micrograms, names, reaches }
-import ./washing { is_addition, is_carrier }
+import ./tank_spec { is_addition, is_carrier }
 
 pub spec fn is_fruit_of(
   fruit: Fruit,
@@ -18,7 +18,7 @@ pub spec fn is_fruit_of(
 
   fruit.harvest == harvest.id
     and fruit.cut == cut_of(harvest)
-    and fruit.is_unlogged == washing.is_unlogged(supplied.tank_log, harvest.id, fruit.cut)
+    and fruit.is_unlogged == tank_spec.is_unlogged(supplied.tank_log, harvest.id, fruit.cut)
     and every ingredient: Text {
       is_evidence(
         fruit.by_ingredient.get(ingredient) else Evidence {},
@@ -293,7 +293,7 @@ pub spec fn had_additive(
   opaque
 
   any product: Text {
-    washing.has_reached(supplied.tank_log, product, harvest)
+    tank_spec.has_reached(supplied.tank_log, product, harvest)
       and catalog.strength(product, ingredient) is not none
   }
 }
@@ -391,9 +391,9 @@ pub spec fn cut_of(harvest: Harvest) -> Day {
 // lots, the labels and the buyers' terms have claims of their own that say the same.
 pub spec fn has_listed_names(supplied: Records, catalog: Catalog) -> Bool {
   (every treatment in supplied.treatments {
-    spraying.has_listed_names(treatment, supplied.blocks, catalog)
+    field_spec.has_listed_names(treatment, supplied.blocks, catalog)
   })
-    and (every harvest in supplied.harvests { spraying.is_block(harvest.block, supplied.blocks) })
+    and (every harvest in supplied.harvests { field_spec.is_block(harvest.block, supplied.blocks) })
     and every lab_test in supplied.lab_tests {
       has_listed_ingredients(lab_test, catalog) and every id in lab_test.harvests {
         any harvest in supplied.harvests { harvest.id == id }

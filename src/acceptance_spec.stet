@@ -3,7 +3,7 @@
 import ./archives { Archive }
 import ./buyers { Buyer, Condition, Testing }
 import ./evidence { Day, Evidence, Exposure, Fruit, LabResult, Residue, first_day }
-import ./screening { is_screened }
+import ./screen_spec { is_screened }
 import ./waiting { NeededTest }
 
 pub spec fn accepts(buyer: Buyer, lot: [Fruit], archive: Archive) -> Bool {

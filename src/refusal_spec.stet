@@ -1,13 +1,13 @@
 // What a refusal has to say: which harvest, why, and by which records. Like those in
-// acceptance.stet, these definitions are only for claims.
-import ./acceptance {
+// acceptance_spec.stet, these definitions are only for claims.
+import ./acceptance_spec {
   came_after, counts_in_season, has_no_excess, has_worn_off, meets, missed, season_micrograms,
 }
 import ./archives { Archive }
 import ./blockers { Blocker, Breach }
 import ./buyers { Buyer, Condition, Days }
 import ./evidence { Day, Evidence, Exposure, Fruit, Grams, Residue }
-import ./screening { is_screened, names_screen }
+import ./screen_spec { is_screened, names_screen }
 import ./screens { Screen }
 
 // Each broken condition has a blocker, unless a screen meets it, and there are no others.
