@@ -1,7 +1,7 @@
 // What must never happen, from the records that a manager writes to the list of permitted buyers.
 // These claims are worded without the definitions that the code's own claims use, so that they
 // don't share a mistake in those. harms.stet has more, which start from a harvest's evidence.
-part proofs/record_harms, proofs/screen_harms, proofs/dose_harms
+part proofs/record_harms, proofs/screen_harms
 
 import time { Date }
 import ./acceptance_spec
