@@ -105,7 +105,7 @@ pub spec fn describes(
     and untested.cut == fruit.cut
     and untested.load.exposures == exposures_to(fruit, condition)
     and every day: Int {
-      (0 <= fruit.cut - day <= untested.reach)
+      (untested.days_back is some(days) and 0 <= fruit.cut - day <= days)
         == may_be_cut_on(day, fruit, condition, screen_days, archive)
     }
 }
@@ -186,7 +186,9 @@ pub spec fn matches(sampled: Dose, untested: Dose) -> Bool {
 
 // Whether a clean test of fruit with this cut and these exposures would be its screen.
 pub spec fn is_covered(untested: Untested, cut: Int, exposures: [Exposure]) -> Bool {
-  0 <= untested.cut - cut <= untested.reach and covers(exposures, untested.load.exposures)
+  untested.days_back is some(days)
+    and 0 <= untested.cut - cut <= days
+    and covers(exposures, untested.load.exposures)
 }
 
 // The rest says what the archive has to hold, going by the records alone.

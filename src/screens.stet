@@ -18,8 +18,8 @@ pub data Untested {
   cut: Day,
   load: Load,
 
-  // The most days before the cut that a screen may be from. It's -1 if there can't be one.
-  reach: Int,
+  // The most days before the cut that a screen may be from, or none if there can't be one.
+  days_back: ScreenDays?,
 }
 
 // Returns none if the fruit has no screen for this condition, or doesn't need one.
@@ -61,43 +61,44 @@ pub fn untested(
     limit,
     cut: fruit.cut,
     load: Load(evidence.exposures),
-    reach: reach_of(fruit.cut, evidence.exposures, screen_days, excesses),
+    days_back: days_back_for(fruit.cut, evidence.exposures, screen_days, excesses),
   }
 }
 
-// A screen can't reach back to a day with a result over the limit, or clear fruit that one reached.
-fn reach_of(
+// A screen can't go back to a day with a result over the limit, or clear fruit that one reached.
+fn days_back_for(
   cut: Day,
   exposures: [Exposure],
   screen_days: ScreenDays?,
   excesses: [Measurement],
-) -> Int {
+) -> ScreenDays? {
   claim every day: Int {
-    (0 <= cut - day <= result)
+    (result is some(most) and 0 <= cut - day <= most)
       == (screen_days is some(days) and cut - days <= day <= cut and every excess in excesses {
         not (day <= excess.cut <= cut) and not screen_spec.was_carried(excess, exposures)
       })
   }
 
-  var reach: Int = screen_days else return -1
+  var days = try screen_days
   for excess in excesses {
-    if excess.cut <= cut { reach = min(reach, cut - excess.cut - 1) }
+    if excess.cut == cut { return none }
+    if excess.cut < cut { days = min(days, cut - excess.cut - 1) }
   }
 
-  if reach < 0 or excesses.is_empty() { return reach }
+  if excesses.is_empty() { return days }
   is_tainted = exposures.any(
     exposure => exposure.source is :detection(_)
       and exposure.is_from_water()
       and excesses.any(excess => excess.record == exposure.record)
   )
-  if is_tainted { -1 } else { reach }
+  if is_tainted { none } else { days }
 }
 
 // Whether a clean and fine enough test of fruit with this cut and load would be a screen.
 pub fn Untested.is_covered_by(self, cut: Day, load: Load) -> Bool {
   claim result == screen_spec.is_covered(self, cut, load.exposures)
 
-  0 <= @cut - cut <= @reach and load.covers(@load)
+  @days_back is some(days) and 0 <= @cut - cut <= days and load.covers(@load)
 }
 
 // The screen that was cut latest, and then the first on record.

@@ -21,8 +21,10 @@ pub fn Shortlist.add(edit self, take candidate: Untested) {
   claim identical(@candidates, old @candidates + [candidate])
 
   @candidates = proof_only(@candidates + [candidate])
-  recent = @listed.partition_point(chosen => candidate.cut - chosen.cut > candidate.reach)
-  if @listed[recent..].any(chosen => candidate.is_covered_by(chosen.cut, chosen.load)) { return }
+  if candidate.days_back is some(days) {
+    recent = @listed.partition_point(chosen => candidate.cut - chosen.cut > days)
+    if @listed[recent..].any(chosen => candidate.is_covered_by(chosen.cut, chosen.load)) { return }
+  }
 
   // It replaces those of the same day that it would screen, since it would also screen all that
   // they would.

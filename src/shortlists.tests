@@ -1,14 +1,15 @@
+import ./buyers { ScreenDays }
 import ./evidence { Day, Grams }
 import ./loads { Load }
 import ./shorthand { treated }
 
 // Each candidate is its day, the grams that it got on that day, and how far back it may be
 // screened.
-fn chosen(candidates: [(Day, Grams, Int)]) -> List<Text> {
+fn chosen(candidates: [(Day, Grams, ScreenDays?)]) -> List<Text> {
   var shortlist = Shortlist()
-  for at, (cut, grams, reach) in candidates {
+  for at, (cut, grams, days_back) in candidates {
     load = Load([treated("T", cut, cut, grams)])
-    shortlist.add(Untested { harvest: "H{at}", ingredient: "zinc", limit: 1, cut, load, reach })
+    shortlist.add(Untested { harvest: "H{at}", ingredient: "zinc", limit: 1, cut, load, days_back })
   }
 
   shortlist.listed.map(untested => untested.harvest)
@@ -23,5 +24,5 @@ test "the first of a day's worst is listed, and an earlier day's stays" {
 }
 
 test "a candidate that can have no screen is listed, and may still screen the others" {
-  expect chosen([(0, 1, 7), (0, 1, -1), (0, 1, -1), (1, 1, 7)]) == ["H1", "H2"]
+  expect chosen([(0, 1, 7), (0, 1, none), (0, 1, none), (1, 1, 7)]) == ["H1", "H2"]
 }
