@@ -91,7 +91,8 @@ pub fn Exposure.has_reached_fruit(self) -> Bool {
   day <= @cut and not @is_before_bunch
 }
 
-// How much a treatment put on its own block. Nobody knows the amount for the other sources.
+// What a treatment adds to its own block's seasonal total. Nothing else counts toward that, so this
+// is 0 even for drift. A screen reads drift's rate from its Source.
 pub fn Exposure.grams(self) -> Grams {
   if @source is :treatment(_, grams) { grams } else { 0 }
 }

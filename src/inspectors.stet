@@ -26,7 +26,7 @@ pub type Inspector {
 // What's been worked out for one harvest. The lists are in the order of the buyers.
 type Case {
   harvest: Text,
-  alone: List<Fruit>,  // It's a lot of one, or empty while the evidence isn't held.
+  alone: [Fruit; 1]?,  // the harvest as a lot by itself, while its evidence is held
   is_unlogged: Bool,
   assessments: List<Assessment>,
   is_bulky: Bool,
@@ -77,7 +77,7 @@ fn Inspector.move_to(edit self, lot: [Text]) {
   for harvest in replace(edit @last_lot, Set.of(lot)) {
     if @last_lot.has(harvest) { continue }
     if @lots_left.has(harvest) and edit @cases.get(harvest) is some(case) and not case.is_bulky {
-      case.alone.clear()
+      case.alone = none
     } else {
       _ = @cases.swap_remove(harvest)
     }
@@ -109,7 +109,7 @@ fn Inspector.judge(edit self, lot: [Text], buyer: Size) -> Verdict {
   proof parts_are_kept(self, lot, buyer)
 
   earliest = if blockers.is_empty() { none } else { @earliest_day(lot, buyer) }
-  wait_until = if earliest == first_day { none } else { earliest }
+  wait_until = verdicts.day_to_wait_for(earliest)
   tests_then = if wait_until is some(day) { @needed_tests(lot, buyer, day) } else { [] }
   Verdict { buyer: @plantation.buyers[buyer].name, blockers, screens, wait_until, tests_then }
 }
@@ -198,14 +198,14 @@ fn Case.outlook(edit self, plantation: Plantation, buyer: Size, start: Day) -> O
 
   if @outlooks[buyer].first_where(kept => kept.covers(start)) is some(kept) { return kept }
 
-  if @alone.is_empty() { @alone.push(plantation.tracer.fruit(@harvest)) }
-  outlook = Outlook(@alone, plantation.buyers[buyer], start)
+  alone = @alone.take() else [plantation.tracer.fruit(@harvest)]
+  outlook = Outlook(alone, plantation.buyers[buyer], start)
+  @alone = alone
   @outlooks[buyer].push(outlook)
   outlook
 }
 
-fn Outlook.new(alone: [Fruit], buyer: Buyer, start: Day) -> Outlook {
-  proved require alone.size == 1
+fn Outlook.new(alone: [Fruit; 1], buyer: Buyer, start: Day) -> Outlook {
   claim result.start == start and is_outlook(result, alone[0], buyer)
 
   day = waiting.earliest_day(alone, buyer, start)

@@ -36,6 +36,6 @@ test "a harvest is kept without its evidence, until its last lot or unless it's 
   var inspector = Inspector(plantation)
   for lot in ["L1", "L2", "L3"] { expect inspector.clear_lot(lot) == plantation.clear_lot(lot) }
   expect inspector.cases.keys().sorted() == kept
-  expect inspector.cases.all((harvest, case) => case.alone.is_empty() == (harvest != "H4"))
+  expect inspector.cases.all((harvest, case) => (case.alone is none) == (harvest != "H4"))
   expect inspector.clear_lot("L4") == plantation.clear_lot("L4")
 }

@@ -66,9 +66,16 @@ pub fn judge(lot: [Fruit], buyer: Buyer, archive: Archive) -> Verdict {
   }
 
   earliest = if found.is_empty() { none } else { waiting.earliest_day(lot, buyer) }
-  wait_until = if earliest == first_day { none } else { earliest }
+  wait_until = day_to_wait_for(earliest)
   tests_then = if wait_until is some(day) { waiting.needed_tests(lot, buyer, day) } else { [] }
   Verdict { buyer: buyer.name, blockers: found, screens: screened, wait_until, tests_then }
+}
+
+// The search for a date begins on the calendar's first day, which puts off no cut, and assumes that
+// missing tests will be supplied. So a refused lot that would pass on that day lacks only tests,
+// and has nothing to wait for.
+pub fn day_to_wait_for(earliest: Day?) -> Day? {
+  if earliest == first_day { none } else { earliest }
 }
 
 // One harvest's part of a verdict, which is the same in any lot.

@@ -7,7 +7,7 @@ spec fn is_case(case: Case, plantation: Plantation) -> Bool {
   buyers = plantation.buyers
   plantation.tracer.has(case.harvest)
     and fruit.harvest == case.harvest
-    and (case.alone.is_empty() or (case.alone.size == 1 and identical(case.alone[0], fruit)))
+    and (if case.alone is some(alone) { identical(alone[0], fruit) } else { true })
     and case.is_unlogged == fruit.is_unlogged
     and case.assessments.size == buyers.size
     and case.outlooks.size == buyers.size
