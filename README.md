@@ -128,7 +128,7 @@ These are proved for any records that `Plantation` accepts. The proofs run from 
 | What's proved | Defined in src/ |
 |-|-|
 | Each of a buyer's written terms becomes a condition, and nothing else does. Each product has just the ingredients on its label. | terms.stet, catalog.stet |
-| Records are never accepted if the map spans more than 300 km either way, a block spans less than 1 m both ways, or two blocks measure as overlapping by more than 5%. | clearance.stet, field_spec.stet |
+| Records are never accepted if the map spans more than 300 km either way, a block spans less than 1 m both ways, or two blocks measure as overlapping by more than 5%. | clearance.stet, map_spec.stet |
 | A harvest's exposures are exactly those that the records give it: by treatment, by drift, by a laboratory's finding, and in wash water through any number of tanks. A treatment counts if it came at most `bunch_days` before the cut of the fruit that it fell on. A harvest's laboratory results are exactly its own and the findings in the rest of its day's cut, except those that a tank additive may explain. | tracing_spec.stet, field_spec.stet, tank_spec.stet |
 | A season's uses and grams are those of the block's treatments, across all products and whatever `bunch_days` is, with none dropped or counted twice. | tracing_spec.stet |
 | A lot is judged by every harvest that its record names, and by no other. A buyer is permitted exactly when each of those meets all of its bans, waiting periods, seasonal limits and residue limits. A residue limit is met by its own test or by a screen, or with no test if the buyer is `if_exposed` and nothing exposed the fruit. | clearance.stet, acceptance_spec.stet |

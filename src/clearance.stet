@@ -6,7 +6,7 @@ import ./archives { Archive }
 import ./buyers { Buyer }
 import ./catalog { Catalog }
 import ./evidence { Evidence, Exposure, Fruit }
-import ./field_spec
+import ./map_spec
 import ./orders { Order }
 import ./problems { Problem }
 import ./records { Harvest, Lot, Name, Records }
@@ -27,7 +27,7 @@ pub type Plantation {
 }
   claim @tracer.catalog.has_ingredients(@tracer.supplied.ingredients)
   claim @tracer.catalog.has_products(@tracer.supplied.products)
-  claim field_spec.are_on_one_grid(@tracer.supplied.blocks)
+  claim map_spec.are_on_one_grid(@tracer.supplied.blocks)
   claim terms.are_buyers_for(@buyers, @tracer.supplied.buyers, @tracer.catalog)
   claim are_lots(@lots, @tracer.supplied.lots)
   claim every _, ids in @lots { are_listed(ids, @tracer.supplied.harvests) }
@@ -59,7 +59,7 @@ pub fn Plantation.new(supplied: Records) -> Plantation fails Problem {
     tracing_spec.has_listed_names(supplied, result.tracer.catalog)
   }
 
-  claim if succeeds { field_spec.are_apart(supplied.blocks) }
+  claim if succeeds { map_spec.are_apart(supplied.blocks) }
 
   catalog = Catalog(supplied.ingredients, supplied.products)
   buyers = terms.buyers_from(supplied.buyers, catalog)

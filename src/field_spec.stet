@@ -1,10 +1,9 @@
 // Which treatments reach a block, going by the records alone. These definitions are only for
-// claims. All that they share with the code is the measuring, by `Outline.is_within` and
-// `Outline.overlaps`.
+// claims, and leave the distances to map_spec.stet.
 import ./catalog { Catalog }
 import ./evidence { Source }
 import ./fields { History, Spray }
-import ./outlines { Distance, Outline, Point }
+import ./map_spec
 import ./records { Amount, Block, Treatment }
 
 // A block's history has one spray for each treatment that brought it an ingredient, in order.
@@ -88,7 +87,7 @@ pub spec fn reaches(treatment: Treatment, block: Text, blocks: [Block]) -> Bool 
 
   names(treatment, block)
     or (treatment.drift_meters > 0 and any treated in treatment.blocks {
-      are_near(treated, block, treatment.drift_meters, blocks)
+      map_spec.are_near(treated, block, treatment.drift_meters, blocks)
     })
 }
 
@@ -96,59 +95,7 @@ pub spec fn names(treatment: Treatment, block: Text) -> Bool {
   any treated in treatment.blocks { treated == block }
 }
 
-pub spec fn are_near(one: Text, other: Text, reach: Distance, blocks: [Block]) -> Bool {
-  opaque
-
-  any a in blocks {
-    any b in blocks {
-      a.id == one and b.id == other and is_near(Outline(a.outline), Outline(b.outline), reach)
-    }
-  }
-}
-
-pub spec fn is_near(one: Outline, other: Outline, reach: Distance) -> Bool {
-  opaque
-
-  one.is_within(other, reach)
-}
-
-// No two corners of the map are over 300 km apart either way, and each block has two that are at
-// least 1 m apart one way.
-pub spec fn are_on_one_grid(blocks: [Block]) -> Bool {
-  is_compact = every one in blocks {
-    every other in blocks { are_all_within(one.outline, other.outline, 30_000_000) }
-  }
-
-  is_compact and every block in blocks { not are_all_within(block.outline, block.outline, 99) }
-}
-
-pub spec fn are_all_within(corners: [Point], others: [Point], centimeters: Int) -> Bool {
-  every corner in corners {
-    every other in others {
-      corner.0.units - other.0.units <= centimeters
-        and corner.1.units - other.1.units <= centimeters
-    }
-  }
-}
-
-pub spec fn are_apart(blocks: [Block]) -> Bool {
-  every later, block in blocks {
-    every earlier in blocks[..later] {
-      not do_overlap(Outline(earlier.outline), Outline(block.outline))
-    }
-  }
-}
-
-pub spec fn do_overlap(one: Outline, other: Outline) -> Bool {
-  opaque
-
-  one.overlaps(other)
-}
-
 pub spec fn has_listed_names(treatment: Treatment, blocks: [Block], catalog: Catalog) -> Bool {
-  catalog.lists(treatment.product) and every id in treatment.blocks { is_block(id, blocks) }
-}
-
-pub spec fn is_block(id: Text, blocks: [Block]) -> Bool {
-  any block in blocks { block.id == id }
+  catalog.lists(treatment.product)
+    and every id in treatment.blocks { map_spec.is_block(id, blocks) }
 }

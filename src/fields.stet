@@ -3,11 +3,8 @@ part proofs/fields
 
 import ./catalog { Catalog, Contents }
 import ./evidence { Grams, Source }
-import ./field_spec {
-  are_apart, are_near, are_on_one_grid, has_listed_names, is_block, is_history, is_source, names,
-  reaches, sprays_in,
-}
-import ./grids
+import ./field_spec { has_listed_names, is_history, is_source, names, reaches, sprays_in }
+import ./map_spec { are_near, are_outlines, is_block, is_near }
 import ./outlines { Distance, Outline }
 import ./problems { Problem }
 import ./records { Amount, Block, Treatment }
@@ -19,7 +16,13 @@ pub data Spray { record: Text, source: Source }
 pub type History = Map<Text, List<Spray>>
 
 // Returns the history of every block, by the block's id.
-pub fn histories(blocks: [Block], treatments: [Treatment], catalog: Catalog) -> Map<Text, History> {
+pub fn histories(
+  blocks: [Block],
+  take outlines: Map<Text, Outline>,
+  treatments: [Treatment],
+  catalog: Catalog,
+) -> Map<Text, History> {
+  proved require are_outlines(outlines, blocks)
   claim if succeeds {
     every id, history in result { is_history(history, id, blocks, treatments, catalog) }
   }
@@ -32,9 +35,7 @@ pub fn histories(blocks: [Block], treatments: [Treatment], catalog: Catalog) -> 
     every treatment in treatments { has_listed_names(treatment, blocks, catalog) }
   }
 
-  claim if succeeds { are_on_one_grid(blocks) and are_apart(blocks) }
-
-  map = BlockMap(blocks, treatments)
+  map = BlockMap(blocks, outlines, treatments)
   var by_block = Map<Text, History>()
   for block in blocks { by_block[block.id] = Map() }
 
@@ -133,36 +134,16 @@ type BlockMap {
   claim are_outlines(@outlines, @blocks)
   claim every key, ids in @neighbors { are_neighbors(ids, key.0, key.1, @blocks) }
 
-fn BlockMap.new(blocks: [Block], treatments: [Treatment]) -> BlockMap {
-  claim if succeeds {
-    result.blocks == blocks and are_on_one_grid(blocks) and are_apart(blocks)
-  }
+fn BlockMap.new(
+  blocks: [Block],
+  take outlines: Map<Text, Outline>,
+  treatments: [Treatment],
+) -> BlockMap {
+  proved require are_outlines(outlines, blocks)
+  claim result.blocks == blocks
 
-  problems.check_unique(:block, blocks.map(block => block.id))
-
-  // This comes first, since the wrong grid can also tangle outlines or make them overlap.
-  grids.check(blocks)
-  outlines: Map<Text, Outline> = Map.of(blocks, block => (block.id, Outline(block.outline)))
-  for id, outline in outlines {
-    if outline.tangle() is some((start, end)) { fail Problem.tangled_outline(id, start, end) }
-  }
-
-  check_apart(blocks, blocks.map(block => outlines[block.id]))
   neighbors = find_neighbors(outlines, treatments, proof_only(blocks))
   BlockMap { outlines, neighbors, blocks: proof_only(blocks) }
-}
-
-// A treatment reaches other blocks only as drift, so it would miss one that's on the same ground.
-fn check_apart(blocks: [Block], outlines: [Outline]) {
-  proved require outlines.size == blocks.size
-  proved require every at, block in blocks { outlines[at] == Outline(block.outline) }
-  claim succeeds == are_apart(blocks)
-
-  for later, outline in outlines {
-    if outlines[..later].find_where(earlier => earlier.overlaps(outline)) is some(at) {
-      fail Problem.overlapping_blocks(blocks[at].id, blocks[later].id)
-    }
-  }
 }
 
 // The blocks that were treated, and those within reach of any of them. The treatment has to be one
@@ -239,7 +220,7 @@ fn first_reaches(
   claim every id: Text {
     every at, reach in reaches {
       (result.get(id) is some(first) and first <= at)
-        == (outlines.get(id) is some(other) and field_spec.is_near(outline, other, reach))
+        == (outlines.get(id) is some(other) and is_near(outline, other, reach))
     }
   }
 
@@ -250,7 +231,7 @@ fn first_reaches(
         (firsts.get(done) is some(first) and first <= at)
           == (not _rest.has(done)
             and outlines.get(done) is some(its)
-            and field_spec.is_near(outline, its, reach))
+            and is_near(outline, its, reach))
       }
     }
 

@@ -1,4 +1,5 @@
 import time { Date }
+import ./maps
 import ./outlines { Coordinate }
 import ./records { Name, Product }
 
@@ -26,7 +27,7 @@ fn treatment(blocks: [Name], drift_meters: Distance) -> Treatment {
 }
 
 fn sources(treatments: [Treatment], id: Str, ingredient: Str = "zinc") -> List<Source> {
-  by_block = histories(row(), treatments, two_products())
+  by_block = histories(row(), maps.checked_outlines(row()), treatments, two_products())
   sprays = by_block[id].get(ingredient) else return []
   sprays.map(spray => spray.source)
 }
@@ -49,85 +50,9 @@ test "a treatment reaches a block once, however many of its blocks are near" {
   expect sources([treatment(["A", "B", "B"], 20)], "B") == [:treatment(5, 800.8)]
 }
 
-test "an unknown block, a repeated one and a huge dose are refused" {
+test "an unknown block and a huge dose are refused" {
   expect sources([treatment(["D"], 0)], "A") fails :unknown(:block, "D", "T1")
-  expect histories(row() + row(), [], two_products()) fails :repeated(:block, "A")
 
   huge = Treatment { ..treatment(["A"], 0), units_per_hectare: 1_000_000_000_000 }
   expect sources([huge], "A") fails :dose_too_large("T1")
-}
-
-// The corners of a square and the middles of its sides, in order around it.
-const rim: [(Int, Int); 8] = [(0, 0), (1, 0), (2, 0), (2, 1), (2, 2), (1, 2), (0, 2), (0, 1)]
-
-type Post = Int where 0 <= it <= 7
-type Walk = List<Post> where 3 <= it.size <= 8
-
-// Whether it goes once around the rim, in either direction, and doesn't keep to one side.
-fn goes_around(walk: [Post]) -> Bool {
-  var forward = 0, backward = 0
-  for index, post in walk {
-    next = walk[(index + 1) % walk.size]
-    forward += (next - post).floor_mod(8)
-    backward += (post - next).floor_mod(8)
-  }
-
-  is_flat = [0, 2, 4, 6].any(corner => walk.all(post => (post - corner).floor_mod(8) <= 2))
-  (forward == 8 or backward == 8) and Set.of(walk).size >= 3 and not is_flat
-}
-
-fn is_accepted(walk: Walk) -> Bool {
-  outline = walk.map(post => (Coordinate(rim[post].0), Coordinate(rim[post].1)))
-  _ = histories([Block { id: "A", outline }], [], two_products()) catch _ { return false }
-  true
-}
-
-test "an outline is accepted exactly when its corners go around some ground" (
-  walk: Walk,
-  one: Size,
-  other: Size,
-) {
-  var swapped = walk.sorted()
-  swapped.swap(one % walk.size, other % walk.size)
-  for tried in [walk, walk.sorted(), walk.sorted().reversed(), swapped] {
-    expect is_accepted(tried) == goes_around(tried)
-  }
-}
-
-type Length = Int where 1 <= it <= 60
-type Slant = Int where -9 <= it <= 9
-
-// Stretching, shearing or mirroring a map changes its blocks' shapes, but not the shares of them
-// that overlap.
-type Skew { east: (Slant, Slant), north: (Slant, Slant) } where east.0 * north.1 != east.1 * north.0
-
-fn Skew.rectangle(self, id: Name, corner: (Int, Int), size: (Length, Length)) -> Block {
-  steps = [(0, 0), (size.0, 0), (size.0, size.1), (0, size.1)]
-  outline = steps.map(((across, up)) => {
-    (x, y) = (corner.0 + across, corner.1 + up)
-    (
-      Coordinate.units(62_000_000 + @east.0 * x + @east.1 * y),
-      Coordinate.units(964_000_000 + @north.0 * x + @north.1 * y),
-    )
-  })
-
-  Block { id, outline }
-}
-
-test "a block that slides across another is refused while they share over 5% of the smaller" (
-  skew: Skew,
-  still: (Length, Length),
-  moving: (Length, Length),
-  top: Length,
-) {
-  south = top - moving.1
-  height = max(0, min(still.1, top) - max(0, south))
-  smaller = min(still.0 * still.1, moving.0 * moving.1)
-  for west in -61..=61 {
-    shared_area = height * max(0, min(still.0, west + moving.0) - max(0, west))
-    blocks = [skew.rectangle("A", (0, 0), still), skew.rectangle("B", (west, south), moving)]
-    outlines = blocks.map(block => Outline(block.outline))
-    if 1000 * shared_area < 49 * smaller { expect check_apart(blocks, outlines) succeeds }
-    if 1000 * shared_area > 51 * smaller { expect check_apart(blocks, outlines) fails _ }
-  }
 }

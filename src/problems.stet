@@ -1,6 +1,6 @@
 // The ways that records can contradict each other. None is skipped or guessed at, since a record
 // that's lost to a typing mistake could clear fruit that it should block.
-import ./grids { max_map_kilometers, min_block_meters }
+import ./maps { max_map_kilometers, min_block_meters }
 import ./outlines { Point, sliver_percent }
 
 pub table Kind | noun: Str {

@@ -13,6 +13,7 @@ import ./evidence { Day, Evidence, Exposure, Fruit, Grams, LabResult, Residue, S
 import ./field_spec
 import ./findings { Cutting, Finding }
 import ./loads { Dose }
+import ./map_spec
 import ./records { Amount, BuyerTerms, Harvest, LabTest, Lot, Name, Records, TankEntry, Treatment }
 import ./refusal_spec
 import ./screen_spec
@@ -46,7 +47,7 @@ spec fn on_label(product: Name, ingredient: Text, supplied: Records) -> Amount? 
 
 spec fn fell_on(treatment: Treatment, harvest: Harvest, supplied: Records) -> Bool {
   has_drifted = treatment.drift_meters > 0 and any treated in treatment.blocks {
-    field_spec.are_near(treated, harvest.block, treatment.drift_meters, supplied.blocks)
+    map_spec.are_near(treated, harvest.block, treatment.drift_meters, supplied.blocks)
   }
 
   supplied.treatments.has(treatment)

@@ -7,6 +7,8 @@ import ./evidence { Day, Evidence, Exposure, Fruit, LabResult, LaterFinding, Sou
 import ./field_spec { is_history, sprays_in }
 import ./fields { History, Spray }
 import ./findings { Cuttings, Finding }
+import ./map_spec
+import ./maps
 import ./problems { Problem }
 import ./records { BunchDays, Harvest, LabTest, Records, TankEntry, Treatment }
 import ./tank_spec
@@ -46,8 +48,8 @@ pub fn Tracer.new(supplied: Records, take catalog: Catalog) -> Tracer {
   }
 
   claim if succeeds { tracing_spec.has_listed_names(supplied, catalog) }
-  claim if succeeds { field_spec.are_on_one_grid(supplied.blocks) }
-  claim if succeeds { field_spec.are_apart(supplied.blocks) }
+  claim if succeeds { map_spec.are_on_one_grid(supplied.blocks) }
+  claim if succeeds { map_spec.are_apart(supplied.blocks) }
 
   // A verdict cites these three kinds of record by id alone.
   ids = supplied.treatments.map(treatment => treatment.id)
@@ -56,7 +58,8 @@ pub fn Tracer.new(supplied: Records, take catalog: Catalog) -> Tracer {
   problems.check_unique(:record, ids)
   problems.check_unique(:harvest, supplied.harvests.map(harvest => harvest.id))
 
-  histories = fields.histories(supplied.blocks, supplied.treatments, catalog)
+  outlines = maps.checked_outlines(supplied.blocks)
+  histories = fields.histories(supplied.blocks, outlines, supplied.treatments, catalog)
   tank_log = TankLog(supplied.tank_log)
   cuttings = Cuttings(supplied, tank_log)
   var crops = crops_of(supplied.harvests, histories), by_block = Map<Text, List<Finding>>()

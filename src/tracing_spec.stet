@@ -5,6 +5,7 @@ import ./catalog { Catalog }
 import ./evidence { Day, Evidence, Exposure, Fruit, LabResult, LaterFinding, Source, Stage }
 import ./field_spec { day_of, is_source, micrograms, names, reaches }
 import ./findings { Cutting, Finding }
+import ./map_spec
 import ./records { BunchDays, Harvest, LabTest, Reading, Records, Treatment }
 import ./tank_spec { is_addition, is_carrier }
 
@@ -393,7 +394,7 @@ pub spec fn has_listed_names(supplied: Records, catalog: Catalog) -> Bool {
   (every treatment in supplied.treatments {
     field_spec.has_listed_names(treatment, supplied.blocks, catalog)
   })
-    and (every harvest in supplied.harvests { field_spec.is_block(harvest.block, supplied.blocks) })
+    and (every harvest in supplied.harvests { map_spec.is_block(harvest.block, supplied.blocks) })
     and every lab_test in supplied.lab_tests {
       has_listed_ingredients(lab_test, catalog) and every id in lab_test.harvests {
         any harvest in supplied.harvests { harvest.id == id }

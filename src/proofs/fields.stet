@@ -1,12 +1,7 @@
 // The terms and the lemma that the proofs in fields.stet use along the way.
 part of fields
 
-spec fn are_outlines(outlines: Map<Text, Outline>, blocks: [Block]) -> Bool {
-  (every block in blocks { outlines.get(block.id) == Outline(block.outline) })
-    and every id, _ in outlines {
-      any block in blocks { block.id == id }
-    }
-}
+import ../map_spec
 
 spec fn are_neighbors(ids: [Text], block: Text, reach: Distance, blocks: [Block]) -> Bool {
   every id: Text { ids.has(id) == are_near(block, id, reach, blocks) }
