@@ -1,6 +1,6 @@
 import time { Date }
 import ./maps
-import ./outlines { Coordinate }
+import ./outlines { Coordinate, Distance }
 import ./records { Name, Product }
 
 // Three blocks in a row. A touches B, which is 20 m from C.

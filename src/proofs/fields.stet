@@ -3,10 +3,6 @@ part of fields
 
 import ../map_spec
 
-spec fn are_neighbors(ids: [Text], block: Text, reach: Distance, blocks: [Block]) -> Bool {
-  every id: Text { ids.has(id) == are_near(block, id, reach, blocks) }
-}
-
 spec fn has_added(
   before: History,
   after: History,
