@@ -3,6 +3,7 @@ part proofs/tracing
 
 import ./acceptance_spec
 import ./catalog { Catalog }
+import ./checks
 import ./evidence { Day, Evidence, Exposure, Fruit, LabResult, LaterFinding, Source }
 import ./field_spec { is_history, sprays_in }
 import ./fields { History, Spray }
@@ -10,7 +11,7 @@ import ./findings { Cuttings, Finding }
 import ./map_spec
 import ./maps
 import ./problems { Problem }
-import ./records { BunchDays, Harvest, LabTest, Records, TankEntry, Treatment }
+import ./records { BunchDays, Harvest, LabTest, Records, Treatment }
 import ./tank_spec
 import ./tanks { Addition, TankLog }
 import ./tracing_spec { cut_of, has_totals, is_fruit_of, is_result, reports, was_borne }
@@ -37,7 +38,9 @@ pub type Tracer {
   claim @bunch_days == @supplied.bunch_days
   claim @tank_log.entries == @supplied.tank_log
   claim @supplied.tank_log.all_distinct(entry => entry.id)
-  claim every entry in @supplied.tank_log { has_listed_names(entry, @crops, @catalog) }
+  claim every entry in @supplied.tank_log {
+    tracing_spec.is_listed(entry.event, @supplied.harvests, @catalog)
+  }
 
 // A harvest, apart from its washing. Each result is paired with its ingredient.
 type Crop { block: Text, cut: Day, results: List<(Text, LabResult)> = [] }
@@ -51,13 +54,7 @@ pub fn Tracer.new(supplied: Records, take catalog: Catalog) -> Tracer {
   claim if succeeds { map_spec.are_on_one_grid(supplied.blocks) }
   claim if succeeds { map_spec.are_apart(supplied.blocks) }
 
-  // A verdict cites these three kinds of record by id alone.
-  ids = supplied.treatments.map(treatment => treatment.id)
-    + supplied.tank_log.map(entry => entry.id)
-    + supplied.lab_tests.map(lab_test => lab_test.id)
-  problems.check_unique(:record, ids)
-  problems.check_unique(:harvest, supplied.harvests.map(harvest => harvest.id))
-
+  checks.check_ids(supplied)
   outlines = maps.checked_outlines(supplied.blocks)
   histories = fields.histories(supplied.blocks, outlines, supplied.treatments, catalog)
   tank_log = TankLog(supplied.tank_log)
@@ -104,7 +101,7 @@ pub fn Tracer.new(supplied: Records, take catalog: Catalog) -> Tracer {
     }
   }
 
-  check_tank_log(supplied, crops, catalog)
+  checks.check_tank_log(supplied, catalog)
   Tracer {
     supplied: proof_only(supplied),
     catalog,
@@ -242,31 +239,6 @@ pub fn results_of(lab_test: LabTest, catalog: Catalog) -> List<(Text, LabResult)
   }
 
   results
-}
-
-fn check_tank_log(supplied: Records, crops: Map<Text, Crop>, catalog: Catalog) {
-  claim if succeeds {
-    every entry in supplied.tank_log { has_listed_names(entry, crops, catalog) }
-  }
-
-  problems.check_unique(:tank, supplied.tanks)
-  for index, entry in supplied.tank_log {
-    if not supplied.tanks.has(entry.tank) { fail Problem.unknown(:tank, entry.tank, entry.id) }
-
-    // The order decides who shared water, so the dates mustn't contradict it.
-    if index > 0 and entry.date < supplied.tank_log[index - 1].date {
-      fail Problem.out_of_order(entry.id)
-    }
-
-    match entry.event {
-      :refill => {}
-      :add(product) => _ = catalog.contents(product, named_by: entry.id)
-      :wash(harvests) => for harvest in harvests {
-        crop = crops.get(harvest) else fail Problem.unknown(:harvest, harvest, entry.id)
-        if entry.date.day_number() < crop.cut { fail Problem.washed_before_cut(entry.id, harvest) }
-      }
-    }
-  }
 }
 
 pub fn Tracer.has(self, harvest: Str) -> Bool {

@@ -6,7 +6,7 @@ import ./evidence { Day, Evidence, Exposure, Fruit, LabResult, LaterFinding, Sou
 import ./field_spec { day_of, is_source, micrograms, names, reaches }
 import ./findings { Cutting, Finding }
 import ./map_spec
-import ./records { BunchDays, Harvest, LabTest, Reading, Records, Treatment }
+import ./records { BunchDays, Harvest, LabTest, Reading, Records, TankEvent, Treatment }
 import ./tank_spec { is_addition, is_carrier }
 
 pub spec fn is_fruit_of(
@@ -404,4 +404,14 @@ pub spec fn has_listed_names(supplied: Records, catalog: Catalog) -> Bool {
 
 pub spec fn has_listed_ingredients(lab_test: LabTest, catalog: Catalog) -> Bool {
   every name, _ in lab_test.results { catalog.spelling(name) is not none }
+}
+
+pub spec fn is_listed(event: TankEvent, harvests: [Harvest], catalog: Catalog) -> Bool {
+  match event {
+    :refill => true
+    :add(product) => catalog.lists(product)
+    :wash(washed) => every id in washed {
+      any harvest in harvests { harvest.id == id }
+    }
+  }
 }

@@ -17,14 +17,6 @@ spec fn are_crops(
     }
 }
 
-spec fn has_listed_names(entry: TankEntry, crops: Map<Text, Crop>, catalog: Catalog) -> Bool {
-  match entry.event {
-    :refill => true
-    :add(product) => catalog.lists(product)
-    :wash(harvests) => every harvest in harvests { crops.has(harvest) }
-  }
-}
-
 spec fn has_results(
   crop: Crop,
   harvest: Text,
