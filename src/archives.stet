@@ -3,6 +3,7 @@ part proofs/archives
 
 import ./catalog { Catalog }
 import ./evidence { Day, Evidence, Fruit, LabResult, Residue, no_evidence }
+import ./findings
 import ./loads { Load }
 import ./records { Harvest, LabTest, Records }
 import ./screen_spec { measurements_in, samples_in }
@@ -32,15 +33,14 @@ pub fn Archive.new(lab_tests: [LabTest], tracer: Tracer) -> Archive {
     invariant has_measurements(measurements, lab_tests[..at], tracer)
 
     spec done = lab_tests[..at]
-    results = tracing.results_of(lab_test, tracer.catalog)
+    results = findings.results_of(lab_test, tracer.catalog)
     cuts = lab_test.harvests.map(harvest => tracer.cut(harvest))
     spec old_measurements = measurements
     add_measurements(edit measurements, results, cuts)
     proof measurements_grow(old_measurements, measurements, done, lab_test, results, cuts, tracer)
 
-    first = lab_test.harvests[0]
-    if lab_test.stage is :after_wash and lab_test.harvests.all(harvest => harvest == first) {
-      fruit = tracer.fruit(first)
+    if lab_test.stage is :after_wash and not findings.is_pooled(lab_test) {
+      fruit = tracer.fruit(lab_test.harvests[0])
       spec old_samples = samples
       add_samples(edit samples, results, fruit)
       proof samples_grow(old_samples, samples, done, lab_test, results, fruit, tracer)

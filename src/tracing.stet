@@ -7,14 +7,16 @@ import ./checks
 import ./evidence { Day, Evidence, Exposure, Fruit, LabResult, LaterFinding, Source }
 import ./field_spec { is_history, sprays_in }
 import ./fields { History, Spray }
-import ./findings { Cuttings, Finding }
+import ./findings { Finding, LabFiles }
 import ./map_spec
 import ./maps
 import ./problems { Problem }
-import ./records { BunchDays, Harvest, LabTest, Records, Treatment }
+import ./records { BunchDays, Harvest, Records, Treatment }
 import ./tank_spec
 import ./tanks { Addition, TankLog }
-import ./tracing_spec { cut_of, has_totals, is_fruit_of, is_result, reports, was_borne }
+import ./tracing_spec {
+  are_results_for, cut_of, findings_on, has_findings, is_fruit_of, results_in, was_borne,
+}
 
 // Every name in here has been checked, so looking one up can't fail.
 pub type Tracer {
@@ -22,7 +24,7 @@ pub type Tracer {
   pub readonly catalog: Catalog,
   histories: Map<Text, History>,
   crops: Map<Text, Crop>,
-  findings: Map<Text, List<Finding>>,  // by block
+  lab: LabFiles,
   tank_log: TankLog,
   bunch_days: BunchDays?,
 }
@@ -31,10 +33,10 @@ pub type Tracer {
   }
   claim @supplied.harvests.all_distinct(harvest => harvest.id)
   claim are_crops(@crops, @supplied.harvests, @histories)
-  claim every id, crop in @crops {
-    has_results(crop, id, @supplied.lab_tests, @supplied, @catalog)
+  claim every id: Text {
+    are_results_for(results_in(@lab.by_harvest, id), id, @supplied.lab_tests, @supplied, @catalog)
   }
-  claim has_findings(@findings, @supplied.lab_tests, @supplied, @catalog)
+  claim has_findings(@lab.by_block, @supplied.lab_tests, @supplied, @catalog)
   claim @bunch_days == @supplied.bunch_days
   claim @tank_log.entries == @supplied.tank_log
   claim @supplied.tank_log.all_distinct(entry => entry.id)
@@ -42,8 +44,8 @@ pub type Tracer {
     tracing_spec.is_listed(entry.event, @supplied.harvests, @catalog)
   }
 
-// A harvest, apart from its washing. Each result is paired with its ingredient.
-type Crop { block: Text, cut: Day, results: List<(Text, LabResult)> = [] }
+// Where and when a harvest was cut.
+type Crop { harvest: Text, block: Text, cut: Day }
 
 pub fn Tracer.new(supplied: Records, take catalog: Catalog) -> Tracer {
   claim if succeeds {
@@ -57,57 +59,16 @@ pub fn Tracer.new(supplied: Records, take catalog: Catalog) -> Tracer {
   checks.check_ids(supplied)
   outlines = maps.checked_outlines(supplied.blocks)
   histories = fields.histories(supplied.blocks, outlines, supplied.treatments, catalog)
+  crops = crops_of(supplied.harvests, histories)
   tank_log = TankLog(supplied.tank_log)
-  cuttings = Cuttings(supplied, tank_log)
-  var crops = crops_of(supplied.harvests, histories), by_block = Map<Text, List<Finding>>()
-  for at, lab_test in supplied.lab_tests {
-    invariant are_crops(crops, supplied.harvests, histories)
-
-    // Each crop has just the results of the tests so far, and those name nothing that isn't listed.
-    invariant every id, crop in crops {
-      has_results(crop, id, supplied.lab_tests[..at], supplied, catalog)
-    }
-
-    invariant every done in supplied.lab_tests[..at] {
-      tracing_spec.has_listed_ingredients(done, catalog)
-        and every id in done.harvests { crops.has(id) }
-    }
-
-    invariant has_findings(by_block, supplied.lab_tests[..at], supplied, catalog)
-
-    spec before = crops
-    results = results_of(lab_test, catalog)
-    file_results(edit crops, lab_test, results)
-    found = cuttings.findings(lab_test, results, catalog)
-    spec with_own = crops
-    file_findings(edit crops, lab_test, found, cuttings)
-    add_by_block(edit by_block, found)
-
-    prove every id, crop in crops {
-      has_results(crop, id, supplied.lab_tests[..at + 1], supplied, catalog)
-    } by {
-      results_grow(
-        before[id],
-        with_own[id],
-        crop,
-        id,
-        supplied.lab_tests[..at],
-        lab_test,
-        results,
-        found,
-        supplied,
-        catalog,
-      )
-    }
-  }
-
+  lab = LabFiles(supplied, tank_log, catalog)
   checks.check_tank_log(supplied, catalog)
   Tracer {
     supplied: proof_only(supplied),
     catalog,
     histories,
     crops,
-    findings: by_block,
+    lab,
     tank_log,
     bunch_days: supplied.bunch_days,
   }
@@ -115,130 +76,21 @@ pub fn Tracer.new(supplied: Records, take catalog: Catalog) -> Tracer {
 
 fn crops_of(harvests: [Harvest], histories: Map<Text, History>) -> Map<Text, Crop> {
   proved require harvests.all_distinct(harvest => harvest.id)
-  claim if succeeds {
-    are_crops(result, harvests, histories) and every _, crop in result { crop.results.is_empty() }
-  }
+  claim if succeeds { are_crops(result, harvests, histories) }
 
   var crops = Map<Text, Crop>()
   for at, harvest in harvests {
     invariant are_crops(crops, harvests[..at], histories)
-      and every _, crop in crops { crop.results.is_empty() }
 
     if not histories.has(harvest.block) { fail Problem.unknown(:block, harvest.block, harvest.id) }
-    crops[harvest.id] = Crop { block: harvest.block, cut: harvest.date.day_number() }
+    crops[harvest.id] = Crop {
+      harvest: harvest.id,
+      block: harvest.block,
+      cut: harvest.date.day_number(),
+    }
   }
 
   crops
-}
-
-fn file_results(edit crops: Map<Text, Crop>, lab_test: LabTest, results: [(Text, LabResult)]) {
-  claim every id: Text { crops.has(id) == (old crops).has(id) }
-  claim if succeeds {
-    every id, crop in crops {
-      has_filed((old crops)[id], crop, if is_sampled(id, lab_test) { results } else { [] })
-    }
-  }
-
-  claim if succeeds {
-    every id in lab_test.harvests { crops.has(id) }
-  }
-
-  sampled = Set.of(lab_test.harvests)
-  for harvest in sampled {
-    invariant every id: Text { crops.has(id) == (old crops).has(id) }
-    invariant every id, crop in crops {
-      has_filed(
-        (old crops)[id],
-        crop,
-        if sampled.has(id) and not _rest.has(id) { results } else { [] },
-      )
-    }
-
-    edit crop = crops.get(harvest) else fail Problem.unknown(:harvest, harvest, lab_test.id)
-    crop.results.extend(results)
-  }
-}
-
-// Gives each finding to the harvests of its cutting that weren't in the sample.
-fn file_findings(
-  edit crops: Map<Text, Crop>,
-  lab_test: LabTest,
-  found: [Finding],
-  cuttings: Cuttings,
-) {
-  spec harvests = cuttings.supplied.harvests
-
-  claim every id: Text { crops.has(id) == (old crops).has(id) }
-  claim every id, crop in crops {
-    has_shared((old crops)[id], crop, id, lab_test, found, harvests)
-  }
-
-  sampled = Set.of(lab_test.harvests)
-  for at, finding in found {
-    invariant every id: Text { crops.has(id) == (old crops).has(id) }
-    invariant every id, crop in crops {
-      has_shared((old crops)[id], crop, id, lab_test, found[..at], harvests)
-    }
-
-    ids = cuttings.harvests_of(finding.cutting)
-    spec before = crops
-    for index, harvest in ids {
-      invariant every id: Text { crops.has(id) == before.has(id) }
-      invariant every id, crop in crops {
-        crop.block == before[id].block
-          and crop.cut == before[id].cut
-          and every pair: (Text, LabResult) {
-            crop.results.has(pair)
-              == (before[id].results.has(pair)
-                or (pair == (finding.ingredient, finding.tested)
-                  and ids[..index].has(id)
-                  and not sampled.has(id)))
-          }
-      }
-
-      if not sampled.has(harvest) {
-        crops[harvest].results.push((finding.ingredient, finding.tested))
-      }
-    }
-  }
-}
-
-fn add_by_block(edit by_block: Map<Text, List<Finding>>, found: [Finding]) {
-  claim every block: Text {
-    findings_on(by_block, block)
-      == findings_on(old by_block, block) + found.filter(finding => finding.cutting.block == block)
-  }
-
-  for at, finding in found {
-    invariant every block: Text {
-      findings_on(by_block, block)
-        == findings_on(old by_block, block)
-          + found[..at].filter(done => done.cutting.block == block)
-    }
-
-    by_block.get_or_insert(finding.cutting.block, []).push(finding)
-  }
-}
-
-pub fn results_of(lab_test: LabTest, catalog: Catalog) -> List<(Text, LabResult)> {
-  claim if succeeds { tracing_spec.are_results_of(result, lab_test, catalog) }
-  claim if succeeds { tracing_spec.has_listed_ingredients(lab_test, catalog) }
-
-  is_pooled = lab_test.harvests.any(other => other != lab_test.harvests[0])
-  var results = List<(Text, LabResult)>()
-  for name, reading in lab_test.results {
-    tested = LabResult {
-      record: lab_test.id,
-      stage: lab_test.stage,
-      is_pooled,
-      reporting_limit: reading.reporting_limit,
-      found: reading.found,
-    }
-
-    results.push((catalog.ingredient(name, named_by: lab_test.id), tested))
-  }
-
-  results
 }
 
 pub fn Tracer.has(self, harvest: Str) -> Bool {
@@ -266,7 +118,7 @@ pub fn Tracer.fruit(self, harvest: Str) -> Fruit {
   }
 
   crop = @crops[harvest]
-  var by_ingredient = results_by_ingredient(crop)
+  var by_ingredient = results_by_ingredient(@lab.results_for(harvest))
   @add_exposures(edit by_ingredient, crop, carrier: none)
 
   water = @tank_log.water_of(harvest)
@@ -337,15 +189,15 @@ pub fn Tracer.fruit(self, harvest: Str) -> Fruit {
   Fruit { harvest, cut: crop.cut, by_ingredient, is_unlogged }
 }
 
-fn results_by_ingredient(crop: Crop) -> Map<Text, Evidence> {
+fn results_by_ingredient(results: [(Text, LabResult)]) -> Map<Text, Evidence> {
   claim every ingredient: Text {
-    has_only_results(evidence_in(result, ingredient), crop.results, ingredient)
+    has_only_results(evidence_in(result, ingredient), results, ingredient)
   }
 
   var by_ingredient = Map<Text, Evidence>()
-  for at, (ingredient, tested) in crop.results {
+  for at, (ingredient, tested) in results {
     invariant every other: Text {
-      has_only_results(evidence_in(by_ingredient, other), crop.results[..at], other)
+      has_only_results(evidence_in(by_ingredient, other), results[..at], other)
     }
 
     by_ingredient.get_or_insert(ingredient, Evidence {}).results.push(tested)
@@ -397,13 +249,14 @@ fn Tracer.add_exposures(self, edit by_ingredient: Map<Text, Evidence>, crop: Cro
   }
 
   // What a laboratory found was there, even if no treatment on record explains it.
+  results = @lab.results_for(crop.harvest)
   spec with_sprays = by_ingredient
-  for at, (ingredient, tested) in crop.results {
+  for at, (ingredient, tested) in results {
     invariant every other: Text {
       has_gained(
         evidence_in(with_sprays, other),
         evidence_in(by_ingredient, other),
-        detected(crop.results[..at], other, crop.cut, carrier),
+        detected(results[..at], other, crop.cut, carrier),
       )
     }
 
@@ -434,7 +287,7 @@ fn Tracer.add_later_findings(
     )
   }
 
-  on_block = @findings.get(crop.block) else return
+  on_block = @lab.by_block.get(crop.block) else return
   for at, finding in on_block {
     invariant every ingredient: Text {
       has_foreseen(

@@ -4,7 +4,7 @@ import ./acceptance_spec { season_micrograms, season_uses }
 import ./catalog { Catalog }
 import ./evidence { Day, Evidence, Exposure, Fruit, LabResult, LaterFinding, Source, Stage }
 import ./field_spec { day_of, is_source, micrograms, names, reaches }
-import ./findings { Cutting, Finding }
+import ./findings { Cutting, Finding, ResultsByHarvest }
 import ./map_spec
 import ./records { BunchDays, Harvest, LabTest, Reading, Records, TankEvent, Treatment }
 import ./tank_spec { is_addition, is_carrier }
@@ -148,6 +148,25 @@ pub spec fn was_added(
     and catalog.strength(product, ingredient) is not none
 }
 
+pub spec fn results_in(by_harvest: ResultsByHarvest, harvest: Text) -> [(Text, LabResult)] {
+  if by_harvest.get(harvest) is some(results) { results } else { [] }
+}
+
+pub spec fn are_results_for(
+  results: [(Text, LabResult)],
+  harvest: Text,
+  lab_tests: [LabTest],
+  supplied: Records,
+  catalog: Catalog,
+) -> Bool {
+  every ingredient: Text {
+    every tested: LabResult {
+      results.has((ingredient, tested))
+        == is_result(tested, ingredient, harvest, lab_tests, supplied, catalog)
+    }
+  }
+}
+
 pub spec fn is_result(
   tested: LabResult,
   ingredient: Text,
@@ -245,6 +264,26 @@ pub spec fn was_found_after(
       and finding.cutting == Cutting { block: harvest.block, day: later.day }
       and finding.ingredient == ingredient
       and finding.tested.found == later.found
+  }
+}
+
+pub spec fn findings_on(by_block: Map<Text, List<Finding>>, block: Text) -> [Finding] {
+  if by_block.get(block) is some(found) { found } else { [] }
+}
+
+pub spec fn has_findings(
+  by_block: Map<Text, List<Finding>>,
+  lab_tests: [LabTest],
+  supplied: Records,
+  catalog: Catalog,
+) -> Bool {
+  opaque
+
+  every block: Text {
+    every finding: Finding {
+      findings_on(by_block, block).has(finding)
+        == (finding.cutting.block == block and is_finding(finding, lab_tests, supplied, catalog))
+    }
   }
 }
 
@@ -396,10 +435,14 @@ pub spec fn has_listed_names(supplied: Records, catalog: Catalog) -> Bool {
   })
     and (every harvest in supplied.harvests { map_spec.is_block(harvest.block, supplied.blocks) })
     and every lab_test in supplied.lab_tests {
-      has_listed_ingredients(lab_test, catalog) and every id in lab_test.harvests {
-        any harvest in supplied.harvests { harvest.id == id }
-      }
+      is_listed_test(lab_test, supplied.harvests, catalog)
     }
+}
+
+pub spec fn is_listed_test(lab_test: LabTest, harvests: [Harvest], catalog: Catalog) -> Bool {
+  has_listed_ingredients(lab_test, catalog) and every id in lab_test.harvests {
+    any harvest in harvests { harvest.id == id }
+  }
 }
 
 pub spec fn has_listed_ingredients(lab_test: LabTest, catalog: Catalog) -> Bool {

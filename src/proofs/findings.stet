@@ -1,5 +1,59 @@
-// The terms that the proofs in findings.stet use along the way.
+// The terms and lemmas that the proofs in findings.stet use along the way.
 part of findings
+
+spec fn is_sampled(harvest: Text, lab_test: LabTest) -> Bool {
+  any sampled in lab_test.harvests { sampled == harvest }
+}
+
+spec fn has_shared(
+  before: [(Text, LabResult)],
+  after: [(Text, LabResult)],
+  harvest: Text,
+  lab_test: LabTest,
+  found: [Finding],
+  harvests: [Harvest],
+) -> Bool {
+  every pair: (Text, LabResult) {
+    after.has(pair)
+      == (before.has(pair)
+        or (not is_sampled(harvest, lab_test) and any finding in found {
+          pair == (finding.ingredient, finding.tested)
+            and tracing_spec.is_part_of(harvest, finding.cutting, harvests)
+        }))
+  }
+}
+
+proof fn results_grow(
+  before: [(Text, LabResult)],
+  with_own: [(Text, LabResult)],
+  after: [(Text, LabResult)],
+  harvest: Text,
+  done: [LabTest],
+  lab_test: LabTest,
+  results: [(Text, LabResult)],
+  found: [Finding],
+  supplied: Records,
+  catalog: Catalog,
+) {
+  require are_results_for(before, harvest, done, supplied, catalog)
+  require tracing_spec.are_results_of(results, lab_test, catalog)
+  require every finding: Finding {
+    found.has(finding) == tracing_spec.finds(lab_test, finding, supplied, catalog)
+  }
+
+  require with_own == before + if is_sampled(harvest, lab_test) { results } else { [] }
+  require has_shared(with_own, after, harvest, lab_test, found, supplied.harvests)
+
+  claim are_results_for(after, harvest, done + [lab_test], supplied, catalog)
+
+  prove every ingredient: Text {
+    every tested: LabResult {
+      with_own.has((ingredient, tested))
+        == (before.has((ingredient, tested))
+          or tracing_spec.reports(lab_test, tested, ingredient, harvest, catalog))
+    }
+  }
+}
 
 spec fn are_grouped(groups: Map<Cutting, List<Text>>, harvests: [Harvest]) -> Bool {
   every id: Text {

@@ -13,104 +13,10 @@ spec fn are_crops(
       and crop.cut == cut_of(harvest)
   })
     and every id, crop in crops {
-      histories.has(crop.block) and any harvest in harvests { harvest.id == id }
+      crop.harvest == id
+        and histories.has(crop.block)
+        and any harvest in harvests { harvest.id == id }
     }
-}
-
-spec fn has_results(
-  crop: Crop,
-  harvest: Text,
-  lab_tests: [LabTest],
-  supplied: Records,
-  catalog: Catalog,
-) -> Bool {
-  every ingredient: Text {
-    every tested: LabResult {
-      crop.results.has((ingredient, tested))
-        == is_result(tested, ingredient, harvest, lab_tests, supplied, catalog)
-    }
-  }
-}
-
-spec fn is_sampled(harvest: Text, lab_test: LabTest) -> Bool {
-  any sampled in lab_test.harvests { sampled == harvest }
-}
-
-spec fn has_filed(before: Crop, after: Crop, results: [(Text, LabResult)]) -> Bool {
-  after.block == before.block
-    and after.cut == before.cut
-    and after.results == before.results + results
-}
-
-spec fn has_shared(
-  before: Crop,
-  after: Crop,
-  harvest: Text,
-  lab_test: LabTest,
-  found: [Finding],
-  harvests: [Harvest],
-) -> Bool {
-  after.block == before.block and after.cut == before.cut and every pair: (Text, LabResult) {
-    after.results.has(pair)
-      == (before.results.has(pair)
-        or (not is_sampled(harvest, lab_test) and any finding in found {
-          pair == (finding.ingredient, finding.tested)
-            and tracing_spec.is_part_of(harvest, finding.cutting, harvests)
-        }))
-  }
-}
-
-proof fn results_grow(
-  before: Crop,
-  with_own: Crop,
-  after: Crop,
-  harvest: Text,
-  done: [LabTest],
-  lab_test: LabTest,
-  results: [(Text, LabResult)],
-  found: [Finding],
-  supplied: Records,
-  catalog: Catalog,
-) {
-  require has_results(before, harvest, done, supplied, catalog)
-  require tracing_spec.are_results_of(results, lab_test, catalog)
-  require every finding: Finding {
-    found.has(finding) == tracing_spec.finds(lab_test, finding, supplied, catalog)
-  }
-
-  require has_filed(before, with_own, if is_sampled(harvest, lab_test) { results } else { [] })
-  require has_shared(with_own, after, harvest, lab_test, found, supplied.harvests)
-
-  claim has_results(after, harvest, done + [lab_test], supplied, catalog)
-
-  prove every ingredient: Text {
-    every tested: LabResult {
-      with_own.results.has((ingredient, tested))
-        == (before.results.has((ingredient, tested))
-          or reports(lab_test, tested, ingredient, harvest, catalog))
-    }
-  }
-}
-
-spec fn findings_on(by_block: Map<Text, List<Finding>>, block: Text) -> [Finding] {
-  if by_block.get(block) is some(found) { found } else { [] }
-}
-
-spec fn has_findings(
-  by_block: Map<Text, List<Finding>>,
-  lab_tests: [LabTest],
-  supplied: Records,
-  catalog: Catalog,
-) -> Bool {
-  opaque
-
-  every block: Text {
-    every finding: Finding {
-      findings_on(by_block, block).has(finding)
-        == (finding.cutting.block == block
-          and tracing_spec.is_finding(finding, lab_tests, supplied, catalog))
-    }
-  }
 }
 
 spec fn evidence_in(by_ingredient: Map<Text, Evidence>, ingredient: Text) -> Evidence {
@@ -151,7 +57,7 @@ spec fn found_after(
 spec fn Tracer.ahead_of(self, crop: Crop, ingredient: Text, is_from_water: Bool) -> [LaterFinding] {
   opaque
 
-  found_after(findings_on(@findings, crop.block), crop.cut, ingredient, is_from_water)
+  found_after(findings_on(@lab.by_block, crop.block), crop.cut, ingredient, is_from_water)
 }
 
 spec fn Tracer.ahead_of_carriers(self, carriers: [Str], ingredient: Text) -> [LaterFinding] {
@@ -193,7 +99,7 @@ spec fn Tracer.borne(self, crop: Crop, ingredient: Text, carrier: Text?) -> [Exp
 
   history = @histories.get(crop.block) else return []
   sprayed(sprays_in(history, ingredient), crop.cut, carrier, @bunch_days)
-    + detected(crop.results, ingredient, crop.cut, carrier)
+    + detected(results_in(@lab.by_harvest, crop.harvest), ingredient, crop.cut, carrier)
 }
 
 spec fn Tracer.carried(self, carriers: [Str], ingredient: Text) -> [Exposure] {
@@ -238,7 +144,8 @@ proof fn gathers_all(
     and found.later_findings
       == tracer.ahead_of(crop, ingredient, false) + tracer.ahead_of_carriers(carriers, ingredient)
     and every tested: LabResult {
-      found.results.has(tested) == crop.results.has((ingredient, tested))
+      found.results.has(tested)
+        == results_in(tracer.lab.by_harvest, harvest.id).has((ingredient, tested))
     }
 
   claim tracing_spec.is_evidence(found, ingredient, harvest, supplied, tracer.catalog)
@@ -262,7 +169,8 @@ proof fn gathers_all(
   later_findings_are_exact(tracer, harvest, carriers, ingredient, found.later_findings)
 
   spec sprays = sprays_in(tracer.histories[its.block], ingredient)
-  spec rest = detected(its.results, ingredient, its.cut, none) + carried + added
+  spec results = results_in(tracer.lab.by_harvest, harvest.id)
+  spec rest = detected(results, ingredient, its.cut, none) + carried + added
 
   prove every starts: List<Day> {
     every cut: Day {
@@ -296,6 +204,7 @@ proof fn borne_is_exact(tracer: Tracer, harvest: Harvest, ingredient: Text, carr
 
   spec its = tracer.crops[harvest.id]
   spec sprays = sprays_in(tracer.histories[its.block], ingredient)
+  spec results = results_in(tracer.lab.by_harvest, harvest.id)
   prove every exposure: Exposure {
     tracer.borne(its, ingredient, carrier).has(exposure)
       == (exposure.carrier == carrier
@@ -306,7 +215,7 @@ proof fn borne_is_exact(tracer: Tracer, harvest: Harvest, ingredient: Text, carr
       exposure, sprays, its.cut, carrier, ingredient, its.block, tracer.supplied, tracer.catalog,
     )
     detected_is_exact(
-      exposure, its, carrier, ingredient, harvest.id, tracer.supplied, tracer.catalog,
+      exposure, results, its.cut, carrier, ingredient, harvest.id, tracer.supplied, tracer.catalog,
     )
   }
 }
@@ -337,18 +246,19 @@ proof fn sprayed_is_exact(
 
 proof fn detected_is_exact(
   exposure: Exposure,
-  crop: Crop,
+  results: [(Text, LabResult)],
+  cut: Day,
   carrier: Text?,
   ingredient: Text,
   harvest: Text,
   supplied: Records,
   catalog: Catalog,
 ) {
-  require has_results(crop, harvest, supplied.lab_tests, supplied, catalog)
+  require are_results_for(results, harvest, supplied.lab_tests, supplied, catalog)
 
-  claim detected(crop.results, ingredient, crop.cut, carrier).has(exposure)
+  claim detected(results, ingredient, cut, carrier).has(exposure)
     == (exposure.carrier == carrier
-      and exposure.cut == crop.cut
+      and exposure.cut == cut
       and not exposure.is_before_bunch
       and tracing_spec.was_detected(exposure, ingredient, harvest, supplied, catalog))
 }
@@ -433,7 +343,7 @@ proof fn ahead_is_exact(tracer: Tracer, harvest: Harvest, ingredient: Text, is_f
         ))
   }
 
-  spec on_block = findings_on(tracer.findings, harvest.block)
+  spec on_block = findings_on(tracer.lab.by_block, harvest.block)
   prove every later: LaterFinding {
     found_after(on_block, cut_of(harvest), ingredient, is_from_water).has(later)
       == (later.is_from_water == is_from_water
