@@ -146,5 +146,6 @@ spec fn Catalog.is_label(self, contents: Contents, product: Product) -> Bool {
   }
 }
 
-// To a proof, this is none if `name_key` doesn't return.
+// A spec function needs a value for every input, and `name_key` isn't proved to return. So claims
+// call it through this, whose result a proof takes to be none if it doesn't. It never runs.
 pub fn key_of(name: Str) -> Text? { unicode.name_key(name) }

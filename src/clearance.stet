@@ -105,6 +105,9 @@ pub fn Plantation.harvest_ids(self) -> List<Text> { @tracer.harvest_ids() }
 pub fn Plantation.clear_lot(self, id: Str) -> Clearance? {
   claim never panics
   claim (result is none) == every lot in @tracer.supplied.lots { lot.id != id }
+
+  // The promise about a lot: it's judged on just its own harvests' evidence, and is permitted to
+  // just the buyers that accept that. The claims of `decide` and `verdicts.judge` give the rest.
   claim every lot in @tracer.supplied.lots {
     if lot.id == id {
       result is some(cleared) and any fruits: List<Fruit> {
@@ -125,12 +128,6 @@ pub fn Plantation.clear_lot(self, id: Str) -> Clearance? {
           }
       }
     }
-  }
-
-  claim if @lots.get(id) is some(ids) {
-    result is some(cleared) and is_clearance(cleared, @traced(ids), @buyers, @archive)
-  } else {
-    result is none
   }
 
   harvests = try @lots.get(id)
@@ -237,6 +234,7 @@ internal spec fn Plantation.are_fruits_of(self, fruits: [Fruit], ids: [Name]) ->
   }
 }
 
+// Each buyer is permitted if it accepts the lot, and otherwise has its verdict among the refusals.
 fn decide(lot: [Fruit], buyers: [Buyer], archive: Archive) -> Clearance {
   claim every name in result.permitted {
     any buyer in buyers {
@@ -270,8 +268,6 @@ fn decide(lot: [Fruit], buyers: [Buyer], archive: Archive) -> Clearance {
       }
     }
   }
-
-  claim is_clearance(result, lot, buyers, archive)
 
   unlogged: List<Text> =
     lot.filter_map(fruit => if fruit.is_unlogged { fruit.harvest } else { none })

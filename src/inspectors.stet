@@ -53,6 +53,7 @@ pub fn Inspector.clear_lot(edit self, id: Str) -> Clearance? {
   claim identical(@plantation, old @plantation)
   claim result == @plantation.clear_lot(id)
 
+  proof @plantation.clears_by_verdicts(id)
   lot = try @plantation.lots.get(id)
   @move_to(lot)
   unlogged = lot.filter(harvest => @cases[harvest].is_unlogged)

@@ -45,12 +45,16 @@ pub fn judge(lot: [Fruit], buyer: Buyer, archive: Archive) -> Verdict {
     result.tests_then.is_empty()
   }
 
-  // A day is only withheld if none would do, or if nothing but a test is needed.
+  // A day is withheld just if none would do, or if nothing but a test is needed.
   claim if result.wait_until is none and not acceptance_spec.would_accept(buyer, lot, first_day) {
     every day in first_day..=last_day { not acceptance_spec.would_accept(buyer, lot, day) }
   }
 
-  claim is_verdict(result, lot, buyer, archive)
+  claim if acceptance_spec.would_accept(buyer, lot, first_day) { result.wait_until is none }
+
+  // The claims above are the promise. This one is a step in Inspector's proof, and adds only the
+  // order of the lists.
+  claim is_in_lot_order(result, lot, buyer, archive)
 
   var found = List<Blocker>(), screened = List<Screen>()
   for at, fruit in lot {

@@ -12,7 +12,7 @@ spec fn is_case(case: Case, plantation: Plantation) -> Bool {
     and case.assessments.size == buyers.size
     and case.outlooks.size == buyers.size
     and (every at, buyer in buyers {
-      verdicts.known_assessment(fruit, buyer, plantation.archive) == case.assessments[at]
+      verdicts.assessment_if_any(fruit, buyer, plantation.archive) == case.assessments[at]
     })
     and every at, buyer in buyers {
       every outlook in case.outlooks[at] { is_outlook(outlook, fruit, buyer) }
