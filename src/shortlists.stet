@@ -26,8 +26,18 @@ pub fn Shortlist.add(edit self, take candidate: Untested) {
     if @listed[recent..].any(chosen => candidate.is_covered_by(chosen.cut, chosen.load)) { return }
   }
 
-  // It replaces those of the same day that it would screen, since it would also screen all that
-  // they would.
+  // If it would screen some of the same day, then it would also screen all that they would.
+  prove every chosen in @listed {
+    every other in @candidates {
+      if chosen.cut == candidate.cut
+          and screen_spec.is_covered(chosen, candidate.cut, candidate.load.exposures)
+          and screen_spec.is_covered(other, chosen.cut, chosen.load.exposures) {
+        screen_spec.is_covered(other, candidate.cut, candidate.load.exposures)
+      }
+    }
+  }
+
+  // So it replaces them.
   var same_day = @listed.split_off(@listed.partition_point(chosen => chosen.cut < candidate.cut))
   same_day.retain(
     chosen => chosen.cut != candidate.cut or not chosen.is_covered_by(candidate.cut, candidate.load)
