@@ -53,9 +53,6 @@ pub fn LabFiles.new(supplied: Records, tank_log: TankLog, catalog: Catalog) -> L
     }
 
     invariant has_findings(by_block, supplied.lab_tests[..at], supplied, catalog)
-    invariant every done in supplied.lab_tests[..at] {
-      tracing_spec.is_listed_test(done, supplied.harvests, catalog)
-    }
 
     results = results_of(lab_test, catalog)
     cuttings.check_sampled(lab_test)

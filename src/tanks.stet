@@ -135,7 +135,6 @@ pub fn TankLog.water_of(self, harvest: Str) -> Water {
       :refill => {}
       :add(product) => water.additions.push(Addition { record: entry.id, product })
       :wash(harvests) => for index, other in harvests {
-        invariant every name: Text { seen_harvests.has(name) == water.carriers.has(name) }
         invariant every name: Text {
           water.carriers.has(name)
             == (before.carriers.has(name)
@@ -233,12 +232,7 @@ fn TankLog.upstream(self, harvest: Str) -> List<Size> {
       prove link < found[next] and feeds(@entries, link, found[next])
     }
 
-    spec before = found
-    for at, earlier in links {
-      invariant every position: Size {
-        found.has(position) == (before.has(position) or links[..at].has(position))
-      }
-
+    for earlier in links {
       if seen.add(earlier) { found.push(earlier) }
     }
 

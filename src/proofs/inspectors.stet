@@ -80,6 +80,7 @@ proof fn verdicts_are_unique(judged: [Verdict], lot: [Text], plantation: Plantat
       others == judged
     }
   } by {
+    // The two lists agree buyer by buyer.
     prove every at in 0..judged.size { others[at] == judged[at] } by {
       verdicts.verdict_is_unique(
         others[at],

@@ -21,12 +21,6 @@ proof fn stretch_stays_within(one: Stretch, other: Stretch, shorter: Distance, l
 
   claim one.is_within(other, longer)
 
-  prove every a: Bounds {
-    every b: Bounds {
-      if a.is_within(b, shorter) { a.is_within(b, longer) }
-    }
-  }
-
   prove every a: Edge {
     every b: Edge {
       every low: Distance {

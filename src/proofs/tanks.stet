@@ -161,7 +161,6 @@ proof fn last_wash_holds_all(log: TankLog, held: [Set<Text>], harvest: Text, pro
       }
 
       prove every at in clean { are_links(log.steps[at].fed_by, log.entries, at) }
-      prove is_closed(clean, log.steps)
       prove every position in 0..held.size {
         if flows_to(log.entries, position, harvest) { clean.has(position) }
       } by {
