@@ -17,7 +17,6 @@
 ## Other rules
 
 ### Buyers' conditions
-- A buyer accepts any ingredient that it sets no condition on.
 - A figure that equals its limit passes, and a test whose reporting limit equals the buyer's limit is fine enough.
 - A waiting period ends at cutting, not at shipping. One of 7 days from March 1 allows cutting on March 8. For a treatment that came in the water, it runs to the carrier's cut. A product that's added to a wash tank never meets one, unless the period is 0 days.
 - A harvest's season runs from the buyer's latest start on or before the cut, or else from the beginning of the records. The last season never ends, so a date for a seasonal limit needs a later start on record.
@@ -34,24 +33,28 @@
 ### Wash water
 - Water holds all that entered it since the last refill, undiluted. Fruit picks that up and takes it to its next wash, even across a refill, and isn't affected by what enters after it left.
 - A harvest that's washed in parts counts as wholly in each wash.
+- Only a wash, in any tank, counts toward the warning about a harvest that's missing from the log. Later refills and additives don't.
 
 ### Laboratory results
 - Any amount that a laboratory finds is an exposure, even with no treatment to explain it. It breaks a ban, and passes to fruit that's washed with or after that harvest, but not to fruit that was washed earlier. A finding after the wash counts in all of that harvest's tanks, even if an additive in the last one explains it.
-- A finding counts against the rest of its day's cut both as an exposure and against a residue limit, whatever those harvests' own tests say.
+- A finding counts against the rest of its day's cut both as an exposure and against a residue limit, whatever those harvests' own tests say. It proves no limit for them, unless it's their screen.
 - A sample from several harvests counts against each of them, and proves nothing for any. Each of them takes a finding to the rest of its own cut, unless an additive may explain it in that harvest. The report names the first such harvest that the test lists.
 - A sample from before the wash proves nothing about an ingredient that the water may have brought, even if that's the sample's own finding. So if H1 is washed with or after H2 from the same cut, H2 brings it H1's finding, and H1 needs a sample from after the wash. `after_wash` means after the harvest's last wash.
 
 ### Screens and `samples`
 - A harvest whose own tests are all too coarse, pooled or from before the wash lacks a test, so it may have a screen. A limit of 0 never has one.
-- More doses of one additive product don't make up for fewer of another, even with the same ingredient.
-- Drift that came on a carrier counts as wash water.
+- For a screen, drift and wash water count at the treatment's full rate, and drift that came on a carrier counts as wash water. By water, the days run to the carrier's cut. One treatment may match several, and one from before the bunch existed needs no match.
+- Each entry in the tank log is one dose of its additive, however many routes it took. More doses of one product don't make up for fewer of another, even with the same ingredient.
+- A block's last 28 days count the treatments that name it, across products.
 - The sampled harvest needn't be in a lot, or acceptable to the buyer.
-- A pooled result over the limit stops screens across the day of each harvest in the pool.
-- `samples` counts a lot that's named twice once.
+- Any kind of result over the limit stops screens, and a pooled one does so across the day of each harvest in the pool. A finding within the limit never does.
+- If several screens would do, the report names the one cut latest, and then the first in `lab_tests`. A refusal leaves out the limits that a screen meets.
+- `samples` plans for each buyer apart, and picks among the given lots' harvests that lack a test and have no screen. A lot that's named twice counts once. It goes by date of cut, and skips a harvest if a clean test of one that's already listed, or of another that was cut that day, would be its screen. Of those that would screen each other, it lists the first in `harvests`.
+- The lines of `samples` are by date of cut, then in the order of `harvests`, then of the buyer's limits.
 
 ### Dates
 - A date counts `bunch_days` back from each recorded cut, never from the new one. So fruit that's put off keeps all that had reached it, and meets every later treatment up to the date, however long the wait.
-- A test on record doesn't count toward a date if waiting puts off that harvest's cut, or lets the water bring it more of the ingredient. The report then asks for a new one.
+- A test on record doesn't count toward a date if waiting puts off that harvest's cut, or lets the water bring it more of the ingredient. The report then asks for a new one, even where a screen would do.
 - Fruit that's put off keeps the findings of its recorded date, and joins its block's cut of the new one. So the date passes over a day whose finding would block the lot, on its own blocks or through a carrier: with a banned finding in the cut of March 4, it's March 5. Findings on the days in between don't count.
 - The date puts off all of a lot's harvests. So there's none if a harvest that passes today would meet a banned spray by then.
 - No date is given after a residue over the limit, since nothing says how fast it fades. Nor is one if the fruit would need a test for a limit of 0, since every test is too coarse for that.
@@ -60,4 +63,4 @@
 - Treatments, tank log entries and laboratory tests share one set of ids. Names other than ingredients have to match exactly.
 - Numbers are never rounded. One with too many decimal places is refused: more than 3 for a product's strength or rate, or 6 for a limit or a result.
 - A harvest or a block that's named twice in one record counts once.
-- The command shows a record once for each broken condition or ingredient, by its first route. The library returns every route.
+- The command shows a record once for each broken condition or ingredient, by its first route. The library returns every route. An `Exposure` that it marks `is_before_bunch` is only ever cited for a waiting period or a seasonal limit.

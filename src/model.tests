@@ -1,5 +1,6 @@
-// Compares the whole library with a slow model that's written from SPEC.md and NOTES.md. The model
-// reads a small generated world directly, plays the tank log forward and tries every day in turn.
+// Compares the whole library with a slow model that's written from SPEC.md, README.md and NOTES.md.
+// It reads a small generated world directly, plays the tank log forward and tries every day in
+// turn.
 import ./blockers { Reason }
 import ./clearance { Clearance, Plantation }
 import ./evidence { Residue }
