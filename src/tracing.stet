@@ -56,6 +56,7 @@ pub fn Tracer.new(supplied: Records, take catalog: Catalog) -> Tracer {
   claim if succeeds { map_spec.are_on_one_grid(supplied.blocks) }
   claim if succeeds { map_spec.are_apart(supplied.blocks) }
 
+  // If the records have several mistakes, this order decides which one is reported.
   checks.check_ids(supplied)
   outlines = maps.checked_outlines(supplied.blocks)
   histories = fields.histories(supplied.blocks, outlines, supplied.treatments, catalog)

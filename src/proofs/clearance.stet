@@ -1,4 +1,4 @@
-// The terms that the proofs in clearance.stet use along the way.
+// The terms and lemmas that the proofs in clearance.stet use along the way.
 part of clearance
 
 spec fn are_lots(lots: Map<Text, List<Text>>, listed: [Lot]) -> Bool {

@@ -1,8 +1,6 @@
 // The terms and the lemma that the proofs in fields.stet use along the way.
 part of fields
 
-import ../map_spec
-
 spec fn has_added(
   before: History,
   after: History,
